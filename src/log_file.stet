@@ -1,0 +1,140 @@
+// Reads a boat's log, which is CSV with a header and a sample on each line.
+import csv
+import unicode
+import ./track { Reading, TimeMs, Track, max_time_ms }
+
+// A number outside its range is an instrument's fault. Past 80° of lean, the vane is so nearly on
+// its side that it can't feel wind across the boat.
+pub table Column | low: F64 | high: F64 {
+  time           | 0.0      | 1e11
+  speed          | 0.0      | 100.0
+  heading        | -180.0   | 360.0
+  lean           | -80.0    | 80.0
+  wind_angle     | -180.0   | 360.0
+  wind_speed     | 0.0      | 100.0
+}
+
+// Why a whole log can't be used.
+pub type LogError = empty | bad_header | missing_column(Column) | repeated_column(Text)
+
+pub fn LogError.message(self) -> Text {
+  match self {
+    :empty => "the log is empty"
+    :bad_header => "the header isn't valid CSV"
+    :missing_column(column) => "the header has no column named {column.name}"
+    :repeated_column(name) => "the header has two columns named {name}"
+  }
+}
+
+// Why a line isn't a sample.
+pub type Flaw = not_csv | wrong_cell_count | bad_number(Column) | repeated_time
+
+pub fn Flaw.message(self) -> Text {
+  match self {
+    :not_csv => "it isn't valid CSV in UTF-8"
+    :wrong_cell_count => "its cells don't match the header's"
+    :bad_number(column) => "{column.name} isn't a number from {column.low} to {column.high}"
+    :repeated_time => "its time is the same as the last sample's"
+  }
+}
+
+// The lines that had one kind of flaw.
+pub data Skipped { first_line: Int, count: Int = 0 }
+
+pub data LogFile { track: Track, skipped: Map<Flaw, Skipped> }
+
+// What the cells under one heading hold.
+type Role = number(Column) | setup | ignored
+
+pub type Parser {
+  track: Track = Track.new(),
+  skipped: Map<Flaw, Skipped> = Map(),
+  roles: List<Role> = [],  // empty until the header has been read
+  line_number: Int = 0,
+  default_setup: Text,
+}
+
+// `default_setup` names the setup of a log that has no column for it.
+pub fn Parser.new(default_setup: Str) -> Parser { Parser { default_setup } }
+
+pub fn Parser.add_line(edit self, line: [u8]) {
+  @line_number += 1
+  if line.trim().is_empty() { return }
+  if @roles.is_empty() {
+    @roles = read_header(line)
+    return
+  }
+
+  @add_sample(line) catch flaw {
+    @skipped.get_or_insert(flaw, Skipped { first_line: @line_number }).count += 1
+  }
+}
+
+pub fn Parser.finish(take self) -> LogFile {
+  if @roles.is_empty() { fail LogError.empty }
+  LogFile { track: take @track, skipped: take @skipped }
+}
+
+fn read_header(line: [u8]) -> List<Role> {
+  headings = csv_cells(line) else fail LogError.bad_header
+  var roles = List<Role>()
+  for heading in headings {
+    name = heading.trim().lower_ascii()
+    role = role_of(name)
+    if role is not :ignored and roles.has(role) { fail LogError.repeated_column(name) }
+    roles.push(role)
+  }
+
+  for column in Column.all {
+    if not roles.has(:number(column)) { fail LogError.missing_column(column) }
+  }
+
+  roles
+}
+
+fn role_of(name: Str) -> Role {
+  if Column.from_name(name) is some(column) { return :number(column) }
+  if name == "setup" { :setup } else { :ignored }
+}
+
+fn Parser.add_sample(edit self, line: [u8]) {
+  var numbers = [0.0; 6], setup = @default_setup
+  cells = csv_cells(line) else fail Flaw.not_csv
+  if cells.size != @roles.size { fail Flaw.wrong_cell_count }
+  for at, cell in cells {
+    match @roles[at] {
+      :number(column) => numbers[Int(column)] = read_number(cell, column)
+      :setup => setup = unicode.trim(cell)
+      :ignored => {}
+    }
+  }
+
+  [seconds, speed, heading, lean, wind_angle, wind_speed] = numbers
+  time: TimeMs =
+    (seconds * 1000.0).round().to_int(0, max_time_ms) else panic("the time's range was checked")
+  if @track.times.last() == time { fail Flaw.repeated_time }
+
+  reading = Reading {
+    speed: F32(speed),
+    heading: F32(if heading < 0.0 { heading + 360.0 } else { heading }),
+    lean: F32(lean),
+    wind_angle: F32(if wind_angle > 180.0 { wind_angle - 360.0 } else { wind_angle }),
+    wind_speed: F32(wind_speed),
+  }
+
+  @track.push(time, reading, setup)
+}
+
+fn read_number(cell: [u8], column: Column) -> F64 {
+  if cell.trim().to_float() is some(number) and column.low <= number <= column.high {
+    return number
+  }
+
+  fail Flaw.bad_number(column)
+}
+
+// Each line is read by itself, so that a stray quote can't swallow the lines after it.
+fn csv_cells(line: [u8]) -> List<Text>? {
+  var rows = csv.rows(try line.utf8(), ',') catch _ { return none }
+  rows.pop()
+}

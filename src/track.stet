@@ -1,0 +1,59 @@
+// One log's samples, kept as a column for each instrument so that vector loops can read them.
+
+// Samples that are further apart than this have a gap between them.
+pub const max_step_ms = 5000
+
+// The range is wide enough for Unix time.
+pub const max_time_ms = 100_000_000_000_000
+pub type TimeMs = Int where 0 <= it <= max_time_ms
+
+// What the instruments showed at one moment, in knots and degrees.
+pub data Reading {
+  speed: F32,       // through the water
+  heading: F32,     // clockwise from north
+  lean: F32,        // positive to starboard
+  wind_angle: F32,  // at the masthead, from -180 to 180, and positive from starboard
+  wind_speed: F32,  // at the masthead
+}
+
+// The samples from `start` up to, but not including, `end`.
+pub data Span { start: Size, end: Size } where start < end
+
+pub type Track {
+  pub readonly times: List<TimeMs> = [],
+  // The milliseconds from each sample to the next, which is the weight that it has in any total.
+  // It's 0 before a gap, and for the last sample.
+  pub readonly steps: List<u16> = [],
+  pub readonly speeds: List<F32> = [],
+  pub readonly headings: List<F32> = [],
+  pub readonly leans: List<F32> = [],
+  pub readonly wind_angles: List<F32> = [],
+  pub readonly wind_speeds: List<F32> = [],
+  pub readonly setups: List<u32> = [],  // positions in `setup_names`
+  // There's an entry for each change of setup, so a name can come more than once.
+  pub readonly setup_names: List<Text> = [],
+}
+
+pub fn Track.new() -> Track { Track {} }
+
+pub fn Track.size(self) -> Size { @times.size }
+
+pub fn Track.push(edit self, time: TimeMs, reading: Reading, setup: Str) {
+  if @times.last() is some(previous) and 0 < time - previous <= max_step_ms {
+    @steps[@steps.size - 1] = u16(time - previous)
+  }
+
+  if not (@setup_names.last() is some(current) and current == setup) { @setup_names.push(setup) }
+
+  @times.push(time)
+  @steps.push(0)
+  @speeds.push(reading.speed)
+  @headings.push(reading.heading)
+  @leans.push(reading.lean)
+  @wind_angles.push(reading.wind_angle)
+  @wind_speeds.push(reading.wind_speed)
+  @setups.push(u32(@setup_names.size - 1))
+}
+
+// The name is empty where no setup was on trial.
+pub fn Track.setup_at(self, at: Size) -> Str { @setup_names[@setups[at]] }
