@@ -43,6 +43,13 @@ pub data Skipped { first_line: Int, count: Int = 0 }
 
 pub data LogFile { track: Track, skipped: Map<Flaw, Skipped> }
 
+pub fn LogFile.warnings(self) -> List<Text> {
+  @skipped.map((flaw, lines) => {
+    others = if lines.count > 1 { " and {lines.count - 1} more like it" } else { "" }
+    "Skipped line {lines.first_line}{others}: {flaw.message()}."
+  })
+}
+
 // What the cells under one heading hold.
 type Role = number(Column) | setup | ignored
 

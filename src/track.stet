@@ -57,3 +57,16 @@ pub fn Track.push(edit self, time: TimeMs, reading: Reading, setup: Str) {
 
 // The name is empty where no setup was on trial.
 pub fn Track.setup_at(self, at: Size) -> Str { @setup_names[@setups[at]] }
+
+pub fn Track.reading_at(self, at: Size) -> Reading {
+  Reading {
+    speed: @speeds[at],
+    heading: @headings[at],
+    lean: @leans[at],
+    wind_angle: @wind_angles[at],
+    wind_speed: @wind_speeds[at],
+  }
+}
+
+// The first sample counts as following a gap.
+pub fn Track.follows_gap(self, at: Size) -> Bool { at == 0 or @steps[at - 1] == 0 }

@@ -1,0 +1,16 @@
+// Writes each sample's true wind as CSV.
+import ./track { Track }
+import ./wind { Wind }
+
+pub fn write<E>(track: Track, wind: Wind, add: fn([u8]) fails E) {
+  add("time,true_speed,true_angle,true_direction\n")
+  for at, time in track.times {
+    add("{time / 1000}.{(time % 1000).zero_pad(3)},{wind.speeds[at].to_fixed(2)},")
+    add("{wind.angles[at].round_to(2).to_fixed(2)},{direction_text(wind.directions[at])}\n")
+  }
+}
+
+// A direction just short of north would otherwise round to 360.
+fn direction_text(degrees: F64) -> Text { degrees.round_to(2).floor_mod(360.0).to_fixed(2) }
+
+expect direction_text(359.999) == "0.00"

@@ -1,0 +1,122 @@
+// Sails a boat through a known wind, and records what its instruments would show. It follows the
+// masthead through space, so it shares no formula with the code that recovers the wind.
+import math { pi, tau }
+import random
+import ./track { Reading, Track }
+
+pub const mast_height = 6.0
+
+// The boat and the real wind at one moment.
+pub data Pose { time: Int, speed: F64, heading: F64, lean: F64, wind_speed: F64, setup: Text }
+
+pub data Boat {
+  wind_from: F64 = 0.0,
+  wind_speed: F64 = 10.0,
+  angle: F64 = 45.0,  // of the real wind off the bow
+  speed: F64 = 4.0,
+  setup: Text = "seat",
+  vane_offset: F64 = 0.0,
+  roll: F64 = 0.0,   // how many degrees the waves rock the boat each way
+  noise: F64 = 0.0,  // 1 is about as much as real instruments have
+  step_ms: Int = 1000,
+  time: Int = 0,
+  poses: List<Pose> = [],
+}
+
+pub fn Boat.hold(edit self, seconds: Int) { @turn_to(@angle, seconds, slowing: 0.0) }
+
+// Steers until the wind is at `angle`, which goes past 180 for a gybe. Halfway round, the boat has
+// lost the share `slowing` of its speed.
+pub fn Boat.turn_to(edit self, angle: F64, seconds: Int = 8, slowing: F64 = 0.5) {
+  count = seconds * 1000 / @step_ms
+  for step in 0..count {
+    phase = pi * F64(step) / F64(count)
+    now = @angle + (angle - @angle) * (1.0 - phase.cos()) / 2.0
+    @poses.push(Pose {
+      time: @time,
+      speed: @speed * (1.0 - slowing * phase.sin().powi(2)),
+      heading: (@wind_from - now).floor_mod(360.0),
+      lean: -20.0 * now.to_radians().sin() + @roll * (tau * F64(@time) / 4000.0).sin(),
+      wind_speed: @wind_speed,
+      setup: @setup,
+    })
+
+    @time += @step_ms
+  }
+
+  @angle = angle
+}
+
+// Sails `legs` legs with a tack between each two.
+pub fn Boat.beat(edit self, legs: Int, seconds: Int) {
+  for leg in 0..legs {
+    if leg > 0 { @turn_to(-@angle) }
+    @hold(seconds)
+  }
+}
+
+pub fn Boat.track(self) -> Track {
+  var recorded = Track.new(), rng = random.new(1)
+  for at, pose in @poses {
+    (angle, speed) = @masthead_wind(at)
+    shown_angle = angle + @vane_offset + 2.0 * @noise * rng.normal()
+    reading = Reading {
+      speed: F32((pose.speed + 0.05 * @noise * rng.normal()).abs()),
+      heading: F32((pose.heading + @noise * rng.normal()).floor_mod(360.0)),
+      lean: F32(pose.lean + 0.2 * @noise * rng.normal()),
+      wind_angle: F32((shown_angle + 180.0).floor_mod(360.0) - 180.0),
+      wind_speed: F32((speed + 0.3 * @noise * rng.normal()).abs()),
+    }
+
+    recorded.push(pose.time, reading, pose.setup)
+  }
+
+  recorded
+}
+
+pub fn Boat.log_text(self) -> Text {
+  recorded = @track()
+  var text = "time,speed,heading,lean,wind_angle,wind_speed,setup\n"
+  for at, pose in @poses {
+    Reading { speed, heading, lean, wind_angle, wind_speed } = recorded.reading_at(at)
+    text.add("{F64(pose.time) / 1000.0},{speed.to_fixed(2)},{heading.to_fixed(1)},")
+    text.add("{lean.to_fixed(1)},{wind_angle.to_fixed(1)},{wind_speed.to_fixed(2)},{pose.setup}\n")
+  }
+
+  text
+}
+
+// North, east and up.
+type Vector = [F64; 3]
+
+fn Pose.forward(self) -> Vector {
+  [@heading.to_radians().cos(), @heading.to_radians().sin(), 0.0]
+}
+
+// The direction that's `degrees` to starboard of straight up.
+fn Pose.tilted(self, degrees: F64) -> Vector {
+  [north, east, _] = @forward()
+  sideways = degrees.to_radians().sin()
+  [-east * sideways, north * sideways, degrees.to_radians().cos()]
+}
+
+// Returns the angle and the speed that a perfect sensor would feel.
+fn Boat.masthead_wind(self, at: Int) -> (F64, F64) {
+  pose = @poses[at]
+  before = @poses[max(at - 1, 0)]
+  after = @poses[min(at + 1, @poses.size - 1)]
+  hours = F64(after.time - before.time) / 3_600_000.0
+  (mast_before, mast_after) = (before.tilted(before.lean), after.tilted(after.lean))
+  (forward, sideways) = (pose.forward(), pose.tilted(pose.lean + 90.0))
+  upwind = [@wind_from.to_radians().cos(), @wind_from.to_radians().sin(), 0.0]
+
+  var ahead = 0.0, across = 0.0
+  for axis in 0..3 {
+    swing = (mast_after[axis] - mast_before[axis]) * mast_height / 1852.0 / hours
+    felt = pose.wind_speed * upwind[axis] + pose.speed * forward[axis] + swing
+    ahead += felt * forward[axis]
+    across += felt * sideways[axis]
+  }
+
+  (across.atan2(ahead).to_degrees(), ahead.hypot(across))
+}
