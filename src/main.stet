@@ -3,7 +3,6 @@ import cli
 import io
 import system
 import ./log_file { LogError, LogFile }
-import ./plain_wind
 import ./sample_sheet
 import ./wind { MastHeight, Rig }
 
@@ -35,8 +34,8 @@ fn print_samples(file: cli.File, options: SamplesOptions) {
   log = read_log(file)
   for warning in log.warnings() { Log.line("truewind: {system.unquoted_line(warning)}") }
 
-  wind = plain_wind.solve(log.track, Rig { mast_height: options.mast })
-  io.with_stdout(add => sample_sheet.write(log.track, wind, add))
+  true_wind = wind.solve(log.track, Rig { mast_height: options.mast })
+  io.with_stdout(add => sample_sheet.write(log.track, true_wind, add))
 }
 
 fn run(command: Command) {
