@@ -70,3 +70,21 @@ pub fn Track.reading_at(self, at: Size) -> Reading {
 
 // The first sample counts as following a gap.
 pub fn Track.follows_gap(self, at: Size) -> Bool { at == 0 or @steps[at - 1] == 0 }
+
+// Whether a sample carries on from the one before it, with no gap and no change of setup.
+pub fn Track.continues(self, at: Size) -> Bool {
+  not @follows_gap(at) and @setups[at] == @setups[at - 1]
+}
+
+pub fn Track.duration_ms(self, span: Span) -> Int {
+  @steps[span.start..span.end].sum(step => Int(step))
+}
+
+pub fn Track.seconds(self, span: Span) -> F64 { F64(@duration_ms(span)) / 1000.0 }
+
+// The samples in the first `ms` of a span that has no gap.
+pub fn Track.opening(self, span: Span, ms: Size) -> Span {
+  var end: Size = span.start + 1
+  while end < span.end and @times[end] - @times[span.start] < ms { end += 1 }
+  Span { start: span.start, end }
+}
