@@ -9,7 +9,8 @@ test "samples prints the wind, and warns of skipped lines" with scenarios {
   with_tool(() => {
     write_file("log", "\u{feff}{header}\r\n0.5,3,270,0,53.13,5\r\n1,3\r\n2,3")
     expect run_command("samples log --mast 6") == CommandResult {
-      stdout: "time,true_speed,true_angle,true_direction\n0.500,4.00,90.00,0.00\n",
+      stdout: "time,true_speed,true_angle,true_direction,stretch,kind\n"
+        + "0.500,4.00,90.00,0.00,1,rejected: too short\n",
       stderr: "truewind: Skipped line 3 and 1 more like it: its cells don't match the header's.\n",
     }
   })

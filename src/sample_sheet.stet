@@ -1,12 +1,18 @@
-// Writes each sample's true wind as CSV.
+// Writes each sample's true wind as CSV, with the stretch that it belongs to.
+import ./stretch { Stretch }
 import ./track { Track }
 import ./wind { Wind }
 
-pub fn write<E>(track: Track, wind: Wind, add: fn([u8]) fails E) {
-  add("time,true_speed,true_angle,true_direction\n")
-  for at, time in track.times {
-    add("{time / 1000}.{(time % 1000).zero_pad(3)},{wind.speeds[at].to_fixed(2)},")
-    add("{wind.angles[at].round_to(2).to_fixed(2)},{direction_text(wind.directions[at])}\n")
+pub fn write<E>(track: Track, wind: Wind, stretches: [Stretch], add: fn([u8]) fails E) {
+  add("time,true_speed,true_angle,true_direction,stretch,kind\n")
+  for position, stretch in stretches {
+    ending = ",{position + 1},{stretch.kind.label()}\n"
+    for at in stretch.span.start..stretch.span.end {
+      time = track.times[at]
+      add("{time / 1000}.{(time % 1000).zero_pad(3)},{wind.speeds[at].to_fixed(2)},")
+      add("{wind.angles[at].round_to(2).to_fixed(2)},{direction_text(wind.directions[at])}")
+      add(ending)
+    }
   }
 }
 

@@ -18,6 +18,7 @@ pub table Reason | label: Str {
   head_to_wind   | "head to wind"
   unsteady       | "unsteady"
   settling       | "settling"
+  too_short      | "too short"
 }
 
 pub type Kind = leg(Tack) | turn(Turn) | rejected(Reason)

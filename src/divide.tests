@@ -1,0 +1,121 @@
+import ./simulator { Boat, mast_height }
+import ./wind { Rig }
+
+fn stretches_of(track: Track) -> List<Stretch> {
+  divide(track, smoothing.breeze(track, wind.solve(track, Rig { mast_height })))
+}
+
+fn kinds_of(boat: Boat) -> List<Kind> { stretches_of(boat.track()).map(each => each.kind) }
+
+test "a lap has each kind of turn, whichever way the wind blows" {
+  var boat = Boat {
+    wind_from: each(0.0, 45.0, 200.0),
+    roll: 4.0,
+    noise: 1.0,
+    step_ms: each(250, 2000),
+  }
+
+  boat.beat(legs: 2, seconds: 60)
+  for angle in [-150.0, -210.0] {
+    boat.turn_to(angle)
+    boat.hold(60)
+  }
+
+  expect kinds_of(boat) == [
+    :rejected(:settling),
+    :leg(:starboard),
+    :turn(:tack),
+    :leg(:port),
+    :turn(:course_change),
+    :leg(:port),
+    :turn(:gybe),
+    :leg(:starboard),
+  ]
+}
+
+test "a slow tack that stops the boat is still one tack" {
+  var boat = Boat {}
+  boat.hold(60)
+  boat.turn_to(-45.0, seconds: each(20, 60), slowing: 1.0)
+  boat.hold(60)
+  expect kinds_of(boat) == [:rejected(:settling), :leg(:starboard), :turn(:tack), :leg(:port)]
+}
+
+test "a pause, a change of setup or a long rest between two legs isn't a turn" {
+  var boat = Boat {}
+  boat.hold(60)
+  match each(0..3) {
+    0 => boat.time += 6000
+    1 => boat.setup = "sling"
+    else => {
+      boat.turn_to(0.0)
+      boat.hold(100)
+    }
+  }
+
+  boat.turn_to(-45.0)
+  boat.hold(60)
+  expect kinds_of(boat).filter(kind => kind is not :rejected(_)) == [:leg(:starboard), :leg(:port)]
+}
+
+test "a dead run is one leg, though the vane swings from side to side" {
+  var boat = Boat { angle: 180.0, noise: 1.0 }
+  boat.hold(200)
+  expect kinds_of(boat) is [:rejected(:settling), :leg(_)]
+}
+
+test "what isn't sailing is rejected, with its reason" {
+  (start, seconds, reason) = each(
+    (Boat { setup: "" }, 60, Reason.no_setup),
+    (Boat { speed: 0.2 }, 60, Reason.stopped),
+    (Boat { wind_speed: 1.0 }, 60, Reason.calm),
+    (Boat { angle: 5.0 }, 60, Reason.head_to_wind),
+    (Boat {}, 30, Reason.too_short),
+  )
+  var boat = copy start
+  boat.hold(seconds)
+  expect kinds_of(boat) == [:rejected(reason)]
+}
+
+test "a knockdown or a swerve is cut out of a leg" {
+  var boat = Boat {}
+  boat.hold(200)
+  boat.poses[60].lean = -60.0
+  for at in 130..135 { boat.poses[at].heading += 40.0 }
+
+  stretches = stretches_of(boat.track())
+  expect stretches.has(Stretch {
+    span: Span { start: 60, end: 61 },
+    kind: :rejected(:knocked_down),
+  })
+
+  expect stretches.first_where(each => each.span.end > 130)?.kind == :rejected(:unsteady)
+  expect kinds_of(boat).filter(kind => kind is not :rejected(_)) == [Kind.leg(:starboard); 3]
+}
+
+expect stretches_of(Track.new()) == []
+
+type Move = hold(seconds: u8) | turn(degrees: i8) | pause | change_setup
+
+test "whatever is sailed, each turn lies between two legs of one setup" (moves: [Move; 8]) {
+  var boat = Boat { noise: 1.0, step_ms: 2000 }
+  boat.hold(60)
+  for move in moves {
+    match move {
+      :hold(seconds) => boat.hold(seconds)
+      :turn(degrees) => boat.turn_to(boat.angle + F64(degrees))
+      :pause => boat.time += 4000
+      :change_setup => boat.setup += "+"
+    }
+  }
+
+  track = boat.track()
+  stretches = stretches_of(track)
+  for at, each in stretches {
+    if each.kind is :leg(_) { expect track.seconds(each.span) >= 20.0 }
+    if each.kind is :turn(_) {
+      expect stretches[at - 1].kind is :leg(_) and stretches[at + 1].kind is :leg(_)
+      expect track.continues(each.span.start) and track.continues(each.span.end)
+    }
+  }
+}
