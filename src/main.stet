@@ -2,11 +2,10 @@
 import cli
 import io
 import system
-import ./divide { divide }
+import ./analysis { analyze }
 import ./log_file { LogError, LogFile }
 import ./sample_sheet
-import ./smoothing
-import ./wind { MastHeight, Rig }
+import ./wind { MastHeight }
 
 // Recovers the true wind from a boat's instruments, and shows where speed was lost.
 type Command =
@@ -36,9 +35,8 @@ fn print_samples(file: cli.File, options: SamplesOptions) {
   log = read_log(file)
   for warning in log.warnings() { Log.line("truewind: {system.unquoted_line(warning)}") }
 
-  true_wind = wind.solve(log.track, Rig { mast_height: options.mast })
-  stretches = divide(log.track, smoothing.breeze(log.track, true_wind))
-  io.with_stdout(add => sample_sheet.write(log.track, true_wind, stretches, add))
+  found = analyze(log.track, options.mast)
+  io.with_stdout(add => sample_sheet.write(log.track, found.wind, found.stretches, add))
 }
 
 fn run(command: Command) {

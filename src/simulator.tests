@@ -7,7 +7,15 @@ import ./track { Reading, Track }
 pub const mast_height = 6.0
 
 // The boat and the real wind at one moment.
-pub data Pose { time: Int, speed: F64, heading: F64, lean: F64, wind_speed: F64, setup: Text }
+pub data Pose {
+  time: Int,
+  speed: F64,
+  heading: F64,
+  lean: F64,
+  wind_from: F64,
+  wind_speed: F64,
+  setup: Text,
+}
 
 pub data Boat {
   wind_from: F64 = 0.0,
@@ -37,6 +45,7 @@ pub fn Boat.turn_to(edit self, angle: F64, seconds: Int = 8, slowing: F64 = 0.5)
       speed: @speed * (1.0 - slowing * phase.sin().powi(2)),
       heading: (@wind_from - now).floor_mod(360.0),
       lean: -20.0 * now.to_radians().sin() + @roll * (tau * F64(@time) / 4000.0).sin(),
+      wind_from: @wind_from,
       wind_speed: @wind_speed,
       setup: @setup,
     })
@@ -108,7 +117,7 @@ fn Boat.masthead_wind(self, at: Int) -> (F64, F64) {
   hours = F64(after.time - before.time) / 3_600_000.0
   (mast_before, mast_after) = (before.tilted(before.lean), after.tilted(after.lean))
   (forward, sideways) = (pose.forward(), pose.tilted(pose.lean + 90.0))
-  upwind = [@wind_from.to_radians().cos(), @wind_from.to_radians().sin(), 0.0]
+  upwind = [pose.wind_from.to_radians().cos(), pose.wind_from.to_radians().sin(), 0.0]
 
   var ahead = 0.0, across = 0.0
   for axis in 0..3 {

@@ -88,3 +88,10 @@ pub fn Track.opening(self, span: Span, ms: Size) -> Span {
   while end < span.end and @times[end] - @times[span.start] < ms { end += 1 }
   Span { start: span.start, end }
 }
+
+// The mean of `value_at` over a span that lasts some time, with each sample weighted by its step.
+pub fn Track.mean(self, span: Span, value_at: fn(Size) -> F64) -> F64 {
+  var total = 0.0
+  for at in span.start..span.end { total += value_at(at) * F64(@steps[at]) }
+  total / F64(@duration_ms(span))
+}

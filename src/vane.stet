@@ -1,0 +1,152 @@
+// Estimates how crooked the wind vane is, by comparing the legs on either side of each tack.
+import ./plain_wind
+import ./stretch { Stretch, Tack }
+import ./track { Reading, Span, Track }
+import ./wind { MastHeight, Rig }
+
+pub const min_steady_ms = 120_000  // on each tack
+pub const min_tacks = 2
+
+const max_tacking_degrees = 120.0  // Two legs that are further apart weren't both close-hauled.
+const symmetry_tolerance = 3.0
+
+// A gust of one knot moves an estimate by the wind some ten degrees, so it takes more tacks, in
+// closer agreement, to rule out luck.
+const min_wind_tacks = 6
+const wind_tolerance = 1.0
+const max_lopsided_degrees = 10.0  // If the methods differ by more, some other instrument is wrong.
+
+// :symmetry supposes that the sailor points equally high on both tacks. :steady_wind supposes only
+// that the wind's speed doesn't change when the boat tacks.
+pub type Method = symmetry | steady_wind
+
+pub type Verdict =
+  | corrected(offset: F32, method: Method)
+  | too_little_sailing
+  | too_few_tacks
+  | tacks_disagree
+
+// The verdict, and the steady close-hauled sailing that it rests on.
+pub type Vane {
+  pub readonly verdict: Verdict,
+  pub readonly tack_count: Size,
+  pub readonly port_ms: Int,
+  pub readonly starboard_ms: Int,
+}
+  claim if @verdict is :corrected(_, _) { @port_ms >= 120_000 and @starboard_ms >= 120_000 }
+
+// The degrees to take off each of the vane's readings.
+pub fn Vane.offset(self) -> F32 {
+  claim result == 0.0 or @verdict is :corrected(_, _)
+
+  if @verdict is :corrected(offset, _) { offset } else { 0.0 }
+}
+
+// The vane's offset according to one tack, by each method.
+data Estimate { by_symmetry: F64, by_wind: F64 }
+
+// All the time that was spent in legs on one tack.
+spec fn time_in_legs(track: Track, stretches: [Stretch], tack: Tack) -> Int {
+  stretches.sum(each => if each.kind == :leg(tack) { time_in(track, each.span) } else { 0 })
+}
+
+spec fn time_in(track: Track, span: Span) -> Int {
+  claim result >= 0
+
+  if span.end <= track.steps.size { track.steps[span.start..span.end].sum() } else { 0 }
+}
+
+pub fn estimate(track: Track, mast_height: MastHeight, stretches: [Stretch]) -> Vane {
+  // A tack is credited only with time in its own legs.
+  claim result.port_ms <= time_in_legs(track, stretches, :port)
+  claim result.starboard_ms <= time_in_legs(track, stretches, :starboard)
+
+  var estimates = List<Estimate>(), is_compared = List.filled(stretches.size, false)
+  for at in 1..stretches.size - 1 {
+    if stretches[at].kind is not :turn(:tack) { continue }
+    before = mean_reading(track, stretches[at - 1].span)
+    after = mean_reading(track, stretches[at + 1].span)
+    estimates.push(compare_legs(before, after, mast_height) else continue)
+    (is_compared[at - 1], is_compared[at + 1]) = (true, true)
+  }
+
+  port_ms = steady_ms(track, stretches, is_compared, :port)
+  starboard_ms = steady_ms(track, stretches, is_compared, :starboard)
+  has_enough = port_ms >= min_steady_ms and starboard_ms >= min_steady_ms
+  verdict = if has_enough { weigh(estimates) } else { :too_little_sailing }
+  Vane { verdict, tack_count: estimates.size, port_ms, starboard_ms }
+}
+
+fn steady_ms(track: Track, stretches: [Stretch], is_compared: [Bool], tack: Tack) -> Int {
+  claim result <= time_in_legs(track, stretches, tack)
+
+  var total = 0
+  for at, each in stretches {
+    invariant total <= time_in_legs(track, stretches[..at], tack)
+
+    if is_compared[at] and each.kind == :leg(tack) { total += track.duration_ms(each.span) }
+  }
+
+  total
+}
+
+// The heading isn't needed. The wind's angle is averaged as a vector, so that a vane that swings
+// across the stern isn't taken to point ahead.
+fn mean_reading(track: Track, leg: Span) -> Reading {
+  ahead = track.mean(leg, at => track.wind_angles[at].to_radians().cos())
+  across = track.mean(leg, at => track.wind_angles[at].to_radians().sin())
+  Reading {
+    speed: F32(track.mean(leg, at => track.speeds[at])),
+    heading: 0.0,
+    lean: F32(track.mean(leg, at => track.leans[at])),
+    wind_angle: F32(across.atan2(ahead).to_degrees()),
+    wind_speed: F32(track.mean(leg, at => track.wind_speeds[at])),
+  }
+}
+
+// Returns none unless the legs were close-hauled.
+fn compare_legs(before: Reading, after: Reading, mast_height: MastHeight) -> Estimate? {
+  // Equal and opposite angles would cancel, so what's left over is the vane's doing.
+  by_symmetry = (before.wind_angle + after.wind_angle) / 2.0
+  rig = Rig { mast_height, vane_offset: by_symmetry }
+  tacking_degrees =
+    plain_wind.true_wind(before, rig).1.abs() + plain_wind.true_wind(after, rig).1.abs()
+  if tacking_degrees > max_tacking_degrees { return none }
+
+  // A crooked vane also makes the wind seem stronger on one tack. That jump is nearly proportional
+  // to the error, so two trials show where it would vanish.
+  jump = wind_speed_jump(before, after, rig)
+  jump_per_degree =
+    wind_speed_jump(before, after, Rig { ..rig, vane_offset: by_symmetry + 1.0 }) - jump
+  Estimate { by_symmetry, by_wind: F64(by_symmetry) - jump / jump_per_degree }
+}
+
+fn wind_speed_jump(before: Reading, after: Reading, rig: Rig) -> F64 {
+  plain_wind.true_wind(after, rig).0 - plain_wind.true_wind(before, rig).0
+}
+
+// Symmetry isn't upset by gusts, but it blames the vane when a sailor is stronger on one side. So
+// the wind overrules it on a day that's steady enough to show the difference.
+fn weigh(estimates: [Estimate]) -> Verdict {
+  if estimates.size < min_tacks { return :too_few_tacks }
+  by_symmetry = consensus(estimates.map(each => each.by_symmetry), symmetry_tolerance)
+    else return :tacks_disagree
+
+  if estimates.size >= min_wind_tacks
+      and consensus(estimates.map(each => each.by_wind), wind_tolerance) is some(by_wind)
+      and wind_tolerance < (by_wind - by_symmetry).abs() <= max_lopsided_degrees {
+    return :corrected(F32(by_wind), :steady_wind)
+  }
+
+  :corrected(F32(by_symmetry), :symmetry)
+}
+
+// Returns the median, if more than two thirds of the values are within `tolerance` of it.
+fn consensus(values: [F64], tolerance: F64) -> F64? {
+  require not values.is_empty()
+
+  sorted = values.sorted_by(value => value)
+  median = (sorted[(sorted.size - 1) / 2] + sorted[sorted.size / 2]) / 2.0
+  agreeing = values.count(value => (value - median).abs() <= tolerance)
+  if agreeing * 3 > values.size * 2 { median } else { none }
+}

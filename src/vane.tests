@@ -1,0 +1,84 @@
+import ./analysis { analyze }
+import ./simulator { Boat }
+import ./units { degrees_apart }
+
+fn vane_of(boat: Boat) -> Vane { analyze(boat.track(), simulator.mast_height).vane }
+
+// Sails a leg of 100 seconds at each angle.
+fn sail(angles: [F64], vane_offset: F64) -> Boat {
+  var boat = Boat { angle: angles[0], vane_offset }
+  for angle in angles {
+    boat.turn_to(angle)
+    boat.hold(100)
+  }
+
+  boat
+}
+
+test "a crooked vane is found through waves and noise" {
+  vane_offset = each(-20.0, 0.0, 6.0)
+  var boat = Boat { vane_offset, roll: 4.0, noise: 1.0 }
+  boat.beat(legs: 4, seconds: 90)
+  expect vane_of(boat).verdict is :corrected(offset, :symmetry)
+    and degrees_apart(offset, vane_offset) < 0.5
+}
+
+test "the correction gives back the real wind" {
+  found = analyze(sail([45.0, -45.0, 45.0, -45.0], 7.0).track(), simulator.mast_height)
+  expect found.wind.directions.all(direction => degrees_apart(direction, 0.0) < 0.5)
+  expect found.wind.speeds.all(speed => (speed - 10.0).abs() < 0.1)
+}
+
+test "two minutes on each tack is enough, and a second less isn't" {
+  (seconds, is_enough) = each((119, false), (120, true))
+  (angle, outer, middle) =
+    each((45.0, Tack.starboard, Tack.port), (-45.0, Tack.port, Tack.starboard))
+  var boat = Boat { angle, vane_offset: 6.0 }
+  boat.beat(legs: 3, seconds: 150)
+  stretches = [
+    Stretch { span: Span { start: 0, end: 140 }, kind: :leg(outer) },
+    Stretch { span: Span { start: 140, end: 170 }, kind: :turn(:tack) },
+    Stretch { span: Span { start: 170, end: 170 + seconds }, kind: :leg(middle) },
+    Stretch { span: Span { start: 170 + seconds, end: 330 }, kind: :turn(:tack) },
+    Stretch { span: Span { start: 330, end: 466 }, kind: :leg(outer) },
+  ]
+
+  found = estimate(boat.track(), simulator.mast_height, stretches)
+  expect min(found.port_ms, found.starboard_ms) == if is_enough { 120_000 } else { 119_000 }
+  expect (found.verdict is :too_little_sailing) == not is_enough
+  expect found.offset().round() == if is_enough { 6.0 } else { 0.0 }
+}
+
+test "one tack alone, reaches and gybes say nothing about the vane" {
+  angles = each([45.0; 4], [90.0, -90.0, 90.0, -90.0], [150.0, 210.0, 150.0, 210.0])
+  expect vane_of(sail(angles, 6.0)).verdict == :too_little_sailing
+}
+
+test "a single tack has nothing to be checked against" {
+  var boat = Boat { vane_offset: 6.0 }
+  boat.beat(legs: 2, seconds: 200)
+  expect vane_of(boat).verdict == :too_few_tacks
+}
+
+test "tacks that disagree correct nothing, but one odd tack is outvoted" {
+  expect vane_of(sail([70.0, -40.0, 40.0, -70.0], 0.0)).verdict == :tacks_disagree
+  expect (vane_of(sail([45.0, -45.0, 45.0, -45.0, 70.0], 3.0)).offset() - 3.0).abs() < 0.1
+}
+
+test "a sailor who points lower on one side isn't taken for a crooked vane in a steady wind" {
+  vane_offset = each(0.0, 5.0)
+  boat = sail([42.0, -52.0, 42.0, -52.0, 42.0, -52.0, 42.0], vane_offset)
+  expect vane_of(boat).verdict is :corrected(offset, :steady_wind)
+    and degrees_apart(offset, vane_offset) < 0.2
+}
+
+test "gusts and shifts aren't taken for a crooked vane" {
+  var boat = Boat {}
+  for knots in [10.0, 12.0, 9.0, 11.5, 10.5, 13.0, 9.5, 10.0] {
+    (boat.wind_speed, boat.wind_from) = (knots, knots * 3.0)
+    boat.turn_to(-boat.angle)
+    boat.hold(60)
+  }
+
+  expect vane_of(boat).verdict is :corrected(offset, :symmetry) and offset.abs() < 1.0
+}
