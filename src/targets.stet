@@ -1,0 +1,102 @@
+// The boat's target speeds, from a polar table: a column for each true wind speed, and a row for
+// each true wind angle.
+import csv
+
+pub type Targets {
+  wind_speeds: List<F64>,    // rising, and at least two
+  angles: List<F64>,         // the same
+  speeds: List<List<F64?>>,  // a row for each angle
+}
+
+pub table Problem  | message: Str {
+  not_csv          | "it isn't valid CSV"
+  bad_wind_speeds  | "expected a label, and then two or more rising wind speeds from 0 to 100"
+  bad_angle        | "expected an angle from 0 to 180 that's larger than the last"
+  wrong_cell_count | "expected a cell for each wind speed"
+  bad_speed        | "each target has to be blank, or a speed from 0 to 100"
+  too_few_angles   | "the table ends before it has two angles"
+}
+
+pub data TargetsError { line: Int, problem: Problem }
+
+pub fn parse(text: Str) -> Targets {
+  var rows = csv.reader(text, csv.guess_separator(text))
+  read_table(edit rows) catch e {
+    fail match e {
+      Problem(problem) => TargetsError { line: rows.line, problem }
+      csv.ParseError(invalid) => TargetsError { line: invalid.line, problem: :not_csv }
+    }
+  }
+}
+
+fn read_table(edit rows: csv.Reader) -> Targets {
+  if not rows.next() or rows.row.size < 3 { fail Problem.bad_wind_speeds }
+  var wind_speeds = List<F64>(), angles = List<F64>(), speeds = List<List<F64?>>()
+  for cell in rows.row[1..] {
+    wind_speeds.push(next_on_axis(cell, wind_speeds, 100.0) else fail Problem.bad_wind_speeds)
+  }
+
+  while rows.next() {
+    if rows.row.size != wind_speeds.size + 1 { fail Problem.wrong_cell_count }
+    angles.push(next_on_axis(rows.row[0], angles, 180.0) else fail Problem.bad_angle)
+    speeds.push(rows.row[1..].map(cell => read_target(cell)))
+  }
+
+  if angles.size < 2 { fail Problem.too_few_angles }
+  Targets { wind_speeds, angles, speeds }
+}
+
+fn next_on_axis(cell: Str, axis: [F64], high: F64) -> F64? {
+  number = try number_up_to(cell, high)
+  if axis.last() is some(last) and number <= last { none } else { number }
+}
+
+// Polar tables often write 0 where they have no figure.
+fn read_target(cell: Str) -> F64? {
+  if cell.is_blank() { return none }
+  speed = number_up_to(cell, 100.0) else fail Problem.bad_speed
+  if speed.round_to(2) == 0.0 { none } else { speed }
+}
+
+fn number_up_to(cell: Str, high: F64) -> F64? {
+  number = try cell.trim().to_float()
+  if 0.0 <= number <= high { number } else { none }
+}
+
+// Interpolates between the cells around this wind, which may be on either side of the boat. Returns
+// none if one of them is blank.
+pub fn Targets.speed(self, wind_speed: F64, angle: F64) -> F64? {
+  // No target is made up beyond the table.
+  claim if result is not none {
+    is_within(@wind_speeds, wind_speed) and is_within(@angles, angle.abs())
+  }
+
+  (column, across) = try locate(@wind_speeds, wind_speed)
+  (row, down) = try locate(@angles, angle.abs())
+  upper = blend(@speeds[row][column], @speeds[row][column + 1], across)
+  lower = blend(@speeds[row + 1][column], @speeds[row + 1][column + 1], across)
+  blend(upper, lower, down)
+}
+
+spec fn is_within(axis: [F64], value: F64) -> Bool {
+  (any mark in axis { mark <= value }) and (any mark in axis { value <= mark })
+}
+
+// Returns the interval that holds `value`, and how far along it that is, from 0 to 1.
+fn locate(axis: [F64], value: F64) -> (Int, F64)? {
+  claim if result is not none { is_within(axis, value) }
+
+  for at in 0..axis.size - 1 {
+    if axis[at] <= value <= axis[at + 1] {
+      return (at, (value - axis[at]) / (axis[at + 1] - axis[at]))
+    }
+  }
+
+  none
+}
+
+fn blend(from: F64?, to: F64?, share: F64) -> F64? {
+  if share == 0.0 { return from }
+  if share == 1.0 { return to }
+  (try from) * (1.0 - share) + (try to) * share
+}

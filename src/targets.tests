@@ -1,0 +1,34 @@
+const polar = "twa/tws,6,10,14\n40,3,4,0\n60,4,6,7\n180,2,,5\n"
+
+test "targets are interpolated, alike on both tacks, whatever separates the cells" {
+  targets = parse(polar.replace(",", each(",", ";", "\t")))
+  expect targets.speed(6.0, 40.0) == 3.0
+  expect targets.speed(7.0, 50.0) == 3.875
+  expect targets.speed(7.0, -50.0) == 3.875
+  expect targets.speed(14.0, 180.0) == 5.0
+}
+
+test "there's no target beyond the table, or beside a blank or a zero" {
+  (wind_speed, angle) = each((5.9, 50.0), (14.1, 60.0), (8.0, -39.9), (12.0, 50.0), (8.0, 90.0))
+  expect parse(polar).speed(wind_speed, angle) is none
+}
+
+test "a bad table is refused, with its line" {
+  (text, line, problem) = each(
+    ("", 1, Problem.bad_wind_speeds),
+    ("twa,6\n40,3\n60,4", 1, Problem.bad_wind_speeds),
+    ("twa,6,6\n40,3,4\n60,4,5", 1, Problem.bad_wind_speeds),
+    ("twa,6,10\n40,3,4", 2, Problem.too_few_angles),
+    ("twa,6,10\n40,3,4\n30,4,5", 3, Problem.bad_angle),
+    ("twa,6,10\n40,3,4\n181,4,5", 3, Problem.bad_angle),
+    ("twa,6,10\n40,3,4\n60,4", 3, Problem.wrong_cell_count),
+    ("twa,6,10\n40,3,4\n60,4,-5", 3, Problem.bad_speed),
+    ("twa,6,10\n40,3,4\n60,\"4,5", 3, Problem.not_csv),
+  )
+  _ = parse(text) catch e {
+    expect e == TargetsError { line, problem }
+    return
+  }
+
+  panic("the table was accepted")
+}
