@@ -89,9 +89,23 @@ pub fn Track.opening(self, span: Span, ms: Size) -> Span {
   Span { start: span.start, end }
 }
 
+// The samples in the last `ms` of a span that has no gap.
+pub fn Track.closing(self, span: Span, ms: Size) -> Span {
+  var start: Size = span.end - 1
+  while start > span.start and @times[span.end - 1] - @times[start - 1] < ms { start -= 1 }
+  Span { start, end: span.end }
+}
+
 // The mean of `value_at` over a span that lasts some time, with each sample weighted by its step.
 pub fn Track.mean(self, span: Span, value_at: fn(Size) -> F64) -> F64 {
   var total = 0.0
   for at in span.start..span.end { total += value_at(at) * F64(@steps[at]) }
   total / F64(@duration_ms(span))
+}
+
+// The same for angles, from -180 to 180. They're added as vectors, so 179 and -179 don't make 0.
+pub fn Track.mean_angle(self, span: Span, degrees_at: fn(Size) -> F64) -> F64 {
+  along = @mean(span, at => degrees_at(at).to_radians().cos())
+  across = @mean(span, at => degrees_at(at).to_radians().sin())
+  across.atan2(along).to_degrees()
 }

@@ -90,16 +90,12 @@ fn steady_ms(track: Track, stretches: [Stretch], is_compared: [Bool], tack: Tack
   total
 }
 
-// The heading isn't needed. The wind's angle is averaged as a vector, so that a vane that swings
-// across the stern isn't taken to point ahead.
 fn mean_reading(track: Track, leg: Span) -> Reading {
-  ahead = track.mean(leg, at => track.wind_angles[at].to_radians().cos())
-  across = track.mean(leg, at => track.wind_angles[at].to_radians().sin())
   Reading {
     speed: F32(track.mean(leg, at => track.speeds[at])),
-    heading: 0.0,
+    heading: 0.0,  // Neither method needs the compass.
     lean: F32(track.mean(leg, at => track.leans[at])),
-    wind_angle: F32(across.atan2(ahead).to_degrees()),
+    wind_angle: F32(track.mean_angle(leg, at => track.wind_angles[at])),
     wind_speed: F32(track.mean(leg, at => track.wind_speeds[at])),
   }
 }
