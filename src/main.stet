@@ -4,18 +4,30 @@ import io
 import system
 import ./analysis { analyze }
 import ./log_file { LogError, LogFile }
+import ./outing
+import ./outing_report
 import ./sample_sheet
+import ./targets { Targets, TargetsError }
 import ./wind { MastHeight }
 
 // Recovers the true wind from a boat's instruments, and shows where speed was lost.
 type Command =
+  | report(logs: Logs, ReportOptions)       // compare the sailing in each log with the targets
   | samples(log: cli.File, SamplesOptions)  // print each sample's true wind, as CSV
+
+type Logs = List<cli.File> where it.size > 0
+
+data ReportOptions {
+  targets: cli.File,  // the boat's polar table
+  mast: MastHeight,   // the height of the wind sensor above the water
+}
 
 data SamplesOptions {
   mast: MastHeight,  // the height of the wind sensor above the water
 }
 
 Command is cli.Cli
+ReportOptions is cli.Cli { mast as "--mast METERS" }
 SamplesOptions is cli.Cli { mast as "--mast METERS" }
 
 // A file that was read, but can't be used.
@@ -31,6 +43,20 @@ fn read_log(file: cli.File) -> LogFile {
   }
 }
 
+fn read_targets(file: cli.File) -> Targets {
+  targets.parse(io.reader(file.path()).read_all().utf8_lossy()) catch TargetsError(e) {
+    fail BadInput { file: file.text(), message: "line {e.line}: {e.problem.message}" }
+  }
+}
+
+fn print_report(logs: [cli.File], options: ReportOptions) {
+  polar = read_targets(options.targets)
+  outings = logs.map(file => outing.review(file.text(), read_log(file), options.mast, polar))
+  var sections = outings.map(outing_report.text)
+  sections.push(outing_report.legend)
+  io.with_stdout(add => add(sections.join("\n")))
+}
+
 fn print_samples(file: cli.File, options: SamplesOptions) {
   log = read_log(file)
   for warning in log.warnings() { Log.line("truewind: {system.unquoted_line(warning)}") }
@@ -41,6 +67,7 @@ fn print_samples(file: cli.File, options: SamplesOptions) {
 
 fn run(command: Command) {
   match command {
+    :report(logs, options) => print_report(logs, options)
     :samples(log, options) => print_samples(log, options)
   }
 }

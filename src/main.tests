@@ -1,9 +1,21 @@
 // These tests run the real main on a simulated machine.
 import server/scenarios { CommandResult, run_command, write_file }
+import ./simulator { Boat }
 
 const header = "time,speed,heading,lean,wind_angle,wind_speed"
 
-fn with_tool(scene: fn()) { scenarios.run(main, autostart: false, scene) }
+// The target is 0.4 times the wind's speed, at any angle.
+const polar_table = "twa,5,15\n30,2,6\n180,2,6\n"
+
+fn with_tool(scene: fn()) {
+  scenarios.run(main, autostart: false, files: [("polar", polar_table)], scene)
+}
+
+fn report_on(logs: Str) -> Text {
+  ran = run_command("report {logs} --targets polar --mast 6")
+  expect ran.exit_code == 0 and ran.stderr == ""
+  ran.stdout
+}
 
 test "samples prints the wind, and warns of skipped lines" with scenarios {
   with_tool(() => {
@@ -35,6 +47,55 @@ test "the mast's height is required, and has a range" with scenarios {
     for options in ["", " --mast -1", " --mast 101", " --mast nan"] {
       refused = run_command("samples log{options}")
       expect refused.exit_code == 2 and refused.stderr.contains("--mast")
+    }
+  })
+}
+
+test "the report shows the vane, and where speed was lost" with scenarios {
+  var boat = Boat { vane_offset: -5.0, time: 36_000_000 }
+  boat.beat(legs: 3, seconds: 150)
+  for at in 220..230 { boat.poses[at].speed = 3.0 }
+
+  with_tool(() => {
+    write_file("log", boat.log_text())
+    expect report_on("log").starts_with("""
+      == log ==
+      Samples: 466 (418 in legs, 38 in turns, 10 rejected)
+      Vane: corrected. It read 5.1° to port, if the sailor pointed alike on both tacks.
+            2 close-hauled tacks, with steady legs of 2:19 on port and 4:38 on starboard.
+
+      Setup: seat
+      Start     Time  Stretch                     Wind  Angle    Speed  Of target  Lost  Where
+      10:00:00  0:10  rejected: settling
+      10:00:10  2:20  starboard leg       10.0 kn 000°    45°  4.00 kn     100.0%   0 m  [..........]
+      10:02:30  0:19  tack                                                          4 m  4.0 kn down to 2.0, cost 2.0 s
+      10:02:49  2:19  port leg            10.0 kn 000°    45°  3.93 kn      98.3%   5 m  [...--.....] worst 75.1% at 10:03:40
+      10:05:08  0:19  tack                                                          4 m  4.0 kn down to 2.0, cost 2.0 s
+      10:05:27  2:18  starboard leg       10.0 kn 000°    45°  4.00 kn     100.0%   0 m  [..........]
+
+      """)
+  })
+}
+
+test "a log with no samples says so" with scenarios {
+  with_tool(() => {
+    write_file("log", "{header}\n10:00:00,4,0,0,30,9\n")
+    expect report_on("log").starts_with("""
+      == log ==
+      Samples: 0 (0 in legs, 0 in turns, 0 rejected)
+      Skipped line 2: time isn't a number from 0 to 100000000000.
+      Vane: not corrected. That takes 2:00 on each tack.
+      """)
+  })
+}
+
+test "bad targets stop the report" with scenarios {
+  with_tool(() => {
+    write_file("log", header)
+    write_file("polar", "twa,5,15\n30,2\n")
+    expect run_command("report log --targets polar --mast 6") == CommandResult {
+      exit_code: 1,
+      stderr: "truewind: polar: line 2: expected a cell for each wind speed\n",
     }
   })
 }

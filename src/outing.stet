@@ -1,0 +1,41 @@
+// All that the report needs from one log, so that its samples needn't be kept.
+import ./analysis { analyze }
+import ./log_file { LogFile }
+import ./losses { Leg, TurnLoss }
+import ./stretch { Kind }
+import ./targets { Targets }
+import ./track { TimeMs }
+import ./vane { Vane }
+import ./wind { MastHeight }
+
+// A course change isn't measured, since the boat's speed is meant to change with its course.
+pub type Measure = leg(Leg) | turn(TurnLoss) | unmeasured
+
+pub data Entry { kind: Kind, setup: Text, time: TimeMs, ms: Int, samples: Int, measure: Measure }
+
+pub data Outing { name: Text, warnings: List<Text>, vane: Vane, entries: List<Entry> }
+
+pub fn review(name: Str, log: LogFile, mast_height: MastHeight, targets: Targets) -> Outing {
+  track = log.track
+  found = analyze(track, mast_height)
+  var entries = List<Entry>()
+  for at, stretch in found.stretches {
+    span = stretch.span
+    measure: Measure = match stretch.kind {
+      :leg(_) => :leg(losses.measure_leg(track, found.breeze, targets, span))
+      :turn(:tack | :gybe) => :turn(losses.measure_turn(track, found.stretches[at - 1].span, span))
+      :turn(:course_change) | :rejected(_) => :unmeasured
+    }
+
+    entries.push(Entry {
+      kind: stretch.kind,
+      setup: track.setup_at(span.start),
+      time: track.times[span.start],
+      ms: track.duration_ms(span),
+      samples: span.end - span.start,
+      measure,
+    })
+  }
+
+  Outing { name, warnings: log.warnings(), vane: found.vane, entries }
+}

@@ -1,0 +1,117 @@
+// Writes the part of the report that's about one log.
+import printf
+import unicode
+import ./losses { Leg, Score, TurnLoss }
+import ./outing { Entry, Outing }
+import ./vane { Vane, min_steady_ms, min_tacks }
+import ./wording { clock, compass, duration, fixed, percent }
+
+const good_percent = 97.0
+const fair_percent = 90.0
+
+pub const legend = """
+  In [brackets], each mark is a tenth of a leg, from its start to its end:
+    . {good_percent}% of target or more   - {fair_percent}% or more   # less   ? no target
+
+  """
+
+pub fn text(outing: Outing) -> Text {
+  var out = "== {printf.replace_control_chars(outing.name)} ==\n{sample_counts(outing.entries)}\n"
+  for warning in outing.warnings { out.add("{warning}\n") }
+  out.add("Vane: {vane_verdict(outing.vane)}\n      {vane_evidence(outing.vane)}\n")
+
+  for trial in outing.entries.chunks_by(entry => entry.setup[..]) {
+    setup = if trial[0].setup.is_empty() { "(none)" } else { trial[0].setup[..] }
+    out.add("\nSetup: {printf.replace_control_chars(setup)}\n{stretch_table(trial)}")
+  }
+
+  out
+}
+
+fn sample_counts(entries: [Entry]) -> Text {
+  var legs = 0, turns = 0, rejected = 0
+  for entry in entries {
+    match entry.kind {
+      :leg(_) => legs += entry.samples
+      :turn(_) => turns += entry.samples
+      :rejected(_) => rejected += entry.samples
+    }
+  }
+
+  "Samples: {legs + turns + rejected} ({legs} in legs, {turns} in turns, {rejected} rejected)"
+}
+
+fn vane_verdict(vane: Vane) -> Text {
+  match vane.verdict {
+    :corrected(offset, method) => {
+      side = if offset < 0.0 { "port" } else { "starboard" }
+      basis = match method {
+        :symmetry => "if the sailor pointed alike on both tacks"
+        :steady_wind => "by the steady wind, as the sailor pointed unevenly"
+      }
+
+      "corrected. It read {fixed(offset.abs(), 1)}° to {side}, {basis}."
+    }
+    :too_little_sailing => "not corrected. That takes {duration(min_steady_ms)} on each tack."
+    :too_few_tacks => "not corrected. That takes {min_tacks} tacks."
+    :tacks_disagree => "not corrected. The tacks disagree about it."
+  }
+}
+
+fn vane_evidence(vane: Vane) -> Text {
+  "{vane.tack_count.with_noun("close-hauled tack", "close-hauled tacks")}, with steady legs of "
+    + "{duration(vane.port_ms)} on port and {duration(vane.starboard_ms)} on starboard."
+}
+
+fn stretch_table(entries: [Entry]) -> Text {
+  var rows: List<List<Text>> = [
+    ["Start", "Time", "Stretch", "Wind", "Angle", "Speed", "Of target", "Lost", "Where"],
+  ]
+  for entry in entries {
+    var row: List<Text> = [clock(entry.time), duration(entry.ms), entry.kind.label()]
+    match entry.measure {
+      :leg(leg) => row += leg_cells(leg, entry.ms)
+      :turn(loss) => row += turn_cells(loss)
+      :unmeasured => {}
+    }
+
+    rows.push(row)
+  }
+
+  unicode.format_table(rows, [:left, :right, :left, :right, :right, :right, :right, :right])
+}
+
+fn leg_cells(leg: Leg, ms: Int) -> List<Text> {
+  var place = "[{leg.parts.map(mark).join("")}]"
+  if leg.worst is some(spell) and spell.score.percent() is some(worst) and worst < good_percent {
+    place.add(" worst {percent(worst)} at {clock(spell.time)}")
+  }
+
+  if ms - leg.score.ms >= 1000 { place.add(" ({duration(ms - leg.score.ms)} had no target)") }
+
+  [
+    "{fixed(leg.wind_speed, 1)} kn {compass(leg.wind_direction)}",
+    "{fixed(leg.wind_angle, 0)}°",
+    "{fixed(leg.speed, 2)} kn",
+    percent(leg.score.percent()),
+    if leg.score.ms == 0 { "-" } else { "{fixed(leg.score.lost_meters(), 0)} m" },
+    place,
+  ]
+}
+
+fn mark(score: Score) -> Text {
+  reached = score.percent() else return "?"
+  if reached >= good_percent { "." } else if reached >= fair_percent { "-" } else { "#" }
+}
+
+fn turn_cells(loss: TurnLoss) -> List<Text> {
+  slowing = "{fixed(loss.entry_speed, 1)} kn down to {fixed(loss.lowest_speed, 1)}"
+  [
+    "",
+    "",
+    "",
+    "",
+    "{fixed(loss.lost_meters, 0)} m",
+    "{slowing}, cost {fixed(loss.lost_seconds, 1)} s",
+  ]
+}
