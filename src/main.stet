@@ -7,6 +7,7 @@ import ./log_file { LogError, LogFile }
 import ./outing
 import ./outing_report
 import ./sample_sheet
+import ./setups_report
 import ./targets { Targets, TargetsError }
 import ./wind { MastHeight }
 
@@ -54,6 +55,7 @@ fn print_report(logs: [cli.File], options: ReportOptions) {
   outings = logs.map(file => outing.review(file.text(), read_log(file), options.mast, polar))
   var sections = outings.map(outing_report.text)
   sections.push(outing_report.legend)
+  sections.push(setups_report.text(outings))
   io.with_stdout(add => add(sections.join("\n")))
 }
 

@@ -77,6 +77,31 @@ test "the report shows the vane, and where speed was lost" with scenarios {
   })
 }
 
+test "the report ends by comparing the setups" with scenarios {
+  var windy = Boat { setup: "bench", wind_speed: 12.5, speed: 4.5 }
+  var light = Boat { setup: "bucket", wind_speed: 7.5, speed: 2.85 }
+  windy.beat(legs: 3, seconds: 150)
+  light.hold(71)
+
+  with_tool(() => {
+    write_file("mon", windy.log_text())
+    write_file("tue", light.log_text())
+    expect report_on("mon tue").ends_with("""
+      == Setups, best first ==
+      Setup   Of target   Port  Starboard  Scored  No target  Rejected  Tacks  Each cost
+      bucket      95.0%      -      95.0%    1:00       0:00      0:10      0          -
+      bench       90.0%  90.0%      90.0%    6:57       0:00      0:10      2      2.0 s
+
+      Like for like              bucket          bench
+      upwind, under 8 kn  95.0% in 1:00              -
+      upwind, 8 to 14 kn              -  90.0% in 6:57
+
+      Careful: these scores include logs whose vane wasn't corrected: tue
+
+      """)
+  })
+}
+
 test "a log with no samples says so" with scenarios {
   with_tool(() => {
     write_file("log", "{header}\n10:00:00,4,0,0,30,9\n")
@@ -86,6 +111,7 @@ test "a log with no samples says so" with scenarios {
       Skipped line 2: time isn't a number from 0 to 100000000000.
       Vane: not corrected. That takes 2:00 on each tack.
       """)
+    expect report_on("log").contains("There's nothing to compare")
   })
 }
 
