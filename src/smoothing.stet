@@ -1,4 +1,5 @@
 // Averages over a few seconds, which take out the waves and the instruments' jitter.
+import ./fast_trig
 import ./track { Track }
 import ./units { signed_angle }
 import ./wind { Wind }
@@ -8,10 +9,36 @@ const reach_ms = 5000  // how far an average looks each way
 // The true wind that the boat has time to respond to, in the same units as a Wind.
 pub data Breeze { speeds: List<F64>, angles: List<F64> }
 
+// The wind is averaged as a vector over the water. Jitter then cancels, where a mean of speeds
+// would add it to the wind.
 pub fn breeze(track: Track, wind: Wind) -> Breeze {
-  speeds = moving_means(track, wind.speeds.map(speed => F64(speed)), reach_ms, reach_ms)
-  var angles = moving_means(track, unwrapped(wind.angles), reach_ms, reach_ms)
-  for edit angle in angles { angle = signed_angle(angle) }
+  var (north, east) = components(wind.speeds, wind.directions)
+  north = moving_means(track, north, reach_ms, reach_ms)
+  east = moving_means(track, east, reach_ms, reach_ms)
+  seen_from_boat(north, east, moving_means(track, unwrapped(track.headings), reach_ms, reach_ms))
+}
+
+simd fn components(speeds: [F32], directions: [F32]) -> (List<F64>, List<F64>) {
+  require speeds.size == directions.size
+
+  var north = List.filled(speeds.size, 0.0), east = List.filled(speeds.size, 0.0)
+  for at, speed in speeds {
+    (sin, cos) = fast_trig.sin_cos(directions[at])
+    (north[at], east[at]) = (F64(speed * cos), F64(speed * sin))
+  }
+
+  (north, east)
+}
+
+simd fn seen_from_boat(north: [F64], east: [F64], headings: [F64]) -> Breeze {
+  require north.size == east.size == headings.size
+
+  var speeds = List.filled(headings.size, 0.0), angles = List.filled(headings.size, 0.0)
+  for at, heading in headings {
+    speeds[at] = (north[at] * north[at] + east[at] * east[at]).sqrt()
+    angles[at] = signed_angle(F64(fast_trig.atan2(F32(east[at]), F32(north[at]))) - heading)
+  }
+
   Breeze { speeds, angles }
 }
 

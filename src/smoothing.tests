@@ -1,4 +1,6 @@
+import ./simulator { Boat, mast_height }
 import ./track { Reading }
+import ./wind { Rig }
 
 expect unwrapped([359.0, 1.0, 358.0]) == [359.0, 361.0, 358.0]
 
@@ -10,4 +12,14 @@ test "a mean goes by time, and stops at a gap" {
   values = [1.0, 3.0, 8.0, 50.0, 100.0, 200.0]
   expect moving_means(track, values, 1000, 1000) == [2.0, 4.0, 5.5, 50.0, 150.0, 150.0]
   expect moving_means(track, values, 0, 2000) == [4.0, 5.5, 29.0, 50.0, 150.0, 200.0]
+}
+
+// At 100 samples a second, a little jitter in the lean looks like a violent roll.
+test "a fast logger's jitter doesn't make the wind stronger" {
+  var boat = Boat { wind_speed: 6.0, speed: 3.0, noise: 1.0, step_ms: 10 }
+  boat.hold(10)
+  track = boat.track()
+  smooth = breeze(track, wind.solve(track, Rig { mast_height }))
+  expect (smooth.speeds[500] - 6.0).abs() < 0.05
+  expect (smooth.angles[500] - 45.0).abs() < 0.5
 }
