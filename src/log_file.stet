@@ -58,11 +58,11 @@ pub type Parser {
   skipped: Map<Flaw, Skipped> = Map(),
   roles: List<Role> = [],  // empty until the header has been read
   line_number: Int = 0,
-  default_setup: Text,
+  setup: Text,  // of the line that's being read
 }
 
 // `default_setup` names the setup of a log that has no column for it.
-pub fn Parser.new(default_setup: Str) -> Parser { Parser { default_setup } }
+pub fn Parser.new(default_setup: Str) -> Parser { Parser { setup: default_setup } }
 
 pub fn Parser.add_line(edit self, line: [u8]) {
   @line_number += 1
@@ -105,16 +105,18 @@ fn role_of(name: Str) -> Role {
 }
 
 fn Parser.add_sample(edit self, line: [u8]) {
-  var numbers = [0.0; 6], setup = @default_setup
-  cells = csv_cells(line) else fail Flaw.not_csv
-  if cells.size != @roles.size { fail Flaw.wrong_cell_count }
-  for at, cell in cells {
-    match @roles[at] {
+  var numbers = [0.0; 6], cell_count = 0
+  for_each_cell(line, cell => {
+    match @roles.get(cell_count) else fail Flaw.wrong_cell_count {
       :number(column) => numbers[Int(column)] = read_number(cell, column)
-      :setup => setup = unicode.trim(cell)
+      :setup => if cell != @setup { @setup = unicode.trim(cell) }
       :ignored => {}
     }
-  }
+
+    cell_count += 1
+  })
+
+  if cell_count != @roles.size { fail Flaw.wrong_cell_count }
 
   [seconds, speed, heading, lean, wind_angle, wind_speed] = numbers
   time: TimeMs =
@@ -129,7 +131,7 @@ fn Parser.add_sample(edit self, line: [u8]) {
     wind_speed: F32(wind_speed),
   }
 
-  @track.push(time, reading, setup)
+  @track.push(time, reading, @setup)
 }
 
 fn read_number(cell: [u8], column: Column) -> F64 {
@@ -138,6 +140,19 @@ fn read_number(cell: [u8], column: Column) -> F64 {
   }
 
   fail Flaw.bad_number(column)
+}
+
+const needs_csv_rules = ascii_set("\"\r\n")
+
+// Loggers seldom quote anything, so most lines can be split where they lie, with no copying.
+fn for_each_cell(line: [u8], visit: fn(Str) fails Flaw) {
+  if line.find_in(needs_csv_rules) is none and line.utf8() is some(text) {
+    for cell in text.split(',') { visit(cell) }
+    return
+  }
+
+  cells = csv_cells(line) else fail Flaw.not_csv
+  for cell in cells { visit(cell) }
 }
 
 // Each line is read by itself, so that a stray quote can't swallow the lines after it.

@@ -56,3 +56,15 @@ test "a damaged line is either a sample or counted as skipped" (position: u8, by
   log = parser.finish()
   expect log.track.size() + log.skipped.size == 1
 }
+
+test "splitting a line in place gives the CSV library's cells" (position: u8, byte: u8) {
+  var line = copy "1.5, 4.25,,siège".bytes
+  line[position % line.size] = byte
+  var cells = List<Text>()
+  for_each_cell(line, cell => cells.push(cell)) catch _ {
+    expect csv_cells(line) is none
+    return
+  }
+
+  expect csv_cells(line) == cells
+}
