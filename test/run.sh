@@ -22,6 +22,11 @@ printf 'time,speed,heading,lean,wind_angle,wind_speed\n0,3,270,0,53.13,5\n' > lo
 expect_exit 0 "$PROGRAM" samples log.csv --mast 6
 expect_text out '0.000,4.00,90.00,0.00'
 
+examples=$(dirname "$0")/../examples
+expect_exit 0 "$PROGRAM" report "$examples"/*day.csv --targets "$examples/targets.csv" --mast 6
+expect_text out 'bucket and joystick      98.0%'
+expect_text out 'bench and tiller         90.3%'
+
 expect_exit 2 "$PROGRAM" samples missing --mast 6
 expect_text err 'no such file or folder'
 

@@ -1,0 +1,45 @@
+#!/bin/sh
+# Runs large logs through the built program, $PROGRAM, whose vector instructions no other test uses.
+set -eu
+examples=$(dirname "$0")/../examples
+
+# Random readings, with the plain answer beside each in columns that the program ignores. The lean
+# and the heading each change at a steady rate, and the heading crosses north again and again.
+awk 'BEGIN {
+  srand(1)
+  radian = atan2(0, -1) / 180
+  swing = 6 * radian * 3600 / 1852
+  print "time,speed,heading,lean,wind_angle,wind_speed,plain_speed,plain_direction"
+  for (i = 0; i < 100003; i++) {
+    speed = int(rand() * 80) / 10; angle = int(rand() * 3600) / 10; wind = int(rand() * 300) / 10
+    heading = i * 7 % 360; lean = i % 41 * 2 - 40
+    time += (lean == -40) ? 10 : 1  # A gap hides the jump in the lean.
+    ahead = wind * cos(angle * radian) - speed + swing * 7 * sin(lean * radian)
+    across = (wind * sin(angle * radian) - swing * 2) / cos(lean * radian)
+    printf "%d,%s,%d,%d,%s,%s,%.4f,%.4f\n", time, speed, heading, lean, angle, wind,
+      sqrt(ahead ^ 2 + across ^ 2), (heading + atan2(across, ahead) / radian + 360) % 360
+  }
+}' > random.csv
+
+"$PROGRAM" samples random.csv --mast 6 > fast.csv
+paste -d, random.csv fast.csv | awk -F, '
+  function abs(x) { return x < 0 ? -x : x }
+  NR > 1 {
+    apart = abs(($8 - $12 + 540) % 360 - 180)
+    if ($1 != $9 || abs($7 - $10) > 0.01 || $12 < 0 || $12 >= 360 || ($7 >= 1 && apart > 0.05)) {
+      print "fast and plain disagree: " $0
+      exit 1
+    }
+  }'
+
+# A million samples, which is more than a whole day at ten a second.
+awk 'NR == 1 { print; next }
+  { rest[n++] = substr($0, index($0, ",")) }
+  END { for (i = 0; i < 1000000; i++) print i rest[i % n] }' "$examples/monday.csv" > long.csv
+
+"$PROGRAM" report long.csv --targets "$examples/targets.csv" --mast 6 > report
+grep '^Samples: 1000000 ' report
+grep '^Vane: corrected' report
+
+"$PROGRAM" samples long.csv --mast 6 > samples.csv
+awk -F, 'NR > 1 && $1 != NR - 2 { exit 1 } END { if (NR != 1000001) exit 1 }' samples.csv
