@@ -1,8 +1,10 @@
 # Notes
 
 ## Open questions
+- **Is it the vane or the sailor?** One who points lower on one tack looks like a crooked vane, and that may be common among disabled sailors. We tell the two apart when six or more tacks in a steady wind allow it. Otherwise the vane gets the blame, the report says what it assumed, and the split between port and starboard is less sure than the overall score.
 - **How much steady sailing is "enough" to correct a vane?** The spec gives no number. We ask for two minutes close-hauled on each tack.
 - **What is the tolerance between fast and plain directions?** We chose 0.05°, in any wind of a knot or more. A calm has no direction to agree on.
+- **Should leeway and current be removed?** The spec's instruments measure neither, so they aren't. The wind is over the water, and its angle is from the bow.
 
 ## Rules that must always hold
 1. Each of my samples belongs to exactly one leg, turn or rejected stretch.
@@ -11,3 +13,18 @@
 4. The wind that I'm shown doesn't depend on how my boat moved through it.
 5. No setup gets the credit for another's sailing, or for time when nothing was recorded.
 6. A windier day doesn't make a setup look better, and no target is made up beyond my table.
+
+## Other rules
+- A line that can't be read, or repeats the last sample's millisecond, isn't a sample, and doesn't end a leg by itself.
+- There's a gap where samples are over 5 seconds apart, or the clock goes back.
+- The report's times are the log's own, without whole days, so Unix time shows as UTC.
+- Legs are found and scored by the wind averaged over 5 seconds each way. `samples` prints it unaveraged.
+- A sample is rejected for a blank setup, over 45° of lean, a speed under 0.5 knots, a wind under 2 knots or within 20° of the bow, or over 15° between the mean headings of the 5 seconds before and after.
+- A leg starts after 10 steady seconds of settling, and lasts at least 20 more.
+- Within 10° of a dead run, the boat stays on the tack that it had.
+- A turn is all that lies between two legs, even a stall, if the tack changes or the heading changes by 30°. It lasts at most 90 seconds, with no gap or change of setup.
+- Each log gets its own vane correction. Only legs beside a tack through at most 120° count toward it. They're found before the correction, so their times can differ from those of the listed legs.
+- A correction also takes two such tacks, and more than two thirds of them have to be within 3° of their median.
+- A turn's entry speed is the mean of the 15 seconds before it. A course change has no cost.
+- Sailing in a wind that has no target is left out of the scores, and its time is shown.
+- Setup names that differ only in case are one setup.
