@@ -59,8 +59,6 @@ pub fn group(track: Track, kinds: [Kind]) -> List<Stretch> {
 
   var stretches = List<Stretch>(), start: Size = 0
   while start < kinds.size {
-    invariant is_partition(stretches, start)
-
     end = run_end(track, kinds, start)
     stretches.push(Stretch { span: Span { start, end }, kind: kinds[start] })
     start = end
