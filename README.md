@@ -61,7 +61,7 @@ separate the cells. A blank or a 0 means that there's no target.
 4. The legs are scored (src/losses.stet), and added up by setup (src/setups.stet).
 
 [NOTES.md](NOTES.md) has the thresholds and the assumptions. A report on two million samples takes
-about 0.7 s and 180 MB. The SIMD solver needs about 7 ns a sample, and the plain one 30.
+about 0.7 s and 180 MB. The SIMD solver is four to five times as fast as the plain one.
 
 ## What's proved, and what's tested
 Proved, for any log whose analysis finishes:

@@ -77,23 +77,23 @@ inline fn solve_sample(
   (speed, angle, on_compass(track.headings[at] + angle))
 }
 
-// Returns the roll and the yaw, in degrees a second. Headings are subtracted in double precision,
-// since rounding a step across north would be magnified by a fast logger's short steps.
+// Returns the roll and the yaw, in degrees a second. The turns are added in double precision,
+// since those across north or around a spike nearly cancel, and a short step magnifies what's left.
 inline fn rotation(track: Track, before: Size, at: Size, after: Size) -> (F32, F32) {
   ms_before = if before < at { F32(track.steps[before]) } else { 0.0 }
   ms_after = F32(track.steps[at])
-  rate: F32 = 1000.0 / (ms_before + ms_after)
-  weight_before = if ms_before > 0.0 { rate } else { 0.0 }
-  weight_after = if ms_after > 0.0 { rate } else { 0.0 }
+  per_second: F32 = if ms_before + ms_after > 0.0 { 1000.0 / (ms_before + ms_after) } else { 0.0 }
 
-  rolled_before = track.leans[at] - track.leans[before]
-  rolled_after = track.leans[after] - track.leans[at]
-  turned_before = F32(signed_angle(F64(track.headings[at]) - F64(track.headings[before])))
-  turned_after = F32(signed_angle(F64(track.headings[after]) - F64(track.headings[at])))
-  (
-    rolled_before * weight_before + rolled_after * weight_after,
-    turned_before * weight_before + turned_after * weight_after,
-  )
+  // The sample stands in for a neighbor that's beyond a gap.
+  (lean, heading) = (track.leans[at], track.headings[at])
+  lean_before = if ms_before > 0.0 { track.leans[before] } else { lean }
+  lean_after = if ms_after > 0.0 { track.leans[after] } else { lean }
+  heading_before = if ms_before > 0.0 { track.headings[before] } else { heading }
+  heading_after = if ms_after > 0.0 { track.headings[after] } else { heading }
+
+  turned = signed_angle(F64(heading) - F64(heading_before))
+    + signed_angle(F64(heading_after) - F64(heading))
+  ((lean_after - lean_before) * per_second, F32(turned) * per_second)
 }
 
 // The order matters, because adding 360 to a tiny negative angle rounds to 360 itself.

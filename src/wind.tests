@@ -25,7 +25,7 @@ fn any_between(edit rng: random.Rng, low: F64, high: F64) -> F32 {
   F32(low + (high - low) * share)
 }
 
-test "fast and plain agree on anything that a log can hold" (seed: u32, size: u8) {
+fn expect_agreement_at_random(seed: u32, size: u8) {
   var rng = random.new(seed), track = Track.new(), time = 1_000_000
   for _ in 0..size {
     time += [1, 100, 1000, 5000, 5001, -200][rng.below(6)]
@@ -42,6 +42,14 @@ test "fast and plain agree on anything that a log can hold" (seed: u32, size: u8
 
   vane_offset = any_between(edit rng, -90.0, 90.0)
   expect_agreement(track, Rig { mast_height: F64(any_between(edit rng, 0.0, 100.0)), vane_offset })
+}
+
+test "fast and plain agree on anything that a log can hold" (seed: u32, size: u8) {
+  expect_agreement_at_random(seed, size)
+}
+
+test "they agree on a spike whose rise and fall nearly cancel" {
+  expect_agreement_at_random(seed: 514_444_301, size: 23)
 }
 
 test "they agree while both the wind and the bow cross north" {
