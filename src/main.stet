@@ -1,5 +1,6 @@
 // The command line. Only this module touches files.
 import cli
+import cores
 import io
 import system
 import ./analysis { analyze }
@@ -7,6 +8,7 @@ import ./log_file { LogError, LogFile }
 import ./outing
 import ./outing_report
 import ./sample_sheet
+import ./setups { Season }
 import ./setups_report
 import ./targets { Targets, TargetsError }
 import ./wind { MastHeight }
@@ -50,13 +52,34 @@ fn read_targets(file: cli.File) -> Targets {
   }
 }
 
+// Nothing is printed until every log has been read, since a bad one stops the whole report.
+data Draft { sections: List<Text> = [], season: Season = Season.new() }
+
 fn print_report(logs: [cli.File], options: ReportOptions) {
   polar = read_targets(options.targets)
-  outings = logs.map(file => outing.review(file.text(), read_log(file), options.mast, polar))
-  var sections = outings.map(outing_report.text)
-  sections.push(outing_report.legend)
-  sections.push(setups_report.text(outings))
-  io.with_stdout(add => add(sections.join("\n")))
+  finished = cores.fold(
+    logs,
+    :in_order,
+    Draft {},
+    file => {
+      reviewed = outing.review(file.text(), read_log(file), options.mast, polar)
+      (outing_report.text(reviewed), reviewed)
+    },
+    (edit draft, take done) => {
+      (section, reviewed) = take done
+      draft.sections.push(section)
+      draft.season.add(reviewed)
+    },
+  )
+
+  io.with_stdout(add => {
+    for section in finished.sections {
+      add(section)
+      add("\n")
+    }
+
+    add("{outing_report.legend}\n{setups_report.text(finished.season)}")
+  })
 }
 
 fn print_samples(file: cli.File, options: SamplesOptions) {

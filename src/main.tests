@@ -125,3 +125,26 @@ test "bad targets stop the report" with scenarios {
     }
   })
 }
+
+test "logs that are read side by side are reported in order" with scenarios {
+  with_tool(() => {
+    names = ["e", "d", "c", "b", "a"]
+    for position, name in names {
+      var boat = Boat {}
+      boat.hold(100 - 20 * position)
+      write_file("{name}", boat.log_text())
+    }
+
+    titles = report_on(names.join(" ")).lines().filter(line => line.starts_with("== ")).join("")
+    expect titles == "== e ==== d ==== c ==== b ==== a ==== Setups, best first =="
+  })
+}
+
+test "the first bad log stops the report, before anything is printed" with scenarios {
+  with_tool(() => {
+    write_file("good", header)
+    write_file("bad", "")
+    expect run_command("report good bad missing good --targets polar --mast 6")
+      == CommandResult { exit_code: 1, stderr: "truewind: bad: the log is empty\n" }
+  })
+}

@@ -1,4 +1,5 @@
 import ./log_file { LogFile }
+import ./setups { Season }
 import ./setups_report
 import ./simulator { Boat, mast_height }
 import ./targets
@@ -17,7 +18,9 @@ test "any outing gets a report that counts every sample" (passages: [Passage; 6]
 
   log = LogFile { track: boat.track(), skipped: Map() }
   reviewed = outing.review("log", log, mast_height, targets.parse("twa,5,15\n30,2,6\n180,2,6"))
-  report = text(reviewed) + setups_report.text([reviewed])
+  var season = Season.new()
+  season.add(reviewed)
+  report = text(reviewed) + setups_report.text(season)
   expect report.contains("Samples: {boat.poses.size} (")
   expect not report.contains("NaN") and not report.contains("Infinity")
 }

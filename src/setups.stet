@@ -34,17 +34,27 @@ pub data Setup {
   seconds_lost_tacking: F64 = 0.0,
 }
 
-// The best setup comes first, and those with no score come last.
-pub fn rank(outings: [Outing]) -> List<Setup> {
-  var by_name = Map<Text, Setup>()
-  for outing in outings {
-    for entry in outing.entries {
-      if entry.setup.is_empty() { continue }
-      by_name.get_or_insert(unicode.name_key(entry.setup), Setup { name: entry.setup }).add(entry)
-    }
-  }
+// The totals so far, so that no outing has to be kept once it's been added.
+pub type Season {
+  by_name: Map<Text, Setup> = Map(),
+  pub readonly uncorrected_logs: List<Text> = [],
+}
 
-  by_name.values().sorted_by(setup => (setup.score.ms == 0, -(setup.score.percent() else 0.0)))
+pub fn Season.new() -> Season { Season {} }
+
+pub fn Season.add(edit self, outing: Outing) {
+  if outing.vane.verdict is not :corrected(_, _) { @uncorrected_logs.push(outing.name) }
+  for trial in outing.entries.chunks_by(entry => entry.setup[..]) {
+    name = trial[0].setup
+    if name.is_empty() { continue }
+    edit setup = @by_name.get_or_insert(unicode.name_key(name), Setup { name })
+    for entry in trial { setup.add(entry) }
+  }
+}
+
+// The best setup comes first, and those with no score come last.
+pub fn Season.ranking(self) -> List<Setup> {
+  @by_name.values().sorted_by(setup => (setup.score.ms == 0, -(setup.score.percent() else 0.0)))
 }
 
 fn Setup.add(edit self, entry: Entry) {

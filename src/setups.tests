@@ -6,10 +6,13 @@ import ./targets
 const polar = "twa,5,15\n30,1.7,5.1\n60,2.3,6.9"
 
 fn ranking(boats: [Boat]) -> List<Setup> {
-  rank(boats.map(boat => {
+  var season = Season.new()
+  for boat in boats {
     log = LogFile { track: boat.track(), skipped: Map() }
-    outing.review("log", log, mast_height, targets.parse(polar))
-  }))
+    season.add(outing.review("log", log, mast_height, targets.parse(polar)))
+  }
+
+  season.ranking()
 }
 
 fn is_near(score: Score, percent: F64) -> Bool {

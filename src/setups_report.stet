@@ -1,22 +1,19 @@
 // Writes the part of the report that compares the setups.
 import printf
 import unicode
-import ./outing { Outing }
-import ./setups { Conditions, Course, Setup, Strength }
+import ./setups { Conditions, Course, Season, Setup, Strength }
 import ./wording { duration, fixed, percent }
 
-pub fn text(outings: [Outing]) -> Text {
-  ranked = setups.rank(outings)
+pub fn text(season: Season) -> Text {
+  ranked = season.ranking()
   var out = "== Setups, best first ==\n{overall_table(ranked)}\n"
   if ranked.all(setup => setup.score.ms == 0) {
     return out + "There's nothing to compare: no steady sailing was in a wind that has a target.\n"
   }
 
   out.add(conditions_table(ranked))
-  unchecked =
-    outings.filter(each => each.vane.verdict is not :corrected(_, _)).map(each => each.name)
-  if not unchecked.is_empty() {
-    names = printf.replace_control_chars(unchecked.join(", "))
+  if not season.uncorrected_logs.is_empty() {
+    names = printf.replace_control_chars(season.uncorrected_logs.join(", "))
     out.add("\nCareful: these scores include logs whose vane wasn't corrected: {names}\n")
   }
 
