@@ -2,7 +2,7 @@ import ./simulator { Boat, mast_height }
 import ./wind { Rig }
 
 fn stretches_of(track: Track) -> List<Stretch> {
-  divide(track, smoothing.breeze(track, wind.solve(track, Rig { mast_height })))
+  divide(track, smoothing.breeze(track, Rig { mast_height }))
 }
 
 fn kinds_of(boat: Boat) -> List<Kind> { stretches_of(boat.track()).map(each => each.kind) }

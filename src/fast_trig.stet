@@ -8,8 +8,13 @@ pub inline fn sin_cos(degrees: F32) -> (F32, F32) {
   // Taking off half turns is exact in degrees, and each one flips both signs.
   half_turns = (degrees * (1.0 / 180.0)).round_half_even()
   sign: F32 = if (half_turns * 0.5).floor() * 2.0 == half_turns { 1.0 } else { -1.0 }
-  rest = degrees - 180.0 * half_turns
-  (sign * small_sin(rest), sign * small_sin(90.0 - rest.abs()))
+  (sin, cos) = acute_sin_cos(degrees - 180.0 * half_turns)
+  (sign * sin, sign * cos)
+}
+
+// The same, from -90 to 90 degrees.
+pub inline fn acute_sin_cos(degrees: F32) -> (F32, F32) {
+  (small_sin(degrees), small_sin(90.0 - degrees.abs()))
 }
 
 // Taylor's series, which is as good as an F32 from -90 to 90 degrees.

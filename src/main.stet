@@ -87,7 +87,14 @@ fn print_samples(file: cli.File, options: SamplesOptions) {
   for warning in log.warnings() { Log.line("truewind: {system.unquoted_line(warning)}") }
 
   found = analyze(log.track, options.mast)
-  io.with_stdout(add => sample_sheet.write(log.track, found.wind, found.stretches, add))
+  io.with_stdout(add => add(sample_sheet.header))
+  _ = cores.fold(
+    sample_sheet.pages(log.track),
+    :in_order,
+    0,
+    page => sample_sheet.page_text(log.track, found.rig, found.stretches, page),
+    (edit _, take text) => io.with_stdout(add => add(text)),
+  )
 }
 
 fn run(command: Command) {

@@ -1,13 +1,16 @@
 // Works out the true wind a sample at a time, in double precision, with the library's trigonometry.
 import ./track { Reading, Track }
 import ./units { knot, signed_angle }
-import ./wind { Rig, Wind }
+import ./wind { Rig }
 
 // How fast the boat is rolling and turning to starboard, in degrees a second.
 pub data Rotation { roll: F64 = 0.0, yaw: F64 = 0.0 }
 
-pub fn solve(track: Track, rig: Rig) -> Wind {
-  var wind = Wind {}
+// The columns of a Wind, for a whole log.
+pub data LogWind { speeds: List<F32> = [], angles: List<F32> = [], directions: List<F32> = [] }
+
+pub fn solve(track: Track, rig: Rig) -> LogWind {
+  var wind = LogWind {}
   for at in 0..track.size() {
     (speed, angle) = true_wind(track.reading_at(at), rig, rotation_at(track, at))
     wind.speeds.push(F32(speed))

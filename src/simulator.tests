@@ -2,7 +2,10 @@
 // masthead through space, so it shares no formula with the code that recovers the wind.
 import math { pi, tau }
 import random
-import ./track { Reading, Track }
+import ./plain_wind { LogWind }
+import ./track { Reading, Span, Track }
+import ./wind { Rig, Wind }
+import ./window { Window }
 
 pub const mast_height = 6.0
 
@@ -128,4 +131,43 @@ fn Boat.masthead_wind(self, at: Int) -> (F64, F64) {
   }
 
   (across.atan2(ahead).to_degrees(), ahead.hypot(across))
+}
+
+// Gathers the SIMD solver's answers for a whole log.
+pub fn fast_wind(track: Track, rig: Rig) -> LogWind {
+  var whole = LogWind {}, samples = Window {}, part = Wind {}
+  while whole.speeds.size < track.size() {
+    samples.load(track, Span { start: whole.speeds.size, end: track.size() })
+    part.solve(samples, rig)
+    whole.speeds.extend(part.speeds[..samples.size])
+    whole.angles.extend(part.angles[..samples.size])
+    whole.directions.extend(part.directions[..samples.size])
+  }
+
+  whole
+}
+
+// Favors the ends and the middle of the range.
+pub fn any_between(edit rng: random.Rng, low: F64, high: F64) -> F32 {
+  share = if rng.chance(0.3) { F64(rng.below(3)) / 2.0 } else { rng.float() }
+  F32(low + (high - low) * share)
+}
+
+// Any readings at all, with any steps between them.
+pub fn any_track(edit rng: random.Rng, size: Size) -> Track {
+  var track = Track.new(), time = 1_000_000
+  for _ in 0..size {
+    time += [1, 100, 1000, 5000, 5001, -200][rng.below(6)]
+    reading = Reading {
+      speed: any_between(edit rng, 0.0, 100.0),
+      heading: any_between(edit rng, 0.0, 360.0),
+      lean: any_between(edit rng, -80.0, 80.0),
+      wind_angle: any_between(edit rng, -180.0, 180.0),
+      wind_speed: any_between(edit rng, 0.0, 100.0),
+    }
+
+    track.push(time, reading, "seat")
+  }
+
+  track
 }

@@ -1,8 +1,9 @@
 // Averages over a few seconds, which take out the waves and the instruments' jitter.
 import ./fast_trig
-import ./track { Track }
+import ./track { Span, Track }
 import ./units { signed_angle }
-import ./wind { Wind }
+import ./wind { Rig, Wind }
+import ./window { Window }
 
 const reach_ms = 5000  // how far an average looks each way
 
@@ -11,20 +12,23 @@ pub data Breeze { speeds: List<F64>, angles: List<F64> }
 
 // The wind is averaged as a vector over the water. Jitter then cancels, where a mean of speeds
 // would add it to the wind.
-pub fn breeze(track: Track, wind: Wind) -> Breeze {
-  var (north, east) = components(wind.speeds, wind.directions)
+pub fn breeze(track: Track, rig: Rig) -> Breeze {
+  var (north, east) = components(track, rig)
   north = moving_means(track, north, reach_ms, reach_ms)
   east = moving_means(track, east, reach_ms, reach_ms)
   seen_from_boat(north, east, moving_means(track, unwrapped(track.headings), reach_ms, reach_ms))
 }
 
-simd fn components(speeds: [F32], directions: [F32]) -> (List<F64>, List<F64>) {
-  require speeds.size == directions.size
-
-  var north = List.filled(speeds.size, 0.0), east = List.filled(speeds.size, 0.0)
-  for at, speed in speeds {
-    (sin, cos) = fast_trig.sin_cos(directions[at])
-    (north[at], east[at]) = (F64(speed * cos), F64(speed * sin))
+fn components(track: Track, rig: Rig) -> (List<F64>, List<F64>) {
+  var north = List<F64>(), east = List<F64>(), samples = Window {}, true_wind = Wind {}
+  while north.size < track.size() {
+    samples.load(track, Span { start: north.size, end: track.size() })
+    true_wind.solve(samples, rig)
+    for at, speed in true_wind.speeds[..samples.size] {
+      (sin, cos) = fast_trig.sin_cos(true_wind.directions[at])
+      north.push(F64(speed * cos))
+      east.push(F64(speed * sin))
+    }
   }
 
   (north, east)

@@ -19,7 +19,7 @@ test "a fast logger's jitter doesn't make the wind stronger" {
   var boat = Boat { wind_speed: 6.0, speed: 3.0, noise: 1.0, step_ms: 10 }
   boat.hold(10)
   track = boat.track()
-  smooth = breeze(track, wind.solve(track, Rig { mast_height }))
+  smooth = breeze(track, Rig { mast_height })
   expect (smooth.speeds[500] - 6.0).abs() < 0.05
   expect (smooth.angles[500] - 45.0).abs() < 0.5
 }

@@ -1,4 +1,5 @@
 // One log's samples, kept as a column for each instrument so that vector loops can read them.
+import ./window { Window }
 
 // Samples that are further apart than this have a gap between them.
 pub const max_step_ms = 5000
@@ -32,6 +33,7 @@ pub type Track {
   pub readonly setups: List<u32> = [],  // positions in `setup_names`
   // There's an entry for each change of setup, so a name can come more than once.
   pub readonly setup_names: List<Text> = [],
+  gaps: List<Size> = [],  // the samples that follow a gap
 }
 
 pub fn Track.new() -> Track { Track {} }
@@ -41,6 +43,8 @@ pub fn Track.size(self) -> Size { @times.size }
 pub fn Track.push(edit self, time: TimeMs, reading: Reading, setup: Str) {
   if @times.last() is some(previous) and 0 < time - previous <= max_step_ms {
     @steps[@steps.size - 1] = u16(time - previous)
+  } else {
+    @gaps.push(@size())
   }
 
   if not (@setup_names.last() is some(current) and current == setup) { @setup_names.push(setup) }
@@ -70,6 +74,25 @@ pub fn Track.reading_at(self, at: Size) -> Reading {
 
 // The first sample counts as following a gap.
 pub fn Track.follows_gap(self, at: Size) -> Bool { at == 0 or @steps[at - 1] == 0 }
+
+// The samples from the gap before this one to the gap after it.
+pub fn Track.recording_at(self, at: Size) -> Span {
+  next = @gaps.partition_point(start => start <= at)
+  Span { start: @gaps[next - 1], end: @gaps.get(next) else @size() }
+}
+
+// Copies a span's samples into a window's columns, starting at item `to`.
+pub fn Track.unpack(self, span: Span, edit samples: Window, to: Size) {
+  for at in span.start..span.end {
+    item = to + at - span.start
+    samples.times[item] = F64(@times[at])
+    samples.speeds[item] = @speeds[at]
+    samples.headings[item] = @headings[at]
+    samples.leans[item] = @leans[at]
+    samples.wind_angles[item] = @wind_angles[at]
+    samples.wind_speeds[item] = @wind_speeds[at]
+  }
+}
 
 // Whether a sample carries on from the one before it, with no gap and no change of setup.
 pub fn Track.continues(self, at: Size) -> Bool {

@@ -24,9 +24,10 @@ test "a crooked vane is found through waves and noise" {
 }
 
 test "the correction gives back the real wind" {
-  found = analyze(sail([45.0, -45.0, 45.0, -45.0], 7.0).track(), simulator.mast_height)
-  expect found.wind.directions.all(direction => degrees_apart(direction, 0.0) < 0.5)
-  expect found.wind.speeds.all(speed => (speed - 10.0).abs() < 0.1)
+  track = sail([45.0, -45.0, 45.0, -45.0], 7.0).track()
+  found = simulator.fast_wind(track, analyze(track, simulator.mast_height).rig)
+  expect found.directions.all(direction => degrees_apart(direction, 0.0) < 0.5)
+  expect found.speeds.all(speed => (speed - 10.0).abs() < 0.1)
 }
 
 test "two minutes on each tack is enough, and a second less isn't" {

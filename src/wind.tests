@@ -1,13 +1,13 @@
 import random
 import ./plain_wind
-import ./simulator { Boat, mast_height }
-import ./track { Reading }
+import ./simulator { Boat, any_between, any_track, fast_wind, mast_height }
+import ./track { Reading, Track }
 import ./units { degrees_apart }
 
 const tolerance_degrees = 0.05
 
 fn expect_agreement(track: Track, rig: Rig) {
-  (fast, plain) = (solve(track, rig), plain_wind.solve(track, rig))
+  (fast, plain) = (fast_wind(track, rig), plain_wind.solve(track, rig))
   expect fast.directions.size == track.size()
   for at, speed in plain.speeds {
     expect 0.0 <= fast.directions[at] < 360.0
@@ -19,27 +19,9 @@ fn expect_agreement(track: Track, rig: Rig) {
   }
 }
 
-// Favors the ends and the middle of the range.
-fn any_between(edit rng: random.Rng, low: F64, high: F64) -> F32 {
-  share = if rng.chance(0.3) { F64(rng.below(3)) / 2.0 } else { rng.float() }
-  F32(low + (high - low) * share)
-}
-
 fn expect_agreement_at_random(seed: u32, size: u8) {
-  var rng = random.new(seed), track = Track.new(), time = 1_000_000
-  for _ in 0..size {
-    time += [1, 100, 1000, 5000, 5001, -200][rng.below(6)]
-    reading = Reading {
-      speed: any_between(edit rng, 0.0, 100.0),
-      heading: any_between(edit rng, 0.0, 360.0),
-      lean: any_between(edit rng, -80.0, 80.0),
-      wind_angle: any_between(edit rng, -180.0, 180.0),
-      wind_speed: any_between(edit rng, 0.0, 100.0),
-    }
-
-    track.push(time, reading, "seat")
-  }
-
+  var rng = random.new(seed)
+  track = any_track(edit rng, size)
   vane_offset = any_between(edit rng, -90.0, 90.0)
   expect_agreement(track, Rig { mast_height: F64(any_between(edit rng, 0.0, 100.0)), vane_offset })
 }
@@ -55,7 +37,7 @@ test "they agree on a spike whose rise and fall nearly cancel" {
 test "they agree while both the wind and the bow cross north" {
   var boat = Boat { wind_from: each(359.99, 0.0, 0.01), roll: 5.0, noise: 0.01, step_ms: 100 }
   boat.beat(legs: 3, seconds: 5)
-  directions = solve(boat.track(), Rig { mast_height }).directions
+  directions = fast_wind(boat.track(), Rig { mast_height }).directions
   expect directions.any(degrees => degrees < 1.0) and directions.any(degrees => degrees > 359.0)
   expect directions.all(degrees => degrees < 1.0 or degrees > 359.0)
   expect_agreement(boat.track(), Rig { mast_height })
