@@ -1,9 +1,9 @@
-import ./simulator { Boat, mast_height }
-import ./wind { Rig }
+import ./plain_analysis
+import ./simulator { Boat, any_outing, mast_height }
+import ./stretch { Reason }
+import ./track { Reading }
 
-fn stretches_of(track: Track) -> List<Stretch> {
-  divide(track, smoothing.breeze(track, Rig { mast_height }))
-}
+fn stretches_of(track: Track) -> List<Stretch> { divide(track, Rig { mast_height }) }
 
 fn kinds_of(boat: Boat) -> List<Kind> { stretches_of(boat.track()).map(each => each.kind) }
 
@@ -118,4 +118,44 @@ test "whatever is sailed, each turn lies between two legs of one setup" (moves: 
       expect track.continues(each.span.start) and track.continues(each.span.end)
     }
   }
+}
+
+fn expect_plain_stretches(track: Track, closest_angle: F64, job_size: Size) {
+  rig = Rig { mast_height }
+  breeze = plain_analysis.breeze_of(track, rig)
+  expect divide(track, rig, closest_angle, job_size)
+    == plain_analysis.divide(plain_analysis.columns(track), breeze, closest_angle)
+}
+
+test "any outing gets the plain stretches, in jobs of any size" (
+  seed: u32,
+  size: u8,
+  is_strict: Bool,
+) {
+  expect_plain_stretches(
+    any_outing(seed).track(),
+    if is_strict { 20.0 } else { 0.0 },
+    1030 - 4 * Int(size),
+  )
+}
+
+test "a tack is found when each sample is a job of its own" {
+  var boat = Boat {}
+  boat.beat(legs: 2, seconds: 40)
+  expect_plain_stretches(boat.track(), 20.0, job_size: 1)
+}
+
+test "readings that lie exactly on a limit get the plain stretches" {
+  (wind_angle, swerve) = (each(F32(180), F32(-180), F32(0)), each(F32(0), F32(18), F32(342)))
+  var track = Track.new()
+  for second in 0..100 {
+    heading = if second < 50 { 0.0 } else { swerve }
+    track.push(
+      second * 1000,
+      Reading { speed: 0.5, heading, lean: 45.0, wind_angle, wind_speed: 2.5 },
+      "seat",
+    )
+  }
+
+  expect_plain_stretches(track, 0.0, each(7, 100))
 }

@@ -1,6 +1,5 @@
 // Measures where speed was lost: on a leg against the targets, and in a turn against the speed
 // that the boat went in with.
-import ./smoothing { Breeze }
 import ./targets { Targets }
 import ./track { Span, TimeMs, Track }
 import ./units { knot }
@@ -37,15 +36,18 @@ pub data Leg {
   worst: Spell?,               // none if the boat never fell behind its target
 }
 
-pub fn measure_leg(track: Track, breeze: Breeze, targets: Targets, span: Span) -> Leg {
+// The averaged wind at each of a leg's samples.
+pub data LegBreeze { speeds: [F64], angles: [F64] }
+
+pub fn measure_leg(track: Track, breeze: LegBreeze, targets: Targets, span: Span) -> Leg {
   scores =
-    List.filled_by(span.end - span.start, i => score_sample(track, breeze, targets, span.start + i))
+    List.filled_by(span.end - span.start, i => score_sample(track, breeze, targets, span.start, i))
   times = track.times[span.start..span.end]
   Leg {
-    wind_speed: track.mean(span, at => breeze.speeds[at]),
-    wind_angle: track.mean(span, at => breeze.angles[at].abs()),
+    wind_speed: track.mean(span, at => breeze.speeds[at - span.start]),
+    wind_angle: track.mean(span, at => breeze.angles[at - span.start].abs()),
     wind_direction: track
-      .mean_angle(span, at => F64(track.headings[at]) + breeze.angles[at])
+      .mean_angle(span, at => F64(track.headings[at]) + breeze.angles[at - span.start])
       .floor_mod(360.0),
     speed: track.mean(span, at => track.speeds[at]),
     score: total(scores),
@@ -54,8 +56,9 @@ pub fn measure_leg(track: Track, breeze: Breeze, targets: Targets, span: Span) -
   }
 }
 
-fn score_sample(track: Track, breeze: Breeze, targets: Targets, at: Size) -> Score {
-  target = targets.speed(breeze.speeds[at], breeze.angles[at]) else return Score {}
+fn score_sample(track: Track, breeze: LegBreeze, targets: Targets, start: Size, i: Size) -> Score {
+  at = start + i
+  target = targets.speed(breeze.speeds[i], breeze.angles[i]) else return Score {}
   ms = track.steps[at]
   meters_per_knot = F64(ms) * (knot / 1000.0)
   Score {

@@ -1,4 +1,5 @@
 import ./analysis { analyze }
+import ./outing
 import ./simulator { Boat, mast_height }
 import ./units { degrees_apart }
 
@@ -7,8 +8,8 @@ const polar = "twa,5,15\n30,2,6\n180,2,6"
 
 fn whole_leg(boat: Boat) -> Leg {
   track = boat.track()
-  breeze = analyze(track, mast_height).breeze
-  measure_leg(track, breeze, targets.parse(polar), Span { start: 0, end: track.size() })
+  rig = analyze(track, mast_height).rig
+  outing.measure_leg(track, rig, targets.parse(polar), Span { start: 0, end: track.size() })
 }
 
 fn is_near(actual: F64?, expected: F64) -> Bool {

@@ -10,12 +10,7 @@ pub const header = "time,true_speed,true_angle,true_direction,stretch,kind\n"
 const page_size = 1024  // in lines
 
 // The sheet is written in pages, which don't depend on each other.
-pub fn pages(track: Track) -> List<Span> {
-  List.filled_by(track.size().ceil_div(page_size), page => Span {
-    start: page * page_size,
-    end: min((page + 1) * page_size, track.size()),
-  })
-}
+pub fn pages(track: Track) -> List<Span> { track.spans(page_size) }
 
 pub fn page_text(track: Track, rig: Rig, stretches: [Stretch], page: Span) -> List<u8> {
   var out = List<u8>(), samples = Window {}, true_wind = Wind {}, numbers = Cells.new()

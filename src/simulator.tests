@@ -171,3 +171,37 @@ pub fn any_track(edit rng: random.Rng, size: Size) -> Track {
 
   track
 }
+
+// A few minutes of every sort of sailing, from a logger whose clock may jitter, stall or jump.
+pub fn any_outing(seed: u32) -> Boat {
+  var rng = random.new(seed)
+  var boat = Boat {
+    wind_from: 360.0 * rng.float(),
+    vane_offset: 4.0 * rng.normal(),
+    roll: 3.0,
+    noise: 1.0,
+    step_ms: [250, 500, 1000, 1700][rng.below(4)],
+    time: [100_000, 900_000, 1_780_000_000_000][rng.below(3)],
+  }
+
+  for _ in 0..6 {
+    boat.hold(25 + rng.below(50))
+    (boat.speed, boat.wind_speed) = (3.0 + 2.0 * rng.float(), 4.0 + 13.0 * rng.float())
+    match rng.below(20) {
+      0 => boat.time += 6000
+      1 => boat.time -= 9001
+      2 => boat.setup = ["", "seat 2", "siège"][rng.below(3)]
+      3 => boat.speed = 0.5
+      4 => boat.wind_speed = 2.0
+      5 => boat.poses[boat.poses.size - 9].lean = 50.0
+      6..=9 => boat.turn_to([20.0, 100.0, 170.0, 180.0, 210.0][rng.below(5)])
+      else => boat.turn_to(-boat.angle)
+    }
+  }
+
+  if rng.chance(0.3) {
+    for edit pose in boat.poses { pose.time += rng.below(20) }
+  }
+
+  boat
+}

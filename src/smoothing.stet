@@ -1,89 +1,225 @@
 // Averages over a few seconds, which take out the waves and the instruments' jitter.
+// plain_analysis.tests has the plain version.
 import ./fast_trig
+import ./rows { lanes, row_count }
 import ./track { Span, Track }
-import ./units { signed_angle }
 import ./wind { Rig, Wind }
-import ./window { Window }
+import ./window { Count, Window, window_size }
 
 const reach_ms = 5000  // how far an average looks each way
 
-// The true wind that the boat has time to respond to, in the same units as a Wind.
-pub data Breeze { speeds: List<F64>, angles: List<F64> }
-
-// The wind is averaged as a vector over the water. Jitter then cancels, where a mean of speeds
-// would add it to the wind.
-pub fn breeze(track: Track, rig: Rig) -> Breeze {
-  var (north, east) = components(track, rig)
-  north = moving_means(track, north, reach_ms, reach_ms)
-  east = moving_means(track, east, reach_ms, reach_ms)
-  seen_from_boat(north, east, moving_means(track, unwrapped(track.headings), reach_ms, reach_ms))
+// The true wind that the boat has time to respond to, in the same units as a Wind. It's averaged as
+// a vector over the water. Jitter then cancels, where a mean of speeds would add it to the wind.
+pub data Breeze {
+  speeds: [F64; window_size] = [0.0; window_size],
+  angles: [F64; window_size] = [0.0; window_size],
+  // The degrees between the course just before each sample and the course just after.
+  course_changes: [F64; window_size] = [0.0; window_size],
 }
 
-fn components(track: Track, rig: Rig) -> (List<F64>, List<F64>) {
-  var north = List<F64>(), east = List<F64>(), samples = Window {}, true_wind = Wind {}
-  while north.size < track.size() {
-    samples.load(track, Span { start: north.size, end: track.size() })
-    true_wind.solve(samples, rig)
-    for at, speed in true_wind.speeds[..samples.size] {
-      (sin, cos) = fast_trig.sin_cos(true_wind.directions[at])
-      north.push(F64(speed * cos))
-      east.push(F64(speed * sin))
+// Running totals over the samples from `start` to `end`. Item i of a total is the sum of the first
+// i values, so any mean takes one subtraction. The lists have spare items after those.
+data Totals {
+  start: Size = 0,
+  end: Size = 0,
+  times: List<F64> = [],
+  north: List<F64> = [0.0],
+  east: List<F64> = [0.0],
+  courses: List<F64> = [0.0],
+  next_course: F64 = 0.0,  // of the sample at `end`
+}
+
+// Moves forward through one track with one rig, and solves each sample once.
+pub type Smoother {
+  rig: Rig,
+  totals: Totals = Totals {},
+  samples: Window = Window {},
+  true_wind: Wind = Wind {},
+  pub readonly breeze: Breeze = Breeze {},
+}
+
+pub fn Smoother.new(rig: Rig) -> Smoother { Smoother { rig } }
+
+// Works out the breeze for a span that has no gap, and that fits in a window.
+pub fn Smoother.advance(edit self, track: Track, span: Span) {
+  // No mean reaches across a gap.
+  recording = track.recording_at(span.start)
+  start = track.first_from(recording, track.time_at(span.start) - reach_ms)
+  end = track.first_from(recording, track.time_at(span.end - 1) + reach_ms + 1)
+  if @totals.start <= start < @totals.end {
+    @totals.forget_before(start)
+  } else {
+    @totals.restart(start, track.course_at(start))
+  }
+
+  while @totals.end < end {
+    @samples.load(track, Span { start: @totals.end, end })
+    @true_wind.solve(@samples, @rig)
+    @totals.add(@samples, edit @true_wind, opens_recording: @totals.end == recording.start)
+  }
+
+  // The solver has finished with its columns, so they can hold the mean wind.
+  (first, size) = (span.start - @totals.start, span.end - span.start)
+  @totals.average(first, size, edit @true_wind.speeds, edit @true_wind.angles, edit @breeze)
+  @breeze.turn_to_bow(size, @true_wind.speeds, @true_wind.angles)
+}
+
+fn Totals.restart(edit self, start: Size, course: F64) {
+  (@start, @end, @next_course) = (start, start, course)
+}
+
+// This keeps the totals small, so that they stay in the cache and their sums stay exact.
+simd fn Totals.forget_before(edit self, start: Size) {
+  (dropped, kept) = (start - @start, @end - start)
+  if dropped < kept { return }
+
+  @times.copy_items(dropped, 0, kept)
+  shift(edit @north, dropped, kept)
+  shift(edit @east, dropped, kept)
+  shift(edit @courses, dropped, kept)
+  @start = start
+}
+
+inline fn shift(edit totals: [F64], dropped: Size, kept: Size) {
+  base = totals[dropped]
+  totals.copy_items(dropped, 0, kept + 1)
+  for edit total in totals[..kept + 1] { total -= base }
+}
+
+// Overwrites the wind with its parts from the north and the east.
+simd fn Totals.add(edit self, samples: Window, edit true_wind: Wind, opens_recording: Bool) {
+  (known, size) = (@end - @start, samples.size)
+  for at in 0..row_count(size) * lanes {
+    speed = true_wind.speeds[at]
+    (sin, cos) = fast_trig.sin_cos(true_wind.directions[at])
+    (true_wind.speeds[at], true_wind.angles[at]) = (speed * cos, speed * sin)
+  }
+
+  room = known + size + 2 * lanes
+  @times.grow_to(room, 0.0)
+  @north.grow_to(room, 0.0)
+  @east.grow_to(room, 0.0)
+  @courses.grow_to(room, 0.0)
+  @times[known..known + size].copy_from(samples.times[1..size + 1])
+
+  // Starting from -0 keeps the sign of a zero, which picks the tack on a dead run to the north.
+  (north, east) = if opens_recording { (-0.0, -0.0) } else { (@north[known], @east[known]) }
+  rows.accumulate(edit @north[known + 1..], size, north, at => F64(true_wind.speeds[at]))
+  rows.accumulate(edit @east[known + 1..], size, east, at => F64(true_wind.angles[at]))
+
+  var courses = [0.0; window_size + 1]
+  courses[0] = @next_course
+  rows.accumulate(edit courses[1..], size, @next_course, at => samples.turns[at + 1])
+  rows.accumulate(edit @courses[known + 1..], size, @courses[known], at => courses[at])
+  (@end, @next_course) = (@end + size, courses[size])
+}
+
+type Column = [F32; window_size]
+
+// Averages around `size` samples, from item `first`. The breeze's angles get the mean course.
+fn Totals.average(
+  self,
+  first: Size,
+  size: Count,
+  edit north: Column,
+  edit east: Column,
+  edit breeze: Breeze,
+) {
+  if even_reach(@times[..@end - @start], first, size) is some(reach) {
+    @average_evenly(first - reach, reach, size, edit north, edit east, edit breeze)
+  } else {
+    @average_unevenly(first, size, edit north, edit east, edit breeze)
+  }
+}
+
+// How many samples each mean takes in on either side, if that's the same for all of them.
+simd fn even_reach(times: [F64], first: Size, size: Count) -> Size? {
+  if size < lanes { return none }
+  step = times[first + 1] - times[first]
+  reach: Size = reach_ms / (step.to_int(1, reach_ms) else panic("there's no gap"))
+  around = try times.slice(first - reach, first + size + reach)
+  var uneven = 0
+  for at in 1..around.size { uneven += Int(around[at] - around[at - 1] != step) }
+  if uneven == 0 { reach } else { none }
+}
+
+simd fn Totals.average_evenly(
+  self,
+  start: Size,
+  reach: Size,
+  size: Count,
+  edit north: Column,
+  edit east: Column,
+  edit breeze: Breeze,
+) {
+  (whole, half) = (Divisor.of(F64(2 * reach + 1)), Divisor.of(F64(reach + 1)))
+  padded = row_count(size) * lanes
+  end = start + padded + 2 * reach + 1
+  (norths, easts, courses) = (@north[start..end], @east[start..end], @courses[start..end])
+  for at in 0..padded {
+    past = at + 2 * reach + 1
+    from_north = whole.divide(norths[past] - norths[at])
+    from_east = whole.divide(easts[past] - easts[at])
+    (north[at], east[at]) = (F32(from_north), F32(from_east))
+    breeze.speeds[at] = (from_north * from_north + from_east * from_east).sqrt()
+    breeze.angles[at] = whole.divide(courses[past] - courses[at])
+  }
+
+  rows.fill(edit breeze.course_changes, size, at => {
+    before = half.divide(courses[at + reach + 1] - courses[at])
+    (half.divide(courses[at + 2 * reach + 1] - courses[at + reach]) - before).abs()
+  })
+}
+
+simd fn Totals.average_unevenly(
+  self,
+  first: Size,
+  size: Count,
+  edit north: Column,
+  edit east: Column,
+  edit breeze: Breeze,
+) {
+  times = @times[..@end - @start]
+  var start: Size = 0, end: Size = first + 1
+  for item in 0..size {
+    at = first + item
+    while times[start] < times[at] - F64(reach_ms) { start += 1 }
+    while end < times.size and times[end] <= times[at] + F64(reach_ms) { end += 1 }
+
+    count = F64(end - start)
+    from_north = (@north[end] - @north[start]) / count
+    from_east = (@east[end] - @east[start]) / count
+    before = (@courses[at + 1] - @courses[start]) / F64(at + 1 - start)
+    (north[item], east[item]) = (F32(from_north), F32(from_east))
+    breeze.speeds[item] = (from_north * from_north + from_east * from_east).sqrt()
+    breeze.angles[item] = (@courses[end] - @courses[start]) / count
+    breeze.course_changes[item] = ((@courses[end] - @courses[at]) / F64(end - at) - before).abs()
+  }
+}
+
+// Replaces each mean course with the wind's angle from it.
+simd fn Breeze.turn_to_bow(edit self, size: Count, north: Column, east: Column) {
+  circle = Divisor.of(360.0)
+  for row in 0..row_count(size) {
+    at = row * lanes
+    var directions = [F32(0); lanes], angles = [0.0; lanes]
+    for k in 0..lanes { directions[k] = fast_trig.atan2(east[at + k], north[at + k]) }
+    for k in 0..lanes {
+      degrees = F64(directions[k]) - @angles[at + k]
+      angles[k] = degrees - 360.0 * circle.divide(degrees).round_half_even()
     }
-  }
 
-  (north, east)
+    for k in 0..lanes { @angles[at + k] = angles[k] }
+  }
 }
 
-simd fn seen_from_boat(north: [F64], east: [F64], headings: [F64]) -> Breeze {
-  require north.size == east.size == headings.size
+// A small whole number to divide by.
+data Divisor { value: F64, inverse: F64 }
 
-  var speeds = List.filled(headings.size, 0.0), angles = List.filled(headings.size, 0.0)
-  for at, heading in headings {
-    speeds[at] = (north[at] * north[at] + east[at] * east[at]).sqrt()
-    angles[at] = signed_angle(F64(fast_trig.atan2(F32(east[at]), F32(north[at]))) - heading)
-  }
+inline fn Divisor.of(value: F64) -> Divisor { Divisor { value, inverse: 1.0 / value } }
 
-  Breeze { speeds, angles }
-}
-
-// For each sample, the degrees between the course just before it and the course just after.
-pub fn course_changes(track: Track) -> List<F64> {
-  headings = unwrapped(track.headings)
-  before = moving_means(track, headings, reach_ms, 0)
-  var changes = moving_means(track, headings, 0, reach_ms)
-  for at in 0..changes.size { changes[at] = (changes[at] - before[at]).abs() }
-  changes
-}
-
-// Adds whole turns so that no angle jumps. 359 and 1 become 359 and 361, whose mean isn't south.
-fn unwrapped(angles: [F32]) -> List<F64> {
-  var continuous = angles.map(angle => F64(angle))
-  for at in 1..angles.size {
-    continuous[at] = continuous[at - 1] + signed_angle(F64(angles[at]) - F64(angles[at - 1]))
-  }
-
-  continuous
-}
-
-// No mean reaches across a gap.
-fn moving_means(track: Track, values: [F64], back_ms: Size, ahead_ms: Size) -> List<F64> {
-  var means = List.filled(values.size, 0.0)
-  var start = 0, end = 0, total = 0.0  // `total` is the sum of values[start..end].
-  for at, time in track.times {
-    if track.follows_gap(at) { (start, end, total) = (at, at + 1, values[at]) }
-
-    while not track.follows_gap(end) and track.times[end] <= time + ahead_ms {
-      total += values[end]
-      end += 1
-    }
-
-    while track.times[start] < time - back_ms {
-      total -= values[start]
-      start += 1
-    }
-
-    means[at] = total / F64(end - start)
-  }
-
-  means
+// Multiplying, and then correcting by the exact excess, rounds just as the much slower `/` does.
+inline fn Divisor.divide(self, number: F64) -> F64 {
+  guess = number * @inverse
+  guess.mul_add(@value, -number).mul_add(-@inverse, guess)
 }

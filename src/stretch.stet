@@ -49,32 +49,36 @@ pub spec fn are_unbroken(stretches: [Stretch], track: Track) -> Bool {
   }
 }
 
-// Joins neighboring samples of one kind into stretches.
-pub fn group(track: Track, kinds: [Kind]) -> List<Stretch> {
-  claim is_partition(result, kinds.size)
-  claim are_unbroken(result, track)
-  claim every stretch in result {
-    every at in stretch.span.start..stretch.span.end { kinds[at] == stretch.kind }
-  }
+// The samples are of this kind from `at` until the next change.
+pub data Change { at: Size, kind: Kind }
 
-  var stretches = List<Stretch>(), start: Size = 0
-  while start < kinds.size {
-    end = run_end(track, kinds, start)
-    stretches.push(Stretch { span: Span { start, end }, kind: kinds[start] })
+// Joins neighboring samples of one kind into stretches. The changes are in order, from sample 0.
+pub fn group(track: Track, changes: [Change]) -> List<Stretch> {
+  claim is_partition(result, track.size())
+  claim are_unbroken(result, track)
+
+  var distinct = copy changes
+  distinct.dedup_by(change => change.kind)
+
+  var stretches = List<Stretch>(), start: Size = 0, next: Size = 0
+  while start < track.size() {
+    if distinct.get(next)?.at == start { next += 1 }
+    end = run_end(track, start, distinct.get(next)?.at)
+    stretches.push(Stretch { span: Span { start, end }, kind: distinct[next - 1].kind })
     start = end
   }
 
   stretches
 }
 
-fn run_end(track: Track, kinds: [Kind], start: Size) -> Size {
-  require start < kinds.size
-  claim start < result <= kinds.size
-  claim every at in start + 1..result { kinds[at] == kinds[start] and track.continues(at) }
+fn run_end(track: Track, start: Size, change_at: Size?) -> Size {
+  require start < track.size()
+  claim start < result <= track.size()
+  claim every at in start + 1..result { track.continues(at) }
 
-  for at in start + 1..kinds.size {
-    if kinds[at] != kinds[start] or not track.continues(at) { return at }
+  for at in start + 1..track.size() {
+    if at == change_at or not track.continues(at) { return at }
   }
 
-  kinds.size
+  track.size()
 }

@@ -7,6 +7,8 @@ test "a stretch ends at a new kind, a gap or a new setup" {
     track.push(second * 1000, reading, if second < 62 { "seat" } else { "sling" })
   }
 
-  kinds = List.filled(2, Kind.leg(:port)) + List.filled(5, Kind.leg(:starboard))
-  expect group(track, kinds).map(each => each.span.end) == [2, 4, 6, 7]
+  (left, right) = (Kind.leg(:port), Kind.leg(:starboard))
+  changes = [(0, left), (2, right), (3, right)].map(((at, kind)) => Change { at, kind })
+  expect group(track, changes).map(each => each.span.end) == [2, 4, 6, 7]
+  expect group(track, changes).map(each => each.kind) == [left, right, right, right]
 }

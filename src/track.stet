@@ -1,4 +1,5 @@
 // One log's samples, kept as a column for each instrument so that vector loops can read them.
+import ./units { signed_angle }
 import ./window { Window }
 
 // Samples that are further apart than this have a gap between them.
@@ -33,6 +34,7 @@ pub type Track {
   pub readonly setups: List<u32> = [],  // positions in `setup_names`
   // There's an entry for each change of setup, so a name can come more than once.
   pub readonly setup_names: List<Text> = [],
+  courses: List<F64> = [],
   gaps: List<Size> = [],  // the samples that follow a gap
 }
 
@@ -49,6 +51,8 @@ pub fn Track.push(edit self, time: TimeMs, reading: Reading, setup: Str) {
 
   if not (@setup_names.last() is some(current) and current == setup) { @setup_names.push(setup) }
 
+  turn = signed_angle(F64(reading.heading) - F64(@headings.last() else 0.0))
+  @courses.push(if @courses.last() is some(course) { course + turn } else { reading.heading })
   @times.push(time)
   @steps.push(0)
   @speeds.push(reading.speed)
@@ -58,6 +62,20 @@ pub fn Track.push(edit self, time: TimeMs, reading: Reading, setup: Str) {
   @wind_speeds.push(reading.wind_speed)
   @setups.push(u32(@setup_names.size - 1))
 }
+
+// Cuts the track into spans of `size` samples, and perhaps a shorter one.
+pub fn Track.spans(self, size: Size) -> List<Span> {
+  List.filled_by(@size().ceil_div(size), k => Span {
+    start: k * size,
+    end: min((k + 1) * size, @size()),
+  })
+}
+
+pub fn Track.time_at(self, at: Size) -> TimeMs { @times[at] }
+
+// A course is a heading with whole turns added, so that it never jumps. 359 and 1 become 359 and
+// 361, whose mean isn't south.
+pub fn Track.course_at(self, at: Size) -> F64 { @courses[at] }
 
 // The name is empty where no setup was on trial.
 pub fn Track.setup_at(self, at: Size) -> Str { @setup_names[@setups[at]] }
@@ -94,9 +112,34 @@ pub fn Track.unpack(self, span: Span, edit samples: Window, to: Size) {
   }
 }
 
+pub type Instrument = speed | heading | lean | wind_angle | wind_speed
+
+// Copies one instrument's readings to the start of `out`.
+pub fn Track.unpack_readings(self, instrument: Instrument, span: Span, edit out: [F32]) {
+  column = match instrument {
+    :speed => @speeds[..]
+    :heading => @headings[..]
+    :lean => @leans[..]
+    :wind_angle => @wind_angles[..]
+    :wind_speed => @wind_speeds[..]
+  }
+
+  out[..span.end - span.start].copy_from(column[span.start..span.end])
+}
+
 // Whether a sample carries on from the one before it, with no gap and no change of setup.
 pub fn Track.continues(self, at: Size) -> Bool {
   not @follows_gap(at) and @setups[at] == @setups[at - 1]
+}
+
+// The first sample after this one that doesn't continue, or the track's size.
+pub fn Track.unbroken_end(self, start: Size) -> Size {
+  min(@recording_at(start).end, @setups.partition_point(setup => setup <= @setups[start]))
+}
+
+// The first sample that's at or after `time` in a span that has no gap, or the span's end.
+pub fn Track.first_from(self, span: Span, time: Int) -> Size {
+  span.start + @times[span.start..span.end].partition_point(each => each < time)
 }
 
 pub fn Track.duration_ms(self, span: Span) -> Int {
@@ -107,16 +150,12 @@ pub fn Track.seconds(self, span: Span) -> F64 { F64(@duration_ms(span)) / 1000.0
 
 // The samples in the first `ms` of a span that has no gap.
 pub fn Track.opening(self, span: Span, ms: Size) -> Span {
-  var end: Size = span.start + 1
-  while end < span.end and @times[end] - @times[span.start] < ms { end += 1 }
-  Span { start: span.start, end }
+  Span { start: span.start, end: @first_from(span, @time_at(span.start) + ms) }
 }
 
 // The samples in the last `ms` of a span that has no gap.
 pub fn Track.closing(self, span: Span, ms: Size) -> Span {
-  var start: Size = span.end - 1
-  while start > span.start and @times[span.end - 1] - @times[start - 1] < ms { start -= 1 }
-  Span { start, end: span.end }
+  Span { start: @first_from(span, @time_at(span.end - 1) - ms + 1), end: span.end }
 }
 
 // The mean of `value_at` over a span that lasts some time, with each sample weighted by its step.

@@ -8,17 +8,19 @@ pub type Count = Int where 0 <= it <= window_size
 
 // There's room for a neighbor at each end, and for the spare lanes of a last row.
 const column_size = window_size + 2 * lanes
+pub type Readings = [F32; column_size]
+pub const no_readings: Readings = [0.0; column_size]
 
 // The samples are items 1 to `size` of each column, between their two neighbors. An end stands in
 // for a neighbor that's beyond a gap.
 pub data Window {
   size: Count = 0,
   times: [F64; column_size] = [0.0; column_size],  // in milliseconds
-  speeds: [F32; column_size] = [0.0; column_size],
-  headings: [F32; column_size] = [0.0; column_size],
-  leans: [F32; column_size] = [0.0; column_size],
-  wind_angles: [F32; column_size] = [0.0; column_size],
-  wind_speeds: [F32; column_size] = [0.0; column_size],
+  speeds: Readings = no_readings,
+  headings: Readings = no_readings,
+  leans: Readings = no_readings,
+  wind_angles: Readings = no_readings,
+  wind_speeds: Readings = no_readings,
   // The degrees turned to starboard from each item to the next, by the shorter way round.
   turns: [F64; column_size] = [0.0; column_size],
 }
