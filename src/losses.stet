@@ -1,5 +1,7 @@
 // Measures where speed was lost: on a leg against the targets, and in a turn against the speed
 // that the boat went in with.
+import ./excerpt { Excerpt }
+import ./fast_trig
 import ./targets { Targets }
 import ./track { Span, TimeMs, Track }
 import ./units { knot }
@@ -7,6 +9,7 @@ import ./units { knot }
 const worst_spell_ms = 10_000
 const entry_ms = 15_000
 const part_count = 10
+const direction_error = 0.0005  // in degrees, which is several times what single precision can cost
 
 // Totals over the samples that have a target.
 pub data Score { ms: Int = 0, meters: F64 = 0.0, target_meters: F64 = 0.0 }
@@ -28,8 +31,8 @@ pub data Spell { time: TimeMs, score: Score }
 
 pub data Leg {
   wind_speed: F64,
-  wind_angle: F64,  // from 0 to 180 on either tack
-  wind_direction: F64,
+  wind_angle: F64,      // from 0 to 180 on either tack
+  wind_direction: F64,  // within `direction_error`, and rounds to the right whole degree
   speed: F64,
   score: Score,
   parts: [Score; part_count],  // of equal length, from the start of the leg to its end
@@ -43,17 +46,36 @@ pub fn measure_leg(track: Track, breeze: LegBreeze, targets: Targets, span: Span
   scores =
     List.filled_by(span.end - span.start, i => score_sample(track, breeze, targets, span.start, i))
   times = track.times[span.start..span.end]
+  leg = Excerpt.new(track, span)
+  speeds = leg.readings(:speed)
+  (wind_speed, wind_angle, speed) =
+    leg.means(at => (breeze.speeds[at], breeze.angles[at].abs(), F64(speeds[at])))
   Leg {
-    wind_speed: track.mean(span, at => breeze.speeds[at - span.start]),
-    wind_angle: track.mean(span, at => breeze.angles[at - span.start].abs()),
-    wind_direction: track
-      .mean_angle(span, at => F64(track.headings[at]) + breeze.angles[at - span.start])
-      .floor_mod(360.0),
-    speed: track.mean(span, at => track.speeds[at]),
+    wind_speed,
+    wind_angle,
+    wind_direction: mean_direction(leg, leg.readings(:heading), breeze.angles).floor_mod(360.0),
+    speed,
     score: total(scores),
     parts: split_by_time(times, scores),
     worst: worst_spell(times, scores),
   }
+}
+
+simd fn mean_direction(leg: Excerpt, headings: [F32], angles: [F64]) -> F64 {
+  require angles.size <= headings.size == leg.steps.size
+
+  var directions = copy headings
+  for at, angle in angles { directions[at] += F32(angle) }
+  estimate = leg.estimate_angle(at => {
+    (sin, cos) = fast_trig.sin_cos(directions[at])
+    (F64(sin), F64(cos))
+  })
+
+  if estimate is some(degrees) and (degrees - degrees.round()).abs() < 0.5 - direction_error {
+    return degrees
+  }
+
+  leg.mean_angle(at => F64(headings[at]) + angles[at])
 }
 
 fn score_sample(track: Track, breeze: LegBreeze, targets: Targets, start: Size, i: Size) -> Score {
@@ -104,13 +126,16 @@ fn worst_spell(times: [TimeMs], scores: [Score]) -> Spell? {
 
 pub data TurnLoss { entry_speed: F64, lowest_speed: F64, lost_meters: F64, lost_seconds: F64 }
 
-pub fn measure_turn(track: Track, leg_before: Span, turn: Span) -> TurnLoss {
-  entry_speed = track.mean(track.closing(leg_before, entry_ms), at => track.speeds[at])
-  lost_knots = entry_speed - track.mean(turn, at => track.speeds[at])
+pub fn measure_turn(track: Track, leg_before: Span, span: Span) -> TurnLoss {
+  (entry, turn) =
+    (Excerpt.new(track, track.closing(leg_before, entry_ms)), Excerpt.new(track, span))
+  (entry_speeds, speeds) = (entry.readings(:speed), turn.readings(:speed))
+  entry_speed = entry.mean(at => entry_speeds[at])
+  lost_knots = entry_speed - turn.mean(at => speeds[at])
   TurnLoss {
     entry_speed,
-    lowest_speed: track.speeds[turn.start..turn.end].min() else panic("a span is never empty"),
-    lost_meters: track.seconds(turn) * lost_knots * knot,
-    lost_seconds: track.seconds(turn) * lost_knots / entry_speed,
+    lowest_speed: speeds[..turn.size].min() else panic("a span is never empty"),
+    lost_meters: track.seconds(span) * lost_knots * knot,
+    lost_seconds: track.seconds(span) * lost_knots / entry_speed,
   }
 }

@@ -47,6 +47,26 @@ fn Columns.continues(self, at: Size) -> Bool {
   not @follows_gap(at) and @setups[at] == @setups[at - 1]
 }
 
+pub fn Columns.step_at(self, at: Size) -> Int {
+  if @follows_gap(at + 1) { 0 } else { @times[at + 1] - @times[at] }
+}
+
+pub fn Columns.mean(self, span: Span, value_at: fn(Size) -> F64) -> F64 {
+  var total = 0.0, ms = 0
+  for at in span.start..span.end {
+    total += value_at(at) * F64(@step_at(at))
+    ms += @step_at(at)
+  }
+
+  total / F64(ms)
+}
+
+pub fn Columns.mean_angle(self, span: Span, degrees_at: fn(Size) -> F64) -> F64 {
+  along = @mean(span, at => degrees_at(at).to_radians().cos())
+  across = @mean(span, at => degrees_at(at).to_radians().sin())
+  across.atan2(along).to_degrees()
+}
+
 pub data Breeze { speeds: List<F64> = [], angles: List<F64> = [] }
 
 pub fn breeze_of(track: Track, rig: Rig) -> Breeze {

@@ -114,6 +114,11 @@ pub fn Track.unpack(self, span: Span, edit samples: Window, to: Size) {
 
 pub type Instrument = speed | heading | lean | wind_angle | wind_speed
 
+// Copies a span's times to the start of `out`.
+pub fn Track.unpack_times(self, span: Span, edit out: [F64]) {
+  for item, time in @times[span.start..span.end] { out[item] = F64(time) }
+}
+
 // Copies one instrument's readings to the start of `out`.
 pub fn Track.unpack_readings(self, instrument: Instrument, span: Span, edit out: [F32]) {
   column = match instrument {
@@ -156,18 +161,4 @@ pub fn Track.opening(self, span: Span, ms: Size) -> Span {
 // The samples in the last `ms` of a span that has no gap.
 pub fn Track.closing(self, span: Span, ms: Size) -> Span {
   Span { start: @first_from(span, @time_at(span.end - 1) - ms + 1), end: span.end }
-}
-
-// The mean of `value_at` over a span that lasts some time, with each sample weighted by its step.
-pub fn Track.mean(self, span: Span, value_at: fn(Size) -> F64) -> F64 {
-  var total = 0.0
-  for at in span.start..span.end { total += value_at(at) * F64(@steps[at]) }
-  total / F64(@duration_ms(span))
-}
-
-// The same for angles, from -180 to 180. They're added as vectors, so 179 and -179 don't make 0.
-pub fn Track.mean_angle(self, span: Span, degrees_at: fn(Size) -> F64) -> F64 {
-  along = @mean(span, at => degrees_at(at).to_radians().cos())
-  across = @mean(span, at => degrees_at(at).to_radians().sin())
-  across.atan2(along).to_degrees()
 }

@@ -1,4 +1,7 @@
 // Estimates how crooked the wind vane is, by comparing the legs on either side of each tack.
+import parallel
+import ./excerpt { Excerpt }
+import ./fast_trig
 import ./plain_wind
 import ./stretch { Stretch, Tack }
 import ./track { Reading, Span, Track }
@@ -61,11 +64,15 @@ pub fn estimate(track: Track, mast_height: MastHeight, stretches: [Stretch]) -> 
   claim result.port_ms <= time_in_legs(track, stretches, :port)
   claim result.starboard_ms <= time_in_legs(track, stretches, :starboard)
 
+  means = parallel.filled_by(stretches.size, at => {
+    is_beside_tack = [at - 1, at + 1].any(other => stretches.get(other)?.kind == :turn(:tack))
+    if is_beside_tack { some(mean_reading(track, stretches[at].span)) } else { none }
+  })
+
   var estimates = List<Estimate>(), is_compared = List.filled(stretches.size, false)
   for at in 1..stretches.size - 1 {
     if stretches[at].kind is not :turn(:tack) { continue }
-    before = mean_reading(track, stretches[at - 1].span)
-    after = mean_reading(track, stretches[at + 1].span)
+    (some(before), some(after)) = (means[at - 1], means[at + 1]) else panic("they're beside a tack")
     estimates.push(compare_legs(before, after, mast_height) else continue)
     (is_compared[at - 1], is_compared[at + 1]) = (true, true)
   }
@@ -90,14 +97,29 @@ fn steady_ms(track: Track, stretches: [Stretch], is_compared: [Bool], tack: Tack
   total
 }
 
-fn mean_reading(track: Track, leg: Span) -> Reading {
+simd fn mean_reading(track: Track, span: Span) -> Reading {
+  leg = Excerpt.new(track, span)
+  (speeds, leans, winds) = (leg.readings(:speed), leg.readings(:lean), leg.readings(:wind_speed))
+  (speed, lean, wind_speed) = leg.means(at => (F64(speeds[at]), F64(leans[at]), F64(winds[at])))
   Reading {
-    speed: F32(track.mean(leg, at => track.speeds[at])),
+    speed: F32(speed),
     heading: 0.0,  // Neither method needs the compass.
-    lean: F32(track.mean(leg, at => track.leans[at])),
-    wind_angle: F32(track.mean_angle(leg, at => track.wind_angles[at])),
-    wind_speed: F32(track.mean(leg, at => track.wind_speeds[at])),
+    lean: F32(lean),
+    wind_angle: mean_wind_angle(leg, leg.readings(:wind_angle)),
+    wind_speed: F32(wind_speed),
   }
+}
+
+// The estimate will do, unless it's so near halfway between two F32s that its error could matter.
+simd fn mean_wind_angle(leg: Excerpt, angles: [F32]) -> F32 {
+  require angles.size == leg.steps.size
+
+  if leg.estimate_angle(at => fast_trig.precise_sin_cos(angles[at])) is some(degrees)
+      and F32(degrees - 1e-10) == F32(degrees + 1e-10) {
+    return F32(degrees)
+  }
+
+  F32(leg.mean_angle(at => angles[at]))
 }
 
 // Returns none unless the legs were close-hauled.

@@ -1,4 +1,5 @@
 import ./analysis { analyze }
+import ./plain_analysis
 import ./simulator { Boat }
 import ./units { degrees_apart }
 
@@ -82,4 +83,20 @@ test "gusts and shifts aren't taken for a crooked vane" {
   }
 
   expect vane_of(boat).verdict is :corrected(offset, :symmetry) and offset.abs() < 1.0
+}
+
+test "a leg's mean reading is the plain one" (seed: u32, start: u8, size: u8) {
+  track = simulator.any_outing(seed).track()
+  first: Size = Int(start) % track.size()
+  span = Span { start: first, end: min(first + size + 2, track.unbroken_end(first)) }
+  log = plain_analysis.columns(track)
+  if track.duration_ms(span) > 0 {
+    expect mean_reading(track, span) == Reading {
+      speed: F32(log.mean(span, at => log.readings[at].speed)),
+      heading: 0.0,
+      lean: F32(log.mean(span, at => log.readings[at].lean)),
+      wind_angle: F32(log.mean_angle(span, at => log.readings[at].wind_angle)),
+      wind_speed: F32(log.mean(span, at => log.readings[at].wind_speed)),
+    }
+  }
 }
