@@ -1,6 +1,6 @@
 // The samples of one stretch, for the totals that are taken over it.
 import ./rows { lanes, row_count }
-import ./track { Instrument, Span, TimeMs, Track }
+import ./track { Instrument, Span, Track }
 
 // The span has no gap.
 pub type Excerpt {
@@ -23,8 +23,6 @@ pub simd fn Excerpt.new(track: Track, span: Span) -> Excerpt {
   rows.fill(edit steps, size, at => times[at + 1] - times[at])
   Excerpt { track, span, size, times, steps, ms }
 }
-
-pub fn Excerpt.time_at(self, at: Size) -> TimeMs { @track.time_at(@span.start + at) }
 
 // The list is filled out to whole rows.
 pub fn Excerpt.readings(self, instrument: Instrument) -> List<F32> {

@@ -2,11 +2,16 @@
 // that the boat went in with.
 import ./excerpt { Excerpt }
 import ./fast_trig
+import ./rows
+import ./smoothing { Smoother }
 import ./targets { Targets }
 import ./track { Span, TimeMs, Track }
 import ./units { knot }
+import ./wind { Rig }
+import ./window { window_size }
 
 const worst_spell_ms = 10_000
+const margin_meters = 0.001  // keeps rounding from choosing among equal spells
 const entry_ms = 15_000
 const part_count = 10
 const direction_error = 0.0005  // in degrees, which is several times what single precision can cost
@@ -39,30 +44,47 @@ pub data Leg {
   worst: Spell?,               // none if the boat never fell behind its target
 }
 
-// The averaged wind at each of a leg's samples.
-pub data LegBreeze { speeds: [F64], angles: [F64] }
-
-pub fn measure_leg(track: Track, breeze: LegBreeze, targets: Targets, span: Span) -> Leg {
-  scores =
-    List.filled_by(span.end - span.start, i => score_sample(track, breeze, targets, span.start, i))
-  times = track.times[span.start..span.end]
+pub simd fn measure_leg(track: Track, rig: Rig, targets: Targets, span: Span) -> Leg {
+  (winds, angles) = breeze_along(track, rig, span)
   leg = Excerpt.new(track, span)
   speeds = leg.readings(:speed)
-  (wind_speed, wind_angle, speed) =
-    leg.means(at => (breeze.speeds[at], breeze.angles[at].abs(), F64(speeds[at])))
+  (wind_speed, wind_angle, speed) = leg.means(at => (winds[at], angles[at].abs(), F64(speeds[at])))
+  scores = score_samples(leg.steps, speeds, targets.speeds_along(winds, angles))
+  (score, parts) = split_by_time(leg.times[..leg.size], scores)
   Leg {
     wind_speed,
     wind_angle,
-    wind_direction: mean_direction(leg, leg.readings(:heading), breeze.angles).floor_mod(360.0),
+    wind_direction: mean_direction(leg, leg.readings(:heading), angles).floor_mod(360.0),
     speed,
-    score: total(scores),
-    parts: split_by_time(times, scores),
-    worst: worst_spell(times, scores),
+    score,
+    parts,
+    worst: worst_spell(leg.times[..leg.size], scores.lost_meters).map(spell => Spell {
+      time: track.time_at(span.start + spell.start),
+      score: scores.total(spell),
+    }),
   }
 }
 
+// Returns the breeze's speeds and angles, with the last of each repeated to fill out a row.
+fn breeze_along(track: Track, rig: Rig, span: Span) -> (List<F64>, List<F64>) {
+  padded = rows.row_count(span.end - span.start) * rows.lanes
+  var speeds = List<F64>(), angles = List<F64>(), smoother = Smoother.new(rig)
+  speeds.reserve_exact(padded)
+  angles.reserve_exact(padded)
+  for start in span.start..span.end by window_size {
+    size = min(window_size, span.end - start)
+    smoother.advance(track, Span { start, end: start + size })
+    speeds.extend(smoother.breeze.speeds[..size])
+    angles.extend(smoother.breeze.angles[..size])
+  }
+
+  speeds.grow_to(padded, speeds[speeds.size - 1])
+  angles.grow_to(padded, angles[angles.size - 1])
+  (speeds, angles)
+}
+
 simd fn mean_direction(leg: Excerpt, headings: [F32], angles: [F64]) -> F64 {
-  require angles.size <= headings.size == leg.steps.size
+  require angles.size == headings.size == leg.steps.size
 
   var directions = copy headings
   for at, angle in angles { directions[at] += F32(angle) }
@@ -78,50 +100,85 @@ simd fn mean_direction(leg: Excerpt, headings: [F32], angles: [F64]) -> F64 {
   leg.mean_angle(at => F64(headings[at]) + angles[at])
 }
 
-fn score_sample(track: Track, breeze: LegBreeze, targets: Targets, start: Size, i: Size) -> Score {
-  at = start + i
-  target = targets.speed(breeze.speeds[i], breeze.angles[i]) else return Score {}
-  ms = track.steps[at]
-  meters_per_knot = F64(ms) * (knot / 1000.0)
-  Score {
-    ms,
-    meters: F64(track.speeds[at]) * meters_per_knot,
-    target_meters: target * meters_per_knot,
-  }
-}
+// Each sample's Score, as columns. A sample that has no target has a 0 in each.
+data Scores { ms: List<F64>, meters: List<F64>, target_meters: List<F64>, lost_meters: List<F64> }
+  where ms.size == meters.size == target_meters.size
 
-fn total(scores: [Score]) -> Score {
-  var sum = Score {}
-  for score in scores { sum.add(score) }
-  sum
-}
+simd fn score_samples(steps: [F64], speeds: [F32], take targets: List<F64>) -> Scores {
+  require steps.size == speeds.size == targets.size
 
-fn split_by_time(times: [TimeMs], scores: [Score]) -> [Score; part_count] {
-  var parts = [Score {}; part_count]
-  length = times[times.size - 1] - times[0] + 1
-  for at, score in scores {
-    parts[(times[at] - times[0]) * part_count / length].add(score)
+  var ms = copy steps, meters = copy steps, lost_meters = copy steps, target_meters = take targets
+  rows.fill(edit ms, steps.size, at => if target_meters[at] > 0.0 { steps[at] } else { 0.0 })
+  for at in 0..steps.size {
+    meters_per_knot = ms[at] * (knot / 1000.0)
+    meters[at] = F64(speeds[at]) * meters_per_knot
+    target_meters[at] *= meters_per_knot
+    lost_meters[at] = target_meters[at] - meters[at]
   }
 
-  parts
+  Scores { ms, meters, target_meters, lost_meters }
 }
 
-fn worst_spell(times: [TimeMs], scores: [Score]) -> Spell? {
-  var worst: Span? = none, most_lost = 0.0
-  var end: Size = 0, lost = 0.0  // `lost` is the loss in scores[start..end].
+fn Scores.total(self, span: Span) -> Score {
+  var unused = Score {}
+  @add_to(edit unused, span.start, span.end)
+}
+
+// Adds each of these samples to `running`, and returns their own total. The sums go in order, since
+// rounding decides the mark of a boat that sails at exactly 90%.
+fn Scores.add_to(self, edit running: Score, start: Size, end: Size) -> Score {
+  require end <= @ms.size
+
+  var ms = 0.0, own = Score {}, meters = running.meters, target_meters = running.target_meters
+  for at in start..end {
+    ms += @ms[at]
+    own.meters += @meters[at]
+    own.target_meters += @target_meters[at]
+    meters += @meters[at]
+    target_meters += @target_meters[at]
+  }
+
+  own.ms = ms.to_int() else panic("steps are whole milliseconds")
+  running = Score { ms: running.ms + own.ms, meters, target_meters }
+  own
+}
+
+// Returns the whole leg's score, and each part's.
+fn split_by_time(times: [F64], scores: Scores) -> (Score, [Score; part_count]) {
+  var whole = Score {}, parts = [Score {}; part_count], start: Size = 0
+  length = times[times.size - 1] - times[0] + 1.0
+  for part in 0..part_count {
+    end = times.partition_point(
+      time => (time - times[0]) * F64(part_count) < F64(part + 1) * length
+    )
+    parts[part] = scores.add_to(edit whole, start, end)
+    start = end
+  }
+
+  (whole, parts)
+}
+
+fn worst_spell(times: [F64], losses: [F64]) -> Span? {
+  require times.size <= losses.size
+
+  var worst: Span? = none, to_beat = margin_meters
+  var end: Size = 0, lost = 0.0  // `lost` is the sum of losses[start..end].
   for start, time in times {
-    while end < times.size and times[end] - time < worst_spell_ms {
-      lost += scores[end].lost_meters()
+    until = time + F64(worst_spell_ms)
+    while end < times.size and times[end] < until {
+      lost += losses[end]
       end += 1
     }
 
-    // A millimeter's margin keeps rounding from choosing among equal spells.
-    if lost > most_lost + 0.001 { (worst, most_lost) = (Span { start, end }, lost) }
+    if lost > to_beat {
+      (worst, to_beat) = (Span { start, end }, lost + margin_meters)
+    }
+
     if end == times.size { break }
-    lost -= scores[start].lost_meters()
+    lost -= losses[start]
   }
 
-  worst.map(span => Spell { time: times[span.start], score: total(scores[span.start..span.end]) })
+  worst
 }
 
 pub data TurnLoss { entry_speed: F64, lowest_speed: F64, lost_meters: F64, lost_seconds: F64 }

@@ -1,5 +1,5 @@
 import ./analysis { analyze }
-import ./outing
+import ./plain_analysis
 import ./simulator { Boat, mast_height }
 import ./units { degrees_apart }
 
@@ -9,7 +9,7 @@ const polar = "twa,5,15\n30,2,6\n180,2,6"
 fn whole_leg(boat: Boat) -> Leg {
   track = boat.track()
   rig = analyze(track, mast_height).rig
-  outing.measure_leg(track, rig, targets.parse(polar), Span { start: 0, end: track.size() })
+  measure_leg(track, rig, targets.parse(polar), Span { start: 0, end: track.size() })
 }
 
 fn is_near(actual: F64?, expected: F64) -> Bool {
@@ -69,4 +69,83 @@ test "a tack that's a quarter slower for eight seconds costs two" {
   loss = measure_turn(boat.track(), Span { start: 0, end: 38 }, Span { start: 38, end: 60 })
   expect loss.entry_speed == 4.0 and loss.lowest_speed == 2.0
   expect is_near(loss.lost_seconds, 2.0) and is_near(loss.lost_meters, 4.116)
+}
+
+fn plain_total(scores: [Score]) -> Score {
+  var sum = Score {}
+  for score in scores { sum.add(score) }
+  sum
+}
+
+fn plain_parts(times: [TimeMs], scores: [Score]) -> [Score; part_count] {
+  var parts = [Score {}; part_count]
+  length = times[times.size - 1] - times[0] + 1
+  for at, score in scores {
+    parts[(times[at] - times[0]) * part_count / length].add(score)
+  }
+
+  parts
+}
+
+fn plain_worst(times: [TimeMs], scores: [Score]) -> Spell? {
+  var worst: Span? = none, most_lost = 0.0
+  var end: Size = 0, lost = 0.0  // `lost` is the loss in scores[start..end].
+  for start, time in times {
+    while end < times.size and times[end] - time < 10_000 {
+      lost += scores[end].lost_meters()
+      end += 1
+    }
+
+    // A millimeter's margin keeps rounding from choosing among equal spells.
+    if lost > most_lost + 0.001 { (worst, most_lost) = (Span { start, end }, lost) }
+    if end == times.size { break }
+    lost -= scores[start].lost_meters()
+  }
+
+  worst.map(span => Spell {
+    time: times[span.start],
+    score: plain_total(scores[span.start..span.end]),
+  })
+}
+
+fn plain_score(speed: F64, target: F64?, ms: Int) -> Score {
+  known = target else return Score {}
+  meters_per_knot = F64(ms) * (knot / 1000.0)
+  Score { ms, meters: speed * meters_per_knot, target_meters: known * meters_per_knot }
+}
+
+test "every leg is measured as it would be a sample at a time" (seed: u32) {
+  track = simulator.any_outing(seed).track()
+  (found, log) = (analyze(track, mast_height), plain_analysis.columns(track))
+  patchy = targets.parse("twa,6,10,14\n40,3,4,0\n60,4,6,7\n180,2,4,5")
+  for stretch in found.stretches.filter(each => each.kind is :leg(_)) {
+    (span, start) = (stretch.span, stretch.span.start)
+    (winds, angles) = breeze_along(track, found.rig, span)
+    times = List.filled_by(span.end - start, i => track.time_at(start + i))
+    scores = List.filled_by(times.size, i => {
+      target = patchy.speed(winds[i], angles[i])
+      plain_score(log.readings[start + i].speed, target, log.step_at(start + i))
+    })
+
+    leg = measure_leg(track, found.rig, patchy, span)
+    direction = log.mean_angle(span, at => F64(log.headings[at]) + angles[at - start])
+    expect degrees_apart(leg.wind_direction, direction) < direction_error / 2.0
+    expect leg == Leg {
+      wind_speed: log.mean(span, at => winds[at - start]),
+      wind_angle: log.mean(span, at => angles[at - start].abs()),
+      wind_direction: leg.wind_direction,
+      speed: log.mean(span, at => log.readings[at].speed),
+      score: plain_total(scores),
+      parts: plain_parts(times, scores),
+      worst: plain_worst(times, scores),
+    }
+  }
+}
+
+test "a direction that's halfway between two degrees is rounded as the plain mean is" {
+  var boat = Boat {}
+  boat.hold(32)
+  leg = Excerpt.new(boat.track(), Span { start: 0, end: 32 })
+  angle = each(0.5, 10.5, 100.5)
+  expect mean_direction(leg, [0.0; 32], [angle; 32]) == leg.mean_angle(_ => angle)
 }

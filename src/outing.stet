@@ -1,13 +1,12 @@
 // All that the report needs from one log, so that its samples needn't be kept.
 import ./analysis { analyze }
-import ./judge
 import ./log_file { LogFile }
 import ./losses { Leg, TurnLoss }
 import ./stretch { Kind }
 import ./targets { Targets }
-import ./track { Span, TimeMs, Track }
+import ./track { TimeMs }
 import ./vane { Vane }
-import ./wind { MastHeight, Rig }
+import ./wind { MastHeight }
 
 // A course change isn't measured, since the boat's speed is meant to change with its course.
 pub type Measure = leg(Leg) | turn(TurnLoss) | unmeasured
@@ -23,7 +22,7 @@ pub fn review(name: Str, log: LogFile, mast_height: MastHeight, targets: Targets
   for at, stretch in found.stretches {
     span = stretch.span
     measure: Measure = match stretch.kind {
-      :leg(_) => :leg(measure_leg(track, found.rig, targets, span))
+      :leg(_) => :leg(losses.measure_leg(track, found.rig, targets, span))
       :turn(:tack | :gybe) => :turn(losses.measure_turn(track, found.stretches[at - 1].span, span))
       :turn(:course_change) | :rejected(_) => :unmeasured
     }
@@ -39,14 +38,4 @@ pub fn review(name: Str, log: LogFile, mast_height: MastHeight, targets: Targets
   }
 
   Outing { name, warnings: log.warnings(), vane: found.vane, entries }
-}
-
-pub fn measure_leg(track: Track, rig: Rig, targets: Targets, span: Span) -> Leg {
-  var speeds = List<F64>(), angles = List<F64>()
-  judge.each_window(track, rig, 0.0, span, (part, breeze, _) => {
-    speeds.extend(breeze.speeds[..part.end - part.start])
-    angles.extend(breeze.angles[..part.end - part.start])
-  })
-
-  losses.measure_leg(track, losses.LegBreeze { speeds, angles }, targets, span)
 }

@@ -1,6 +1,8 @@
 // The boat's target speeds, from a polar table: a column for each true wind speed, and a row for
 // each true wind angle.
 import csv
+import masks
+import ./rows { lanes }
 
 pub type Targets {
   wind_speeds: List<F64>,    // rising, and at least two
@@ -98,5 +100,63 @@ fn locate(axis: [F64], value: F64) -> (Int, F64)? {
 fn blend(from: F64?, to: F64?, share: F64) -> F64? {
   if share == 0.0 { return from }
   if share == 1.0 { return to }
-  (try from) * (1.0 - share) + (try to) * share
+  mix(try from, try to, share)
 }
+
+inline fn mix(from: F64, to: F64, share: F64) -> F64 { from * (1.0 - share) + to * share }
+
+// Gives what `speed` does for each wind, with 0 for none. A smooth wind stays among the same four
+// cells for a long while, so after each lookup, a vector loop carries on until the wind leaves
+// them.
+pub simd fn Targets.speeds_along(self, wind_speeds: [F64], angles: [F64]) -> List<F64> {
+  require wind_speeds.size == angles.size
+
+  var found = List.filled(angles.size, 0.0), at: Size = 0
+  while at < angles.size {
+    found[at] = @speed(wind_speeds[at], angles[at]) else 0.0
+    (column, row) = (band(@wind_speeds, wind_speeds[at]), band(@angles, angles[at].abs()))
+    corners = @corners(row.end, column.end) else [0.0; 4]
+    [top_left, top_right, bottom_left, bottom_right] = corners
+    at += 1
+
+    while at + lanes <= angles.size {
+      var across = [0.0; lanes], down = [0.0; lanes]
+      for k in 0..lanes {
+        across[k] = (wind_speeds[at + k] - column.low) / column.width
+      }
+
+      for k in 0..lanes { down[k] = (angles[at + k].abs() - row.low) / row.width }
+      for k in 0..lanes {
+        upper = mix(top_left, top_right, across[k])
+        found[at + k] = mix(upper, mix(bottom_left, bottom_right, across[k]), down[k])
+      }
+
+      inside = masks.bitmask_x16(k => is_inside(across[k]) & is_inside(down[k]))
+      if inside != u16.max_value() {
+        at += (~inside).trailing_zeros()
+        break
+      }
+
+      at += lanes
+    }
+  }
+
+  found
+}
+
+// The part of an axis that's just below the mark at `end`. The first and last are beyond the table.
+data Band { end: Size, low: F64, width: F64 }
+
+fn band(axis: [F64], value: F64) -> Band {
+  end = axis.partition_point(mark => mark <= value)
+  low = axis.get(end - 1) else -1.0
+  Band { end, low, width: (axis.get(end) else 1e9) - low }
+}
+
+fn Targets.corners(self, row_end: Size, column_end: Size) -> [F64; 4]? {
+  upper = try (try @speeds.get(row_end - 1)).slice(column_end - 1, column_end + 1)
+  lower = try (try @speeds.get(row_end)).slice(column_end - 1, column_end + 1)
+  [try upper[0], try upper[1], try lower[0], try lower[1]]
+}
+
+inline fn is_inside(share: F64) -> Bool { (0.0 < share) & (share < 1.0) }

@@ -1,3 +1,5 @@
+import random
+
 const polar = "twa/tws,6,10,14\n40,3,4,0\n60,4,6,7\n180,2,,5\n"
 
 test "targets are interpolated, alike on both tacks, whatever separates the cells" {
@@ -31,4 +33,18 @@ test "a bad table is refused, with its line" {
   }
 
   panic("the table was accepted")
+}
+
+test "a wandering wind gets the targets that it would get a sample at a time" (seed: u32) {
+  var rng = random.new(seed), wind_speeds = List<F64>(), angles = List<F64>()
+  var tenths = 50 + rng.below(100), angle = [-60, 40, 100, 178][rng.below(4)]
+  for _ in 0..100 {
+    (tenths, angle) = (tenths + rng.below(5) - 2, angle + rng.below(3) - 1)
+    wind_speeds.push(F64(tenths) / 10.0)
+    angles.push(F64(angle))
+  }
+
+  targets = parse(if rng.chance(0.5) { polar } else { polar.replace(",,", ",4,") })
+  expect targets.speeds_along(wind_speeds, angles)
+    == List.filled_by(100, at => targets.speed(wind_speeds[at], angles[at]) else 0.0)
 }
