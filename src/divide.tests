@@ -1,6 +1,7 @@
 import ./plain_analysis
 import ./simulator { Boat, any_outing, mast_height }
 import ./stretch { Reason }
+import ./recorder { Recorder }
 import ./track { Reading }
 
 fn stretches_of(track: Track) -> List<Stretch> { divide(track, Rig { mast_height }) }
@@ -147,15 +148,15 @@ test "a tack is found when each sample is a job of its own" {
 
 test "readings that lie exactly on a limit get the plain stretches" {
   (wind_angle, swerve) = (each(F32(180), F32(-180), F32(0)), each(F32(0), F32(18), F32(342)))
-  var track = Track.new()
+  var recorder = Recorder.new()
   for second in 0..100 {
     heading = if second < 50 { 0.0 } else { swerve }
-    track.push(
+    recorder.push(
       second * 1000,
       Reading { speed: 0.5, heading, lean: 45.0, wind_angle, wind_speed: 2.5 },
       "seat",
     )
   }
 
-  expect_plain_stretches(track, 0.0, each(7, 100))
+  expect_plain_stretches(recorder.finish(), 0.0, each(7, 100))
 }

@@ -1,6 +1,7 @@
 // Reads a boat's log, which is CSV with a header and a sample on each line.
 import csv
 import unicode
+import ./recorder { Recorder }
 import ./track { Reading, TimeMs, Track, max_time_ms }
 
 // A number outside its range is an instrument's fault. Past 80° of lean, the vane is so nearly on
@@ -54,7 +55,7 @@ pub fn LogFile.warnings(self) -> List<Text> {
 type Role = number(Column) | setup | ignored
 
 pub type Parser {
-  track: Track = Track.new(),
+  recorder: Recorder = Recorder.new(),
   skipped: Map<Flaw, Skipped> = Map(),
   roles: List<Role> = [],  // empty until the header has been read
   line_number: Int = 0,
@@ -79,7 +80,7 @@ pub fn Parser.add_line(edit self, line: [u8]) {
 
 pub fn Parser.finish(take self) -> LogFile {
   if @roles.is_empty() { fail LogError.empty }
-  LogFile { track: take @track, skipped: take @skipped }
+  LogFile { track: (take @recorder).finish(), skipped: take @skipped }
 }
 
 fn read_header(line: [u8]) -> List<Role> {
@@ -121,7 +122,7 @@ fn Parser.add_sample(edit self, line: [u8]) {
   [seconds, speed, heading, lean, wind_angle, wind_speed] = numbers
   time: TimeMs =
     (seconds * 1000.0).round().to_int(0, max_time_ms) else panic("the time's range was checked")
-  if @track.times.last() == time { fail Flaw.repeated_time }
+  if @recorder.last_time() == time { fail Flaw.repeated_time }
 
   reading = Reading {
     speed: F32(speed),
@@ -131,7 +132,7 @@ fn Parser.add_sample(edit self, line: [u8]) {
     wind_speed: F32(wind_speed),
   }
 
-  @track.push(time, reading, @setup)
+  @recorder.push(time, reading, @setup)
 }
 
 fn read_number(cell: [u8], column: Column) -> F64 {

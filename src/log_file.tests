@@ -1,3 +1,5 @@
+import ./plain_analysis { columns }
+
 const header = "time,speed,heading,lean,wind_angle,wind_speed"
 
 fn parse(text: [u8]) -> LogFile {
@@ -8,9 +10,9 @@ fn parse(text: [u8]) -> LogFile {
 
 test "columns are found by name, and others are ignored" {
   log = parse("Lean, depth,wind_speed,time,heading,speed,wind_angle\n-12,deep,14, 1.5,-10,4.25,330")
-  expect log.track.times == [1500] and log.track.speeds == [4.25] and log.track.leans == [-12.0]
-  expect log.track.headings == [350.0]
-  expect log.track.wind_angles == [-30.0] and log.track.wind_speeds == [14.0]
+  expect columns(log.track).times == [1500]
+  expect log.track.reading_at(0)
+    == Reading { speed: 4.25, heading: 350.0, lean: -12.0, wind_angle: -30.0, wind_speed: 14.0 }
   expect log.track.setup_at(0) == "monday"
 }
 
@@ -38,13 +40,14 @@ test "a bad line is counted, and costs no other line" {
     ("0,4,0,0,30,9", Flaw.repeated_time),
   )
   log = parse("{header}\n0,4,0,0,30,9\n\n{line}\n{line}\n2,4,0,0,30,9")
-  expect log.track.times == [0, 2000]
+  expect columns(log.track).times == [0, 2000]
   expect log.skipped == Map.of_pairs([(flaw, Skipped { first_line: 4, count: 2 })])
 }
 
 test "a long pause or a clock that jumps is a gap" {
   lines = ["0", "5", "10.001", "11", "100000000000", "12", "12.1"].map(t => "{t},4,0,0,30,9")
-  expect parse("{header}\n{lines.join("\n")}").track.steps == [5000, 0, 999, 0, 0, 100, 0]
+  track = parse("{header}\n{lines.join("\n")}").track
+  expect track.spans(1).map(span => track.duration_ms(span)) == [5000, 0, 999, 0, 0, 100, 0]
 }
 
 test "a damaged line is either a sample or counted as skipped" (position: u8, byte: u8) {

@@ -30,7 +30,7 @@ pub fn review(name: Str, log: LogFile, mast_height: MastHeight, targets: Targets
     entries.push(Entry {
       kind: stretch.kind,
       setup: track.setup_at(span.start),
-      time: track.times[span.start],
+      time: track.time_at(span.start),
       ms: track.duration_ms(span),
       samples: span.end - span.start,
       measure,

@@ -43,7 +43,7 @@ fn Columns.follows_gap(self, at: Size) -> Bool {
   at == 0 or at == @size() or not (0 < @times[at] - @times[at - 1] <= 5000)
 }
 
-fn Columns.continues(self, at: Size) -> Bool {
+pub fn Columns.continues(self, at: Size) -> Bool {
   not @follows_gap(at) and @setups[at] == @setups[at - 1]
 }
 

@@ -15,7 +15,7 @@ pub fn solve(track: Track, rig: Rig) -> LogWind {
     (speed, angle) = true_wind(track.reading_at(at), rig, rotation_at(track, at))
     wind.speeds.push(F32(speed))
     wind.angles.push(F32(angle))
-    wind.directions.push(F32(F64(track.headings[at]) + angle).floor_mod(360.0))
+    wind.directions.push(F32(F64(track.reading_at(at).heading) + angle).floor_mod(360.0))
   }
 
   wind
@@ -43,9 +43,9 @@ fn rotation_at(track: Track, at: Size) -> Rotation {
   after = if track.follows_gap(at + 1) { at } else { at + 1 }
   if before == after { return Rotation {} }
 
-  seconds = F64(track.times[after] - track.times[before]) / 1000.0
-  rolled = F64(track.leans[after]) - F64(track.leans[before])
-  turned = signed_angle(F64(track.headings[at]) - F64(track.headings[before]))
-    + signed_angle(F64(track.headings[after]) - F64(track.headings[at]))
+  seconds = F64(track.time_at(after) - track.time_at(before)) / 1000.0
+  rolled = F64(track.reading_at(after).lean) - F64(track.reading_at(before).lean)
+  turned = signed_angle(F64(track.reading_at(at).heading) - F64(track.reading_at(before).heading))
+    + signed_angle(F64(track.reading_at(after).heading) - F64(track.reading_at(at).heading))
   Rotation { roll: rolled / seconds, yaw: turned / seconds }
 }

@@ -1,3 +1,4 @@
+import ./recorder { Recorder }
 import ./simulator { Boat, mast_height }
 import ./units { degrees_apart }
 
@@ -18,9 +19,9 @@ test "the real wind is recovered while the boat rolls, tacks and gybes" {
 }
 
 test "a change of lean across a gap isn't a roll" {
-  var track = Track.new()
+  var recorder = Recorder.new()
   reading = Reading { speed: 0.0, heading: 90.0, lean: 30.0, wind_angle: 0.0, wind_speed: 8.0 }
-  track.push(10_000, reading, "seat")
-  track.push(each(9000, 16_000), Reading { ..reading, lean: -30.0 }, "seat")
-  expect solve(track, Rig { mast_height }).directions == [90.0, 90.0]
+  recorder.push(10_000, reading, "seat")
+  recorder.push(each(9000, 16_000), Reading { ..reading, lean: -30.0 }, "seat")
+  expect solve(recorder.finish(), Rig { mast_height }).directions == [90.0, 90.0]
 }

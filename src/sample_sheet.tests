@@ -10,7 +10,7 @@ fn expect_plain_sheet(track: Track) {
   for position, stretch in found.stretches {
     for at in stretch.span.start..stretch.span.end {
       plain.add(
-        plain_cells(track.times[at], solved.speeds[at], solved.angles[at], solved.directions[at])
+        plain_cells(track.time_at(at), solved.speeds[at], solved.angles[at], solved.directions[at])
       )
       plain.add("{position + 1},{stretch.kind.label()}\n")
     }

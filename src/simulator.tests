@@ -3,6 +3,7 @@
 import math { pi, tau }
 import random
 import ./plain_wind { LogWind }
+import ./recorder { Recorder }
 import ./track { Reading, Span, Track }
 import ./wind { Rig, Wind }
 import ./window { Window }
@@ -68,7 +69,7 @@ pub fn Boat.beat(edit self, legs: Int, seconds: Int) {
 }
 
 pub fn Boat.track(self) -> Track {
-  var recorded = Track.new(), rng = random.new(1)
+  var recorded = Recorder.new(), rng = random.new(1)
   for at, pose in @poses {
     (angle, speed) = @masthead_wind(at)
     shown_angle = angle + @vane_offset + 2.0 * @noise * rng.normal()
@@ -83,7 +84,7 @@ pub fn Boat.track(self) -> Track {
     recorded.push(pose.time, reading, pose.setup)
   }
 
-  recorded
+  recorded.finish()
 }
 
 pub fn Boat.log_text(self) -> Text {
@@ -155,7 +156,7 @@ pub fn any_between(edit rng: random.Rng, low: F64, high: F64) -> F32 {
 
 // Any readings at all, with any steps between them.
 pub fn any_track(edit rng: random.Rng, size: Size) -> Track {
-  var track = Track.new(), time = 1_000_000
+  var recorder = Recorder.new(), time = 1_000_000
   for _ in 0..size {
     time += [1, 100, 1000, 5000, 5001, -200][rng.below(6)]
     reading = Reading {
@@ -166,10 +167,10 @@ pub fn any_track(edit rng: random.Rng, size: Size) -> Track {
       wind_speed: any_between(edit rng, 0.0, 100.0),
     }
 
-    track.push(time, reading, "seat")
+    recorder.push(time, reading, "seat")
   }
 
-  track
+  recorder.finish()
 }
 
 // A few minutes of every sort of sailing, from a logger whose clock may jitter, stall or jump.

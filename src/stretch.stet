@@ -43,9 +43,7 @@ pub spec fn is_partition(stretches: [Stretch], size: Int) -> Bool {
 // No stretch has a gap or a change of setup inside it.
 pub spec fn are_unbroken(stretches: [Stretch], track: Track) -> Bool {
   every stretch in stretches {
-    every at in stretch.span.start + 1..stretch.span.end {
-      track.steps.get(at - 1) != 0 and track.setups.get(at) == track.setups.get(at - 1)
-    }
+    every at in track.breaks { not (stretch.span.start < at < stretch.span.end) }
   }
 }
 
@@ -63,22 +61,10 @@ pub fn group(track: Track, changes: [Change]) -> List<Stretch> {
   var stretches = List<Stretch>(), start: Size = 0, next: Size = 0
   while start < track.size() {
     if distinct.get(next)?.at == start { next += 1 }
-    end = run_end(track, start, distinct.get(next)?.at)
+    end = min(track.unbroken_end(start), distinct.get(next)?.at else track.size())
     stretches.push(Stretch { span: Span { start, end }, kind: distinct[next - 1].kind })
     start = end
   }
 
   stretches
-}
-
-fn run_end(track: Track, start: Size, change_at: Size?) -> Size {
-  require start < track.size()
-  claim start < result <= track.size()
-  claim every at in start + 1..result { track.continues(at) }
-
-  for at in start + 1..track.size() {
-    if at == change_at or not track.continues(at) { return at }
-  }
-
-  track.size()
 }

@@ -1,5 +1,5 @@
-// One log's samples, kept as a column for each instrument so that vector loops can read them.
-import ./units { signed_angle }
+// One log's samples, kept in pages that vector loops can unpack.
+import ./page { Page }
 import ./window { Window }
 
 // Samples that are further apart than this have a gap between them.
@@ -8,6 +8,10 @@ pub const max_step_ms = 5000
 // The range is wide enough for Unix time.
 pub const max_time_ms = 100_000_000_000_000
 pub type TimeMs = Int where 0 <= it <= max_time_ms
+
+pub fn is_gap(last_time: TimeMs?, time: TimeMs) -> Bool {
+  not (last_time is some(last) and 0 < time - last <= max_step_ms)
+}
 
 // What the instruments showed at one moment, in knots and degrees.
 pub data Reading {
@@ -18,49 +22,47 @@ pub data Reading {
   wind_speed: F32,  // at the masthead
 }
 
+pub type Instrument = speed | heading | lean | wind_angle | wind_speed
+
 // The samples from `start` up to, but not including, `end`.
 pub data Span { start: Size, end: Size } where start < end
 
 pub type Track {
-  pub readonly times: List<TimeMs> = [],
-  // The milliseconds from each sample to the next, which is the weight that it has in any total.
-  // It's 0 before a gap, and for the last sample.
-  pub readonly steps: List<u16> = [],
-  pub readonly speeds: List<F32> = [],
-  pub readonly headings: List<F32> = [],
-  pub readonly leans: List<F32> = [],
-  pub readonly wind_angles: List<F32> = [],
-  pub readonly wind_speeds: List<F32> = [],
-  pub readonly setups: List<u32> = [],  // positions in `setup_names`
-  // There's an entry for each change of setup, so a name can come more than once.
-  pub readonly setup_names: List<Text> = [],
-  courses: List<F64> = [],
-  gaps: List<Size> = [],  // the samples that follow a gap
+  count: Size = 0,
+  pages: List<Page> = [],
+  page_starts: List<Size> = [],
+  page_turns: List<Int> = [],  // the whole turns in the course of each page's first sample
+  gaps: List<Size> = [],       // the samples that follow a gap, as the first one does
+  // The samples that follow a gap or a change of setup, and the setup from each of them on.
+  pub readonly breaks: List<Size> = [],
+  setups: List<Text> = [],
 }
 
 pub fn Track.new() -> Track { Track {} }
 
-pub fn Track.size(self) -> Size { @times.size }
+pub fn Track.size(self) -> Size { @count }
 
-pub fn Track.push(edit self, time: TimeMs, reading: Reading, setup: Str) {
-  if @times.last() is some(previous) and 0 < time - previous <= max_step_ms {
-    @steps[@steps.size - 1] = u16(time - previous)
-  } else {
-    @gaps.push(@size())
+pub fn Track.last_time(self) -> TimeMs? { @pages.last().map(last => last.time_at(last.size - 1)) }
+
+pub fn Track.add(edit self, take next: Page, setup: Str) {
+  follows_gap = is_gap(@last_time(), next.first_time)
+  if follows_gap { @gaps.push(@count) }
+  if follows_gap or not (@setups.last() is some(current) and current == setup) {
+    @breaks.push(@count)
+    @setups.push(setup)
   }
 
-  if not (@setup_names.last() is some(current) and current == setup) { @setup_names.push(setup) }
+  turns = if @pages.last() is some(last) {
+    joint = [last.value_at(:heading, last.size - 1), next.value_at(:heading, 0)]
+    @page_turns[@pages.size - 1] + last.turns + page.turns_through(joint)
+  } else {
+    0
+  }
 
-  turn = signed_angle(F64(reading.heading) - F64(@headings.last() else 0.0))
-  @courses.push(if @courses.last() is some(course) { course + turn } else { reading.heading })
-  @times.push(time)
-  @steps.push(0)
-  @speeds.push(reading.speed)
-  @headings.push(reading.heading)
-  @leans.push(reading.lean)
-  @wind_angles.push(reading.wind_angle)
-  @wind_speeds.push(reading.wind_speed)
-  @setups.push(u32(@setup_names.size - 1))
+  @page_turns.push(turns)
+  @page_starts.push(@count)
+  @count += next.size
+  @pages.push(next)
 }
 
 // Cuts the track into spans of `size` samples, and perhaps a shorter one.
@@ -71,27 +73,46 @@ pub fn Track.spans(self, size: Size) -> List<Span> {
   })
 }
 
-pub fn Track.time_at(self, at: Size) -> TimeMs { @times[at] }
+// Returns the number of a sample's page, and its place there.
+inline fn Track.locate(self, at: Size) -> (Size, Size) {
+  require at < @count
+
+  number = @page_starts.partition_point(start => start <= at) - 1
+  (number, at - @page_starts[number])
+}
+
+pub fn Track.time_at(self, at: Size) -> TimeMs {
+  (number, place) = @locate(at)
+  @pages[number].time_at(place)
+}
 
 // A course is a heading with whole turns added, so that it never jumps. 359 and 1 become 359 and
 // 361, whose mean isn't south.
-pub fn Track.course_at(self, at: Size) -> F64 { @courses[at] }
+pub fn Track.course_at(self, at: Size) -> F64 {
+  (number, place) = @locate(at)
+  turns = @page_turns[number] + @pages[number].turns_to(place)
+  F64(@pages[number].value_at(:heading, place)) + 360.0 * F64(turns)
+}
 
 // The name is empty where no setup was on trial.
-pub fn Track.setup_at(self, at: Size) -> Str { @setup_names[@setups[at]] }
+pub fn Track.setup_at(self, at: Size) -> Str {
+  @setups[@breaks.partition_point(start => start <= at) - 1]
+}
 
 pub fn Track.reading_at(self, at: Size) -> Reading {
+  (number, place) = @locate(at)
+  found = @pages[number]
   Reading {
-    speed: @speeds[at],
-    heading: @headings[at],
-    lean: @leans[at],
-    wind_angle: @wind_angles[at],
-    wind_speed: @wind_speeds[at],
+    speed: found.value_at(:speed, place),
+    heading: found.value_at(:heading, place),
+    lean: found.value_at(:lean, place),
+    wind_angle: found.value_at(:wind_angle, place),
+    wind_speed: found.value_at(:wind_speed, place),
   }
 }
 
-// The first sample counts as following a gap.
-pub fn Track.follows_gap(self, at: Size) -> Bool { at == 0 or @steps[at - 1] == 0 }
+// There counts as being a gap at each end of the track.
+pub fn Track.follows_gap(self, at: Size) -> Bool { at == @count or @recording_at(at).start == at }
 
 // The samples from the gap before this one to the gap after it.
 pub fn Track.recording_at(self, at: Size) -> Span {
@@ -99,56 +120,59 @@ pub fn Track.recording_at(self, at: Size) -> Span {
   Span { start: @gaps[next - 1], end: @gaps.get(next) else @size() }
 }
 
-// Copies a span's samples into a window's columns, starting at item `to`.
-pub fn Track.unpack(self, span: Span, edit samples: Window, to: Size) {
-  for at in span.start..span.end {
-    item = to + at - span.start
-    samples.times[item] = F64(@times[at])
-    samples.speeds[item] = @speeds[at]
-    samples.headings[item] = @headings[at]
-    samples.leans[item] = @leans[at]
-    samples.wind_angles[item] = @wind_angles[at]
-    samples.wind_speeds[item] = @wind_speeds[at]
-  }
+// Copies a span's samples into a window's columns, starting at item `to`. Like the next two, it
+// may overwrite up to a row of items after them.
+pub simd fn Track.unpack(self, span: Span, edit samples: Window, to: Size) {
+  @each_page(span, (part, from, count, done) => {
+    part.unpack_times(from, count, edit samples.times[to + done..])
+    part.unpack_readings(:speed, from, count, edit samples.speeds[to + done..])
+    part.unpack_readings(:heading, from, count, edit samples.headings[to + done..])
+    part.unpack_readings(:lean, from, count, edit samples.leans[to + done..])
+    part.unpack_readings(:wind_angle, from, count, edit samples.wind_angles[to + done..])
+    part.unpack_readings(:wind_speed, from, count, edit samples.wind_speeds[to + done..])
+  })
 }
 
-pub type Instrument = speed | heading | lean | wind_angle | wind_speed
-
-// Copies a span's times to the start of `out`.
-pub fn Track.unpack_times(self, span: Span, edit out: [F64]) {
-  for item, time in @times[span.start..span.end] { out[item] = F64(time) }
+pub simd fn Track.unpack_times(self, span: Span, edit out: [F64]) {
+  @each_page(span, (part, from, count, done) => part.unpack_times(from, count, edit out[done..]))
 }
 
-// Copies one instrument's readings to the start of `out`.
-pub fn Track.unpack_readings(self, instrument: Instrument, span: Span, edit out: [F32]) {
-  column = match instrument {
-    :speed => @speeds[..]
-    :heading => @headings[..]
-    :lean => @leans[..]
-    :wind_angle => @wind_angles[..]
-    :wind_speed => @wind_speeds[..]
-  }
+pub simd fn Track.unpack_readings(self, instrument: Instrument, span: Span, edit out: [F32]) {
+  @each_page(span, (part, from, count, done) => {
+    part.unpack_readings(instrument, from, count, edit out[done..])
+  })
+}
 
-  out[..span.end - span.start].copy_from(column[span.start..span.end])
+// Passes on each page of a span, where the span starts in it, how many of its samples are in the
+// span, and how many were in the pages before.
+inline fn Track.each_page(self, span: Span, visit: fn(Page, Size, Size, Size)) {
+  var (number, from) = @locate(span.start)
+  var at = span.start
+  while at < span.end {
+    count = min(@pages[number].size - from, span.end - at)
+    visit(@pages[number], from, count, at - span.start)
+    (number, from, at) = (number + 1, 0, at + count)
+  }
 }
 
 // Whether a sample carries on from the one before it, with no gap and no change of setup.
-pub fn Track.continues(self, at: Size) -> Bool {
-  not @follows_gap(at) and @setups[at] == @setups[at - 1]
-}
+pub fn Track.continues(self, at: Size) -> Bool { at > 0 and @unbroken_end(at - 1) > at }
 
 // The first sample after this one that doesn't continue, or the track's size.
 pub fn Track.unbroken_end(self, start: Size) -> Size {
-  min(@recording_at(start).end, @setups.partition_point(setup => setup <= @setups[start]))
+  @breaks.get(@breaks.partition_point(at => at <= start)) else @count
 }
 
 // The first sample that's at or after `time` in a span that has no gap, or the span's end.
 pub fn Track.first_from(self, span: Span, time: Int) -> Size {
-  span.start + @times[span.start..span.end].partition_point(each => each < time)
+  (first, last) = (@locate(span.start).0, @locate(span.end - 1).0)
+  number = first + @pages[first + 1..last + 1].partition_point(each => each.first_time < time)
+  (@page_starts[number] + @pages[number].count_before(time)).clamp(span.start, span.end)
 }
 
-pub fn Track.duration_ms(self, span: Span) -> Int {
-  @steps[span.start..span.end].sum(step => Int(step))
+// The span has no gap inside it. It lasts until the next sample, unless that's beyond a gap.
+pub fn Track.duration_ms(self, span: Span) -> Size {
+  @time_at(if @follows_gap(span.end) { span.end - 1 } else { span.end }) - @time_at(span.start)
 }
 
 pub fn Track.seconds(self, span: Span) -> F64 { F64(@duration_ms(span)) / 1000.0 }

@@ -56,7 +56,8 @@ spec fn time_in_legs(track: Track, stretches: [Stretch], tack: Tack) -> Int {
 spec fn time_in(track: Track, span: Span) -> Int {
   claim result >= 0
 
-  if span.end <= track.steps.size { track.steps[span.start..span.end].sum() } else { 0 }
+  last = if track.follows_gap(span.end) { span.end - 1 } else { span.end }
+  max(track.time_at(last) - track.time_at(span.start), 0)
 }
 
 pub fn estimate(track: Track, mast_height: MastHeight, stretches: [Stretch]) -> Vane {

@@ -1,6 +1,7 @@
 import random
 import ./plain_wind
 import ./simulator { Boat, any_between, any_track, fast_wind, mast_height }
+import ./recorder { Recorder }
 import ./track { Reading, Track }
 import ./units { degrees_apart }
 
@@ -44,14 +45,14 @@ test "they agree while both the wind and the bow cross north" {
 }
 
 test "they agree where rounding matters most: a light wind on a fast boat that's on its side" {
-  var track = Track.new()
+  var recorder = Recorder.new()
   for at in 0..200 {
     wind_angle = F32(at - 100) / 1000.0
     reading = Reading { speed: 98.99, heading: 0.0, lean: 80.0, wind_angle, wind_speed: 100.0 }
-    track.push(at, reading, "seat")
+    recorder.push(at, reading, "seat")
   }
 
-  expect_agreement(track, Rig { mast_height: 100.0 })
+  expect_agreement(recorder.finish(), Rig { mast_height: 100.0 })
 }
 
 test "a wind just west of north isn't 360" { expect on_compass(-1e-6) == 0.0 }
