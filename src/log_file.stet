@@ -2,6 +2,7 @@
 import csv
 import unicode
 import ./recorder { Recorder }
+import ./shapes
 import ./track { Reading, TimeMs, Track, max_time_ms }
 
 // A number outside its range is an instrument's fault. Past 80° of lean, the vane is so nearly on
@@ -52,7 +53,7 @@ pub fn LogFile.warnings(self) -> List<Text> {
 }
 
 // What the cells under one heading hold.
-type Role = number(Column) | setup | ignored
+pub type Role = number(Column) | setup | ignored
 
 pub type Parser {
   recorder: Recorder = Recorder.new(),
@@ -65,17 +66,44 @@ pub type Parser {
 // `default_setup` names the setup of a log that has no column for it.
 pub fn Parser.new(default_setup: Str) -> Parser { Parser { setup: default_setup } }
 
-pub fn Parser.add_line(edit self, line: [u8]) {
+pub fn Parser.has_header(self) -> Bool { not @roles.is_empty() }
+
+// Adds the lines at the start of `text`, and returns their size. Unless this is the end of the log,
+// the last few are left, to be passed again with more text after them.
+pub fn Parser.add_lines(edit self, text: [u8], is_end: Bool) -> Size {
+  var at: Size = 0
+  loop {
+    (count, size) = @recorder.push_known_lines(text[at..])
+    @line_number += count
+    at += size
+
+    (line, rest) = text[at..].cut('\n')
+    after = rest else break
+    if not is_end and after.size < shapes.block_size { break }
+    if @add_line(line.strip_suffix("\r") else line) { @recorder.learn_line(text[at..], @roles) }
+    at += line.size + 1
+  }
+
+  if not is_end { return at }
+  if at < text.size { @add_line(text[at..]) }
+  text.size
+}
+
+// The plain way to read a line, which is given without its ending. Returns whether it's a sample.
+pub fn Parser.add_line(edit self, line: [u8]) -> ignorable Bool {
   @line_number += 1
-  if line.trim().is_empty() { return }
-  if @roles.is_empty() {
+  if line.trim().is_empty() { return false }
+  if not @has_header() {
     @roles = read_header(line)
-    return
+    return false
   }
 
   @add_sample(line) catch flaw {
     @skipped.get_or_insert(flaw, Skipped { first_line: @line_number }).count += 1
+    return false
   }
+
+  true
 }
 
 pub fn Parser.finish(take self) -> LogFile {

@@ -39,10 +39,22 @@ type BadInput { file: Text, message: Text }
 fn read_log(file: cli.File) -> LogFile {
   var parser = log_file.Parser.new(default_setup: file.text())
   {
-    io.reader(file.path()).each_line(line => parser.add_line(line))
+    var input = io.reader(file.path())
+    while not parser.has_header() and input.read_line() is some(line) { parser.add_line(line) }
+    read_rest(edit input, edit parser)
     parser.finish()
   } catch LogError(e) {
     fail BadInput { file: file.text(), message: e.message() }
+  }
+}
+
+fn read_rest(edit input: io.Reader, edit parser: log_file.Parser) {
+  loop {
+    // Asking for twice what's left keeps a very long line from being searched again and again.
+    wanted = 2 * input.buffered().size + 1
+    is_end = input.fill(wanted) < wanted
+    input.skip(parser.add_lines(input.buffered(), is_end))
+    if is_end { return }
   }
 }
 

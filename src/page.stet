@@ -1,15 +1,17 @@
 // A few hundred samples, packed. They have no gap or change of setup among them. Touching fresh
 // memory costs more than unpacking does, so this saves time as well as space.
+import masks
 import ./rows { lanes, row_count }
 import ./track { Instrument, TimeMs }
 
 pub const page_size = 512
 
-// One sample's readings, in the order of Instrument, and three spare numbers.
-pub const row_size = 8
+// A page's readings before they're packed, in the order of Instrument. Each column has a spare row.
+pub const column_room = page_size + lanes
+pub type Columns = [[F32; column_room]; 5]
 
 // Nearly all instruments give hundredths or coarser, which take two bytes. Each instrument has a
-// column, and a spare row follows the last.
+// column, and a spare row follows the last column of hundredths.
 type Packing = hundredths(List<u16>) | exact(List<F32>)
 
 pub type Page {
@@ -21,16 +23,10 @@ pub type Page {
   pub readonly turns: Int,  // as `turns_to` gives for the last sample
 }
 
-pub simd fn Page.new(times: [TimeMs], samples: [F32; page_size * row_size]) -> Page {
+pub simd fn Page.new(times: [Int], columns: Columns) -> Page {
   require 0 < times.size <= page_size
 
   size = times.size
-  var columns = List.filled(5 * size + 2 * lanes, F32(0))
-  for instrument in 0..5 {
-    rows.fill(edit columns[instrument * size..], size, at => samples[at * row_size + instrument])
-  }
-
-  columns[5 * size..].fill(0.0)
   step: Size = (times[size - 1] - times[0]) / max(size - 1, 1)
   var uneven = 0
   for at in 1..size { uneven += Int(times[at] - times[at - 1] != step) }
@@ -39,30 +35,28 @@ pub simd fn Page.new(times: [TimeMs], samples: [F32; page_size * row_size]) -> P
     first_time: times[0],
     step,
     offsets: if uneven == 0 { [] } else { times.map(time => i32(time - times[0])) },
-    turns: turns_through(columns[..5 * size].chunk(Int(Instrument.heading), size)),
-    readings: if in_hundredths(columns) is some(codes) {
-      :hundredths(codes)
-    } else {
-      :exact(columns)
-    },
+    turns: turns_through(columns[Int(Instrument.heading)][..size]),
+    readings: in_hundredths(columns, size)
+      else :exact(columns.flat_map(column => column[..size].list())),
   }
 }
 
 // Returns none unless every reading would come back exactly.
-inline fn in_hundredths(values: [F32]) -> List<u16>? {
-  var codes = List.filled(values.size, u16(0)), misses = [i32(0); lanes]
-  for row in 0..values.size / lanes {
-    var numbers = [F32(0); lanes], wide = [i32(0); lanes]
-    for k in 0..lanes { numbers[k] = values[row * lanes + k] }
-    for k in 0..lanes { wide[k] = encode(numbers[k]) }
-    for k in 0..lanes {
-      misses[k] = if decode(wide[k]) == numbers[k] { misses[k] } else { 1 }
+inline fn in_hundredths(columns: Columns, size: Size) -> Packing? {
+  var codes = List.filled(5 * size + lanes, u16(0))
+  for place, column in columns {
+    edit packed = codes[place * size..place * size + row_count(size) * lanes]
+    for row in 0..row_count(size) {
+      var values = [F32(0); lanes], wide: [Code; lanes] = [0; lanes]
+      for k in 0..lanes { values[k] = column[row * lanes + k] }
+      for k in 0..lanes { wide[k] = encode(values[k]) }
+      for k in 0..lanes { packed[row * lanes + k] = u16(wide[k]) }
+      misses = masks.bitmask_x16(k => decode(wide[k]) != values[k])
+      if misses != 0 and row * lanes + misses.trailing_zeros() < size { return none }
     }
-
-    for k in 0..lanes { codes[row * lanes + k] = u16(wide[k]) }
   }
 
-  if misses.has(1) { none } else { codes }
+  :hundredths(codes)
 }
 
 const zero_code = 18_000

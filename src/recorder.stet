@@ -1,15 +1,22 @@
 // Gathers samples as they're read, and packs them into a track's pages.
-import ./page { Page, page_size, row_size }
+import ./page { Columns, Page, column_room, page_size }
+import ./log_file { Role }
+import ./shapes { Shapes }
 import ./track { Reading, TimeMs, Track, is_gap }
 
 // The samples that aren't in a page yet.
 pub data Pending {
   size: Int where 0 <= it <= page_size = 0,
-  times: [TimeMs; page_size] = [0; page_size],
-  readings: [F32; page_size * row_size] = [0.0; page_size * row_size],
+  times: [Int; column_room] = [0; column_room],
+  readings: Columns = [[0.0; column_room]; 5],
 }
 
-pub type Recorder { track: Track = Track.new(), setup: Text = "", pending: Pending = Pending {} }
+pub type Recorder {
+  track: Track = Track.new(),
+  setup: Text = "",
+  pending: Pending = Pending {},
+  shapes: Shapes = Shapes.new(),
+}
 
 pub fn Recorder.new() -> Recorder { Recorder {} }
 
@@ -18,17 +25,38 @@ pub fn Recorder.last_time(self) -> TimeMs? {
 }
 
 pub fn Recorder.push(edit self, time: TimeMs, reading: Reading, setup: Str) {
-  if @pending.size == page_size or is_gap(@last_time(), time) or setup != @setup {
-    @flush()
+  if @pending.size == page_size or is_gap(@last_time(), time) or setup != @setup { @flush() }
+  if setup != @setup {
     @setup = setup
+    @shapes.clear()
   }
 
   Reading { speed, heading, lean, wind_angle, wind_speed } = reading
   at = @pending.size
   @pending.times[at] = time
-  @pending.readings.chunk(at, row_size)[..5]
-    .copy_from([speed, heading, lean, wind_angle, wind_speed])
+  for place, value in [speed, heading, lean, wind_angle, wind_speed] {
+    @pending.readings[place][at] = value
+  }
+
   @pending.size += 1
+}
+
+// `text` begins with the line whose sample was just pushed.
+pub fn Recorder.learn_line(edit self, text: [u8], roles: [Role]) { @shapes.learn(text, roles) }
+
+// Records the lines at the start of `text` that are like those it has learned. Returns how many
+// there were, and their size.
+pub fn Recorder.push_known_lines(edit self, text: [u8]) -> (Size, Size) {
+  var count: Size = 0, size: Size = 0
+  while @last_time() is some(time) {
+    had = @pending.size
+    size += @shapes.read(text[size..], time, edit @pending)
+    count += @pending.size - had
+    if @pending.size < page_size { break }
+    @flush()
+  }
+
+  (count, size)
 }
 
 fn Recorder.flush(edit self) {
