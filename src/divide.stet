@@ -25,12 +25,8 @@ pub fn divide(
   claim is_partition(result, track.size())
   claim are_unbroken(result, track)
 
-  jobs = parallel.map(track.spans(job_size), span => {
-    var found = List<Mark>()
-    judge.each_window(track, rig, closest_angle, span, (_, _, marks) => found.extend(marks))
-    found
-  })
-
+  jobs =
+    parallel.map(track.spans(job_size), span => judge.marks_in(track, rig, closest_angle, span))
   var divider = Divider {}
   for marks in jobs {
     for mark in marks { divider.add(track, mark) }

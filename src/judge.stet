@@ -1,16 +1,17 @@
 // Decides whether each sample is fit for a leg, and which side the wind is on.
 import masks
-import ./smoothing { Breeze, Smoother }
+import ./screen
+import ./smoothing { Smoother }
 import ./stretch { Reason, Tack }
 import ./track { Span, Track }
 import ./wind { Rig }
 import ./window { Count, Readings, no_readings, window_size }
 
-const max_lean = 45.0
-const min_boat_speed = 0.5
-const min_wind_speed = 2.0
-const dead_run_degrees = 170.0   // Past this, the wind is on neither side.
-const max_steady_degrees = 15.0  // of change in the course
+pub const max_lean = 45.0
+pub const min_boat_speed = 0.5
+pub const min_wind_speed = 2.0
+pub const dead_run_degrees = 170.0   // Past this, the wind is on neither side.
+pub const max_steady_degrees = 15.0  // of change in the course
 
 // What was decided for one sample. Its reason and its tack hold until the next mark.
 pub data Mark {
@@ -21,23 +22,30 @@ pub data Mark {
   continues: Bool,  // as `Track.continues` says
 }
 
-// Judges a span a window at a time, and passes on each window with its breeze and its marks.
 // `closest_angle` is how near the wind a leg may point.
-pub fn each_window(
-  track: Track,
-  rig: Rig,
-  closest_angle: F64,
-  span: Span,
-  visit: fn(Span, Breeze, [Mark]),
-) {
+pub fn marks_in(track: Track, rig: Rig, closest_angle: F64, span: Span) -> List<Mark> {
   var judge = Judge { closest_angle, smoother: Smoother.new(rig) }, start = span.start
-  if track.continues(start) { judge.advance(track, Span { start: start - 1, end: start }) }
   while start < span.end {
-    part = Span { start, end: min(min(span.end, start + window_size), track.unbroken_end(start)) }
-    judge.advance(track, part)
-    visit(part, judge.smoother.breeze, judge.marks)
-    start = part.end
+    end = min(span.end, track.unbroken_end(start))
+    for steady in screen.steady_spans(track, rig, closest_angle, Span { start, end }) {
+      judge.look_closely(track, start, steady.span.start)
+      at = steady.span.start
+      judge.marks.push(Mark {
+        at,
+        reason: none,
+        tack: steady.tack,
+        has_crossed_bow: false,
+        continues: true,
+      })
+
+      start = steady.span.end
+    }
+
+    judge.look_closely(track, start, end)
+    start = end
   }
+
+  take judge.marks
 }
 
 type Judge {
@@ -45,20 +53,29 @@ type Judge {
   smoother: Smoother,
   speeds: Readings = no_readings,
   leans: Readings = no_readings,
-  last_angle: F64 = 0.0,  // at the end of the window before
   marks: List<Mark> = [],
 }
 
-fn Judge.advance(edit self, track: Track, span: Span) {
+// Judges samples that have no gap or change of setup among them.
+fn Judge.look_closely(edit self, track: Track, start: Size, end: Size) {
+  for from in start..end by window_size - 1 {
+    // Starting a sample early shows whether the wind crossed the bow just before `from`.
+    lead = Int(track.continues(from))
+    @advance(track, Span { start: from - lead, end: min(from + window_size - 1, end) }, lead)
+  }
+}
+
+// Marks a window's samples, except for the first `lead` of them.
+fn Judge.advance(edit self, track: Track, span: Span, lead: Size) {
   @smoother.advance(track, span)
   track.unpack_readings(:speed, span, edit @speeds)
   track.unpack_readings(:lean, span, edit @leans)
 
   size: Count = span.end - span.start
   has_setup = not track.setup_at(span.start).is_empty()
-  @marks.clear()
   for block in 0..(size + 63) / 64 {
     var changes = @changes(64 * block)
+    if block == 0 { changes = ((changes >> lead) | 1) << lead }
     while changes != 0 {
       item = 64 * block + masks.first_set_bit(changes)
       if item >= size { break }
@@ -66,11 +83,9 @@ fn Judge.advance(edit self, track: Track, span: Span) {
 
       mark = @mark(track, span.start, item, has_setup)
       is_repeat = @marks.last() is some(last) and mark == Mark { ..last, at: mark.at }
-      if mark.has_crossed_bow or not is_repeat { @marks.push(mark) }
+      if mark.has_crossed_bow or not mark.continues or not is_repeat { @marks.push(mark) }
     }
   }
-
-  @last_angle = @smoother.breeze.angles[size - 1]
 }
 
 fn Judge.mark(self, track: Track, start: Size, item: Size, has_setup: Bool) -> Mark {
@@ -93,13 +108,13 @@ fn Judge.mark(self, track: Track, start: Size, item: Size, has_setup: Bool) -> M
   }
 
   has_side = angle.abs() < dead_run_degrees or (item == 0 and track.follows_gap(start))
-  continues = item > 0 or track.continues(start)
-  from = if item == 0 { @last_angle } else { breeze.angles[item - 1] }
+  continues = item > 0
+  from = breeze.angles[max(item - 1, 0)]
   Mark {
     at: start + item,
     reason,
     tack: if not has_side { none } else if angle < 0.0 { :port } else { :starboard },
-    has_crossed_bow: continues and (from < 0.0) != (angle < 0.0) and (angle - from).abs() < 180.0,
+    has_crossed_bow: (from < 0.0) != (angle < 0.0) and (angle - from).abs() < 180.0,
     continues,
   }
 }

@@ -100,6 +100,12 @@ pub fn Page.value_at(self, instrument: Instrument, at: Size) -> F32 {
   }
 }
 
+pub inline fn Page.prefetch(self) {
+  if @readings is :hundredths(codes) {
+    for at in 0..codes.size by 32 { codes.prefetch(at) }
+  }
+}
+
 // These two write `count` items, and may overwrite the rest of their last row.
 pub inline fn Page.unpack_times(self, from: Size, count: Size, edit out: [F64]) {
   first = F64(@first_time)

@@ -146,7 +146,7 @@ pub fn divide(track: Columns, breeze: Breeze, closest_angle: F64 = no_go_degrees
 }
 
 // Marks each sample as rejected, or as fit for a leg.
-fn judge_samples(track: Columns, breeze: Breeze, closest_angle: F64) -> List<Kind> {
+pub fn judge_samples(track: Columns, breeze: Breeze, closest_angle: F64) -> List<Kind> {
   course_changes = course_changes(track)
   var kinds = List<Kind>(), tack = Tack.starboard
   for at in 0..track.size() {

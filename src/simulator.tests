@@ -181,7 +181,7 @@ pub fn any_outing(seed: u32) -> Boat {
     vane_offset: 4.0 * rng.normal(),
     roll: 3.0,
     noise: 1.0,
-    step_ms: [250, 500, 1000, 1700][rng.below(4)],
+    step_ms: [100, 200, 1000, 1700][rng.below(4)],
     time: [100_000, 900_000, 1_780_000_000_000][rng.below(3)],
   }
 

@@ -6,7 +6,7 @@ import ./track { Span, Track }
 import ./wind { Rig, Wind }
 import ./window { Count, Window, window_size }
 
-const reach_ms = 5000  // how far an average looks each way
+pub const reach_ms = 5000  // how far an average looks each way
 
 // The true wind that the boat has time to respond to, in the same units as a Wind. It's averaged as
 // a vector over the water. Jitter then cancels, where a mean of speeds would add it to the wind.

@@ -150,6 +150,7 @@ inline fn Track.each_page(self, span: Span, visit: fn(Page, Size, Size, Size)) {
   var at = span.start
   while at < span.end {
     count = min(@pages[number].size - from, span.end - at)
+    if @pages.get(number + 1) is some(next) { next.prefetch() }
     visit(@pages[number], from, count, at - span.start)
     (number, from, at) = (number + 1, 0, at + count)
   }
@@ -157,6 +158,11 @@ inline fn Track.each_page(self, span: Span, visit: fn(Page, Size, Size, Size)) {
 
 // Whether a sample carries on from the one before it, with no gap and no change of setup.
 pub fn Track.continues(self, at: Size) -> Bool { at > 0 and @unbroken_end(at - 1) > at }
+
+// The last sample up to this one that doesn't continue.
+pub fn Track.unbroken_start(self, end: Size) -> Size {
+  @breaks[@breaks.partition_point(at => at <= end) - 1]
+}
 
 // The first sample after this one that doesn't continue, or the track's size.
 pub fn Track.unbroken_end(self, start: Size) -> Size {

@@ -16,6 +16,8 @@ pub data Rig {
 
 // Each column has an item for each sample in a window.
 pub data Wind {
+  from_ahead: [F32; window_size] = [0.0; window_size],
+  from_starboard: [F32; window_size] = [0.0; window_size],
   speeds: [F32; window_size] = [0.0; window_size],  // in knots
   // Off the bow, from -180 to 180, and positive from starboard.
   angles: [F32; window_size] = [0.0; window_size],
@@ -23,37 +25,36 @@ pub data Wind {
   directions: [F32; window_size] = [0.0; window_size],
 }
 
-// Short loops are faster than one long one, since the processor can overlap their rows. Until the
-// last of them, the columns hold what's been worked out so far.
 pub simd fn Wind.solve(edit self, samples: Window, rig: Rig) {
+  @remove_motion(samples, rig)
+  rows.fill(edit @angles, samples.size, at => fast_trig.atan2(@from_starboard[at], @from_ahead[at]))
+  for at in 0..row_count(samples.size) * lanes {
+    (ahead, starboard) = (@from_ahead[at], @from_starboard[at])
+    @speeds[at] = (ahead * ahead + starboard * starboard).sqrt()
+    @directions[at] = on_compass(samples.headings[at + 1] + @angles[at])
+  }
+}
+
+// Finds only the wind from ahead and from starboard. Short loops are faster than one long one,
+// since the processor can overlap their rows.
+pub simd fn Wind.remove_motion(edit self, samples: Window, rig: Rig) {
+  // Each column starts with the rotation that swings the masthead in its direction.
   swing = F32(rig.mast_height * (pi / 180.0 / knot))  // knots for each degree a second
   for row in 0..row_count(samples.size) {
     at = row * lanes
     var rolls = [F32(0); lanes], yaws = [F32(0); lanes]
     for k in 0..lanes { (rolls[k], yaws[k]) = rotation(samples, at + k + 1) }
-    for k in 0..lanes { (@angles[at + k], @directions[at + k]) = (rolls[k], yaws[k]) }
+    for k in 0..lanes {
+      (@from_starboard[at + k], @from_ahead[at + k]) = (rolls[k], yaws[k])
+    }
   }
 
   for at in 0..row_count(samples.size) * lanes {
-    (roll, felt) = (@angles[at], samples.wind_speeds[at + 1])
+    (roll, yaw, felt) = (@from_starboard[at], @from_ahead[at], samples.wind_speeds[at + 1])
     (vane_sin, vane_cos) = fast_trig.sin_cos(samples.wind_angles[at + 1] - rig.vane_offset)
-    @speeds[at] = felt * vane_cos - samples.speeds[at + 1]
-    @angles[at] = felt * vane_sin - swing * roll
-  }
-
-  for at in 0..row_count(samples.size) * lanes {
-    yaw = @directions[at]
     (lean_sin, lean_cos) = fast_trig.acute_sin_cos(samples.leans[at + 1])
-    @speeds[at] += swing * lean_sin * yaw
-    @angles[at] /= lean_cos
-  }
-
-  for at in 0..row_count(samples.size) * lanes {
-    (ahead, starboard) = (@speeds[at], @angles[at])
-    angle = fast_trig.atan2(starboard, ahead)
-    @speeds[at] = (ahead * ahead + starboard * starboard).sqrt()
-    @angles[at] = angle
-    @directions[at] = on_compass(samples.headings[at + 1] + angle)
+    @from_ahead[at] = felt * vane_cos - samples.speeds[at + 1] + swing * lean_sin * yaw
+    @from_starboard[at] = (felt * vane_sin - swing * roll) / lean_cos
   }
 }
 
