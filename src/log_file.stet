@@ -111,6 +111,32 @@ pub fn Parser.finish(take self) -> LogFile {
   LogFile { track: (take @recorder).finish(), skipped: take @skipped }
 }
 
+// Some of a log's lines, which were read apart from those before them.
+pub data Part { log: LogFile, line_count: Int }
+
+// A parser for lines that come later under the same header.
+pub fn Parser.for_part(self) -> Parser { Parser { roles: @roles, setup: @setup } }
+
+pub fn Parser.finish_part(take self) -> Part { Part { line_count: @line_number, log: @finish() } }
+
+// Adds the part that comes next. Returns false, and adds nothing, if what the part took for its
+// first sample has a repeated time. Its lines then have to be added in the usual way.
+pub fn Parser.append(edit self, take part: Part) -> Bool {
+  if part.log.track.size() > 0 and @recorder.last_time() == part.log.track.time_at(0) {
+    return false
+  }
+
+  for flaw, lines in part.log.skipped {
+    @skipped.get_or_insert(flaw, Skipped {
+      first_line: @line_number + lines.first_line,
+    }).count += lines.count
+  }
+
+  @line_number += part.line_count
+  @recorder.append(take part.log.track)
+  true
+}
+
 fn read_header(line: [u8]) -> List<Role> {
   headings = csv_cells(line) else fail LogError.bad_header
   var roles = List<Role>()

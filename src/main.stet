@@ -1,10 +1,11 @@
-// The command line. Only this module touches files.
+// The command line. Only this module and log_reader.stet touch files.
 import cli
 import cores
 import io
 import system
 import ./analysis { analyze }
 import ./log_file { LogError, LogFile }
+import ./log_reader
 import ./outing
 import ./outing_report
 import ./sample_sheet
@@ -36,25 +37,16 @@ SamplesOptions is cli.Cli { mast as "--mast METERS" }
 // A file that was read, but can't be used.
 type BadInput { file: Text, message: Text }
 
-fn read_log(file: cli.File) -> LogFile {
-  var parser = log_file.Parser.new(default_setup: file.text())
-  {
-    var input = io.reader(file.path())
-    while not parser.has_header() and input.read_line() is some(line) { parser.add_line(line) }
-    read_rest(edit input, edit parser)
-    parser.finish()
-  } catch LogError(e) {
-    fail BadInput { file: file.text(), message: e.message() }
-  }
-}
+const part_size = 512 * 1024
 
-fn read_rest(edit input: io.Reader, edit parser: log_file.Parser) {
-  loop {
-    // Asking for twice what's left keeps a very long line from being searched again and again.
-    wanted = 2 * input.buffered().size + 1
-    is_end = input.fill(wanted) < wanted
-    input.skip(parser.add_lines(input.buffered(), is_end))
-    if is_end { return }
+// A log that's read alone has all the cores to itself.
+fn read_log(file: cli.File, is_alone: Bool) -> LogFile {
+  log_reader.read(
+    file.path(),
+    file.text(),
+    if is_alone { part_size } else { none },
+  ) catch LogError(e) {
+    fail BadInput { file: file.text(), message: e.message() }
   }
 }
 
@@ -74,7 +66,7 @@ fn print_report(logs: [cli.File], options: ReportOptions) {
     :in_order,
     Draft {},
     file => {
-      reviewed = outing.review(file.text(), read_log(file), options.mast, polar)
+      reviewed = outing.review(file.text(), read_log(file, logs.size == 1), options.mast, polar)
       (outing_report.text(reviewed), reviewed)
     },
     (edit draft, take done) => {
@@ -95,7 +87,7 @@ fn print_report(logs: [cli.File], options: ReportOptions) {
 }
 
 fn print_samples(file: cli.File, options: SamplesOptions) {
-  log = read_log(file)
+  log = read_log(file, is_alone: true)
   for warning in log.warnings() { Log.line("truewind: {system.unquoted_line(warning)}") }
 
   found = analyze(log.track, options.mast)

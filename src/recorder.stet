@@ -59,6 +59,11 @@ pub fn Recorder.push_known_lines(edit self, text: [u8]) -> (Size, Size) {
   (count, size)
 }
 
+pub fn Recorder.append(edit self, take later: Track) {
+  @flush()
+  @track.append(later)
+}
+
 fn Recorder.flush(edit self) {
   if @pending.size == 0 { return }
   @track.add(Page.new(@pending.times[..@pending.size], @pending.readings), @setup)

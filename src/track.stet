@@ -65,6 +65,12 @@ pub fn Track.add(edit self, take next: Page, setup: Str) {
   @pages.push(next)
 }
 
+pub fn Track.append(edit self, take later: Track) {
+  for number, next in take later.pages.take() {
+    @add(next, later.setup_at(later.page_starts[number]))
+  }
+}
+
 // Cuts the track into spans of `size` samples, and perhaps a shorter one.
 pub fn Track.spans(self, size: Size) -> List<Span> {
   List.filled_by(@size().ceil_div(size), k => Span {
