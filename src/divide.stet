@@ -13,7 +13,7 @@ const settling_ms = 10_000
 const min_leg_ms = 20_000
 const max_turn_ms = 90_000
 
-const samples_per_job = 4096
+const samples_per_job = 8192
 
 // `closest_angle` is how near the wind a leg may point.
 pub fn divide(

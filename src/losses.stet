@@ -7,7 +7,6 @@ import ./smoothing { Smoother }
 import ./targets { Targets }
 import ./track { Span, TimeMs, Track }
 import ./units { knot }
-import ./wind { Rig }
 import ./window { window_size }
 
 const worst_spell_ms = 10_000
@@ -44,17 +43,24 @@ pub data Leg {
   worst: Spell?,               // none if the boat never fell behind its target
 }
 
-pub simd fn measure_leg(track: Track, rig: Rig, targets: Targets, span: Span) -> Leg {
-  (winds, angles) = breeze_along(track, rig, span)
+pub simd fn measure_leg(
+  track: Track,
+  edit smoother: Smoother,
+  targets: Targets,
+  span: Span,
+) -> Leg {
+  (winds, angles) = breeze_along(track, edit smoother, span)
   leg = Excerpt.new(track, span)
   speeds = leg.readings(:speed)
   (wind_speed, wind_angle, speed) = leg.means(at => (winds[at], angles[at].abs(), F64(speeds[at])))
-  scores = score_samples(leg.steps, speeds, targets.speeds_along(winds, angles))
+  wind_direction = mean_direction(leg, leg.readings(:heading), angles).floor_mod(360.0)
+  target_speeds = targets.speeds_along(winds, angles)
+  scores = score_samples(leg.steps, speeds, target_speeds, (winds, angles))
   (score, parts) = split_by_time(leg.times[..leg.size], scores)
   Leg {
     wind_speed,
     wind_angle,
-    wind_direction: mean_direction(leg, leg.readings(:heading), angles).floor_mod(360.0),
+    wind_direction,
     speed,
     score,
     parts,
@@ -66,9 +72,9 @@ pub simd fn measure_leg(track: Track, rig: Rig, targets: Targets, span: Span) ->
 }
 
 // Returns the breeze's speeds and angles, with the last of each repeated to fill out a row.
-fn breeze_along(track: Track, rig: Rig, span: Span) -> (List<F64>, List<F64>) {
+fn breeze_along(track: Track, edit smoother: Smoother, span: Span) -> (List<F64>, List<F64>) {
   padded = rows.row_count(span.end - span.start) * rows.lanes
-  var speeds = List<F64>(), angles = List<F64>(), smoother = Smoother.new(rig)
+  var speeds = List<F64>(), angles = List<F64>()
   speeds.reserve_exact(padded)
   angles.reserve_exact(padded)
   for start in span.start..span.end by window_size {
@@ -104,10 +110,17 @@ simd fn mean_direction(leg: Excerpt, headings: [F32], angles: [F64]) -> F64 {
 data Scores { ms: List<F64>, meters: List<F64>, target_meters: List<F64>, lost_meters: List<F64> }
   where ms.size == meters.size == target_meters.size
 
-simd fn score_samples(steps: [F64], speeds: [F32], take targets: List<F64>) -> Scores {
-  require steps.size == speeds.size == targets.size
+// `spare` is two lists to overwrite, which are already in the cache.
+simd fn score_samples(
+  steps: [F64],
+  speeds: [F32],
+  take targets: List<F64>,
+  take spare: (List<F64>, List<F64>),
+) -> Scores {
+  require steps.size == speeds.size == targets.size == spare.0.size == spare.1.size
 
-  var ms = copy steps, meters = copy steps, lost_meters = copy steps, target_meters = take targets
+  var ms = take spare.0, meters = take spare.1, lost_meters = List.filled(steps.size, 0.0)
+  var target_meters = take targets
   rows.fill(edit ms, steps.size, at => if target_meters[at] > 0.0 { steps[at] } else { 0.0 })
   for at in 0..steps.size {
     meters_per_knot = ms[at] * (knot / 1000.0)

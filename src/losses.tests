@@ -8,8 +8,8 @@ const polar = "twa,5,15\n30,2,6\n180,2,6"
 
 fn whole_leg(boat: Boat) -> Leg {
   track = boat.track()
-  rig = analyze(track, mast_height).rig
-  measure_leg(track, rig, targets.parse(polar), Span { start: 0, end: track.size() })
+  var smoother = Smoother.new(analyze(track, mast_height).rig)
+  measure_leg(track, edit smoother, targets.parse(polar), Span { start: 0, end: track.size() })
 }
 
 fn is_near(actual: F64?, expected: F64) -> Bool {
@@ -118,16 +118,17 @@ test "every leg is measured as it would be a sample at a time" (seed: u32) {
   track = simulator.any_outing(seed).track()
   (found, log) = (analyze(track, mast_height), plain_analysis.columns(track))
   patchy = targets.parse("twa,6,10,14\n40,3,4,0\n60,4,6,7\n180,2,4,5")
+  var smoother = Smoother.new(found.rig)
   for stretch in found.stretches.filter(each => each.kind is :leg(_)) {
     (span, start) = (stretch.span, stretch.span.start)
-    (winds, angles) = breeze_along(track, found.rig, span)
+    (winds, angles) = breeze_along(track, edit smoother, span)
     times = List.filled_by(span.end - start, i => track.time_at(start + i))
     scores = List.filled_by(times.size, i => {
       target = patchy.speed(winds[i], angles[i])
       plain_score(log.readings[start + i].speed, target, log.step_at(start + i))
     })
 
-    leg = measure_leg(track, found.rig, patchy, span)
+    leg = measure_leg(track, edit smoother, patchy, span)
     direction = log.mean_angle(span, at => F64(log.headings[at]) + angles[at - start])
     expect degrees_apart(leg.wind_direction, direction) < direction_error / 2.0
     expect leg == Leg {

@@ -37,7 +37,7 @@ SamplesOptions is cli.Cli { mast as "--mast METERS" }
 // A file that was read, but can't be used.
 type BadInput { file: Text, message: Text }
 
-const part_size = 512 * 1024
+const part_size = 256 * 1024
 
 // A log that's read alone has all the cores to itself.
 fn read_log(file: cli.File, is_alone: Bool) -> LogFile {
@@ -91,13 +91,11 @@ fn print_samples(file: cli.File, options: SamplesOptions) {
   for warning in log.warnings() { Log.line("truewind: {system.unquoted_line(warning)}") }
 
   found = analyze(log.track, options.mast)
-  io.with_stdout(add => add(sample_sheet.header))
-  _ = cores.fold(
-    sample_sheet.pages(log.track),
-    :in_order,
-    0,
-    page => sample_sheet.page_text(log.track, found.rig, found.stretches, page),
-    (edit _, take text) => io.with_stdout(add => add(text)),
+  sample_sheet.write(
+    log.track,
+    found.rig,
+    found.stretches,
+    text => io.with_stdout(add => add(text)),
   )
 }
 

@@ -2,6 +2,7 @@
 import ./analysis { analyze }
 import ./log_file { LogFile }
 import ./losses { Leg, TurnLoss }
+import ./smoothing { Smoother }
 import ./stretch { Kind }
 import ./targets { Targets }
 import ./track { TimeMs }
@@ -9,7 +10,7 @@ import ./vane { Vane }
 import ./wind { MastHeight }
 
 // A course change isn't measured, since the boat's speed is meant to change with its course.
-pub type Measure = leg(Leg) | turn(TurnLoss) | unmeasured
+pub type Measure = leg(Box<Leg>) | turn(TurnLoss) | unmeasured
 
 pub data Entry { kind: Kind, setup: Text, time: TimeMs, ms: Int, samples: Int, measure: Measure }
 
@@ -18,11 +19,12 @@ pub data Outing { name: Text, warnings: List<Text>, vane: Vane, entries: List<En
 pub fn review(name: Str, log: LogFile, mast_height: MastHeight, targets: Targets) -> Outing {
   track = log.track
   found = analyze(track, mast_height)
-  var entries = List<Entry>()
+  var entries = List<Entry>(), smoother = Smoother.new(found.rig)
+  entries.reserve_exact(found.stretches.size)
   for at, stretch in found.stretches {
     span = stretch.span
     measure: Measure = match stretch.kind {
-      :leg(_) => :leg(losses.measure_leg(track, found.rig, targets, span))
+      :leg(_) => :leg(Box.of(losses.measure_leg(track, edit smoother, targets, span)))
       :turn(:tack | :gybe) => :turn(losses.measure_turn(track, found.stretches[at - 1].span, span))
       :turn(:course_change) | :rejected(_) => :unmeasured
     }

@@ -100,10 +100,10 @@ pub fn Page.value_at(self, instrument: Instrument, at: Size) -> F32 {
   }
 }
 
-pub inline fn Page.prefetch(self) {
-  if @readings is :hundredths(codes) {
-    for at in 0..codes.size by 32 { codes.prefetch(at) }
-  }
+// The first or the second half of the packed readings, whichever half `at` is in.
+pub fn Page.half_at(self, at: Size) -> [u16] {
+  :hundredths(codes) = @readings else return []
+  if 2 * at < @size { codes[..codes.size / 2] } else { codes[codes.size / 2..] }
 }
 
 // These two write `count` items, and may overwrite the rest of their last row.

@@ -1,24 +1,65 @@
 // Writes each sample's true wind as CSV, with the stretch that it belongs to.
+import parallel
 import ./cells { Cells, era_end, era_ms }
 import ./stretch { Stretch }
 import ./track { Span, Track }
 import ./wind { Rig, Wind }
 import ./window { Count, Window }
 
-pub const header = "time,true_speed,true_angle,true_direction,stretch,kind\n"
+const lines_per_piece = 1024
+const pieces_per_batch = 6
 
-const page_size = 1024  // in lines
+// This core passes on one batch of pieces while the others write the next.
+pub fn write<E>(
+  track: Track,
+  rig: Rig,
+  stretches: [Stretch],
+  add: nonblocking fn([u8]) fails E,
+  piece_size: Size = lines_per_piece,
+) {
+  add("time,true_speed,true_angle,true_direction,stretch,kind\n")
+  spans = track.spans(piece_size)
+  var ready = List<List<u8>>(), next = List<List<u8>>()
+  for batch in spans.chunks(pieces_per_batch) {
+    next.grow_to(batch.size, [])
+    next.truncate(batch.size)
+    if ready.is_empty() {
+      write_batch(track, rig, stretches, batch, edit next)  // A small log starts no threads.
+    } else {
+      _ = parallel.both_complete(
+        () => {
+          for piece in ready { add(piece) }
+        },
+        () => write_batch(track, rig, stretches, batch, edit next),
+      )
+    }
 
-// The sheet is written in pages, which don't depend on each other.
-pub fn pages(track: Track) -> List<Span> { track.spans(page_size) }
+    swap(edit ready, edit next)
+  }
 
-pub fn page_text(track: Track, rig: Rig, stretches: [Stretch], page: Span) -> List<u8> {
-  var out = List<u8>(), samples = Window {}, true_wind = Wind {}, numbers = Cells.new()
-  var start = page.start, position = stretches.partition_point(each => each.span.end <= page.start)
-  out.reserve((page.end - page.start) * 64)
-  while start < page.end {
-    samples.load(track, Span { start, end: page.end })
-    true_wind.solve(samples, rig)
+  for piece in ready { add(piece) }
+}
+
+fn write_batch(
+  track: Track,
+  rig: Rig,
+  stretches: [Stretch],
+  spans: [Span],
+  edit pieces: [List<u8>],
+) {
+  pieces.parallel_each(
+    (at, edit piece) => write_piece(track, rig, stretches, spans[at], edit piece)
+  )
+}
+
+fn write_piece(track: Track, rig: Rig, stretches: [Stretch], span: Span, edit out: List<u8>) {
+  out.clear()
+  var samples = Window {}, true_wind = Wind {}, numbers = Cells.new()
+  var start = span.start, position = stretches.partition_point(each => each.span.end <= span.start)
+  out.reserve((span.end - span.start) * 64)
+  while start < span.end {
+    samples.load(track, Span { start, end: span.end })
+    true_wind.solve(samples, rig, track.upcoming(start))
     all_fit = numbers.spell(samples, true_wind)
 
     // Each pass writes the lines that share a stretch and an era.
@@ -44,8 +85,6 @@ pub fn page_text(track: Track, rig: Rig, stretches: [Stretch], page: Span) -> Li
 
     start += samples.size
   }
-
-  out
 }
 
 fn time_of(samples: Window, at: Size) -> Int {

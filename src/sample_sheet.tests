@@ -3,7 +3,7 @@ import ./analysis { analyze }
 import ./simulator { Boat, any_track, fast_wind, mast_height }
 
 // Writes a line at a time, with the library's formatting.
-fn expect_plain_sheet(track: Track) {
+fn expect_plain_sheet(track: Track, piece_size: Size) {
   found = analyze(track, mast_height)
   solved = fast_wind(track, found.rig)
   var plain = ""
@@ -16,19 +16,20 @@ fn expect_plain_sheet(track: Track) {
     }
   }
 
-  expect pages(track).flat_map(page => page_text(track, found.rig, found.stretches, page))
-    == plain.bytes
+  var sheet = List<u8>()
+  write(track, found.rig, found.stretches, text => sheet.extend(text), piece_size)
+  expect sheet.cut('\n').1 == plain.bytes
 }
 
-test "the sheet is the plain one across pages, stretches and eras" {
+test "the sheet is the plain one across pieces, stretches and eras" {
   var boat = Boat { noise: 1.0, step_ms: 101, time: each(0, 950_000, 1_780_000_950_000) }
   boat.beat(legs: 2, seconds: 60)
-  expect_plain_sheet(boat.track())
+  expect_plain_sheet(boat.track(), each(70, lines_per_piece))
 }
 
 test "the sheet is the plain one for anything that a log can hold" (seed: u32, size: u8) {
   var rng = random.new(seed)
-  expect_plain_sheet(any_track(edit rng, size % 64))
+  expect_plain_sheet(any_track(edit rng, size % 64), piece_size: 5)
 }
 
 test "numbers at and beside a tie are rounded as the library rounds them" {

@@ -2,6 +2,7 @@
 // time, which is most of it. From the mean and the variance of each row of samples, this bounds
 // every average nearby, and it vouches for a sample only if all that's in those bounds is judged
 // alike. So it saves work, but never changes an answer.
+import masks
 import ./judge { dead_run_degrees, max_lean, max_steady_degrees, min_boat_speed, min_wind_speed }
 import ./rows { lanes }
 import ./smoothing { reach_ms }
@@ -51,7 +52,7 @@ fn summarize(track: Track, rig: Rig, span: Span) -> List<Summary> {
   summaries.reserve_exact((span.end - span.start) / lanes)
   while span.start + summaries.size * lanes < span.end {
     samples.load(track, Span { start: span.start + summaries.size * lanes, end: span.end })
-    true_wind.remove_motion(samples, rig)
+    true_wind.remove_motion(samples, rig, track.upcoming(span.start + summaries.size * lanes))
     add_summaries(samples, true_wind, edit course, edit summaries)
   }
 
@@ -68,27 +69,37 @@ simd fn add_summaries(
   for row in 0..samples.size / lanes {
     at = row * lanes
     heading = samples.headings[at + 1]
-    var terms = [[F32(0); lanes]; 5]
+    var aheads = [F32(0); lanes], starboards = [F32(0); lanes], wind_squares = [F32(0); lanes]
+    var turns = [F32(0); lanes], turn_squares = [F32(0); lanes]
+    for k in 0..lanes { aheads[k] = true_wind.from_ahead[at + k] }
+    for k in 0..lanes { starboards[k] = true_wind.from_starboard[at + k] }
     for k in 0..lanes {
-      (ahead, starboard) = (true_wind.from_ahead[at + k], true_wind.from_starboard[at + k])
-      turned = shorter_way(samples.headings[at + k + 1] - heading)
-      is_odd = (samples.leans[at + k + 1].abs() > max_lean)
-        | (samples.speeds[at + k + 1] < min_boat_speed)
-        | (turned.abs() > 30.0)
-      terms[0][k] = ahead
-      terms[1][k] = starboard
-      terms[2][k] = turned
-      terms[3][k] = ahead * ahead + starboard * starboard
-      terms[4][k] = if is_odd { unsettled } else { turned * turned }
+      wind_squares[k] = aheads[k] * aheads[k] + starboards[k] * starboards[k]
     }
 
+    for k in 0..lanes {
+      turns[k] = shorter_way(samples.headings[at + k + 1] - heading)
+    }
+
+    for k in 0..lanes { turn_squares[k] = turns[k] * turns[k] }
+    odd = masks.bitmask_x16(
+      k => (samples.leans[at + k + 1].abs() > max_lean)
+        | (samples.speeds[at + k + 1] < min_boat_speed)
+        | (turn_squares[k] > 30.0 * 30.0)
+    )
+
     course = F64(heading) + 360.0 * ((course - F64(heading)) * (1.0 / 360.0)).round_half_even()
-    (ahead, starboard, turned) = (mean(terms[0]), mean(terms[1]), mean(terms[2]))
+    (ahead, starboard, turned) = (mean(aheads), mean(starboards), mean(turns))
     middle = F32(course) + turned
 
     // The squares are enlarged by more than rounding could have taken from the variances.
-    wind_variance = 1.0001 * mean(terms[3]) - ahead * ahead - starboard * starboard
-    course_variance = 1.0001 * mean(terms[4]) - turned * turned
+    wind_variance = 1.0001 * mean(wind_squares) - ahead * ahead - starboard * starboard
+    course_variance = if odd != 0 {
+      unsettled
+    } else {
+      1.0001 * mean(turn_squares) - turned * turned
+    }
+
     summaries.push(Summary {
       figures: [
         ahead,

@@ -54,7 +54,7 @@ pub fn Smoother.advance(edit self, track: Track, span: Span) {
 
   while @totals.end < end {
     @samples.load(track, Span { start: @totals.end, end })
-    @true_wind.solve(@samples, @rig)
+    @true_wind.solve(@samples, @rig, track.upcoming(@totals.end))
     @totals.add(@samples, edit @true_wind, opens_recording: @totals.end == recording.start)
   }
 

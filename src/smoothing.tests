@@ -23,10 +23,10 @@ test "a fast logger's jitter doesn't make the wind stronger" {
   boat.hold(10)
   track = boat.track()
   var smoother = Smoother.new(Rig { mast_height })
-  smoother.advance(track, Span { start: 0, end: window_size })
+  smoother.advance(track, Span { start: 500, end: 501 })
   smooth = smoother.breeze
-  expect (smooth.speeds[500] - 6.0).abs() < 0.05
-  expect (smooth.angles[500] - 45.0).abs() < 0.5
+  expect (smooth.speeds[0] - 6.0).abs() < 0.05
+  expect (smooth.angles[0] - 45.0).abs() < 0.5
 }
 
 // The two add in different orders, which only shows when a sum has too many bits to be exact.
@@ -49,7 +49,7 @@ fn expect_plain_breeze(track: Track, size: Size) {
 }
 
 test "the breeze is the plain one on any outing, in windows of any size" (seed: u32, size: u8) {
-  expect_plain_breeze(any_outing(seed).track(), window_size - 2 * Int(size))
+  expect_plain_breeze(any_outing(seed).track(), window_size - Int(size))
 }
 
 test "a Divisor rounds as division does" (bits: i32, low_bits: u32, count: u16) {

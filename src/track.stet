@@ -149,6 +149,12 @@ pub simd fn Track.unpack_readings(self, instrument: Instrument, span: Span, edit
   })
 }
 
+// What to prefetch while working on the window that starts at this sample.
+pub fn Track.upcoming(self, at: Size) -> [u16] {
+  (number, place) = @locate(min(at + 3 * page.page_size / 2, @count - 1))
+  @pages[number].half_at(place)
+}
+
 // Passes on each page of a span, where the span starts in it, how many of its samples are in the
 // span, and how many were in the pages before.
 inline fn Track.each_page(self, span: Span, visit: fn(Page, Size, Size, Size)) {
@@ -156,7 +162,6 @@ inline fn Track.each_page(self, span: Span, visit: fn(Page, Size, Size, Size)) {
   var at = span.start
   while at < span.end {
     count = min(@pages[number].size - from, span.end - at)
-    if @pages.get(number + 1) is some(next) { next.prefetch() }
     visit(@pages[number], from, count, at - span.start)
     (number, from, at) = (number + 1, 0, at + count)
   }

@@ -25,8 +25,9 @@ pub data Wind {
   directions: [F32; window_size] = [0.0; window_size],
 }
 
-pub simd fn Wind.solve(edit self, samples: Window, rig: Rig) {
-  @remove_motion(samples, rig)
+// `upcoming` is fetched into the cache a little at a time, while the arithmetic goes on.
+pub simd fn Wind.solve(edit self, samples: Window, rig: Rig, upcoming: [u16] = []) {
+  @remove_motion(samples, rig, upcoming)
   rows.fill(edit @angles, samples.size, at => fast_trig.atan2(@from_starboard[at], @from_ahead[at]))
   for at in 0..row_count(samples.size) * lanes {
     (ahead, starboard) = (@from_ahead[at], @from_starboard[at])
@@ -37,7 +38,7 @@ pub simd fn Wind.solve(edit self, samples: Window, rig: Rig) {
 
 // Finds only the wind from ahead and from starboard. Short loops are faster than one long one,
 // since the processor can overlap their rows.
-pub simd fn Wind.remove_motion(edit self, samples: Window, rig: Rig) {
+pub simd fn Wind.remove_motion(edit self, samples: Window, rig: Rig, upcoming: [u16]) {
   // Each column starts with the rotation that swings the masthead in its direction.
   swing = F32(rig.mast_height * (pi / 180.0 / knot))  // knots for each degree a second
   for row in 0..row_count(samples.size) {
@@ -49,12 +50,20 @@ pub simd fn Wind.remove_motion(edit self, samples: Window, rig: Rig) {
     }
   }
 
-  for at in 0..row_count(samples.size) * lanes {
-    (roll, yaw, felt) = (@from_starboard[at], @from_ahead[at], samples.wind_speeds[at + 1])
-    (vane_sin, vane_cos) = fast_trig.sin_cos(samples.wind_angles[at + 1] - rig.vane_offset)
-    (lean_sin, lean_cos) = fast_trig.acute_sin_cos(samples.leans[at + 1])
-    @from_ahead[at] = felt * vane_cos - samples.speeds[at + 1] + swing * lean_sin * yaw
-    @from_starboard[at] = (felt * vane_sin - swing * roll) / lean_cos
+  for row in 0..row_count(samples.size) {
+    for line in 0..3 { upcoming.prefetch((3 * row + line) * 32) }
+    var ahead = [F32(0); lanes], starboard = [F32(0); lanes]
+    for k in 0..lanes {
+      at = row * lanes + k
+      (roll, yaw, felt) = (@from_starboard[at], @from_ahead[at], samples.wind_speeds[at + 1])
+      (vane_sin, vane_cos) = fast_trig.sin_cos(samples.wind_angles[at + 1] - rig.vane_offset)
+      (lean_sin, lean_cos) = fast_trig.acute_sin_cos(samples.leans[at + 1])
+      ahead[k] = felt * vane_cos - samples.speeds[at + 1] + swing * lean_sin * yaw
+      starboard[k] = (felt * vane_sin - swing * roll) / lean_cos
+    }
+
+    for k in 0..lanes { @from_ahead[row * lanes + k] = ahead[k] }
+    for k in 0..lanes { @from_starboard[row * lanes + k] = starboard[k] }
   }
 }
 

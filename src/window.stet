@@ -3,7 +3,7 @@
 import ./rows { lanes }
 import ./track { Span, Track }
 
-pub const window_size = 512
+pub const window_size = 256
 pub type Count = Int where 0 <= it <= window_size
 
 // There's room for a neighbor at each end, and for the spare lanes of a last row.
