@@ -60,6 +60,7 @@ pub type Parser {
   skipped: Map<Flaw, Skipped> = Map(),
   roles: List<Role> = [],  // empty until the header has been read
   line_number: Int = 0,
+  time_before: TimeMs? = none,
   setup: Text,  // of the line that's being read
 }
 
@@ -71,16 +72,20 @@ pub fn Parser.has_header(self) -> Bool { not @roles.is_empty() }
 // Adds the lines at the start of `text`, and returns their size. Unless this is the end of the log,
 // the last few are left, to be passed again with more text after them.
 pub fn Parser.add_lines(edit self, text: [u8], is_end: Bool) -> Size {
-  var at: Size = 0
+  var at: Size = 0, follows_sample = true
   loop {
-    (count, size) = @recorder.push_known_lines(text[at..])
-    @line_number += count
-    at += size
+    // Bad lines come in runs, so the one after a bad line is read plainly too.
+    if follows_sample {
+      (count, size) = @recorder.push_known_lines(text[at..])
+      @line_number += count
+      at += size
+    }
 
     (line, rest) = text[at..].cut('\n')
     after = rest else break
     if not is_end and after.size < shapes.block_size { break }
-    if @add_line(line.strip_suffix("\r") else line) { @recorder.learn_line(text[at..], @roles) }
+    follows_sample = @add_line(line.strip_suffix("\r") else line)
+    if follows_sample { @recorder.learn_line(text[at..], @roles) }
     at += line.size + 1
   }
 
@@ -114,18 +119,15 @@ pub fn Parser.finish(take self) -> LogFile {
 // Some of a log's lines, which were read apart from those before them.
 pub data Part { log: LogFile, line_count: Int }
 
-// A parser for lines that come later under the same header.
-pub fn Parser.for_part(self) -> Parser { Parser { roles: @roles, setup: @setup } }
+// A parser for later lines under the same header, which follow a sample at `time_before`.
+pub fn Parser.for_part(self, time_before: TimeMs?) -> Parser {
+  Parser { roles: @roles, setup: @setup, time_before }
+}
 
 pub fn Parser.finish_part(take self) -> Part { Part { line_count: @line_number, log: @finish() } }
 
-// Adds the part that comes next. Returns false, and adds nothing, if what the part took for its
-// first sample has a repeated time. Its lines then have to be added in the usual way.
-pub fn Parser.append(edit self, take part: Part) -> Bool {
-  if part.log.track.size() > 0 and @recorder.last_time() == part.log.track.time_at(0) {
-    return false
-  }
-
+// Adds the part that comes next.
+pub fn Parser.append(edit self, take part: Part) {
   for flaw, lines in part.log.skipped {
     @skipped.get_or_insert(flaw, Skipped {
       first_line: @line_number + lines.first_line,
@@ -134,7 +136,6 @@ pub fn Parser.append(edit self, take part: Part) -> Bool {
 
   @line_number += part.line_count
   @recorder.append(take part.log.track)
-  true
 }
 
 fn read_header(line: [u8]) -> List<Role> {
@@ -160,24 +161,34 @@ fn role_of(name: Str) -> Role {
 }
 
 fn Parser.add_sample(edit self, line: [u8]) {
+  (time, reading) = read_sample(line, @roles, edit @setup)
+  if (@recorder.last_time() else @time_before) == time { fail Flaw.repeated_time }
+  @recorder.push(time, reading, @setup)
+}
+
+// Returns none for a line that has a flaw of its own.
+pub fn Parser.time_of(self, line: [u8]) -> TimeMs? {
+  var setup = ""
+  read_sample(line, @roles, edit setup).0 catch _ { return none }
+}
+
+fn read_sample(line: [u8], roles: [Role], edit setup: Text) -> (TimeMs, Reading) {
   var numbers = [0.0; 6], cell_count = 0
   for_each_cell(line, cell => {
-    match @roles.get(cell_count) else fail Flaw.wrong_cell_count {
+    match roles.get(cell_count) else fail Flaw.wrong_cell_count {
       :number(column) => numbers[Int(column)] = read_number(cell, column)
-      :setup => if cell != @setup { @setup = unicode.trim(cell) }
+      :setup => if cell != setup { setup = unicode.trim(cell) }
       :ignored => {}
     }
 
     cell_count += 1
   })
 
-  if cell_count != @roles.size { fail Flaw.wrong_cell_count }
+  if cell_count != roles.size { fail Flaw.wrong_cell_count }
 
   [seconds, speed, heading, lean, wind_angle, wind_speed] = numbers
   time: TimeMs =
     (seconds * 1000.0).round().to_int(0, max_time_ms) else panic("the time's range was checked")
-  if @recorder.last_time() == time { fail Flaw.repeated_time }
-
   reading = Reading {
     speed: F32(speed),
     heading: F32(if heading < 0.0 { heading + 360.0 } else { heading }),
@@ -186,17 +197,40 @@ fn Parser.add_sample(edit self, line: [u8]) {
     wind_speed: F32(wind_speed),
   }
 
-  @recorder.push(time, reading, @setup)
+  (time, reading)
 }
 
 fn read_number(cell: [u8], column: Column) -> F64 {
-  if cell.trim().to_float() is some(number) and column.low <= number <= column.high {
+  if (short_decimal(cell) else cell.trim().to_float()) is some(number)
+      and column.low <= number <= column.high {
     return number
   }
 
   fail Flaw.bad_number(column)
 }
 
+// Gives what `to_float` does for a number with few digits, and none for anything else. Both sides
+// of the division are exact, so it's rounded only once.
+inline fn short_decimal(cell: [u8]) -> F64? {
+  if cell.size > 17 { return none }
+  is_negative = cell.first() == '-'
+  var digits = 0, count = 0, point: Int? = none
+  for byte in cell[Int(is_negative)..] {
+    if byte.is_digit() {
+      (digits, count) = (digits * 10 + Int(byte - '0'), count + 1)
+    } else if byte == '.' and point is none {
+      point = count
+    } else {
+      return none
+    }
+  }
+
+  if count == 0 or digits > 1 << 53 { return none }
+  size = F64(digits) / powers_of_ten[count - (point else count)]
+  if is_negative { -size } else { size }
+}
+
+const powers_of_ten = List.filled_by(17, power => F64(Int(10).pow(power)))
 const needs_csv_rules = ascii_set("\"\r\n")
 
 // Loggers seldom quote anything, so most lines can be split where they lie, with no copying.

@@ -71,3 +71,18 @@ test "splitting a line in place gives the CSV library's cells" (position: u8, by
 
   expect csv_cells(line) == cells
 }
+
+test "a short decimal is read as the library reads it" (
+  whole: i32,
+  fraction: u32,
+  size: u8,
+  byte: u8?,
+) {
+  var cell = "{whole}.{fraction}".bytes.first_items(size % 20).list()
+  if byte is some(stray) { cell.insert(cell.size / 2, stray) }
+  if short_decimal(cell) is some(number) { expect cell.to_float()?.bits() == number.bits() }
+}
+
+expect short_decimal("-0.0")?.bits() == (-0.0).bits()
+expect short_decimal("1780000000.123456") == 1_780_000_000.123456
+expect short_decimal(each("", "-", ".", "-.", "1.2.3", "--1")) is none

@@ -57,7 +57,7 @@ fn read_targets(file: cli.File) -> Targets {
 }
 
 // Nothing is printed until every log has been read, since a bad one stops the whole report.
-data Draft { sections: List<Text> = [], season: Season = Season.new() }
+data Draft { sections: List<List<u8>> = [], season: Season = Season.new() }
 
 fn print_report(logs: [cli.File], options: ReportOptions) {
   polar = read_targets(options.targets)
@@ -67,7 +67,7 @@ fn print_report(logs: [cli.File], options: ReportOptions) {
     Draft {},
     file => {
       reviewed = outing.review(file.text(), read_log(file, logs.size == 1), options.mast, polar)
-      (outing_report.text(reviewed), reviewed)
+      (outing_report.text(reviewed).bytes.list(), reviewed)  // A copy has no spare room.
     },
     (edit draft, take done) => {
       (section, reviewed) = take done
