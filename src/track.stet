@@ -27,10 +27,14 @@ pub type Instrument = speed | heading | lean | wind_angle | wind_speed
 // The samples from `start` up to, but not including, `end`.
 pub data Span { start: Size, end: Size } where start < end
 
+const index_spacing = 32
+
 pub type Track {
   count: Size = 0,
   pages: List<Page> = [],
   page_starts: List<Size> = [],
+  page_gaps: List<Size> = [],  // the position in `gaps` of the last one before each page
+  index: List<u32> = [],       // the page of every `index_spacing`th sample
   page_turns: List<Int> = [],  // the whole turns in the course of each page's first sample
   gaps: List<Size> = [],       // the samples that follow a gap, as the first one does
   // The samples that follow a gap or a change of setup, and the setup from each of them on.
@@ -61,7 +65,9 @@ pub fn Track.add(edit self, take next: Page, setup: Str) {
 
   @page_turns.push(turns)
   @page_starts.push(@count)
+  @page_gaps.push(@gaps.size - 1)
   @count += next.size
+  @index.grow_to(@count.ceil_div(index_spacing), u32(@pages.size))
   @pages.push(next)
 }
 
@@ -83,7 +89,10 @@ pub fn Track.spans(self, size: Size) -> List<Span> {
 inline fn Track.locate(self, at: Size) -> (Size, Size) {
   require at < @count
 
-  number = @page_starts.partition_point(start => start <= at) - 1
+  near: Size = @index[at / index_spacing]
+  later = @page_starts[near + 1..].first_items(index_spacing)
+  is_later = later.first() is some(next) and next <= at
+  number = near + if is_later { later.partition_point(start => start <= at) } else { 0 }
   (number, at - @page_starts[number])
 }
 
@@ -122,7 +131,7 @@ pub fn Track.follows_gap(self, at: Size) -> Bool { at == @count or @recording_at
 
 // The samples from the gap before this one to the gap after it.
 pub fn Track.recording_at(self, at: Size) -> Span {
-  next = @gaps.partition_point(start => start <= at)
+  next = @page_gaps[@locate(at).0] + 1
   Span { start: @gaps[next - 1], end: @gaps.get(next) else @size() }
 }
 
