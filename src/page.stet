@@ -15,7 +15,7 @@ pub type Columns = [[F32; column_room]; 5]
 type Packing = hundredths(List<u16>) | exact(List<F32>)
 
 pub type Page {
-  pub readonly size: Size,
+  pub readonly size: Size where it > 0,
   pub readonly first_time: TimeMs,
   step: Size,
   offsets: List<i32>,  // each sample's time after the first, or empty if they're all `step` apart

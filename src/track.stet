@@ -41,6 +41,11 @@ pub type Track {
   pub readonly breaks: List<Size> = [],
   setups: List<Text> = [],
 }
+  claim every at in @breaks { at < @count }
+  claim every later in 0..@breaks.size {
+    every earlier in 0..later { @breaks[earlier] < @breaks[later] }
+  }
+  claim every at in @gaps { @breaks.has(at) }
 
 pub fn Track.new() -> Track { Track {} }
 
@@ -186,6 +191,9 @@ pub fn Track.unbroken_start(self, end: Size) -> Size {
 
 // The first sample after this one that doesn't continue, or the track's size.
 pub fn Track.unbroken_end(self, start: Size) -> Size {
+  claim result <= @size()
+  claim every at in @breaks { not (start < at < result) }
+
   @breaks.get(@breaks.partition_point(at => at <= start)) else @count
 }
 

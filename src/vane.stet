@@ -56,8 +56,14 @@ spec fn time_in_legs(track: Track, stretches: [Stretch], tack: Tack) -> Int {
 spec fn time_in(track: Track, span: Span) -> Int {
   claim result >= 0
 
+  max(clock_time(track, span) else 0, 0)
+}
+
+// The time from a span's first sample to the next span's, or to its own last if a gap follows.
+// It's optional because a claim reads a span that's outside the track as none.
+fn clock_time(track: Track, span: Span) -> Int? {
   last = if track.follows_gap(span.end) { span.end - 1 } else { span.end }
-  max(track.time_at(last) - track.time_at(span.start), 0)
+  track.time_at(last) - track.time_at(span.start)
 }
 
 pub fn estimate(track: Track, mast_height: MastHeight, stretches: [Stretch]) -> Vane {
