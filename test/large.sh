@@ -43,3 +43,19 @@ grep '^Vane: corrected' report
 
 "$PROGRAM" samples long.csv --mast 6 > samples.csv
 awk -F, 'NR > 1 && $1 != NR - 2 { exit 1 } END { if (NR != 1000001) exit 1 }' samples.csv
+
+# Ten samples a second, which is fast enough to be screened. A file is read in parts and by its
+# lines' shapes. A pipe is read in order, and an exponent sends each line to the plain parser.
+awk 'NR == 1 { print; next }
+  { rest[n++] = substr($0, index($0, ",")) }
+  END { for (i = 0; i < 100000; i++) printf "%.1f%s\n", 1780000000 + i / 10, rest[int(i / 10) % n] }
+' "$examples/monday.csv" > fast_logger.csv
+
+"$PROGRAM" samples fast_logger.csv --mast 6 > by_shapes.csv
+sed '2,$s/,/e0,/' fast_logger.csv | "$PROGRAM" samples /dev/stdin --mast 6 | cmp - by_shapes.csv
+grep -q ',port leg$' by_shapes.csv
+
+# Logs that are reviewed side by side get the report that they get on one core.
+set -- report fast_logger.csv "$examples"/*day.csv long.csv --targets "$examples/targets.csv" --mast 6
+"$PROGRAM" "$@" > on_all_cores
+STET_CORES=1 "$PROGRAM" "$@" | cmp - on_all_cores
