@@ -117,11 +117,13 @@ simd fn mean_reading(track: Track, span: Span) -> Reading {
   }
 }
 
-// The estimate will do, unless it's so near halfway between two F32s that its error could matter.
+// The estimate will do, unless its error could matter: halfway between two F32s, or dead astern,
+// where it would choose between 180 and -180.
 simd fn mean_wind_angle(leg: Excerpt, angles: [F32]) -> F32 {
   require angles.size == leg.steps.size
 
   if leg.estimate_angle(at => fast_trig.precise_sin_cos(angles[at])) is some(degrees)
+      and degrees.abs() < 179.0
       and F32(degrees - 1e-10) == F32(degrees + 1e-10) {
     return F32(degrees)
   }

@@ -100,3 +100,9 @@ test "a leg's mean reading is the plain one" (seed: u32, start: u8, size: u8) {
     }
   }
 }
+
+test "a mean wind that's dead astern has the plain mean's sign" {
+  leg = Excerpt.new(sail([180.0], 0.0).track(), Span { start: 0, end: 32 })
+  angles = each([F32(180), 180.0], [F32(-180), -180.0], [F32(177), -177.0]).repeat(16)
+  expect mean_wind_angle(leg, angles) == F32(leg.mean_angle(at => angles[at]))
+}
