@@ -5,7 +5,7 @@ import ./log_file { LogFile, Parser }
 import ./track { TimeMs }
 
 const buffer_size = 64 * 1024
-const max_cut_lines = 50
+const max_cut_bytes = 16 * 1024  // how far to look for a place to cut
 
 // A file of at least two `part_size`s is read in parts, side by side.
 pub fn read(path: Path, default_setup: Str, part_size: Size?) -> LogFile {
@@ -58,12 +58,12 @@ data Cut { at: Size, time_before: TimeMs? }
 // last sample's time. Returns none if there's no such line nearby.
 fn find_cut(file: io.File, whole: Extent, offset: Size, parser: Parser) -> Cut? {
   if offset == 0 { return Cut { at: whole.start, time_before: none } }
-  var input = file.reader(whole.start + offset, whole.size() - offset)
+  start = whole.start + offset
+  end = min(start + max_cut_bytes, whole.end)
+  var input = file.reader(start, end - start)
   _ = input.read_until('\n')
-  for _ in 0..max_cut_lines {
-    line = try input.read_until('\n')
-    if input.position() < whole.end
-        and parser.time_of(line.strip_suffix("\r") else line[..]) is some(time) {
+  while input.read_until('\n') is some(line) and input.position() < end {
+    if parser.time_of(line.strip_suffix("\r") else line[..]) is some(time) {
       return Cut { at: input.position(), time_before: time }
     }
   }

@@ -1,4 +1,3 @@
-import arrays
 import random
 import ./log_file { LogFile, Parser }
 import ./plain_analysis { columns }
@@ -8,9 +7,9 @@ import ./track { Reading }
 const header = "time,speed,heading,lean,wind_angle,wind_speed"
 
 // Bits tell -0 from 0.
-fn bits_of(log: LogFile) -> List<[u32; 5]> {
-  columns(log.track).readings.map(each => {
-    arrays.map([each.speed, each.heading, each.lean, each.wind_angle, each.wind_speed], F32.bits)
+fn bits_of(log: LogFile) -> List<u32> {
+  columns(log.track).readings.flat_map(each => {
+    [each.speed, each.heading, each.lean, each.wind_angle, each.wind_speed].map(F32.bits)
   })
 }
 
