@@ -60,8 +60,26 @@ separate the cells. A blank or a 0 means that there's no target.
    two steps run again with that correction.
 4. The legs are scored (src/losses.stet), and added up by setup (src/setups.stet).
 
-[NOTES.md](NOTES.md) has the thresholds and the assumptions. A report on two million samples takes
-about 0.7 s and 180 MB. The SIMD solver is four to five times as fast as the plain one.
+[NOTES.md](NOTES.md) has the thresholds and the assumptions.
+
+## Speed
+These times are for a season of 60 logs, each of three hours at ten samples a second (370 MB), on four
+cores with AVX-512 and with the output discarded. With AVX2 alone, they're about a third longer.
+
+| Command | Time | Memory |
+|-|-|-|
+| one `report` on them all | 0.2 s | 13 MB |
+| `samples` on each in turn | 0.56 s, or 9 ms a log | 6 MB |
+
+    python3 bench/season.py tmp/season
+    python3 bench/measure.py tmp/season 5 tmp/truewind
+
+- Several logs are reviewed side by side, and a lone log is read and divided on all the cores.
+- A line that differs from an earlier one only in its digits is read by a few vector instructions
+  (src/shapes.stet). Readings with over four decimals, or times with over three, go to the plain
+  parser, and the command then takes two or three times as long.
+- Readings in hundredths, at even times, take 10 bytes a sample (src/page.stet).
+- Sailing that's plainly steady isn't judged a sample at a time (src/screen.stet).
 
 ## What's proved, and what's tested
 Proved, for any log whose analysis finishes:
@@ -72,12 +90,16 @@ Proved, for any log whose analysis finishes:
 - A vane is corrected only if each tack is credited with two minutes, and a tack is never credited
   with more time than its legs last. Finding those steady legs is only tested, as are whether a
   correction that's due is made, and its size.
-- The wind is solved with the correction in the vane's verdict, or with none if that was refused.
-- No target is given for a wind speed or an angle beyond the table.
+- The log is divided with the correction in the vane's verdict, or with none if that was refused.
+  That the scores and the printed wind use it too is only tested.
+- Looking up a wind speed or an angle beyond the table gives no target. The vector loop that carries
+  on from a lookup along a leg is only tested against it.
 
 Only tested:
 - Fast and plain directions agree within 0.05° in any wind of a knot or more, including across north.
   The built program is also compared with a separate calculation.
+- The fast ways of reading, averaging, dividing, scoring and printing give what their plain versions
+  do, on generated logs. Averages are added in another order, so they're compared to within 10⁻⁹.
 - The wind, the vane's error, the losses and the ranking come out right for a simulated boat. Nothing
   has been tried on a real boat's log yet.
 - Damaged lines and odd outings don't crash it. Indexes and sums that aren't proved safe are checked

@@ -37,7 +37,7 @@ SamplesOptions is cli.Cli { mast as "--mast METERS" }
 // A file that was read, but can't be used.
 type BadInput { file: Text, message: Text }
 
-const part_size = 256 * 1024
+const part_size = 256 * 1024  // in bytes
 
 // A log that's read alone has all the cores to itself.
 fn read_log(file: cli.File, is_alone: Bool) -> LogFile {

@@ -148,3 +148,14 @@ test "the first bad log stops the report, before anything is printed" with scena
       == CommandResult { exit_code: 1, stderr: "truewind: bad: the log is empty\n" }
   })
 }
+
+test "samples prints the corrected wind" with scenarios {
+  var boat = Boat { vane_offset: -5.0, wind_from: 90.0 }
+  boat.beat(legs: 3, seconds: 150)
+  with_tool(() => {
+    write_file("log", boat.log_text())
+    printed = run_command("samples log --mast 6").stdout
+    direction = printed.lines()[60].split(',').get(3)?.to_float()
+    expect direction is some(degrees) and degrees.is_near(90.0, 0.5)
+  })
+}

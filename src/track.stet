@@ -41,6 +41,7 @@ pub type Track {
   pub readonly breaks: List<Size> = [],
   setups: List<Text> = [],
 }
+  // The breaks are samples, in order, and every gap is one of them.
   claim every at in @breaks { at < @count }
   claim every later in 0..@breaks.size {
     every earlier in 0..later { @breaks[earlier] < @breaks[later] }
