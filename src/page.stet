@@ -2,7 +2,7 @@
 // memory costs more than unpacking does, so this saves time as well as space.
 import masks
 import ./rows { lanes, row_count }
-import ./track { Instrument, TimeMs }
+import ./track { Instrument, TimeMs, has_no_gap }
 
 pub const page_size = 512
 
@@ -20,16 +20,33 @@ pub type Page {
   step: Size,
   offsets: List<i32>,  // each sample's time after the first, or empty if they're all `step` apart
   readings: Packing,
-  pub readonly turns: Int,  // as `turns_to` gives for the last sample
+  pub readonly turns: Int,                   // as `turns_to` gives for the last sample
+  pub readonly times: ProofOnly<List<Int>>,  // as they were before packing
 }
+  claim @times.size == @size and has_no_gap(@times)
+  claim @offsets.is_empty() or @offsets.size == @size
+  claim @times[0] == @first_time
+  claim every at, time in @times {
+    time == @first_time + if @offsets.is_empty() { at * @step } else { @offsets[at] }
+  }
 
 pub simd fn Page.new(times: [Int], columns: Columns) -> Page {
   require 0 < times.size <= page_size
+  proved require has_no_gap(times)
+  claim result.times == times
 
   size = times.size
   step: Size = (times[size - 1] - times[0]) / max(size - 1, 1)
   var uneven = 0
-  for at in 1..size { uneven += Int(times[at] - times[at - 1] != step) }
+  for at in 1..size {
+    invariant uneven >= 0
+    invariant if uneven == 0 {
+      every k in 0..at { times[k] == times[0] + k * step }
+    }
+
+    uneven += Int(times[at] - times[at - 1] != step)
+  }
+
   Page {
     size,
     first_time: times[0],
@@ -38,6 +55,7 @@ pub simd fn Page.new(times: [Int], columns: Columns) -> Page {
     turns: turns_through(columns[Int(Instrument.heading)][..size]),
     readings: in_hundredths(columns, size)
       else :exact(columns.flat_map(column => column[..size].list())),
+    times: proof_only(times),
   }
 }
 
@@ -82,6 +100,8 @@ inline fn decode(code: Code) -> F32 {
 }
 
 pub fn Page.time_at(self, at: Size) -> TimeMs {
+  claim if at < @size { result == @times[at] }
+
   @first_time + if @offsets.is_empty() { at * @step } else { @offsets[at] }
 }
 

@@ -2,7 +2,7 @@
 import ./page { Columns, Page, column_room, page_size }
 import ./log_file { Role }
 import ./shapes { Shapes }
-import ./track { Reading, TimeMs, Track, is_gap }
+import ./track { Reading, TimeMs, Track, has_no_gap, is_gap }
 
 // The samples that aren't in a page yet.
 pub data Pending {
@@ -11,12 +11,15 @@ pub data Pending {
   readings: Columns = [[0.0; column_room]; 5],
 }
 
+pub spec fn Pending.held_times(self) -> [Int] { @times[..@size] }
+
 pub type Recorder {
   track: Track = Track.new(),
   setup: Text = "",
   pending: Pending = Pending {},
   shapes: Shapes = Shapes.new(),
 }
+  claim has_no_gap(@pending.held_times())
 
 pub fn Recorder.new() -> Recorder { Recorder {} }
 
@@ -65,6 +68,8 @@ pub fn Recorder.append(edit self, take later: Track) {
 }
 
 fn Recorder.flush(edit self) {
+  claim @pending.size == 0
+
   if @pending.size == 0 { return }
   @track.add(Page.new(@pending.times[..@pending.size], @pending.readings), @setup)
   @pending.size = 0

@@ -6,7 +6,7 @@ import ./log_file { Column, Role }
 import ./page { page_size }
 import ./recorder { Pending }
 import ./rows { lanes, row_count }
-import ./track { TimeMs, max_step_ms }
+import ./track { TimeMs, has_no_gap, max_step_ms }
 
 // Lines are read in blocks, so this many bytes have to follow one.
 pub const block_size = 64
@@ -64,9 +64,14 @@ type BatchSize = Int where 0 <= it <= max_batch
 // Reads lines from the start of `text`, and returns their size. It stops when the page is full, and
 // at a line that has a new shape or a number out of range, or that doesn't follow on in time.
 pub fn Shapes.read(edit self, text: [u8], last_time: TimeMs, edit pending: Pending) -> Size {
+  proved require leads_up_to(pending, last_time)
+  claim carries_on(pending, old pending)
+
   // The first batch is small, so that little is wasted in a log that has many bad lines.
   var at: Size = 0, previous = last_time, limit: BatchSize = 4
   loop {
+    invariant carries_on(pending, old pending) and leads_up_to(pending, previous)
+
     wanted = min(limit, page_size - pending.size)
     (matched, size) = match_lines(text[at..], wanted, @known, @slots, edit @batch)
     added = add_samples(@batch, matched, previous, edit pending)
@@ -80,6 +85,19 @@ pub fn Shapes.read(edit self, text: [u8], last_time: TimeMs, edit pending: Pendi
     if matched < limit { return at }
     (previous, limit) = (pending.times[pending.size - 1], max_batch - pending.size % lanes)
   }
+}
+
+// The samples have no gap among them, and the last of them, if any, was taken at `time`.
+spec fn leads_up_to(pending: Pending, time: Int) -> Bool {
+  has_no_gap(pending.held_times())
+    and (pending.size == 0 or pending.times[pending.size - 1] == time)
+}
+
+// The earlier samples are still there, and those that were added brought no gap.
+spec fn carries_on(pending: Pending, earlier: Pending) -> Bool {
+  earlier.size <= pending.size
+    and has_no_gap(pending.held_times())
+    and every at in 0..earlier.size { pending.times[at] == earlier.times[at] }
 }
 
 // Reads up to `wanted` lines whose shapes are known. Returns how many there were, and their size.
@@ -124,10 +142,20 @@ simd fn add_samples(
   edit pending: Pending,
 ) -> BatchSize {
   require pending.size + count <= page_size
+  proved require leads_up_to(pending, last_time)
+  claim carries_on(pending, old pending)
+  claim result <= count and pending.size == old pending.size + result
 
   start = pending.size
   var previous: Int = last_time, added = count
   for row in 0..row_count(count) {
+    invariant added == count
+    invariant every at in 0..start { pending.times[at] == (old pending).times[at] }
+    invariant start + row * lanes == 0 or pending.times[start + row * lanes - 1] == previous
+    invariant every at in 1..start + row * lanes {
+      0 < pending.times[at] - pending.times[at - 1] <= 5000
+    }
+
     numbers = batch.chunk(row, lanes * number_count)
     to = start + row * lanes
     var highs = [u32(0); lanes], lows = [u32(0); lanes], times = [0; lanes], steps = [0; lanes]
@@ -159,6 +187,8 @@ simd fn add_samples(
 
 // Stores a row of one column's readings, and returns a mask of those that are out of range.
 inline fn add_readings(numbers: [u32], column: Column, edit pending: Pending, to: Size) -> u16 {
+  claim pending.times == old pending.times and pending.size == old pending.size
+
   place = Int(column) - 1
   var units = [F32(0); lanes], readings = [F32(0); lanes]
   for k in 0..lanes {

@@ -13,6 +13,16 @@ pub fn is_gap(last_time: TimeMs?, time: TimeMs) -> Bool {
   not (last_time is some(last) and 0 < time - last <= max_step_ms)
 }
 
+// The clock went back or stood still before this sample, or it moved on by over five seconds. The
+// first sample counts as following a gap.
+pub spec fn has_gap_before(times: [Int], at: Int) -> Bool {
+  not (0 < at < times.size and times[at - 1] < times[at] <= times[at - 1] + 5000)
+}
+
+pub spec fn has_no_gap(times: [Int]) -> Bool {
+  every at in 1..times.size { not has_gap_before(times, at) }
+}
+
 // What the instruments showed at one moment, in knots and degrees.
 pub data Reading {
   speed: F32,       // through the water
