@@ -42,9 +42,7 @@ pub spec fn is_partition(stretches: [Stretch], size: Int) -> Bool {
 
 // No stretch has a gap or a change of setup inside it.
 pub spec fn are_unbroken(stretches: [Stretch], track: Track) -> Bool {
-  every stretch in stretches {
-    every at in track.breaks { not (stretch.span.start < at < stretch.span.end) }
-  }
+  every stretch in stretches { track.is_unbroken(stretch.span.start, stretch.span.end) }
 }
 
 // The samples are of this kind from `at` until the next change.

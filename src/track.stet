@@ -1,4 +1,6 @@
 // One log's samples, kept in pages that vector loops can unpack.
+part proofs/track
+
 import ./page { Page }
 import ./window { Window }
 
@@ -21,6 +23,11 @@ pub spec fn has_gap_before(times: [Int], at: Int) -> Bool {
 
 pub spec fn has_no_gap(times: [Int]) -> Bool {
   every at in 1..times.size { not has_gap_before(times, at) }
+}
+
+// A gap or a change of setup comes just before this sample.
+pub spec fn has_break_before(times: [Int], setups: [Text], at: Int) -> Bool {
+  has_gap_before(times, at) or (0 < at < setups.size and setups[at] != setups[at - 1])
 }
 
 // What the instruments showed at one moment, in knots and degrees.
@@ -49,27 +56,47 @@ pub type Track {
   gaps: List<Size> = [],       // the samples that follow a gap, as the first one does
   // The samples that follow a gap or a change of setup, and the setup from each of them on.
   pub readonly breaks: List<Size> = [],
-  setups: List<Text> = [],
+  break_setups: List<Text> = [],
+  // Each sample's time and setup, as they were given. Only claims read these.
+  pub readonly times: ProofOnly<List<Int>> = proof_only([]),
+  pub readonly setups: ProofOnly<List<Text>> = proof_only([]),
 }
-  // The breaks are samples, in order, and every gap is one of them.
-  claim every at in @breaks { at < @count }
-  claim every later in 0..@breaks.size {
-    every earlier in 0..later { @breaks[earlier] < @breaks[later] }
-  }
-  claim every at in @gaps { @breaks.has(at) }
+  claim @times.size == @count and @setups.size == @count
 
-pub fn Track.new() -> Track { Track {} }
+  // Every gap and every change of setup is marked, and nothing else is.
+  claim are_rising(@gaps, @count) and are_rising(@breaks, @count)
+  claim every at in 0..@count { @gaps.has(at) == has_gap_before(@times, at) }
+  claim every at in 0..@count { @breaks.has(at) == has_break_before(@times, @setups, at) }
+
+  // The packed forms say the same as `times` and `setups`.
+  claim holds_setups(@breaks, @break_setups, @setups) and are_alike(@page_starts, @setups)
+  claim holds_times(@pages, @page_starts, @times)
+  claim is_index(@index, @page_starts, @count)
+  claim are_last_gaps(@page_gaps, @page_starts, @gaps)
+
+pub fn Track.new() -> Track {
+  claim result.size() == 0
+
+  Track {}
+}
 
 pub fn Track.size(self) -> Size { @count }
 
-pub fn Track.last_time(self) -> TimeMs? { @pages.last().map(last => last.time_at(last.size - 1)) }
+pub fn Track.last_time(self) -> TimeMs? {
+  claim result == @times.last()
+
+  @pages.last().map(last => last.time_at(last.size - 1))
+}
 
 pub fn Track.add(edit self, take next: Page, setup: Str) {
+  claim @times == old @times + (old next).times
+  claim @setups == old @setups + repeated(setup, (old next).size)
+
   follows_gap = is_gap(@last_time(), next.first_time)
   if follows_gap { @gaps.push(@count) }
-  if follows_gap or not (@setups.last() is some(current) and current == setup) {
+  if follows_gap or not (@break_setups.last() is some(current) and current == setup) {
     @breaks.push(@count)
-    @setups.push(setup)
+    @break_setups.push(setup)
   }
 
   turns = if @pages.last() is some(last) {
@@ -84,12 +111,27 @@ pub fn Track.add(edit self, take next: Page, setup: Str) {
   @page_gaps.push(@gaps.size - 1)
   @count += next.size
   @index.grow_to(@count.ceil_div(index_spacing), u32(@pages.size))
+  @times = proof_only(@times + next.times)
+  @setups = proof_only(@setups + repeated(setup, next.size))
   @pages.push(next)
 }
 
+pub spec fn repeated(setup: Str, count: Int) -> [Text] { range_list(0, count).map(_ => setup) }
+
 pub fn Track.append(edit self, take later: Track) {
-  for number, next in take later.pages.take() {
-    @add(next, later.setup_at(later.page_starts[number]))
+  claim @times == old @times + (old later).times and @setups == old @setups + (old later).setups
+
+  spec whole = later
+  Track { pages, page_starts, breaks, break_setups, .. } = take later
+  for number, next in take pages {
+    invariant @times == old @times + whole.times[..end_of(page_starts, number - 1, whole.count)]
+    invariant @setups == old @setups + whole.setups[..end_of(page_starts, number - 1, whole.count)]
+
+    setup = break_setups[last_up_to(breaks, page_starts[number])]
+    spec start = page_starts[number]
+    prove whole.setups[start] == setup
+    prove whole.setups[start..start + next.size] == repeated(setup, next.size)
+    @add(next, setup)
   }
 }
 
@@ -104,6 +146,8 @@ pub fn Track.spans(self, size: Size) -> List<Span> {
 // Returns the number of a sample's page, and its place there.
 inline fn Track.locate(self, at: Size) -> (Size, Size) {
   require at < @count
+  claim result.0 < @pages.size and result.1 < @pages[result.0].size
+  claim @page_starts[result.0] + result.1 == at
 
   near: Size = @index[at / index_spacing]
   later = @page_starts[near + 1..].first_items(index_spacing)
@@ -113,6 +157,8 @@ inline fn Track.locate(self, at: Size) -> (Size, Size) {
 }
 
 pub fn Track.time_at(self, at: Size) -> TimeMs {
+  claim at < @size() and result == @times[at]
+
   (number, place) = @locate(at)
   @pages[number].time_at(place)
 }
@@ -127,7 +173,14 @@ pub fn Track.course_at(self, at: Size) -> F64 {
 
 // The name is empty where no setup was on trial.
 pub fn Track.setup_at(self, at: Size) -> Str {
-  @setups[@breaks.partition_point(start => start <= at) - 1]
+  claim if at < @size() { result == @setups[at] }
+
+  @break_setups[last_up_to(@breaks, at)]
+}
+
+// The position of the last break that's at or before a sample.
+inline fn last_up_to(breaks: [Size], at: Size) -> Int {
+  breaks.partition_point(start => start <= at) - 1
 }
 
 pub fn Track.reading_at(self, at: Size) -> Reading {
@@ -143,11 +196,28 @@ pub fn Track.reading_at(self, at: Size) -> Reading {
 }
 
 // There counts as being a gap at each end of the track.
-pub fn Track.follows_gap(self, at: Size) -> Bool { at == @count or @recording_at(at).start == at }
+pub fn Track.follows_gap(self, at: Size) -> Bool {
+  claim result == has_gap_before(@times, at)
+
+  at == @count or @recording_at(at).start == at
+}
 
 // The samples from the gap before this one to the gap after it.
 pub fn Track.recording_at(self, at: Size) -> Span {
+  claim result.start <= at < result.end <= @size()
+  claim every other in result.start..=result.end {
+    has_gap_before(@times, other) == (other == result.start or other == result.end)
+  }
+
   next = @page_gaps[@locate(at).0] + 1
+  spec number = @locate(at).0
+  prove every other in @page_starts[number] + 1..at + 1 { not has_gap_before(@times, other) }
+  prove @gaps[next - 1] <= at
+  prove if next < @gaps.size {
+    @page_starts[number] < @gaps[next] and has_gap_before(@times, @gaps[next])
+  }
+
+  prove if next < @gaps.size { at < @gaps[next] }
   Span { start: @gaps[next - 1], end: @gaps.get(next) else @size() }
 }
 
@@ -192,6 +262,13 @@ inline fn Track.each_page(self, span: Span, visit: fn(Page, Size, Size, Size)) {
   }
 }
 
+pub spec fn Track.breaks_at(self, at: Int) -> Bool { has_break_before(@times, @setups, at) }
+
+// There's no gap or change of setup among the samples from `start` up to `end`.
+pub spec fn Track.is_unbroken(self, start: Int, end: Int) -> Bool {
+  every at in start + 1..end { not @breaks_at(at) }
+}
+
 // Whether a sample carries on from the one before it, with no gap and no change of setup.
 pub fn Track.continues(self, at: Size) -> Bool { at > 0 and @unbroken_end(at - 1) > at }
 
@@ -202,8 +279,8 @@ pub fn Track.unbroken_start(self, end: Size) -> Size {
 
 // The first sample after this one that doesn't continue, or the track's size.
 pub fn Track.unbroken_end(self, start: Size) -> Size {
-  claim result <= @size()
-  claim every at in @breaks { not (start < at < result) }
+  claim result <= @size() and (start < result or start >= @size())
+  claim @is_unbroken(start, result) and @breaks_at(result)
 
   @breaks.get(@breaks.partition_point(at => at <= start)) else @count
 }
@@ -215,8 +292,21 @@ pub fn Track.first_from(self, span: Span, time: Int) -> Size {
   (@page_starts[number] + @pages[number].count_before(time)).clamp(span.start, span.end)
 }
 
+// Each sample stands for the time until the next, or for no time at all if a gap follows it.
+pub spec fn Track.recorded_ms(self, start: Int, end: Int) -> Int {
+  claim result >= 0
+
+  range_list(start, end)
+    .sum(at => if has_gap_before(@times, at + 1) { 0 } else { @times[at + 1] - @times[at] })
+}
+
 // The span has no gap inside it. It lasts until the next sample, unless that's beyond a gap.
 pub fn Track.duration_ms(self, span: Span) -> Size {
+  claim span.end <= @size()
+  claim if @is_unbroken(span.start, span.end) { result == @recorded_ms(span.start, span.end) }
+
+  spec last = if has_gap_before(@times, span.end) { span.end - 1 } else { span.end }
+  proof steps_add_up(self, span.start, last)
   @time_at(if @follows_gap(span.end) { span.end - 1 } else { span.end }) - @time_at(span.start)
 }
 
