@@ -2,7 +2,7 @@
 import ./page { Columns, Page, column_room, page_size }
 import ./log_file { Role }
 import ./shapes { Shapes }
-import ./track { Reading, TimeMs, Track, has_no_gap, is_gap }
+import ./track { Reading, TimeMs, Track, has_no_gap, is_gap, repeated }
 
 // The samples that aren't in a page yet.
 pub data Pending {
@@ -21,13 +21,24 @@ pub type Recorder {
 }
   claim has_no_gap(@pending.held_times())
 
-pub fn Recorder.new() -> Recorder { Recorder {} }
+// The time and the setup of each sample so far, whether or not it's in a page yet.
+pub spec fn Recorder.times(self) -> [Int] { @track.times + @pending.held_times() }
+pub spec fn Recorder.setups(self) -> [Text] { @track.setups + repeated(@setup, @pending.size) }
+
+pub fn Recorder.new() -> Recorder {
+  claim result.times().is_empty() and result.setups().is_empty()
+
+  Recorder {}
+}
 
 pub fn Recorder.last_time(self) -> TimeMs? {
   if @pending.size > 0 { @pending.times[@pending.size - 1] } else { @track.last_time() }
 }
 
 pub fn Recorder.push(edit self, time: TimeMs, reading: Reading, setup: Str) {
+  claim @times() == (old self).times() + [time]
+  claim @setups() == (old self).setups() + repeated(setup, 1)
+
   if @pending.size == page_size or is_gap(@last_time(), time) or setup != @setup { @flush() }
   if setup != @setup {
     @setup = setup
@@ -50,8 +61,14 @@ pub fn Recorder.learn_line(edit self, text: [u8], roles: [Role]) { @shapes.learn
 // Records the lines at the start of `text` that are like those it has learned. Returns how many
 // there were, and their size.
 pub fn Recorder.push_known_lines(edit self, text: [u8]) -> (Size, Size) {
+  claim (old self).times().is_prefix_of(@times())
+  claim @setups() == (old self).setups() + repeated(old @setup, result.0)
+
   var count: Size = 0, size: Size = 0
   while @last_time() is some(time) {
+    invariant (old self).times().is_prefix_of(@times()) and @setup == old @setup
+    invariant @setups() == (old self).setups() + repeated(@setup, count)
+
     had = @pending.size
     size += @shapes.read(text[size..], time, edit @pending)
     count += @pending.size - had
@@ -63,12 +80,16 @@ pub fn Recorder.push_known_lines(edit self, text: [u8]) -> (Size, Size) {
 }
 
 pub fn Recorder.append(edit self, take later: Track) {
+  claim @times() == (old self).times() + (old later).times
+  claim @setups() == (old self).setups() + (old later).setups
+
   @flush()
   @track.append(later)
 }
 
 fn Recorder.flush(edit self) {
-  claim @pending.size == 0
+  claim @pending.size == 0 and @setup == old @setup
+  claim @track.times == (old self).times() and @track.setups == (old self).setups()
 
   if @pending.size == 0 { return }
   @track.add(Page.new(@pending.times[..@pending.size], @pending.readings), @setup)
@@ -76,6 +97,8 @@ fn Recorder.flush(edit self) {
 }
 
 pub fn Recorder.finish(take self) -> Track {
+  claim result.times == (old self).times() and result.setups == (old self).setups()
+
   @flush()
   take @track
 }

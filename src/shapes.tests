@@ -96,3 +96,26 @@ test "ordinary, quoted, padded and long lines are all read by their shapes" {
   recorder.learn_line(text, roles)
   expect recorder.push_known_lines(text.bytes[2 + rest.size..]) == (8, 8 * (2 + rest.size))
 }
+
+// The fast parser checks a row of lines at once, so the odd line is tried at each place in a row.
+test "a gap or a new setup ends a stretch wherever it comes, and five seconds isn't a gap" {
+  (step, setup, is_break) = each(
+    (5000, "seat 1", false),
+    (5001, "seat 1", true),
+    (-1, "seat 1", true),
+    (100, "seat 2", true),
+  )
+  for odd in 1..40 {
+    lines = List.filled_by(45, at => {
+      ms = 100_000 + 100 * at + if at < odd { 0 } else { step - 100 }
+      "{(F64(ms) / 1000.0).to_fixed(3)},4,0,0,30,9,{if at < odd { "seat 1" } else { setup }}\n"
+    })
+
+    var parser = Parser.new("log")
+    _ = parser.add_lines("{header},setup\n{lines.join("")}", is_end: true)
+    track = parser.finish().track
+    expect track.size() == 45 and track.setup_at(odd) == setup
+    expect track.unbroken_end(0) == if is_break { odd } else { 45 }
+    expect track.unbroken_end(odd) == 45
+  }
+}
