@@ -22,12 +22,27 @@ pub data Mark {
   continues: Bool,  // as `Track.continues` says
 }
 
+// The marks are on samples from `start` up to `end`, and each is later than the one before.
+pub spec fn are_in_order(marks: [Mark], start: Int, end: Int) -> Bool {
+  (every mark in marks { start <= mark.at < end }) and every later in 0..marks.size {
+    every earlier in 0..later { marks[earlier].at < marks[later].at }
+  }
+}
+
 // `closest_angle` is how near the wind a leg may point.
 pub fn marks_in(track: Track, rig: Rig, closest_angle: F64, span: Span) -> List<Mark> {
+  claim are_in_order(result, span.start, span.end)
+
   var judge = Judge { closest_angle, smoother: Smoother.new(rig) }, start = span.start
   while start < span.end {
+    invariant span.start <= start <= span.end and are_in_order(judge.marks, span.start, start)
+
     end = min(span.end, track.unbroken_end(start))
-    for steady in screen.steady_spans(track, rig, closest_angle, Span { start, end }) {
+    screened = screen.steady_spans(track, rig, closest_angle, Span { start, end })
+    for number, steady in screened {
+      invariant span.start <= start <= end and are_in_order(judge.marks, span.start, start)
+      invariant every later in number..screened.size { start <= screened[later].span.start }
+
       judge.look_closely(track, start, steady.span.start)
       at = steady.span.start
       judge.marks.push(Mark {
@@ -56,9 +71,21 @@ type Judge {
   marks: List<Mark> = [],
 }
 
+// Any marks that follow the `earlier` ones are on samples from `start` up to `end`.
+spec fn carries_on(marks: [Mark], earlier: [Mark], start: Int, end: Int) -> Bool {
+  earlier.is_prefix_of(marks)
+    and are_in_order(marks, 0, end)
+    and every number in earlier.size..marks.size { start <= marks[number].at }
+}
+
 // Judges samples that have no gap or change of setup among them.
 fn Judge.look_closely(edit self, track: Track, start: Size, end: Size) {
+  proved require are_in_order(@marks, 0, start) and start <= end
+  claim carries_on(@marks, old @marks, start, end)
+
   for from in start..end by window_size - 1 {
+    invariant carries_on(@marks, old @marks, start, min(from, end))
+
     // Starting a sample early shows whether the wind crossed the bow just before `from`.
     lead = Int(track.continues(from))
     @advance(track, Span { start: from - lead, end: min(from + window_size - 1, end) }, lead)
@@ -67,6 +94,9 @@ fn Judge.look_closely(edit self, track: Track, start: Size, end: Size) {
 
 // Marks a window's samples, except for the first `lead` of them.
 fn Judge.advance(edit self, track: Track, span: Span, lead: Size) {
+  proved require lead <= 1 and are_in_order(@marks, 0, span.start + lead)
+  claim carries_on(@marks, old @marks, span.start + lead, span.end)
+
   @smoother.advance(track, span)
   track.unpack_readings(:speed, span, edit @speeds)
   track.unpack_readings(:lean, span, edit @leans)
@@ -74,12 +104,25 @@ fn Judge.advance(edit self, track: Track, span: Span, lead: Size) {
   size: Count = span.end - span.start
   has_setup = not track.setup_at(span.start).is_empty()
   for block in 0..(size + 63) / 64 {
+    invariant carries_on(
+      @marks,
+      old @marks,
+      span.start + lead,
+      min(span.start + max(64 * block, lead), span.end),
+    )
+
     var changes = @changes(64 * block)
     if block == 0 { changes = ((changes >> lead) | 1) << lead }
+    spec var next = max(64 * block, lead)
     while changes != 0 {
+      invariant max(64 * block, lead) <= next <= min(64 * block + 64, size)
+      invariant every k in 0..next - 64 * block { not has_bit(changes, k) }
+      invariant carries_on(@marks, old @marks, span.start + lead, span.start + next)
+
       item = 64 * block + masks.first_set_bit(changes)
       if item >= size { break }
       changes = masks.clear_first_set_bit(changes)
+      spec next = item + 1
 
       mark = @mark(track, span.start, item, has_setup)
       is_repeat = @marks.last() is some(last) and mark == Mark { ..last, at: mark.at }

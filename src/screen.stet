@@ -15,6 +15,14 @@ import ./window { Window }
 // The same is true of the sample before them.
 pub data Steady { span: Span, tack: Tack? }
 
+// The spans lie from `start` up to `end`, and each ends before the next starts.
+pub spec fn are_apart(found: [Steady], start: Int, end: Int) -> Bool {
+  (every each in found { start <= each.span.start and each.span.end <= end })
+    and every later in 0..found.size {
+      every earlier in 0..later { found[earlier].span.end <= found[later].span.start }
+    }
+}
+
 // With fewer samples in an average than this, the bounds are too loose to be worth finding.
 const max_mean_step_ms = 250
 const rows_per_group = 2
@@ -31,6 +39,8 @@ const unsettled: F32 = 1e12
 
 // The span has no gap or change of setup.
 pub fn steady_spans(track: Track, rig: Rig, closest_angle: F64, span: Span) -> List<Steady> {
+  claim are_apart(result, span.start, span.end)
+
   size = span.end - span.start
   if size < 8 * lanes or track.duration_ms(span) > size * max_mean_step_ms { return [] }
   if track.setup_at(span.start).is_empty() { return [] }
@@ -143,9 +153,13 @@ simd fn vouch(
   to: Size,
   closest_angle: F64,
 ) -> List<Steady> {
+  claim are_apart(result, start + from * lanes, start + to * lanes)
+
   (close, dead) = (Ray.at(closest_angle), Ray.at(dead_run_degrees))
   var found = List<Steady>(), first: Size = 0, past: Size = 0
   for row in max(from, 1)..to - rows_per_group + 1 by rows_per_group {
+    invariant are_apart(found, start + from * lanes, start + min(row, to) * lanes)
+
     // The group's averages, and that of the sample before it, lie in the rows from `first` to
     // `past`.
     end = row + rows_per_group
