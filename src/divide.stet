@@ -1,6 +1,6 @@
 // Decides which samples are legs, which are turns and which are rejected.
 import parallel
-import ./judge { Mark }
+import ./judge { Mark, are_in_order }
 import ./stretch { Change, Kind, Stretch, Tack, Turn, are_unbroken, group, is_partition }
 import ./track { Span, Track }
 import ./units { degrees_apart }
@@ -25,21 +25,32 @@ pub fn divide(
   claim is_partition(result, track.size())
   claim are_unbroken(result, track)
 
-  jobs =
-    parallel.map(track.spans(job_size), span => judge.marks_in(track, rig, closest_angle, span))
   var divider = Divider {}
-  for marks in jobs {
-    for mark in marks { divider.add(track, mark) }
-  }
-
+  for mark in judge_track(track, rig, closest_angle, job_size) { divider.add(track, mark) }
   divider.end_run(track, track.size())
   group(track, divider.changes)
 }
 
-// Takes the marks in order. A run is the unbroken samples that were all judged alike.
+fn judge_track(track: Track, rig: Rig, closest_angle: F64, job_size: Size) -> List<Mark> {
+  claim are_in_order(result, 0, track.size())
+
+  spans = track.spans(job_size)
+  jobs = parallel.map(spans, span => judge.marks_in(track, rig, closest_angle, span))
+  var marks = List<Mark>()
+  marks.reserve_exact(jobs.sum(job => job.size))
+  for number, job in jobs {
+    invariant are_in_order(marks, 0, min(number * job_size, track.size()))
+
+    marks.extend(job)
+  }
+
+  marks
+}
+
+// Takes the marks in order. A run is the samples that were all judged alike.
 type Divider {
   run_start: Size = 0,
-  run_kind: Kind = :leg(:starboard),
+  run_kind: Kind = :rejected(:unsteady),  // No sample is fit for a leg until a mark says so.
   tack: Tack = :starboard,
   crossings: List<Size> = [],  // the samples at which the wind crossed the bow
   legs: List<Stretch> = [],
@@ -50,14 +61,12 @@ fn Divider.add(edit self, track: Track, mark: Mark) {
   if mark.has_crossed_bow { @crossings.push(mark.at) }
   @tack = mark.tack else @tack
   kind: Kind = if mark.reason is some(why) { :rejected(why) } else { :leg(@tack) }
-  if kind != @run_kind or not mark.continues {
+  if kind != @run_kind {
     @end_run(track, mark.at)
     (@run_start, @run_kind) = (mark.at, kind)
   }
 }
 
-// Rejects the start of a steady run, while the boat gets back up to speed, and all of a run that
-// leaves too little for a leg.
 fn Divider.end_run(edit self, track: Track, end: Size) {
   if end == @run_start { return }
   if @run_kind is not :leg(_) {
@@ -65,12 +74,23 @@ fn Divider.end_run(edit self, track: Track, end: Size) {
     return
   }
 
-  settled = track.opening(Span { start: @run_start, end }, settling_ms).end
+  var start = @run_start
+  while start < end {
+    unbroken = Span { start, end: min(end, track.unbroken_end(start)) }
+    @settle(track, unbroken)
+    start = unbroken.end
+  }
+}
+
+// Rejects the start of some steady sailing, while the boat gets back up to speed, or all of it if
+// that leaves too little for a leg.
+fn Divider.settle(edit self, track: Track, steady: Span) {
+  (settled, end) = (track.opening(steady, settling_ms).end, steady.end)
   if settled < end and track.time_at(end - 1) - track.time_at(settled) >= min_leg_ms {
-    @changes.push(Change { at: @run_start, kind: :rejected(:settling) })
+    @changes.push(Change { at: steady.start, kind: :rejected(:settling) })
     @add_leg(track, Stretch { span: Span { start: settled, end }, kind: @run_kind })
   } else {
-    @changes.push(Change { at: @run_start, kind: :rejected(:too_short) })
+    @changes.push(Change { at: steady.start, kind: :rejected(:too_short) })
   }
 }
 

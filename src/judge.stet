@@ -19,7 +19,6 @@ pub data Mark {
   reason: Reason?,  // none if it's fit for a leg
   tack: Tack?,      // none if the boat stays on the tack that it had
   has_crossed_bow: Bool,
-  continues: Bool,  // as `Track.continues` says
 }
 
 // The marks are on samples from `start` up to `end`, and each is later than the one before.
@@ -45,14 +44,7 @@ pub fn marks_in(track: Track, rig: Rig, closest_angle: F64, span: Span) -> List<
 
       judge.look_closely(track, start, steady.span.start)
       at = steady.span.start
-      judge.marks.push(Mark {
-        at,
-        reason: none,
-        tack: steady.tack,
-        has_crossed_bow: false,
-        continues: true,
-      })
-
+      judge.marks.push(Mark { at, reason: none, tack: steady.tack, has_crossed_bow: false })
       start = steady.span.end
     }
 
@@ -126,7 +118,7 @@ fn Judge.advance(edit self, track: Track, span: Span, lead: Size) {
 
       mark = @mark(track, span.start, item, has_setup)
       is_repeat = @marks.last() is some(last) and mark == Mark { ..last, at: mark.at }
-      if mark.has_crossed_bow or not mark.continues or not is_repeat { @marks.push(mark) }
+      if mark.has_crossed_bow or not is_repeat { @marks.push(mark) }
     }
   }
 }
@@ -151,14 +143,12 @@ fn Judge.mark(self, track: Track, start: Size, item: Size, has_setup: Bool) -> M
   }
 
   has_side = angle.abs() < dead_run_degrees or (item == 0 and track.follows_gap(start))
-  continues = item > 0
   from = breeze.angles[max(item - 1, 0)]
   Mark {
     at: start + item,
     reason,
     tack: if not has_side { none } else if angle < 0.0 { :port } else { :starboard },
     has_crossed_bow: (from < 0.0) != (angle < 0.0) and (angle - from).abs() < 180.0,
-    continues,
   }
 }
 

@@ -137,6 +137,10 @@ pub fn Track.append(edit self, take later: Track) {
 
 // Cuts the track into spans of `size` samples, and perhaps a shorter one.
 pub fn Track.spans(self, size: Size) -> List<Span> {
+  claim every k, span in result {
+    span.start == k * size and span.end == min((k + 1) * size, @size())
+  }
+
   List.filled_by(@size().ceil_div(size), k => Span {
     start: k * size,
     end: min((k + 1) * size, @size()),
