@@ -1,7 +1,7 @@
 // Decides which samples are legs, which are turns and which are rejected.
 import parallel
 import ./judge { Mark, are_in_order }
-import ./stretch { Change, Kind, Stretch, Tack, Turn, are_unbroken, group, is_partition }
+import ./stretch { Change, Kind, Stretch, Tack, Turn, are_unbroken, covers, group, is_partition }
 import ./track { Span, Track }
 import ./units { degrees_apart }
 import ./wind { Rig }
@@ -26,7 +26,14 @@ pub fn divide(
   claim are_unbroken(result, track)
 
   var divider = Divider {}
-  for mark in judge_track(track, rig, closest_angle, job_size) { divider.add(track, mark) }
+  marks = judge_track(track, rig, closest_angle, job_size)
+  for number, mark in marks {
+    invariant divider.has_reached(divider.run_start)
+    invariant divider.run_start <= if number == 0 { 0 } else { marks[number - 1].at }
+
+    divider.add(track, mark)
+  }
+
   divider.end_run(track, track.size())
   group(track, divider.changes)
 }
@@ -57,7 +64,15 @@ type Divider {
   changes: List<Change> = [],
 }
 
+// The samples before `end` have been given their kinds.
+spec fn Divider.has_reached(self, end: Int) -> Bool {
+  covers(@changes, end) and if @legs.last() is some(leg) { leg.span.end <= end }
+}
+
 fn Divider.add(edit self, track: Track, mark: Mark) {
+  proved require @has_reached(@run_start) and @run_start <= mark.at
+  claim @has_reached(@run_start) and @run_start <= mark.at
+
   if mark.has_crossed_bow { @crossings.push(mark.at) }
   @tack = mark.tack else @tack
   kind: Kind = if mark.reason is some(why) { :rejected(why) } else { :leg(@tack) }
@@ -68,6 +83,9 @@ fn Divider.add(edit self, track: Track, mark: Mark) {
 }
 
 fn Divider.end_run(edit self, track: Track, end: Size) {
+  proved require @has_reached(@run_start) and @run_start <= end
+  claim @has_reached(end)
+
   if end == @run_start { return }
   if @run_kind is not :leg(_) {
     @changes.push(Change { at: @run_start, kind: @run_kind })
@@ -76,6 +94,8 @@ fn Divider.end_run(edit self, track: Track, end: Size) {
 
   var start = @run_start
   while start < end {
+    invariant @has_reached(start) and start <= end
+
     unbroken = Span { start, end: min(end, track.unbroken_end(start)) }
     @settle(track, unbroken)
     start = unbroken.end
@@ -85,6 +105,9 @@ fn Divider.end_run(edit self, track: Track, end: Size) {
 // Rejects the start of some steady sailing, while the boat gets back up to speed, or all of it if
 // that leaves too little for a leg.
 fn Divider.settle(edit self, track: Track, steady: Span) {
+  proved require @has_reached(steady.start)
+  claim @has_reached(steady.end)
+
   (settled, end) = (track.opening(steady, settling_ms).end, steady.end)
   if settled < end and track.time_at(end - 1) - track.time_at(settled) >= min_leg_ms {
     @changes.push(Change { at: steady.start, kind: :rejected(:settling) })
@@ -96,6 +119,9 @@ fn Divider.settle(edit self, track: Track, steady: Span) {
 
 // A turn takes all that's between two legs, so a tack that stalls still counts as a tack.
 fn Divider.add_leg(edit self, track: Track, leg: Stretch) {
+  proved require @has_reached(leg.span.start) and @legs.last()?.span.end != leg.span.start
+  claim @has_reached(leg.span.end)
+
   if @legs.last() is some(before) and @turn_between(track, before, leg) is some(turn) {
     @changes.truncate(@changes.partition_point(change => change.at < before.span.end))
     @changes.push(Change { at: before.span.end, kind: :turn(turn) })

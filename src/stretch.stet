@@ -1,4 +1,6 @@
 // The legs, turns and rejected stretches that a log is divided into.
+part proofs/stretch
+
 import ./track { Span, Track }
 
 // The side that the wind comes over.
@@ -48,18 +50,67 @@ pub spec fn are_unbroken(stretches: [Stretch], track: Track) -> Bool {
 // The samples are of this kind from `at` until the next change.
 pub data Change { at: Size, kind: Kind }
 
-// Joins neighboring samples of one kind into stretches. The changes are in order, from sample 0.
+// The changes give a kind to each of the first `size` samples, in order.
+pub spec fn covers(changes: [Change], size: Int) -> Bool {
+  (if changes.is_empty() { size == 0 } else { changes[0].at == 0 })
+    and (every change in changes { change.at < size })
+    and every later in 0..changes.size {
+      every earlier in 0..later { changes[earlier].at < changes[later].at }
+    }
+}
+
+// The kind that a sample was given, by the last change at or before it.
+pub spec fn kind_at(changes: [Change], at: Int) -> Kind? {
+  last = changes.last() else return none
+  if last.at <= at { last.kind } else { kind_at(changes[..changes.size - 1], at) }
+}
+
+// Each stretch starts where the one before it ends.
+pub spec fn are_in_sequence(stretches: [Stretch], size: Int) -> Bool {
+  (stretches.last()?.span.end else 0) == size and every number, stretch in stretches {
+    stretch.span.start == if number == 0 { 0 } else { stretches[number - 1].span.end }
+  }
+}
+
+pub spec fn have_given_kinds(stretches: [Stretch], changes: [Change]) -> Bool {
+  every stretch in stretches {
+    every at in stretch.span.start..stretch.span.end { kind_at(changes, at) == stretch.kind }
+  }
+}
+
+// Only a gap or a change of setup parts two stretches of one kind.
+pub spec fn are_whole(stretches: [Stretch], track: Track) -> Bool {
+  every number in 1..stretches.size {
+    stretches[number - 1].kind != stretches[number].kind
+      or track.breaks_at(stretches[number].span.start)
+  }
+}
+
+// Joins neighboring samples of one kind into stretches.
 pub fn group(track: Track, changes: [Change]) -> List<Stretch> {
-  claim is_partition(result, track.size())
-  claim are_unbroken(result, track)
+  proved require covers(changes, track.size())
+  claim is_partition(result, track.size()) and are_in_sequence(result, track.size())
+  claim are_unbroken(result, track) and are_whole(result, track)
+  claim have_given_kinds(result, changes)
 
   var distinct = copy changes
   distinct.dedup_by(change => change.kind)
+  proof repeats_add_nothing(changes, track.size())
 
   var stretches = List<Stretch>(), start: Size = 0, next: Size = 0
   while start < track.size() {
+    invariant next <= distinct.size and (next == 0) == (start == 0) and start <= track.size()
+    invariant next == 0
+      or distinct[next - 1].at < start and stretches.last()?.kind == distinct[next - 1].kind
+    invariant next == distinct.size or start <= distinct[next].at
+    invariant start == track.size() or track.breaks_at(start) or distinct.get(next)?.at == start
+    invariant is_partition(stretches, start) and are_in_sequence(stretches, start)
+    invariant are_unbroken(stretches, track) and are_whole(stretches, track)
+    invariant have_given_kinds(stretches, changes)
+
     if distinct.get(next)?.at == start { next += 1 }
     end = min(track.unbroken_end(start), distinct.get(next)?.at else track.size())
+    proof kind_lasts(distinct, track.size(), next - 1)
     stretches.push(Stretch { span: Span { start, end }, kind: distinct[next - 1].kind })
     start = end
   }
