@@ -1,7 +1,13 @@
 // Decides which samples are legs, which are turns and which are rejected.
+part proofs/divide
+
 import parallel
 import ./judge { Mark, are_in_order }
-import ./stretch { Change, Kind, Stretch, Tack, Turn, are_unbroken, covers, group, is_partition }
+import ./stretch {
+  Change, Kind, Stretch, Tack, Turn, are_in_sequence, are_unbroken, are_whole, change_end,
+  change_for, covers, group, have_given_kinds, have_long_legs, have_turns_between_legs,
+  is_partition, is_prompt, kind_at, kind_lasts, lasts, leads_from,
+}
 import ./track { Span, Track }
 import ./units { degrees_apart }
 import ./wind { Rig }
@@ -22,20 +28,23 @@ pub fn divide(
   closest_angle: F64 = no_go_degrees,
   job_size: Size = samples_per_job,
 ) -> List<Stretch> {
-  claim is_partition(result, track.size())
+  claim is_partition(result, track.size()) and are_in_sequence(result, track.size())
   claim are_unbroken(result, track)
+  claim have_long_legs(result, track) and have_turns_between_legs(result, track)
 
   var divider = Divider {}
   marks = judge_track(track, rig, closest_angle, job_size)
   for number, mark in marks {
-    invariant divider.has_reached(divider.run_start)
+    invariant divider.has_reached(track, divider.run_start) and divider.run_kind is not :turn(_)
     invariant divider.run_start <= if number == 0 { 0 } else { marks[number - 1].at }
 
     divider.add(track, mark)
   }
 
   divider.end_run(track, track.size())
-  group(track, divider.changes)
+  stretches = group(track, divider.changes)
+  proof soundness_carries_over(stretches, divider.changes, track)
+  stretches
 }
 
 fn judge_track(track: Track, rig: Rig, closest_angle: F64, job_size: Size) -> List<Mark> {
@@ -62,16 +71,14 @@ type Divider {
   crossings: List<Size> = [],  // the samples at which the wind crossed the bow
   legs: List<Stretch> = [],
   changes: List<Change> = [],
-}
-
-// The samples before `end` have been given their kinds.
-spec fn Divider.has_reached(self, end: Int) -> Bool {
-  covers(@changes, end) and if @legs.last() is some(leg) { leg.span.end <= end }
+  last_leg_change: ProofOnly<Int> = proof_only(0),  // its position in `changes`
 }
 
 fn Divider.add(edit self, track: Track, mark: Mark) {
-  proved require @has_reached(@run_start) and @run_start <= mark.at
-  claim @has_reached(@run_start) and @run_start <= mark.at
+  proved require @has_reached(track, @run_start)
+    and @run_start <= mark.at
+    and @run_kind is not :turn(_)
+  claim @has_reached(track, @run_start) and @run_start <= mark.at and @run_kind is not :turn(_)
 
   if mark.has_crossed_bow { @crossings.push(mark.at) }
   @tack = mark.tack else @tack
@@ -83,8 +90,8 @@ fn Divider.add(edit self, track: Track, mark: Mark) {
 }
 
 fn Divider.end_run(edit self, track: Track, end: Size) {
-  proved require @has_reached(@run_start) and @run_start <= end
-  claim @has_reached(end)
+  proved require @has_reached(track, @run_start) and @run_start <= end and @run_kind is not :turn(_)
+  claim @has_reached(track, end)
 
   if end == @run_start { return }
   if @run_kind is not :leg(_) {
@@ -94,7 +101,7 @@ fn Divider.end_run(edit self, track: Track, end: Size) {
 
   var start = @run_start
   while start < end {
-    invariant @has_reached(start) and start <= end
+    invariant @has_reached(track, start) and start <= end and @run_kind is :leg(_)
 
     unbroken = Span { start, end: min(end, track.unbroken_end(start)) }
     @settle(track, unbroken)
@@ -105,8 +112,9 @@ fn Divider.end_run(edit self, track: Track, end: Size) {
 // Rejects the start of some steady sailing, while the boat gets back up to speed, or all of it if
 // that leaves too little for a leg.
 fn Divider.settle(edit self, track: Track, steady: Span) {
-  proved require @has_reached(steady.start)
-  claim @has_reached(steady.end)
+  proved require @has_reached(track, steady.start) and track.is_unbroken(steady.start, steady.end)
+  proved require @run_kind is :leg(_)
+  claim @has_reached(track, steady.end) and @run_kind == old @run_kind
 
   (settled, end) = (track.opening(steady, settling_ms).end, steady.end)
   if settled < end and track.time_at(end - 1) - track.time_at(settled) >= min_leg_ms {
@@ -119,19 +127,29 @@ fn Divider.settle(edit self, track: Track, steady: Span) {
 
 // A turn takes all that's between two legs, so a tack that stalls still counts as a tack.
 fn Divider.add_leg(edit self, track: Track, leg: Stretch) {
-  proved require @has_reached(leg.span.start) and @legs.last()?.span.end != leg.span.start
-  claim @has_reached(leg.span.end)
+  proved require @has_reached(track, leg.span.start)
+    and @changes.last()?.kind == :rejected(:settling)
+  proved require leg.kind is :leg(_) and track.is_unbroken(leg.span.start, leg.span.end)
+  proved require lasts(track, leg.span.start, leg.span.end - 1, 20_000)
+  claim @has_reached(track, leg.span.end)
 
   if @legs.last() is some(before) and @turn_between(track, before, leg) is some(turn) {
     @changes.truncate(@changes.partition_point(change => change.at < before.span.end))
+    prove @changes.size == @last_leg_change + 1
     @changes.push(Change { at: before.span.end, kind: :turn(turn) })
   }
 
+  @last_leg_change = proof_only(@changes.size)
   @changes.push(Change { at: leg.span.start, kind: leg.kind })
   @legs.push(leg)
 }
 
 fn Divider.turn_between(self, track: Track, before: Stretch, after: Stretch) -> Turn? {
+  claim if result is some(turn) and before.span.end <= after.span.start {
+    is_prompt(track, before.span.end - 1, after.span.start)
+      and (before.kind == after.kind) == (turn is :course_change)
+  }
+
   (entry, exit) = (before.span.end - 1, after.span.start)
   if track.unbroken_end(entry) <= exit { return none }
   if track.time_at(exit) - track.time_at(entry) > max_turn_ms { return none }

@@ -47,6 +47,41 @@ pub spec fn are_unbroken(stretches: [Stretch], track: Track) -> Bool {
   every stretch in stretches { track.is_unbroken(stretch.span.start, stretch.span.end) }
 }
 
+// Each leg lasts 20 seconds or more, from its first sample to its last.
+pub spec fn have_long_legs(stretches: [Stretch], track: Track) -> Bool {
+  every stretch in stretches {
+    if stretch.kind is :leg(_) {
+      lasts(track, stretch.span.start, stretch.span.end - 1, 20_000)
+    }
+  }
+}
+
+pub spec fn lasts(track: Track, first: Int, last: Int, ms: Int) -> Bool {
+  0 <= first <= last < track.size() and track.times[last] - track.times[first] >= ms
+}
+
+// Each turn leads from one leg to the next in at most 90 seconds, with no gap or change of setup.
+pub spec fn have_turns_between_legs(stretches: [Stretch], track: Track) -> Bool {
+  every number, stretch in stretches {
+    if stretch.kind is :turn(turn) {
+      0 < number < stretches.size - 1
+        and leads_from(turn, stretches[number - 1].kind, stretches[number + 1].kind)
+        and is_prompt(track, stretch.span.start - 1, stretch.span.end)
+    }
+  }
+}
+
+// A tack or a gybe changes the side that the wind is on, and a course change doesn't.
+pub spec fn leads_from(turn: Turn, before: Kind, after: Kind) -> Bool {
+  before is :leg(_) and after is :leg(_) and (before == after) == (turn is :course_change)
+}
+
+pub spec fn is_prompt(track: Track, entry: Int, exit: Int) -> Bool {
+  0 <= entry <= exit < track.size()
+    and track.is_unbroken(entry, exit + 1)
+    and track.times[exit] - track.times[entry] <= 90_000
+}
+
 // The samples are of this kind from `at` until the next change.
 pub data Change { at: Size, kind: Kind }
 

@@ -33,3 +33,13 @@ proof fn repeats_add_nothing(changes: [Change], size: Int) {
 
   if changes.last() is some(last) { repeats_add_nothing(changes[..changes.size - 1], last.at) }
 }
+
+// The number of the change that gives this sample its kind.
+pub spec fn change_for(changes: [Change], at: Int) -> Int {
+  claim -1 <= result < changes.size
+  claim result == -1 or changes[result].at <= at
+  claim every later in result + 1..changes.size { at < changes[later].at }
+
+  last = changes.last() else return -1
+  if last.at <= at { changes.size - 1 } else { change_for(changes[..changes.size - 1], at) }
+}

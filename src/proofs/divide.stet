@@ -1,0 +1,111 @@
+// What's true of the divider's changes, and how `group` carries that over to the stretches.
+part of divide
+
+// The changes give kinds to the samples before `end`, and their legs and turns are as they should
+// be.
+spec fn are_sound(changes: [Change], track: Track, end: Int) -> Bool {
+  covers(changes, end) and every number in 0..changes.size { is_sound(changes, track, end, number) }
+}
+
+spec fn is_sound(changes: [Change], track: Track, end: Int, number: Int) -> Bool {
+  change = changes.get(number) else return false
+  past = change_end(changes, number, end)
+  match change.kind {
+    :leg(_) => number > 0
+      and changes[number - 1].kind is not :leg(_)
+      and track.is_unbroken(change.at, past)
+      and lasts(track, change.at, past - 1, 20_000)
+    :turn(turn) => 0 < number < changes.size - 1
+      and leads_from(turn, changes[number - 1].kind, changes[number + 1].kind)
+      and is_prompt(track, change.at - 1, past)
+    :rejected(_) => true
+  }
+}
+
+// The change of this number starts the leg, and all that follows the leg was rejected.
+spec fn is_last_leg(changes: [Change], end: Int, number: Int, leg: Stretch) -> Bool {
+  0 <= number < changes.size
+    and changes[number].at == leg.span.start
+    and changes[number].kind == leg.kind
+    and leg.kind is :leg(_)
+    and change_end(changes, number, end) == leg.span.end
+    and every later in number + 1..changes.size { changes[later].kind is :rejected(_) }
+}
+
+// The samples before `end` have been given their kinds.
+spec fn Divider.has_reached(self, track: Track, end: Int) -> Bool {
+  are_sound(@changes, track, end)
+    and if @legs.last() is some(leg) { is_last_leg(@changes, end, @last_leg_change, leg) }
+}
+
+spec fn are_grouped(stretches: [Stretch], changes: [Change], track: Track) -> Bool {
+  are_in_sequence(stretches, track.size())
+    and is_partition(stretches, track.size())
+    and are_whole(stretches, track)
+    and have_given_kinds(stretches, changes)
+}
+
+// A leg or a turn is neither split nor joined to another.
+proof fn stays_as_it_is(
+  stretches: [Stretch],
+  changes: [Change],
+  track: Track,
+  position: Int,
+  number: Int,
+) {
+  require are_sound(changes, track, track.size()), are_grouped(stretches, changes, track)
+  require 0 <= position < stretches.size,
+    number == change_for(changes, stretches[position].span.start)
+  claim number >= 0 and stretches[position].kind == changes[number].kind
+  claim if stretches[position].kind is not :rejected(_) {
+    stretches[position].span.start == changes[number].at
+      and stretches[position].span.end == change_end(changes, number, track.size())
+  }
+
+  (span, kind) = (stretches[position].span, stretches[position].kind)
+  past = change_end(changes, number, track.size())
+  kind_lasts(changes, track.size(), number)
+  prove kind_at(changes, span.start) == kind
+  prove is_sound(changes, track, track.size(), number)
+  if kind is :rejected(_) { return }
+  prove track.is_unbroken(changes[number].at, past)
+  if position > 0 {
+    prove kind_at(changes, span.start - 1) == stretches[position - 1].kind
+  }
+
+  if position + 1 < stretches.size {
+    prove kind_at(changes, span.end) == stretches[position + 1].kind
+  }
+
+  if number + 1 < changes.size {
+    kind_lasts(changes, track.size(), number + 1)
+    prove is_sound(changes, track, track.size(), number + 1)
+    prove kind_at(changes, past) != kind
+  }
+}
+
+proof fn soundness_carries_over(stretches: [Stretch], changes: [Change], track: Track) {
+  require are_sound(changes, track, track.size()), are_grouped(stretches, changes, track)
+  claim have_long_legs(stretches, track) and have_turns_between_legs(stretches, track)
+
+  prove every position, stretch in stretches {
+    match stretch.kind {
+      :leg(_) => lasts(track, stretch.span.start, stretch.span.end - 1, 20_000)
+      :turn(turn) => 0 < position < stretches.size - 1
+        and leads_from(turn, stretches[position - 1].kind, stretches[position + 1].kind)
+        and is_prompt(track, stretch.span.start - 1, stretch.span.end)
+      :rejected(_) => true
+    }
+  } by {
+    spec number = change_for(changes, stretch.span.start)
+    stays_as_it_is(stretches, changes, track, position, number)
+    prove is_sound(changes, track, track.size(), number)
+    if stretch.kind is :turn(_) {
+      kind_lasts(changes, track.size(), number - 1)
+      kind_lasts(changes, track.size(), number + 1)
+      prove 0 < position < stretches.size - 1
+      prove kind_at(changes, stretch.span.start - 1) == stretches[position - 1].kind
+      prove kind_at(changes, stretch.span.end) == stretches[position + 1].kind
+    }
+  }
+}
