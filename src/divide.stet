@@ -2,7 +2,7 @@
 part proofs/divide
 
 import parallel
-import ./judge { Mark, are_in_order }
+import ./judge { Mark, are_in_order, judged_kind, last_tack }
 import ./stretch {
   Change, Kind, Stretch, Tack, Turn, are_in_sequence, are_unbroken, are_whole, change_end,
   change_for, covers, group, have_given_kinds, have_long_legs, have_turns_between_legs,
@@ -21,6 +21,22 @@ const max_turn_ms = 90_000
 
 const samples_per_job = 8192
 
+// Every sample of a leg was judged steady and on that leg's tack. A rejected one has the reason
+// that it was given, or else it was steady for too short a time.
+pub spec fn follow_marks(stretches: [Stretch], marks: [Mark]) -> Bool {
+  every stretch in stretches {
+    every at in stretch.span.start..stretch.span.end {
+      can_become(judged_kind(marks, at), stretch.kind)
+    }
+  }
+}
+
+spec fn can_become(judged: Kind, kind: Kind?) -> Bool {
+  kind == judged
+    or kind is some(:turn(_))
+    or (judged is :leg(_) and kind is some(:rejected(:settling | :too_short)))
+}
+
 // `closest_angle` is how near the wind a leg may point.
 pub fn divide(
   track: Track,
@@ -31,14 +47,17 @@ pub fn divide(
   claim is_partition(result, track.size()) and are_in_sequence(result, track.size())
   claim are_unbroken(result, track)
   claim have_long_legs(result, track) and have_turns_between_legs(result, track)
+  claim follow_marks(result, judge_track(track, rig, closest_angle, job_size))
 
   var divider = Divider {}
   marks = judge_track(track, rig, closest_angle, job_size)
   for number, mark in marks {
-    invariant divider.has_reached(track, divider.run_start) and divider.run_kind is not :turn(_)
+    invariant divider.has_reached(track, divider.run_start)
+      and divider.has_followed(marks[..number], track.size())
     invariant divider.run_start <= if number == 0 { 0 } else { marks[number - 1].at }
 
-    divider.add(track, mark)
+    divider.add(track, mark, proof_only(marks[..number]))
+    prove marks[..number + 1] == marks[..number] + [mark]
   }
 
   divider.end_run(track, track.size())
@@ -74,11 +93,11 @@ type Divider {
   last_leg_change: ProofOnly<Int> = proof_only(0),  // its position in `changes`
 }
 
-fn Divider.add(edit self, track: Track, mark: Mark) {
-  proved require @has_reached(track, @run_start)
-    and @run_start <= mark.at
-    and @run_kind is not :turn(_)
-  claim @has_reached(track, @run_start) and @run_start <= mark.at and @run_kind is not :turn(_)
+fn Divider.add(edit self, track: Track, mark: Mark, earlier: ProofOnly<List<Mark>>) {
+  proved require @has_reached(track, @run_start) and @run_start <= mark.at < track.size()
+  proved require @has_followed(earlier, track.size())
+  claim @has_reached(track, @run_start) and @run_start <= mark.at
+  claim @has_followed(earlier + [mark], track.size())
 
   if mark.has_crossed_bow { @crossings.push(mark.at) }
   @tack = mark.tack else @tack
@@ -91,7 +110,7 @@ fn Divider.add(edit self, track: Track, mark: Mark) {
 
 fn Divider.end_run(edit self, track: Track, end: Size) {
   proved require @has_reached(track, @run_start) and @run_start <= end and @run_kind is not :turn(_)
-  claim @has_reached(track, end)
+  claim @has_reached(track, end) and adds_run(self, old self, @run_start, end)
 
   if end == @run_start { return }
   if @run_kind is not :leg(_) {
@@ -101,7 +120,9 @@ fn Divider.end_run(edit self, track: Track, end: Size) {
 
   var start = @run_start
   while start < end {
-    invariant @has_reached(track, start) and start <= end and @run_kind is :leg(_)
+    invariant @has_reached(track, start)
+      and start <= end
+      and adds_run(self, old self, @run_start, start)
 
     unbroken = Span { start, end: min(end, track.unbroken_end(start)) }
     @settle(track, unbroken)
@@ -114,7 +135,7 @@ fn Divider.end_run(edit self, track: Track, end: Size) {
 fn Divider.settle(edit self, track: Track, steady: Span) {
   proved require @has_reached(track, steady.start) and track.is_unbroken(steady.start, steady.end)
   proved require @run_kind is :leg(_)
-  claim @has_reached(track, steady.end) and @run_kind == old @run_kind
+  claim @has_reached(track, steady.end) and adds_run(self, old self, steady.start, steady.end)
 
   (settled, end) = (track.opening(steady, settling_ms).end, steady.end)
   if settled < end and track.time_at(end - 1) - track.time_at(settled) >= min_leg_ms {
@@ -129,13 +150,16 @@ fn Divider.settle(edit self, track: Track, steady: Span) {
 fn Divider.add_leg(edit self, track: Track, leg: Stretch) {
   proved require @has_reached(track, leg.span.start)
     and @changes.last()?.kind == :rejected(:settling)
-  proved require leg.kind is :leg(_) and track.is_unbroken(leg.span.start, leg.span.end)
+  proved require leg.kind is :leg(_)
+    and leg.kind == @run_kind
+    and track.is_unbroken(leg.span.start, leg.span.end)
   proved require lasts(track, leg.span.start, leg.span.end - 1, 20_000)
-  claim @has_reached(track, leg.span.end)
+  claim @has_reached(track, leg.span.end) and adds_run(self, old self, leg.span.start, leg.span.end)
 
   if @legs.last() is some(before) and @turn_between(track, before, leg) is some(turn) {
     @changes.truncate(@changes.partition_point(change => change.at < before.span.end))
     prove @changes.size == @last_leg_change + 1
+    proof later_changes_dont_matter(old @changes, @changes.size, before.span.end)
     @changes.push(Change { at: before.span.end, kind: :turn(turn) })
   }
 

@@ -2,7 +2,7 @@
 import masks
 import ./screen
 import ./smoothing { Smoother }
-import ./stretch { Reason, Tack }
+import ./stretch { Kind, Reason, Tack }
 import ./track { Span, Track }
 import ./wind { Rig }
 import ./window { Count, Readings, no_readings, window_size }
@@ -26,6 +26,18 @@ pub spec fn are_in_order(marks: [Mark], start: Int, end: Int) -> Bool {
   (every mark in marks { start <= mark.at < end }) and every later in 0..marks.size {
     every earlier in 0..later { marks[earlier].at < marks[later].at }
   }
+}
+
+// What the marks say of one sample: that it's fit for a leg on some tack, or why it isn't.
+pub spec fn judged_kind(marks: [Mark], at: Int) -> Kind {
+  last = marks.last() else return :rejected(:unsteady)
+  if at < last.at { return judged_kind(marks[..marks.size - 1], at) }
+  if last.reason is some(why) { :rejected(why) } else { :leg(last_tack(marks)) }
+}
+
+pub spec fn last_tack(marks: [Mark]) -> Tack {
+  last = marks.last() else return :starboard
+  last.tack else last_tack(marks[..marks.size - 1])
 }
 
 // `closest_angle` is how near the wind a leg may point.

@@ -38,6 +38,36 @@ spec fn Divider.has_reached(self, track: Track, end: Int) -> Bool {
     and if @legs.last() is some(leg) { is_last_leg(@changes, end, @last_leg_change, leg) }
 }
 
+// The kinds so far, and the run that's still open, agree with the marks.
+spec fn Divider.has_followed(self, marks: [Mark], size: Int) -> Bool {
+  @tack == last_tack(marks)
+    and @run_kind is not :turn(_)
+    and (every at in 0..@run_start { can_become(judged_kind(marks, at), kind_at(@changes, at)) })
+    and every at in @run_start..size { judged_kind(marks, at) == @run_kind }
+}
+
+// The samples from `start` up to `end` got kinds that suit the run. An earlier one has kept its
+// kind, unless a turn took it.
+spec fn adds_run(now: Divider, was: Divider, start: Int, end: Int) -> Bool {
+  now.run_start == was.run_start
+    and now.run_kind == was.run_kind
+    and now.tack == was.tack
+    and (every at in 0..start {
+      kind_at(now.changes, at) == kind_at(was.changes, at)
+        or kind_at(now.changes, at) is some(:turn(_))
+    })
+    and every at in start..end { can_become(was.run_kind, kind_at(now.changes, at)) }
+}
+
+proof fn later_changes_dont_matter(changes: [Change], kept: Int, end: Int) {
+  require 0 <= kept <= changes.size, every later in kept..changes.size { end <= changes[later].at }
+  claim every at in 0..end { kind_at(changes[..kept], at) == kind_at(changes, at) }
+
+  if kept < changes.size {
+    later_changes_dont_matter(changes[..changes.size - 1], kept, end)
+  }
+}
+
 spec fn are_grouped(stretches: [Stretch], changes: [Change], track: Track) -> Bool {
   are_in_sequence(stretches, track.size())
     and is_partition(stretches, track.size())
