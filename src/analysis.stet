@@ -1,26 +1,44 @@
 // Takes one log from its instruments' readings to a corrected wind and its stretches.
 import ./divide { divide }
-import ./stretch { Stretch, are_unbroken, is_partition }
+import ./stretch {
+  Stretch, Tack, are_in_sequence, are_unbroken, have_long_legs, have_turns_between_legs,
+  is_partition,
+}
 import ./track { Track }
-import ./vane { Vane }
+import ./vane { Vane, time_beside_tacks }
 import ./wind { MastHeight, Rig }
 
 pub data Analysis { vane: Vane, rig: Rig, stretches: List<Stretch> }
 
 pub fn analyze(track: Track, mast_height: MastHeight) -> Analysis {
   claim is_partition(result.stretches, track.size())
+    and are_in_sequence(result.stretches, track.size())
   claim are_unbroken(result.stretches, track)
+  claim have_long_legs(result.stretches, track) and have_turns_between_legs(result.stretches, track)
+
+  // The vane is judged by this log's own legs, and is corrected only if they're enough.
+  claim identical(
+    result.vane,
+    vane.estimate(track, mast_height, divide_uncorrected(track, mast_height)),
+  )
+  claim if result.vane.verdict is :corrected(_, _) or result.rig.vane_offset != 0.0 {
+    every tack: Tack {
+      time_beside_tacks(track, divide_uncorrected(track, mast_height), tack) >= 120_000
+    }
+  }
 
   // The wind gets the correction that's reported, and no other.
   claim identical(result.rig, Rig { mast_height, vane_offset: result.vane.offset() })
   claim result.stretches == divide(track, result.rig)
 
-  checked_vane = check_vane(track, mast_height)
+  checked_vane = vane.estimate(track, mast_height, divide_uncorrected(track, mast_height))
   rig = Rig { mast_height, vane_offset: checked_vane.offset() }
   Analysis { vane: checked_vane, rig, stretches: divide(track, rig) }
 }
 
 // Until it's corrected, a crooked vane can make one tack look head to wind, so any angle will do.
-fn check_vane(track: Track, mast_height: MastHeight) -> Vane {
-  vane.estimate(track, mast_height, divide(track, Rig { mast_height }, closest_angle: 0.0))
+fn divide_uncorrected(track: Track, mast_height: MastHeight) -> List<Stretch> {
+  claim result == divide(track, Rig { mast_height }, closest_angle: 0.0)
+
+  divide(track, Rig { mast_height }, closest_angle: 0.0)
 }

@@ -3,7 +3,7 @@ import parallel
 import ./excerpt { Excerpt }
 import ./fast_trig
 import ./plain_wind
-import ./stretch { Stretch, Tack }
+import ./stretch { Stretch, Tack, are_unbroken, have_turns_between_legs }
 import ./track { Reading, Span, Track }
 import ./wind { MastHeight, Rig }
 
@@ -37,10 +37,12 @@ pub type Vane {
   pub readonly starboard_ms: Int,
 }
   claim if @verdict is :corrected(_, _) { @port_ms >= 120_000 and @starboard_ms >= 120_000 }
+  claim if @verdict is :corrected(_, _) { @tack_count >= 2 }
+  claim (@verdict is :too_little_sailing) == (@port_ms < 120_000 or @starboard_ms < 120_000)
 
 // The degrees to take off each of the vane's readings.
 pub fn Vane.offset(self) -> F32 {
-  claim result == 0.0 or @verdict is :corrected(_, _)
+  claim if @verdict is :corrected(offset, _) { identical(result, offset) } else { result == 0.0 }
 
   if @verdict is :corrected(offset, _) { offset } else { 0.0 }
 }
@@ -48,28 +50,33 @@ pub fn Vane.offset(self) -> F32 {
 // The vane's offset according to one tack, by each method.
 data Estimate { by_symmetry: F64, by_wind: F64 }
 
-// All the time that was spent in legs on one tack.
-spec fn time_in_legs(track: Track, stretches: [Stretch], tack: Tack) -> Int {
-  stretches.sum(each => if each.kind == :leg(tack) { time_in(track, each.span) } else { 0 })
+// The recorded time in the legs on one tack that lead into a tack or out of one.
+pub spec fn time_beside_tacks(track: Track, stretches: [Stretch], tack: Tack) -> Int {
+  range_list(0, stretches.size).sum(at => time_beside_tack(track, stretches, at, tack))
 }
 
-spec fn time_in(track: Track, span: Span) -> Int {
+spec fn time_beside_tack(track: Track, stretches: [Stretch], at: Int, tack: Tack) -> Int {
   claim result >= 0
 
-  max(clock_time(track, span) else 0, 0)
+  leg = stretches.get(at) else return 0
+  if leg.kind == :leg(tack) and adjoins_tack(stretches, at) {
+    track.recorded_ms(leg.span.start, leg.span.end)
+  } else {
+    0
+  }
 }
 
-// The time from a span's first sample to the next span's, or to its own last if a gap follows.
-// It's optional because a claim reads a span that's outside the track as none.
-fn clock_time(track: Track, span: Span) -> Int? {
-  last = if track.follows_gap(span.end) { span.end - 1 } else { span.end }
-  track.time_at(last) - track.time_at(span.start)
+spec fn adjoins_tack(stretches: [Stretch], at: Int) -> Bool {
+  stretches.get(at - 1)?.kind == :turn(:tack) or stretches.get(at + 1)?.kind == :turn(:tack)
 }
 
 pub fn estimate(track: Track, mast_height: MastHeight, stretches: [Stretch]) -> Vane {
+  proved require are_unbroken(stretches, track) and have_turns_between_legs(stretches, track)
+
   // A tack is credited only with time in its own legs.
-  claim result.port_ms <= time_in_legs(track, stretches, :port)
-  claim result.starboard_ms <= time_in_legs(track, stretches, :starboard)
+  claim result.port_ms <= time_beside_tacks(track, stretches, :port)
+  claim result.starboard_ms <= time_beside_tacks(track, stretches, :starboard)
+  claim result.tack_count <= stretches.count(each => each.kind == :turn(:tack))
 
   means = parallel.filled_by(stretches.size, at => {
     is_beside_tack = [at - 1, at + 1].any(other => stretches.get(other)?.kind == :turn(:tack))
@@ -78,6 +85,11 @@ pub fn estimate(track: Track, mast_height: MastHeight, stretches: [Stretch]) -> 
 
   var estimates = List<Estimate>(), is_compared = List.filled(stretches.size, false)
   for at in 1..stretches.size - 1 {
+    invariant is_compared.size == stretches.size
+    invariant every leg, is_used in is_compared { not is_used or adjoins_tack(stretches, leg) }
+    invariant estimates.size
+      <= stretches[..min(at, stretches.size)].count(each => each.kind == :turn(:tack))
+
     if stretches[at].kind is not :turn(:tack) { continue }
     (some(before), some(after)) = (means[at - 1], means[at + 1]) else panic("they're beside a tack")
     estimates.push(compare_legs(before, after, mast_height) else continue)
@@ -92,11 +104,13 @@ pub fn estimate(track: Track, mast_height: MastHeight, stretches: [Stretch]) -> 
 }
 
 fn steady_ms(track: Track, stretches: [Stretch], is_compared: [Bool], tack: Tack) -> Int {
-  claim result <= time_in_legs(track, stretches, tack)
+  proved require are_unbroken(stretches, track)
+  proved require every leg, is_used in is_compared { not is_used or adjoins_tack(stretches, leg) }
+  claim result <= time_beside_tacks(track, stretches, tack)
 
   var total = 0
   for at, each in stretches {
-    invariant total <= time_in_legs(track, stretches[..at], tack)
+    invariant total <= range_list(0, at).sum(done => time_beside_tack(track, stretches, done, tack))
 
     if is_compared[at] and each.kind == :leg(tack) { total += track.duration_ms(each.span) }
   }
@@ -155,6 +169,8 @@ fn wind_speed_jump(before: Reading, after: Reading, rig: Rig) -> F64 {
 // Symmetry isn't upset by gusts, but it blames the vane when a sailor is stronger on one side. So
 // the wind overrules it on a day that's steady enough to show the difference.
 fn weigh(estimates: [Estimate]) -> Verdict {
+  claim result is not :too_little_sailing and (estimates.size >= 2 or result is :too_few_tacks)
+
   if estimates.size < min_tacks { return :too_few_tacks }
   by_symmetry = consensus(estimates.map(each => each.by_symmetry), symmetry_tolerance)
     else return :tacks_disagree

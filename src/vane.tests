@@ -51,6 +51,20 @@ test "two minutes on each tack is enough, and a second less isn't" {
   expect found.offset().round() == if is_enough { 6.0 } else { 0.0 }
 }
 
+test "short legs add up to enough, but not with a pause or a leg that's beside no tack" {
+  (legs, is_enough) = each((6, false), (8, true))
+  var boat = Boat { vane_offset: 6.0 }
+  boat.beat(legs, seconds: 45)
+  for angle in [45.0, -45.0] {
+    (boat.time, boat.angle) = (boat.time + 600_000, angle)
+    boat.hold(200)
+  }
+
+  found = vane_of(boat)
+  expect found.tack_count == legs - 1 and max(found.port_ms, found.starboard_ms) < legs * 18_000
+  expect (found.verdict is :corrected(_, _)) == is_enough
+}
+
 test "one tack alone, reaches and gybes say nothing about the vane" {
   angles = each([45.0; 4], [90.0, -90.0, 90.0, -90.0], [150.0, 210.0, 150.0, 210.0])
   expect vane_of(sail(angles, 6.0)).verdict == :too_little_sailing
