@@ -8,7 +8,13 @@ import ./track { Track }
 import ./vane { Vane, time_beside_tacks }
 import ./wind { MastHeight, Rig }
 
-pub data Analysis { vane: Vane, rig: Rig, stretches: List<Stretch> }
+// Other modules can't make one, so whatever is handed an Analysis has its vane's own correction.
+pub type Analysis {
+  pub readonly vane: Vane,
+  pub readonly rig: Rig,
+  pub readonly stretches: List<Stretch>,
+}
+  claim identical(@rig.vane_offset, @vane.offset())
 
 pub fn analyze(track: Track, mast_height: MastHeight) -> Analysis {
   claim is_partition(result.stretches, track.size())

@@ -7,6 +7,7 @@ import ./smoothing { Smoother }
 import ./targets { Targets }
 import ./track { Span, TimeMs, Track }
 import ./units { knot }
+import ./wind { Wind }
 import ./window { window_size }
 
 const worst_spell_ms = 10_000
@@ -49,6 +50,9 @@ pub simd fn measure_leg(
   targets: Targets,
   span: Span,
 ) -> Leg {
+  claim before Wind.remove_motion(_, _, rig, _) { identical(rig, old smoother.rig) }
+  claim identical(smoother.rig, old smoother.rig)
+
   (winds, angles) = breeze_along(track, edit smoother, span)
   leg = Excerpt.new(track, span)
   speeds = leg.readings(:speed)

@@ -87,16 +87,16 @@ fn print_report(logs: [cli.File], options: ReportOptions) {
 }
 
 fn print_samples(file: cli.File, options: SamplesOptions) {
+  // The sheet has the correction that the report gives for the same log.
+  claim before sample_sheet.write(track, found, _, _) {
+    identical(found, analyze(track, options.mast))
+  }
+
   log = read_log(file, is_alone: true)
   for warning in log.warnings() { Log.line("truewind: {system.unquoted_line(warning)}") }
 
   found = analyze(log.track, options.mast)
-  sample_sheet.write(
-    log.track,
-    found.rig,
-    found.stretches,
-    text => io.with_stdout(add => add(text)),
-  )
+  sample_sheet.write(log.track, found, text => io.with_stdout(add => add(text)))
 }
 
 fn run(command: Command) {

@@ -149,6 +149,26 @@ test "the first bad log stops the report, before anything is printed" with scena
   })
 }
 
+test "the scores and the printed wind are a straight vane's, however crooked it is" with scenarios {
+  vane_offset = each(-12.0, 3.0, 9.0)
+  var boat = Boat { vane_offset, wind_from: 90.0, speed: 3.6 }
+  boat.beat(legs: 3, seconds: 150)
+  with_tool(() => {
+    write_file("log", boat.log_text())
+    write_file("polar", "twa,5,15\n30,1.7,5.1\n60,2.3,6.9")  // Here the angle matters.
+    report = report_on("log")
+    expect report.contains("Vane: corrected")
+    totals = report.lines().first_where(line => line.starts_with("seat ")) else panic("no totals")
+    for cell in totals.words().list()[1..4] {
+      expect cell.trim_suffix("%").to_float() is some(percent) and percent.is_near(90.0, 0.3)
+    }
+
+    for line in run_command("samples log --mast 6").stdout.lines()[1..] {
+      expect line.split(',').get(3)?.to_float() is some(degrees) and degrees.is_near(90.0, 0.5)
+    }
+  })
+}
+
 test "samples prints the corrected wind" with scenarios {
   var boat = Boat { vane_offset: -5.0, wind_from: 90.0 }
   boat.beat(legs: 3, seconds: 150)

@@ -2,12 +2,13 @@
 import ./analysis { analyze }
 import ./log_file { LogFile }
 import ./losses { Leg, TurnLoss }
+import ./plain_wind
 import ./smoothing { Smoother }
 import ./stretch { Kind }
 import ./targets { Targets }
 import ./track { TimeMs }
 import ./vane { Vane }
-import ./wind { MastHeight }
+import ./wind { MastHeight, Wind }
 
 // A course change isn't measured, since the boat's speed is meant to change with its course.
 pub type Measure = leg(Box<Leg>) | turn(TurnLoss) | unmeasured
@@ -17,11 +18,22 @@ pub data Entry { kind: Kind, setup: Text, time: TimeMs, ms: Int, samples: Int, m
 pub data Outing { name: Text, warnings: List<Text>, vane: Vane, entries: List<Entry> }
 
 pub fn review(name: Str, log: LogFile, mast_height: MastHeight, targets: Targets) -> Outing {
+  // The legs are scored with the correction that's reported, and no other.
+  claim identical(result.vane, analyze(log.track, mast_height).vane)
+  claim before losses.measure_leg(_, smoother, _, _) {
+    identical(smoother.rig, analyze(log.track, mast_height).rig)
+  }
+
+  claim never uses Wind.remove_motion except [analyze, losses.measure_leg]
+  claim never uses plain_wind.true_wind except [analyze]
+
   track = log.track
   found = analyze(track, mast_height)
   var entries = List<Entry>(), smoother = Smoother.new(found.rig)
   entries.reserve_exact(found.stretches.size)
   for at, stretch in found.stretches {
+    invariant identical(smoother.rig, found.rig)
+
     span = stretch.span
     measure: Measure = match stretch.kind {
       :leg(_) => :leg(Box.of(losses.measure_leg(track, edit smoother, targets, span)))

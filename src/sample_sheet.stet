@@ -1,9 +1,10 @@
 // Writes each sample's true wind as CSV, with the stretch that it belongs to.
 import parallel
+import ./analysis { Analysis, analyze }
 import ./cells { Cells, era_end, era_ms }
-import ./stretch { Stretch }
+import ./plain_wind
 import ./track { Span, Track }
-import ./wind { Rig, Wind }
+import ./wind { Wind }
 import ./window { Count, Window }
 
 const lines_per_piece = 1024
@@ -12,11 +13,16 @@ const pieces_per_batch = 6
 // This core passes on one batch of pieces while the others write the next.
 pub fn write<E>(
   track: Track,
-  rig: Rig,
-  stretches: [Stretch],
+  found: Analysis,
   add: nonblocking fn([u8]) fails E,
   piece_size: Size = lines_per_piece,
 ) {
+  // A proof can't follow calls onto other cores. But `found` is the only Analysis to be had here,
+  // and only `write_piece` works out a wind.
+  claim never uses analyze except [add]
+  claim never uses Wind.remove_motion except [write_piece, add]
+  claim never uses plain_wind.true_wind except [add]
+
   add("time,true_speed,true_angle,true_direction,stretch,kind\n")
   spans = track.spans(piece_size)
   var ready = List<List<u8>>(), next = List<List<u8>>()
@@ -24,13 +30,13 @@ pub fn write<E>(
     next.grow_to(batch.size, [])
     next.truncate(batch.size)
     if ready.is_empty() {
-      write_batch(track, rig, stretches, batch, edit next)  // A small log starts no threads.
+      write_batch(track, found, batch, edit next)  // A small log starts no threads.
     } else {
       _ = parallel.both_complete(
         () => {
           for piece in ready { add(piece) }
         },
-        () => write_batch(track, rig, stretches, batch, edit next),
+        () => write_batch(track, found, batch, edit next),
       )
     }
 
@@ -40,26 +46,21 @@ pub fn write<E>(
   for piece in ready { add(piece) }
 }
 
-fn write_batch(
-  track: Track,
-  rig: Rig,
-  stretches: [Stretch],
-  spans: [Span],
-  edit pieces: [List<u8>],
-) {
-  pieces.parallel_each(
-    (at, edit piece) => write_piece(track, rig, stretches, spans[at], edit piece)
-  )
+fn write_batch(track: Track, found: Analysis, spans: [Span], edit pieces: [List<u8>]) {
+  pieces.parallel_each((at, edit piece) => write_piece(track, found, spans[at], edit piece))
 }
 
-fn write_piece(track: Track, rig: Rig, stretches: [Stretch], span: Span, edit out: List<u8>) {
+fn write_piece(track: Track, found: Analysis, span: Span, edit out: List<u8>) {
+  claim before Wind.remove_motion(_, _, rig, _) { identical(rig, found.rig) }
+
+  stretches = found.stretches
   out.clear()
   var samples = Window {}, true_wind = Wind {}, numbers = Cells.new()
   var start = span.start, position = stretches.partition_point(each => each.span.end <= span.start)
   out.reserve((span.end - span.start) * 64)
   while start < span.end {
     samples.load(track, Span { start, end: span.end })
-    true_wind.solve(samples, rig, track.upcoming(start))
+    true_wind.solve(samples, found.rig, track.upcoming(start))
     all_fit = numbers.spell(samples, true_wind)
 
     // Each pass writes the lines that share a stretch and an era.

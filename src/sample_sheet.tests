@@ -1,5 +1,4 @@
 import random
-import ./analysis { analyze }
 import ./simulator { Boat, any_track, fast_wind, mast_height }
 
 // Writes a line at a time, with the library's formatting.
@@ -17,7 +16,7 @@ fn expect_plain_sheet(track: Track, piece_size: Size) {
   }
 
   var sheet = List<u8>()
-  write(track, found.rig, found.stretches, text => sheet.extend(text), piece_size)
+  write(track, found, text => sheet.extend(text), piece_size)
   expect sheet.cut('\n').1 == plain.bytes
 }
 

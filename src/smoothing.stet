@@ -31,12 +31,14 @@ data Totals {
 
 // Moves forward through one track with one rig, and solves each sample once.
 pub type Smoother {
-  rig: Rig,
+  pub readonly rig: Rig,
   totals: Totals = Totals {},
   samples: Window = Window {},
   true_wind: Wind = Wind {},
   pub readonly breeze: Breeze = Breeze {},
 }
+  // So the totals that it keeps are never those of another rig.
+  claim every method { identical(@rig, old @rig) }
 
 pub fn Smoother.new(rig: Rig) -> Smoother { Smoother { rig } }
 
