@@ -53,6 +53,12 @@ pub simd fn measure_leg(
   claim before Wind.remove_motion(_, _, rig, _) { identical(rig, old smoother.rig) }
   claim identical(smoother.rig, old smoother.rig)
 
+  // Each sample is scored against the table's target for its own breeze.
+  claim before score_samples(_, _, given, _) {
+    last breeze_along returned breeze
+      and every at, target in given { targets.gives(breeze.0[at], breeze.1[at], target) }
+  }
+
   (winds, angles) = breeze_along(track, edit smoother, span)
   leg = Excerpt.new(track, span)
   speeds = leg.readings(:speed)
@@ -122,6 +128,17 @@ simd fn score_samples(
   take spare: (List<F64>, List<F64>),
 ) -> Scores {
   require steps.size == speeds.size == targets.size == spare.0.size == spare.1.size
+
+  // A sample that has no target adds no time and no distance.
+  claim every at, target in old targets {
+    if target > 0.0 {
+      identical(result.ms[at], steps[at])
+    } else {
+      result.ms[at] == 0.0
+        and not (result.meters[at].abs() > 0.0)
+        and not (result.target_meters[at].abs() > 0.0)
+    }
+  }
 
   var ms = take spare.0, meters = take spare.1, lost_meters = List.filled(steps.size, 0.0)
   var target_meters = take targets

@@ -1,13 +1,28 @@
 // The boat's target speeds, from a polar table: a column for each true wind speed, and a row for
 // each true wind angle.
+part proofs/targets
+
 import csv
 import masks
 import ./rows { lanes }
 
 pub type Targets {
-  wind_speeds: List<F64>,    // rising, and at least two
-  angles: List<F64>,         // the same
+  wind_speeds: List<F64>,
+  angles: List<F64>,
   speeds: List<List<F64?>>,  // a row for each angle
+}
+  claim is_axis(@wind_speeds) and is_axis(@angles)
+  claim @speeds.size == @angles.size and every row in @speeds { row.size == @wind_speeds.size }
+
+spec fn is_axis(marks: [F64]) -> Bool {
+  (every mark in marks { 0.0 <= mark <= 180.0 }) and every later in 0..marks.size {
+    every earlier in 0..later { marks[earlier] < marks[later] }
+  }
+}
+
+// The table reaches this wind, which may be on either side of the boat.
+pub spec fn Targets.covers(self, wind_speed: F64, angle: F64) -> Bool {
+  is_within(@wind_speeds, wind_speed) and is_within(@angles, angle.abs())
 }
 
 pub table Problem  | message: Str {
@@ -69,9 +84,7 @@ fn number_up_to(cell: Str, high: F64) -> F64? {
 // none if one of them is blank.
 pub fn Targets.speed(self, wind_speed: F64, angle: F64) -> F64? {
   // No target is made up beyond the table.
-  claim if result is not none {
-    is_within(@wind_speeds, wind_speed) and is_within(@angles, angle.abs())
-  }
+  claim if result is not none { @covers(wind_speed, angle) }
 
   (column, across) = try locate(@wind_speeds, wind_speed)
   (row, down) = try locate(@angles, angle.abs())
@@ -86,7 +99,12 @@ spec fn is_within(axis: [F64], value: F64) -> Bool {
 
 // Returns the interval that holds `value`, and how far along it that is, from 0 to 1.
 fn locate(axis: [F64], value: F64) -> (Int, F64)? {
-  claim if result is not none { is_within(axis, value) }
+  claim if result is some((at, _)) { is_within(axis, value) and 0 <= at < axis.size - 1 }
+  claim every at in 0..axis.size - 1 {
+    if is_axis(axis) and axis[at] < value < axis[at + 1] {
+      identical(result, some((at, (value - axis[at]) / (axis[at + 1] - axis[at]))))
+    }
+  }
 
   for at in 0..axis.size - 1 {
     if axis[at] <= value <= axis[at + 1] {
@@ -105,14 +123,25 @@ fn blend(from: F64?, to: F64?, share: F64) -> F64? {
 
 inline fn mix(from: F64, to: F64, share: F64) -> F64 { from * (1.0 - share) + to * share }
 
+// This is the target that a lookup gives, or 0 if there's none.
+pub spec fn Targets.gives(self, wind_speed: F64, angle: F64, target: F64) -> Bool {
+  identical(target, @speed(wind_speed, angle) else 0.0)
+}
+
 // Gives what `speed` does for each wind, with 0 for none. A smooth wind stays among the same four
 // cells for a long while, so after each lookup, a vector loop carries on until the wind leaves
 // them.
 pub simd fn Targets.speeds_along(self, wind_speeds: [F64], angles: [F64]) -> List<F64> {
   require wind_speeds.size == angles.size
+  claim result.size == angles.size
+  claim every at, target in result { @gives(wind_speeds[at], angles[at], target) }
+  claim every at, target in result { target == 0.0 or @covers(wind_speeds[at], angles[at]) }
 
   var found = List.filled(angles.size, 0.0), at: Size = 0
   while at < angles.size {
+    invariant found.size == angles.size and at <= angles.size
+    invariant every done in 0..at { @gives(wind_speeds[done], angles[done], found[done]) }
+
     found[at] = @speed(wind_speeds[at], angles[at]) else 0.0
     (column, row) = (band(@wind_speeds, wind_speeds[at]), band(@angles, angles[at].abs()))
     corners = @corners(row.end, column.end) else [0.0; 4]
@@ -120,6 +149,9 @@ pub simd fn Targets.speeds_along(self, wind_speeds: [F64], angles: [F64]) -> Lis
     at += 1
 
     while at + lanes <= angles.size {
+      invariant found.size == angles.size and at <= angles.size
+      invariant every done in 0..at { @gives(wind_speeds[done], angles[done], found[done]) }
+
       var across = [0.0; lanes], down = [0.0; lanes]
       for k in 0..lanes {
         across[k] = (wind_speeds[at + k] - column.low) / column.width
@@ -132,6 +164,14 @@ pub simd fn Targets.speeds_along(self, wind_speeds: [F64], angles: [F64]) -> Lis
       }
 
       inside = masks.bitmask_x16(k => is_inside(across[k]) & is_inside(down[k]))
+      prove every k in 0..lanes {
+        if is_inside(across[k]) and is_inside(down[k]) {
+          @gives(wind_speeds[at + k], angles[at + k], found[at + k])
+        }
+      } by {
+        lane_is_right(self, column, row, wind_speeds[at + k], angles[at + k])
+      }
+
       if inside != u16.max_value() {
         at += (~inside).trailing_zeros()
         break
@@ -148,6 +188,8 @@ pub simd fn Targets.speeds_along(self, wind_speeds: [F64], angles: [F64]) -> Lis
 data Band { end: Size, low: F64, width: F64 }
 
 fn band(axis: [F64], value: F64) -> Band {
+  claim is_band(result, axis)
+
   end = axis.partition_point(mark => mark <= value)
   low = axis.get(end - 1) else -1.0
   Band { end, low, width: (axis.get(end) else 1e9) - low }

@@ -35,6 +35,24 @@ test "a bad table is refused, with its line" {
   panic("the table was accepted")
 }
 
+test "a wind that steps just past the table's edge has no target, in any lane" {
+  (wind_speed, angle) = each(
+    (6.0.nextafter(0.0), 50.0),
+    (10.0.nextafter(99.0), 50.0),
+    (8.0, (-40.0).nextafter(0.0)),
+    (8.0, 60.0.nextafter(99.0)),
+    (8.0, 90.0),
+    (1e12, 50.0),
+  )
+  targets = parse("twa,6,10\n40,3,4\n60,4,6")
+  for odd in 0..40 {
+    var wind_speeds = List.filled(40, 8.0), angles = List.filled(40, 50.0)
+    (wind_speeds[odd], angles[odd]) = (wind_speed, angle)
+    expect targets.speeds_along(wind_speeds, angles)
+      == List.filled_by(40, at => if at == odd { 0.0 } else { 4.25 })
+  }
+}
+
 test "a wandering wind gets the targets that it would get a sample at a time" (seed: u32) {
   var rng = random.new(seed), wind_speeds = List<F64>(), angles = List<F64>()
   var tenths = 50 + rng.below(100), angle = [-60, 40, 100, 178][rng.below(4)]
