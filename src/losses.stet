@@ -50,6 +50,7 @@ pub simd fn measure_leg(
   targets: Targets,
   span: Span,
 ) -> Leg {
+  proved require track.is_unbroken(span.start, span.end)
   claim before Wind.remove_motion(_, _, rig, _) { identical(rig, old smoother.rig) }
   claim identical(smoother.rig, old smoother.rig)
 
@@ -218,6 +219,9 @@ fn worst_spell(times: [F64], losses: [F64]) -> Span? {
 pub data TurnLoss { entry_speed: F64, lowest_speed: F64, lost_meters: F64, lost_seconds: F64 }
 
 pub fn measure_turn(track: Track, leg_before: Span, span: Span) -> TurnLoss {
+  // So the speed going in is the same setup's, from just before.
+  proved require leg_before.end == span.start and track.is_unbroken(leg_before.start, span.end)
+
   (entry, turn) =
     (Excerpt.new(track, track.closing(leg_before, entry_ms)), Excerpt.new(track, span))
   (entry_speeds, speeds) = (entry.readings(:speed), turn.readings(:speed))

@@ -3,6 +3,7 @@ import printf
 import unicode
 import ./losses { Leg, Score, TurnLoss }
 import ./outing { Entry, Outing }
+import ./stretch { Kind }
 import ./vane { Vane, min_steady_ms, min_tacks }
 import ./wording { clock, compass, duration, fixed, percent }
 
@@ -16,11 +17,15 @@ pub const legend = """
   """
 
 pub fn text(outing: Outing) -> Text {
+  claim result.contains(sample_counts(outing.entries))
+
   var out = "== {printf.replace_control_chars(outing.name)} ==\n{sample_counts(outing.entries)}\n"
   for warning in outing.warnings { out.add("{warning}\n") }
   out.add("Vane: {vane_verdict(outing.vane)}\n      {vane_evidence(outing.vane)}\n")
 
   for trial in outing.entries.chunks_by(entry => entry.setup[..]) {
+    invariant out.contains(sample_counts(outing.entries))
+
     setup = if trial[0].setup.is_empty() { "(none)" } else { trial[0].setup[..] }
     out.add("\nSetup: {printf.replace_control_chars(setup)}\n{stretch_table(trial)}")
   }
@@ -28,9 +33,24 @@ pub fn text(outing: Outing) -> Text {
   out
 }
 
+spec fn samples_in(entries: [Entry], is_counted: fn(Kind) -> Bool) -> Int {
+  entries.sum(entry => if is_counted(entry.kind) { entry.samples } else { 0 })
+}
+
 fn sample_counts(entries: [Entry]) -> Text {
+  claim result
+    == "Samples: {entries.sum(entry => entry.samples)} ("
+      + "{samples_in(entries, kind => kind is :leg(_))} in legs, "
+      + "{samples_in(entries, kind => kind is :turn(_))} in turns, "
+      + "{samples_in(entries, kind => kind is :rejected(_))} rejected)"
+
   var legs = 0, turns = 0, rejected = 0
-  for entry in entries {
+  for at, entry in entries {
+    invariant legs == samples_in(entries[..at], kind => kind is :leg(_))
+    invariant turns == samples_in(entries[..at], kind => kind is :turn(_))
+    invariant rejected == samples_in(entries[..at], kind => kind is :rejected(_))
+    invariant legs + turns + rejected == entries[..at].sum(each => each.samples)
+
     match entry.kind {
       :leg(_) => legs += entry.samples
       :turn(_) => turns += entry.samples
