@@ -1,4 +1,6 @@
 // Adds up each setup's sailing across all the logs.
+part proofs/setups
+
 import unicode
 import ./losses { Leg, Score }
 import ./outing { Entry, Outing }
@@ -39,16 +41,157 @@ pub type Season {
   by_name: Map<Text, Setup> = Map(),
   pub readonly uncorrected_logs: List<Text> = [],
 }
+  claim every _, setup in @by_name { setup.adds_up() }
+
+// The time that's scored on each tack, and in each kind of conditions, makes up the whole.
+spec fn Setup.adds_up(self) -> Bool {
+  @by_tack.values().sum(score => score.ms) == @score.ms
+    and @by_conditions.values().sum(score => score.ms) == @score.ms
+}
+
+// All that a setup is ranked by, and the times and the counts beside that.
+spec data Credit {
+  scored_ms: Int = 0,
+  meters: F64 = 0.0,
+  target_meters: F64 = 0.0,
+  leg_ms: Int = 0,
+  rejected_ms: Int = 0,
+  tack_count: Int = 0,
+  seconds_lost_tacking: F64 = 0.0,
+}
+
+spec fn credit_of(setup: Setup?) -> Credit {
+  known = setup else return Credit {}
+  Credit {
+    scored_ms: known.score.ms,
+    meters: known.score.meters,
+    target_meters: known.score.target_meters,
+    leg_ms: known.leg_ms,
+    rejected_ms: known.rejected_ms,
+    tack_count: known.tack_count,
+    seconds_lost_tacking: known.seconds_lost_tacking,
+  }
+}
+
+spec fn Credit.plus(self, entry: Entry) -> Credit {
+  match (entry.kind, entry.measure) {
+    (:leg(_), :leg(leg)) => Credit {
+      ..self,
+      scored_ms: @scored_ms + leg.score.ms,
+      meters: @meters + leg.score.meters,
+      target_meters: @target_meters + leg.score.target_meters,
+      leg_ms: @leg_ms + entry.ms,
+    }
+    (:turn(:tack), :turn(loss)) => Credit {
+      ..self,
+      tack_count: @tack_count + 1,
+      seconds_lost_tacking: @seconds_lost_tacking + loss.lost_seconds,
+    }
+    (:rejected(_), _) => Credit { ..self, rejected_ms: @rejected_ms + entry.ms }
+    else => self
+  }
+}
+
+// Adds just the entries that were sailed with the setup that has this key.
+spec fn Credit.plus_own(self, entries: [Entry], key: Text) -> Credit {
+  last = entries.last() else return self
+  earlier = @plus_own(entries[..entries.size - 1], key)
+  if key_of(last.setup) == key { earlier.plus(last) } else { earlier }
+}
+
+// Names that differ only in case have one key. Sailing with no setup named has none.
+fn key_of(name: Str) -> Text? {
+  if name.is_empty() { none } else { unicode.name_key(name) }
+}
 
 pub fn Season.new() -> Season { Season {} }
 
 pub fn Season.add(edit self, outing: Outing) {
+  // Each setup gets all of its own sailing, once, and nobody else's.
+  claim every key: Text {
+    identical(
+      credit_of(@by_name.get(key)),
+      credit_of((old @by_name).get(key)).plus_own(outing.entries, key),
+    )
+  }
+
+  // One that wasn't sailed is left exactly as it was.
+  claim every key: Text {
+    outing.entries.any(entry => key_of(entry.setup) == key)
+      or identical(@by_name.get(key), (old @by_name).get(key))
+  }
+
   if outing.vane.verdict is not :corrected(_, _) { @uncorrected_logs.push(outing.name) }
-  for trial in outing.entries.chunks_by(entry => entry.setup[..]) {
-    name = trial[0].setup
-    if name.is_empty() { continue }
-    edit setup = @by_name.get_or_insert(unicode.name_key(name), Setup { name })
-    for entry in trial { setup.add(entry) }
+  trials = outing.entries.chunks_by(entry => entry.setup[..])
+  spec var done = 0
+  prove identical(trials.flat_map(trial => trial), outing.entries)
+  for number, trial in trials {
+    invariant done == trials[..number].flat_map(each => each).size <= outing.entries.size
+    invariant every _, setup in @by_name { setup.adds_up() }
+    invariant every key: Text {
+      identical(
+        credit_of(@by_name.get(key)),
+        credit_of((old @by_name).get(key)).plus_own(outing.entries[..done], key),
+      )
+    }
+
+    invariant every key: Text {
+      outing.entries.any(entry => key_of(entry.setup) == key)
+        or identical(@by_name.get(key), (old @by_name).get(key))
+    }
+
+    prove identical(
+      outing.entries,
+      trials[..number].flat_map(each => each) + trial + trials[number + 1..].flat_map(each => each),
+    )
+    prove done + trial.size <= outing.entries.size
+      and identical(trial, outing.entries[done..done + trial.size])
+    prove every entry in trial { entry.setup == trial[0].setup }
+    prove every key: Text {
+      identical(
+        credit_of((old @by_name).get(key)).plus_own(outing.entries[..done + trial.size], key),
+        credit_of(@by_name.get(key)).plus_own(trial, key),
+      )
+    } by {
+      adds_in_turn(credit_of((old @by_name).get(key)), outing.entries, done, done + trial.size, key)
+    }
+
+    add_trial(edit @by_name, trial)
+    spec done += trial.size
+  }
+}
+
+// The entries all name one setup.
+fn add_trial(edit by_name: Map<Text, Setup>, trial: [Entry]) {
+  proved require every entry in trial { entry.setup == trial[0].setup }
+  proved require every _, setup in by_name { setup.adds_up() }
+  claim every _, setup in by_name { setup.adds_up() }
+  claim every key: Text {
+    identical(credit_of(by_name.get(key)), credit_of((old by_name).get(key)).plus_own(trial, key))
+  }
+
+  claim every key: Text {
+    key_of(trial[0].setup) == key or identical(by_name.get(key), (old by_name).get(key))
+  }
+
+  name = trial[0].setup
+  prove every other: Text {
+    key_of(name) == other
+      or identical(
+        credit_of(by_name.get(other)).plus_own(trial, other),
+        credit_of(by_name.get(other)),
+      )
+  } by {
+    others_add_nothing(credit_of(by_name.get(other)), trial, other)
+  }
+
+  key = key_of(name) else return
+  edit setup = by_name.get_or_insert(key, Setup { name })
+  for at, entry in trial {
+    invariant setup.adds_up()
+      and identical(credit_of(setup), credit_of((old by_name).get(key)).plus_own(trial[..at], key))
+
+    setup.add(entry)
   }
 }
 
@@ -58,6 +201,9 @@ pub fn Season.ranking(self) -> List<Setup> {
 }
 
 fn Setup.add(edit self, entry: Entry) {
+  claim identical(credit_of(self), credit_of(old self).plus(entry))
+  claim if (old self).adds_up() { @adds_up() }
+
   match (entry.kind, entry.measure) {
     (:leg(tack), :leg(leg)) => {
       @leg_ms += entry.ms
