@@ -1,3 +1,4 @@
+import random
 import ./log_file { LogFile }
 import ./simulator { Boat, mast_height }
 import ./targets
@@ -5,11 +6,11 @@ import ./targets
 // The target is 0.4 times the wind's speed at 45 degrees, and rises as the boat bears away.
 const polar = "twa,5,15\n30,1.7,5.1\n60,2.3,6.9"
 
-fn ranking(boats: [Boat]) -> List<Setup> {
+fn ranking(boats: [Boat], table_text: Str = polar) -> List<Setup> {
   var season = Season.new()
   for boat in boats {
     log = LogFile { track: boat.track(), skipped: Map() }
-    season.add(outing.review("log", log, mast_height, targets.parse(polar)))
+    season.add(outing.review("log", log, mast_height, targets.parse(table_text)))
   }
 
   season.ranking()
@@ -73,4 +74,122 @@ test "a setup that only sailed beyond the table comes last, with no score" {
 
   last = ranking([gale, slow])[1]
   expect last.name == "gale" and last.score.percent() is none and last.leg_ms == 50_000
+}
+
+// Real targets level off as the wind rises, so speed over wind speed would be no fair measure.
+const curved_polar = "twa,4,8,12,20\n30,1.5,2.7,3.2,3.3\n60,2.5,4.1,4.6,4.9"
+
+// Reads that table without the code that's being tested.
+fn curved_target(knots: F64, angle: F64) -> F64 {
+  (close, free) = if knots < 8.0 {
+    (1.5 + 0.3 * (knots - 4.0), 2.5 + 0.4 * (knots - 4.0))
+  } else if knots < 12.0 {
+    (2.7 + 0.125 * (knots - 8.0), 4.1 + 0.125 * (knots - 8.0))
+  } else {
+    (3.2 + 0.0125 * (knots - 12.0), 4.6 + 0.0375 * (knots - 12.0))
+  }
+
+  close + (free - close) * (angle.abs() - 30.0) / 30.0
+}
+
+// Beats at a share of the target, on a day that has its own wind, waves, vane and logger.
+fn any_day(edit rng: random.Rng, setup: Str, share: F64) -> Boat {
+  (wind_speed, angle) = (4.5 + 15.0 * rng.float(), 38.0 + 15.0 * rng.float())
+  var boat = Boat {
+    setup,
+    wind_speed,
+    angle,
+    speed: share * curved_target(wind_speed, angle),
+    wind_from: 360.0 * rng.float(),
+    vane_offset: 16.0 * rng.float() - 8.0,
+    roll: wind_speed / 4.0,
+    step_ms: [500, 1000][rng.below(2)],
+  }
+
+  boat.beat(legs: 3, seconds: 145)
+  boat
+}
+
+test "a setup that's a little better wins, whichever had the windier day" (seed: u32) {
+  var rng = random.new(seed)
+  share = 0.7 + 0.4 * rng.float()
+  var days = [any_day(edit rng, "worse", share), any_day(edit rng, "better", share + 0.01)]
+  rng.shuffle(edit days)
+
+  [first, second] = ranking(days, curved_polar) else panic("there are two setups")
+  expect first.name == "better" and is_near(first.score, 100.0 * share + 1.0)
+  expect second.name == "worse" and is_near(second.score, 100.0 * share)
+}
+
+test "a fast run in a gale that's beyond the table leaves a setup's score as it was" (seed: u32) {
+  var rng = random.new(seed)
+  day = any_day(edit rng, "seat", 0.9)
+  var gale = Boat { wind_speed: 20.1 + 20.0 * rng.float(), speed: 5.0 + 10.0 * rng.float() }
+  gale.hold(61)
+
+  (alone, both) = (ranking([day], curved_polar)[0], ranking([day, gale], curved_polar)[0])
+  expect both.score == alone.score and both.leg_ms == alone.leg_ms + 50_000
+}
+
+// Each setup always sails at its own share of the target, so any of another's sailing would show.
+table Seat | written: Str | key: Str | share: F64 {
+  bench    | "bench"      | "bench"  | 0.6
+  shouted  | "BENCH"      | "bench"  | 0.6
+  sling    | "sling"      | "sling"  | 1.0
+  unnamed  | ""           | ""       | 1.5
+}
+
+type Event = carry_on | tack | pause | clock_back | next_log
+data Spell { event: Event, seat: Seat, seconds: u8 }
+
+test "however setups take turns, each has its own score and only its own time" (
+  spells: [Spell; 8],
+) {
+  var boats = [Boat { time: 1_000_000 }].list()
+  for spell in spells {
+    if spell.event is :next_log { boats.push(Boat { time: 1_000_000 }) }
+    edit boat = boats[boats.size - 1]
+    (boat.setup, boat.speed) = (spell.seat.written, 4.0 * spell.seat.share)
+    match spell.event {
+      :tack => boat.turn_to(-boat.angle, slowing: 0.0)
+      :pause => boat.time += 4001 + 1000 * Int(spell.seconds)
+      :clock_back => boat.time -= 20_500
+      :carry_on | :next_log => {}
+    }
+
+    boat.hold(1 + (Int(spell.seconds) + 45) % 70)
+  }
+
+  ranked = ranking(boats, "twa,5,15\n20,2,6\n180,2,6")
+  expect ranked.size
+    == Set.of(spells.map(spell => "{spell.seat.key}").filter(key => key != "")).size
+  for setup in ranked {
+    seat = Seat.all.first_where(each => each.written == setup.name) else panic("it was sailed")
+    expect setup.score.ms == 0
+      or setup.score.percent() is some(percent) and percent.is_near(100.0 * seat.share, 0.05)
+    expect setup.leg_ms + setup.rejected_ms + turning_ms(boats, seat)
+      == boats.sum(boat => logged_ms(boat, seat))
+    expect setup.score.ms == setup.leg_ms
+  }
+}
+
+// From each of the seat's samples to the next, where the logger kept running.
+fn logged_ms(boat: Boat, seat: Seat) -> Int {
+  var total = 0
+  for at in 1..boat.poses.size {
+    step = boat.poses[at].time - boat.poses[at - 1].time
+    if boat.poses[at - 1].setup.lower_ascii() == seat.key and 0 < step <= 5000 { total += step }
+  }
+
+  total
+}
+
+// The totals leave out the time in turns.
+fn turning_ms(boats: [Boat], seat: Seat) -> Int {
+  boats.sum(boat => {
+    log = LogFile { track: boat.track(), skipped: Map() }
+    outing.review("log", log, mast_height, targets.parse(polar)).entries
+      .filter(entry => entry.kind is :turn(_) and entry.setup.lower_ascii() == seat.key)
+      .sum(entry => entry.ms)
+  })
 }
