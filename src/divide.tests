@@ -1,6 +1,7 @@
 import ./plain_analysis
 import ./simulator { Boat, any_outing, mast_height }
 import ./stretch { Reason }
+import ./units { signed_angle }
 import ./recorder { Recorder }
 import ./track { Reading }
 
@@ -117,6 +118,28 @@ test "whatever is sailed, each turn lies between two legs of one setup" (moves: 
     if each.kind is :turn(_) {
       expect stretches[at - 1].kind is :leg(_) and stretches[at + 1].kind is :leg(_)
       expect track.continues(each.span.start) and track.continues(each.span.end)
+    }
+  }
+}
+
+// The proofs stop at the judge's marks. This goes by the readings and by the simulator's own wind.
+test "no leg has a sample that's unfit or on the other tack, or starts unsettled" (seed: u32) {
+  var boat = any_outing(seed)
+  boat.vane_offset = 0.0
+  track = boat.track()
+  for stretch in stretches_of(track) {
+    :leg(tack) = stretch.kind else continue
+    var start = stretch.span.start
+    while track.time_at(stretch.span.start) - track.time_at(start) < 10_000 {
+      expect track.continues(start)
+      start -= 1
+    }
+
+    for at in start..stretch.span.end {
+      (pose, reading) = (boat.poses[at], track.reading_at(at))
+      expect pose.setup != "" and reading.speed >= 0.5 and reading.lean.abs() <= 45.0
+      angle = signed_angle(pose.wind_from - pose.heading)
+      expect angle.abs() > 160.0 or (angle < 0.0) == (tack == :port)
     }
   }
 }

@@ -1,6 +1,6 @@
 // These tests run the real main on a simulated machine.
 import server/scenarios { CommandResult, run_command, write_file }
-import ./simulator { Boat }
+import ./simulator { Boat, any_outing }
 
 const header = "time,speed,heading,lean,wind_angle,wind_speed"
 
@@ -177,5 +177,23 @@ test "samples prints the corrected wind" with scenarios {
     printed = run_command("samples log --mast 6").stdout
     direction = printed.lines()[60].split(',').get(3)?.to_float()
     expect direction is some(degrees) and degrees.is_near(90.0, 0.5)
+  })
+}
+
+test "the sheet has each sample once, and the report counts the same ones" (seed: u32)
+    with scenarios {
+  boat = any_outing(seed)
+  with_tool(() => {
+    write_file("log", boat.log_text())
+    printed = run_command("samples log --mast 6").stdout
+    lines = printed.lines()[1..]
+    expect lines.map(line => line.cut(',').0.replace(".", "").to_int() else -1)
+      == boat.poses.map(pose => pose.time)
+
+    legs = lines.count(line => line.ends_with(" leg"))
+    turns = lines.count(line => line.cut_last(',').1 is some("tack" | "gybe" | "course change"))
+    rejected = lines.count(line => line.contains(",rejected: "))
+    expect report_on("log").lines()[1]
+      == "Samples: {boat.poses.size} ({legs} in legs, {turns} in turns, {rejected} rejected)"
   })
 }

@@ -55,4 +55,28 @@ test "they agree where rounding matters most: a light wind on a fast boat that's
   expect_agreement(recorder.finish(), Rig { mast_height: 100.0 })
 }
 
+test "the fast wind is the real one, however the boat moves through it" (seed: u32) {
+  var rng = random.new(seed)
+  vane_offset = any_between(edit rng, -20.0, 20.0)
+  var boat = Boat {
+    wind_from: F64(any_between(edit rng, 0.0, 360.0)),
+    wind_speed: F64(any_between(edit rng, 2.0, 30.0)),
+    roll: F64(any_between(edit rng, 0.0, 15.0)),
+    vane_offset: F64(vane_offset),
+    step_ms: 20,
+  }
+
+  for _ in 0..3 {
+    boat.speed = F64(any_between(edit rng, 0.0, 15.0))
+    boat.turn_to(boat.angle + F64(any_between(edit rng, -120.0, 120.0)), 4, slowing: rng.float())
+  }
+
+  // The first and the last sample see their roll from one side only.
+  found = fast_wind(boat.track(), Rig { mast_height, vane_offset })
+  for at in 1..boat.poses.size - 1 {
+    expect (F64(found.speeds[at]) - boat.wind_speed).abs() < 0.01
+    expect degrees_apart(found.directions[at], boat.wind_from) < 0.1
+  }
+}
+
 test "a wind just west of north isn't 360" { expect on_compass(-1e-6) == 0.0 }
