@@ -120,10 +120,6 @@ fn Divider.end_run(edit self, track: Track, end: Size) {
 
   var start = @run_start
   while start < end {
-    invariant @has_reached(track, start)
-      and start <= end
-      and adds_run(self, old self, @run_start, start)
-
     unbroken = Span { start, end: min(end, track.unbroken_end(start)) }
     @settle(track, unbroken)
     start = unbroken.end

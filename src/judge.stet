@@ -46,13 +46,9 @@ pub fn marks_in(track: Track, rig: Rig, closest_angle: F64, span: Span) -> List<
 
   var judge = Judge { closest_angle, smoother: Smoother.new(rig) }, start = span.start
   while start < span.end {
-    invariant span.start <= start <= span.end and are_in_order(judge.marks, span.start, start)
-
     end = min(span.end, track.unbroken_end(start))
-    screened = screen.steady_spans(track, rig, closest_angle, Span { start, end })
-    for number, steady in screened {
+    for steady in screen.steady_spans(track, rig, closest_angle, Span { start, end }) {
       invariant span.start <= start <= end and are_in_order(judge.marks, span.start, start)
-      invariant every later in number..screened.size { start <= screened[later].span.start }
 
       judge.look_closely(track, start, steady.span.start)
       at = steady.span.start
@@ -88,8 +84,6 @@ fn Judge.look_closely(edit self, track: Track, start: Size, end: Size) {
   claim carries_on(@marks, old @marks, start, end)
 
   for from in start..end by window_size - 1 {
-    invariant carries_on(@marks, old @marks, start, min(from, end))
-
     // Starting a sample early shows whether the wind crossed the bow just before `from`.
     lead = Int(track.continues(from))
     @advance(track, Span { start: from - lead, end: min(from + window_size - 1, end) }, lead)

@@ -38,14 +38,7 @@ pub simd fn Page.new(times: [Int], columns: Columns) -> Page {
   size = times.size
   step: Size = (times[size - 1] - times[0]) / max(size - 1, 1)
   var uneven = 0
-  for at in 1..size {
-    invariant uneven >= 0
-    invariant if uneven == 0 {
-      every k in 0..at { times[k] == times[0] + k * step }
-    }
-
-    uneven += Int(times[at] - times[at - 1] != step)
-  }
+  for at in 1..size { uneven += Int(times[at] - times[at - 1] != step) }
 
   Page {
     size,

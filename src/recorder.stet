@@ -66,7 +66,6 @@ pub fn Recorder.push_known_lines(edit self, text: [u8]) -> (Size, Size) {
 
   var count: Size = 0, size: Size = 0
   while @last_time() is some(time) {
-    invariant (old self).times().is_prefix_of(@times()) and @setup == old @setup
     invariant @setups() == (old self).setups() + repeated(@setup, count)
 
     had = @pending.size

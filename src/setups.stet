@@ -127,7 +127,6 @@ pub fn Season.add(edit self, outing: Outing) {
   prove identical(trials.flat_map(trial => trial), outing.entries)
   for number, trial in trials {
     invariant done == trials[..number].flat_map(each => each).size <= outing.entries.size
-    invariant every _, setup in @by_name { setup.adds_up() }
     invariant every key: Text {
       identical(
         credit_of(@by_name.get(key)),
@@ -135,18 +134,10 @@ pub fn Season.add(edit self, outing: Outing) {
       )
     }
 
-    invariant every key: Text {
-      outing.entries.any(entry => key_of(entry.setup) == key)
-        or identical(@by_name.get(key), (old @by_name).get(key))
-    }
-
     prove identical(
       outing.entries,
       trials[..number].flat_map(each => each) + trial + trials[number + 1..].flat_map(each => each),
     )
-    prove done + trial.size <= outing.entries.size
-      and identical(trial, outing.entries[done..done + trial.size])
-    prove every entry in trial { entry.setup == trial[0].setup }
     prove every key: Text {
       identical(
         credit_of((old @by_name).get(key)).plus_own(outing.entries[..done + trial.size], key),

@@ -70,8 +70,6 @@ pub fn Shapes.read(edit self, text: [u8], last_time: TimeMs, edit pending: Pendi
   // The first batch is small, so that little is wasted in a log that has many bad lines.
   var at: Size = 0, previous = last_time, limit: BatchSize = 4
   loop {
-    invariant carries_on(pending, old pending) and leads_up_to(pending, previous)
-
     wanted = min(limit, page_size - pending.size)
     (matched, size) = match_lines(text[at..], wanted, @known, @slots, edit @batch)
     added = add_samples(@batch, matched, previous, edit pending)

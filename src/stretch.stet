@@ -137,11 +137,8 @@ pub fn group(track: Track, changes: [Change]) -> List<Stretch> {
     invariant next <= distinct.size and (next == 0) == (start == 0) and start <= track.size()
     invariant next == 0
       or distinct[next - 1].at < start and stretches.last()?.kind == distinct[next - 1].kind
-    invariant next == distinct.size or start <= distinct[next].at
     invariant start == track.size() or track.breaks_at(start) or distinct.get(next)?.at == start
     invariant is_partition(stretches, start) and are_in_sequence(stretches, start)
-    invariant are_unbroken(stretches, track) and are_whole(stretches, track)
-    invariant have_given_kinds(stretches, changes)
 
     if distinct.get(next)?.at == start { next += 1 }
     end = min(track.unbroken_end(start), distinct.get(next)?.at else track.size())

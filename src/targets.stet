@@ -149,7 +149,6 @@ pub simd fn Targets.speeds_along(self, wind_speeds: [F64], angles: [F64]) -> Lis
     at += 1
 
     while at + lanes <= angles.size {
-      invariant found.size == angles.size and at <= angles.size
       invariant every done in 0..at { @gives(wind_speeds[done], angles[done], found[done]) }
 
       var across = [0.0; lanes], down = [0.0; lanes]

@@ -214,14 +214,13 @@ pub fn Track.recording_at(self, at: Size) -> Span {
   }
 
   next = @page_gaps[@locate(at).0] + 1
+
+  // No gap is inside a page, so the next one after the page's start is also after this sample.
   spec number = @locate(at).0
-  prove every other in @page_starts[number] + 1..at + 1 { not has_gap_before(@times, other) }
-  prove @gaps[next - 1] <= at
   prove if next < @gaps.size {
     @page_starts[number] < @gaps[next] and has_gap_before(@times, @gaps[next])
   }
 
-  prove if next < @gaps.size { at < @gaps[next] }
   Span { start: @gaps[next - 1], end: @gaps.get(next) else @size() }
 }
 

@@ -85,8 +85,6 @@ pub fn estimate(track: Track, mast_height: MastHeight, stretches: [Stretch]) -> 
 
   var estimates = List<Estimate>(), is_compared = List.filled(stretches.size, false)
   for at in 1..stretches.size - 1 {
-    invariant is_compared.size == stretches.size
-    invariant every leg, is_used in is_compared { not is_used or adjoins_tack(stretches, leg) }
     invariant estimates.size
       <= stretches[..min(at, stretches.size)].count(each => each.kind == :turn(:tack))
 

@@ -96,8 +96,9 @@ proof fn stays_as_it_is(
   past = change_end(changes, number, track.size())
   kind_lasts(changes, track.size(), number)
   prove kind_at(changes, span.start) == kind
-  prove is_sound(changes, track, track.size(), number)
   if kind is :rejected(_) { return }
+
+  // It has no break inside, so nothing could have split it, and its neighbors are of other kinds.
   prove track.is_unbroken(changes[number].at, past)
   if position > 0 {
     prove kind_at(changes, span.start - 1) == stretches[position - 1].kind
@@ -109,7 +110,6 @@ proof fn stays_as_it_is(
 
   if number + 1 < changes.size {
     kind_lasts(changes, track.size(), number + 1)
-    prove is_sound(changes, track, track.size(), number + 1)
     prove kind_at(changes, past) != kind
   }
 }
@@ -129,11 +129,8 @@ proof fn soundness_carries_over(stretches: [Stretch], changes: [Change], track: 
   } by {
     spec number = change_for(changes, stretch.span.start)
     stays_as_it_is(stretches, changes, track, position, number)
-    prove is_sound(changes, track, track.size(), number)
     if stretch.kind is :turn(_) {
       kind_lasts(changes, track.size(), number - 1)
-      kind_lasts(changes, track.size(), number + 1)
-      prove 0 < position < stretches.size - 1
       prove kind_at(changes, stretch.span.start - 1) == stretches[position - 1].kind
       prove kind_at(changes, stretch.span.end) == stretches[position + 1].kind
     }

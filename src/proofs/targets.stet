@@ -57,8 +57,11 @@ proof fn lane_is_right(polar: Targets, column: Band, row: Band, wind_speed: F64,
     ),
   )
 
+  // A lookup finds the same cells and the same shares, or else the bands are beyond the table.
   is_located(polar.wind_speeds, column, wind_speed)
-  is_located(polar.angles, row, angle.abs())
+  is_located(polar.angles, row, angle.abs())  // the same, down the table
+
+  // Where a corner is missing, all four count as 0.
   zeros_mix_to_zero(column.share(wind_speed))
-  zeros_mix_to_zero(row.share(angle.abs()))
+  zeros_mix_to_zero(row.share(angle.abs()))  // the same, down the table
 }
