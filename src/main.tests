@@ -197,3 +197,17 @@ test "the sheet has each sample once, and the report counts the same ones" (seed
       == "Samples: {boat.poses.size} ({legs} in legs, {turns} in turns, {rejected} rejected)"
   })
 }
+
+test "the report gives the correction that a steady wind showed, with its side" with scenarios {
+  var boat = Boat { angle: 42.0, vane_offset: 5.0 }
+  for angle in [42.0, -52.0, 42.0, -52.0, 42.0, -52.0, 42.0] {
+    boat.turn_to(angle)
+    boat.hold(100)
+  }
+
+  with_tool(() => {
+    write_file("log", boat.log_text())
+    expect report_on("log").lines()[2]
+      == "Vane: corrected. It read 5.0° to starboard, by the steady wind, as the sailor pointed unevenly."
+  })
+}

@@ -119,3 +119,25 @@ test "a gap or a new setup ends a stretch wherever it comes, and five seconds is
     expect track.unbroken_end(odd) == 45
   }
 }
+
+test "an odd time, setup or ignored cell reads as it does plainly, line after line" {
+  (time, rest) = each(
+    ("-0.000", "seat,x"),
+    ("", "\"a \"\"b\"\" 1\",x"),
+    ("", "seat,\"1\"\",2\""),
+    ("", "seat 1\",x"),
+    ("", "seat,x\r"),
+    ("", "seat,\"1\r2\""),
+  )
+  lines = List.filled_by(30, at => "{time}{at % 10},4,0,0,30,9,{rest}")
+  expect_plain_log("{header},setup,note\n{lines.join("\n")}\n", 1000)
+}
+
+test "a log with more shapes than can be kept reads as it does plainly" {
+  lines = List.filled_by(20 * (max_shapes + 40), at => {
+    shape = at / 20 % (max_shapes + 20)
+    "{10_000 + at},{" ".repeat(shape % 20)}{at % 10},{" ".repeat(shape / 20)}7,0,30,9"
+  })
+
+  expect_plain_log("{header}\n{lines.join("\n")}", 65_536)
+}
