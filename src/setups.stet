@@ -99,7 +99,8 @@ spec fn Credit.plus_own(self, entries: [Entry], key: Text) -> Credit {
   if key_of(last.setup) == key { earlier.plus(last) } else { earlier }
 }
 
-// Names that differ only in case have one key. Sailing with no setup named has none.
+// Names that differ only in case have one key. Sailing with no setup named has none. Only claims
+// call this, so that they can't share a slip with the code.
 fn key_of(name: Str) -> Text? {
   if name.is_empty() { none } else { unicode.name_key(name) }
 }
@@ -176,7 +177,9 @@ fn add_trial(edit by_name: Map<Text, Setup>, trial: [Entry]) {
     others_add_nothing(credit_of(by_name.get(other)), trial, other)
   }
 
-  key = key_of(name) else return
+  if name.is_empty() { return }
+  key = unicode.name_key(name)
+  prove key_of(name) == key
   edit setup = by_name.get_or_insert(key, Setup { name })
   for at, entry in trial {
     invariant setup.adds_up()
