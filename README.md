@@ -82,25 +82,55 @@ cores with AVX-512 and with the output discarded. With AVX2 alone, they're about
 - Sailing that's plainly steady isn't judged a sample at a time (src/screen.stet).
 
 ## What's proved, and what's tested
-Proved, for any log whose analysis finishes:
-- The analysis puts each sample in exactly one leg, turn or rejected stretch. Choosing the right one,
-  and printing it, are only tested.
-- No stretch runs across a gap or a change of setup that was marked as the log was read. Marking them
-  is only tested.
-- A vane is corrected only if each tack is credited with two minutes, and a tack is never credited
-  with more time than its legs last. Finding those steady legs is only tested, as are whether a
-  correction that's due is made, and its size.
-- The log is divided with the correction in the vane's verdict, or with none if that was refused.
-  That the scores and the printed wind use it too is only tested.
-- Looking up a wind speed or an angle beyond the table gives no target. The vector loop that carries
-  on from a lookup along a leg is only tested against it.
+The proofs hold for any run that finishes. They start from the times and the setups that the parser
+records, and they mostly stop short of the printed text. These are the rules in NOTES.md:
 
-Only tested:
-- Fast and plain directions agree within 0.05° in any wind of a knot or more, including across north.
-  The built program is also compared with a separate calculation.
-- The fast ways of reading, averaging, dividing, scoring and printing give what their plain versions
+1. **One stretch for each sample.**
+   - Proved: the analysis puts each sample in exactly one leg, turn or rejected stretch. The
+     report's `Samples:` line counts each one once, under its stretch's kind.
+   - Only tested: that `samples` prints each one once, beside its own stretch.
+2. **The vane.**
+   - Proved: it's corrected only after two tacks, and two minutes of recorded time on each tack, in
+     this log's own legs beside tacks. It's refused for too little sailing just when a tack is
+     credited with less.
+   - Only tested: that those legs were close-hauled, that all of them are credited, and the
+     correction's size.
+3. **Fast and plain.**
+   - Only tested: they agree within 0.05° in any wind of a knot or more, including across north. The
+     built program is also compared with a separate calculation.
+4. **The boat's motion.**
+   - Proved: the final division, the legs' scores and `samples` hand the wind solver the correction
+     in the vane's verdict, or none if that was refused.
+   - Only tested: that the solver gives back the real wind of a simulated boat, and the wording of
+     the verdict.
+5. **Credit.**
+   - Proved: no stretch runs across a gap or a change of setup. Each gets its samples'
+     setup and recorded time. Adding a log to the totals gives each setup all of its own stretches,
+     once, and no others. Its scored time on each tack, and in each kind of conditions, adds up to
+     its whole.
+   - Only tested: measuring each leg and turn, adding each log once, and printing the tables.
+6. **Wind and targets.**
+   - Proved: each sample of a leg gets exactly the target that a lookup gives for its averaged wind,
+     and there's none beyond the table. One with no target is given no time and no distance.
+   - Only tested: the lookup's interpolation, adding up a leg's samples, and the ranking. On
+     simulated days of 4.5 to 19.5 knots, a setup that's one point better comes first.
+
+Also proved, of the division:
+- Every sample of a leg was judged steady and on that leg's tack. A rejected one has the reason that
+  it was judged to have, or it was steady and is called settling or too short.
+- A leg lasts at least 20 seconds.
+- A turn leads from one leg to the next in at most 90 seconds, with no gap or change of setup. The
+  tack changes in a tack or a gybe, and not in a course change.
+
+The judging itself is only tested, as are the 10 seconds of settling, telling a tack from a gybe, and
+that no leg or turn is missed.
+
+Also only tested:
+- Reading a line's numbers and its setup, which includes that the fast parser takes only lines that
+  name the current setup.
+- The fast ways of reading, averaging, judging, scoring and printing give what their plain versions
   do, on generated logs. Averages are added in another order, so they're compared to within 10⁻⁹.
-- The wind, the vane's error, the losses and the ranking come out right for a simulated boat. Nothing
-  has been tried on a real boat's log yet.
+- The vane's error and the losses come out right for a simulated boat. Nothing has been tried on a
+  real boat's log yet.
 - Damaged lines and odd outings don't crash it. Indexes and sums that aren't proved safe are checked
   as it runs.
