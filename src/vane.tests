@@ -70,6 +70,20 @@ test "one tack alone, reaches and gybes say nothing about the vane" {
   expect vane_of(sail(angles, 6.0)).verdict == :too_little_sailing
 }
 
+// The wind comes over each bow in turn, but too near it to sail by.
+fn Boat.tow(edit self, angles: [F64]) {
+  for angle in angles {
+    @turn_to(angle, slowing: 0.0)
+    @hold(100)
+  }
+}
+
+test "a tow into the wind corrects nothing" {
+  var boat = Boat { angle: 12.0 }
+  boat.tow([12.0, -3.0, 12.0, -3.0])
+  expect vane_of(boat).verdict == :too_little_sailing
+}
+
 test "a single tack has nothing to be checked against" {
   var boat = Boat { vane_offset: 6.0 }
   boat.beat(legs: 2, seconds: 200)
