@@ -1,3 +1,4 @@
+import random
 import ./analysis { analyze }
 import ./plain_analysis
 import ./simulator { Boat }
@@ -82,6 +83,24 @@ test "a tow into the wind corrects nothing" {
   var boat = Boat { angle: 12.0 }
   boat.tow([12.0, -3.0, 12.0, -3.0])
   expect vane_of(boat).verdict == :too_little_sailing
+}
+
+test "only a day's beat counts toward its vane, whatever else the boat did" (seed: u32) {
+  var rng = random.new(seed)
+  var boat = Boat { angle: 25.0 + 30.0 * rng.float(), vane_offset: 16.0 * rng.float() - 8.0 }
+  boat.beat(legs: 3, seconds: 150)
+  alone = vane_of(boat)
+  expect alone.verdict is :corrected(_, _)
+
+  // A tow, reaches or runs.
+  (least, most) = [(0.0, 19.0), (65.0, 120.0), (120.0, 170.0)][rng.below(3)]
+  (boat.time, boat.angle) = (boat.time + 60_000, least)
+  for side in [1.0, -1.0, 1.0, -1.0] {
+    boat.turn_to(side * (least + (most - least) * rng.float()))
+    boat.hold(50)
+  }
+
+  expect vane_of(boat) == alone
 }
 
 test "a single tack has nothing to be checked against" {
