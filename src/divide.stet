@@ -12,7 +12,7 @@ import ./track { Span, Track }
 import ./units { degrees_apart }
 import ./wind { Rig }
 
-const no_go_degrees = 20.0  // No boat sails closer to the wind than this.
+pub const no_go_degrees = 20.0  // No boat sails closer to the wind than this.
 const min_course_change_degrees = 30.0
 
 const settling_ms = 10_000

@@ -1,5 +1,6 @@
 // Estimates how crooked the wind vane is, by comparing the legs on either side of each tack.
 import parallel
+import ./divide { no_go_degrees }
 import ./excerpt { Excerpt }
 import ./fast_trig
 import ./plain_wind
@@ -10,7 +11,11 @@ import ./wind { MastHeight, Rig }
 pub const min_steady_ms = 120_000  // on each tack
 pub const min_tacks = 2
 
-const max_tacking_degrees = 120.0  // Two legs that are further apart weren't both close-hauled.
+// Two legs that are closer together weren't both sailed, and two that are further apart weren't
+// both close-hauled.
+const min_tacking_degrees = 2.0 * no_go_degrees
+const max_tacking_degrees = 120.0
+
 const symmetry_tolerance = 3.0
 
 // A gust of one knot moves an estimate by the wind some ten degrees, so it takes more tacks, in
@@ -150,7 +155,7 @@ fn compare_legs(before: Reading, after: Reading, mast_height: MastHeight) -> Est
   rig = Rig { mast_height, vane_offset: by_symmetry }
   tacking_degrees =
     plain_wind.true_wind(before, rig).1.abs() + plain_wind.true_wind(after, rig).1.abs()
-  if tacking_degrees > max_tacking_degrees { return none }
+  if not (min_tacking_degrees <= tacking_degrees <= max_tacking_degrees) { return none }
 
   // A crooked vane also makes the wind seem stronger on one tack. That jump is nearly proportional
   // to the error, so two trials show where it would vanish.
