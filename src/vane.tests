@@ -103,6 +103,20 @@ test "only a day's beat counts toward its vane, whatever else the boat did" (see
   expect vane_of(boat) == alone
 }
 
+test "a sailor who keeps luffing on port has no steady sailing there, and gets no correction" {
+  var boat = Boat { angle: 35.0 }
+  for _ in 0..2 {
+    boat.turn_to(35.0)
+    boat.hold(150)
+    boat.turn_to(-35.0)
+    for angle in [-10.0, -35.0].repeat(4) { boat.turn_to(angle, seconds: 18, slowing: 0.0) }
+  }
+
+  found = analyze(boat.track(), simulator.mast_height)
+  expect found.stretches.all(each => each.kind != :leg(:port))
+  expect found.vane.verdict == :too_little_sailing and found.vane.port_ms == 0
+}
+
 test "a single tack has nothing to be checked against" {
   var boat = Boat { vane_offset: 6.0 }
   boat.beat(legs: 2, seconds: 200)
