@@ -33,6 +33,11 @@ pub fn analyze(track: Track, mast_height: MastHeight) -> Analysis {
     }
   }
 
+  // The legs that are listed beside a correction are enough too.
+  claim if result.vane.verdict is :corrected(_, _) {
+    every tack: Tack { time_beside_tacks(track, result.stretches, tack) >= 120_000 }
+  }
+
   // The wind gets the correction that's reported, and no other.
   claim identical(result.rig, Rig { mast_height, vane_offset: result.vane.offset() })
   claim result.stretches == divide(track, result.rig)
