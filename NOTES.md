@@ -23,7 +23,7 @@
 - A leg starts after 10 steady seconds of settling, and lasts at least 20 more.
 - Within 10° of a dead run, the boat stays on the tack that it had.
 - A turn is all that lies between two legs, even a stall, if the tack changes or the heading changes by 30°. It lasts at most 90 seconds, with no gap or change of setup.
-- Each log gets its own vane correction. Only legs beside a tack through 40° to 120° count toward it. They're found before the correction, so their times can differ from those of the listed legs.
+- Each log gets its own vane correction. Only legs beside a tack through 40° to 120° count toward it. They're found before the correction, so their times can differ from those of the listed legs. A correction is withdrawn unless it leaves two minutes of legs beside tacks on each tack.
 - A correction also takes two such tacks, and more than two thirds of them have to be within 3° of their median.
 - A turn's entry speed is the mean of the 15 seconds before it. A course change has no cost.
 - Sailing in a wind that has no target is left out of the scores, and its time is shown.

@@ -91,8 +91,8 @@ records, and they mostly stop short of the printed text. These are the rules in 
    - Only tested: that `samples` prints each one once, beside its own stretch.
 2. **The vane.**
    - Proved: it's corrected only after two tacks, and two minutes of recorded time on each tack, in
-     this log's own legs beside tacks. It's refused for too little sailing just when a tack is
-     credited with less.
+     this log's own legs beside tacks. That much is there both before the correction and in the legs
+     that are listed. It's refused for too little sailing just when a tack is credited with less.
    - Only tested: that those legs were close-hauled, that all of them are credited, and the
      correction's size.
 3. **Fast and plain.**

@@ -23,10 +23,9 @@ pub fn analyze(track: Track, mast_height: MastHeight) -> Analysis {
   claim have_long_legs(result.stretches, track) and have_turns_between_legs(result.stretches, track)
 
   // The vane is judged by this log's own legs, and is corrected only if they're enough.
-  claim identical(
-    result.vane,
-    vane.estimate(track, mast_height, divide_uncorrected(track, mast_height)),
-  )
+  spec estimated = vane.estimate(track, mast_height, divide_uncorrected(track, mast_height))
+  spec tried = divide(track, Rig { mast_height, vane_offset: estimated.offset() })
+  claim identical(result.vane, estimated.confirmed_by(track, tried))
   claim if result.vane.verdict is :corrected(_, _) or result.rig.vane_offset != 0.0 {
     every tack: Tack {
       time_beside_tacks(track, divide_uncorrected(track, mast_height), tack) >= 120_000
@@ -42,7 +41,14 @@ pub fn analyze(track: Track, mast_height: MastHeight) -> Analysis {
   claim identical(result.rig, Rig { mast_height, vane_offset: result.vane.offset() })
   claim result.stretches == divide(track, result.rig)
 
-  checked_vane = vane.estimate(track, mast_height, divide_uncorrected(track, mast_height))
+  proposed = vane.estimate(track, mast_height, divide_uncorrected(track, mast_height))
+  trial = analyze_with(track, mast_height, proposed)
+  confirmed = proposed.confirmed_by(track, trial.stretches)
+  is_withdrawn = proposed.verdict is :corrected(_, _) and confirmed.verdict is :too_little_sailing
+  if is_withdrawn { analyze_with(track, mast_height, confirmed) } else { trial }
+}
+
+fn analyze_with(track: Track, mast_height: MastHeight, checked_vane: Vane) -> Analysis {
   rig = Rig { mast_height, vane_offset: checked_vane.offset() }
   Analysis { vane: checked_vane, rig, stretches: divide(track, rig) }
 }

@@ -84,8 +84,7 @@ pub fn estimate(track: Track, mast_height: MastHeight, stretches: [Stretch]) -> 
   claim result.tack_count <= stretches.count(each => each.kind == :turn(:tack))
 
   means = parallel.filled_by(stretches.size, at => {
-    is_beside_tack = [at - 1, at + 1].any(other => stretches.get(other)?.kind == :turn(:tack))
-    if is_beside_tack { some(mean_reading(track, stretches[at].span)) } else { none }
+    if is_beside_tack(stretches, at) { some(mean_reading(track, stretches[at].span)) } else { none }
   })
 
   var estimates = List<Estimate>(), is_compared = List.filled(stretches.size, false)
@@ -106,16 +105,46 @@ pub fn estimate(track: Track, mast_height: MastHeight, stretches: [Stretch]) -> 
   Vane { verdict, tack_count: estimates.size, port_ms, starboard_ms }
 }
 
-fn steady_ms(track: Track, stretches: [Stretch], is_compared: [Bool], tack: Tack) -> Int {
+// A correction may show that the legs that it came from weren't steady sailing after all, and then
+// it's withdrawn. The stretches are those that were found with it.
+pub fn Vane.confirmed_by(self, track: Track, stretches: [Stretch]) -> Vane {
   proved require are_unbroken(stretches, track)
-  proved require every leg, is_used in is_compared { not is_used or adjoins_tack(stretches, leg) }
+  spec is_enough = time_beside_tacks(track, stretches, :port) >= 120_000
+    and time_beside_tacks(track, stretches, :starboard) >= 120_000
+  claim if @verdict is :corrected(_, _) and not is_enough {
+    result.verdict is :too_little_sailing
+  } else {
+    identical(result, self)
+  }
+
+  if @verdict is not :corrected(_, _) { return self }
+  is_counted = List.filled_by(stretches.size, at => is_beside_tack(stretches, at))
+  port_ms = min(@port_ms, steady_ms(track, stretches, is_counted, :port))
+  starboard_ms = min(@starboard_ms, steady_ms(track, stretches, is_counted, :starboard))
+  if min(port_ms, starboard_ms) >= min_steady_ms { return self }
+  Vane { verdict: :too_little_sailing, tack_count: @tack_count, port_ms, starboard_ms }
+}
+
+fn is_beside_tack(stretches: [Stretch], at: Size) -> Bool {
+  [at - 1, at + 1].any(other => stretches.get(other)?.kind == :turn(:tack))
+}
+
+fn steady_ms(track: Track, stretches: [Stretch], is_counted: [Bool], tack: Tack) -> Int {
+  proved require are_unbroken(stretches, track)
+  proved require every leg, is_used in is_counted { not is_used or adjoins_tack(stretches, leg) }
+  spec counts_all = is_counted.size == stretches.size
+    and every leg, is_used in is_counted { is_used == adjoins_tack(stretches, leg) }
   claim result <= time_beside_tacks(track, stretches, tack)
+  claim if counts_all { result == time_beside_tacks(track, stretches, tack) }
 
   var total = 0
   for at, each in stretches {
     invariant total <= range_list(0, at).sum(done => time_beside_tack(track, stretches, done, tack))
+    invariant if counts_all {
+      total == range_list(0, at).sum(done => time_beside_tack(track, stretches, done, tack))
+    }
 
-    if is_compared[at] and each.kind == :leg(tack) { total += track.duration_ms(each.span) }
+    if is_counted[at] and each.kind == :leg(tack) { total += track.duration_ms(each.span) }
   }
 
   total
