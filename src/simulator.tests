@@ -28,6 +28,7 @@ pub data Boat {
   speed: F64 = 4.0,
   setup: Text = "seat",
   vane_offset: F64 = 0.0,
+  lean: F64 = 20.0,  // in degrees, with the wind abeam
   roll: F64 = 0.0,   // how many degrees the waves rock the boat each way
   noise: F64 = 0.0,  // 1 is about as much as real instruments have
   step_ms: Int = 1000,
@@ -48,7 +49,7 @@ pub fn Boat.turn_to(edit self, angle: F64, seconds: Int = 8, slowing: F64 = 0.5)
       time: @time,
       speed: @speed * (1.0 - slowing * phase.sin().powi(2)),
       heading: (@wind_from - now).floor_mod(360.0),
-      lean: -20.0 * now.to_radians().sin() + @roll * (tau * F64(@time) / 4000.0).sin(),
+      lean: -@lean * now.to_radians().sin() + @roll * (tau * F64(@time) / 4000.0).sin(),
       wind_from: @wind_from,
       wind_speed: @wind_speed,
       setup: @setup,

@@ -135,6 +135,18 @@ test "a sailor who points lower on one side isn't taken for a crooked vane in a 
     and degrees_apart(offset, vane_offset) < 0.2
 }
 
+test "a boat that's slower or leans more on port isn't taken for a crooked vane" {
+  (speed, lean) = each((2.2, 14.0), (3.1, 42.0))
+  var boat = Boat { wind_speed: 6.0 }
+  for angle in [45.0, -45.0, 45.0, -45.0] {
+    boat.turn_to(angle)
+    (boat.speed, boat.lean) = if angle < 0.0 { (speed, lean) } else { (3.1, 14.0) }
+    boat.hold(100)
+  }
+
+  expect vane_of(boat).verdict is :corrected(offset, :symmetry) and offset.abs() < 0.05
+}
+
 test "gusts and shifts aren't taken for a crooked vane" {
   var boat = Boat {}
   for knots in [10.0, 12.0, 9.0, 11.5, 10.5, 13.0, 9.5, 10.0] {
