@@ -147,6 +147,20 @@ test "a boat that's slower or leans more on port isn't taken for a crooked vane"
   expect vane_of(boat).verdict is :corrected(offset, :symmetry) and offset.abs() < 0.05
 }
 
+test "the vane of a sailor who points alike is found, however each leg is sailed" (seed: u32) {
+  var rng = random.new(seed)
+  var boat = Boat { angle: 35.0 + 20.0 * rng.float(), vane_offset: 20.0 * rng.float() - 10.0 }
+  for _ in 0..4 {
+    (boat.wind_speed, boat.wind_from) = (4.0 + 16.0 * rng.float(), 10.0 * rng.float())
+    (boat.speed, boat.lean) = (boat.wind_speed * (0.2 + 0.5 * rng.float()), 45.0 * rng.float())
+    boat.hold(90)
+    boat.angle = -boat.angle
+  }
+
+  expect vane_of(boat).verdict is :corrected(offset, :symmetry)
+    and degrees_apart(offset, boat.vane_offset) < 0.01
+}
+
 test "gusts and shifts aren't taken for a crooked vane" {
   var boat = Boat {}
   for knots in [10.0, 12.0, 9.0, 11.5, 10.5, 13.0, 9.5, 10.0] {
