@@ -1,7 +1,7 @@
 # Notes
 
 ## Open questions
-- **Is it the vane or the sailor?** One who points lower on one tack looks like a crooked vane, and that may be common among disabled sailors. We tell the two apart when six or more tacks in a steady wind allow it. Otherwise the vane gets the blame, the report says what it assumed, and the split between port and starboard is less sure than the overall score.
+- **Is it the vane or the sailor?** One who points lower on one tack looks like a crooked vane, and that may be common among disabled sailors. We tell the two apart when six or more tacks in a steady wind allow it. Otherwise the vane gets the blame, the report says what it assumed, and the split between port and starboard is less sure than the overall score. "Pointed alike" means at the same true wind angle. It could mean the same angle at the masthead, which would suit a sailor who steers by the telltales, but would take a boat that's slower or leans more on one side for a crooked vane.
 - **How much steady sailing is "enough" to correct a vane?** The spec gives no number. We ask for two minutes close-hauled on each tack.
 - **What is the tolerance between fast and plain directions?** We chose 0.05°, in any wind of a knot or more. A calm has no direction to agree on.
 - **Should leeway and current be removed?** The spec's instruments measure neither, so they aren't. The wind is over the water, and its angle is from the bow.

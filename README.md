@@ -9,17 +9,17 @@ and compares seats and steering aids across days with different winds.
 `--mast` is the height of the wind sensor above the water, in meters. The example logs are simulated.
 Here is part of their report:
 
-    Vane: corrected. It read 3.6° to starboard, if the sailor pointed alike on both tacks.
+    Vane: corrected. It read 4.2° to starboard, if the sailor pointed alike on both tacks.
 
     Start     Time  Stretch                     Wind  Angle    Speed  Of target  Lost  Where
-    10:03:33  1:22  starboard leg       11.8 kn 359°    46°  3.95 kn      92.1%  14 m  [------##--] worst 80.1% at 10:04:26
+    10:03:33  1:22  starboard leg       11.7 kn 358°    45°  3.95 kn      92.9%  13 m  [------##-.] worst 80.7% at 10:04:26
     10:04:55  0:23  tack                                                         15 m  4.0 kn down to 0.4, cost 7.5 s
-    10:05:18  1:20  port leg            11.6 kn 358°    44°  3.79 kn      89.5%  18 m  [####-#---#] worst 87.9% at 10:05:36
+    10:05:18  1:20  port leg            11.6 kn 358°    45°  3.79 kn      88.8%  20 m  [######-###] worst 87.3% at 10:05:36
 
     == Setups, best first ==
     Setup                Of target   Port  Starboard  Scored  No target  Rejected  Tacks  Each cost
-    bucket and joystick      98.0%  96.9%      99.4%    6:03       0:00      0:10      3      2.5 s
-    bench and tiller         90.3%  87.8%      92.9%    5:23       0:00      0:10      3      4.6 s
+    bucket and joystick      98.0%  97.0%      99.3%    6:03       0:00      0:10      3      2.5 s
+    bench and tiller         90.4%  87.1%      93.6%    5:23       0:00      0:10      3      4.6 s
 
 - **Of target** is the distance sailed on legs, as a share of what the targets give for that wind.
 - **Where** draws a leg in tenths: `.` is at least 97% of target, `-` at least 90%, and `#` less.

@@ -61,7 +61,7 @@ test "the report shows the vane, and where speed was lost" with scenarios {
     expect report_on("log").starts_with("""
       == log ==
       Samples: 466 (418 in legs, 38 in turns, 10 rejected)
-      Vane: corrected. It read 5.1° to port, if the sailor pointed alike on both tacks.
+      Vane: corrected. It read 5.0° to port, if the sailor pointed alike on both tacks.
             2 close-hauled tacks, with steady legs of 2:19 on port and 4:38 on starboard.
 
       Setup: seat
@@ -69,7 +69,7 @@ test "the report shows the vane, and where speed was lost" with scenarios {
       10:00:00  0:10  rejected: settling
       10:00:10  2:20  starboard leg       10.0 kn 000°    45°  4.00 kn     100.0%   0 m  [..........]
       10:02:30  0:19  tack                                                          4 m  4.0 kn down to 2.0, cost 2.0 s
-      10:02:49  2:19  port leg            10.0 kn 000°    45°  3.93 kn      98.3%   5 m  [...--.....] worst 75.1% at 10:03:40
+      10:02:49  2:19  port leg            10.0 kn 000°    45°  3.93 kn      98.2%   5 m  [...--.....] worst 75.0% at 10:03:40
       10:05:08  0:19  tack                                                          4 m  4.0 kn down to 2.0, cost 2.0 s
       10:05:27  2:18  starboard leg       10.0 kn 000°    45°  4.00 kn     100.0%   0 m  [..........]
 

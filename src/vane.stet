@@ -179,8 +179,10 @@ simd fn mean_wind_angle(leg: Excerpt, angles: [F32]) -> F32 {
 
 // Returns none unless the legs were close-hauled.
 fn compare_legs(before: Reading, after: Reading, mast_height: MastHeight) -> Estimate? {
-  // Equal and opposite angles would cancel, so what's left over is the vane's doing.
-  by_symmetry = (before.wind_angle + after.wind_angle) / 2.0
+  // The true angles are at least as far apart as the masthead's.
+  if (before.wind_angle - after.wind_angle).abs() > max_tacking_degrees { return none }
+
+  by_symmetry = balancing_offset(before, after, mast_height)
   rig = Rig { mast_height, vane_offset: by_symmetry }
   tacking_degrees =
     plain_wind.true_wind(before, rig).1.abs() + plain_wind.true_wind(after, rig).1.abs()
@@ -192,6 +194,23 @@ fn compare_legs(before: Reading, after: Reading, mast_height: MastHeight) -> Est
   jump_per_degree =
     wind_speed_jump(before, after, Rig { ..rig, vane_offset: by_symmetry + 1.0 }) - jump
   Estimate { by_symmetry, by_wind: F64(by_symmetry) - jump / jump_per_degree }
+}
+
+// The offset that makes the legs' true wind angles equal and opposite. The masthead's own angles
+// needn't be, since they change with the boat's speed and lean. It lies between the two readings,
+// and twenty halvings find it to within a thousandth of a degree.
+fn balancing_offset(before: Reading, after: Reading, mast_height: MastHeight) -> F32 {
+  require (before.wind_angle - after.wind_angle).abs() < 180.0  // So no trial passes the stern.
+
+  var low = min(before.wind_angle, after.wind_angle)
+  var high = max(before.wind_angle, after.wind_angle)
+  for _ in 0..20 {
+    rig = Rig { mast_height, vane_offset: (low + high) / 2.0 }
+    to_starboard = plain_wind.true_wind(before, rig).1 + plain_wind.true_wind(after, rig).1
+    if to_starboard > 0.0 { low = rig.vane_offset } else { high = rig.vane_offset }
+  }
+
+  (low + high) / 2.0
 }
 
 fn wind_speed_jump(before: Reading, after: Reading, rig: Rig) -> F64 {

@@ -25,7 +25,7 @@ expect_text out '0.000,4.00,90.00,0.00'
 examples=$(dirname "$0")/../examples
 expect_exit 0 "$PROGRAM" report "$examples"/*day.csv --targets "$examples/targets.csv" --mast 6
 expect_text out 'bucket and joystick      98.0%'
-expect_text out 'bench and tiller         90.3%'
+expect_text out 'bench and tiller         90.4%'
 
 expect_exit 2 "$PROGRAM" samples missing --mast 6
 expect_text err 'no such file or folder'
