@@ -77,6 +77,15 @@ test "the report shows the vane, and where speed was lost" with scenarios {
   })
 }
 
+test "a slow logger's short leg isn't marked as having no target" with scenarios {
+  var boat = Boat { step_ms: 5000 }
+  boat.hold(40)
+  with_tool(() => {
+    write_file("log", boat.log_text())
+    expect report_on("log").lines()[8].ends_with("100.0%   0 m  [..........]")
+  })
+}
+
 test "the report ends by comparing the setups" with scenarios {
   var windy = Boat { setup: "bench", wind_speed: 12.5, speed: 4.5 }
   var light = Boat { setup: "bucket", wind_speed: 7.5, speed: 2.85 }
