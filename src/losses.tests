@@ -1,3 +1,4 @@
+import random
 import ./analysis { analyze }
 import ./plain_analysis
 import ./simulator { Boat, mast_height }
@@ -38,6 +39,22 @@ test "a slow patch is found where it happened" {
     and spell.time == start * 1000
     and is_near(spell.score.percent(), 75.0)
   expect leg.parts.find_max_by(part => part.lost_meters()) == start / 10
+}
+
+test "each part has a tenth of a leg's time, and they add up to it, on any logger" (seed: u32) {
+  var rng = random.new(seed), boat = Boat {}
+  for _ in 0..3 {
+    (boat.step_ms, boat.speed) = (100 + rng.below(4901), 2.0 + 3.0 * rng.float())
+    boat.hold(15 + rng.below(20))
+  }
+
+  leg = whole_leg(boat)
+  expect leg.score.ms == boat.poses[boat.poses.size - 1].time
+  expect leg.parts.all(part => (10 * part.ms - leg.score.ms).abs() < 10)
+
+  sum = plain_total(leg.parts)
+  expect sum.ms == leg.score.ms and sum.meters.is_near(leg.score.meters, 1e-9)
+  expect sum.target_meters.is_near(leg.score.target_meters, 1e-9)
 }
 
 test "a boat that beats its target has no worst spell" {
