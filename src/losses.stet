@@ -67,17 +67,16 @@ pub simd fn measure_leg(
   wind_direction = mean_direction(leg, leg.readings(:heading), angles).floor_mod(360.0)
   target_speeds = targets.speeds_along(winds, angles)
   scores = score_samples(leg.steps, speeds, target_speeds, (winds, angles))
-  (score, parts) = split_by_time(leg.times[..leg.size], scores)
   Leg {
     wind_speed,
     wind_angle,
     wind_direction,
     speed,
-    score,
-    parts,
+    score: scores.total(leg, Span { start: 0, end: leg.size }),
+    parts: split_by_time(leg, scores),
     worst: worst_spell(leg.times[..leg.size], scores.lost_meters).map(spell => Spell {
       time: track.time_at(span.start + spell.start),
-      score: scores.total(spell),
+      score: scores.total(leg, spell),
     }),
   }
 }
@@ -154,43 +153,36 @@ simd fn score_samples(
   Scores { ms, meters, target_meters, lost_meters }
 }
 
-fn Scores.total(self, span: Span) -> Score {
-  var unused = Score {}
-  @add_to(edit unused, span.start, span.end)
-}
-
-// Adds each of these samples to `running`, and returns their own total. The sums go in order, since
-// rounding decides the mark of a boat that sails at exactly 90%.
-fn Scores.add_to(self, edit running: Score, start: Size, end: Size) -> Score {
-  require end <= @ms.size
-
-  var ms = 0.0, own = Score {}, meters = running.meters, target_meters = running.target_meters
-  for at in start..end {
-    ms += @ms[at]
-    own.meters += @meters[at]
-    own.target_meters += @target_meters[at]
-    meters += @meters[at]
-    target_meters += @target_meters[at]
+// The score from one of the leg's moments until another. A sample whose time is only partly between
+// them gives that share of its own.
+fn Scores.between(self, leg: Excerpt, from: F64, until: F64) -> Score {
+  times = leg.times
+  first = times.partition_point(time => time <= from) - 1
+  var ms = 0.0, meters = 0.0, target_meters = 0.0
+  for at in first..times.partition_point(time => time < until) {
+    inside = min(times[at + 1], until) - max(times[at], from)
+    share = inside / leg.steps[at]
+    ms += min(inside, @ms[at])
+    meters += share * @meters[at]
+    target_meters += share * @target_meters[at]
   }
 
-  own.ms = ms.to_int() else panic("steps are whole milliseconds")
-  running = Score { ms: running.ms + own.ms, meters, target_meters }
-  own
+  Score { ms: ms.to_int() else panic("times are whole milliseconds"), meters, target_meters }
 }
 
-// Returns the whole leg's score, and each part's.
-fn split_by_time(times: [F64], scores: Scores) -> (Score, [Score; part_count]) {
-  var whole = Score {}, parts = [Score {}; part_count], start: Size = 0
-  length = times[times.size - 1] - times[0] + 1.0
+fn Scores.total(self, leg: Excerpt, span: Span) -> Score {
+  @between(leg, leg.times[span.start], leg.times[span.end])
+}
+
+fn split_by_time(leg: Excerpt, scores: Scores) -> [Score; part_count] {
+  var parts = [Score {}; part_count], from = leg.times[0]
   for part in 0..part_count {
-    end = times.partition_point(
-      time => (time - times[0]) * F64(part_count) < F64(part + 1) * length
-    )
-    parts[part] = scores.add_to(edit whole, start, end)
-    start = end
+    until = leg.times[0] + (leg.ms * F64(part + 1) / F64(part_count)).floor()
+    parts[part] = scores.between(leg, from, until)
+    from = until
   }
 
-  (whole, parts)
+  parts
 }
 
 fn worst_spell(times: [F64], losses: [F64]) -> Span? {

@@ -94,11 +94,21 @@ fn plain_total(scores: [Score]) -> Score {
   sum
 }
 
-fn plain_parts(times: [TimeMs], scores: [Score]) -> [Score; part_count] {
+// The leg lasts for `ms`.
+fn plain_parts(times: [TimeMs], ms: Int, scores: [Score]) -> [Score; part_count] {
   var parts = [Score {}; part_count]
-  length = times[times.size - 1] - times[0] + 1
   for at, score in scores {
-    parts[(times[at] - times[0]) * part_count / length].add(score)
+    start = times[at] - times[0]
+    for part in 0..10 {
+      inside = min(start + score.ms, ms * (part + 1) / 10) - max(start, ms * part / 10)
+      if inside <= 0 { continue }
+      share = F64(inside) / F64(score.ms)
+      parts[part].add(Score {
+        ms: inside,
+        meters: share * score.meters,
+        target_meters: share * score.target_meters,
+      })
+    }
   }
 
   parts
@@ -154,7 +164,7 @@ test "every leg is measured as it would be a sample at a time" (seed: u32) {
       wind_direction: leg.wind_direction,
       speed: log.mean(span, at => log.readings[at].speed),
       score: plain_total(scores),
-      parts: plain_parts(times, scores),
+      parts: plain_parts(times, track.duration_ms(span), scores),
       worst: plain_worst(times, scores),
     }
   }
