@@ -76,6 +76,15 @@ test "a setup that only sailed beyond the table comes last, with no score" {
   expect last.name == "gale" and last.score.percent() is none and last.leg_ms == 50_000
 }
 
+test "a leg that's scored only in a light wind isn't filed under the gale that followed" {
+  var boat = Boat { wind_speed: 6.0, speed: 2.4 }
+  boat.hold(200)
+  boat.wind_speed = 30.0
+  boat.hold(200)
+  expect ranking([boat])[0].by_conditions.keys()
+    == [Conditions { course: :upwind, strength: :light }]
+}
+
 // Real targets level off as the wind rises, so speed over wind speed would be no fair measure.
 const curved_polar = "twa,4,8,12,20\n30,1.5,2.7,3.2,3.3\n60,2.5,4.1,4.6,4.9"
 
