@@ -85,6 +85,20 @@ test "a leg that's scored only in a light wind isn't filed under the gale that f
     == [Conditions { course: :upwind, strength: :light }]
 }
 
+test "no score is filed under conditions that the table has no targets for" (seed: u32) {
+  var rng = random.new(seed), boat = Boat { angle: 90.0, wind_speed: 11.0 }
+  boat.hold(40)
+  for _ in 0..2 {
+    boat.wind_speed = 3.0 + 27.0 * rng.float()
+    boat.turn_to(25.0 + 140.0 * rng.float(), seconds: 80, slowing: 0.0)
+    boat.hold(rng.below(200))
+  }
+
+  setup = ranking([boat], "twa,8.1,13.9\n61,4,5\n119,4,5")[0]
+  expect setup.score.ms > 0
+  expect setup.by_conditions.get(Conditions { course: :reaching, strength: :medium }) == setup.score
+}
+
 // Real targets level off as the wind rises, so speed over wind speed would be no fair measure.
 const curved_polar = "twa,4,8,12,20\n30,1.5,2.7,3.2,3.3\n60,2.5,4.1,4.6,4.9"
 
