@@ -27,5 +27,6 @@
 - A correction also takes two such tacks, and more than two thirds of them have to be within 3° of their median.
 - A turn's entry speed is the mean of the 15 seconds before it. A course change has no cost.
 - Sailing in a wind that has no target is left out of the scores, and its time is shown.
+- Each leg goes in one row of the like-for-like table, by the mean wind of its scored samples. Under 60° is upwind, and over 120° is downwind.
 - Setup names that differ only in case are one setup in the totals, but a change of case within a log still ends a leg.
 - A sample stands for the time until the next one, even across a change of setup. Before a gap, it stands for none.

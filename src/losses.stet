@@ -34,12 +34,15 @@ pub fn Score.percent(self) -> F64? {
 // The ten seconds of a leg in which most was lost.
 pub data Spell { time: TimeMs, score: Score }
 
+pub data MeanWind { speed: F64, angle: F64 }
+
 pub data Leg {
   wind_speed: F64,
   wind_angle: F64,      // from 0 to 180 on either tack
   wind_direction: F64,  // within `direction_error`, and rounds to the right whole degree
   speed: F64,
   score: Score,
+  scored_wind: MeanWind,       // of the samples that have a target, or of them all if none has
   parts: [Score; part_count],  // of equal length, from the start of the leg to its end
   worst: Spell?,               // none if the boat never fell behind its target
 }
@@ -66,6 +69,8 @@ pub simd fn measure_leg(
   (wind_speed, wind_angle, speed) = leg.means(at => (winds[at], angles[at].abs(), F64(speeds[at])))
   wind_direction = mean_direction(leg, leg.readings(:heading), angles).floor_mod(360.0)
   target_speeds = targets.speeds_along(winds, angles)
+  scored_wind = mean_scored_wind(leg, winds, angles, target_speeds)
+    else MeanWind { speed: wind_speed, angle: wind_angle }
   scores = score_samples(leg.steps, speeds, target_speeds, (winds, angles))
   Leg {
     wind_speed,
@@ -73,6 +78,7 @@ pub simd fn measure_leg(
     wind_direction,
     speed,
     score: scores.total(leg, Span { start: 0, end: leg.size }),
+    scored_wind,
     parts: split_by_time(leg, scores),
     worst: worst_spell(leg.times[..leg.size], scores.lost_meters).map(spell => Spell {
       time: track.time_at(span.start + spell.start),
@@ -97,6 +103,16 @@ fn breeze_along(track: Track, edit smoother: Smoother, span: Span) -> (List<F64>
   speeds.grow_to(padded, speeds[speeds.size - 1])
   angles.grow_to(padded, angles[angles.size - 1])
   (speeds, angles)
+}
+
+fn mean_scored_wind(leg: Excerpt, winds: [F64], angles: [F64], targets: [F64]) -> MeanWind? {
+  (speed, angle, share) = leg.means(at => if targets[at] > 0.0 {
+    (winds[at], angles[at].abs(), 1.0)
+  } else {
+    (0.0, 0.0, 0.0)
+  })
+
+  if share == 0.0 { none } else { MeanWind { speed: speed / share, angle: angle / share } }
 }
 
 simd fn mean_direction(leg: Excerpt, headings: [F32], angles: [F64]) -> F64 {

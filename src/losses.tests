@@ -158,12 +158,22 @@ test "every leg is measured as it would be a sample at a time" (seed: u32) {
     leg = measure_leg(track, edit smoother, patchy, span)
     direction = log.mean_angle(span, at => F64(log.headings[at]) + angles[at - start])
     expect degrees_apart(leg.wind_direction, direction) < direction_error / 2.0
+
+    // Each sample weighs in the scored wind as it does in the score.
+    var speed_error = 0.0, angle_error = 0.0
+    for i, score in scores {
+      speed_error += (winds[i] - leg.scored_wind.speed) * F64(score.ms)
+      angle_error += (angles[i].abs() - leg.scored_wind.angle) * F64(score.ms)
+    }
+
+    expect max(speed_error.abs(), angle_error.abs()) <= 1e-9 * F64(leg.score.ms)
     expect leg == Leg {
       wind_speed: log.mean(span, at => winds[at - start]),
       wind_angle: log.mean(span, at => angles[at - start].abs()),
       wind_direction: leg.wind_direction,
       speed: log.mean(span, at => log.readings[at].speed),
       score: plain_total(scores),
+      scored_wind: leg.scored_wind,
       parts: plain_parts(times, track.duration_ms(span), scores),
       worst: plain_worst(times, scores),
     }

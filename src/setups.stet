@@ -18,7 +18,7 @@ pub type Course = upwind | reaching | downwind
 pub data Conditions { course: Course, strength: Strength }
 
 fn conditions_of(leg: Leg) -> Conditions {
-  (angle, knots) = (leg.wind_angle, leg.wind_speed)
+  (angle, knots) = (leg.scored_wind.angle, leg.scored_wind.speed)
   Conditions {
     course: if angle < 60.0 { :upwind } else if angle <= 120.0 { :reaching } else { :downwind },
     strength: if knots < 8.0 { :light } else if knots <= 14.0 { :medium } else { :fresh },
