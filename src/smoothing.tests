@@ -52,6 +52,14 @@ test "the breeze is the plain one on any outing, in windows of any size" (seed: 
   expect_plain_breeze(any_outing(seed).track(), window_size - Int(size))
 }
 
+test "a mean takes in a sample that's just beyond a run of even steps" {
+  var boat = Boat { step_ms: 3000, noise: 1.0 }
+  boat.hold(3 * 33)
+  boat.time -= 2000
+  boat.hold(30)
+  expect_plain_breeze(boat.track(), 16)
+}
+
 test "a Divisor rounds as division does" (bits: i32, low_bits: u32, count: u16) {
   (number, value) = (F64(bits) + F64(low_bits) / 4e9, F64(count) + 1.0)
   expect Divisor.of(value).divide(number) == number / value
