@@ -1,3 +1,4 @@
+import random
 import ./plain_analysis { columns, moving_means, unwrapped }
 import ./simulator { Boat, any_outing, mast_height }
 import ./recorder { Recorder }
@@ -58,6 +59,16 @@ test "a mean takes in a sample that's just beyond a run of even steps" {
   boat.time -= 2000
   boat.hold(30)
   expect_plain_breeze(boat.track(), 16)
+}
+
+test "the breeze is the plain one however the logger's rate changes" (seed: u32) {
+  var rng = random.new(seed), boat = Boat { noise: 1.0 }
+  for _ in 0..20 {
+    boat.step_ms = 200 + rng.below(4801)
+    boat.hold(((1 + rng.below(50)) * boat.step_ms).ceil_div(1000))
+  }
+
+  expect_plain_breeze(boat.track(), 16 + rng.below(8))
 }
 
 test "a Divisor rounds as division does" (bits: i32, low_bits: u32, count: u16) {
