@@ -140,6 +140,12 @@ simd fn even_reach(times: [F64], first: Size, size: Count) -> Size? {
   step = times[first + 1] - times[first]
   reach: Size = reach_ms / (step.to_int(1, reach_ms) else panic("there's no gap"))
   around = try times.slice(first - reach, first + size + reach)
+
+  // A shorter step at either end could bring one more sample within reach.
+  (earliest, latest) = (times[first] - F64(reach_ms), times[first + size - 1] + F64(reach_ms))
+  if times.get(first - reach - 1) is some(earlier) and earlier >= earliest { return none }
+  if times.get(first + size + reach) is some(later) and later <= latest { return none }
+
   var uneven = 0
   for at in 1..around.size { uneven += Int(around[at] - around[at - 1] != step) }
   if uneven == 0 { reach } else { none }
