@@ -158,6 +158,14 @@ test "the first bad log stops the report, before anything is printed" with scena
   })
 }
 
+test "a log that's named twice is refused" with scenarios {
+  with_tool(() => {
+    write_file("log", header)
+    expect run_command("report log log --targets polar --mast 6")
+      == CommandResult { exit_code: 2, stderr: "truewind: log: it's the same file as log\n" }
+  })
+}
+
 test "the scores and the printed wind are a straight vane's, however crooked it is" with scenarios {
   vane_offset = each(-12.0, 3.0, 9.0)
   var boat = Boat { vane_offset, wind_from: 90.0, speed: 3.6 }
