@@ -166,6 +166,22 @@ test "a log that's named twice is refused" with scenarios {
   })
 }
 
+data Mention { file: u8, dots: u8 }
+
+test "a report is made just when its logs are different files" (mentions: [Mention; 3])
+    with scenarios {
+  with_tool(() => {
+    for file in 0..5 { write_file("log{file}", header) }
+    names = mentions.map(each => "{"./".repeat(each.dots % 3)}log{each.file % 5}")
+    ran = run_command("report {names.join(" ")} --targets polar --mast 6")
+    if Set.of(mentions.map(each => each.file % 5)).size == 3 {
+      expect ran.exit_code == 0
+    } else {
+      expect ran.exit_code == 2 and ran.stdout == "" and ran.stderr.contains("the same file as")
+    }
+  })
+}
+
 test "the scores and the printed wind are a straight vane's, however crooked it is" with scenarios {
   vane_offset = each(-12.0, 3.0, 9.0)
   var boat = Boat { vane_offset, wind_from: 90.0, speed: 3.6 }

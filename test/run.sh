@@ -27,6 +27,10 @@ expect_exit 0 "$PROGRAM" report "$examples"/*day.csv --targets "$examples/target
 expect_text out 'bucket and joystick      98.0%'
 expect_text out 'bench and tiller         90.4%'
 
+ln -s log.csv latest.csv
+expect_exit 2 "$PROGRAM" report log.csv latest.csv --targets "$examples/targets.csv" --mast 6
+expect_text err "latest.csv: it's the same file as log.csv"
+
 expect_exit 2 "$PROGRAM" samples missing --mast 6
 expect_text err 'no such file or folder'
 
