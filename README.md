@@ -31,8 +31,8 @@ To get each sample's true wind as CSV, with the leg, turn or rejected stretch th
 
     tmp/truewind samples examples/monday.csv --mast 6
 
-The exit code is 1 for a log or a table that can't be used, and 2 for a wrong option or a file that
-can't be read.
+The exit code is 1 for a log or a table that can't be used, and 2 for a wrong option, a log that's
+named twice, a file that can't be read or output that can't be written.
 
 ## What it reads
 A **log** is one outing, as CSV with a header, and a sample at least every 5 seconds. The columns can

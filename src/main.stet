@@ -37,6 +37,9 @@ SamplesOptions is cli.Cli { mast as "--mast METERS" }
 // A file that was read, but can't be used.
 type BadInput { file: Text, message: Text }
 
+// Two of a report's logs are one file.
+type RepeatedLog { first: Text, again: Text }
+
 const part_size = 256 * 1024  // in bytes
 
 // A log that's read alone has all the cores to itself.
@@ -56,10 +59,24 @@ fn read_targets(file: cli.File) -> Targets {
   }
 }
 
+// A log that's named twice, by any path, would have its sailing counted twice.
+fn refuse_repeats(logs: [cli.File]) {
+  var seen = List<(Text, io.Stat)>()
+  for log in logs {
+    stat = io.stat(log.path()) else continue  // A missing log is reported when it's read.
+    if seen.first_where(((_, other)) => other.is_same_file(stat)) is some((first, _)) {
+      fail RepeatedLog { first, again: log.text() }
+    }
+
+    seen.push((log.text(), stat))
+  }
+}
+
 // Nothing is printed until every log has been read, since a bad one stops the whole report.
 data Draft { sections: List<List<u8>> = [], season: Season = Season.new() }
 
 fn print_report(logs: [cli.File], options: ReportOptions) {
+  refuse_repeats(logs)
   polar = read_targets(options.targets)
   finished = cores.fold(
     logs,
@@ -115,6 +132,7 @@ fn main() -> u8 {
   run(command) catch e {
     return match e {
       BadInput(bad) => report_error(1, "{bad.file}: {bad.message}")
+      RepeatedLog(log) => report_error(2, "{log.again}: it's the same file as {log.first}")
       io.Error(reason) => report_error(2, "{reason.unquoted()}")
     }
   }

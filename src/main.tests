@@ -153,7 +153,8 @@ test "the first bad log stops the report, before anything is printed" with scena
   with_tool(() => {
     write_file("good", header)
     write_file("bad", "")
-    expect run_command("report good bad missing good --targets polar --mast 6")
+    write_file("fine", header)
+    expect run_command("report good bad missing fine --targets polar --mast 6")
       == CommandResult { exit_code: 1, stderr: "truewind: bad: the log is empty\n" }
   })
 }
