@@ -69,20 +69,25 @@ pub simd fn measure_leg(
   (wind_speed, wind_angle, speed) = leg.means(at => (winds[at], angles[at].abs(), F64(speeds[at])))
   wind_direction = mean_direction(leg, leg.readings(:heading), angles).floor_mod(360.0)
   target_speeds = targets.speeds_along(winds, angles)
-  scored_wind = mean_scored_wind(leg, winds, angles, target_speeds)
-    else MeanWind { speed: wind_speed, angle: wind_angle }
+  whole_wind = MeanWind { speed: wind_speed, angle: wind_angle }
+  scored_wind = if target_speeds.has(0.0) {
+    mean_scored_wind(leg, winds, angles, target_speeds) else whole_wind
+  } else {
+    whole_wind
+  }
+
   scores = score_samples(leg.steps, speeds, target_speeds, (winds, angles))
   Leg {
     wind_speed,
     wind_angle,
     wind_direction,
     speed,
-    score: scores.total(leg, Span { start: 0, end: leg.size }),
+    score: scores.total(Span { start: 0, end: leg.size }),
     scored_wind,
     parts: split_by_time(leg, scores),
     worst: worst_spell(leg.times[..leg.size], scores.lost_meters).map(spell => Spell {
       time: track.time_at(span.start + spell.start),
-      score: scores.total(leg, spell),
+      score: scores.total(spell),
     }),
   }
 }
@@ -169,25 +174,41 @@ simd fn score_samples(
   Scores { ms, meters, target_meters, lost_meters }
 }
 
-// The score from one of the leg's moments until another. A sample whose time is only partly between
-// them gives that share of its own.
-fn Scores.between(self, leg: Excerpt, from: F64, until: F64) -> Score {
-  times = leg.times
-  first = times.partition_point(time => time <= from) - 1
-  var ms = 0.0, meters = 0.0, target_meters = 0.0
-  for at in first..times.partition_point(time => time < until) {
-    inside = min(times[at + 1], until) - max(times[at], from)
-    share = inside / leg.steps[at]
-    ms += min(inside, @ms[at])
-    meters += share * @meters[at]
-    target_meters += share * @target_meters[at]
+fn Scores.total(self, span: Span) -> Score { @added_to(Score {}, span.start, span.end) }
+
+fn Scores.added_to(self, earlier: Score, start: Size, end: Size) -> Score {
+  require end <= @ms.size
+
+  var ms = F64(earlier.ms), meters = earlier.meters, target_meters = earlier.target_meters
+  for at in start..end {
+    ms += @ms[at]
+    meters += @meters[at]
+    target_meters += @target_meters[at]
   }
 
-  Score { ms: ms.to_int() else panic("times are whole milliseconds"), meters, target_meters }
+  Score { ms: whole_ms(ms), meters, target_meters }
 }
 
-fn Scores.total(self, leg: Excerpt, span: Span) -> Score {
-  @between(leg, leg.times[span.start], leg.times[span.end])
+fn whole_ms(ms: F64) -> Int { ms.to_int() else panic("times are whole milliseconds") }
+
+// The score from one of the leg's moments until a later one. The sample at each end may have only
+// some of its time between them.
+fn Scores.between(self, leg: Excerpt, from: F64, until: F64) -> Score {
+  first: Size = leg.times.partition_point(time => time <= from) - 1
+  last: Size = leg.times.partition_point(time => time < until) - 1
+  var score = @added_to(@share_of(leg, first, from, until), first + 1, last)
+  if last > first { score.add(@share_of(leg, last, from, until)) }
+  score
+}
+
+fn Scores.share_of(self, leg: Excerpt, at: Size, from: F64, until: F64) -> Score {
+  inside = min(leg.times[at + 1], until) - max(leg.times[at], from)
+  share = inside / leg.steps[at]
+  Score {
+    ms: whole_ms(min(inside, @ms[at])),
+    meters: share * @meters[at],
+    target_meters: share * @target_meters[at],
+  }
 }
 
 fn split_by_time(leg: Excerpt, scores: Scores) -> [Score; part_count] {
