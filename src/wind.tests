@@ -55,6 +55,39 @@ test "they agree where rounding matters most: a light wind on a fast boat that's
   expect_agreement(recorder.finish(), Rig { mast_height: 100.0 })
 }
 
+// Readings that are drawn freely almost never cancel, so these are worked back from the wind.
+test "they agree on a wind of a knot, under any motion that nearly hides it" (seed: u32) {
+  var rng = random.new(seed), recorder = Recorder.new()
+  rig = Rig { mast_height: 100.0, vane_offset: any_between(edit rng, -90.0, 90.0) }
+  swing = rig.mast_height / units.knot
+  for trial in 0..30 {
+    (speed, lean) = (any_between(edit rng, 0.0, 45.0), any_between(edit rng, -79.0, 79.0))
+    (roll, yaw) = (any_between(edit rng, -20.0, 20.0), any_between(edit rng, -7.0, 7.0))
+    (heading, angle) = (any_between(edit rng, 0.0, 360.0), (360.0 * rng.float()).to_radians())
+    tilt = F64(lean).to_radians()
+    ahead = 1.05 * angle.cos() + F64(speed) - swing * tilt.sin() * F64(yaw).to_radians()
+    across = 1.05 * angle.sin() * tilt.cos() + swing * F64(roll).to_radians()
+    for step in 0..3 {
+      seconds = F32(step - 1) / 20.0
+      reading = Reading {
+        speed,
+        heading: (heading + yaw * seconds).floor_mod(360.0),
+        lean: lean + roll * seconds,
+        wind_angle: F32(
+          units.signed_angle(across.atan2(ahead).to_degrees() + F64(rig.vane_offset))
+        ),
+        wind_speed: F32(across.hypot(ahead)),
+      }
+
+      recorder.push(10_000 * trial + 50 * step, reading, "seat")
+    }
+  }
+
+  track = recorder.finish()
+  expect plain_wind.solve(track, rig).speeds.count(knots => 1.0 <= knots <= 1.1) >= 30
+  expect_agreement(track, rig)
+}
+
 test "the fast wind is the real one, however the boat moves through it" (seed: u32) {
   var rng = random.new(seed)
   vane_offset = any_between(edit rng, -20.0, 20.0)
