@@ -59,7 +59,8 @@ pub simd fn measure_leg(
 
   // Each sample is scored against the table's target for its own breeze.
   claim before score_samples(_, _, given, _) {
-    last breeze_along returned breeze
+    last breeze_along(_, _, span) returned breeze
+      and given.size >= span.end - span.start
       and every at, target in given { targets.gives(breeze.0[at], breeze.1[at], target) }
   }
 

@@ -23,6 +23,7 @@ spec fn describes(entry: Entry, stretch: Stretch, track: Track) -> Bool {
   span = stretch.span
   entry.kind == stretch.kind
     and (entry.measure is :leg(_)) == (stretch.kind is :leg(_))
+    and (entry.measure is :turn(_)) == (stretch.kind is :turn(:tack | :gybe))
     and entry.samples == span.end - span.start
     and entry.ms == track.recorded_ms(span.start, span.end)
     and span.end <= track.size()
