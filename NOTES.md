@@ -2,9 +2,15 @@
 
 ## Open questions
 - **Is it the vane or the sailor?** One who points lower on one tack looks like a crooked vane, and that may be common among disabled sailors. We tell the two apart when six or more tacks in a steady wind allow it. Otherwise the vane gets the blame, the report says what it assumed, and the split between port and starboard is less sure than the overall score. "Pointed alike" means at the same true wind angle. It could mean the same angle at the masthead, which would suit a sailor who steers by the telltales, but would take a boat that's slower or leans more on one side for a crooked vane.
+- **How crooked can a vane be?** There's no limit, so legs at 45° that alternate with a tow 10° off the other bow pass for a beat, with a vane that's 13° off. A limit would refuse that, along with a vane that really is so crooked. One that's off by more than the close-hauled angle at the masthead, some 30°, shows no tacks and isn't corrected.
 - **How much steady sailing is "enough" to correct a vane?** The spec gives no number. We ask for two minutes close-hauled on each tack.
 - **What is the tolerance between fast and plain directions?** We chose 0.05°, in any wind of a knot or more. A calm has no direction to agree on.
 - **Should leeway and current be removed?** The spec's instruments measure neither, so they aren't. The wind is over the water, and its angle is from the bow.
+- **Should a slow change of course end a leg?** Under about 3° a second it doesn't, so a beat and a run with a gentle turn between them are one leg, and are compared as reaching. A leg could end once its course has drifted by 30°.
+- **Should quick tacks count?** A tack needs a leg on each side, so tacks under about 40 seconds apart are rejected, or three of them count as one. Each could be counted, but it would have no settled speed to be costed against.
+- **Should a tack's cost allow for a slower side?** It goes by the speed going in, so a tack onto the faster side can cost less than nothing. It could go by the mean of the speeds on both sides.
+- **What names the setup of a log with no `setup` column?** Its path as it was typed, so `mon/bench.csv` and `tue/bench.csv` are two setups. The bare name would join them, but would also join `bench/log.csv` and `sling/log.csv`.
+- **What happens at a change of setup?** The old one keeps the time up to the new one's first sample, at most 5 seconds, which could go to neither. A name that changes only in case counts as a change, so a tack at that moment is lost. It could be ignored.
 
 ## Rules that must always hold
 1. Each of my samples belongs to exactly one leg, turn or rejected stretch.
@@ -29,4 +35,5 @@
 - Sailing in a wind that has no target is left out of the scores, and its time is shown.
 - Each leg goes in one row of the like-for-like table, by the mean wind of its scored samples. Under 60° is upwind, and over 120° is downwind.
 - Setup names that differ only in case are one setup in the totals, but a change of case within a log still ends a leg.
+- A file that's named twice is refused, even by another path or a link. A copy of a log isn't noticed, and counts again.
 - A sample stands for the time until the next one, even across a change of setup. Before a gap, it stands for none.

@@ -35,8 +35,9 @@ The exit code is 1 for a log or a table that can't be used, and 2 for a wrong op
 named twice, a file that can't be read or output that can't be written.
 
 ## What it reads
-A **log** is one outing, as CSV with a header, and a sample at least every 5 seconds. The columns can
-be in any order, and others are ignored. A line that can't be read is skipped, and you're told.
+A **log** is one outing, as CSV in UTF-8 with a header, and a sample at least every 5 seconds. The
+columns can be in any order, and others are ignored. A line that can't be read is skipped, and you're
+told.
 
 | Column | Holds | Range |
 |-|-|-|
@@ -46,7 +47,7 @@ be in any order, and others are ignored. A line that can't be read is skipped, a
 | `lean` | degrees, positive to starboard | -80 to 80 |
 | `wind_angle` | degrees clockwise from the bow at the masthead, so port is -30 or 330 | -180 to 360 |
 | `wind_speed` | knots at the masthead | 0 to 100 |
-| `setup` | what's on trial. Without this column, it's the log's file name | |
+| `setup` | what's on trial. Without this column, it's the log's path, as you typed it | |
 
 The **targets** are a polar table like [examples/targets.csv](examples/targets.csv), with true wind
 speeds across, true wind angles down, and boat speeds in knots. Commas, semicolons or tabs can
@@ -105,10 +106,11 @@ records, and they mostly stop short of the printed text. These are the rules in 
      the verdict.
 5. **Credit.**
    - Proved: no stretch runs across a gap or a change of setup. Each gets its samples'
-     setup and recorded time. Adding a log to the totals gives each setup all of its own stretches,
-     once, and no others. Its scored time on each tack, and in each kind of conditions, adds up to
-     its whole.
-   - Only tested: measuring each leg and turn, adding each log once, and printing the tables.
+     setup and recorded time. Adding a log to the totals gives each setup all of its own legs, tacks
+     and rejected time, once, and no others. Its scored time on each tack, and in each kind of
+     conditions, adds up to its whole.
+   - Only tested: measuring each leg and turn, which tack and conditions a score is filed under,
+     adding each log once, and printing the tables.
 6. **Wind and targets.**
    - Proved: each sample of a leg gets exactly the target that a lookup gives for its averaged wind,
      and there's none beyond the table. One with no target is given no time and no distance.
