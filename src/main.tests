@@ -245,3 +245,114 @@ test "the report gives the correction that a steady wind showed, with its side" 
       == "Vane: corrected. It read 5.0° to starboard, by the steady wind, as the sailor pointed unevenly."
   })
 }
+
+// A log with a sample every `step` seconds, which repeats each line's readings until the next line.
+fn filled_in(step: Int, changes: Str) -> Text {
+  var text = "{header},setup\n", time = 0, readings = ""
+  for line in changes.lines() {
+    (start, some(next)) = line.cut(',') else panic("a line has a time and readings")
+    while start.to_int() != time {
+      text.add("{time},{readings}\n")
+      time += step
+    }
+
+    readings = next
+  }
+
+  text + "{time},{readings}\n"
+}
+
+// `expected` is the whole report but for its legend.
+fn expect_report(name: Str, log: Str, expected: Str) {
+  with_tool(() => {
+    write_file("polar", "angle/wind,6,16\n30,2.6,3.6\n45,3.6,4.6\n90,4.2,5.2\n180,3.1,4.6\n")
+    write_file("{name}", log)
+    expect report_on(name).replace("{outing_report.legend}\n", "") == expected
+  })
+}
+
+test "a weak side doesn't hide what a tack cost" with scenarios {
+  log = filled_in(1, """
+    0,4,334,0,33.31,13.10,bench
+    60,1,349.3,0,27.98,10.87,bench
+    61,1,4.7,0,13.95,10.97,bench
+    62,1,20,0,0.00,11.00,bench
+    63,1,35.3,0,-13.95,10.97,bench
+    64,1,50.7,0,-27.98,10.87,bench
+    65,1,66,0,-42.15,10.72,bench
+    66,3,66,0,-35.87,12.28,bench
+    126,1,50.7,0,-27.98,10.87,bench
+    127,1,35.3,0,-13.95,10.97,bench
+    128,1,20,0,0.00,11.00,bench
+    129,1,4.7,0,13.95,10.97,bench
+    130,1,349.3,0,27.98,10.87,bench
+    131,1,334,0,42.15,10.72,bench
+    132,4,334,0,33.31,13.10,bench
+    191,4,334,0,33.31,13.10,bench
+    """)
+
+  expect_report("sides.csv", log, """
+    == sides.csv ==
+    Samples: 192 (140 in legs, 42 in turns, 10 rejected)
+    Vane: not corrected. That takes 2:00 on each tack.
+          2 close-hauled tacks, with steady legs of 0:45 on port and 1:34 on starboard.
+
+    Setup: bench
+    Start     Time  Stretch                     Wind  Angle    Speed  Of target  Lost  Where
+    00:00:00  0:10  rejected: settling
+    00:00:10  0:47  starboard leg       10.0 kn 020°    46°  4.00 kn      99.8%   0 m  [..........]
+    00:00:57  0:21  tack                                                         10 m  4.0 kn down to 1.0, cost 5.6 s
+    00:01:18  0:45  port leg            10.0 kn 020°    46°  3.00 kn      74.9%  23 m  [##########] worst 74.7% at 00:01:18
+    00:02:03  0:21  tack                                                          5 m  3.0 kn down to 1.0, cost 3.0 s
+    00:02:24  0:47  starboard leg       10.0 kn 020°    46°  4.00 kn      99.7%   0 m  [..........]
+
+    == Setups, best first ==
+    Setup  Of target   Port  Starboard  Scored  No target  Rejected  Tacks  Each cost
+    bench      91.7%  74.9%      99.7%    2:19       0:00      0:10      2      4.3 s
+
+    Like for like               bench
+    upwind, 8 to 14 kn  91.7% in 2:19
+
+    Careful: these scores include logs whose vane wasn't corrected: sides.csv
+
+    """)
+}
+
+test "a gybe onto a weak side isn't charged for that side" with scenarios {
+  log = filled_in(1, """
+    0,4,230,0,132.99,6.84,bench
+    50,2.6,220,0,153.29,7.61,bench
+    51,2.6,210,0,166.53,7.45,bench
+    52,2.6,200,0,-180.00,7.40,bench
+    53,2.6,190,0,-166.53,7.45,bench
+    54,2.6,180,0,-153.29,7.61,bench
+    55,2.6,170,0,-140.48,7.86,bench
+    56,3.2,170,0,-137.52,7.40,bench
+    80,3.7,170,0,-134.77,7.04,bench
+    120,3.7,170,0,-134.77,7.04,bench
+    """)
+
+  expect_report("gybe.csv", log, """
+    == gybe.csv ==
+    Samples: 121 (92 in legs, 19 in turns, 10 rejected)
+    Vane: not corrected. That takes 2:00 on each tack.
+          0 close-hauled tacks, with steady legs of 0:00 on port and 0:00 on starboard.
+
+    Setup: bench
+    Start     Time  Stretch                     Wind  Angle    Speed  Of target  Lost  Where
+    00:00:00  0:10  rejected: settling
+    00:00:10  0:38  starboard leg       10.0 kn 020°   150°  4.00 kn     100.0%   0 m  [..........]
+    00:00:48  0:19  gybe                                                          5 m  4.0 kn down to 2.6, cost 2.8 s
+    00:01:07  0:53  port leg            10.0 kn 020°   150°  3.58 kn      89.4%  12 m  [###-------] worst 80.0% at 00:01:07
+
+    == Setups, best first ==
+    Setup  Of target   Port  Starboard  Scored  No target  Rejected  Tacks  Each cost
+    bench      93.9%  89.4%     100.0%    1:31       0:00      0:10      0          -
+
+    Like for like                 bench
+    downwind, 8 to 14 kn  93.9% in 1:31
+
+    Careful: these scores include logs whose vane wasn't corrected: gybe.csv
+
+    """)
+}
