@@ -1,5 +1,8 @@
+import arrays
 import random
 import ./analysis { analyze }
+import ./log_file { LogFile }
+import ./outing
 import ./plain_analysis
 import ./simulator { Boat, mast_height }
 import ./units { degrees_apart }
@@ -86,6 +89,37 @@ test "a tack that's a quarter slower for eight seconds costs two" {
   loss = measure_turn(boat.track(), Span { start: 0, end: 38 }, Span { start: 38, end: 60 })
   expect loss.entry_speed == 4.0 and loss.lowest_speed == 2.0
   expect is_near(loss.lost_seconds, 2.0) and is_near(loss.lost_meters, 4.116)
+}
+
+test "a turn is charged against both sides alike, and only their nearest 15 seconds" (seed: u32) {
+  var rng = random.new(seed)
+  var boat = Boat { angle: [45.0, 150.0][rng.below(2)], step_ms: [250, 1000, 3000][rng.below(3)] }
+  boat.hold(60)
+  boat.turn_to(if boat.angle < 90.0 { -45.0 } else { 210.0 })
+  boat.hold(60)
+  turn = analyze(boat.track(), mast_height).stretches[2].span
+  (start, end) = (boat.poses[turn.start].time, boat.poses[turn.end].time)
+
+  [earlier, going_in, during, coming_out, later] = arrays.map([0; 5], _ => 1.0 + 5.0 * rng.float())
+  for edit pose in boat.poses {
+    pose.speed = if pose.time < start {
+      if pose.time < start - 15_000 { earlier } else { going_in }
+    } else if pose.time >= end {
+      if pose.time >= end + 15_000 { later } else { coming_out }
+    } else {
+      during
+    }
+  }
+
+  log = LogFile { track: boat.track(), skipped: Map() }
+  :turn(loss) = outing.review("log", log, mast_height, targets.parse(polar)).entries[2].measure
+    else panic("the speeds don't move the turn")
+
+  // The boat falls behind one that held the middle speed, which takes this long to cover the gap.
+  (middle, seconds) = ((going_in + coming_out) / 2.0, F64(end - start) / 1000.0)
+  expect is_near(loss.lost_meters, (middle - during) * knot * seconds)
+  expect is_near(loss.lost_seconds, loss.lost_meters / (middle * knot))
+  expect is_near(loss.entry_speed, going_in) and is_near(loss.lowest_speed, during)
 }
 
 fn plain_total(scores: [Score]) -> Score {
