@@ -8,7 +8,6 @@
 - **Should leeway and current be removed?** The spec's instruments measure neither, so they aren't. The wind is over the water, and its angle is from the bow.
 - **Should a slow change of course end a leg?** Under about 3° a second it doesn't, so a beat and a run with a gentle turn between them are one leg, and are compared as reaching. A leg could end once its course has drifted by 30°.
 - **Should quick tacks count?** A tack needs a leg on each side, so tacks under about 40 seconds apart are rejected, or three of them count as one. Each could be counted, but it would have no settled speed to be costed against.
-- **Should a tack's cost allow for a slower side?** It goes by the speed going in, so a tack onto the faster side can cost less than nothing. It could go by the mean of the speeds on both sides.
 - **What names the setup of a log with no `setup` column?** Its path as it was typed, so `mon/bench.csv` and `tue/bench.csv` are two setups. The bare name would join them, but would also join `bench/log.csv` and `sling/log.csv`.
 - **What happens at a change of setup?** The old one keeps the time up to the new one's first sample, at most 5 seconds, which could go to neither. A name that changes only in case counts as a change, so a tack at that moment is lost. It could be ignored.
 
@@ -31,7 +30,7 @@
 - A turn is all that lies between two legs, even a stall, if the tack changes or the heading changes by 30°. It lasts at most 90 seconds, with no gap or change of setup.
 - Each log gets its own vane correction. Only legs beside a tack through 40° to 120° count toward it. They're found before the correction, so their times can differ from those of the listed legs. A correction is withdrawn unless it leaves two minutes of legs beside tacks on each tack.
 - A correction also takes two such tacks, and more than two thirds of them have to be within 3° of their median.
-- A turn's entry speed is the mean of the 15 seconds before it. A course change has no cost.
+- A tack or a gybe is costed against the mean of two speeds: the mean of the 15 seconds before it, and that of the next leg's first 15. "4.0 kn down to 1.0" begins with the first of them. A negative cost is shown as it is. A course change has no cost.
 - Sailing in a wind that has no target is left out of the scores, and its time is shown.
 - Each leg goes in one row of the like-for-like table, by the mean wind of its scored samples. Under 60° is upwind, and over 120° is downwind.
 - Setup names that differ only in case are one setup in the totals, but a change of case within a log still ends a leg.

@@ -13,18 +13,19 @@ Here is part of their report:
 
     Start     Time  Stretch                     Wind  Angle    Speed  Of target  Lost  Where
     10:03:33  1:22  starboard leg       11.7 kn 358°    45°  3.95 kn      92.9%  13 m  [------##-.] worst 80.7% at 10:04:26
-    10:04:55  0:23  tack                                                         15 m  4.0 kn down to 0.4, cost 7.5 s
+    10:04:55  0:23  tack                                                         14 m  4.0 kn down to 0.4, cost 7.2 s
     10:05:18  1:20  port leg            11.6 kn 358°    45°  3.79 kn      88.8%  20 m  [######-###] worst 87.3% at 10:05:36
 
     == Setups, best first ==
     Setup                Of target   Port  Starboard  Scored  No target  Rejected  Tacks  Each cost
-    bucket and joystick      98.0%  97.0%      99.3%    6:03       0:00      0:10      3      2.5 s
+    bucket and joystick      98.0%  97.0%      99.3%    6:03       0:00      0:10      3      2.3 s
     bench and tiller         90.4%  87.1%      93.6%    5:23       0:00      0:10      3      4.6 s
 
 - **Of target** is the distance sailed on legs, as a share of what the targets give for that wind.
 - **Where** draws a leg in tenths: `.` is at least 97% of target, `-` at least 90%, and `#` less.
   Then come the ten seconds that lost the most.
-- A tack's or gybe's **cost** compares it with carrying on at the speed that the boat went in with.
+- A tack's or gybe's **cost** compares it with carrying on at the mean of the speeds going in and
+  coming out.
 - A last table compares the setups in like winds and on like courses.
 
 To get each sample's true wind as CSV, with the leg, turn or rejected stretch that it's in:

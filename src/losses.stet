@@ -1,5 +1,5 @@
-// Measures where speed was lost: on a leg against the targets, and in a turn against the speed
-// that the boat went in with.
+// Measures where speed was lost: on a leg against the targets, and in a turn against the speeds
+// on either side of it.
 import ./excerpt { Excerpt }
 import ./fast_trig
 import ./rows
@@ -11,8 +11,8 @@ import ./wind { Wind }
 import ./window { window_size }
 
 const worst_spell_ms = 10_000
-const margin_meters = 0.001  // keeps rounding from choosing among equal spells
-const entry_ms = 15_000
+const margin_meters = 0.001    // keeps rounding from choosing among equal spells
+const beside_turn_ms = 15_000  // how much of each leg gives a turn's speed going in or coming out
 const part_count = 10
 const direction_error = 0.0005  // in degrees, which is several times what single precision can cost
 
@@ -248,19 +248,29 @@ fn worst_spell(times: [F64], losses: [F64]) -> Span? {
 
 pub data TurnLoss { entry_speed: F64, lowest_speed: F64, lost_meters: F64, lost_seconds: F64 }
 
-pub fn measure_turn(track: Track, leg_before: Span, span: Span) -> TurnLoss {
-  // So the speed going in is the same setup's, from just before.
-  proved require leg_before.end == span.start and track.is_unbroken(leg_before.start, span.end)
+// The loss is against the mean of both sides' speeds, so that a weak side doesn't hide it.
+pub fn measure_turn(track: Track, leg_before: Span, span: Span, leg_after: Span) -> TurnLoss {
+  // So the speeds going in and coming out are the same setup's, from just before and just after.
+  proved require leg_before.end == span.start and span.end == leg_after.start
+  proved require track.is_unbroken(leg_before.start, leg_after.end)
 
-  (entry, turn) =
-    (Excerpt.new(track, track.closing(leg_before, entry_ms)), Excerpt.new(track, span))
-  (entry_speeds, speeds) = (entry.readings(:speed), turn.readings(:speed))
-  entry_speed = entry.mean(at => entry_speeds[at])
-  lost_knots = entry_speed - turn.mean(at => speeds[at])
+  entry_speed = mean_speed(track, track.closing(leg_before, beside_turn_ms))
+  exit_speed = mean_speed(track, track.opening(leg_after, beside_turn_ms))
+  usual_speed = (entry_speed + exit_speed) / 2.0
+
+  turn = Excerpt.new(track, span)
+  speeds = turn.readings(:speed)
+  lost_knots = usual_speed - turn.mean(at => speeds[at])
   TurnLoss {
     entry_speed,
     lowest_speed: speeds[..turn.size].min() else panic("a span is never empty"),
     lost_meters: track.seconds(span) * lost_knots * knot,
-    lost_seconds: track.seconds(span) * lost_knots / entry_speed,
+    lost_seconds: track.seconds(span) * lost_knots / usual_speed,
   }
+}
+
+fn mean_speed(track: Track, span: Span) -> F64 {
+  sailing = Excerpt.new(track, span)
+  speeds = sailing.readings(:speed)
+  sailing.mean(at => speeds[at])
 }

@@ -86,7 +86,8 @@ test "a tack that's a quarter slower for eight seconds costs two" {
   boat.hold(20)
   boat.speed = 4.0
   boat.beat(legs: 2, seconds: 20)
-  loss = measure_turn(boat.track(), Span { start: 0, end: 38 }, Span { start: 38, end: 60 })
+  (before, after) = (Span { start: 0, end: 38 }, Span { start: 60, end: 68 })
+  loss = measure_turn(boat.track(), before, Span { start: 38, end: 60 }, after)
   expect loss.entry_speed == 4.0 and loss.lowest_speed == 2.0
   expect is_near(loss.lost_seconds, 2.0) and is_near(loss.lost_meters, 4.116)
 }

@@ -77,6 +77,18 @@ test "the report shows the vane, and where speed was lost" with scenarios {
   })
 }
 
+test "a tack that gains ground is shown with its negative cost" with scenarios {
+  var boat = Boat { speed: 3.0 }
+  boat.hold(60)
+  boat.speed = 4.0
+  boat.turn_to(-45.0, slowing: 0.3)
+  boat.hold(60)
+  with_tool(() => {
+    write_file("log", boat.log_text())
+    expect report_on("log").lines()[9].ends_with("-2 m  3.0 kn down to 2.8, cost -1.3 s")
+  })
+}
+
 test "a slow logger's short leg isn't marked as having no target" with scenarios {
   var boat = Boat { step_ms: 5000 }
   boat.hold(40)

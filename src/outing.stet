@@ -62,7 +62,10 @@ pub fn review(name: Str, log: LogFile, mast_height: MastHeight, targets: Targets
     span = stretch.span
     measure: Measure = match stretch.kind {
       :leg(_) => :leg(Box.of(losses.measure_leg(track, edit smoother, targets, span)))
-      :turn(:tack | :gybe) => :turn(losses.measure_turn(track, found.stretches[at - 1].span, span))
+      :turn(:tack | :gybe) => {
+        (before, after) = (found.stretches[at - 1].span, found.stretches[at + 1].span)
+        :turn(losses.measure_turn(track, before, span, after))
+      }
       :turn(:course_change) | :rejected(_) => :unmeasured
     }
 
