@@ -1,5 +1,5 @@
 import ./plain_analysis
-import ./simulator { Boat, any_outing, mast_height }
+import ./simulator { Boat, any_cruise, any_outing, mast_height }
 import ./stretch { Reason }
 import ./units { signed_angle }
 import ./recorder { Recorder }
@@ -144,6 +144,16 @@ test "no leg has a sample that's unfit or on the other tack, or starts unsettled
   }
 }
 
+test "no leg holds both upwind and downwind sailing" (seed: u32, is_strict: Bool) {
+  (track, rig) = (any_cruise(seed).track(), Rig { mast_height })
+  breeze = plain_analysis.breeze_of(track, rig)
+  for stretch in divide(track, rig, if is_strict { 20.0 } else { 0.0 }) {
+    if stretch.kind is not :leg(_) { continue }
+    angles = breeze.angles[stretch.span.start..stretch.span.end]
+    expect angles.all(angle => angle.abs() >= 60.0) or angles.all(angle => angle.abs() <= 120.0)
+  }
+}
+
 fn expect_plain_stretches(track: Track, closest_angle: F64, job_size: Size) {
   rig = Rig { mast_height }
   breeze = plain_analysis.breeze_of(track, rig)
@@ -158,6 +168,14 @@ test "any outing gets the plain stretches, in jobs of any size" (
 ) {
   expect_plain_stretches(
     any_outing(seed).track(),
+    if is_strict { 20.0 } else { 0.0 },
+    1030 - 4 * Int(size),
+  )
+}
+
+test "any slow steering gets the plain stretches" (seed: u32, size: u8, is_strict: Bool) {
+  expect_plain_stretches(
+    any_cruise(seed).track(),
     if is_strict { 20.0 } else { 0.0 },
     1030 - 4 * Int(size),
   )

@@ -15,6 +15,7 @@ const no_go_degrees = 20.0       // No boat sails closer to the wind than this.
 const dead_run_degrees = 170.0   // Past this, the wind is on neither side.
 const max_steady_degrees = 15.0  // of change in the course
 const min_course_change_degrees = 30.0
+const max_drift_degrees = 30.0
 
 const settling_ms = 10_000
 const min_leg_ms = 20_000
@@ -133,7 +134,7 @@ pub fn moving_means(track: Columns, values: [F64], back_ms: Size, ahead_ms: Size
 // `closest_angle` is how near the wind a leg may point.
 pub fn divide(track: Columns, breeze: Breeze, closest_angle: F64 = no_go_degrees) -> List<Stretch> {
   var kinds = judge_samples(track, breeze, closest_angle)
-  legs = settle_legs(track, edit kinds)
+  legs = settle_legs(track, breeze, edit kinds)
 
   // A turn takes all that's between two legs, so a tack that stalls still counts as a tack.
   for at in 1..legs.size {
@@ -178,23 +179,32 @@ pub fn judge_samples(track: Columns, breeze: Breeze, closest_angle: F64) -> List
 }
 
 // Rejects the start of each steady run, while the boat gets back up to speed, and all of a run that
-// leaves too little for a leg. Returns the legs.
-fn settle_legs(track: Columns, edit kinds: [Kind]) -> List<Stretch> {
+// leaves too little for a leg. A run starts afresh where the wind has drifted. Returns the legs.
+fn settle_legs(track: Columns, breeze: Breeze, edit kinds: [Kind]) -> List<Stretch> {
   runs = group(track, kinds).filter(run => run.kind is :leg(_))
   var legs = List<Stretch>()
   for run in runs {
-    var settled: Size = run.span.start + 1
-    while settled < run.span.end
-        and track.times[settled] - track.times[run.span.start] < settling_ms {
-      settled += 1
-    }
+    var start = run.span.start
+    while start < run.span.end {
+      var settled: Size = start + 1
+      while settled < run.span.end and track.times[settled] - track.times[start] < settling_ms {
+        settled += 1
+      }
 
-    if settled < run.span.end
-        and track.times[run.span.end - 1] - track.times[settled] >= min_leg_ms {
-      kinds[run.span.start..settled].fill(:rejected(:settling))
-      legs.push(Stretch { span: Span { start: settled, end: run.span.end }, kind: run.kind })
-    } else {
-      kinds[run.span.start..run.span.end].fill(:rejected(:too_short))
+      var end = settled
+      while end < run.span.end
+          and (breeze.angles[end].abs() - breeze.angles[settled].abs()).abs() <= max_drift_degrees {
+        end += 1
+      }
+
+      if settled < end and track.times[end - 1] - track.times[settled] >= min_leg_ms {
+        kinds[start..settled].fill(:rejected(:settling))
+        legs.push(Stretch { span: Span { start: settled, end }, kind: run.kind })
+      } else {
+        kinds[start..end].fill(:rejected(:too_short))
+      }
+
+      start = end
     }
   }
 

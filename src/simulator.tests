@@ -207,3 +207,26 @@ pub fn any_outing(seed: u32) -> Boat {
 
   boat
 }
+
+// A few minutes of slow steering on one tack, in a wind that swings slowly too.
+pub fn any_cruise(seed: u32) -> Boat {
+  var rng = random.new(seed)
+  (side, swing) = ([1.0, -1.0][rng.below(2)], 25.0 * rng.float().powi(2))
+  var boat = Boat {
+    angle: 45.0 * side,
+    wind_from: 360.0 * rng.float(),
+    noise: rng.float(),
+    step_ms: [200, 1000, 3000][rng.below(3)],
+  }
+
+  for _ in 0..3 {
+    boat.hold(rng.below(60))
+    angle = side * (10.0 + 180.0 * rng.float())
+    seconds = (angle - boat.angle).abs() / (0.8 + 1.2 * rng.float())
+    boat.turn_to(angle, seconds.to_int_clamped(0, 300), slowing: 0.0)
+  }
+
+  for edit pose in boat.poses { pose.wind_from += swing * (F64(pose.time) / 20_000.0).sin() }
+
+  boat
+}
