@@ -6,7 +6,6 @@
 - **How much steady sailing is "enough" to correct a vane?** The spec gives no number. We ask for two minutes close-hauled on each tack.
 - **What is the tolerance between fast and plain directions?** We chose 0.05°, in any wind of a knot or more. A calm has no direction to agree on.
 - **Should leeway and current be removed?** The spec's instruments measure neither, so they aren't. The wind is over the water, and its angle is from the bow.
-- **Should a slow change of course end a leg?** Under about 3° a second it doesn't, so a beat and a run with a gentle turn between them are one leg, and are compared as reaching. A leg could end once its course has drifted by 30°.
 - **Should quick tacks count?** A tack needs a leg on each side, so tacks under about 40 seconds apart are rejected, or three of them count as one. Each could be counted, but it would have no settled speed to be costed against.
 - **What names the setup of a log with no `setup` column?** Its path as it was typed, so `mon/bench.csv` and `tue/bench.csv` are two setups. The bare name would join them, but would also join `bench/log.csv` and `sling/log.csv`.
 - **What happens at a change of setup?** The old one keeps the time up to the new one's first sample, at most 5 seconds, which could go to neither. A name that changes only in case counts as a change, so a tack at that moment is lost. It could be ignored.
@@ -18,6 +17,7 @@
 4. The wind that I'm shown doesn't depend on how my boat moved through it.
 5. No setup gets the credit for another's sailing, or for time when nothing was recorded.
 6. A windier day doesn't make a setup look better, and no target is made up beyond my table.
+7. No leg of mine holds both upwind and downwind sailing.
 
 ## Other rules
 - A line that can't be read, or repeats the last sample's millisecond, isn't a sample, and doesn't end a leg by itself.
@@ -26,6 +26,7 @@
 - Legs are found and scored by the wind averaged over 5 seconds each way. `samples` prints it unaveraged.
 - A sample is rejected for a blank setup, over 45° of lean, a speed under 0.5 knots, a wind under 2 knots or within 20° of the bow, or over 15° between the mean headings of the 5 seconds before and after.
 - A leg starts after 10 steady seconds of settling, and lasts at least 20 more.
+- A leg ends before the first sample whose averaged wind angle, on either side, is more than 30° from its first sample's. If that leaves under 20 seconds, it's too short, along with its settling. Either way, settling starts again at that sample. The vane's legs end like this too.
 - Within 10° of a dead run, the boat stays on the tack that it had.
 - A turn is all that lies between two legs, even a stall, if the tack changes or the heading changes by 30°. It lasts at most 90 seconds, with no gap or change of setup.
 - Each log gets its own vane correction. Only legs beside a tack through 40° to 120° count toward it. They're found before the correction, so their times can differ from those of the listed legs. A correction is withdrawn unless it leaves two minutes of legs beside tacks on each tack.

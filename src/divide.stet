@@ -2,7 +2,9 @@
 part proofs/divide
 
 import parallel
+import ./drift { drift_end }
 import ./judge { Mark, are_in_order, judged_kind, last_tack }
+import ./smoothing { Smoother }
 import ./stretch {
   Change, Kind, Stretch, Tack, Turn, are_in_sequence, are_unbroken, are_whole, change_end,
   change_for, covers, group, have_given_kinds, have_long_legs, have_turns_between_legs,
@@ -49,7 +51,7 @@ pub fn divide(
   claim have_long_legs(result, track) and have_turns_between_legs(result, track)
   claim follow_marks(result, judge_track(track, rig, closest_angle, job_size))
 
-  var divider = Divider {}
+  var divider = Divider { smoother: Smoother.new(rig) }
   marks = judge_track(track, rig, closest_angle, job_size)
   for number, mark in marks {
     invariant divider.has_reached(track, divider.run_start)
@@ -84,6 +86,7 @@ fn judge_track(track: Track, rig: Rig, closest_angle: F64, job_size: Size) -> Li
 
 // Takes the marks in order. A run is the samples that were all judged alike.
 type Divider {
+  smoother: Smoother,
   run_start: Size = 0,
   run_kind: Kind = :rejected(:unsteady),  // No sample is fit for a leg until a mark says so.
   tack: Tack = :starboard,
@@ -121,25 +124,34 @@ fn Divider.end_run(edit self, track: Track, end: Size) {
   var start = @run_start
   while start < end {
     unbroken = Span { start, end: min(end, track.unbroken_end(start)) }
-    @settle(track, unbroken)
-    start = unbroken.end
+    start = @settle(track, unbroken)
   }
 }
 
 // Rejects the start of some steady sailing, while the boat gets back up to speed, or all of it if
-// that leaves too little for a leg.
-fn Divider.settle(edit self, track: Track, steady: Span) {
+// that leaves too little for a leg. It stops where the wind has drifted, and returns how far it
+// got.
+fn Divider.settle(edit self, track: Track, steady: Span) -> Size {
   proved require @has_reached(track, steady.start) and track.is_unbroken(steady.start, steady.end)
   proved require @run_kind is :leg(_)
-  claim @has_reached(track, steady.end) and adds_run(self, old self, steady.start, steady.end)
+  claim steady.start < result <= steady.end
+  claim @has_reached(track, result) and adds_run(self, old self, steady.start, result)
 
-  (settled, end) = (track.opening(steady, settling_ms).end, steady.end)
+  settled = track.opening(steady, settling_ms).end
+  end = if settled < steady.end {
+    drift_end(track, edit @smoother, Span { start: settled, end: steady.end })
+  } else {
+    steady.end
+  }
+
   if settled < end and track.time_at(end - 1) - track.time_at(settled) >= min_leg_ms {
     @changes.push(Change { at: steady.start, kind: :rejected(:settling) })
     @add_leg(track, Stretch { span: Span { start: settled, end }, kind: @run_kind })
   } else {
     @changes.push(Change { at: steady.start, kind: :rejected(:too_short) })
   }
+
+  end
 }
 
 // A turn takes all that's between two legs, so a tack that stalls still counts as a tack.

@@ -60,6 +60,28 @@ test "a pause, a change of setup or a long rest between two legs isn't a turn" {
   expect kinds_of(boat).filter(kind => kind is not :rejected(_)) == [:leg(:starboard), :leg(:port)]
 }
 
+test "a leg that drifts within 20 seconds is too short, and the next one settles afresh" {
+  var boat = Boat {}
+  boat.hold(100)
+  (shift_at, is_leg) = each((27, false), (28, true))
+  for edit pose in boat.poses[shift_at..] { pose.wind_from = 40.0 }
+
+  // The averaged wind has gone 30° round three seconds after the shift.
+  (drifted, settled) = (shift_at + 3, shift_at + 13)
+  stretches = stretches_of(boat.track())
+  expect stretches.last_items(2) == [
+    Stretch { span: Span { start: drifted, end: settled }, kind: :rejected(:settling) },
+    Stretch { span: Span { start: settled, end: 100 }, kind: :leg(:starboard) },
+  ]
+
+  kinds = stretches[..stretches.size - 2].map(each => each.kind)
+  expect if is_leg {
+    kinds == [:rejected(:settling), :leg(:starboard)]
+  } else {
+    kinds == [:rejected(:too_short)]
+  }
+}
+
 test "a dead run is one leg, though the vane swings from side to side" {
   var boat = Boat { angle: 180.0, noise: 1.0 }
   boat.hold(200)

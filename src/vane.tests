@@ -117,6 +117,16 @@ test "a sailor who keeps luffing on port has no steady sailing there, and gets n
   expect found.vane.verdict == :too_little_sailing and found.vane.port_ms == 0
 }
 
+test "a beat counts toward the vane, though it ends by bearing away gently" {
+  var boat = Boat { vane_offset: 6.0 }
+  boat.beat(legs: 3, seconds: 150)
+  boat.turn_to(150.0, seconds: 80, slowing: 0.0)
+  boat.hold(300)
+  found = vane_of(boat)
+  expect found.tack_count == 2 and found.starboard_ms < 330_000
+  expect found.verdict is :corrected(offset, :symmetry) and degrees_apart(offset, 6.0) < 0.5
+}
+
 test "a single tack has nothing to be checked against" {
   var boat = Boat { vane_offset: 6.0 }
   boat.beat(legs: 2, seconds: 200)
