@@ -2,7 +2,7 @@
 part proofs/divide
 
 import parallel
-import ./drift { drift_end }
+import ./drift { Sweep, drift_end }
 import ./judge { Mark, are_in_order, judged_kind, last_tack }
 import ./smoothing { Smoother }
 import ./stretch {
@@ -89,6 +89,7 @@ type Divider {
   smoother: Smoother,
   run_start: Size = 0,
   run_kind: Kind = :rejected(:unsteady),  // No sample is fit for a leg until a mark says so.
+  run_sweep: Sweep = Sweep {},
   tack: Tack = :starboard,
   crossings: List<Size> = [],  // the samples at which the wind crossed the bow
   legs: List<Stretch> = [],
@@ -107,8 +108,10 @@ fn Divider.add(edit self, track: Track, mark: Mark, earlier: ProofOnly<List<Mark
   kind: Kind = if mark.reason is some(why) { :rejected(why) } else { :leg(@tack) }
   if kind != @run_kind {
     @end_run(track, mark.at)
-    (@run_start, @run_kind) = (mark.at, kind)
+    (@run_start, @run_kind, @run_sweep) = (mark.at, kind, Sweep {})
   }
+
+  @run_sweep.add(mark.sweep)
 }
 
 fn Divider.end_run(edit self, track: Track, end: Size) {
@@ -138,7 +141,7 @@ fn Divider.settle(edit self, track: Track, steady: Span) -> Size {
   claim @has_reached(track, result) and adds_run(self, old self, steady.start, result)
 
   settled = track.opening(steady, settling_ms).end
-  end = if settled < steady.end {
+  end = if settled < steady.end and @run_sweep.allows_drift() {
     drift_end(track, edit @smoother, Span { start: settled, end: steady.end })
   } else {
     steady.end

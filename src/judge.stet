@@ -1,5 +1,6 @@
 // Decides whether each sample is fit for a leg, and which side the wind is on.
 import masks
+import ./drift { Sweep }
 import ./screen
 import ./smoothing { Smoother }
 import ./stretch { Kind, Reason, Tack }
@@ -19,6 +20,7 @@ pub data Mark {
   reason: Reason?,  // none if it's fit for a leg
   tack: Tack?,      // none if the boat stays on the tack that it had
   has_crossed_bow: Bool,
+  sweep: Sweep,  // of the samples up to the next mark, if they're fit for a leg
 }
 
 // The marks are on samples from `start` up to `end`, and each is later than the one before.
@@ -51,8 +53,8 @@ pub fn marks_in(track: Track, rig: Rig, closest_angle: F64, span: Span) -> List<
       invariant span.start <= start <= end and are_in_order(judge.marks, span.start, start)
 
       judge.look_closely(track, start, steady.span.start)
-      at = steady.span.start
-      judge.marks.push(Mark { at, reason: none, tack: steady.tack, has_crossed_bow: false })
+      (at, tack, sweep) = (steady.span.start, steady.tack, steady.sweep)
+      judge.marks.push(Mark { at, reason: none, tack, has_crossed_bow: false, sweep })
       start = steady.span.end
     }
 
@@ -122,14 +124,16 @@ fn Judge.advance(edit self, track: Track, span: Span, lead: Size) {
       changes = masks.clear_first_set_bit(changes)
       spec next = item + 1
 
-      mark = @mark(track, span.start, item, has_setup)
+      alike = min(64 * block + masks.first_set_bit(changes), size)
+      mark = @mark(track, span.start, item, alike, has_setup)
       is_repeat = @marks.last() is some(last) and mark == Mark { ..last, at: mark.at }
       if mark.has_crossed_bow or not is_repeat { @marks.push(mark) }
     }
   }
 }
 
-fn Judge.mark(self, track: Track, start: Size, item: Size, has_setup: Bool) -> Mark {
+// The samples from `item` up to `alike` are judged the same.
+fn Judge.mark(self, track: Track, start: Size, item: Size, alike: Size, has_setup: Bool) -> Mark {
   breeze = @smoother.breeze
   angle = breeze.angles[item]
   reason: Reason? = if not has_setup {
@@ -155,6 +159,7 @@ fn Judge.mark(self, track: Track, start: Size, item: Size, has_setup: Bool) -> M
     reason,
     tack: if not has_side { none } else if angle < 0.0 { :port } else { :starboard },
     has_crossed_bow: (from < 0.0) != (angle < 0.0) and (angle - from).abs() < 180.0,
+    sweep: if reason is none { Sweep.of(breeze.angles[item..alike]) } else { Sweep {} },
   }
 }
 

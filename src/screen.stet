@@ -3,6 +3,8 @@
 // every average nearby, and it vouches for a sample only if all that's in those bounds is judged
 // alike. So it saves work, but never changes an answer.
 import masks
+import ./drift { Sweep }
+import ./fast_trig
 import ./judge { dead_run_degrees, max_lean, max_steady_degrees, min_boat_speed, min_wind_speed }
 import ./rows { lanes }
 import ./smoothing { reach_ms }
@@ -13,7 +15,7 @@ import ./window { Window }
 
 // Samples that are all fit for a leg, with the wind on one side, or on neither if `tack` is none.
 // The same is true of the sample before them.
-pub data Steady { span: Span, tack: Tack? }
+pub data Steady { span: Span, tack: Tack?, sweep: Sweep }
 
 // The spans lie from `start` up to `end`, and each ends before the next starts.
 pub spec fn are_apart(found: [Steady], start: Int, end: Int) -> Bool {
@@ -197,8 +199,9 @@ simd fn vouch(
     span = Span { start: start + row * lanes, end: start + end * lanes }
     if edit found.last() is some(last) and last.span.end == span.start and last.tack == tack {
       last.span = Span { start: last.span.start, end: span.end }
+      last.sweep.add(wind.sweep())
     } else {
-      found.push(Steady { span, tack })
+      found.push(Steady { span, tack, sweep: wind.sweep() })
     }
   }
 
@@ -207,6 +210,13 @@ simd fn vouch(
 
 // Every breeze, as it's seen from the boat's mean course, is within `radius` knots of this one.
 data Disk { ahead: F32, starboard: F32, radius: F32 }
+
+// The angles of its two tangents. It doesn't hold a calm.
+inline fn Disk.sweep(self) -> Sweep {
+  tangent = (@ahead * @ahead + @starboard * @starboard - @radius * @radius).sqrt()
+  (middle, spread) = (fast_trig.atan2(@starboard.abs(), @ahead), fast_trig.atan2(@radius, tangent))
+  Sweep.between(middle - spread, middle + spread)
+}
 
 // Bounds averages that have `fewest` samples or more in each half. Returns none unless they're all
 // steady, and none is calm.

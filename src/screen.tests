@@ -15,6 +15,7 @@ fn expect_plainly_steady(track: Track, closest_angle: F64) -> Int {
     for at in steady.span.start - 1..steady.span.end {
       expect kinds[at] is :leg(tack)
         and steady.tack == if angles[at].abs() < 170.0 { some(tack) } else { none }
+      expect F64(steady.sweep.least) <= angles[at].abs() <= F64(steady.sweep.most)
     }
   }
 
