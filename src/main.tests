@@ -568,3 +568,91 @@ test "samples shows a gentle bear-away on port as a course change" with scenario
     }
   })
 }
+
+test "three quick tacks aren't charged as one" with scenarios {
+  log = filled_in(2, """
+    0,3.8,334,0,33.80,12.93,bench
+    60,2,20,0,0.00,12.00,bench
+    62,2,66,0,-38.80,11.48,bench
+    64,3.8,66,0,-33.80,12.93,bench
+    124,2,20,0,0.00,12.00,bench
+    126,2,334,0,38.80,11.48,bench
+    128,3.8,334,0,33.80,12.93,bench
+    148,2,20,0,0.00,12.00,bench
+    150,2,66,0,-38.80,11.48,bench
+    152,3.8,66,0,-33.80,12.93,bench
+    172,2,20,0,0.00,12.00,bench
+    174,2,334,0,38.80,11.48,bench
+    176,3.8,334,0,33.80,12.93,bench
+    234,3.8,334,0,33.80,12.93,bench
+    """)
+
+  expect_report("quick.csv", log, """
+    == quick.csv ==
+    Samples: 118 (69 in legs, 10 in turns, 39 rejected)
+    Vane: not corrected. That takes 2:00 on each tack.
+          1 close-hauled tack, with steady legs of 0:44 on port and 0:46 on starboard.
+
+    Setup: bench
+    Start     Time  Stretch                      Wind  Angle    Speed  Of target  Lost  Where
+    00:00:00  0:10  rejected: settling
+    00:00:10  0:46  starboard leg        10.0 kn 020°    46°  3.80 kn      94.7%   5 m  [----------] worst 94.7% at 00:00:10
+    00:00:56  0:20  tack                                                           4 m  3.8 kn down to 2.0, cost 1.9 s
+    00:01:16  0:44  port leg             10.0 kn 020°    46°  3.80 kn      94.7%   5 m  [----------] worst 94.7% at 00:01:16
+    00:02:00  0:10  rejected: unsteady
+    00:02:10  0:14  rejected: too short
+    00:02:24  0:10  rejected: unsteady
+    00:02:34  0:14  rejected: too short
+    00:02:48  0:10  rejected: unsteady
+    00:02:58  0:10  rejected: settling
+    00:03:08  0:46  starboard leg        10.0 kn 020°    46°  3.80 kn      94.7%   5 m  [----------] worst 94.7% at 00:03:08
+
+    == Setups, best first ==
+    Setup  Of target   Port  Starboard  Scored  No target  Rejected  Tacks  Each cost
+    bench      94.7%  94.7%      94.7%    2:16       0:00      1:18      1      1.9 s
+
+    Like for like               bench
+    upwind, 8 to 14 kn  94.7% in 2:16
+
+    Careful: these scores include logs whose vane wasn't corrected: quick.csv
+
+    """)
+}
+
+test "a tack that stalls with the wind crossing the bow is one tack" with scenarios {
+  log = filled_in(2, """
+    0,3.8,335,0,33.04,12.97,bench
+    60,1.2,353.5,0,23.73,11.09,bench
+    62,1.2,12,0,7.14,11.19,bench
+    76,1.2,26,0,-5.36,11.19,bench
+    90,1.2,14,0,5.36,11.19,bench
+    104,1.2,39.5,0,-17.44,11.14,bench
+    106,1.2,65,0,-40.53,10.88,bench
+    108,3.8,65,0,-33.04,12.97,bench
+    166,3.8,65,0,-33.04,12.97,bench
+    """)
+
+  expect_report("stall.csv", log, """
+    == stall.csv ==
+    Samples: 84 (49 in legs, 30 in turns, 5 rejected)
+    Vane: not corrected. That takes 2:00 on each tack.
+          1 close-hauled tack, with steady legs of 0:48 on port and 0:48 on starboard.
+
+    Setup: bench
+    Start     Time  Stretch                     Wind  Angle    Speed  Of target  Lost  Where
+    00:00:00  0:10  rejected: settling
+    00:00:10  0:48  starboard leg       10.0 kn 020°    45°  3.80 kn      95.2%   5 m  [---------.] worst 95.0% at 00:00:10
+    00:00:58  1:00  tack                                                         64 m  3.8 kn down to 1.2, cost 32.8 s
+    00:01:58  0:48  port leg            10.0 kn 020°    45°  3.80 kn      95.0%   5 m  [----------] worst 95.0% at 00:01:58
+
+    == Setups, best first ==
+    Setup  Of target   Port  Starboard  Scored  No target  Rejected  Tacks  Each cost
+    bench      95.1%  95.0%      95.2%    1:36       0:00      0:10      1     32.8 s
+
+    Like for like               bench
+    upwind, 8 to 14 kn  95.1% in 1:36
+
+    Careful: these scores include logs whose vane wasn't corrected: stall.csv
+
+    """)
+}
