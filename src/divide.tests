@@ -1,5 +1,6 @@
+import random
 import ./plain_analysis
-import ./simulator { Boat, any_cruise, any_outing, mast_height }
+import ./simulator { Boat, any_cruise, any_flurry, any_outing, mast_height }
 import ./stretch { Reason }
 import ./units { signed_angle }
 import ./recorder { Recorder }
@@ -176,6 +177,29 @@ test "no leg holds both upwind and downwind sailing" (seed: u32, is_strict: Bool
   }
 }
 
+test "a tack or a gybe is never charged for another that was sailed steadily out of" (
+  seed: u32,
+  is_strict: Bool,
+) {
+  var rng = random.new(seed), boat = Boat { angle: [45.0, -45.0, 150.0, -150.0][rng.below(4)] }
+  boat.hold(50)
+  count = 1 + rng.below(4)
+  for number in 0..count {
+    if number > 0 { boat.hold(11 + rng.below(8)) }
+    if boat.angle.abs() < 90.0 {
+      boat.turn_to(-boat.angle.sign() * (25.0 + 60.0 * rng.float()), seconds: 4)
+    } else {
+      boat.turn_to(boat.angle.sign() * (200.0 + 60.0 * rng.float()), seconds: 4)
+      boat.angle = signed_angle(boat.angle)
+    }
+  }
+
+  boat.hold(50)
+  stretches = divide(boat.track(), Rig { mast_height }, if is_strict { 20.0 } else { 0.0 })
+  expect stretches.count(each => each.kind is :leg(_)) == 2
+  expect stretches.count(each => each.kind is :turn(_)) == Int(count == 1)
+}
+
 fn expect_plain_stretches(track: Track, closest_angle: F64, job_size: Size) {
   rig = Rig { mast_height }
   breeze = plain_analysis.breeze_of(track, rig)
@@ -198,6 +222,14 @@ test "any outing gets the plain stretches, in jobs of any size" (
 test "any slow steering gets the plain stretches" (seed: u32, size: u8, is_strict: Bool) {
   expect_plain_stretches(
     any_cruise(seed).track(),
+    if is_strict { 20.0 } else { 0.0 },
+    1030 - 4 * Int(size),
+  )
+}
+
+test "any flurry of turns gets the plain stretches" (seed: u32, size: u8, is_strict: Bool) {
+  expect_plain_stretches(
+    any_flurry(seed).track(),
     if is_strict { 20.0 } else { 0.0 },
     1030 - 4 * Int(size),
   )

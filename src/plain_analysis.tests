@@ -134,10 +134,15 @@ pub fn moving_means(track: Columns, values: [F64], back_ms: Size, ahead_ms: Size
 // `closest_angle` is how near the wind a leg may point.
 pub fn divide(track: Columns, breeze: Breeze, closest_angle: F64 = no_go_degrees) -> List<Stretch> {
   var kinds = judge_samples(track, breeze, closest_angle)
+  steady = List.filled_by(kinds.size, at => {
+    if kinds[at] is :leg(tack) and breeze.angles[at].abs() >= no_go_degrees { some(tack) } else { none }
+  })
+
   legs = settle_legs(track, breeze, edit kinds)
 
   // A turn takes all that's between two legs, so a tack that stalls still counts as a tack.
   for at in 1..legs.size {
+    if tack_changes(legs[at - 1], steady, legs[at]) > 1 { continue }
     if turn_between(track, breeze, legs[at - 1], legs[at]) is some(turn) {
       kinds[legs[at - 1].span.end..legs[at].span.start].fill(:turn(turn))
     }
@@ -209,6 +214,18 @@ fn settle_legs(track: Columns, breeze: Breeze, edit kinds: [Kind]) -> List<Stret
   }
 
   legs
+}
+
+// Follows the tack from one leg, through any steady samples, to the next.
+fn tack_changes(before: Stretch, steady: [Tack?], after: Stretch) -> Int {
+  var path: List<Kind> = [before.kind]
+  for sample in steady[before.span.end..after.span.start] {
+    if sample is some(tack) { path.push(:leg(tack)) }
+  }
+
+  path.push(after.kind)
+  path.dedup()
+  path.size - 1
 }
 
 fn turn_between(track: Columns, breeze: Breeze, before: Stretch, after: Stretch) -> Turn? {

@@ -230,3 +230,22 @@ pub fn any_cruise(seed: u32) -> Boat {
 
   boat
 }
+
+// Two legs with a minute or so of brief spells between them, on any course, and some with no way on.
+pub fn any_flurry(seed: u32) -> Boat {
+  var rng = random.new(seed)
+  angles = [45.0, -45.0, 22.0, -22.0, 18.0, -18.0, 5.0, -5.0, 150.0, 175.0, 185.0, 210.0]
+  (ends, step_ms) = ([45.0, -45.0, 15.0, 150.0, 210.0], [100, 1000, 2000][rng.below(3)])
+  var boat = Boat { angle: ends[rng.below(5)], noise: rng.float(), step_ms }
+  boat.hold(45)
+  for _ in 0..1 + rng.below(4) {
+    boat.speed = if rng.chance(0.2) { 0.2 } else { 4.0 }
+    boat.turn_to(angles[rng.below(angles.size)], seconds: 4)
+    boat.hold(rng.below(20))
+  }
+
+  boat.speed = 4.0
+  boat.turn_to(ends[rng.below(5)], seconds: 4)
+  boat.hold(45)
+  boat
+}
