@@ -6,7 +6,6 @@
 - **How much steady sailing is "enough" to correct a vane?** The spec gives no number. We ask for two minutes close-hauled on each tack.
 - **What is the tolerance between fast and plain directions?** We chose 0.05°, in any wind of a knot or more. A calm has no direction to agree on.
 - **Should leeway and current be removed?** The spec's instruments measure neither, so they aren't. The wind is over the water, and its angle is from the bow.
-- **Should quick tacks count?** A tack needs a leg on each side, so tacks under about 40 seconds apart are rejected, or three of them count as one. Each could be counted, but it would have no settled speed to be costed against.
 - **What names the setup of a log with no `setup` column?** Its path as it was typed, so `mon/bench.csv` and `tue/bench.csv` are two setups. The bare name would join them, but would also join `bench/log.csv` and `sling/log.csv`.
 - **What happens at a change of setup?** The old one keeps the time up to the new one's first sample, at most 5 seconds, which could go to neither. A name that changes only in case counts as a change, so a tack at that moment is lost. It could be ignored.
 
@@ -18,6 +17,7 @@
 5. No setup gets the credit for another's sailing, or for time when nothing was recorded.
 6. A windier day doesn't make a setup look better, and no target is made up beyond my table.
 7. No leg of mine holds both upwind and downwind sailing.
+8. A tack or gybe is never charged for another that I sailed steadily out of.
 
 ## Other rules
 - A line that can't be read, or repeats the last sample's millisecond, isn't a sample, and doesn't end a leg by itself.
@@ -29,6 +29,7 @@
 - A leg ends before the first sample whose averaged wind angle, on either side, is more than 30° from its first sample's. If that leaves under 20 seconds, it's too short, along with its settling. Either way, settling starts again at that sample. The vane's legs end like this too.
 - Within 10° of a dead run, the boat stays on the tack that it had.
 - A turn is all that lies between two legs, even a stall, if the tack changes or the heading changes by 30°. It lasts at most 90 seconds, with no gap or change of setup.
+- A sample is steady if it's fit for a leg, however briefly, and at least 20° off the bow. If the tack changes more than once from one leg, through any steady samples, to the next, what lies between them isn't a turn. Its samples are rejected for their own reasons, and it doesn't count toward the vane.
 - Each log gets its own vane correction. Only legs beside a tack through 40° to 120° count toward it. They're found before the correction, so their times can differ from those of the listed legs. A correction is withdrawn unless it leaves two minutes of legs beside tacks on each tack.
 - A correction also takes two such tacks, and more than two thirds of them have to be within 3° of their median.
 - A tack or a gybe is costed against the mean of two speeds: the mean of the 15 seconds before it, and that of the next leg's first 15. "4.0 kn down to 1.0" begins with the first of them. A negative cost is shown as it is. A course change has no cost.

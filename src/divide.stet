@@ -3,18 +3,18 @@ part proofs/divide
 
 import parallel
 import ./drift { Sweep, drift_end }
-import ./judge { Mark, are_in_order, judged_kind, last_tack }
+import ./judge { Mark, are_in_order, judged_kind, last_tack, no_go_degrees }
 import ./smoothing { Smoother }
 import ./stretch {
   Change, Kind, Stretch, Tack, Turn, are_in_sequence, are_unbroken, are_whole, change_end,
   change_for, covers, group, have_given_kinds, have_long_legs, have_turns_between_legs,
   is_partition, is_prompt, kind_at, kind_lasts, lasts, leads_from,
 }
+import ./tacking { changes_tack_twice, steady_stretches }
 import ./track { Span, Track }
 import ./units { degrees_apart }
 import ./wind { Rig }
 
-pub const no_go_degrees = 20.0  // No boat sails closer to the wind than this.
 const min_course_change_degrees = 30.0
 
 const settling_ms = 10_000
@@ -51,8 +51,9 @@ pub fn divide(
   claim have_long_legs(result, track) and have_turns_between_legs(result, track)
   claim follow_marks(result, judge_track(track, rig, closest_angle, job_size))
 
-  var divider = Divider { smoother: Smoother.new(rig) }
   marks = judge_track(track, rig, closest_angle, job_size)
+  steady = steady_stretches(marks, track.size())
+  var divider = Divider { smoother: Smoother.new(rig), steady }
   for number, mark in marks {
     invariant divider.has_reached(track, divider.run_start)
       and divider.has_followed(marks[..number], track.size())
@@ -87,6 +88,7 @@ fn judge_track(track: Track, rig: Rig, closest_angle: F64, job_size: Size) -> Li
 // Takes the marks in order. A run is the samples that were all judged alike.
 type Divider {
   smoother: Smoother,
+  steady: List<Stretch>,
   run_start: Size = 0,
   run_kind: Kind = :rejected(:unsteady),  // No sample is fit for a leg until a mark says so.
   run_sweep: Sweep = Sweep {},
@@ -188,6 +190,7 @@ fn Divider.turn_between(self, track: Track, before: Stretch, after: Stretch) -> 
   (entry, exit) = (before.span.end - 1, after.span.start)
   if track.unbroken_end(entry) <= exit { return none }
   if track.time_at(exit) - track.time_at(entry) > max_turn_ms { return none }
+  if changes_tack_twice(@steady, before, after) { return none }
 
   if before.kind != after.kind {
     crossed =

@@ -11,14 +11,17 @@ import ./window { Count, Readings, no_readings, window_size }
 pub const max_lean = 45.0
 pub const min_boat_speed = 0.5
 pub const min_wind_speed = 2.0
+pub const no_go_degrees = 20.0       // No boat sails closer to the wind than this.
 pub const dead_run_degrees = 170.0   // Past this, the wind is on neither side.
 pub const max_steady_degrees = 15.0  // of change in the course
 
-// What was decided for one sample. Its reason and its tack hold until the next mark.
+// What was decided for one sample. All but the crossing holds until the next mark.
 pub data Mark {
   at: Size,
   reason: Reason?,  // none if it's fit for a leg
   tack: Tack?,      // none if the boat stays on the tack that it had
+  // fit for a leg, and not within `no_go_degrees` of the wind, though a leg may be
+  is_steady: Bool,
   has_crossed_bow: Bool,
   sweep: Sweep,  // of the samples up to the next mark, if they're fit for a leg
 }
@@ -49,12 +52,23 @@ pub fn marks_in(track: Track, rig: Rig, closest_angle: F64, span: Span) -> List<
   var judge = Judge { closest_angle, smoother: Smoother.new(rig) }, start = span.start
   while start < span.end {
     end = min(span.end, track.unbroken_end(start))
-    for steady in screen.steady_spans(track, rig, closest_angle, Span { start, end }) {
+    for steady in screen.steady_spans(track, rig, max(closest_angle, no_go_degrees), Span {
+      start,
+      end,
+    }) {
       invariant span.start <= start <= end and are_in_order(judge.marks, span.start, start)
 
       judge.look_closely(track, start, steady.span.start)
       (at, tack, sweep) = (steady.span.start, steady.tack, steady.sweep)
-      judge.marks.push(Mark { at, reason: none, tack, has_crossed_bow: false, sweep })
+      judge.marks.push(Mark {
+        at,
+        reason: none,
+        tack,
+        is_steady: true,
+        has_crossed_bow: false,
+        sweep,
+      })
+
       start = steady.span.end
     }
 
@@ -158,6 +172,7 @@ fn Judge.mark(self, track: Track, start: Size, item: Size, alike: Size, has_setu
     at: start + item,
     reason,
     tack: if not has_side { none } else if angle < 0.0 { :port } else { :starboard },
+    is_steady: reason is none and angle.abs() >= no_go_degrees,
     has_crossed_bow: (from < 0.0) != (angle < 0.0) and (angle - from).abs() < 180.0,
     sweep: if reason is none { Sweep.of(breeze.angles[item..alike]) } else { Sweep {} },
   }
@@ -175,6 +190,7 @@ simd fn Judge.changes(self, at: Size) -> u64 {
     | edges(k => breeze.speeds[at + k] < min_wind_speed)
     | edges(k => breeze.course_changes[at + k] > max_steady_degrees)
     | edges(k => breeze.angles[at + k].abs() < @closest_angle)
+    | edges(k => breeze.angles[at + k].abs() >= no_go_degrees)
     | edges(k => breeze.angles[at + k].abs() < dead_run_degrees)
     | edges(k => breeze.angles[at + k] < 0.0)
 }

@@ -135,7 +135,11 @@ pub fn moving_means(track: Columns, values: [F64], back_ms: Size, ahead_ms: Size
 pub fn divide(track: Columns, breeze: Breeze, closest_angle: F64 = no_go_degrees) -> List<Stretch> {
   var kinds = judge_samples(track, breeze, closest_angle)
   steady = List.filled_by(kinds.size, at => {
-    if kinds[at] is :leg(tack) and breeze.angles[at].abs() >= no_go_degrees { some(tack) } else { none }
+    if kinds[at] is :leg(tack) and breeze.angles[at].abs() >= no_go_degrees {
+      some(tack)
+    } else {
+      none
+    }
   })
 
   legs = settle_legs(track, breeze, edit kinds)

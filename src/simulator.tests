@@ -231,7 +231,8 @@ pub fn any_cruise(seed: u32) -> Boat {
   boat
 }
 
-// Two legs with a minute or so of brief spells between them, on any course, and some with no way on.
+// Two legs with a minute or so of brief spells between them, on any course, and some with no way
+// on.
 pub fn any_flurry(seed: u32) -> Boat {
   var rng = random.new(seed)
   angles = [45.0, -45.0, 22.0, -22.0, 18.0, -18.0, 5.0, -5.0, 150.0, 175.0, 185.0, 210.0]

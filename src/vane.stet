@@ -1,8 +1,8 @@
 // Estimates how crooked the wind vane is, by comparing the legs on either side of each tack.
 import parallel
-import ./divide { no_go_degrees }
 import ./excerpt { Excerpt }
 import ./fast_trig
+import ./judge { no_go_degrees }
 import ./plain_wind
 import ./stretch { Stretch, Tack, are_unbroken, have_turns_between_legs }
 import ./track { Reading, Span, Track }
