@@ -127,6 +127,20 @@ test "a beat counts toward the vane, though it ends by bearing away gently" {
   expect found.verdict is :corrected(offset, :symmetry) and degrees_apart(offset, 6.0) < 0.5
 }
 
+test "a tack that hangs head to wind for as long as a leg is one tack" {
+  var boat = Boat { vane_offset: 3.0 }
+  boat.beat(legs: 2, seconds: 150)
+  boat.speed = 1.2
+  boat.turn_to(each(-8.0, 8.0))
+  boat.hold(45)
+  boat.speed = 4.0
+  boat.turn_to(45.0)
+  boat.hold(150)
+  found = vane_of(boat)
+  expect found.tack_count == 2
+  expect found.verdict is :corrected(offset, :symmetry) and degrees_apart(offset, 3.0) < 0.1
+}
+
 test "a single tack has nothing to be checked against" {
   var boat = Boat { vane_offset: 6.0 }
   boat.beat(legs: 2, seconds: 200)
