@@ -200,6 +200,25 @@ test "a tack or a gybe is never charged for another that was sailed steadily out
   expect stretches.count(each => each.kind is :turn(_)) == Int(count == 1)
 }
 
+test "a stalled tack is one tack, however often the wind crosses the bow" (
+  seed: u32,
+  is_strict: Bool,
+) {
+  var rng = random.new(seed), boat = Boat { step_ms: [100, 1000][rng.below(2)] }
+  boat.hold(50)
+  swings = 1 + rng.below(6)
+  for _ in 0..swings {
+    boat.turn_to(38.0 * rng.float() - 19.0, seconds: 4)
+    boat.hold(rng.below(66 / swings - 4))
+  }
+
+  boat.turn_to(-45.0, seconds: 4)
+  boat.hold(60)
+  stretches = divide(boat.track(), Rig { mast_height }, if is_strict { 20.0 } else { 0.0 })
+  expect stretches.map(each => each.kind)
+    == [:rejected(:settling), :leg(:starboard), :turn(:tack), :leg(:port)]
+}
+
 fn expect_plain_stretches(track: Track, closest_angle: F64, job_size: Size) {
   rig = Rig { mast_height }
   breeze = plain_analysis.breeze_of(track, rig)

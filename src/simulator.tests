@@ -231,7 +231,7 @@ pub fn any_cruise(seed: u32) -> Boat {
   boat
 }
 
-// Two legs with a minute or so of brief spells between them, on any course, and some with no way
+// Two legs with a minute or so of spells between them, on any course, and some with no way
 // on.
 pub fn any_flurry(seed: u32) -> Boat {
   var rng = random.new(seed)
@@ -239,10 +239,11 @@ pub fn any_flurry(seed: u32) -> Boat {
   (ends, step_ms) = ([45.0, -45.0, 15.0, 150.0, 210.0], [100, 1000, 2000][rng.below(3)])
   var boat = Boat { angle: ends[rng.below(5)], noise: rng.float(), step_ms }
   boat.hold(45)
-  for _ in 0..1 + rng.below(4) {
+  spells = 1 + rng.below(4)
+  for _ in 0..spells {
     boat.speed = if rng.chance(0.2) { 0.2 } else { 4.0 }
     boat.turn_to(angles[rng.below(angles.size)], seconds: 4)
-    boat.hold(rng.below(20))
+    boat.hold(rng.below(80 / spells))
   }
 
   boat.speed = 4.0
