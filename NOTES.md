@@ -30,6 +30,7 @@
 - Within 10° of a dead run, the boat stays on the tack that it had.
 - A turn is all that lies between two legs, even a stall, if the tack changes or the heading changes by 30°. It lasts at most 90 seconds, with no gap or change of setup.
 - A sample is steady if it's fit for a leg, however briefly, and at least 20° off the bow. If the tack changes more than once from one leg, through any steady samples, to the next, what lies between them isn't a turn. Its samples are rejected for their own reasons, and it doesn't count toward the vane.
+- A tack that stalls head to wind is one tack, however often the wind crosses the bow. The vane's legs may point at any angle, so a stall can make one. Unless most of its samples are steady, it's part of any tack that leads past it from the last leg whose samples mostly were.
 - Each log gets its own vane correction. Only legs beside a tack through 40° to 120° count toward it. They're found before the correction, so their times can differ from those of the listed legs. A correction is withdrawn unless it leaves two minutes of legs beside tacks on each tack.
 - A correction also takes two such tacks, and more than two thirds of them have to be within 3° of their median.
 - A tack or a gybe is costed against the mean of two speeds: the mean of the 15 seconds before it, and that of the next leg's first 15. "4.0 kn down to 1.0" begins with the first of them. A negative cost is shown as it is. A course change has no cost.

@@ -10,7 +10,7 @@ import ./stretch {
   change_for, covers, group, have_given_kinds, have_long_legs, have_turns_between_legs,
   is_partition, is_prompt, kind_at, kind_lasts, lasts, leads_from,
 }
-import ./tacking { changes_tack_twice, steady_stretches }
+import ./tacking { changes_tack_twice, is_mostly_steady, steady_stretches }
 import ./track { Span, Track }
 import ./units { degrees_apart }
 import ./wind { Rig }
@@ -94,10 +94,13 @@ type Divider {
   run_sweep: Sweep = Sweep {},
   tack: Tack = :starboard,
   crossings: List<Size> = [],  // the samples at which the wind crossed the bow
-  legs: List<Stretch> = [],
   changes: List<Change> = [],
-  last_leg_change: ProofOnly<Int> = proof_only(0),  // its position in `changes`
+  last_leg: FoundLeg? = none,
+  last_steady_leg: FoundLeg? = none,  // Only the vane's legs can be otherwise.
 }
+
+// A leg, and the position of the change that starts it.
+data FoundLeg { leg: Stretch, number: Size }
 
 fn Divider.add(edit self, track: Track, mark: Mark, earlier: ProofOnly<List<Mark>>) {
   proved require @has_reached(track, @run_start) and @run_start <= mark.at < track.size()
@@ -169,16 +172,18 @@ fn Divider.add_leg(edit self, track: Track, leg: Stretch) {
   proved require lasts(track, leg.span.start, leg.span.end - 1, 20_000)
   claim @has_reached(track, leg.span.end) and adds_run(self, old self, leg.span.start, leg.span.end)
 
-  if @legs.last() is some(before) and @turn_between(track, before, leg) is some(turn) {
-    @changes.truncate(@changes.partition_point(change => change.at < before.span.end))
-    prove @changes.size == @last_leg_change + 1
-    proof later_changes_dont_matter(old @changes, @changes.size, before.span.end)
-    @changes.push(Change { at: before.span.end, kind: :turn(turn) })
+  // The vane's legs may point head to wind, but those that lie inside a tack were only a stall.
+  is_tack = @last_steady_leg is some(earlier) and @turn_between(track, earlier.leg, leg) == :tack
+  entry = if is_tack { @last_steady_leg } else { @last_leg }
+  if entry is some(before) and @turn_between(track, before.leg, leg) is some(turn) {
+    @changes.truncate(before.number + 1)
+    proof later_changes_dont_matter(old @changes, @changes.size, before.leg.span.end)
+    @changes.push(Change { at: before.leg.span.end, kind: :turn(turn) })
   }
 
-  @last_leg_change = proof_only(@changes.size)
+  @last_leg = FoundLeg { leg, number: @changes.size }
+  if is_mostly_steady(@steady, leg.span) { @last_steady_leg = @last_leg }
   @changes.push(Change { at: leg.span.start, kind: leg.kind })
-  @legs.push(leg)
 }
 
 fn Divider.turn_between(self, track: Track, before: Stretch, after: Stretch) -> Turn? {

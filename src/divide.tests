@@ -44,6 +44,17 @@ test "a slow tack that stops the boat is still one tack" {
   expect kinds_of(boat) == [:rejected(:settling), :leg(:starboard), :turn(:tack), :leg(:port)]
 }
 
+test "a stall that's sailed gently into or out of is one tack for the vane" {
+  var boat = Boat { angle: 40.0 }
+  boat.hold(45)
+  boat.turn_to(each(15.0, -15.0), seconds: each(4, 16))
+  boat.hold(50)
+  boat.turn_to(-40.0, seconds: 16)
+  boat.hold(40)
+  expect divide(boat.track(), Rig { mast_height }, closest_angle: 0.0).map(each => each.kind)
+    == [:rejected(:settling), :leg(:starboard), :turn(:tack), :leg(:port)]
+}
+
 test "a pause, a change of setup or a long rest between two legs isn't a turn" {
   var boat = Boat {}
   boat.hold(60)

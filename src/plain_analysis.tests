@@ -144,11 +144,17 @@ pub fn divide(track: Columns, breeze: Breeze, closest_angle: F64 = no_go_degrees
 
   legs = settle_legs(track, breeze, edit kinds)
 
-  // A turn takes all that's between two legs, so a tack that stalls still counts as a tack.
+  // A turn takes all that's between two legs, so a tack that stalls still counts as a tack. It
+  // also takes any legs that are mostly head to wind.
   for at in 1..legs.size {
-    if tack_changes(legs[at - 1], steady, legs[at]) > 1 { continue }
-    if turn_between(track, breeze, legs[at - 1], legs[at]) is some(turn) {
-      kinds[legs[at - 1].span.end..legs[at].span.start].fill(:turn(turn))
+    var before = legs[at - 1]
+    if legs[..at].last_where(leg => is_mostly_steady(steady, leg.span)) is some(earlier)
+        and turn_between(track, breeze, steady, earlier, legs[at]) == :tack {
+      before = earlier
+    }
+
+    if turn_between(track, breeze, steady, before, legs[at]) is some(turn) {
+      kinds[before.span.end..legs[at].span.start].fill(:turn(turn))
     }
   }
 
@@ -220,6 +226,11 @@ fn settle_legs(track: Columns, breeze: Breeze, edit kinds: [Kind]) -> List<Stret
   legs
 }
 
+fn is_mostly_steady(steady: [Tack?], span: Span) -> Bool {
+  samples = steady[span.start..span.end]
+  samples.count(tack => tack is not none) > samples.count(tack => tack is none)
+}
+
 // Follows the tack from one leg, through any steady samples, to the next.
 fn tack_changes(before: Stretch, steady: [Tack?], after: Stretch) -> Int {
   var path: List<Kind> = [before.kind]
@@ -232,9 +243,16 @@ fn tack_changes(before: Stretch, steady: [Tack?], after: Stretch) -> Int {
   path.size - 1
 }
 
-fn turn_between(track: Columns, breeze: Breeze, before: Stretch, after: Stretch) -> Turn? {
+fn turn_between(
+  track: Columns,
+  breeze: Breeze,
+  steady: [Tack?],
+  before: Stretch,
+  after: Stretch,
+) -> Turn? {
   (entry, exit) = (before.span.end - 1, after.span.start)
   if track.times[exit] - track.times[entry] > max_turn_ms { return none }
+  if tack_changes(before, steady, after) > 1 { return none }
 
   var has_crossed_bow = false
   for at in entry + 1..=exit {

@@ -19,9 +19,19 @@ pub fn steady_stretches(marks: [Mark], size: Size) -> List<Stretch> {
 
 // Whether the tack changes more than once on the way from one leg to a later one.
 pub fn changes_tack_twice(steady: [Stretch], before: Stretch, after: Stretch) -> Bool {
-  first = steady.partition_point(each => each.span.end <= before.span.end)
-  past = steady.partition_point(each => each.span.start < after.span.start)
-  between = steady[first..past]
+  between = overlapping(steady, before.span.end, after.span.start)
   changed = between.find_where(each => each.kind != before.kind) else return false
   between[changed..].any(each => each.kind != after.kind)
+}
+
+pub fn is_mostly_steady(steady: [Stretch], span: Span) -> Bool {
+  samples = overlapping(steady, span.start, span.end)
+    .sum(each => min(each.span.end, span.end) - max(each.span.start, span.start))
+  2 * samples > span.end - span.start
+}
+
+fn overlapping(steady: [Stretch], start: Size, end: Size) -> [Stretch] {
+  first = steady.partition_point(each => each.span.end <= start)
+  past = steady.partition_point(each => each.span.start < end)
+  steady[first..past]
 }

@@ -22,20 +22,23 @@ spec fn is_sound(changes: [Change], track: Track, end: Int, number: Int) -> Bool
   }
 }
 
-// The change of this number starts the leg, and all that follows the leg was rejected.
-spec fn is_last_leg(changes: [Change], end: Int, number: Int, leg: Stretch) -> Bool {
-  0 <= number < changes.size
+// The leg is still among the changes.
+spec fn has_leg(changes: [Change], end: Int, found: FoundLeg) -> Bool {
+  (leg, number) = (found.leg, found.number)
+  number < changes.size
     and changes[number].at == leg.span.start
     and changes[number].kind == leg.kind
     and leg.kind is :leg(_)
     and change_end(changes, number, end) == leg.span.end
-    and every later in number + 1..changes.size { changes[later].kind is :rejected(_) }
 }
 
 // The samples before `end` have been given their kinds.
 spec fn Divider.has_reached(self, track: Track, end: Int) -> Bool {
   are_sound(@changes, track, end)
-    and if @legs.last() is some(leg) { is_last_leg(@changes, end, @last_leg_change, leg) }
+    and (if @last_leg is some(last) { has_leg(@changes, end, last) })
+    and if @last_steady_leg is some(steady) {
+      has_leg(@changes, end, steady) and @last_leg is some(last) and steady.number <= last.number
+    }
 }
 
 // The kinds so far, and the run that's still open, agree with the marks.
