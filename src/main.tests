@@ -656,3 +656,51 @@ test "a tack that stalls with the wind crossing the bow is one tack" with scenar
 
     """)
 }
+
+test "a capital letter in a setup's name doesn't change the ranking" with scenarios {
+  log = filled_in(2, """
+    0,3.8,335,0,37.04,12.97,bench
+    38,3.8,335,0,37.04,12.97,Bench
+    80,2,5,0,16.52,11.94,Bench
+    82,2,35,0,-8.52,11.94,BENCH
+    84,2,65,0,-33.94,11.50,BENCH
+    86,3.7,65,0,-29.28,12.88,BENCH
+    198,3.7,65,0,-29.28,12.88,bench
+    236,2,35,0,-8.52,11.94,bench
+    238,2,5,0,16.52,11.94,bench
+    240,2,335,0,41.94,11.50,bench
+    242,3.8,335,0,37.04,12.97,bench
+    326,3.9,335,0,36.80,13.05,sling
+    364,3.9,335,0,36.80,13.05,sling
+    """)
+
+  expect_report("case.csv", log, """
+    == case.csv ==
+    Samples: 183 (155 in legs, 18 in turns, 10 rejected)
+    Vane: corrected. It read 4.0° to starboard, if the sailor pointed alike on both tacks.
+          2 close-hauled tacks, with steady legs of 2:18 on port and 2:22 on starboard.
+
+    Setup: bench
+    Start     Time  Stretch                     Wind  Angle    Speed  Of target  Lost  Where
+    00:00:00  0:10  rejected: settling
+    00:00:10  1:08  starboard leg       10.0 kn 020°    45°  3.80 kn      95.3%   7 m  [---------.] worst 95.0% at 00:00:10
+    00:01:18  0:18  tack                                                          6 m  3.8 kn down to 2.0, cost 2.9 s
+    00:01:36  2:18  port leg            10.0 kn 020°    45°  3.70 kn      92.6%  21 m  [----------] worst 92.5% at 00:01:36
+    00:03:54  0:18  tack                                                          5 m  3.7 kn down to 2.0, cost 2.7 s
+    00:04:12  1:14  starboard leg       10.0 kn 020°    45°  3.80 kn      95.0%   8 m  [----------] worst 95.0% at 00:04:12
+
+    Setup: sling
+    Start     Time  Stretch                     Wind  Angle    Speed  Of target  Lost  Where
+    00:05:26  0:10  rejected: settling
+    00:05:36  0:28  starboard leg       10.0 kn 020°    45°  3.90 kn      97.5%   1 m  [..........]
+
+    == Setups, best first ==
+    Setup  Of target   Port  Starboard  Scored  No target  Rejected  Tacks  Each cost
+    sling      97.5%      -      97.5%    0:28       0:00      0:10      0          -
+    bench      93.9%  92.6%      95.1%    4:40       0:00      0:10      2      2.8 s
+
+    Like for like               sling          bench
+    upwind, 8 to 14 kn  97.5% in 0:28  93.9% in 4:40
+
+    """)
+}
