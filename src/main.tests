@@ -1,4 +1,6 @@
 // These tests run the real main on a simulated machine.
+import random
+import unicode
 import server/scenarios { CommandResult, run_command, write_file }
 import ./simulator { Boat, any_outing }
 
@@ -255,6 +257,42 @@ test "the report gives the correction that a steady wind showed, with its side" 
     write_file("log", boat.log_text())
     expect report_on("log").lines()[2]
       == "Vane: corrected. It read 5.0° to starboard, by the steady wind, as the sailor pointed unevenly."
+  })
+}
+
+test "changing the case of a setup's name changes no figure and no heading" (seed: u32)
+    with scenarios {
+  var rng = random.new(seed), boat = any_outing(seed)
+  typed = boat.log_text()
+
+  // Each setup begins as it was typed, and is respelled now and then, or on most lines.
+  chance = [0.002, 0.05, 0.9][rng.below(3)]
+  var setup = "", spelling = ""
+  for edit pose in boat.poses {
+    if pose.setup != setup {
+      (setup, spelling) = (pose.setup, pose.setup)
+    } else if rng.chance(chance) {
+      spelling = if rng.chance(0.5) { unicode.upper(setup) } else { setup }
+    }
+
+    pose.setup = spelling
+  }
+
+  with_tool(() => {
+    write_file("log", typed)
+    (report, sheet) = (report_on("log"), run_command("samples log --mast 6"))
+    write_file("log", boat.log_text())
+    expect report_on("log") == report and run_command("samples log --mast 6") == sheet
+  })
+}
+
+test "a heading keeps the spelling that it began with, even across a gap" with scenarios {
+  with_tool(() => {
+    names = [(0, "Bench"), (1, "bench"), (60, "BENCH"), (61, "sling"), (62, "bEnch"), (63, "Bench")]
+    lines = names.map(((time, name)) => "{time},4,0,0,30,9,{name}\n")
+    write_file("log", "{header},setup\n{lines.join("")}")
+    expect report_on("log").lines().filter(line => line.starts_with("Setup: "))
+      == ["Setup: Bench", "Setup: sling", "Setup: bEnch"]
   })
 }
 

@@ -1,4 +1,5 @@
 // All that the report needs from one log, so that its samples needn't be kept.
+import unicode
 import ./analysis { analyze }
 import ./log_file { LogFile }
 import ./losses { Leg, TurnLoss }
@@ -28,7 +29,7 @@ spec fn describes(entry: Entry, stretch: Stretch, track: Track) -> Bool {
     and entry.ms == track.recorded_ms(span.start, span.end)
     and span.end <= track.size()
     and entry.time == track.times[span.start]
-    and every at in span.start..span.end { track.setups[at] == entry.setup }
+    and every at in span.start..span.end { track.setups[at] == unicode.name_key(entry.setup) }
 }
 
 spec fn describe_all(entries: [Entry], stretches: [Stretch], track: Track) -> Bool {

@@ -21,7 +21,7 @@ pub type Recorder {
 }
   claim has_no_gap(@pending.held_times())
 
-// The time and the setup of each sample so far, whether or not it's in a page yet.
+// The time and the setup's key of each sample so far, whether or not it's in a page yet.
 pub spec fn Recorder.times(self) -> [Int] { @track.times + @pending.held_times() }
 pub spec fn Recorder.setups(self) -> [Text] { @track.setups + repeated(@setup, @pending.size) }
 

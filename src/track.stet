@@ -1,6 +1,7 @@
 // One log's samples, kept in pages that vector loops can unpack.
 part proofs/track
 
+import unicode
 import ./page { Page }
 import ./window { Window }
 
@@ -57,7 +58,7 @@ pub type Track {
   // The samples that follow a gap or a change of setup, and the setup from each of them on.
   pub readonly breaks: List<Size> = [],
   break_setups: List<Text> = [],
-  // Each sample's time and setup, as they were given. Only claims read these.
+  // Each sample's time as it was given, and the key of its setup's name. Only claims read these.
   pub readonly times: ProofOnly<List<Int>> = proof_only([]),
   pub readonly setups: ProofOnly<List<Text>> = proof_only([]),
 }
@@ -116,7 +117,10 @@ pub fn Track.add(edit self, take next: Page, setup: Str) {
   @pages.push(next)
 }
 
-pub spec fn repeated(setup: Str, count: Int) -> [Text] { range_list(0, count).map(_ => setup) }
+// Names that have one key are one setup, here as in the totals.
+pub spec fn repeated(setup: Str, count: Int) -> [Text] {
+  range_list(0, count).map(_ => unicode.name_key(setup))
+}
 
 pub fn Track.append(edit self, take later: Track) {
   claim @times == old @times + (old later).times and @setups == old @setups + (old later).setups
@@ -129,7 +133,7 @@ pub fn Track.append(edit self, take later: Track) {
 
     setup = break_setups[last_up_to(breaks, page_starts[number])]
     spec start = page_starts[number]
-    prove whole.setups[start] == setup
+    prove whole.setups[start] == unicode.name_key(setup)
     prove whole.setups[start..start + next.size] == repeated(setup, next.size)
     @add(next, setup)
   }
@@ -177,7 +181,7 @@ pub fn Track.course_at(self, at: Size) -> F64 {
 
 // The name is empty where no setup was on trial.
 pub fn Track.setup_at(self, at: Size) -> Str {
-  claim if at < @size() { result == @setups[at] }
+  claim if at < @size() { unicode.name_key(result) == @setups[at] }
 
   @break_setups[last_up_to(@breaks, at)]
 }
