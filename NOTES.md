@@ -7,7 +7,6 @@
 - **What is the tolerance between fast and plain directions?** We chose 0.05°, in any wind of a knot or more. A calm has no direction to agree on.
 - **Should leeway and current be removed?** The spec's instruments measure neither, so they aren't. The wind is over the water, and its angle is from the bow.
 - **What names the setup of a log with no `setup` column?** Its path as it was typed, so `mon/bench.csv` and `tue/bench.csv` are two setups. The bare name would join them, but would also join `bench/log.csv` and `sling/log.csv`.
-- **What happens at a change of setup?** The old one keeps the time up to the new one's first sample, at most 5 seconds, which could go to neither. A name that changes only in case counts as a change, so a tack at that moment is lost. It could be ignored.
 
 ## Rules that must always hold
 1. Each of my samples belongs to exactly one leg, turn or rejected stretch.
@@ -18,6 +17,7 @@
 6. A windier day doesn't make a setup look better, and no target is made up beyond my table.
 7. No leg of mine holds both upwind and downwind sailing.
 8. A tack or gybe is never charged for another that I sailed steadily out of.
+9. Changing the case of a setup's name changes none of my figures.
 
 ## Other rules
 - A line that can't be read, or repeats the last sample's millisecond, isn't a sample, and doesn't end a leg by itself.
@@ -36,6 +36,6 @@
 - A tack or a gybe is costed against the mean of two speeds: the mean of the 15 seconds before it, and that of the next leg's first 15. "4.0 kn down to 1.0" begins with the first of them. A negative cost is shown as it is. A course change has no cost.
 - Sailing in a wind that has no target is left out of the scores, and its time is shown.
 - Each leg goes in one row of the like-for-like table, by the mean wind of its scored samples. Under 60° is upwind, and over 120° is downwind.
-- Setup names that differ only in case are one setup in the totals, but a change of case within a log still ends a leg.
+- Setup names that differ only in case are one setup, in the totals and within a log. A change of spelling ends no leg or turn and starts no `Setup:` heading, and the heading keeps the spelling that it began with.
 - A file that's named twice is refused, even by another path or a link. A copy of a log isn't noticed, and counts again.
-- A sample stands for the time until the next one, even across a change of setup. Before a gap, it stands for none.
+- A sample stands for the time until the next one, even across a change of setup, so a setup keeps up to 5 seconds after its last sample. Before a gap, it stands for none.

@@ -95,7 +95,14 @@ pub fn Track.add(edit self, take next: Page, setup: Str) {
 
   follows_gap = is_gap(@last_time(), next.first_time)
   if follows_gap { @gaps.push(@count) }
-  if follows_gap or not (@break_setups.last() is some(current) and current == setup) {
+
+  // A setup keeps the spelling that it began with, even across a gap.
+  if @break_setups.last() is some(current) and is_same_setup(current, setup) {
+    if follows_gap {
+      @breaks.push(@count)
+      @break_setups.push(current)
+    }
+  } else {
     @breaks.push(@count)
     @break_setups.push(setup)
   }
@@ -115,6 +122,10 @@ pub fn Track.add(edit self, take next: Page, setup: Str) {
   @times = proof_only(@times + next.times)
   @setups = proof_only(@setups + repeated(setup, next.size))
   @pages.push(next)
+}
+
+fn is_same_setup(name: Str, other: Str) -> Bool {
+  name == other or unicode.name_key(name) == unicode.name_key(other)
 }
 
 // Names that have one key are one setup, here as in the totals.
