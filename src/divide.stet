@@ -10,7 +10,10 @@ import ./stretch {
   change_for, covers, group, have_given_kinds, have_long_legs, have_turns_between_legs,
   is_partition, is_prompt, kind_at, kind_lasts, lasts, leads_from,
 }
-import ./tacking { changes_tack_twice, is_mostly_steady, steady_stretches }
+import ./tacking {
+  are_apart, change_once, hold_steady_samples, is_one_turn, changes_tack_twice, is_mostly_steady,
+  steady_stretches,
+}
 import ./track { Span, Track }
 import ./units { degrees_apart }
 import ./wind { Rig }
@@ -33,6 +36,20 @@ pub spec fn follow_marks(stretches: [Stretch], marks: [Mark]) -> Bool {
   }
 }
 
+// No turn holds a second change of tack that was sailed steadily out of.
+pub spec fn have_single_turns(stretches: [Stretch], marks: [Mark]) -> Bool {
+  every number in 1..stretches.size - 1 {
+    if stretches[number].kind is :turn(_) {
+      is_one_turn(
+        marks,
+        stretches[number].span,
+        stretches[number - 1].kind,
+        stretches[number + 1].kind,
+      )
+    }
+  }
+}
+
 spec fn can_become(judged: Kind, kind: Kind?) -> Bool {
   kind == judged
     or kind is some(:turn(_))
@@ -50,10 +67,14 @@ pub fn divide(
   claim are_unbroken(result, track)
   claim have_long_legs(result, track) and have_turns_between_legs(result, track)
   claim follow_marks(result, judge_track(track, rig, closest_angle, job_size))
+  claim have_single_turns(result, judge_track(track, rig, closest_angle, job_size))
 
   marks = judge_track(track, rig, closest_angle, job_size)
-  steady = steady_stretches(marks, track.size())
-  var divider = Divider { smoother: Smoother.new(rig), steady }
+  var divider = Divider {
+    smoother: Smoother.new(rig),
+    steady: steady_stretches(marks, track.size()),
+  }
+
   for number, mark in marks {
     invariant divider.has_reached(track, divider.run_start)
       and divider.has_followed(marks[..number], track.size())
@@ -66,6 +87,7 @@ pub fn divide(
   divider.end_run(track, track.size())
   stretches = group(track, divider.changes)
   proof soundness_carries_over(stretches, divider.changes, track)
+  proof turns_stay_single(stretches, divider.changes, track, divider.steady, marks)
   stretches
 }
 
@@ -187,9 +209,11 @@ fn Divider.add_leg(edit self, track: Track, leg: Stretch) {
 }
 
 fn Divider.turn_between(self, track: Track, before: Stretch, after: Stretch) -> Turn? {
+  proved require are_apart(@steady)
   claim if result is some(turn) and before.span.end <= after.span.start {
     is_prompt(track, before.span.end - 1, after.span.start)
       and (before.kind == after.kind) == (turn is :course_change)
+      and change_once(@steady, before.span.end, after.span.start, before.kind, after.kind)
   }
 
   (entry, exit) = (before.span.end - 1, after.span.start)

@@ -40,6 +40,13 @@ pub spec fn judged_kind(marks: [Mark], at: Int) -> Kind {
   if last.reason is some(why) { :rejected(why) } else { :leg(last_tack(marks)) }
 }
 
+// The kind of a leg on a steady sample's tack, or none if the sample isn't steady.
+pub spec fn steady_kind(marks: [Mark], at: Int) -> Kind? {
+  last = marks.last() else return none
+  if at < last.at { return steady_kind(marks[..marks.size - 1], at) }
+  if last.is_steady { :leg(last_tack(marks)) } else { none }
+}
+
 pub spec fn last_tack(marks: [Mark]) -> Tack {
   last = marks.last() else return :starboard
   last.tack else last_tack(marks[..marks.size - 1])

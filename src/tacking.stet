@@ -1,13 +1,35 @@
 // Follows the tack through the steady samples, which are those that are fit for a leg, however
 // briefly, and at least 20° off the bow.
-import ./judge { Mark }
-import ./stretch { Stretch, Tack }
+part proofs/tacking
+
+import ./judge { Mark, are_in_order, last_tack, steady_kind }
+import ./stretch { Kind, Stretch, Tack }
 import ./track { Span }
+
+// Once a steady sample in the span is off the tack of the leg before, it and every later one are on
+// the tack of the leg after.
+pub spec fn is_one_turn(marks: [Mark], span: Span, before: Kind, after: Kind) -> Bool {
+  every later in span.start..span.end {
+    every earlier in span.start..=later {
+      (steady_kind(marks, earlier) else before) == before
+        or (steady_kind(marks, later) else after) == after
+    }
+  }
+}
 
 // Each stretch has the kind of a leg on its samples' tack. The track has `size` samples.
 pub fn steady_stretches(marks: [Mark], size: Size) -> List<Stretch> {
+  proved require are_in_order(marks, 0, size)
+  claim are_apart(result) and hold_steady_samples(result, marks, size)
+
   var steady = List<Stretch>(), tack = Tack.starboard
+  proof none_before_the_marks(marks, size)
   for number, mark in marks {
+    invariant tack == last_tack(marks[..number]) and are_apart(steady)
+    invariant every each in steady { each.span.end <= (marks.get(number)?.at else size) }
+    invariant hold_steady_samples(steady, marks, marks.get(number)?.at else size)
+
+    proof mark_lasts(marks, size, number)
     tack = mark.tack else tack
     if not mark.is_steady { continue }
     span = Span { start: mark.at, end: marks.get(number + 1)?.at else size }
@@ -19,6 +41,9 @@ pub fn steady_stretches(marks: [Mark], size: Size) -> List<Stretch> {
 
 // Whether the tack changes more than once on the way from one leg to a later one.
 pub fn changes_tack_twice(steady: [Stretch], before: Stretch, after: Stretch) -> Bool {
+  proved require are_apart(steady)
+  claim result != change_once(steady, before.span.end, after.span.start, before.kind, after.kind)
+
   between = overlapping(steady, before.span.end, after.span.start)
   changed = between.find_where(each => each.kind != before.kind) else return false
   between[changed..].any(each => each.kind != after.kind)

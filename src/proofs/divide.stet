@@ -22,6 +22,15 @@ spec fn is_sound(changes: [Change], track: Track, end: Int, number: Int) -> Bool
   }
 }
 
+spec fn turn_once(changes: [Change], steady: [Stretch]) -> Bool {
+  every number in 1..changes.size - 1 {
+    (before, turn, after) = (changes[number - 1], changes[number], changes[number + 1])
+    if turn.kind is :turn(_) {
+      change_once(steady, turn.at, after.at, before.kind, after.kind)
+    }
+  }
+}
+
 // The leg is still among the changes.
 spec fn has_leg(changes: [Change], end: Int, found: FoundLeg) -> Bool {
   (leg, number) = (found.leg, found.number)
@@ -35,6 +44,8 @@ spec fn has_leg(changes: [Change], end: Int, found: FoundLeg) -> Bool {
 // The samples before `end` have been given their kinds.
 spec fn Divider.has_reached(self, track: Track, end: Int) -> Bool {
   are_sound(@changes, track, end)
+    and are_apart(@steady)
+    and turn_once(@changes, @steady)
     and (if @last_leg is some(last) { has_leg(@changes, end, last) })
     and if @last_steady_leg is some(steady) {
       has_leg(@changes, end, steady) and @last_leg is some(last) and steady.number <= last.number
@@ -55,6 +66,7 @@ spec fn adds_run(now: Divider, was: Divider, start: Int, end: Int) -> Bool {
   now.run_start == was.run_start
     and now.run_kind == was.run_kind
     and now.tack == was.tack
+    and now.steady == was.steady
     and (every at in 0..start {
       kind_at(now.changes, at) == kind_at(was.changes, at)
         or kind_at(now.changes, at) is some(:turn(_))
@@ -136,6 +148,48 @@ proof fn soundness_carries_over(stretches: [Stretch], changes: [Change], track: 
       kind_lasts(changes, track.size(), number - 1)
       prove kind_at(changes, stretch.span.start - 1) == stretches[position - 1].kind
       prove kind_at(changes, stretch.span.end) == stretches[position + 1].kind
+    }
+  }
+}
+
+proof fn turns_stay_single(
+  stretches: [Stretch],
+  changes: [Change],
+  track: Track,
+  steady: [Stretch],
+  marks: [Mark],
+) {
+  require are_sound(changes, track, track.size()), are_grouped(stretches, changes, track)
+  require turn_once(changes, steady),
+    are_apart(steady),
+    hold_steady_samples(steady, marks, track.size())
+  claim have_single_turns(stretches, marks)
+
+  prove every position in 1..stretches.size - 1 {
+    if stretches[position].kind is :turn(_) {
+      is_one_turn(
+        marks,
+        stretches[position].span,
+        stretches[position - 1].kind,
+        stretches[position + 1].kind,
+      )
+    }
+  } by {
+    spec span = stretches[position].span
+    spec number = change_for(changes, span.start)
+    stays_as_it_is(stretches, changes, track, position, number)
+    if stretches[position].kind is :turn(_) {
+      kind_lasts(changes, track.size(), number - 1)
+      kind_lasts(changes, track.size(), number + 1)
+      prove kind_at(changes, span.start - 1) == stretches[position - 1].kind
+      prove kind_at(changes, span.end) == stretches[position + 1].kind
+      prove change_once(
+        steady,
+        span.start,
+        span.end,
+        stretches[position - 1].kind,
+        stretches[position + 1].kind,
+      )
     }
   }
 }
