@@ -23,13 +23,11 @@ pub fn steady_stretches(marks: [Mark], size: Size) -> List<Stretch> {
   claim are_apart(result) and hold_steady_samples(result, marks, size)
 
   var steady = List<Stretch>(), tack = Tack.starboard
-  proof none_before_the_marks(marks, size)
   for number, mark in marks {
     invariant tack == last_tack(marks[..number]) and are_apart(steady)
     invariant every each in steady { each.span.end <= (marks.get(number)?.at else size) }
     invariant hold_steady_samples(steady, marks, marks.get(number)?.at else size)
 
-    proof mark_lasts(marks, size, number)
     tack = mark.tack else tack
     if not mark.is_steady { continue }
     span = Span { start: mark.at, end: marks.get(number + 1)?.at else size }

@@ -183,13 +183,6 @@ proof fn turns_stay_single(
       kind_lasts(changes, track.size(), number + 1)
       prove kind_at(changes, span.start - 1) == stretches[position - 1].kind
       prove kind_at(changes, span.end) == stretches[position + 1].kind
-      prove change_once(
-        steady,
-        span.start,
-        span.end,
-        stretches[position - 1].kind,
-        stretches[position + 1].kind,
-      )
     }
   }
 }

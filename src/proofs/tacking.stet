@@ -32,22 +32,3 @@ pub spec fn change_once(
     }
   }
 }
-
-proof fn mark_lasts(marks: [Mark], size: Int, number: Int) {
-  require are_in_order(marks, 0, size), 0 <= number < marks.size
-  claim every at in marks[number].at..(marks.get(number + 1)?.at else size) {
-    steady_kind(marks, at)
-      == if marks[number].is_steady { some(Kind.leg(last_tack(marks[..number + 1]))) } else { none }
-  }
-
-  if number < marks.size - 1 {
-    mark_lasts(marks[..marks.size - 1], marks[marks.size - 1].at, number)
-  }
-}
-
-proof fn none_before_the_marks(marks: [Mark], size: Int) {
-  require are_in_order(marks, 0, size)
-  claim every at in 0..(marks.first()?.at else size) { steady_kind(marks, at) is none }
-
-  if marks.last() is some(last) { none_before_the_marks(marks[..marks.size - 1], last.at) }
-}
