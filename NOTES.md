@@ -1,12 +1,8 @@
 # Notes
 
 ## Open questions
-- **Is it the vane or the sailor?** One who points lower on one tack looks like a crooked vane, and that may be common among disabled sailors. We tell the two apart when six or more tacks in a steady wind allow it. Otherwise the vane gets the blame, the report says what it assumed, and the split between port and starboard is less sure than the overall score. "Pointed alike" means at the same true wind angle. It could mean the same angle at the masthead, which would suit a sailor who steers by the telltales, but would take a boat that's slower or leans more on one side for a crooked vane.
-- **How crooked can a vane be?** There's no limit, so legs at 45° that alternate with a tow 10° off the other bow pass for a beat, with a vane that's 13° off. A limit would refuse that, along with a vane that really is so crooked. One that's off by more than the close-hauled angle at the masthead, some 30°, shows no tacks and isn't corrected.
-- **How much steady sailing is "enough" to correct a vane?** The spec gives no number. We ask for two minutes close-hauled on each tack.
-- **What is the tolerance between fast and plain directions?** We chose 0.05°, in any wind of a knot or more. A calm has no direction to agree on.
-- **Should leeway and current be removed?** The spec's instruments measure neither, so they aren't. The wind is over the water, and its angle is from the bow.
-- **What names the setup of a log with no `setup` column?** Its path as it was typed, so `mon/bench.csv` and `tue/bench.csv` are two setups. The bare name would join them, but would also join `bench/log.csv` and `sling/log.csv`.
+- **Should two turns with nothing steady between them count against rule 8?** A full circle, or a tack and a quick tack back, ends on the tack that it began on. If the boat sails steadily out of that for a few seconds and then tacks, the tack has changed only once, and that tack is charged for it all. We can't tell it from a stall whose wind crossed the bow.
+- **Can the vane's "steady" go by the corrected wind?** Its legs are found before the correction, so the 20° is by the vane as it reads. One that's off by some 20° hides brief spells on one tack, so three quick tacks can still count as one toward the vane, though the report rejects them.
 
 ## Rules that must always hold
 1. Each of my samples belongs to exactly one leg, turn or rejected stretch.
@@ -23,6 +19,8 @@
 - A line that can't be read, or repeats the last sample's millisecond, isn't a sample, and doesn't end a leg by itself.
 - There's a gap where samples are over 5 seconds apart, or the clock goes back.
 - The report's times are the log's own, without whole days, so Unix time shows as UTC.
+- Leeway and current aren't removed. The wind is over the water, and its angle is from the bow.
+- Fast and plain directions agree within 0.05°, in any wind of a knot or more.
 - Legs are found and scored by the wind averaged over 5 seconds each way. `samples` prints it unaveraged.
 - A sample is rejected for a blank setup, over 45° of lean, a speed under 0.5 knots, a wind under 2 knots or within 20° of the bow, or over 15° between the mean headings of the 5 seconds before and after.
 - A leg starts after 10 steady seconds of settling, and lasts at least 20 more.
@@ -31,11 +29,12 @@
 - A turn is all that lies between two legs, even a stall, if the tack changes or the heading changes by 30°. It lasts at most 90 seconds, with no gap or change of setup.
 - A sample is steady if it's fit for a leg, however briefly, and at least 20° off the bow. If the tack changes more than once from one leg, through any steady samples, to the next, what lies between them isn't a turn. Its samples are rejected for their own reasons, and it doesn't count toward the vane.
 - A tack that stalls head to wind is one tack, however often the wind crosses the bow. The vane's legs may point at any angle, so a stall can make one. Unless most of its samples are steady, it's part of any tack that leads past it from the last leg whose samples mostly were.
-- Each log gets its own vane correction. Only legs beside a tack through 40° to 120° count toward it. They're found before the correction, so their times can differ from those of the listed legs. A correction is withdrawn unless it leaves two minutes of legs beside tacks on each tack.
+- Each log gets its own vane correction, which takes two minutes close-hauled on each tack and has no size limit. Only legs beside a tack through 40° to 120° count toward it. They're found before the correction, so their times can differ from those of the listed legs. A correction is withdrawn unless it leaves two minutes of legs beside tacks on each tack.
 - A correction also takes two such tacks, and more than two thirds of them have to be within 3° of their median.
+- "Pointed alike" means at the same true wind angle. The vane gets the blame for any difference, unless six or more tacks in a steady wind show otherwise.
 - A tack or a gybe is costed against the mean of two speeds: the mean of the 15 seconds before it, and that of the next leg's first 15. "4.0 kn down to 1.0" begins with the first of them. A negative cost is shown as it is. A course change has no cost.
 - Sailing in a wind that has no target is left out of the scores, and its time is shown.
 - Each leg goes in one row of the like-for-like table, by the mean wind of its scored samples. Under 60° is upwind, and over 120° is downwind.
 - Setup names that differ only in case are one setup, in the totals and within a log. A change of spelling ends no leg or turn and starts no `Setup:` heading, and the heading keeps the spelling that it began with.
-- A file that's named twice is refused, even by another path or a link. A copy of a log isn't noticed, and counts again.
+- A file that's named twice is refused, even by another path or a link.
 - A sample stands for the time until the next one, even across a change of setup, so a setup keeps up to 5 seconds after its last sample. Before a gap, it stands for none.

@@ -48,7 +48,7 @@ told.
 | `lean` | degrees, positive to starboard | -80 to 80 |
 | `wind_angle` | degrees clockwise from the bow at the masthead, so port is -30 or 330 | -180 to 360 |
 | `wind_speed` | knots at the masthead | 0 to 100 |
-| `setup` | what's on trial. Without this column, it's the log's path, as you typed it | |
+| `setup` | what's on trial, in capitals or not. Without this column, it's the log's path, as you typed it | |
 
 The **targets** are a polar table like [examples/targets.csv](examples/targets.csv), with true wind
 speeds across, true wind angles down, and boat speeds in knots. Commas, semicolons or tabs can
@@ -63,6 +63,11 @@ separate the cells. A blank or a 0 means that there's no target.
 4. The legs are scored (src/losses.stet), and added up by setup (src/setups.stet).
 
 [NOTES.md](NOTES.md) has the thresholds and the assumptions.
+
+## Limits
+- An uneven sailor, or a tow between legs, can pass for a crooked vane.
+- Tacks with no leg between them aren't counted, or pass for one if nothing between them was steady.
+- A copy of a log counts again.
 
 ## Speed
 These times are for a season of 60 logs, each of three hours at ten samples a second (370 MB), on four
@@ -82,6 +87,7 @@ cores with AVX-512 and with the output discarded. With AVX2 alone, they're about
   parser, and the command then takes two or three times as long.
 - Readings in hundredths, at even times, take 10 bytes a sample (src/page.stet).
 - Sailing that's plainly steady isn't judged a sample at a time (src/screen.stet).
+- A leg is searched for drift only if its wind may have swept 30° (src/drift.stet).
 
 ## What's proved, and what's tested
 The proofs hold for any run that finishes. They start from the times and the setups that the parser
@@ -117,16 +123,28 @@ records, and they mostly stop short of the printed text. These are the rules in 
      and there's none beyond the table. One with no target is given no time and no distance.
    - Only tested: the lookup's interpolation, adding up a leg's samples, and the ranking. On
      simulated days of 4.5 to 19.5 knots, a setup that's one point better comes first.
+7. **Upwind and downwind.**
+   - Only tested: no leg holds both, by its averaged wind, on outings that are steered slowly in a
+     swinging wind.
+8. **One turn at a time.**
+   - Proved: the tack changes at most once from the leg before a turn, through the samples in it
+     that were judged steady, to the leg after it. That holds for the vane's turns too.
+   - Only tested: judging which samples are steady, and that a stall is still one tack.
+9. **The case of a name.**
+   - Proved: a log has a change of setup just where two names differ by the totals' own comparison,
+     which ignores case.
+   - Only tested: that respelling a name leaves the report and `samples` as they were, and which
+     spelling a heading shows.
 
 Also proved, of the division:
-- Every sample of a leg was judged steady and on that leg's tack. A rejected one has the reason that
-  it was judged to have, or it was steady and is called settling or too short.
+- Every sample of a leg was judged fit for one, and on that leg's tack. A rejected one has the reason
+  that it was judged to have, or it was fit and is called settling or too short.
 - A leg lasts at least 20 seconds.
 - A turn leads from one leg to the next in at most 90 seconds, with no gap or change of setup. The
   tack changes in a tack or a gybe, and not in a course change.
 
-The judging itself is only tested, as are the 10 seconds of settling, telling a tack from a gybe, and
-that no leg or turn is missed.
+The judging itself is only tested, as are the 10 seconds of settling, the 30° of drift, telling a
+tack from a gybe, and that no leg or turn is missed.
 
 Also only tested:
 - Reading a line's numbers and its setup, which includes that the fast parser takes only lines that
