@@ -118,7 +118,7 @@ type Divider {
   crossings: List<Size> = [],  // the samples at which the wind crossed the bow
   changes: List<Change> = [],
   last_leg: FoundLeg? = none,
-  last_steady_leg: FoundLeg? = none,  // Only the vane's legs can be otherwise.
+  last_steady_leg: FoundLeg? = none,  // the last whose samples were mostly steady
 }
 
 // A leg, and the position of the change that starts it.

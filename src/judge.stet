@@ -20,8 +20,7 @@ pub data Mark {
   at: Size,
   reason: Reason?,  // none if it's fit for a leg
   tack: Tack?,      // none if the boat stays on the tack that it had
-  // fit for a leg, and not within `no_go_degrees` of the wind, though a leg may be
-  is_steady: Bool,
+  is_steady: Bool,  // fit for a leg, and at least `no_go_degrees` off the bow
   has_crossed_bow: Bool,
   sweep: Sweep,  // of the samples up to the next mark, if they're fit for a leg
 }
@@ -56,13 +55,11 @@ pub spec fn last_tack(marks: [Mark]) -> Tack {
 pub fn marks_in(track: Track, rig: Rig, closest_angle: F64, span: Span) -> List<Mark> {
   claim are_in_order(result, span.start, span.end)
 
+  steady_angle = max(closest_angle, no_go_degrees)
   var judge = Judge { closest_angle, smoother: Smoother.new(rig) }, start = span.start
   while start < span.end {
     end = min(span.end, track.unbroken_end(start))
-    for steady in screen.steady_spans(track, rig, max(closest_angle, no_go_degrees), Span {
-      start,
-      end,
-    }) {
+    for steady in screen.steady_spans(track, rig, steady_angle, Span { start, end }) {
       invariant span.start <= start <= end and are_in_order(judge.marks, span.start, start)
 
       judge.look_closely(track, start, steady.span.start)
