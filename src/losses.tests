@@ -1,4 +1,3 @@
-import arrays
 import random
 import ./analysis { analyze }
 import ./log_file { LogFile }
@@ -101,7 +100,9 @@ test "a turn is charged against both sides alike, and only their nearest 15 seco
   turn = analyze(boat.track(), mast_height).stretches[2].span
   (start, end) = (boat.poses[turn.start].time, boat.poses[turn.end].time)
 
-  [earlier, going_in, during, coming_out, later] = arrays.map([0; 5], _ => 1.0 + 5.0 * rng.float())
+  [earlier, going_in, during, coming_out, later] =
+    List.filled_by(5, _ => 1.0 + 5.0 * rng.float()) else panic("there are five")
+
   for edit pose in boat.poses {
     pose.speed = if pose.time < start {
       if pose.time < start - 15_000 { earlier } else { going_in }
