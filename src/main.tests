@@ -301,7 +301,7 @@ fn filled_in(step: Int, changes: Str) -> Text {
   var text = "{header},setup\n", time = 0, readings = ""
   for line in changes.lines() {
     (start, some(next)) = line.cut(',') else panic("a line has a time and readings")
-    while start.to_int() != time {
+    while start.to_int() is some(until) and time < until {
       text.add("{time},{readings}\n")
       time += step
     }
