@@ -1,8 +1,7 @@
 # Notes
 
 ## Open questions
-- **Should two turns with nothing steady between them count against rule 8?** A full circle, or a tack and a quick tack back, ends on the tack that it began on. If the boat sails steadily out of that for a few seconds and then tacks, the tack has changed only once, and that tack is charged for it all. We can't tell it from a stall whose wind crossed the bow.
-- **Can the vane's "steady" go by the corrected wind?** Its legs are found before the correction, so the 20° is by the vane as it reads. One that's off by some 20° hides brief spells on one tack, so three quick tacks can still count as one toward the vane, though the report rejects them.
+- **Are "my table's speeds" in rule 11 those for the averaged wind?** We take it so, as "Of target" does. Ground made good goes by the averaged angle, which hides quick weaving. So a boat that weaves across a dead run, at the table's speed for each moment's own angle, can score over 100%.
 
 ## Rules that must always hold
 1. Each of my samples belongs to exactly one leg, turn or rejected stretch.
@@ -10,10 +9,12 @@
 3. Fast and plain wind directions agree within tolerance, including across north.
 4. The wind that I'm shown doesn't depend on how my boat moved through it.
 5. No setup gets the credit for another's sailing, or for time when nothing was recorded.
-6. A windier day doesn't make a setup look better, and no target is made up beyond my table.
+6. A windier day doesn't make a setup look better, and no target is made up beyond my table. The owner allows one exception, in ground made good: a table that lacks the best angles in some wind flatters sailing in that wind.
 7. No leg of mine holds both upwind and downwind sailing.
 8. A tack or gybe is never charged for another that I sailed steadily out of.
 9. Changing the case of a setup's name changes none of my figures.
+10. In the same steady wind, the setup that makes more ground a minute on its upwind legs ranks higher upwind, however it points, if that wind is scored. Likewise downwind.
+11. Sailing at my table's speeds never scores over 100% of best, at any angle.
 
 ## Other rules
 - A line that can't be read, or repeats the last sample's millisecond, isn't a sample, and doesn't end a leg by itself.
@@ -27,7 +28,7 @@
 - A leg ends before the first sample whose averaged wind angle, on either side, is more than 30° from its first sample's. If that leaves under 20 seconds, it's too short, along with its settling. Either way, settling starts again at that sample. The vane's legs end like this too.
 - Within 10° of a dead run, the boat stays on the tack that it had.
 - A turn is all that lies between two legs, even a stall, if the tack changes or the heading changes by 30°. It lasts at most 90 seconds, with no gap or change of setup.
-- A sample is steady if it's fit for a leg, however briefly, and at least 20° off the bow. If the tack changes more than once from one leg, through any steady samples, to the next, what lies between them isn't a turn. Its samples are rejected for their own reasons, and it doesn't count toward the vane.
+- A sample is steady if it's fit for a leg, however briefly, and at least 20° off the bow. If the tack changes more than once from one leg, through any steady samples, to the next, what lies between them isn't a turn. Its samples are rejected for their own reasons, and it doesn't count toward the vane. A full circle just before a tack may pass with it for one turn, and the vane's "steady" goes by the uncorrected wind.
 - A tack that stalls head to wind is one tack, however often the wind crosses the bow. The vane's legs may point at any angle, so a stall can make one. Unless most of its samples are steady, it's part of any tack that leads past it from the last leg whose samples mostly were.
 - Each log gets its own vane correction, which takes two minutes close-hauled on each tack and has no size limit. Only legs beside a tack through 40° to 120° count toward it. They're found before the correction, so their times can differ from those of the listed legs. A correction is withdrawn unless it leaves two minutes of legs beside tacks on each tack.
 - A correction also takes two such tacks, and more than two thirds of them have to be within 3° of their median.
@@ -38,3 +39,14 @@
 - Setup names that differ only in case are one setup, in the totals and within a log. A change of spelling ends no leg or turn and starts no `Setup:` heading, and the heading keeps the spelling that it began with.
 - A file that's named twice is refused, even by another path or a link.
 - A sample stands for the time until the next one, even across a change of setup, so a setup keeps up to 5 seconds after its last sample. Before a gap, it stands for none.
+
+With `report --made-good`, which changes no stretch, vane correction or error:
+- A leg is upwind if its unrounded Angle is under 60°, and downwind if it's over 120°. Any other is reaching, and isn't scored.
+- A sample makes good its speed times the cosine of its averaged wind angle, negated on a downwind leg.
+- Its best is the most that the targets make good that way in its averaged wind speed, at any angle with a target, between rows too. Of tied angles, it's the smaller.
+- It's scored if that wind has a target at some angle of 60° or less (120° or more, downwind), even if its own angle has none.
+- Its loss is its best less what it makes good. The part by speed is its own angle's target less its speed, times that cosine, or zero if that angle has no target. The rest is by angle. Either can be negative.
+- A leg's Made good is the mean of all its samples, and its Best is the mean best angle of the scored ones. Means are by time. Of best, the losses, the marks and the worst ten seconds go by the scored samples' ground.
+- A tack between two upwind legs, or a gybe between two downwind legs, is costed in speed made good, by each sample's unaveraged true angle, and needs no target. Any other turn, or one whose speeds made good going in and coming out don't average above zero, has no cost and isn't counted.
+- Upwind and downwind are ranked apart. Each table lists the setups with a leg on that course, by unrounded Of best, with unscored ones last. Ties, and the reaching times, are in the order in which the setups first appear in the logs, on any course.
+- A leg's like-for-like row goes by its own course, and the mean wind speed of its scored samples.
