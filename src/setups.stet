@@ -2,6 +2,7 @@
 part proofs/setups
 
 import unicode
+import ./course { Course }
 import ./losses { Leg, Score }
 import ./outing { Entry, Outing }
 import ./stretch { Tack }
@@ -12,15 +13,13 @@ pub table Strength | label: Str {
   fresh            | "over 14 kn"
 }
 
-pub type Course = upwind | reaching | downwind
-
 // Targets are often easier in some winds than others, so like is also compared with like.
 pub data Conditions { course: Course, strength: Strength }
 
 fn conditions_of(leg: Leg) -> Conditions {
   (angle, knots) = (leg.scored_wind.angle, leg.scored_wind.speed)
   Conditions {
-    course: if angle < 60.0 { :upwind } else if angle <= 120.0 { :reaching } else { :downwind },
+    course: Course.at(angle),
     strength: if knots < 8.0 { :light } else if knots <= 14.0 { :medium } else { :fresh },
   }
 }

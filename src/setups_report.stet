@@ -1,7 +1,8 @@
 // Writes the part of the report that compares the setups.
 import printf
 import unicode
-import ./setups { Conditions, Course, Season, Setup, Strength }
+import ./course { Course }
+import ./setups { Conditions, Season, Setup, Strength }
 import ./wording { duration, fixed, percent }
 
 pub fn text(season: Season) -> Text {

@@ -4,6 +4,7 @@ import math { pi, tau }
 import random
 import ./plain_wind { LogWind }
 import ./recorder { Recorder }
+import ./targets { Targets }
 import ./track { Reading, Span, Track }
 import ./wind { Rig, Wind }
 import ./window { Window }
@@ -250,4 +251,26 @@ pub fn any_flurry(seed: u32) -> Boat {
   boat.turn_to(ends[rng.below(5)], seconds: 4)
   boat.hold(45)
   boat
+}
+
+// A table for 4 to 18 knots, with rows at any whole degrees. It may be smooth or jagged, and have
+// blanks.
+pub fn any_polar(edit rng: random.Rng) -> Targets {
+  (spacing, blanks) = ([3, 20, 60, 170][rng.below(4)], [0.0, 0.1, 0.4][rng.below(3)])
+  roughness = [0.0, 0.1, 0.99][rng.below(3)]
+  var text = "twa,4,8,10,18\n", angle = rng.below(70), rows = 0
+  while angle <= 180 or rows < 2 {
+    text.add("{min(angle, 180)}")
+    for wind_speed in [4.0, 8.0, 10.0, 18.0] {
+      smooth =
+        wind_speed.sqrt() * (0.5 + (F64(angle) * (0.7 + 2.0 / wind_speed)).to_radians().sin().abs())
+      speed = smooth * (1.0 + roughness * (2.0 * rng.float() - 1.0))
+      text.add(if rng.chance(blanks) { "," } else { ",{speed.to_fixed(2)}" })
+    }
+
+    text.add("\n")
+    (angle, rows) = (angle + 1 + rng.below(spacing), rows + 1)
+  }
+
+  targets.parse(text)
 }

@@ -7,8 +7,8 @@ import masks
 import ./rows { lanes }
 
 pub type Targets {
-  wind_speeds: List<F64>,
-  angles: List<F64>,
+  pub readonly wind_speeds: List<F64>,
+  pub readonly angles: List<F64>,
   speeds: List<List<F64?>>,  // a row for each angle
 }
   claim is_axis(@wind_speeds) and is_axis(@angles)
@@ -98,7 +98,7 @@ spec fn is_within(axis: [F64], value: F64) -> Bool {
 }
 
 // Returns the interval that holds `value`, and how far along it that is, from 0 to 1.
-fn locate(axis: [F64], value: F64) -> (Int, F64)? {
+pub fn locate(axis: [F64], value: F64) -> (Int, F64)? {
   claim if result is some((at, _)) { is_within(axis, value) and 0 <= at < axis.size - 1 }
   claim every at in 0..axis.size - 1 {
     if is_axis(axis) and axis[at] < value < axis[at + 1] {
