@@ -71,6 +71,11 @@ pub fn Bests.at(self, course: Course, wind_speed: F64) -> Best? {
   }
 }
 
+// These are the knots that a lookup gives, or 0 if there's no best.
+pub spec fn Bests.gives(self, course: Course, wind_speed: F64, knots: F64) -> Bool {
+  identical(knots, @at(course, wind_speed)?.knots else 0.0)
+}
+
 // `across` is how far the wind is from the lighter to the stronger. The first of a tie wins.
 fn highest(arcs: [Arc], across: F64) -> Peak? {
   var found: Peak? = none

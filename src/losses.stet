@@ -1,7 +1,10 @@
 // Measures where speed was lost: on a leg against the targets, and in a turn against the speeds
-// on either side of it.
+// on either side of it. Either can be measured in speed made good instead.
+import ./bests { Bests }
+import ./course { Course }
 import ./excerpt { Excerpt }
 import ./fast_trig
+import ./made_good { MadeGood }
 import ./rows
 import ./smoothing { Smoother }
 import ./targets { Targets }
@@ -45,31 +48,55 @@ pub data Leg {
   scored_wind: MeanWind,       // of the samples that have a target, or of them all if none has
   parts: [Score; part_count],  // of equal length, from the start of the leg to its end
   worst: Spell?,               // none if the boat never fell behind its target
+  // With this, the scores are of ground made good, and a sample's target is its wind's best.
+  made_good: MadeGood? = none,
 }
 
+// Given `bests`, it scores the ground made good.
 pub simd fn measure_leg(
   track: Track,
   edit smoother: Smoother,
   targets: Targets,
   span: Span,
+  bests: Bests? = none,
 ) -> Leg {
   proved require track.is_unbroken(span.start, span.end)
   claim before Wind.remove_motion(_, _, rig, _) { identical(rig, old smoother.rig) }
   claim identical(smoother.rig, old smoother.rig)
 
-  // Each sample is scored against the table's target for its own breeze.
+  // Each sample is scored against the table's target for its own breeze, or else against the best
+  // for its own wind speed on the leg's course.
   claim before score_samples(_, _, given, _) {
     last breeze_along(_, _, span) returned breeze
       and given.size >= span.end - span.start
-      and every at, target in given { targets.gives(breeze.0[at], breeze.1[at], target) }
+      and if bests is some(known) {
+        last Course.at(_) returned leg_course
+          and every at, target in given { known.gives(leg_course, breeze.0[at], target) }
+      } else {
+        every at, target in given { targets.gives(breeze.0[at], breeze.1[at], target) }
+      }
   }
 
   (winds, angles) = breeze_along(track, edit smoother, span)
   leg = Excerpt.new(track, span)
-  speeds = leg.readings(:speed)
+  var speeds = leg.readings(:speed)
   (wind_speed, wind_angle, speed) = leg.means(at => (winds[at], angles[at].abs(), F64(speeds[at])))
   wind_direction = mean_direction(leg, leg.readings(:heading), angles).floor_mod(360.0)
-  target_speeds = targets.speeds_along(winds, angles)
+  var target_speeds = targets.speeds_along(winds, angles)
+  converted: MadeGood? = if bests is some(known) {
+    made_good.convert_leg(
+      leg,
+      Course.at(wind_angle),
+      known,
+      winds,
+      angles,
+      edit speeds,
+      edit target_speeds,
+    )
+  } else {
+    none
+  }
+
   whole_wind = MeanWind { speed: wind_speed, angle: wind_angle }
   scored_wind = if target_speeds.has(0.0) {
     mean_scored_wind(leg, winds, angles, target_speeds) else whole_wind
@@ -90,6 +117,7 @@ pub simd fn measure_leg(
       time: track.time_at(span.start + spell.start),
       score: scores.total(spell),
     }),
+    made_good: converted,
   }
 }
 

@@ -223,3 +223,88 @@ test "a direction that's halfway between two degrees is rounded as the plain mea
   angle = each(0.5, 10.5, 100.5)
   expect mean_direction(leg, [0.0; 32], [angle; 32]) == leg.mean_angle(_ => angle)
 }
+
+fn made_good_leg(boat: Boat, table_text: Str) -> Leg {
+  (track, table) = (boat.track(), targets.parse(table_text))
+  var smoother = Smoother.new(analyze(track, mast_height).rig)
+  measure_leg(track, edit smoother, table, Span { start: 0, end: track.size() }, Bests(table))
+}
+
+test "a loss is split between speed and angle, and it's all by angle where there's no target" {
+  // The best is 4 knots at 40 degrees from the mark, for 100 seconds.
+  (angle, by_speed) = each((50.0, 33.07), (-130.0, 33.07), (35.0, 0.0), (-145.0, 0.0))
+  var boat = Boat { angle, speed: 3.0 }
+  boat.hold(101)
+  leg = made_good_leg(boat, "twa,5,15\n40,4,4\n140,4,4")
+  made = leg.made_good else panic("it was asked for")
+  knots = 3.0 * angle.to_radians().cos().abs()
+  expect is_near(made.speed, knots) and is_near(made.lost_by_speed, by_speed)
+  expect is_near(leg.score.lost_meters(), (3.0642 - knots) * knot * 100.0)
+  expect is_near(made.best_angle, if angle.abs() < 90.0 { 40.0 } else { 140.0 })
+}
+
+test "a reach isn't scored in ground made good" {
+  var boat = Boat { angle: each(60.1, -90.0, 119.9) }
+  boat.hold(60)
+  leg = made_good_leg(boat, polar)
+  expect leg.made_good?.course == :reaching and leg.score == Score {} and leg.worst is none
+}
+
+test "every leg's ground made good is measured as it would be a sample at a time" (seed: u32) {
+  var rng = random.new(seed)
+  boat = if rng.chance(0.5) { simulator.any_outing(seed) } else { simulator.any_cruise(seed) }
+  (track, table) = (boat.track(), simulator.any_polar(edit rng))
+  (found, log, bests) = (analyze(track, mast_height), plain_analysis.columns(track), Bests(table))
+  var smoother = Smoother.new(found.rig)
+  for stretch in found.stretches.filter(each => each.kind is :leg(_)) {
+    (span, start) = (stretch.span, stretch.span.start)
+    (winds, angles) = breeze_along(track, edit smoother, span)
+    leg = measure_leg(track, edit smoother, table, span, bests)
+    made = leg.made_good else panic("it was asked for")
+    angle = log.mean(span, at => angles[at - start].abs())
+    expect (made.course == :upwind) == (angle < 60.0)
+    expect (made.course == :downwind) == (angle > 120.0)
+    if made.course == :reaching { continue }
+
+    var scores = List<Score>(), knots = List<F64>(), best_angles = 0.0, wind = 0.0, by_speed = 0.0
+    for i in 0..span.end - start {
+      (speed, ms) = (F64(log.readings[start + i].speed), log.step_at(start + i))
+      cosine = angles[i].to_radians().cos() * if angle < 60.0 { 1.0 } else { -1.0 }
+      best = bests.at(made.course, winds[i])
+      knots.push(speed * cosine)
+      scores.push(plain_score(speed * cosine, best?.knots, ms))
+      known = best else continue
+      best_angles += known.angle * F64(ms)
+      wind += winds[i] * F64(ms)
+      if table.speed(winds[i], angles[i]) is some(target) {
+        by_speed += (target - speed) * cosine * knot * F64(ms) / 1000.0
+      }
+    }
+
+    total = plain_total(scores)
+    times = log.times[start..span.end].map(time => TimeMs(time))
+    expect made.speed.is_near(log.mean(span, at => knots[at - start]), 1e-6)
+    expect made.lost_by_speed.is_near(by_speed, 1e-6) and is_alike(leg.score, total)
+    expect (made.best_angle is none) == (total.ms == 0)
+    if total.ms > 0 {
+      expect is_near(made.best_angle, best_angles / F64(total.ms))
+      expect is_near(leg.scored_wind.speed, wind / F64(total.ms))
+    }
+
+    for part, score in plain_parts(times, track.duration_ms(span), scores) {
+      expect is_alike(leg.parts[part], score)
+    }
+
+    // Spells that are within two millimeters may come out either way.
+    (worst, plain) =
+      (leg.worst?.score else Score {}, plain_worst(times, scores)?.score else Score {})
+    expect worst.lost_meters().is_near(plain.lost_meters(), 0.002)
+  }
+}
+
+// A speed made good has the single precision of the speed that it came from.
+fn is_alike(score: Score, plain: Score) -> Bool {
+  score.ms == plain.ms
+    and score.meters.is_near(plain.meters, 1e-4)
+    and score.target_meters.is_near(plain.target_meters, 1e-9)
+}

@@ -1,0 +1,60 @@
+// Turns speeds through the water into speeds made good toward a mark that's dead upwind or dead
+// downwind.
+import ./bests { Bests }
+import ./course { Course }
+import ./excerpt { Excerpt }
+import ./fast_trig
+import ./units { knot }
+
+pub data MadeGood {
+  course: Course,
+  speed: F64,          // the mean of the whole leg
+  best_angle: F64?,    // the mean of the scored samples, or none if there are none
+  lost_by_speed: F64,  // in meters. The rest of the leg's loss is by angle.
+}
+
+// The share of a boat's speed that it makes good at this wind angle. A reach has no mark.
+inline fn share(course: Course, angle: F64) -> F64 {
+  cos = fast_trig.precise_sin_cos(angle).1
+  match course {
+    :upwind => cos
+    :reaching => 0.0
+    :downwind => -cos
+  }
+}
+
+// Replaces each of a leg's speeds with what it makes good, and each target with its wind's best.
+// In both, a target of 0 means that there's none.
+pub simd fn convert_leg(
+  leg: Excerpt,
+  course: Course,
+  bests: Bests,
+  winds: [F64],
+  angles: [F64],
+  edit speeds: [F32],
+  edit targets: [F64],
+) -> MadeGood {
+  require leg.steps.size == speeds.size == targets.size == winds.size == angles.size
+
+  var scored_ms = 0.0, angle_ms = 0.0, lost_knot_ms = 0.0
+  for at, step in leg.steps {
+    (toward, best) = (share(course, angles[at]), bests.at(course, winds[at]))
+    if best is some(known) {
+      scored_ms += step
+      angle_ms += known.angle * step
+      if targets[at] > 0.0 {
+        lost_knot_ms += (targets[at] - F64(speeds[at])) * toward * step
+      }
+    }
+
+    speeds[at] = F32(F64(speeds[at]) * toward)
+    targets[at] = best?.knots else 0.0
+  }
+
+  MadeGood {
+    course,
+    speed: leg.mean(at => speeds[at]),
+    best_angle: if scored_ms > 0.0 { angle_ms / scored_ms } else { none },
+    lost_by_speed: lost_knot_ms * (knot / 1000.0),
+  }
+}
