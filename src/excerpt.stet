@@ -5,7 +5,7 @@ import ./track { Instrument, Span, Track }
 // The span has no gap.
 pub type Excerpt {
   track: read Track,
-  span: Span,
+  pub readonly span: Span,
   pub readonly size: Size,
   pub readonly times: List<F64>,
   // The milliseconds from each sample to the next, which is the weight that it has in any total.

@@ -10,7 +10,7 @@ import ./smoothing { Smoother }
 import ./targets { Targets }
 import ./track { Span, TimeMs, Track }
 import ./units { knot }
-import ./wind { Wind }
+import ./wind { Rig, Wind }
 import ./window { window_size }
 
 const worst_spell_ms = 10_000
@@ -276,18 +276,52 @@ fn worst_spell(times: [F64], losses: [F64]) -> Span? {
 
 pub data TurnLoss { entry_speed: F64, lowest_speed: F64, lost_meters: F64, lost_seconds: F64 }
 
-// The loss is against the mean of both sides' speeds, so that a weak side doesn't hide it.
 pub fn measure_turn(track: Track, leg_before: Span, span: Span, leg_after: Span) -> TurnLoss {
-  // So the speeds going in and coming out are the same setup's, from just before and just after.
-  proved require leg_before.end == span.start and span.end == leg_after.start
-  proved require track.is_unbroken(leg_before.start, leg_after.end)
+  proved require is_between(track, leg_before, span, leg_after)
 
-  entry_speed = mean_speed(track, track.closing(leg_before, beside_turn_ms))
-  exit_speed = mean_speed(track, track.opening(leg_after, beside_turn_ms))
+  turn_loss(track, leg_before, span, leg_after, sailing => sailing.readings(:speed))
+    else panic("a leg has way on")
+}
+
+// Returns none if the speeds made good going in and coming out don't average above zero.
+pub fn measure_turn_made_good(
+  track: Track,
+  rig: Rig,
+  course: Course,
+  leg_before: Span,
+  span: Span,
+  leg_after: Span,
+) -> TurnLoss? {
+  proved require is_between(track, leg_before, span, leg_after)
+  claim before Wind.remove_motion(_, _, used, _) { identical(used, rig) }
+
+  turn_loss(track, leg_before, span, leg_after, sailing => {
+    made_good.unaveraged_speeds(track, rig, course, sailing.span)
+  })
+}
+
+// So the speeds going in and coming out are the same setup's, from just before and just after.
+pub spec fn is_between(track: Track, leg_before: Span, span: Span, leg_after: Span) -> Bool {
+  leg_before.end == span.start
+    and span.end == leg_after.start
+    and track.is_unbroken(leg_before.start, leg_after.end)
+}
+
+// The loss is against the mean of both sides' speeds, so that a weak side doesn't hide it.
+fn turn_loss(
+  track: Track,
+  leg_before: Span,
+  span: Span,
+  leg_after: Span,
+  speeds_of: fn(Excerpt) -> List<F32>,
+) -> TurnLoss? {
+  entry_speed = mean_speed(track, track.closing(leg_before, beside_turn_ms), speeds_of)
+  exit_speed = mean_speed(track, track.opening(leg_after, beside_turn_ms), speeds_of)
   usual_speed = (entry_speed + exit_speed) / 2.0
+  if usual_speed <= 0.0 { return none }
 
   turn = Excerpt.new(track, span)
-  speeds = turn.readings(:speed)
+  speeds = speeds_of(turn)
   lost_knots = usual_speed - turn.mean(at => speeds[at])
   TurnLoss {
     entry_speed,
@@ -297,8 +331,8 @@ pub fn measure_turn(track: Track, leg_before: Span, span: Span, leg_after: Span)
   }
 }
 
-fn mean_speed(track: Track, span: Span) -> F64 {
+fn mean_speed(track: Track, span: Span, speeds_of: fn(Excerpt) -> List<F32>) -> F64 {
   sailing = Excerpt.new(track, span)
-  speeds = sailing.readings(:speed)
+  speeds = speeds_of(sailing)
   sailing.mean(at => speeds[at])
 }

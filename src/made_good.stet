@@ -4,7 +4,10 @@ import ./bests { Bests }
 import ./course { Course }
 import ./excerpt { Excerpt }
 import ./fast_trig
+import ./track { Span, Track }
 import ./units { knot }
+import ./wind { Rig, Wind }
+import ./window { Window }
 
 pub data MadeGood {
   course: Course,
@@ -57,4 +60,20 @@ pub simd fn convert_leg(
     best_angle: if scored_ms > 0.0 { angle_ms / scored_ms } else { none },
     lost_by_speed: lost_knot_ms * (knot / 1000.0),
   }
+}
+
+// What each sample makes good by its own true angle, since averaging hides a quick tack's cost.
+pub simd fn unaveraged_speeds(track: Track, rig: Rig, course: Course, span: Span) -> List<F32> {
+  claim before Wind.remove_motion(_, _, used, _) { identical(used, rig) }
+
+  var speeds = List<F32>(), samples = Window {}, true_wind = Wind {}
+  while span.start + speeds.size < span.end {
+    samples.load(track, Span { start: span.start + speeds.size, end: span.end })
+    true_wind.solve(samples, rig)
+    for at in 0..samples.size {
+      speeds.push(F32(F64(samples.speeds[at + 1]) * share(course, true_wind.angles[at])))
+    }
+  }
+
+  speeds
 }

@@ -1,6 +1,8 @@
 // All that the report needs from one log, so that its samples needn't be kept.
 import unicode
-import ./analysis { analyze }
+import ./analysis { Analysis, analyze }
+import ./bests { Bests }
+import ./course { Course }
 import ./log_file { LogFile }
 import ./losses { Leg, TurnLoss }
 import ./plain_wind
@@ -16,15 +18,26 @@ pub type Measure = leg(Box<Leg>) | turn(TurnLoss) | unmeasured
 
 pub data Entry { kind: Kind, setup: Text, time: TimeMs, ms: Int, samples: Int, measure: Measure }
 
-pub data Outing { name: Text, warnings: List<Text>, vane: Vane, entries: List<Entry> }
+// The course that a leg's ground made good was measured on.
+pub fn Entry.course(self) -> Course? {
+  if @measure is :leg(leg) { leg.made_good?.course } else { none }
+}
+
+pub data Outing {
+  name: Text,
+  warnings: List<Text>,
+  vane: Vane,
+  entries: List<Entry>,
+  is_made_good: Bool,
+}
 
 // The entry has the setup of every one of the stretch's samples, and only the time that they
-// recorded.
-spec fn describes(entry: Entry, stretch: Stretch, track: Track) -> Bool {
+// recorded. In ground made good, whether a turn is measured depends on the legs beside it.
+spec fn describes(entry: Entry, stretch: Stretch, track: Track, is_made_good: Bool) -> Bool {
   span = stretch.span
   entry.kind == stretch.kind
     and (entry.measure is :leg(_)) == (stretch.kind is :leg(_))
-    and (entry.measure is :turn(_)) == (stretch.kind is :turn(:tack | :gybe))
+    and (is_made_good or (entry.measure is :turn(_)) == (stretch.kind is :turn(:tack | :gybe)))
     and entry.samples == span.end - span.start
     and entry.ms == track.recorded_ms(span.start, span.end)
     and span.end <= track.size()
@@ -32,22 +45,64 @@ spec fn describes(entry: Entry, stretch: Stretch, track: Track) -> Bool {
     and every at in span.start..span.end { track.setups[at] == unicode.name_key(entry.setup) }
 }
 
-spec fn describe_all(entries: [Entry], stretches: [Stretch], track: Track) -> Bool {
+spec fn describe_all(
+  entries: [Entry],
+  stretches: [Stretch],
+  track: Track,
+  is_made_good: Bool,
+) -> Bool {
   entries.size == stretches.size
-    and every at, entry in entries { describes(entry, stretches[at], track) }
+    and every at, entry in entries { describes(entry, stretches[at], track, is_made_good) }
 }
 
-pub fn review(name: Str, log: LogFile, mast_height: MastHeight, targets: Targets) -> Outing {
-  claim describe_all(result.entries, analyze(log.track, mast_height).stretches, log.track)
+spec fn are_costed_on_course(entries: [Entry]) -> Bool {
+  every at, entry in entries {
+    if entry.measure is :turn(_) {
+      0 < at < entries.size - 1
+        and (entry.kind, entries[at - 1].course(), entries[at + 1].course()) is (
+          :turn(:tack),
+          some(:upwind),
+          some(:upwind),
+        ) | (:turn(:gybe), some(:downwind), some(:downwind))
+    }
+  }
+}
+
+// Given `bests`, it measures the ground made good.
+pub fn review(
+  name: Str,
+  log: LogFile,
+  mast_height: MastHeight,
+  targets: Targets,
+  bests: Bests? = none,
+) -> Outing {
+  claim describe_all(
+    result.entries,
+    analyze(log.track, mast_height).stretches,
+    log.track,
+    bests is not none,
+  )
   claim result.entries.sum(entry => entry.samples) == log.track.size()
 
-  // The legs are scored with the correction that's reported, and no other.
+  // In ground made good, only a tack between upwind legs or a gybe between downwind legs has a
+  // cost.
+  claim if bests is not none { are_costed_on_course(result.entries) }
+
+  // The legs and turns are measured with the correction that's reported, and no other.
   claim identical(result.vane, analyze(log.track, mast_height).vane)
-  claim before losses.measure_leg(_, smoother, _, _) {
+  claim before losses.measure_leg(_, smoother, _, _, _) {
     identical(smoother.rig, analyze(log.track, mast_height).rig)
   }
 
-  claim never uses Wind.remove_motion except [analyze, losses.measure_leg]
+  claim before losses.measure_turn_made_good(_, rig, _, _, _, _) {
+    identical(rig, analyze(log.track, mast_height).rig)
+  }
+
+  claim never uses Wind.remove_motion except [
+    analyze,
+    losses.measure_leg,
+    losses.measure_turn_made_good,
+  ]
   claim never uses plain_wind.true_wind except [analyze]
 
   track = log.track
@@ -56,18 +111,18 @@ pub fn review(name: Str, log: LogFile, mast_height: MastHeight, targets: Targets
   entries.reserve_exact(found.stretches.size)
   for at, stretch in found.stretches {
     invariant identical(smoother.rig, found.rig)
-    invariant describe_all(entries, found.stretches[..at], track)
+    invariant describe_all(entries, found.stretches[..at], track, bests is not none)
     invariant entries.sum(entry => entry.samples)
       == if at == 0 { 0 } else { found.stretches[at - 1].span.end }
 
     span = stretch.span
     measure: Measure = match stretch.kind {
-      :leg(_) => :leg(Box.of(losses.measure_leg(track, edit smoother, targets, span)))
-      :turn(:tack | :gybe) => {
+      :leg(_) => :leg(Box.of(losses.measure_leg(track, edit smoother, targets, span, bests)))
+      :turn(:tack | :gybe) if bests is none => {
         (before, after) = (found.stretches[at - 1].span, found.stretches[at + 1].span)
         :turn(losses.measure_turn(track, before, span, after))
       }
-      :turn(:course_change) | :rejected(_) => :unmeasured
+      :turn(_) | :rejected(_) => :unmeasured
     }
 
     prove every sample in span.start..span.end { track.setups[sample] == track.setups[span.start] }
@@ -81,5 +136,29 @@ pub fn review(name: Str, log: LogFile, mast_height: MastHeight, targets: Targets
     })
   }
 
-  Outing { name, warnings: log.warnings(), vane: found.vane, entries }
+  if bests is not none { cost_made_good(edit entries, track, found) }
+  Outing {
+    name,
+    warnings: log.warnings(),
+    vane: found.vane,
+    entries,
+    is_made_good: bests is not none,
+  }
+}
+
+// This waits until the legs are measured, since it needs the course on both sides of a turn.
+fn cost_made_good(edit entries: [Entry], track: Track, found: Analysis) {
+  for at, stretch in found.stretches {
+    course: Course = match stretch.kind {
+      :turn(:tack) => :upwind
+      :turn(:gybe) => :downwind
+      :turn(:course_change) | :leg(_) | :rejected(_) => continue
+    }
+
+    if entries[at - 1].course() != course or entries[at + 1].course() != course { continue }
+    (before, after) = (found.stretches[at - 1].span, found.stretches[at + 1].span)
+    loss = losses.measure_turn_made_good(track, found.rig, course, before, stretch.span, after)
+      else continue
+    entries[at].measure = :turn(loss)
+  }
 }
