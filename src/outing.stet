@@ -31,6 +31,24 @@ pub data Outing {
   is_made_good: Bool,
 }
 
+// The same outing, with its legs on any other course left unmeasured.
+pub fn Outing.with_legs_on(self, course: Course) -> Outing {
+  claim result.entries.size == @entries.size and every at, entry in @entries {
+    if entry.measure is :leg(leg) and leg.made_good?.course != course {
+      identical(result.entries[at], Entry { ..entry, measure: :unmeasured })
+    } else {
+      identical(result.entries[at], entry)
+    }
+  }
+
+  var kept = self
+  for edit entry in kept.entries {
+    if entry.measure is :leg(_) and entry.course() != course { entry.measure = :unmeasured }
+  }
+
+  kept
+}
+
 // The entry has the setup of every one of the stretch's samples, and only the time that they
 // recorded. In ground made good, whether a turn is measured depends on the legs beside it.
 spec fn describes(entry: Entry, stretch: Stretch, track: Track, is_made_good: Bool) -> Bool {

@@ -7,6 +7,9 @@ import ./losses { Leg, Score }
 import ./outing { Entry, Outing }
 import ./stretch { Tack }
 
+// Sums of different lengths round differently, which mustn't part two setups that sailed alike.
+const tie_places = 7
+
 pub table Strength | label: Str {
   light            | "under 8 kn"
   medium           | "8 to 14 kn"
@@ -19,7 +22,7 @@ pub data Conditions { course: Course, strength: Strength }
 fn conditions_of(leg: Leg) -> Conditions {
   (angle, knots) = (leg.scored_wind.angle, leg.scored_wind.speed)
   Conditions {
-    course: Course.at(angle),
+    course: leg.made_good?.course else Course.at(angle),
     strength: if knots < 8.0 { :light } else if knots <= 14.0 { :medium } else { :fresh },
   }
 }
@@ -33,6 +36,9 @@ pub data Setup {
   rejected_ms: Int = 0,
   tack_count: Int = 0,
   seconds_lost_tacking: F64 = 0.0,
+  gybe_count: Int = 0,
+  seconds_lost_gybing: F64 = 0.0,
+  lost_by_speed: F64 = 0.0,  // in meters made good
 }
 
 // The totals so far, so that no outing has to be kept once it's been added.
@@ -57,6 +63,9 @@ spec data Credit {
   rejected_ms: Int = 0,
   tack_count: Int = 0,
   seconds_lost_tacking: F64 = 0.0,
+  gybe_count: Int = 0,
+  seconds_lost_gybing: F64 = 0.0,
+  lost_by_speed: F64 = 0.0,
 }
 
 spec fn credit_of(setup: Setup?) -> Credit {
@@ -69,6 +78,9 @@ spec fn credit_of(setup: Setup?) -> Credit {
     rejected_ms: known.rejected_ms,
     tack_count: known.tack_count,
     seconds_lost_tacking: known.seconds_lost_tacking,
+    gybe_count: known.gybe_count,
+    seconds_lost_gybing: known.seconds_lost_gybing,
+    lost_by_speed: known.lost_by_speed,
   }
 }
 
@@ -80,11 +92,17 @@ spec fn Credit.plus(self, entry: Entry) -> Credit {
       meters: @meters + leg.score.meters,
       target_meters: @target_meters + leg.score.target_meters,
       leg_ms: @leg_ms + entry.ms,
+      lost_by_speed: @lost_by_speed + (leg.made_good?.lost_by_speed else 0.0),
     }
     (:turn(:tack), :turn(loss)) => Credit {
       ..self,
       tack_count: @tack_count + 1,
       seconds_lost_tacking: @seconds_lost_tacking + loss.lost_seconds,
+    }
+    (:turn(:gybe), :turn(loss)) => Credit {
+      ..self,
+      gybe_count: @gybe_count + 1,
+      seconds_lost_gybing: @seconds_lost_gybing + loss.lost_seconds,
     }
     (:rejected(_), _) => Credit { ..self, rejected_ms: @rejected_ms + entry.ms }
     else => self
@@ -201,6 +219,7 @@ fn Setup.add(edit self, entry: Entry) {
     (:leg(tack), :leg(leg)) => {
       @leg_ms += entry.ms
       @score.add(leg.score)
+      @lost_by_speed += leg.made_good?.lost_by_speed else 0.0
       @by_tack.get_or_insert(tack, Score {}).add(leg.score)
       @by_conditions.get_or_insert(conditions_of(leg), Score {}).add(leg.score)
     }
@@ -208,7 +227,40 @@ fn Setup.add(edit self, entry: Entry) {
       @tack_count += 1
       @seconds_lost_tacking += loss.lost_seconds
     }
+    (:turn(:gybe), :turn(loss)) => {
+      @gybe_count += 1
+      @seconds_lost_gybing += loss.lost_seconds
+    }
     (:rejected(_), _) => @rejected_ms += entry.ms
     else => {}
   }
+}
+
+// Ground made good has totals for each course, so that running can't hide poor pointing. Each has
+// every setup and every turn, but only its own legs.
+pub type Standings { seasons: [Season; 3] = [Season.new(), Season.new(), Season.new()] }
+
+pub fn Standings.new() -> Standings { Standings {} }
+
+pub fn Standings.on(self, course: Course) -> read Season { @seasons[Int(course)] }
+
+pub fn Standings.add(edit self, outing: Outing) {
+  // On each course, each setup gets all of its own legs there, once, and no others.
+  claim every course: Course, key: Text {
+    identical(
+      credit_of(@on(course).by_name.get(key)),
+      credit_of((old self).on(course).by_name.get(key))
+        .plus_own(outing.with_legs_on(course).entries, key),
+    )
+  }
+
+  for course in Course.all { @seasons[Int(course)].add(outing.with_legs_on(course)) }
+}
+
+// The setups that have a leg on this course, best first. Those with no score come last, and ties
+// stay in order of first appearance.
+pub fn Standings.ranking(self, course: Course) -> List<Setup> {
+  @on(course).by_name.values().filter(setup => setup.leg_ms > 0).sorted_by(setup => {
+    (setup.score.ms == 0, -(setup.score.percent() else 0.0).round_to(tie_places))
+  })
 }

@@ -1,4 +1,5 @@
 import random
+import ./bests { Bests }
 import ./log_file { LogFile }
 import ./simulator { Boat, mast_height }
 import ./targets
@@ -215,4 +216,106 @@ fn turning_ms(boats: [Boat], seat: Seat) -> Int {
       .filter(entry => entry.kind is :turn(_) and entry.setup.lower_ascii() == seat.key)
       .sum(entry => entry.ms)
   })
+}
+
+fn standings(boats: [Boat], table: targets.Targets) -> Standings {
+  var totals = Standings.new()
+  for boat in boats {
+    log = LogFile { track: boat.track(), skipped: Map() }
+    totals.add(outing.review("log", log, mast_height, table, Bests(table)))
+  }
+
+  totals
+}
+
+fn names(ranked: [Setup]) -> List<Text> { ranked.map(setup => setup.name) }
+
+// An angle that's within 59 degrees of the mark, and isn't head to wind.
+fn any_angle(edit rng: random.Rng, course: Course) -> F64 {
+  angle = if course == :upwind { 21.0 + 38.0 * rng.float() } else { 121.0 + 59.0 * rng.float() }
+  if rng.chance(0.5) { angle } else { -angle }
+}
+
+test "in one wind, more ground a minute ranks higher, however a setup points" (seed: u32) {
+  var rng = random.new(seed), boats = List<Boat>()
+  (table, wind_speed) = (simulator.any_polar(edit rng), 4.1 + 13.8 * rng.float())
+  (course, other) = if rng.chance(0.5) {
+    (Course.upwind, Course.downwind)
+  } else {
+    (Course.downwind, Course.upwind)
+  }
+
+  // Each makes a thousandth more ground than the last, and does anything on the other course.
+  var knots = 0.6 + 3.0 * rng.float()
+  for setup in ["third", "second", "first"] {
+    var boat = Boat { setup, wind_speed, step_ms: [500, 1000, 3000][rng.below(3)] }
+    for way in [course, other, course] {
+      boat.angle = any_angle(edit rng, way)
+      boat.speed = if way == course {
+        knots / boat.angle.to_radians().cos().abs()
+      } else {
+        1.0 + 9.0 * rng.float()
+      }
+
+      boat.lean = 0.0
+      boat.hold(40 + rng.below(60))
+      boat.time += 10_000
+    }
+
+    boats.push(boat)
+    knots *= 1.001
+  }
+
+  rng.shuffle(edit boats)
+  expected = if Bests(table).at(course, wind_speed) is none {
+    boats.map(boat => boat.setup)
+  } else {
+    ["first", "second", "third"].map(name => "{name}")
+  }
+
+  expect names(standings(boats, table).ranking(course)) == expected
+}
+
+test "sailing at the table's speeds never beats the best, at any angle" (seed: u32) {
+  var rng = random.new(seed), boats = List<Boat>()
+  table = simulator.any_polar(edit rng)
+  for number in 0..8 {
+    (course, wind_speed) = ([Course.upwind, Course.downwind][number % 2], 4.1 + 13.8 * rng.float())
+    var angle = any_angle(edit rng, course)
+    if number < 4 and Bests(table).at(course, wind_speed) is some(best) { angle = best.angle }
+    speed = table.speed(wind_speed, angle) else continue
+    var boat = Boat { setup: "{number}", wind_speed, angle, speed }
+    boat.hold(40)
+    boats.push(boat)
+  }
+
+  totals = standings(boats, table)
+  for setup in totals.ranking(:upwind) + totals.ranking(:downwind) {
+    expect (setup.score.percent() else 0.0) < 100.001  // The readings have single precision.
+  }
+}
+
+test "setups that make the same ground stay in order of first appearance, with unscored ones last" {
+  var boats = [Boat { setup: "gale", wind_speed: 25.0 }].list()
+  boats[0].hold(60)
+  for number, seconds in [300, 47, 1000, 61, 133, 500] {
+    var boat = Boat { setup: "{number}", speed: 3.7 }
+    boat.hold(seconds)
+    boats.push(boat)
+  }
+
+  expect names(standings(boats, targets.parse(polar)).ranking(:upwind)).join(" ")
+    == "0 1 2 3 4 5 gale"
+}
+
+test "a beat that's scored only while it's wide is still filed as upwind" {
+  var boat = Boat { wind_speed: 30.0 }
+  boat.hold(300)
+  boat.turn_to(70.0, seconds: 40, slowing: 0.0)
+  boat.wind_speed = 6.0
+  boat.hold(40)
+  totals = standings([boat], targets.parse(polar))
+  expect totals.ranking(:upwind)[0].by_conditions.keys()
+    == [Conditions { course: :upwind, strength: :light }]
+  expect totals.ranking(:reaching).is_empty() and totals.ranking(:downwind).is_empty()
 }
