@@ -30,8 +30,10 @@ pub fn Score.add(edit self, other: Score) {
 
 pub fn Score.lost_meters(self) -> F64 { @target_meters - @meters }
 
-pub fn Score.percent(self) -> F64? {
-  if @ms == 0 { none } else { 100.0 * @meters / @target_meters }
+pub fn Score.percent(self) -> F64? { @percent_of_target(@meters) }
+
+pub fn Score.percent_of_target(self, meters: F64) -> F64? {
+  if @ms == 0 { none } else { 100.0 * meters / @target_meters }
 }
 
 // The ten seconds of a leg in which most was lost.

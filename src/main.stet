@@ -4,12 +4,13 @@ import cores
 import io
 import system
 import ./analysis { analyze }
+import ./bests { Bests }
 import ./log_file { LogError, LogFile }
 import ./log_reader
 import ./outing
 import ./outing_report
 import ./sample_sheet
-import ./setups { Season }
+import ./setups { Season, Standings }
 import ./setups_report
 import ./targets { Targets, TargetsError }
 import ./wind { MastHeight }
@@ -24,6 +25,7 @@ type Logs = List<cli.File> where it.size > 0
 data ReportOptions {
   targets: cli.File,  // the boat's polar table
   mast: MastHeight,   // the height of the wind sensor above the water
+  made_good: Bool,    // score the ground made good upwind and downwind, in place of speed
 }
 
 data SamplesOptions {
@@ -73,23 +75,29 @@ fn refuse_repeats(logs: [cli.File]) {
 }
 
 // Nothing is printed until every log has been read, since a bad one stops the whole report.
-data Draft { sections: List<List<u8>> = [], season: Season = Season.new() }
+data Draft {
+  sections: List<List<u8>> = [],
+  season: Season = Season.new(),
+  standings: Standings = Standings.new(),
+}
 
 fn print_report(logs: [cli.File], options: ReportOptions) {
   refuse_repeats(logs)
   polar = read_targets(options.targets)
+  bests: Bests? = if options.made_good { Bests(polar) } else { none }
   finished = cores.fold(
     logs,
     :in_order,
     Draft {},
     file => {
-      reviewed = outing.review(file.text(), read_log(file, logs.size == 1), options.mast, polar)
+      log = read_log(file, logs.size == 1)
+      reviewed = outing.review(file.text(), log, options.mast, polar, bests)
       (outing_report.text(reviewed).bytes.list(), reviewed)  // A copy has no spare room.
     },
     (edit draft, take done) => {
       (section, reviewed) = take done
       draft.sections.push(section)
-      draft.season.add(reviewed)
+      if options.made_good { draft.standings.add(reviewed) } else { draft.season.add(reviewed) }
     },
   )
 
@@ -99,7 +107,12 @@ fn print_report(logs: [cli.File], options: ReportOptions) {
       add("\n")
     }
 
-    add("{outing_report.legend}\n{setups_report.text(finished.season)}")
+    add("{outing_report.legend(options.made_good)}\n")
+    if options.made_good {
+      add(setups_report.made_good_text(finished.standings))
+    } else {
+      add(setups_report.text(finished.season))
+    }
   })
 }
 

@@ -317,7 +317,7 @@ fn expect_report(name: Str, log: Str, expected: Str) {
   with_tool(() => {
     write_file("polar", "angle/wind,6,16\n30,2.6,3.6\n45,3.6,4.6\n90,4.2,5.2\n180,3.1,4.6\n")
     write_file("{name}", log)
-    expect report_on(name).replace("{outing_report.legend}\n", "") == expected
+    expect report_on(name).replace("{outing_report.legend(is_made_good: false)}\n", "") == expected
   })
 }
 
@@ -741,4 +741,70 @@ test "a capital letter in a setup's name doesn't change the ranking" with scenar
     upwind, 8 to 14 kn  97.5% in 0:28  93.9% in 4:40
 
     """)
+}
+
+test "ground made good changes no stretch, vane correction or warning" (seed: u32) with scenarios {
+  with_tool(() => {
+    write_file("log", any_outing(seed).log_text() + "1,2\n")
+    expect stretch_lines(report_on("log --made-good")) == stretch_lines(report_on("log"))
+  })
+}
+
+// The words that come before the legend, as far as each table's Angle column.
+fn stretch_lines(report: Str) -> List<Text> {
+  report.cut_text("In [brackets]").0.lines().map(line => {
+    words = line.words().list()
+    count = if words.get(3) == "leg" {
+      8
+    } else if words.get(2) is some("tack" | "gybe" | "Stretch") {
+      3
+    } else {
+      words.size
+    }
+
+    words[..count].join(" ")
+  })
+}
+
+test "reaching times come in order of first appearance, under each setup's first spelling"
+    with scenarios {
+  var boat = Boat {}
+  for (setup, angle) in [("Sling", 45.0), ("be\u{7}nch", 90.0), ("sling", 90.0), ("bucket", 45.0)] {
+    (boat.setup, boat.angle) = (setup, angle)
+    boat.hold(61)
+    boat.time += 10_000
+  }
+
+  with_tool(() => {
+    write_file("log", boat.log_text())
+    expect report_on("log --made-good")
+      .contains("\nLeft out as reaching: Sling 0:50, be\u{fffd}nch 0:50\n")
+  })
+}
+
+test "ground made good in a wind that has no target leaves nothing to compare" with scenarios {
+  var boat = Boat { wind_speed: 20.0 }
+  boat.hold(61)
+  with_tool(() => {
+    write_file("log", boat.log_text())
+    expect report_on("log --made-good").ends_with("""
+      == Upwind made good, best first ==
+      Setup  Of best  Port  Starboard  By speed  By angle  Scored  No target  Tacks  Each cost
+      seat         -     -          -         -         -    0:00       0:50      0          -
+
+      There's nothing to compare: no upwind or downwind leg was in a wind that has a target.
+
+      """)
+  })
+}
+
+test "only the report takes --made-good" with scenarios {
+  with_tool(() => {
+    write_file(
+      "reach.csv",
+      filled_in(1, "0,4.4,292,0,64.58,11.06,sling\n4,4.4,292,0,64.58,11.06,sling"),
+    )
+    refused = run_command("samples reach.csv --mast 6 --made-good")
+    expect refused.exit_code == 2 and refused.stdout == "" and refused.stderr.contains("made-good")
+  })
 }

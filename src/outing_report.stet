@@ -2,6 +2,7 @@
 import printf
 import unicode
 import ./losses { Leg, Score, TurnLoss }
+import ./made_good { MadeGood }
 import ./outing { Entry, Outing }
 import ./stretch { Kind }
 import ./vane { Vane, min_steady_ms, min_tacks }
@@ -10,11 +11,14 @@ import ./wording { clock, compass, duration, fixed, percent }
 const good_percent = 97.0
 const fair_percent = 90.0
 
-pub const legend = """
-  In [brackets], each mark is a tenth of a leg, from its start to its end:
-    . {good_percent}% of target or more   - {fair_percent}% or more   # less   ? no target
-
+pub fn legend(is_made_good: Bool) -> Text {
+  aim = if is_made_good { "best" } else { "target" }
   """
+    In [brackets], each mark is a tenth of a leg, from its start to its end:
+      . {good_percent}% of {aim} or more   - {fair_percent}% or more   # less   ? no target
+
+    """
+}
 
 pub fn text(outing: Outing) -> Text {
   claim result.contains(sample_counts(outing.entries))
@@ -27,7 +31,8 @@ pub fn text(outing: Outing) -> Text {
     invariant out.contains(sample_counts(outing.entries))
 
     setup = if trial[0].setup.is_empty() { "(none)" } else { trial[0].setup[..] }
-    out.add("\nSetup: {printf.replace_control_chars(setup)}\n{stretch_table(trial)}")
+    out.add("\nSetup: {printf.replace_control_chars(setup)}\n")
+    out.add(stretch_table(trial, outing.is_made_good))
   }
 
   out
@@ -83,25 +88,64 @@ fn vane_evidence(vane: Vane) -> Text {
     + "{duration(vane.port_ms)} on port and {duration(vane.starboard_ms)} on starboard."
 }
 
-fn stretch_table(entries: [Entry]) -> Text {
-  var rows: List<List<Text>> = [
-    ["Start", "Time", "Stretch", "Wind", "Angle", "Speed", "Of target", "Lost", "Where"],
-  ]
+fn stretch_table(entries: [Entry], is_made_good: Bool) -> Text {
+  var heading: List<Text> = ["Start", "Time", "Stretch", "Wind", "Angle"]
+  if is_made_good {
+    heading += ["Best", "Made good", "Of best", "By speed", "By angle", "Where"]
+  } else {
+    heading += ["Speed", "Of target", "Lost", "Where"]
+  }
+
+  var rows = [heading].list()
   for entry in entries {
     var row: List<Text> = [clock(entry.time), duration(entry.ms), entry.kind.label()]
     match entry.measure {
       :leg(leg) => row += leg_cells(leg, entry.ms)
-      :turn(loss) => row += turn_cells(loss)
+      :turn(loss) => row += if is_made_good { made_good_turn_cells(loss) } else { turn_cells(loss) }
       :unmeasured => {}
     }
 
     rows.push(row)
   }
 
-  unicode.format_table(rows, [:left, :right, :left, :right, :right, :right, :right, :right])
+  var alignments = List.filled(heading.size - 1, unicode.Align.right)
+  (alignments[0], alignments[2]) = (:left, :left)
+  unicode.format_table(rows, alignments)
 }
 
 fn leg_cells(leg: Leg, ms: Int) -> List<Text> {
+  wind: List<Text> = [
+    "{fixed(leg.wind_speed, 1)} kn {compass(leg.wind_direction)}",
+    "{fixed(leg.wind_angle, 0)}°",
+  ]
+  if leg.made_good is some(made) { return wind + made_good_cells(leg, made, ms) }
+
+  wind + [
+    "{fixed(leg.speed, 2)} kn",
+    percent(leg.score.percent()),
+    loss_cell(leg.score, leg.score.lost_meters()),
+    place_cell(leg, ms),
+  ]
+}
+
+fn made_good_cells(leg: Leg, made: MadeGood, ms: Int) -> List<Text> {
+  if made.course is :reaching { return ["-", "-", "-", "-", "-", "reaching"] }
+
+  [
+    if made.best_angle is some(angle) { "{fixed(angle, 0)}°" } else { "-" },
+    "{fixed(made.speed, 2)} kn",
+    percent(leg.score.percent()),
+    loss_cell(leg.score, made.lost_by_speed),
+    loss_cell(leg.score, leg.score.lost_meters() - made.lost_by_speed),
+    place_cell(leg, ms),
+  ]
+}
+
+fn loss_cell(score: Score, meters: F64) -> Text {
+  if score.ms == 0 { "-" } else { "{fixed(meters, 0)} m" }
+}
+
+fn place_cell(leg: Leg, ms: Int) -> Text {
   var place = "[{leg.parts.map(mark).join("")}]"
   if leg.worst is some(spell) and spell.score.percent() is some(worst) and worst < good_percent {
     place.add(" worst {percent(worst)} at {clock(spell.time)}")
@@ -109,14 +153,7 @@ fn leg_cells(leg: Leg, ms: Int) -> List<Text> {
 
   if ms - leg.score.ms >= 1000 { place.add(" ({duration(ms - leg.score.ms)} had no target)") }
 
-  [
-    "{fixed(leg.wind_speed, 1)} kn {compass(leg.wind_direction)}",
-    "{fixed(leg.wind_angle, 0)}°",
-    "{fixed(leg.speed, 2)} kn",
-    percent(leg.score.percent()),
-    if leg.score.ms == 0 { "-" } else { "{fixed(leg.score.lost_meters(), 0)} m" },
-    place,
-  ]
+  place
 }
 
 fn mark(score: Score) -> Text {
@@ -134,4 +171,9 @@ fn turn_cells(loss: TurnLoss) -> List<Text> {
     "{fixed(loss.lost_meters, 0)} m",
     "{slowing}, cost {fixed(loss.lost_seconds, 1)} s",
   ]
+}
+
+fn made_good_turn_cells(loss: TurnLoss) -> List<Text> {
+  cost = "lost {fixed(loss.lost_meters, 0)} m, cost {fixed(loss.lost_seconds, 1)} s"
+  ["", "", "", "", "", "", "", cost]
 }

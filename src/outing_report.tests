@@ -1,5 +1,6 @@
+import ./bests { Bests }
 import ./log_file { LogFile }
-import ./setups { Season }
+import ./setups { Season, Standings }
 import ./setups_report
 import ./simulator { Boat, mast_height }
 import ./targets
@@ -17,10 +18,17 @@ test "any outing gets a report that counts every sample" (passages: [Passage; 6]
   }
 
   log = LogFile { track: boat.track(), skipped: Map() }
-  reviewed = outing.review("log", log, mast_height, targets.parse("twa,5,15\n30,2,6\n180,2,6"))
-  var season = Season.new()
+  polar = targets.parse("twa,5,15\n30,2,6\n180,2,6")
+  reviewed = outing.review("log", log, mast_height, polar)
+  in_ground = outing.review("log", log, mast_height, polar, Bests(polar))
+  var season = Season.new(), standings = Standings.new()
   season.add(reviewed)
-  report = text(reviewed) + setups_report.text(season)
-  expect report.contains("Samples: {boat.poses.size} (")
-  expect not report.contains("NaN") and not report.contains("Infinity")
+  standings.add(in_ground)
+  for report in [
+    text(reviewed) + setups_report.text(season),
+    text(in_ground) + setups_report.made_good_text(standings),
+  ] {
+    expect report.contains("Samples: {boat.poses.size} (")
+    expect not report.contains("NaN") and not report.contains("Infinity")
+  }
 }

@@ -2,7 +2,7 @@
 import printf
 import unicode
 import ./course { Course }
-import ./setups { Conditions, Season, Setup, Strength }
+import ./setups { Conditions, Season, Setup, Standings, Strength }
 import ./wording { duration, fixed, percent }
 
 pub fn text(season: Season) -> Text {
@@ -13,12 +13,44 @@ pub fn text(season: Season) -> Text {
   }
 
   out.add(conditions_table(ranked))
-  if not season.uncorrected_logs.is_empty() {
-    names = printf.replace_control_chars(season.uncorrected_logs.join(", "))
-    out.add("\nCareful: these scores include logs whose vane wasn't corrected: {names}\n")
-  }
+  if caution(season) is some(line) { out.add("\n{line}") }
 
   out
+}
+
+pub fn made_good_text(standings: Standings) -> Text {
+  var sections = List<Text>(), has_score = false
+  for (course, title) in [(Course.upwind, "Upwind"), (Course.downwind, "Downwind")] {
+    ranked = standings.ranking(course)
+    if ranked.is_empty() { continue }
+    sections.push("== {title} made good, best first ==\n{made_good_table(ranked, course)}")
+    if ranked.any(setup => setup.score.ms > 0) {
+      sections.push(conditions_table(ranked))
+      has_score = true
+    }
+  }
+
+  // No reach has a score, so these are in order of first appearance.
+  reaches = standings.ranking(:reaching).map(setup => "{setup.name} {duration(setup.leg_ms)}")
+  if not reaches.is_empty() {
+    sections.push("Left out as reaching: {printf.replace_control_chars(reaches.join(", "))}\n")
+  }
+
+  if not has_score {
+    sections.push(
+      "There's nothing to compare: no upwind or downwind leg was in a wind that has a target.\n"
+    )
+  } else if caution(standings.on(:upwind)) is some(line) {  // Every course has the same logs.
+    sections.push(line)
+  }
+
+  sections.join("\n")
+}
+
+fn caution(season: Season) -> Text? {
+  if season.uncorrected_logs.is_empty() { return none }
+  names = printf.replace_control_chars(season.uncorrected_logs.join(", "))
+  "Careful: these scores include logs whose vane wasn't corrected: {names}\n"
 }
 
 fn overall_table(ranked: [Setup]) -> Text {
@@ -38,16 +70,55 @@ fn overall_table(ranked: [Setup]) -> Text {
       duration(setup.leg_ms - setup.score.ms),
       duration(setup.rejected_ms),
       "{setup.tack_count}",
-      tack_cost(setup),
+      each_cost(setup.tack_count, setup.seconds_lost_tacking),
     ])
   }
 
   table_of_figures(rows)
 }
 
-fn tack_cost(setup: Setup) -> Text {
-  if setup.tack_count == 0 { return "-" }
-  "{fixed(setup.seconds_lost_tacking / F64(setup.tack_count), 1)} s"
+fn made_good_table(ranked: [Setup], course: Course) -> Text {
+  turns = if course is :upwind { "Tacks" } else { "Gybes" }
+  var rows: List<List<Text>> = [
+    [
+      "Setup",
+      "Of best",
+      "Port",
+      "Starboard",
+      "By speed",
+      "By angle",
+      "Scored",
+      "No target",
+      turns,
+      "Each cost",
+    ],
+  ]
+  for setup in ranked {
+    (count, seconds) = if course is :upwind {
+      (setup.tack_count, setup.seconds_lost_tacking)
+    } else {
+      (setup.gybe_count, setup.seconds_lost_gybing)
+    }
+
+    rows.push([
+      setup.name,
+      percent(setup.score.percent()),
+      percent(setup.by_tack.get(:port)?.percent()),
+      percent(setup.by_tack.get(:starboard)?.percent()),
+      percent(setup.score.percent_of_target(setup.lost_by_speed)),
+      percent(setup.score.percent_of_target(setup.score.lost_meters() - setup.lost_by_speed)),
+      duration(setup.score.ms),
+      duration(setup.leg_ms - setup.score.ms),
+      "{count}",
+      each_cost(count, seconds),
+    ])
+  }
+
+  table_of_figures(rows)
+}
+
+fn each_cost(turn_count: Int, seconds: F64) -> Text {
+  if turn_count == 0 { "-" } else { "{fixed(seconds / F64(turn_count), 1)} s" }
 }
 
 fn conditions_table(ranked: [Setup]) -> Text {
