@@ -5,6 +5,7 @@ import ./targets { Targets }
 
 const max_bearing = 60.0      // A wind that has no target this near the mark has no best.
 const tie_knots = 1e-12       // keeps rounding from choosing among tied angles
+const beaten_knots = 1e-9     // is far more than a tie
 const settled_radians = 1e-4  // After a step this small, Newton's method is within 1e-8.
 
 pub data Best { angle: F64, knots: F64 }
@@ -26,14 +27,31 @@ pub fn Bests.new(polar: Targets) -> Bests {
   bands = List.filled_by(2 * winds.size - 1, at => (winds[at / 2], winds[(at + 1) / 2]))
   Bests {
     wind_speeds: winds,
-    upwind: bands.map(
-      band => arcs_of(polar.angles.map(angle => row_of(polar, band, angle, angle)))
-    ),
-    downwind: bands.map(band => {
-      rows = polar.angles.reversed().map(angle => row_of(polar, band, angle, 180.0 - angle))
-      arcs_of(rows).reversed()  // so that the smaller angle comes first here too
-    }),
+    upwind: bands.map(band => arcs_in(polar, :upwind, band)),
+    downwind: bands.map(band => arcs_in(polar, :downwind, band)),
   }
+}
+
+// Turns a wind angle into a bearing, or back again.
+fn from_mark(course: Course, degrees: F64) -> F64 {
+  if course is :downwind { 180.0 - degrees } else { degrees }
+}
+
+// The arcs that may hold the best between two winds, with the smallest wind angle first.
+fn arcs_in(polar: Targets, course: Course, winds: (F64, F64)) -> List<Arc> {
+  rows = polar.angles.map(angle => row_of(polar, winds, angle, from_mark(course, angle)))
+  arcs = if course is :downwind { arcs_of(rows.reversed()).reversed() } else { arcs_of(rows) }
+
+  // At any one angle, the target changes evenly from one wind to the other. So an arc that the
+  // middle wind's best angle beats in both is beaten all the way, and needn't be searched.
+  middle = highest(arcs, 0.5) else return []
+  (angle, cos) = (from_mark(course, middle.bearing), middle.bearing.to_radians().cos())
+  lighter = polar.speed(winds.0, angle) else return arcs
+  stronger = polar.speed(winds.1, angle) else return arcs
+  arcs.filter(arc => {
+    arc.peak(0.0).knots > lighter * cos - beaten_knots
+      or arc.peak(1.0).knots > stronger * cos - beaten_knots
+  })
 }
 
 fn row_of(polar: Targets, winds: (F64, F64), angle: F64, bearing: F64) -> Row? {
@@ -62,13 +80,13 @@ fn arcs_of(rows: [Row?]) -> List<Arc> {
 pub fn Bests.at(self, course: Course, wind_speed: F64) -> Best? {
   (column, across) = try targets.locate(@wind_speeds, wind_speed)
   band = 2 * column + Int(across > 0.0) + Int(across == 1.0)
-  match course {
-    :upwind =>
-      highest(@upwind[band], across).map(peak => Best { angle: peak.bearing, knots: peak.knots })
-    :downwind => highest(@downwind[band], across)
-      .map(peak => Best { angle: 180.0 - peak.bearing, knots: peak.knots })
+  peak = try match course {
+    :upwind => highest(@upwind[band], across)
     :reaching => none
+    :downwind => highest(@downwind[band], across)
   }
+
+  Best { angle: from_mark(course, peak.bearing), knots: peak.knots }
 }
 
 // These are the knots that a lookup gives, or 0 if there's no best.

@@ -60,3 +60,9 @@ test "the best is what a search of every angle finds, in any table" (seed: u32) 
     }
   }
 }
+
+test "only a few rows of a fine table are searched" {
+  rows = List.filled_by(161, at => "{20 + at},{F64(at + 1).sqrt() / 2.0},{F64(at + 3).sqrt()}")
+  bests = Bests(targets.parse("twa,6,16\n{rows.join("\n")}"))
+  expect (bests.upwind + bests.downwind).all(arcs => 1 <= arcs.size <= 4)
+}
