@@ -23,6 +23,8 @@ data Arc { near: Row, far: Row }
 data Peak { bearing: F64, knots: F64 }
 
 pub fn Bests.new(polar: Targets) -> Bests {
+  claim identical(result.wind_speeds, polar.wind_speeds)
+
   winds = polar.wind_speeds
   bands = List.filled_by(2 * winds.size - 1, at => (winds[at / 2], winds[(at + 1) / 2]))
   Bests {
@@ -78,6 +80,11 @@ fn arcs_of(rows: [Row?]) -> List<Arc> {
 
 // Of tied angles, this gives the smaller. A reach has no mark, and so no best.
 pub fn Bests.at(self, course: Course, wind_speed: F64) -> Best? {
+  // No best is made up for a wind beyond the table.
+  claim if result is not none {
+    targets.is_within(@wind_speeds, wind_speed) and course != :reaching
+  }
+
   (column, across) = try targets.locate(@wind_speeds, wind_speed)
   band = 2 * column + Int(across > 0.0) + Int(across == 1.0)
   peak = try match course {

@@ -66,6 +66,13 @@ pub simd fn measure_leg(
   claim before Wind.remove_motion(_, _, rig, _) { identical(rig, old smoother.rig) }
   claim identical(smoother.rig, old smoother.rig)
 
+  // Ground made good is measured just when it's asked for, on the course of the leg's own angle.
+  claim (result.made_good is none) == (bests is none)
+  claim if result.made_good is some(made) {
+    (made.course is :upwind) == (result.wind_angle < 60.0)
+      and (made.course is :reaching) == (60.0 <= result.wind_angle <= 120.0)
+  }
+
   // Each sample is scored against the table's target for its own breeze, or else against the best
   // for its own wind speed on the leg's course.
   claim before score_samples(_, _, given, _) {

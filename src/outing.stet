@@ -7,7 +7,7 @@ import ./log_file { LogFile }
 import ./losses { Leg, TurnLoss }
 import ./plain_wind
 import ./smoothing { Smoother }
-import ./stretch { Kind, Stretch }
+import ./stretch { Kind, Stretch, are_in_sequence, are_unbroken, have_turns_between_legs }
 import ./targets { Targets }
 import ./track { TimeMs, Track }
 import ./vane { Vane }
@@ -130,6 +130,7 @@ pub fn review(
   for at, stretch in found.stretches {
     invariant identical(smoother.rig, found.rig)
     invariant describe_all(entries, found.stretches[..at], track, bests is not none)
+    invariant bests is none or every entry in entries { entry.measure is not :turn(_) }
     invariant entries.sum(entry => entry.samples)
       == if at == 0 { 0 } else { found.stretches[at - 1].span.end }
 
@@ -166,7 +167,18 @@ pub fn review(
 
 // This waits until the legs are measured, since it needs the course on both sides of a turn.
 fn cost_made_good(edit entries: [Entry], track: Track, found: Analysis) {
+  proved require are_in_sequence(found.stretches, track.size())
+    and are_unbroken(found.stretches, track)
+    and have_turns_between_legs(found.stretches, track)
+  proved require describe_all(entries, found.stretches, track, true)
+  proved require every entry in entries { entry.measure is not :turn(_) }
+  claim describe_all(entries, found.stretches, track, true) and are_costed_on_course(entries)
+  claim entries.sum(entry => entry.samples) == (old entries).sum(entry => entry.samples)
+
   for at, stretch in found.stretches {
+    invariant describe_all(entries, found.stretches, track, true) and are_costed_on_course(entries)
+    invariant entries.sum(entry => entry.samples) == (old entries).sum(entry => entry.samples)
+
     course: Course = match stretch.kind {
       :turn(:tack) => :upwind
       :turn(:gybe) => :downwind

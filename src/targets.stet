@@ -93,7 +93,7 @@ pub fn Targets.speed(self, wind_speed: F64, angle: F64) -> F64? {
   blend(upper, lower, down)
 }
 
-spec fn is_within(axis: [F64], value: F64) -> Bool {
+pub spec fn is_within(axis: [F64], value: F64) -> Bool {
   (any mark in axis { mark <= value }) and (any mark in axis { value <= mark })
 }
 
