@@ -29,10 +29,11 @@ folder, rounds, *programs = sys.argv[1:]
 logs = sorted(pathlib.Path(folder).glob("*.csv"))
 loads = {
     "report": [["report", *logs, "--targets", TARGETS, "--mast", "6"]],
+    "made good": [["report", *logs, "--targets", TARGETS, "--mast", "6", "--made-good"]],
     "samples": [["samples", log, "--mast", "6"] for log in logs],
 }
 for name, commands in loads.items():
     times = [[milliseconds(program, commands) for program in programs] for _ in range(int(rounds))]
     for program, own in zip(programs, zip(*times)):
         peak = peak_megabytes(program, commands[0])
-        print(f"{name:8}{statistics.median(own):8.1f} ms{peak:7.1f} MB  {program}")
+        print(f"{name:10}{statistics.median(own):8.1f} ms{peak:7.1f} MB  {program}")

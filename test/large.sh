@@ -59,3 +59,7 @@ grep -q ',port leg$' by_shapes.csv
 set -- report fast_logger.csv "$examples"/*day.csv long.csv --targets "$examples/targets.csv" --mast 6
 "$PROGRAM" "$@" > on_all_cores
 STET_CORES=1 "$PROGRAM" "$@" | cmp - on_all_cores
+
+"$PROGRAM" "$@" --made-good > made_good
+grep '^== Upwind made good' made_good
+STET_CORES=1 "$PROGRAM" "$@" --made-good | cmp - made_good

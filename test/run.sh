@@ -27,6 +27,10 @@ expect_exit 0 "$PROGRAM" report "$examples"/*day.csv --targets "$examples/target
 expect_text out 'bucket and joystick      98.0%'
 expect_text out 'bench and tiller         90.4%'
 
+expect_exit 0 "$PROGRAM" report "$examples"/*day.csv --targets "$examples/targets.csv" --mast 6 --made-good
+expect_text out 'bucket and joystick    95.5%  94.3%      96.7%      1.9%      2.6%'
+expect_text out 'bench and tiller       87.4%  84.1%      90.6%      9.3%      3.3%'
+
 ln -s log.csv latest.csv
 expect_exit 2 "$PROGRAM" report log.csv latest.csv --targets "$examples/targets.csv" --mast 6
 expect_text err "latest.csv: it's the same file as log.csv"
