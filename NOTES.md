@@ -1,7 +1,7 @@
 # Notes
 
 ## Open questions
-- **Are "my table's speeds" in rule 11 those for the averaged wind?** We take it so, as "Of target" does. Ground made good goes by the averaged angle, which hides quick weaving. So a boat that weaves across a dead run, at the table's speed for each moment's own angle, can score over 100%.
+- **Are "my table's speeds" in rule 11 those for the averaged wind?** We take it so, as "Of target" does. Ground made good goes by the averaged angle, which hides quick weaving. So a boat that weaves across a dead run, at the table's speed for each moment's own angle, can score a little over 100%. Weaving 10° each way every 20 seconds scored 100.2%.
 
 ## Rules that must always hold
 1. Each of my samples belongs to exactly one leg, turn or rejected stretch.

@@ -28,6 +28,25 @@ Here is part of their report:
   coming out.
 - A last table compares the setups in like winds and on like courses.
 
+Races are won by ground made toward the mark. Add `--made-good` to score that in place of speed:
+
+    Start     Time  Stretch                     Wind  Angle  Best  Made good  Of best  By speed  By angle  Where
+    10:03:33  1:22  starboard leg       11.7 kn 358°    45°   40°    2.79 kn    89.8%       9 m       4 m  [#-----##--] worst 78.6% at 10:04:26
+    10:04:55  0:23  tack                                                                                   lost 8 m, cost 5.7 s
+
+    == Upwind made good, best first ==
+    Setup                Of best   Port  Starboard  By speed  By angle  Scored  No target  Tacks  Each cost
+    bucket and joystick    95.5%  94.3%      96.7%      1.9%      2.6%    5:15       0:00      3      1.4 s
+    bench and tiller       87.4%  84.1%      90.6%      9.3%      3.3%    5:23       0:00      3      3.2 s
+
+- Legs under 60° are upwind, and those over 120° are downwind. The two are ranked apart, and reaches
+  are left out.
+- **Of best** is the ground made good, as a share of the most that the targets make good in that
+  wind. **Best** is the angle at which they do.
+- The loss **by speed** comes from sailing slower than the target for the angle that was steered.
+  The rest is **by angle**. Either can be negative.
+- Only a tack between upwind legs, or a gybe between downwind legs, has a cost.
+
 To get each sample's true wind as CSV, with the leg, turn or rejected stretch that it's in:
 
     tmp/truewind samples examples/monday.csv --mast 6
@@ -60,14 +79,23 @@ separate the cells. A blank or a 0 means that there's no target.
 2. The samples are divided into legs, turns and rejected stretches (src/divide.stet).
 3. The legs on either side of each tack show how crooked the vane is (src/vane.stet), and the first
    two steps run again with that correction.
-4. The legs are scored (src/losses.stet), and added up by setup (src/setups.stet).
+4. The legs are scored (src/losses.stet), and added up by setup (src/setups.stet). For ground made
+   good, speeds and targets are converted first (src/made_good.stet and src/bests.stet).
 
 [NOTES.md](NOTES.md) has the thresholds and the assumptions.
 
 ## Limits
 - An uneven sailor, or a tow between legs, can pass for a crooked vane.
 - Tacks with no leg between them aren't counted, or pass for one if nothing between them was steady.
+- A full circle just before a tack may pass with it for one turn.
+- The vane's "steady" goes by the uncorrected wind, so with a very crooked vane, three quick tacks
+  can count as one toward its correction.
 - A copy of a log counts again.
+
+With `--made-good`:
+- Leeway isn't counted.
+- A beat at over 60° is left out as reaching.
+- A table that lacks the best angles in some wind flatters sailing in that wind.
 
 ## Speed
 These times are for a season of 60 logs, each of three hours at ten samples a second (370 MB), on four
@@ -76,6 +104,7 @@ cores with AVX-512 and with the output discarded. With AVX2 alone, they're about
 | Command | Time | Memory |
 |-|-|-|
 | one `report` on them all | 0.2 s | 13 MB |
+| the same with `--made-good` | 0.4 s | 13 MB |
 | `samples` on each in turn | 0.56 s, or 9 ms a log | 6 MB |
 
     python3 bench/season.py tmp/season
@@ -88,6 +117,7 @@ cores with AVX-512 and with the output discarded. With AVX2 alone, they're about
 - Readings in hundredths, at even times, take 10 bytes a sample (src/page.stet).
 - Sailing that's plainly steady isn't judged a sample at a time (src/screen.stet).
 - A leg is searched for drift only if its wind may have swept 30° (src/drift.stet).
+- A wind's best angle is looked for only between the few rows that may hold it (src/bests.stet).
 
 ## What's proved, and what's tested
 The proofs hold for any run that finishes. They start from the times and the setups that the parser
@@ -107,20 +137,23 @@ records, and they mostly stop short of the printed text. These are the rules in 
    - Only tested: they agree within 0.05° in any wind of a knot or more, including across north. The
      built program is also compared with a separate calculation.
 4. **The boat's motion.**
-   - Proved: the final division, the legs' scores and `samples` hand the wind solver the correction
-     in the vane's verdict, or none if that was refused.
+   - Proved: the final division, the legs' scores, the turns' ground made good and `samples` hand
+     the wind solver the correction in the vane's verdict, or none if that was refused.
    - Only tested: that the solver gives back the real wind of a simulated boat, and the wording of
      the verdict.
 5. **Credit.**
    - Proved: no stretch runs across a gap or a change of setup. Each gets its samples'
-     setup and recorded time. Adding a log to the totals gives each setup all of its own legs, tacks
-     and rejected time, once, and no others. Its scored time on each tack, and in each kind of
-     conditions, adds up to its whole.
+     setup and recorded time. Adding a log to the totals gives each setup all of its own legs, tacks,
+     gybes and rejected time, once, and no others. With `--made-good`, each course's totals get only
+     the legs on that course. A setup's scored time on each tack, and in each kind of conditions,
+     adds up to its whole.
    - Only tested: measuring each leg and turn, which tack and conditions a score is filed under,
      adding each log once, and printing the tables.
 6. **Wind and targets.**
    - Proved: each sample of a leg gets exactly the target that a lookup gives for its averaged wind,
-     and there's none beyond the table. One with no target is given no time and no distance.
+     and there's none beyond the table. One with no target is given no time and no distance. With
+     `--made-good`, it's scored against the best that a lookup gives for its averaged wind speed, and
+     there's none beyond the table's winds.
    - Only tested: the lookup's interpolation, adding up a leg's samples, and the ranking. On
      simulated days of 4.5 to 19.5 knots, a setup that's one point better comes first.
 7. **Upwind and downwind.**
@@ -135,6 +168,16 @@ records, and they mostly stop short of the printed text. These are the rules in 
      which ignores case.
    - Only tested: that respelling a name leaves the report and `samples` as they were, and which
      spelling a heading shows.
+10. **More ground ranks higher.**
+    - Proved: a leg is upwind just when its angle is under 60°, and reaching just when it's from 60°
+      to 120°. No turn has a cost in ground made good but a tack between upwind legs or a gybe
+      between downwind legs.
+    - Only tested: the ranking. In one simulated wind, a setup that makes a thousandth more ground
+      comes first, at any angles and with any table. Measuring the ground, splitting the loss and
+      costing the turns are compared with plain versions.
+11. **Never over the best.**
+    - Only tested: the best agrees with a search of every quarter degree, in jagged tables with
+      blanks, and a simulated boat that holds its course at the table's speed doesn't beat it.
 
 Also proved, of the division:
 - Every sample of a leg was judged fit for one, and on that leg's tack. A rejected one has the reason
