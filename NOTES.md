@@ -1,7 +1,7 @@
 # Notes
 
 ## Open questions
-- **Are "my table's speeds" in rule 11 those for the averaged wind?** We take it so, as "Of target" does. Ground made good goes by the averaged angle, which hides quick weaving. So a boat that weaves across a dead run, at the table's speed for each moment's own angle, can score a little over 100%. Weaving 10° each way every 20 seconds scored 100.2%.
+- **Should `--vane` correct a log that has too little steady sailing?** The ticket says that each log gets the figure, "even if its tacks disagree or there's only one". But it doesn't lift rule 2, which SPEC.md has too, so we keep that rule, and read "only one" as one turn between the tacks. A log without two minutes close-hauled on each tack, such as a day of reaching, stays uncorrected, and you're told. A measured figure needs no sailing to back it, so you may want rule 2 to cover only the program's own estimates.
 
 ## Rules that must always hold
 1. Each of my samples belongs to exactly one leg, turn or rejected stretch.
@@ -14,7 +14,8 @@
 8. A tack or gybe is never charged for another that I sailed steadily out of.
 9. Changing the case of a setup's name changes none of my figures.
 10. In the same steady wind, the setup that makes more ground a minute on its upwind legs ranks higher upwind, however it points, if that wind is scored. Likewise downwind.
-11. Sailing at my table's speeds never scores over 100% of best, at any angle.
+11. Sailing at my table's speeds for the averaged wind never scores over 100% of best, at any angle.
+12. When I give a figure for my vane, no log is corrected by any other, and `report` and `samples` treat a log alike.
 
 ## Other rules
 - A line that can't be read, or repeats the last sample's millisecond, isn't a sample, and doesn't end a leg by itself.
@@ -30,8 +31,8 @@
 - A turn is all that lies between two legs, even a stall, if the tack changes or the heading changes by 30°. It lasts at most 90 seconds, with no gap or change of setup.
 - A sample is steady if it's fit for a leg, however briefly, and at least 20° off the bow. If the tack changes more than once from one leg, through any steady samples, to the next, what lies between them isn't a turn. Its samples are rejected for their own reasons, and it doesn't count toward the vane. A full circle just before a tack may pass with it for one turn, and the vane's "steady" goes by the uncorrected wind.
 - A tack that stalls head to wind is one tack, however often the wind crosses the bow. The vane's legs may point at any angle, so a stall can make one. Unless most of its samples are steady, it's part of any tack that leads past it from the last leg whose samples mostly were.
-- Each log gets its own vane correction, which takes two minutes close-hauled on each tack and has no size limit. Only legs beside a tack through 40° to 120° count toward it. They're found before the correction, so their times can differ from those of the listed legs. A correction is withdrawn unless it leaves two minutes of legs beside tacks on each tack.
-- A correction also takes two such tacks, and more than two thirds of them have to be within 3° of their median.
+- Without `--vane`, each log gets its own estimate of the vane's error. A correction by it takes two minutes close-hauled on each tack and has no size limit. Only legs beside a tack through 40° to 120° count toward it. They're found before the correction, so their times can differ from those of the listed legs. A correction is withdrawn unless it leaves two minutes of legs beside tacks on each tack.
+- A correction by the estimate also takes two such tacks, and more than two thirds of them have to be within 3° of their median.
 - "Pointed alike" means at the same true wind angle. The vane gets the blame for any difference, unless six or more tacks in a steady wind show otherwise.
 - A tack or a gybe is costed against the mean of two speeds: the mean of the 15 seconds before it, and that of the next leg's first 15. "4.0 kn down to 1.0" begins with the first of them. A negative cost is shown as it is. A course change has no cost.
 - Sailing in a wind that has no target is left out of the scores, and its time is shown.
@@ -39,6 +40,12 @@
 - Setup names that differ only in case are one setup, in the totals and within a log. A change of spelling ends no leg or turn and starts no `Setup:` heading, and the heading keeps the spelling that it began with.
 - A file that's named twice is refused, even by another path or a link.
 - A sample stands for the time until the next one, even across a change of setup, so a setup keeps up to 5 seconds after its last sample. Before a gap, it stands for none.
+
+With `--vane`:
+- My figure takes the estimate's place, even if the tacks disagree or there's only one. It takes the same two minutes on each tack, before the correction and after it.
+- A log that lacks them isn't corrected at all. Its verdict and the "Careful:" line say so, and `samples` warns on standard error. A log that got my figure isn't named in that line.
+- Exactly zero corrects nothing, so every log gets it, however little was sailed, and its verdict is "straight". Any other figure is a correction, even one that's shown as 0.0°.
+- The line under the verdict counts the tacks and legs that were found before the correction. If the figure is withdrawn, it shows the time that was left, as it does for an estimate.
 
 With `report --made-good`, which changes no stretch, vane correction or error:
 - A leg is upwind if its unrounded Angle is under 60°, and downwind if it's over 120°. Any other is reaching, and isn't scored.

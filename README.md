@@ -96,6 +96,8 @@ With `--made-good`:
 - Leeway isn't counted.
 - A beat at over 60° is left out as reaching.
 - A table that lacks the best angles in some wind flatters sailing in that wind.
+- The table's speeds are those for the averaged wind, so weaving across a dead run may score a little
+  over 100%.
 
 ## Speed
 These times are for a season of 60 logs, each of three hours at ten samples a second (370 MB), on four
