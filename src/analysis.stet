@@ -5,7 +5,7 @@ import ./stretch {
   is_partition,
 }
 import ./track { Track }
-import ./vane { Vane, time_beside_tacks }
+import ./vane { MeasuredOffset, Vane, time_beside_tacks }
 import ./wind { MastHeight, Rig }
 
 // Other modules can't make one, so whatever is handed an Analysis has its vane's own correction.
@@ -16,7 +16,11 @@ pub type Analysis {
 }
   claim identical(@rig.vane_offset, @vane.offset())
 
-pub fn analyze(track: Track, mast_height: MastHeight) -> Analysis {
+pub fn analyze(
+  track: Track,
+  mast_height: MastHeight,
+  measured: MeasuredOffset? = none,
+) -> Analysis {
   claim is_partition(result.stretches, track.size())
     and are_in_sequence(result.stretches, track.size())
   claim are_unbroken(result.stretches, track)
@@ -24,16 +28,18 @@ pub fn analyze(track: Track, mast_height: MastHeight) -> Analysis {
 
   // The vane is judged by this log's own legs, and is corrected only if they're enough.
   spec estimated = vane.estimate(track, mast_height, divide_uncorrected(track, mast_height))
-  spec tried = divide(track, Rig { mast_height, vane_offset: estimated.offset() })
-  claim identical(result.vane, estimated.confirmed_by(track, tried))
-  claim if result.vane.verdict is :corrected(_, _) or result.rig.vane_offset != 0.0 {
+  spec chosen = estimated.overruled_by(measured)
+  spec tried = divide(track, Rig { mast_height, vane_offset: chosen.offset() })
+  spec is_corrected = result.vane.verdict is :corrected(_, _) | :corrected_as_measured(_)
+  claim identical(result.vane, chosen.confirmed_by(track, tried))
+  claim if is_corrected or result.rig.vane_offset != 0.0 {
     every tack: Tack {
       time_beside_tacks(track, divide_uncorrected(track, mast_height), tack) >= 120_000
     }
   }
 
   // The legs that are listed beside a correction are enough too.
-  claim if result.vane.verdict is :corrected(_, _) {
+  claim if is_corrected {
     every tack: Tack { time_beside_tacks(track, result.stretches, tack) >= 120_000 }
   }
 
@@ -41,10 +47,11 @@ pub fn analyze(track: Track, mast_height: MastHeight) -> Analysis {
   claim identical(result.rig, Rig { mast_height, vane_offset: result.vane.offset() })
   claim result.stretches == divide(track, result.rig)
 
-  proposed = vane.estimate(track, mast_height, divide_uncorrected(track, mast_height))
+  proposed =
+    vane.estimate(track, mast_height, divide_uncorrected(track, mast_height)).overruled_by(measured)
   trial = analyze_with(track, mast_height, proposed)
   confirmed = proposed.confirmed_by(track, trial.stretches)
-  is_withdrawn = proposed.verdict is :corrected(_, _) and confirmed.verdict is :too_little_sailing
+  is_withdrawn = proposed.is_corrected() and confirmed.verdict is :too_little_sailing
   if is_withdrawn { analyze_with(track, mast_height, confirmed) } else { trial }
 }
 

@@ -69,18 +69,24 @@ fn sample_counts(entries: [Entry]) -> Text {
 fn vane_verdict(vane: Vane) -> Text {
   match vane.verdict {
     :corrected(offset, method) => {
-      side = if offset < 0.0 { "port" } else { "starboard" }
       basis = match method {
         :symmetry => "if the sailor pointed alike on both tacks"
         :steady_wind => "by the steady wind, as the sailor pointed unevenly"
       }
 
-      "corrected. It read {fixed(offset.abs(), 1)}° to {side}, {basis}."
+      correction(offset, basis)
     }
+    :corrected_as_measured(offset) => correction(offset, "as you measured it")
+    :straight_as_measured => "straight, as you measured it."
     :too_little_sailing => "not corrected. That takes {duration(min_steady_ms)} on each tack."
     :too_few_tacks => "not corrected. That takes {min_tacks} tacks."
     :tacks_disagree => "not corrected. The tacks disagree about it."
   }
+}
+
+fn correction(offset: F64, basis: Str) -> Text {
+  side = if offset < 0.0 { "port" } else { "starboard" }
+  "corrected. It read {fixed(offset.abs(), 1)}° to {side}, {basis}."
 }
 
 fn vane_evidence(vane: Vane) -> Text {

@@ -139,7 +139,7 @@ pub fn Season.add(edit self, outing: Outing) {
       or identical(@by_name.get(key), (old @by_name).get(key))
   }
 
-  if outing.vane.verdict is not :corrected(_, _) { @uncorrected_logs.push(outing.name) }
+  if not outing.vane.is_known() { @uncorrected_logs.push(outing.name) }
   trials = outing.entries.chunks_by(entry => entry.setup[..])
   spec var done = 0
   prove identical(trials.flat_map(trial => trial), outing.entries)

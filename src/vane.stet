@@ -1,4 +1,5 @@
-// Estimates how crooked the wind vane is, by comparing the legs on either side of each tack.
+// Estimates how crooked the wind vane is, by comparing the legs on either side of each tack, or
+// takes the coach's own figure for it.
 import parallel
 import ./excerpt { Excerpt }
 import ./fast_trig
@@ -28,8 +29,13 @@ const max_lopsided_degrees = 10.0  // If the methods differ by more, some other 
 // that the wind's speed doesn't change when the boat tacks.
 pub type Method = symmetry | steady_wind
 
+// How far the vane reads to starboard, as the coach measured it ashore.
+pub type MeasuredOffset = F64 where -20.0 <= it <= 20.0, "has to be from -20 to 20 degrees"
+
 pub type Verdict =
   | corrected(offset: F32, method: Method)
+  | corrected_as_measured(offset: MeasuredOffset)
+  | straight_as_measured
   | too_little_sailing
   | too_few_tacks
   | tacks_disagree
@@ -41,15 +47,44 @@ pub type Vane {
   pub readonly port_ms: Int,
   pub readonly starboard_ms: Int,
 }
-  claim if @verdict is :corrected(_, _) { @port_ms >= 120_000 and @starboard_ms >= 120_000 }
+  claim if @verdict is :corrected(_, _) | :corrected_as_measured(_) {
+    @port_ms >= 120_000 and @starboard_ms >= 120_000
+  }
   claim if @verdict is :corrected(_, _) { @tack_count >= 2 }
-  claim (@verdict is :too_little_sailing) == (@port_ms < 120_000 or @starboard_ms < 120_000)
+  claim if @verdict is not :straight_as_measured {
+    (@verdict is :too_little_sailing) == (@port_ms < 120_000 or @starboard_ms < 120_000)
+  }
+
+pub fn Vane.is_corrected(self) -> Bool { @verdict is :corrected(_, _) | :corrected_as_measured(_) }
+
+// Whether the wind can be trusted, since the vane was corrected or is known to be straight.
+pub fn Vane.is_known(self) -> Bool { @is_corrected() or @verdict is :straight_as_measured }
 
 // The degrees to take off each of the vane's readings.
 pub fn Vane.offset(self) -> F32 {
-  claim if @verdict is :corrected(offset, _) { identical(result, offset) } else { result == 0.0 }
+  claim match @verdict {
+    :corrected(offset, _) => identical(result, offset)
+    :corrected_as_measured(offset) => identical(result, F32(offset))
+    else => result == 0.0
+  }
 
-  if @verdict is :corrected(offset, _) { offset } else { 0.0 }
+  match @verdict {
+    :corrected(offset, _) => offset
+    :corrected_as_measured(offset) => F32(offset)
+    :straight_as_measured | :too_little_sailing | :too_few_tacks | :tacks_disagree => 0.0
+  }
+}
+
+// The coach's figure takes the place of an estimate, whatever the tacks made of it. But any
+// correction takes enough sailing on each tack. Zero corrects nothing, so it takes none.
+pub fn Vane.overruled_by(self, measured: MeasuredOffset?) -> Vane {
+  offset = measured else return self
+  if offset == 0.0 { return Vane { ..self, verdict: :straight_as_measured } }
+  if min(@port_ms, @starboard_ms) < min_steady_ms {
+    return Vane { ..self, verdict: :too_little_sailing }
+  }
+
+  Vane { ..self, verdict: :corrected_as_measured(offset) }
 }
 
 // The vane's offset according to one tack, by each method.
@@ -111,13 +146,13 @@ pub fn Vane.confirmed_by(self, track: Track, stretches: [Stretch]) -> Vane {
   proved require are_unbroken(stretches, track)
   spec is_enough = time_beside_tacks(track, stretches, :port) >= 120_000
     and time_beside_tacks(track, stretches, :starboard) >= 120_000
-  claim if @verdict is :corrected(_, _) and not is_enough {
+  claim if @verdict is :corrected(_, _) | :corrected_as_measured(_) and not is_enough {
     result.verdict is :too_little_sailing
   } else {
     identical(result, self)
   }
 
-  if @verdict is not :corrected(_, _) { return self }
+  if not @is_corrected() { return self }
   is_counted = List.filled_by(stretches.size, at => is_beside_tack(stretches, at))
   port_ms = min(@port_ms, steady_ms(track, stretches, is_counted, :port))
   starboard_ms = min(@starboard_ms, steady_ms(track, stretches, is_counted, :starboard))

@@ -4,7 +4,9 @@ import ./plain_analysis
 import ./simulator { Boat }
 import ./units { degrees_apart }
 
-fn vane_of(boat: Boat) -> Vane { analyze(boat.track(), simulator.mast_height).vane }
+fn vane_of(boat: Boat, measured: MeasuredOffset? = none) -> Vane {
+  analyze(boat.track(), simulator.mast_height, measured).vane
+}
 
 // Sails a leg of 100 seconds at each angle.
 fn sail(angles: [F64], vane_offset: F64) -> Boat {
@@ -50,6 +52,7 @@ test "two minutes on each tack is enough, and a second less isn't" {
   expect min(found.port_ms, found.starboard_ms) == if is_enough { 120_000 } else { 119_000 }
   expect (found.verdict is :too_little_sailing) == not is_enough
   expect found.offset().round() == if is_enough { 6.0 } else { 0.0 }
+  expect found.overruled_by(-2.5).offset() == if is_enough { -2.5 } else { 0.0 }
 }
 
 test "short legs add up to enough, but not with a pause or a leg that's beside no tack" {
@@ -103,7 +106,7 @@ test "only a day's beat counts toward its vane, whatever else the boat did" (see
   expect vane_of(boat) == alone
 }
 
-test "a sailor who keeps luffing on port has no steady sailing there, and gets no correction" {
+fn luffing_on_port() -> Boat {
   var boat = Boat { angle: 35.0 }
   for _ in 0..2 {
     boat.turn_to(35.0)
@@ -112,7 +115,11 @@ test "a sailor who keeps luffing on port has no steady sailing there, and gets n
     for angle in [-10.0, -35.0].repeat(4) { boat.turn_to(angle, seconds: 18, slowing: 0.0) }
   }
 
-  found = analyze(boat.track(), simulator.mast_height)
+  boat
+}
+
+test "a sailor who keeps luffing on port has no steady sailing there, and gets no correction" {
+  found = analyze(luffing_on_port().track(), simulator.mast_height)
   expect found.stretches.all(each => each.kind != :leg(:port))
   expect found.vane.verdict == :too_little_sailing and found.vane.port_ms == 0
 }
@@ -194,6 +201,36 @@ test "gusts and shifts aren't taken for a crooked vane" {
   }
 
   expect vane_of(boat).verdict is :corrected(offset, :symmetry) and offset.abs() < 1.0
+}
+
+test "a measured figure overrules the estimate, tacks that disagree and a single tack" {
+  var single = Boat { vane_offset: 6.0 }
+  single.beat(legs: 2, seconds: 200)
+  boat = each(sail([42.0, -52.0, 42.0, -52.0], 0.0), sail([70.0, -40.0, 40.0, -70.0], 0.0), single)
+  expect vane_of(boat, -1.5) == Vane { ..vane_of(boat), verdict: :corrected_as_measured(-1.5) }
+  expect vane_of(boat, 0.0) == Vane { ..vane_of(boat), verdict: :straight_as_measured }
+}
+
+test "a measured figure corrects nothing without enough sailing, and zero needs none" {
+  boat = sail(each([45.0; 4], [90.0, -90.0, 90.0, -90.0], [150.0, 210.0, 150.0, 210.0]), 6.0)
+  expect vane_of(boat, 6.0).verdict == :too_little_sailing
+  expect vane_of(boat, each(0.0, -0.0)).verdict == :straight_as_measured
+}
+
+test "a measured figure that leaves too little sailing is withdrawn, and no estimate stands in" {
+  boat = sail([30.0, -30.0, 30.0, -30.0], 2.0)
+  expect vane_of(boat).verdict is :corrected(_, _)
+
+  // This puts starboard too near the wind to be sailing.
+  found = analyze(boat.track(), simulator.mast_height, 15.0)
+  expect found.vane.verdict == :too_little_sailing and found.vane.starboard_ms == 0
+  expect found.stretches == analyze(boat.track(), simulator.mast_height, 0.0).stretches
+}
+
+test "a measured figure is used where the estimate would have been withdrawn" {
+  boat = luffing_on_port()
+  expect vane_of(boat).verdict == :too_little_sailing
+  expect vane_of(boat, 10.0).verdict == :corrected_as_measured(10.0)
 }
 
 test "a leg's mean reading is the plain one" (seed: u32, start: u8, size: u8) {
