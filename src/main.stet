@@ -13,6 +13,7 @@ import ./sample_sheet
 import ./setups { Season, Standings }
 import ./setups_report
 import ./targets { Targets, TargetsError }
+import ./vane { MeasuredOffset }
 import ./wind { MastHeight }
 
 // Recovers the true wind from a boat's instruments, and shows where speed was lost.
@@ -23,18 +24,20 @@ type Command =
 type Logs = List<cli.File> where it.size > 0
 
 data ReportOptions {
-  targets: cli.File,  // the boat's polar table
-  mast: MastHeight,   // the height of the wind sensor above the water
-  made_good: Bool,    // score the ground made good upwind and downwind, in place of speed
+  targets: cli.File,      // the boat's polar table
+  mast: MastHeight,       // the height of the wind sensor above the water
+  made_good: Bool,        // score the ground made good upwind and downwind, in place of speed
+  vane: MeasuredOffset?,  // the vane's measured error to starboard, or to port if it's negative
 }
 
 data SamplesOptions {
-  mast: MastHeight,  // the height of the wind sensor above the water
+  mast: MastHeight,       // the height of the wind sensor above the water
+  vane: MeasuredOffset?,  // the vane's measured error to starboard, or to port if it's negative
 }
 
 Command is cli.Cli
-ReportOptions is cli.Cli { mast as "--mast METERS" }
-SamplesOptions is cli.Cli { mast as "--mast METERS" }
+ReportOptions is cli.Cli { mast as "--mast METERS", vane as "--vane DEGREES" }
+SamplesOptions is cli.Cli { mast as "--mast METERS", vane as "--vane DEGREES" }
 
 // A file that was read, but can't be used.
 type BadInput { file: Text, message: Text }
@@ -91,7 +94,7 @@ fn print_report(logs: [cli.File], options: ReportOptions) {
     Draft {},
     file => {
       log = read_log(file, logs.size == 1)
-      reviewed = outing.review(file.text(), log, options.mast, polar, bests)
+      reviewed = outing.review(file.text(), log, options.mast, polar, bests, options.vane)
       (outing_report.text(reviewed).bytes.list(), reviewed)  // A copy has no spare room.
     },
     (edit draft, take done) => {
@@ -119,13 +122,17 @@ fn print_report(logs: [cli.File], options: ReportOptions) {
 fn print_samples(file: cli.File, options: SamplesOptions) {
   // The sheet has the correction that the report gives for the same log.
   claim before sample_sheet.write(track, found, _, _) {
-    identical(found, analyze(track, options.mast))
+    identical(found, analyze(track, options.mast, options.vane))
   }
 
   log = read_log(file, is_alone: true)
   for warning in log.warnings() { Log.line("truewind: {system.unquoted_line(warning)}") }
 
-  found = analyze(log.track, options.mast)
+  found = analyze(log.track, options.mast, options.vane)
+  if options.vane is not none and not found.vane.is_known() {
+    Log.line("truewind: --vane wasn't used, since a tack has too little steady sailing.")
+  }
+
   sample_sheet.write(log.track, found, text => io.with_stdout(add => add(text)))
 }
 

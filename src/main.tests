@@ -1261,3 +1261,88 @@ test "reaching alone leaves nothing to compare" with scenarios {
 
     """)
 }
+
+test "--vane takes a number from -20 to 20, and nothing else" with scenarios {
+  command = each("report log --targets polar --mast 6", "samples log --mast 6")
+  with_tool(() => {
+    write_file("log", header)
+    for figure in ["20", "-20", "+6.5", "-.5", "0"] {
+      expect run_command("{command} --vane {figure}").exit_code == 0
+    }
+
+    for figure in ["", "20.1", "20.0000001", "-20.0000001", "port", "6,5", "nan", "inf", "-inf"] {
+      refused = run_command("{command} --vane {figure}")
+      expect refused.exit_code == 2 and refused.stdout == "" and refused.stderr.contains("--vane")
+    }
+  })
+}
+
+test "the verdict rounds a measured figure as it was typed, and only zero is straight"
+    with scenarios {
+  var boat = Boat {}
+  boat.beat(legs: 2, seconds: 150)
+  with_tool(() => {
+    write_file("log", boat.log_text())
+    for (figure, verdict) in [
+      ("0.35", "corrected. It read 0.4° to starboard"),
+      ("-6.25", "corrected. It read 6.3° to port"),
+      ("-0.04", "corrected. It read 0.0° to port"),
+      ("-0.0", "straight"),
+    ] {
+      expect report_on("log --vane {figure}").lines()[2] == "Vane: {verdict}, as you measured it."
+    }
+  })
+}
+
+test "a log with too little sailing for a measured figure is left as it was, and says so"
+    with scenarios {
+  flag = each("", "--made-good")
+  var long = Boat { vane_offset: 5.0 }, short = Boat { vane_offset: 5.0 }
+  long.beat(legs: 2, seconds: 150)
+  short.beat(legs: 2, seconds: 100)
+  with_tool(() => {
+    write_file("long", long.log_text())
+    write_file("short", short.log_text())
+    expect report_on("short {flag} --vane 5") == report_on("short {flag}")
+    expect report_on("long short {flag} --vane 5").ends_with("vane wasn't corrected: short\n")
+    expect not report_on("long short {flag} --vane 0").contains("Careful:")
+    expect run_command("samples short --mast 6 --vane 5") == CommandResult {
+      stdout: run_command("samples short --mast 6").stdout,
+      stderr: "truewind: --vane wasn't used, since a tack has too little steady sailing.\n",
+    }
+  })
+}
+
+test "report and samples both give a log the measured figure, or both leave it alone" (seed: u32)
+    with scenarios {
+  var rng = random.new(seed)
+  figure = F64(simulator.any_between(edit rng, -20.0, 20.0))
+
+  // It's upright, since samples this far apart can't follow a leaning masthead through a tack.
+  var boat = Boat { wind_from: 90.0, vane_offset: figure, lean: 0.0, step_ms: 2000 }
+  for leg in 0..1 + rng.below(4) {
+    boat.turn_to((35.0 + 25.0 * rng.float()) * if leg % 2 == 0 { 1.0 } else { -1.0 })
+    boat.hold(100 + rng.below(100))
+  }
+
+  with_tool(() => {
+    write_file("log", boat.log_text())
+    (report, sheet) =
+      (report_on("log --vane {figure}"), run_command("samples log --mast 6 --vane {figure}"))
+    is_used = report.lines()[2].ends_with("as you measured it.")
+    has_scores = report.contains("Like for like")
+    expect is_used == (sheet.stderr == "")
+    expect report.contains("Careful:") == (has_scores and not is_used)
+    if is_used {
+      legs = report.lines().filter(line => line.contains(" leg "))
+      expect not legs.is_empty() and legs.all(line => line.contains("10.0 kn 090°"))
+      for line in sheet.stdout.lines()[1..] {
+        expect line.split(',').get(3)?.to_float() is some(degrees) and degrees.is_near(90.0, 0.15)
+      }
+    } else {
+      expect report.lines()[2] == "Vane: not corrected. That takes 2:00 on each tack."
+      expect stretch_lines(report)[4..] == stretch_lines(report_on("log --vane 0"))[4..]
+      expect sheet.stdout == run_command("samples log --mast 6 --vane 0").stdout
+    }
+  })
+}

@@ -10,7 +10,7 @@ import ./smoothing { Smoother }
 import ./stretch { Kind, Stretch, are_in_sequence, are_unbroken, have_turns_between_legs }
 import ./targets { Targets }
 import ./track { TimeMs, Track }
-import ./vane { Vane }
+import ./vane { MeasuredOffset, Vane }
 import ./wind { MastHeight, Wind }
 
 // A course change isn't measured, since the boat's speed is meant to change with its course.
@@ -93,10 +93,11 @@ pub fn review(
   mast_height: MastHeight,
   targets: Targets,
   bests: Bests? = none,
+  measured: MeasuredOffset? = none,
 ) -> Outing {
   claim describe_all(
     result.entries,
-    analyze(log.track, mast_height).stretches,
+    analyze(log.track, mast_height, measured).stretches,
     log.track,
     bests is not none,
   )
@@ -107,13 +108,13 @@ pub fn review(
   claim if bests is not none { are_costed_on_course(result.entries) }
 
   // The legs and turns are measured with the correction that's reported, and no other.
-  claim identical(result.vane, analyze(log.track, mast_height).vane)
+  claim identical(result.vane, analyze(log.track, mast_height, measured).vane)
   claim before losses.measure_leg(_, smoother, _, _, _) {
-    identical(smoother.rig, analyze(log.track, mast_height).rig)
+    identical(smoother.rig, analyze(log.track, mast_height, measured).rig)
   }
 
   claim before losses.measure_turn_made_good(_, rig, _, _, _, _) {
-    identical(rig, analyze(log.track, mast_height).rig)
+    identical(rig, analyze(log.track, mast_height, measured).rig)
   }
 
   claim never uses Wind.remove_motion except [
@@ -124,7 +125,7 @@ pub fn review(
   claim never uses plain_wind.true_wind except [analyze]
 
   track = log.track
-  found = analyze(track, mast_height)
+  found = analyze(track, mast_height, measured)
   var entries = List<Entry>(), smoother = Smoother.new(found.rig)
   entries.reserve_exact(found.stretches.size)
   for at, stretch in found.stretches {
