@@ -43,6 +43,19 @@ pub fn analyze(
     every tack: Tack { time_beside_tacks(track, result.stretches, tack) >= 120_000 }
   }
 
+  // The coach's figure is the only one that's used, and is refused only for too little sailing.
+  claim match (measured, result.vane.verdict) {
+    (some(figure), :corrected_as_measured(offset)) => figure != 0.0 and identical(offset, figure)
+    (some(figure), :straight_as_measured) => figure == 0.0
+    (some(figure), :too_little_sailing) => figure != 0.0
+    (some(_), _) => false
+    (none, verdict) => verdict is not :corrected_as_measured(_) | :straight_as_measured
+  }
+
+  claim if measured is some(figure) {
+    result.rig.vane_offset == 0.0 or identical(result.rig.vane_offset, F32(figure))
+  }
+
   // The wind gets the correction that's reported, and no other.
   claim identical(result.rig, Rig { mast_height, vane_offset: result.vane.offset() })
   claim result.stretches == divide(track, result.rig)

@@ -85,6 +85,11 @@ data Draft {
 }
 
 fn print_report(logs: [cli.File], options: ReportOptions) {
+  // Every log is offered the coach's figure.
+  claim before outing.review(_, _, mast, _, _, measured) {
+    identical((mast, measured), (options.mast, options.vane))
+  }
+
   refuse_repeats(logs)
   polar = read_targets(options.targets)
   bests: Bests? = if options.made_good { Bests(polar) } else { none }

@@ -78,6 +78,11 @@ pub fn Vane.offset(self) -> F32 {
 // The coach's figure takes the place of an estimate, whatever the tacks made of it. But any
 // correction takes enough sailing on each tack. Zero corrects nothing, so it takes none.
 pub fn Vane.overruled_by(self, measured: MeasuredOffset?) -> Vane {
+  claim if measured is none { identical(result, self) }
+  claim result.tack_count == @tack_count
+    and result.port_ms == @port_ms
+    and result.starboard_ms == @starboard_ms
+
   offset = measured else return self
   if offset == 0.0 { return Vane { ..self, verdict: :straight_as_measured } }
   if min(@port_ms, @starboard_ms) < min_steady_ms {
