@@ -63,3 +63,11 @@ STET_CORES=1 "$PROGRAM" "$@" | cmp - on_all_cores
 "$PROGRAM" "$@" --made-good > made_good
 grep '^== Upwind made good' made_good
 STET_CORES=1 "$PROGRAM" "$@" --made-good | cmp - made_good
+
+# A measured error takes the estimate's place in every log, on whichever core it's reviewed.
+"$PROGRAM" "$@" --made-good --vane -2.5 > measured
+[ "$(grep -c '^Vane: corrected. It read 2.5° to port, as you measured it.$' measured)" = 4 ]
+
+"$PROGRAM" samples long.csv --mast 6 --vane -2.5 > measured.csv 2> warnings
+[ "$(wc -l < measured.csv)" -eq 1000001 ]
+[ ! -s warnings ]
