@@ -51,6 +51,20 @@ To get each sample's true wind as CSV, with the leg, turn or rejected stretch th
 
     tmp/truewind samples examples/monday.csv --mast 6
 
+If a sailor points higher on one tack, the program may blame the vane and flatter the weak side. So
+measure the vane ashore, and give `report` or `samples` your figure with `--vane`:
+
+    tmp/truewind report examples/monday.csv --targets examples/targets.csv --mast 6 --vane 4
+
+    Vane: corrected. It read 4.0° to starboard, as you measured it.
+
+- The figure is how many degrees the vane reads to starboard, or to port if it's negative, from -20
+  to 20. Give 0 for a straight vane.
+- It takes the place of the program's estimate in each log, even one whose tacks disagree or that has
+  only one.
+- A correction still takes two steady minutes close-hauled on each tack. A log with less is left
+  uncorrected, and you're told. A figure of 0 corrects nothing, so every log gets it.
+
 The exit code is 1 for a log or a table that can't be used, and 2 for a wrong option, a log that's
 named twice, a file that can't be read or output that can't be written.
 
@@ -78,14 +92,14 @@ separate the cells. A blank or a 0 means that there's no target.
    (src/wind.stet). src/plain_wind.stet is the plain version.
 2. The samples are divided into legs, turns and rejected stretches (src/divide.stet).
 3. The legs on either side of each tack show how crooked the vane is (src/vane.stet), and the first
-   two steps run again with that correction.
+   two steps run again with that correction, or with yours.
 4. The legs are scored (src/losses.stet), and added up by setup (src/setups.stet). For ground made
    good, speeds and targets are converted first (src/made_good.stet and src/bests.stet).
 
 [NOTES.md](NOTES.md) has the thresholds and the assumptions.
 
 ## Limits
-- An uneven sailor, or a tow between legs, can pass for a crooked vane.
+- An uneven sailor, or a tow between legs, can pass for a crooked vane. Measure it, and use `--vane`.
 - Tacks with no leg between them aren't counted, or pass for one if nothing between them was steady.
 - A full circle just before a tack may pass with it for one turn.
 - The vane's "steady" goes by the uncorrected wind, so with a very crooked vane, three quick tacks
@@ -130,9 +144,10 @@ records, and they mostly stop short of the printed text. These are the rules in 
      report's `Samples:` line counts each one once, under its stretch's kind.
    - Only tested: that `samples` prints each one once, beside its own stretch.
 2. **The vane.**
-   - Proved: it's corrected only after two tacks, and two minutes of recorded time on each tack, in
-     this log's own legs beside tacks. That much is there both before the correction and in the legs
-     that are listed. It's refused for too little sailing just when a tack is credited with less.
+   - Proved: it's corrected only after two minutes of recorded time on each tack, in this log's own
+     legs beside tacks. That much is there both before the correction and in the legs that are
+     listed. A correction by the program's estimate also takes two tacks. Unless you measured it
+     straight, it's refused for too little sailing just when a tack is credited with less.
    - Only tested: that those legs were close-hauled, that all of them are credited, and the
      correction's size.
 3. **Fast and plain.**
@@ -180,6 +195,12 @@ records, and they mostly stop short of the printed text. These are the rules in 
 11. **Never over the best.**
     - Only tested: the best agrees with a search of every quarter degree, in jagged tables with
       blanks, and a simulated boat that holds its course at the table's speed doesn't beat it.
+12. **Your own figure.**
+    - Proved: with `--vane`, a log's wind is corrected by your figure or not at all. The figure is
+      refused only for too little sailing, and 0 never is. `report` and `samples` hand it to the same
+      analysis. Without it, the verdict is the estimate's.
+    - Only tested: reading the option, the verdict's wording, the "Careful:" line and the warning from
+      `samples`. With the right figure, both commands give back an uneven simulated sailor's wind.
 
 Also proved, of the division:
 - Every sample of a leg was judged fit for one, and on that leg's tack. A rejected one has the reason
