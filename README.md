@@ -62,8 +62,9 @@ measure the vane ashore, and give `report` or `samples` your figure with `--vane
   to 20. Give 0 for a straight vane.
 - It takes the place of the program's estimate in each log, even one whose tacks disagree or that has
   only one.
-- A correction still takes two steady minutes close-hauled on each tack. A log with less is left
-  uncorrected, and you're told. A figure of 0 corrects nothing, so every log gets it.
+- A correction still takes two steady minutes close-hauled on each tack. Only the legs just before
+  and after a tack count, and not if it took over 90 seconds. A log with less is left uncorrected,
+  and you're told. A figure of 0 corrects nothing, so every log gets it.
 
 The exit code is 1 for a log or a table that can't be used, and 2 for a wrong option, a log that's
 named twice, a file that can't be read or output that can't be written.
@@ -144,20 +145,19 @@ records, and they mostly stop short of the printed text. These are the rules in 
      report's `Samples:` line counts each one once, under its stretch's kind.
    - Only tested: that `samples` prints each one once, beside its own stretch.
 2. **The vane.**
-   - Proved: it's corrected only after two minutes of recorded time on each tack, in this log's own
-     legs beside tacks. That much is there both before the correction and in the legs that are
-     listed. A correction by the program's estimate also takes two tacks. Unless you measured it
-     straight, it's refused for too little sailing just when a tack is credited with less.
-   - Only tested: that those legs were close-hauled, that all of them are credited, and the
-     correction's size.
+   - Proved: it's corrected only if the log has two minutes on port and two on starboard, in legs
+     just before or after a tack. That holds both before the correction and after it. The program's
+     own estimate also takes two tacks.
+   - Only tested: that those legs were close-hauled, that a log with enough of them isn't refused,
+     and the size of the estimate.
 3. **Fast and plain.**
    - Only tested: they agree within 0.05° in any wind of a knot or more, including across north. The
      built program is also compared with a separate calculation.
 4. **The boat's motion.**
-   - Proved: the final division, the legs' scores, the turns' ground made good and `samples` hand
-     the wind solver the correction in the vane's verdict, or none if that was refused.
-   - Only tested: that the solver gives back the real wind of a simulated boat, and the wording of
-     the verdict.
+   - Proved: the legs' scores, the turns' ground made good and `samples` work out the wind with the
+     correction in the vane's verdict, or with none if that was refused.
+   - Only tested: that legs and turns are found by that same wind, that the arithmetic gives back
+     the real wind of a simulated boat, and the wording of the verdict.
 5. **Credit.**
    - Proved: no stretch runs across a gap or a change of setup. Each gets its samples'
      setup and recorded time. Adding a log to the totals gives each setup all of its own legs, tacks,
@@ -181,8 +181,8 @@ records, and they mostly stop short of the printed text. These are the rules in 
      that were judged steady, to the leg after it. That holds for the vane's turns too.
    - Only tested: judging which samples are steady, and that a stall is still one tack.
 9. **The case of a name.**
-   - Proved: a log has a change of setup just where two names differ by the totals' own comparison,
-     which ignores case.
+   - Proved: a log and the totals agree on which names are one setup. They ignore case, except that
+     they don't pair the Turkish ı with I, or i with İ.
    - Only tested: that respelling a name leaves the report and `samples` as they were, and which
      spelling a heading shows.
 10. **More ground ranks higher.**
@@ -196,11 +196,11 @@ records, and they mostly stop short of the printed text. These are the rules in 
     - Only tested: the best agrees with a search of every quarter degree, in jagged tables with
       blanks, and a simulated boat that holds its course at the table's speed doesn't beat it.
 12. **Your own figure.**
-    - Proved: with `--vane`, a log's wind is corrected by your figure or not at all. The figure is
-      refused only for too little sailing, and 0 never is. `report` and `samples` hand it to the same
-      analysis. Without it, the verdict is the estimate's.
-    - Only tested: reading the option, the verdict's wording, the "Careful:" line and the warning from
-      `samples`. With the right figure, both commands give back an uneven simulated sailor's wind.
+    - Proved: with `--vane`, a log's correction is your figure or none, and it's the same in `report`
+      and `samples`. A figure of 0 is never refused. Without `--vane`, the verdict is the estimate's.
+    - Only tested: that a log with enough sailing gets your figure, reading the option, the "Careful:"
+      line and the warning from `samples`. With the right figure, both commands give back an uneven
+      simulated sailor's wind.
 
 Also proved, of the division:
 - Every sample of a leg was judged fit for one, and on that leg's tack. A rejected one has the reason
