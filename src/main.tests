@@ -1736,3 +1736,113 @@ test "a wrong --vane stops a log that could be used" with scenarios {
     expect refused.exit_code == 2 and refused.stdout == "" and refused.stderr.contains("--vane")
   })
 }
+
+// Goes round and round the lines of readings, one a second.
+fn cycled(seconds: Size, readings: Str) -> List<Str> {
+  lines = readings.lines()
+  List.filled_by(seconds, second => lines[second % lines.size])
+}
+
+fn each_second(readings: [Str]) -> Text {
+  var text = "{header},setup\n"
+  for second, line in readings { text.add("{second},{line}\n") }
+  text
+}
+
+fn expect_light_wind_report(log: Str, expected: Str) {
+  with_tool(() => {
+    write_file("polar", "angle/wind,4,16\n30,2.2,3.4\n45,3,4.2\n90,3.6,4.8\n180,2.5,4.4\n")
+    write_file("roll.csv", log)
+    expect report_on("roll.csv") == expected
+  })
+}
+
+test "rolling on port isn't taken for an uneven sailor" with scenarios {
+  (starboard, port) = ("3.1,330,0,37.45,8.34,bench", "3.1,70,0,-29.45,8.34,bench")
+  leaning = "3.1,70,0,-20.51,7.65,bench"
+  rolling = cycled(51, """
+    3.1,70,14,-28.66,8.26,bench
+    3.1,70,0,-42.95,10.19,bench
+    3.1,70,-14,-28.66,8.26,bench
+    3.1,70,0,-10.09,7.17,bench
+    """)
+
+  lap = cycled(60, starboard) + cycled(4, port) + [leaning] + rolling + [leaning] + cycled(3, port)
+  expect_light_wind_report(each_second(lap.repeat(4)), """
+    == roll.csv ==
+    Samples: 480 (330 in legs, 140 in turns, 10 rejected)
+    Vane: corrected. It read 4.0° to starboard, if the sailor pointed alike on both tacks.
+          7 close-hauled tacks, with steady legs of 2:44 on port and 2:45 on starboard.
+
+    Setup: bench
+    Start     Time  Stretch                    Wind  Angle    Speed  Of target  Lost  Where
+    00:00:00  0:10  rejected: settling
+    00:00:10  0:45  starboard leg       6.0 kn 020°    50°  3.10 kn      94.9%   4 m  [----------] worst 94.9% at 00:00:10
+    00:00:55  0:20  tack                                                         0 m  3.1 kn down to 3.1, cost 0.0 s
+    00:01:15  0:40  port leg            6.0 kn 020°    50°  3.10 kn      94.9%   3 m  [----------] worst 94.9% at 00:01:15
+    00:01:55  0:20  tack                                                         0 m  3.1 kn down to 3.1, cost 0.0 s
+    00:02:15  0:40  starboard leg       6.0 kn 020°    50°  3.10 kn      94.9%   3 m  [----------] worst 94.9% at 00:02:15
+    00:02:55  0:20  tack                                                         0 m  3.1 kn down to 3.1, cost 0.0 s
+    00:03:15  0:40  port leg            6.0 kn 020°    50°  3.10 kn      94.9%   3 m  [----------] worst 94.9% at 00:03:15
+    00:03:55  0:20  tack                                                         0 m  3.1 kn down to 3.1, cost 0.0 s
+    00:04:15  0:40  starboard leg       6.0 kn 020°    50°  3.10 kn      94.9%   3 m  [----------] worst 94.9% at 00:04:15
+    00:04:55  0:20  tack                                                         0 m  3.1 kn down to 3.1, cost 0.0 s
+    00:05:15  0:40  port leg            6.0 kn 020°    50°  3.10 kn      94.9%   3 m  [----------] worst 94.9% at 00:05:15
+    00:05:55  0:20  tack                                                         0 m  3.1 kn down to 3.1, cost 0.0 s
+    00:06:15  0:40  starboard leg       6.0 kn 020°    50°  3.10 kn      94.9%   3 m  [----------] worst 94.9% at 00:06:15
+    00:06:55  0:20  tack                                                         0 m  3.1 kn down to 3.1, cost 0.0 s
+    00:07:15  0:44  port leg            6.0 kn 020°    50°  3.10 kn      94.9%   4 m  [----------] worst 94.9% at 00:07:15
+
+    In [brackets], each mark is a tenth of a leg, from its start to its end:
+      . 97% of target or more   - 90% or more   # less   ? no target
+
+    == Setups, best first ==
+    Setup  Of target   Port  Starboard  Scored  No target  Rejected  Tacks  Each cost
+    bench      94.9%  94.9%      94.9%    5:29       0:00      0:10      7      0.0 s
+
+    Like for like               bench
+    upwind, under 8 kn  94.9% in 5:29
+
+    """)
+}
+
+test "rolling on port doesn't move the estimate from three tacks" with scenarios {
+  (starboard, port) = ("3.11,330,0,30.41,8.35,bench", "3.11,70,0,-36.41,8.35,bench")
+  leaning = "3.11,70,0,-27.48,7.65,bench"
+  rolling = cycled(83, """
+    3.11,70,14,-35.63,8.27,bench
+    3.11,70,0,-49.90,10.20,bench
+    3.11,70,-14,-35.63,8.27,bench
+    3.11,70,0,-17.07,7.18,bench
+    """)
+
+  lap = cycled(92, starboard) + cycled(4, port) + [leaning] + rolling + [leaning] + cycled(3, port)
+  expect_light_wind_report(each_second(lap.repeat(2)), """
+    == roll.csv ==
+    Samples: 368 (298 in legs, 60 in turns, 10 rejected)
+    Vane: corrected. It read 3.0° to port, if the sailor pointed alike on both tacks.
+          3 close-hauled tacks, with steady legs of 2:28 on port and 2:29 on starboard.
+
+    Setup: bench
+    Start     Time  Stretch                    Wind  Angle    Speed  Of target  Lost  Where
+    00:00:00  0:10  rejected: settling
+    00:00:10  1:17  starboard leg       6.0 kn 020°    50°  3.11 kn      95.2%   6 m  [----------] worst 95.2% at 00:00:10
+    00:01:27  0:20  tack                                                         0 m  3.1 kn down to 3.1, cost 0.0 s
+    00:01:47  1:12  port leg            6.0 kn 020°    50°  3.11 kn      95.2%   6 m  [----------] worst 95.2% at 00:01:47
+    00:02:59  0:20  tack                                                         0 m  3.1 kn down to 3.1, cost 0.0 s
+    00:03:19  1:12  starboard leg       6.0 kn 020°    50°  3.11 kn      95.2%   6 m  [----------] worst 95.2% at 00:03:19
+    00:04:31  0:20  tack                                                         0 m  3.1 kn down to 3.1, cost 0.0 s
+    00:04:51  1:16  port leg            6.0 kn 020°    50°  3.11 kn      95.2%   6 m  [----------] worst 95.2% at 00:04:51
+
+    In [brackets], each mark is a tenth of a leg, from its start to its end:
+      . 97% of target or more   - 90% or more   # less   ? no target
+
+    == Setups, best first ==
+    Setup  Of target   Port  Starboard  Scored  No target  Rejected  Tacks  Each cost
+    bench      95.2%  95.2%      95.2%    4:57       0:00      0:10      3      0.0 s
+
+    Like for like               bench
+    upwind, under 8 kn  95.2% in 4:57
+
+    """)
+}
