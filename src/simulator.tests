@@ -62,6 +62,20 @@ pub fn Boat.turn_to(edit self, angle: F64, seconds: Int = 8, slowing: F64 = 0.5)
   @angle = angle
 }
 
+// Holds a course on average, while the lean and the heading each swing by so many degrees each way,
+// every three to seven seconds.
+pub fn Boat.sway(edit self, edit rng: random.Rng, seconds: Int, roll: F64, weave: F64) {
+  start = @poses.size
+  @hold(seconds)
+  (rolls, weaves) = (seconds / (3 + rng.below(5)), seconds / (3 + rng.below(5)))
+  count = @poses.size - start
+  for step, edit pose in @poses[start..] {
+    phase = tau * F64(step) / F64(count)
+    pose.lean += roll * (F64(rolls) * phase).sin()
+    pose.heading = (pose.heading + weave * (F64(weaves) * phase).sin()).floor_mod(360.0)
+  }
+}
+
 // Sails `legs` legs with a tack between each two.
 pub fn Boat.beat(edit self, legs: Int, seconds: Int) {
   for leg in 0..legs {

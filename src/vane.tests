@@ -192,6 +192,42 @@ test "the vane of a sailor who points alike is found, however each leg is sailed
     and degrees_apart(offset, boat.vane_offset) < 0.01
 }
 
+// Sails in a steady wind. Each tack has its own angle, and sways by its own amount or not at all.
+fn swaying_beat(edit rng: random.Rng, legs: Int, angles: [F64; 2], most_weave: F64) -> Boat {
+  var boat = Boat {
+    angle: angles[0],
+    wind_from: 360.0 * rng.float(),
+    wind_speed: 5.0 + 10.0 * rng.float(),
+    speed: 3.0,
+    vane_offset: 16.0 * rng.float() - 8.0,
+    step_ms: 200,
+  }
+
+  rolls = List.filled_by(2, _ => F64(simulator.any_between(edit rng, 0.0, 15.0)))
+  weaves = List.filled_by(2, _ => F64(simulator.any_between(edit rng, 0.0, most_weave)))
+  for leg in 0..legs {
+    boat.turn_to(angles[leg % 2])
+    boat.sway(edit rng, 85, roll: rolls[leg % 2], weave: weaves[leg % 2])
+  }
+
+  boat
+}
+
+test "rolling on either tack or both doesn't move the estimate" (seed: u32) {
+  var rng = random.new(seed)
+  (legs, angle) = ([4, 7][rng.below(2)], 35.0 + 20.0 * rng.float())
+  boat = swaying_beat(edit rng, legs, [angle, -angle], most_weave: 0.0)
+  expect vane_of(boat).verdict is :corrected(offset, :symmetry)
+    and degrees_apart(offset, boat.vane_offset) < 0.05
+}
+
+test "a steady wind shows an uneven sailor's vane, however the boat rolls and weaves" (seed: u32) {
+  var rng = random.new(seed)
+  boat = swaying_beat(edit rng, 7, [42.0, -52.0], most_weave: 15.0)
+  expect vane_of(boat).verdict is :corrected(offset, :steady_wind)
+    and degrees_apart(offset, boat.vane_offset) < 0.2
+}
+
 test "gusts and shifts aren't taken for a crooked vane" {
   var boat = Boat {}
   for knots in [10.0, 12.0, 9.0, 11.5, 10.5, 13.0, 9.5, 10.0] {
