@@ -12,7 +12,7 @@ Here is part of their report:
     Vane: corrected. It read 4.2° to starboard, if the sailor pointed alike on both tacks.
 
     Start     Time  Stretch                     Wind  Angle    Speed  Of target  Lost  Where
-    10:03:33  1:22  starboard leg       11.7 kn 358°    45°  3.95 kn      92.9%  13 m  [------##-.] worst 80.7% at 10:04:26
+    10:03:33  1:22  starboard leg       11.7 kn 358°    45°  3.95 kn      92.9%  13 m  [------##-.] worst 80.8% at 10:04:26
     10:04:55  0:23  tack                                                         14 m  4.0 kn down to 0.4, cost 7.2 s
     10:05:18  1:20  port leg            11.6 kn 358°    45°  3.79 kn      88.8%  20 m  [######-###] worst 87.3% at 10:05:36
 
@@ -36,8 +36,8 @@ Races are won by ground made toward the mark. Add `--made-good` to score that in
 
     == Upwind made good, best first ==
     Setup                Of best   Port  Starboard  By speed  By angle  Scored  No target  Tacks  Each cost
-    bucket and joystick    95.5%  94.3%      96.7%      1.9%      2.6%    5:15       0:00      3      1.4 s
-    bench and tiller       87.4%  84.1%      90.6%      9.3%      3.3%    5:23       0:00      3      3.2 s
+    bucket and joystick    95.5%  94.2%      96.8%      1.9%      2.6%    5:15       0:00      3      1.4 s
+    bench and tiller       87.4%  84.1%      90.7%      9.3%      3.3%    5:23       0:00      3      3.2 s
 
 - Legs under 60° are upwind, and those over 120° are downwind. The two are ranked apart, and reaches
   are left out.
@@ -92,8 +92,8 @@ separate the cells. A blank or a 0 means that there's no target.
 1. A SIMD loop takes the boat's speed, its lean, and its masthead's swing out of every sample
    (src/wind.stet). src/plain_wind.stet is the plain version.
 2. The samples are divided into legs, turns and rejected stretches (src/divide.stet).
-3. The legs on either side of each tack show how crooked the vane is (src/vane.stet), and the first
-   two steps run again with that correction, or with yours.
+3. The true wind of the legs on either side of each tack (src/leg_wind.stet) shows how crooked the
+   vane is (src/vane.stet), and the first two steps run again with that correction, or with yours.
 4. The legs are scored (src/losses.stet), and added up by setup (src/setups.stet). For ground made
    good, speeds and targets are converted first (src/made_good.stet and src/bests.stet).
 
@@ -201,6 +201,9 @@ records, and they mostly stop short of the printed text. These are the rules in 
     - Only tested: that a log with enough sailing gets your figure, reading the option, the "Careful:"
       line and the warning from `samples`. With the right figure, both commands give back an uneven
       simulated sailor's wind.
+13. **Rolling.**
+    - Only tested: a simulated boat that rolls up to 15° each way, on either tack or both, has its
+      vane found to within 0.05°. For an uneven sailor who weaves as well, it's within 0.2°.
 
 Also proved, of the division:
 - Every sample of a leg was judged fit for one, and on that leg's tack. A rejected one has the reason

@@ -22,7 +22,7 @@ pub fn solve(track: Track, rig: Rig) -> LogWind {
 }
 
 // Returns the wind's speed, and its angle off the bow.
-pub fn true_wind(reading: Reading, rig: Rig, rotation: Rotation = Rotation {}) -> (F64, F64) {
+pub fn true_wind(reading: Reading, rig: Rig, rotation: Rotation) -> (F64, F64) {
   angle = (F64(reading.wind_angle) - F64(rig.vane_offset)).to_radians()
   lean = F64(reading.lean).to_radians()
 

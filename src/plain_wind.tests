@@ -4,7 +4,7 @@ import ./units { degrees_apart }
 
 test "a boat at 3 knots across a 4-knot wind feels 5" {
   reading = Reading { speed: 3.0, heading: 0.0, lean: 0.0, wind_angle: -53.1301, wind_speed: 5.0 }
-  (speed, angle) = true_wind(reading, Rig { mast_height })
+  (speed, angle) = true_wind(reading, Rig { mast_height }, Rotation {})
   expect (speed - 4.0).abs() < 0.001 and degrees_apart(angle, -90.0) < 0.001
 }
 

@@ -1,13 +1,11 @@
 // Estimates how crooked the wind vane is, by comparing the legs on either side of each tack, or
 // takes the coach's own figure for it.
 import parallel
-import ./excerpt { Excerpt }
-import ./fast_trig
 import ./judge { no_go_degrees }
-import ./plain_wind
+import ./leg_wind { LegWind }
 import ./stretch { Stretch, Tack, are_unbroken, have_turns_between_legs }
-import ./track { Reading, Span, Track }
-import ./wind { MastHeight, Rig }
+import ./track { Track }
+import ./wind { MastHeight }
 
 pub const min_steady_ms = 120_000  // on each tack
 pub const min_tacks = 2
@@ -123,8 +121,12 @@ pub fn estimate(track: Track, mast_height: MastHeight, stretches: [Stretch]) -> 
   claim result.starboard_ms <= time_beside_tacks(track, stretches, :starboard)
   claim result.tack_count <= stretches.count(each => each.kind == :turn(:tack))
 
-  means = parallel.filled_by(stretches.size, at => {
-    if is_beside_tack(stretches, at) { some(mean_reading(track, stretches[at].span)) } else { none }
+  winds = parallel.filled_by(stretches.size, at => {
+    if is_beside_tack(stretches, at) {
+      some(LegWind(track, mast_height, stretches[at].span))
+    } else {
+      none
+    }
   })
 
   var estimates = List<Estimate>(), is_compared = List.filled(stretches.size, false)
@@ -133,8 +135,8 @@ pub fn estimate(track: Track, mast_height: MastHeight, stretches: [Stretch]) -> 
       <= stretches[..min(at, stretches.size)].count(each => each.kind == :turn(:tack))
 
     if stretches[at].kind is not :turn(:tack) { continue }
-    (some(before), some(after)) = (means[at - 1], means[at + 1]) else panic("they're beside a tack")
-    estimates.push(compare_legs(before, after, mast_height) else continue)
+    (some(before), some(after)) = (winds[at - 1], winds[at + 1]) else panic("they're beside a tack")
+    estimates.push(compare_legs(before, after) else continue)
     (is_compared[at - 1], is_compared[at + 1]) = (true, true)
   }
 
@@ -190,71 +192,37 @@ fn steady_ms(track: Track, stretches: [Stretch], is_counted: [Bool], tack: Tack)
   total
 }
 
-simd fn mean_reading(track: Track, span: Span) -> Reading {
-  leg = Excerpt.new(track, span)
-  (speeds, leans, winds) = (leg.readings(:speed), leg.readings(:lean), leg.readings(:wind_speed))
-  (speed, lean, wind_speed) = leg.means(at => (F64(speeds[at]), F64(leans[at]), F64(winds[at])))
-  Reading {
-    speed: F32(speed),
-    heading: 0.0,  // Neither method needs the compass.
-    lean: F32(lean),
-    wind_angle: mean_wind_angle(leg, leg.readings(:wind_angle)),
-    wind_speed: F32(wind_speed),
-  }
-}
-
-// The estimate will do, unless its error could matter: halfway between two F32s, or dead astern,
-// where it would choose between 180 and -180.
-simd fn mean_wind_angle(leg: Excerpt, angles: [F32]) -> F32 {
-  require angles.size == leg.steps.size
-
-  if leg.estimate_angle(at => fast_trig.precise_sin_cos(angles[at])) is some(degrees)
-      and degrees.abs() < 179.0
-      and F32(degrees - 1e-10) == F32(degrees + 1e-10) {
-    return F32(degrees)
-  }
-
-  F32(leg.mean_angle(at => angles[at]))
-}
-
 // Returns none unless the legs were close-hauled.
-fn compare_legs(before: Reading, after: Reading, mast_height: MastHeight) -> Estimate? {
+fn compare_legs(before: LegWind, after: LegWind) -> Estimate? {
   // The true angles are at least as far apart as the masthead's.
-  if (before.wind_angle - after.wind_angle).abs() > max_tacking_degrees { return none }
+  if (before.masthead_angle() - after.masthead_angle()).abs() > max_tacking_degrees { return none }
 
-  by_symmetry = balancing_offset(before, after, mast_height)
-  rig = Rig { mast_height, vane_offset: by_symmetry }
-  tacking_degrees =
-    plain_wind.true_wind(before, rig).1.abs() + plain_wind.true_wind(after, rig).1.abs()
+  by_symmetry = balancing_offset(before, after)
+  tacking_degrees = before.angle(by_symmetry).abs() + after.angle(by_symmetry).abs()
   if not (min_tacking_degrees <= tacking_degrees <= max_tacking_degrees) { return none }
 
   // A crooked vane also makes the wind seem stronger on one tack. That jump is nearly proportional
   // to the error, so two trials show where it would vanish.
-  jump = wind_speed_jump(before, after, rig)
-  jump_per_degree =
-    wind_speed_jump(before, after, Rig { ..rig, vane_offset: by_symmetry + 1.0 }) - jump
-  Estimate { by_symmetry, by_wind: F64(by_symmetry) - jump / jump_per_degree }
+  jump = after.speed(by_symmetry) - before.speed(by_symmetry)
+  jump_per_degree = after.speed(by_symmetry + 1.0) - before.speed(by_symmetry + 1.0) - jump
+  Estimate { by_symmetry, by_wind: by_symmetry - jump / jump_per_degree }
 }
 
 // The offset that makes the legs' true wind angles equal and opposite. The masthead's own angles
 // needn't be, since they change with the boat's speed and lean. It lies between the two readings,
 // and twenty halvings find it to within a thousandth of a degree.
-fn balancing_offset(before: Reading, after: Reading, mast_height: MastHeight) -> F32 {
-  require (before.wind_angle - after.wind_angle).abs() < 180.0  // So no trial passes the stern.
+fn balancing_offset(before: LegWind, after: LegWind) -> F64 {
+  // So no trial passes the stern.
+  require (before.masthead_angle() - after.masthead_angle()).abs() < 180.0
 
-  var low = min(before.wind_angle, after.wind_angle)
-  var high = max(before.wind_angle, after.wind_angle)
+  var low = min(before.masthead_angle(), after.masthead_angle())
+  var high = max(before.masthead_angle(), after.masthead_angle())
   for _ in 0..20 {
-    rig = Rig { mast_height, vane_offset: (low + high) / 2.0 }
-    to_starboard = plain_wind.true_wind(before, rig).1 + plain_wind.true_wind(after, rig).1
-    if to_starboard > 0.0 { low = rig.vane_offset } else { high = rig.vane_offset }
+    offset = (low + high) / 2.0
+    if before.angle(offset) + after.angle(offset) > 0.0 { low = offset } else { high = offset }
   }
 
   (low + high) / 2.0
-}
-
-fn wind_speed_jump(before: Reading, after: Reading, rig: Rig) -> F64 {
-  plain_wind.true_wind(after, rig).0 - plain_wind.true_wind(before, rig).0
 }
 
 // Symmetry isn't upset by gusts, but it blames the vane when a sailor is stronger on one side. So

@@ -1,7 +1,7 @@
 import random
 import ./analysis { analyze }
-import ./plain_analysis
 import ./simulator { Boat }
+import ./track { Span }
 import ./units { degrees_apart }
 
 fn vane_of(boat: Boat, measured: MeasuredOffset? = none) -> Vane {
@@ -267,26 +267,4 @@ test "a measured figure is used where the estimate would have been withdrawn" {
   boat = luffing_on_port()
   expect vane_of(boat).verdict == :too_little_sailing
   expect vane_of(boat, 10.0).verdict == :corrected_as_measured(10.0)
-}
-
-test "a leg's mean reading is the plain one" (seed: u32, start: u8, size: u8) {
-  track = simulator.any_outing(seed).track()
-  first: Size = Int(start) % track.size()
-  span = Span { start: first, end: min(first + size + 2, track.unbroken_end(first)) }
-  log = plain_analysis.columns(track)
-  if track.duration_ms(span) > 0 {
-    expect mean_reading(track, span) == Reading {
-      speed: F32(log.mean(span, at => log.readings[at].speed)),
-      heading: 0.0,
-      lean: F32(log.mean(span, at => log.readings[at].lean)),
-      wind_angle: F32(log.mean_angle(span, at => log.readings[at].wind_angle)),
-      wind_speed: F32(log.mean(span, at => log.readings[at].wind_speed)),
-    }
-  }
-}
-
-test "a mean wind that's dead astern has the plain mean's sign" {
-  leg = Excerpt.new(sail([180.0], 0.0).track(), Span { start: 0, end: 32 })
-  angles = each([F32(180), 180.0], [F32(-180), -180.0], [F32(177), -177.0]).repeat(16)
-  expect mean_wind_angle(leg, angles) == F32(leg.mean_angle(at => angles[at]))
 }

@@ -71,3 +71,15 @@ STET_CORES=1 "$PROGRAM" "$@" --made-good | cmp - made_good
 "$PROGRAM" samples long.csv --mast 6 --vane -2.5 > measured.csv 2> warnings
 [ "$(wc -l < measured.csv)" -eq 1000001 ]
 [ ! -s warnings ]
+
+# A straight vane, and an even sailor at the target in 6 knots, who rolls 10° each way on port only.
+awk 'BEGIN { print "time,speed,heading,lean,wind_angle,wind_speed,setup"; r = atan2(0, -1) / 180
+  for (t = 0; t < 9600; t++) { port = int(t / 1200) % 2; a = port ? -45 : 45; roll = 10 * port
+    lean = roll * sin(9 * t * r); swing = 6 * roll * r * 90 * r * cos(9 * t * r) * 3600 / 1852
+    x = 6 * cos(a * r) + 3.1; y = 6 * sin(a * r) * cos(lean * r) + swing
+    printf "%.1f,3.1,%d,%.2f,%.2f,%.2f,bench\n", t / 10, -a, lean, atan2(y, x) / r,
+      sqrt(x^2 + y^2) } }' > roll.csv
+
+"$PROGRAM" report roll.csv --targets "$examples/targets.csv" --mast 6 > rolling
+grep '^Vane: corrected. It read 0.0° to .*, if the sailor pointed alike' rolling
+grep '^bench  *100.0%  *100.0%  *100.0% ' rolling
