@@ -1846,3 +1846,45 @@ test "rolling on port doesn't move the estimate from three tacks" with scenarios
 
     """)
 }
+
+test "a steady tiller outranks a joystick that weaves and makes less ground" with scenarios {
+  weaving = cycled(90, """
+    4,334,0,33.31,13.10,joystick
+    4,321,0,43.13,12.54,joystick
+    4,321,0,43.13,12.54,joystick
+    4,334,0,33.31,13.10,joystick
+    4,347,0,23.73,13.53,joystick
+    4,347,0,23.73,13.53,joystick
+    """)
+
+  log = each_second(weaving + cycled(90, "3.97,334,0,33.38,13.07,tiller"))
+  command = "report weave.csv --targets targets.csv --mast 6 --made-good --vane 0"
+  expect_printed(command, [("weave.csv", log)], """
+    == weave.csv ==
+    Samples: 180 (160 in legs, 0 in turns, 20 rejected)
+    Vane: straight, as you measured it.
+          0 close-hauled tacks, with steady legs of 0:00 on port and 0:00 on starboard.
+
+    Setup: joystick
+    Start     Time  Stretch                     Wind  Angle  Best  Made good  Of best  By speed  By angle  Where
+    00:00:00  0:10  rejected: settling
+    00:00:10  1:20  starboard leg       10.0 kn 020°    46°   44°    2.75 kn    97.1%       0 m       3 m  [.--.--.--.] worst 92.1% at 00:00:12
+
+    Setup: tiller
+    Start     Time  Stretch                     Wind  Angle  Best  Made good  Of best  By speed  By angle  Where
+    00:01:30  0:10  rejected: settling
+    00:01:40  1:19  starboard leg       10.0 kn 020°    46°   44°    2.76 kn    97.5%       1 m       2 m  [..........]
+
+    In [brackets], each mark is a tenth of a leg, from its start to its end:
+      . 97% of best or more   - 90% or more   # less   ? no target
+
+    == Upwind made good, best first ==
+    Setup     Of best  Port  Starboard  By speed  By angle  Scored  No target  Tacks  Each cost
+    tiller      97.5%     -      97.5%      1.1%      1.5%    1:19       0:00      0          -
+    joystick    97.1%     -      97.1%      0.2%      2.7%    1:20       0:00      0          -
+
+    Like for like              tiller       joystick
+    upwind, 8 to 14 kn  97.5% in 1:19  97.1% in 1:20
+
+    """)
+}
