@@ -3,6 +3,7 @@ import ./bests { Bests }
 import ./log_file { LogFile }
 import ./simulator { Boat, mast_height }
 import ./targets
+import ./units { degrees_apart }
 
 // The target is 0.4 times the wind's speed at 45 degrees, and rises as the boat bears away.
 const polar = "twa,5,15\n30,1.7,5.1\n60,2.3,6.9"
@@ -292,6 +293,65 @@ test "sailing at the table's speeds never beats the best, at any angle" (seed: u
   totals = standings(boats, table)
   for setup in totals.ranking(:upwind) + totals.ranking(:downwind) {
     expect (setup.score.percent() else 0.0) < 100.001  // The readings have single precision.
+  }
+}
+
+// An upright minute with the wind at about `angle`. `speed_at` is given the real angle at each
+// moment.
+fn weaving_boat(
+  edit rng: random.Rng,
+  take boat: Boat,
+  weave: F64,
+  speed_at: fn(F64) -> F64,
+) -> Boat {
+  var sailed = Boat { ..boat, wind_from: 360.0 * rng.float(), lean: 0.0, step_ms: 500 }
+  sailed.sway(edit rng, 60, roll: 0.0, weave)
+  for edit pose in sailed.poses {
+    pose.speed = speed_at(degrees_apart(pose.wind_from, pose.heading))
+  }
+
+  sailed
+}
+
+test "in one wind, more ground ranks higher, however a setup weaves" (seed: u32) {
+  var rng = random.new(seed), boats = List<Boat>()
+  course = [Course.upwind, Course.downwind][rng.below(2)]
+
+  // Each makes a thousandth more ground than the last.
+  var knots = 0.6 + 3.0 * rng.float()
+  for setup in ["third", "second", "first"] {
+    angle = if course == :upwind { 30.0 + 25.0 * rng.float() } else { 125.0 + 55.0 * rng.float() }
+    boat = Boat { setup, angle: if rng.chance(0.5) { angle } else { -angle } }
+    weave = simulator.any_between(edit rng, 0.0, 20.0)
+    boats.push(weaving_boat(edit rng, boat, weave, now => knots / now.to_radians().cos().abs()))
+    knots *= 1.001
+  }
+
+  rng.shuffle(edit boats)
+  expect names(standings(boats, targets.parse("twa,5,15\n30,2,6\n180,2,6")).ranking(course))
+    == ["first", "second", "third"]
+}
+
+test "weaving at the table's speed for the angle steered never beats the best" (seed: u32) {
+  var rng = random.new(seed), boats = List<Boat>()
+  table = if rng.chance(0.5) {
+    simulator.any_polar(edit rng)
+  } else {
+    targets.parse("twa,4,18\n20,2,6\n150,2.2,6.6\n180,2,6")
+  }
+
+  for number in 0..6 {
+    (course, wind_speed) = ([Course.upwind, Course.downwind][number % 2], 4.1 + 13.8 * rng.float())
+    best = Bests(table).at(course, wind_speed) else continue
+    angle = [best.angle, 180.0, any_angle(edit rng, course)][number / 2]
+    boat = Boat { setup: "{number}", wind_speed, angle }
+    weave = simulator.any_between(edit rng, 0.0, 20.0)
+    boats.push(weaving_boat(edit rng, boat, weave, now => table.speed(wind_speed, now) else 0.0))
+  }
+
+  totals = standings(boats, table)
+  for setup in totals.ranking(:upwind) + totals.ranking(:downwind) {
+    expect (setup.score.percent() else 0.0) < 100.001
   }
 }
 
