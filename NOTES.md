@@ -13,8 +13,8 @@
 7. No leg of mine holds both upwind and downwind sailing.
 8. A tack or gybe is never charged for another that I sailed steadily out of.
 9. Changing the case of a setup's name changes none of my figures.
-10. In the same steady wind, the setup that makes more ground a minute on its upwind legs ranks higher upwind, however it points, if that wind is scored. Likewise downwind.
-11. Sailing at my table's speeds for the averaged wind never scores over 100% of best, at any angle.
+10. In the same steady wind, the setup that makes more ground a minute on its upwind legs ranks higher upwind, however it points or weaves, if that wind is scored. Likewise downwind.
+11. Sailing at my table's speed for the angle steered never scores over 100% of best, at any angle.
 12. When I give a figure for my vane, no log is corrected by any other, and `report` and `samples` treat a log alike.
 13. Rolling, on either tack or both, doesn't make my vane look crooked.
 
@@ -51,10 +51,10 @@ With `--vane`:
 
 With `report --made-good`, which changes no stretch, vane correction or error:
 - A leg is upwind if its unrounded Angle is under 60°, and downwind if it's over 120°. Any other is reaching, and isn't scored.
-- A sample makes good its speed times the cosine of its averaged wind angle, negated on a downwind leg.
+- A sample makes good its speed times the cosine of the angle steered, negated on a downwind leg. That angle is between its own heading and the averaged wind's direction. Elsewhere, its angle is the averaged one.
 - Its best is the most that the targets make good that way in its averaged wind speed, at any angle with a target, between rows too. Of tied angles, it's the smaller.
 - It's scored if that wind has a target at some angle of 60° or less (120° or more, downwind), even if its own angle has none.
-- Its loss is its best less what it makes good. The part by speed is its own angle's target less its speed, times that cosine, or zero if that angle has no target. The rest is by angle. Either can be negative.
+- Its loss is its best less what it makes good. The part by speed is its own angle's target less its speed, times that angle's cosine, negated likewise, or zero if that angle has no target. The rest, which includes weaving, is by angle. Either can be negative.
 - A leg's Made good is the mean of all its samples, and its Best is the mean best angle of the scored ones. Means are by time. Of best, the losses, the marks and the worst ten seconds go by the scored samples' ground.
 - A tack between two upwind legs, or a gybe between two downwind legs, is costed in speed made good, by each sample's unaveraged true angle, and needs no target. Any other turn, or one whose speeds made good going in and coming out don't average above zero, has no cost and isn't counted.
 - Upwind and downwind are ranked apart. Each table lists the setups with a leg on that course, by unrounded Of best, with unscored ones last. Ties, and the reaching times, are in the order in which the setups first appear in the logs, on any course.

@@ -31,20 +31,20 @@ Here is part of their report:
 Races are won by ground made toward the mark. Add `--made-good` to score that in place of speed:
 
     Start     Time  Stretch                     Wind  Angle  Best  Made good  Of best  By speed  By angle  Where
-    10:03:33  1:22  starboard leg       11.7 kn 358°    45°   40°    2.79 kn    89.8%       9 m       4 m  [#-----##--] worst 78.6% at 10:04:26
+    10:03:33  1:22  starboard leg       11.7 kn 358°    45°   40°    2.78 kn    89.5%       9 m       5 m  [#-----##--] worst 78.7% at 10:04:26
     10:04:55  0:23  tack                                                                                   lost 8 m, cost 5.7 s
 
     == Upwind made good, best first ==
     Setup                Of best   Port  Starboard  By speed  By angle  Scored  No target  Tacks  Each cost
-    bucket and joystick    95.5%  94.2%      96.8%      1.9%      2.6%    5:15       0:00      3      1.4 s
-    bench and tiller       87.4%  84.1%      90.7%      9.3%      3.3%    5:23       0:00      3      3.2 s
+    bucket and joystick    95.4%  94.2%      96.5%      1.9%      2.8%    5:15       0:00      3      1.4 s
+    bench and tiller       87.2%  84.0%      90.4%      9.3%      3.5%    5:23       0:00      3      3.2 s
 
 - Legs under 60° are upwind, and those over 120° are downwind. The two are ranked apart, and reaches
   are left out.
 - **Of best** is the ground made good, as a share of the most that the targets make good in that
   wind. **Best** is the angle at which they do.
-- The loss **by speed** comes from sailing slower than the target for the angle that was steered.
-  The rest is **by angle**. Either can be negative.
+- The loss **by speed** comes from sailing slower than the target for the wind's averaged angle.
+  The rest, which includes weaving, is **by angle**. Either can be negative.
 - Only a tack between upwind legs, or a gybe between downwind legs, has a cost.
 
 To get each sample's true wind as CSV, with the leg, turn or rejected stretch that it's in:
@@ -111,8 +111,6 @@ With `--made-good`:
 - Leeway isn't counted.
 - A beat at over 60° is left out as reaching.
 - A table that lacks the best angles in some wind flatters sailing in that wind.
-- The table's speeds are those for the averaged wind, so weaving across a dead run may score a little
-  over 100%.
 
 ## Speed
 These times are for a season of 60 logs, each of three hours at ten samples a second (370 MB), on four
@@ -190,11 +188,12 @@ records, and they mostly stop short of the printed text. These are the rules in 
       to 120°. No turn has a cost in ground made good but a tack between upwind legs or a gybe
       between downwind legs.
     - Only tested: the ranking. In one simulated wind, a setup that makes a thousandth more ground
-      comes first, at any angles and with any table. Measuring the ground, splitting the loss and
-      costing the turns are compared with plain versions.
+      comes first, at any angles and with any table. So does one that weaves up to 20° each way.
+      Measuring the ground, splitting the loss and costing the turns are compared with plain versions.
 11. **Never over the best.**
     - Only tested: the best agrees with a search of every quarter degree, in jagged tables with
-      blanks, and a simulated boat that holds its course at the table's speed doesn't beat it.
+      blanks, and a simulated boat at the table's speed for the angle steered doesn't beat it, whether
+      it holds its course or weaves.
 12. **Your own figure.**
     - Proved: with `--vane`, a log's correction is your figure or none, and it's the same in `report`
       and `samples`. A figure of 0 is never refused. Without `--vane`, the verdict is the estimate's.

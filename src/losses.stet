@@ -86,7 +86,7 @@ pub simd fn measure_leg(
       }
   }
 
-  (winds, angles) = breeze_along(track, edit smoother, span)
+  (winds, angles, directions) = breeze_along(track, edit smoother, span)
   leg = Excerpt.new(track, span)
   var speeds = leg.readings(:speed)
   (wind_speed, wind_angle, speed) = leg.means(at => (winds[at], angles[at].abs(), F64(speeds[at])))
@@ -99,6 +99,7 @@ pub simd fn measure_leg(
       known,
       winds,
       angles,
+      directions,
       edit speeds,
       edit target_speeds,
     )
@@ -130,22 +131,30 @@ pub simd fn measure_leg(
   }
 }
 
-// Returns the breeze's speeds and angles, with the last of each repeated to fill out a row.
-fn breeze_along(track: Track, edit smoother: Smoother, span: Span) -> (List<F64>, List<F64>) {
+// Returns the breeze's speeds, angles and directions, with the last of each repeated to fill out a
+// row.
+fn breeze_along(
+  track: Track,
+  edit smoother: Smoother,
+  span: Span,
+) -> (List<F64>, List<F64>, List<F32>) {
   padded = rows.row_count(span.end - span.start) * rows.lanes
-  var speeds = List<F64>(), angles = List<F64>()
+  var speeds = List<F64>(), angles = List<F64>(), directions = List<F32>()
   speeds.reserve_exact(padded)
   angles.reserve_exact(padded)
+  directions.reserve_exact(padded)
   for start in span.start..span.end by window_size {
     size = min(window_size, span.end - start)
     smoother.advance(track, Span { start, end: start + size })
     speeds.extend(smoother.breeze.speeds[..size])
     angles.extend(smoother.breeze.angles[..size])
+    directions.extend(smoother.breeze.directions[..size])
   }
 
   speeds.grow_to(padded, speeds[speeds.size - 1])
   angles.grow_to(padded, angles[angles.size - 1])
-  (speeds, angles)
+  directions.grow_to(padded, directions[directions.size - 1])
+  (speeds, angles, directions)
 }
 
 fn mean_scored_wind(leg: Excerpt, winds: [F64], angles: [F64], targets: [F64]) -> MeanWind? {

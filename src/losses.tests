@@ -184,7 +184,7 @@ test "every leg is measured as it would be a sample at a time" (seed: u32) {
   var smoother = Smoother.new(found.rig)
   for stretch in found.stretches.filter(each => each.kind is :leg(_)) {
     (span, start) = (stretch.span, stretch.span.start)
-    (winds, angles) = breeze_along(track, edit smoother, span)
+    (winds, angles, _) = breeze_along(track, edit smoother, span)
     times = List.filled_by(span.end - start, i => track.time_at(start + i))
     scores = List.filled_by(times.size, i => {
       target = patchy.speed(winds[i], angles[i])
@@ -258,7 +258,7 @@ test "every leg's ground made good is measured as it would be a sample at a time
   var smoother = Smoother.new(found.rig)
   for stretch in found.stretches.filter(each => each.kind is :leg(_)) {
     (span, start) = (stretch.span, stretch.span.start)
-    (winds, angles) = breeze_along(track, edit smoother, span)
+    (winds, angles, directions) = breeze_along(track, edit smoother, span)
     leg = measure_leg(track, edit smoother, table, span, bests)
     made = leg.made_good else panic("it was asked for")
     angle = log.mean(span, at => angles[at - start].abs())
@@ -269,10 +269,13 @@ test "every leg's ground made good is measured as it would be a sample at a time
     var scores = List<Score>(), knots = List<F64>(), best_angles = 0.0, wind = 0.0, by_speed = 0.0
     for i in 0..span.end - start {
       (speed, ms) = (F64(log.readings[start + i].speed), log.step_at(start + i))
-      cosine = angles[i].to_radians().cos() * if angle < 60.0 { 1.0 } else { -1.0 }
+      way = if angle < 60.0 { 1.0 } else { -1.0 }
+      steered = F64(directions[i]) - F64(log.headings[start + i])
+      (ground, cosine) =
+        (speed * steered.to_radians().cos() * way, angles[i].to_radians().cos() * way)
       best = bests.at(made.course, winds[i])
-      knots.push(speed * cosine)
-      scores.push(plain_score(speed * cosine, best?.knots, ms))
+      knots.push(ground)
+      scores.push(plain_score(ground, best?.knots, ms))
       known = best else continue
       best_angles += known.angle * F64(ms)
       wind += winds[i] * F64(ms)

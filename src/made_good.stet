@@ -5,7 +5,7 @@ import ./course { Course }
 import ./excerpt { Excerpt }
 import ./fast_trig
 import ./track { Span, Track }
-import ./units { knot }
+import ./units { knot, signed_angle }
 import ./wind { Rig, Wind }
 import ./window { Window }
 
@@ -27,31 +27,39 @@ inline fn share(course: Course, angle: F64) -> F64 {
 }
 
 // Replaces each of a leg's speeds with what it makes good, and each target with its wind's best.
-// In both, a target of 0 means that there's none.
+// In both, a target of 0 means that there's none. The winds, angles and directions are averaged.
 pub simd fn convert_leg(
   leg: Excerpt,
   course: Course,
   bests: Bests,
   winds: [F64],
   angles: [F64],
+  directions: [F32],
   edit speeds: [F32],
   edit targets: [F64],
 ) -> MadeGood {
   require leg.steps.size == speeds.size == targets.size == winds.size == angles.size
+  require directions.size == speeds.size
 
   var scored_ms = 0.0, angle_ms = 0.0, lost_knot_ms = 0.0
   for at, step in leg.steps {
-    (toward, best) = (share(course, angles[at]), bests.at(course, winds[at]))
+    best = bests.at(course, winds[at])
     if best is some(known) {
       scored_ms += step
       angle_ms += known.angle * step
       if targets[at] > 0.0 {
-        lost_knot_ms += (targets[at] - F64(speeds[at])) * toward * step
+        lost_knot_ms += (targets[at] - F64(speeds[at])) * share(course, angles[at]) * step
       }
     }
 
-    speeds[at] = F32(F64(speeds[at]) * toward)
     targets[at] = best?.knots else 0.0
+  }
+
+  // Ground goes by the angle that was steered, since the averaged one hides quick weaving.
+  headings = leg.readings(:heading)
+  for at, edit speed in speeds {
+    steered = signed_angle(F64(directions[at]) - F64(headings[at]))
+    speed = F32(F64(speed) * share(course, steered))
   }
 
   MadeGood {

@@ -855,7 +855,7 @@ test "a setup that points high outranks a faster one that makes less ground" wit
     Setup: joystick
     Start     Time  Stretch                     Wind  Angle  Best  Made good  Of best  By speed  By angle  Where
     00:00:00  0:10  rejected: settling
-    00:00:10  0:47  starboard leg       10.0 kn 020°    58°   44°    2.19 kn    77.3%       1 m      15 m  [##########] worst 77.0% at 00:00:10
+    00:00:10  0:47  starboard leg       10.0 kn 020°    58°   44°    2.18 kn    77.0%       1 m      15 m  [##########] worst 77.0% at 00:00:10
     00:00:57  0:21  tack                                                                                   lost 2 m, cost 1.4 s
     00:01:18  0:47  port leg            10.0 kn 020°    58°   44°    2.18 kn    77.0%       1 m      15 m  [##########] worst 77.0% at 00:01:18
 
@@ -867,7 +867,7 @@ test "a setup that points high outranks a faster one that makes less ground" wit
     Setup: tiller
     Start     Time  Stretch                     Wind  Angle  Best  Made good  Of best  By speed  By angle  Where
     00:00:00  0:10  rejected: settling
-    00:00:10  0:48  starboard leg       10.0 kn 020°    43°   44°    2.65 kn    93.7%       4 m       0 m  [---------.] worst 93.3% at 00:00:10
+    00:00:10  0:48  starboard leg       10.0 kn 020°    43°   44°    2.64 kn    93.3%       4 m       0 m  [----------] worst 93.3% at 00:00:10
     00:00:58  0:19  tack                                                                                   lost 3 m, cost 1.9 s
     00:01:17  0:48  port leg            10.0 kn 020°    43°   44°    2.64 kn    93.3%       5 m       0 m  [----------] worst 93.3% at 00:01:17
 
@@ -876,11 +876,11 @@ test "a setup that points high outranks a faster one that makes less ground" wit
 
     == Upwind made good, best first ==
     Setup     Of best   Port  Starboard  By speed  By angle  Scored  No target  Tacks  Each cost
-    tiller      93.5%  93.3%      93.7%      6.4%      0.1%    1:36       0:00      1      1.9 s
-    joystick    77.1%  77.0%      77.3%      1.2%     21.7%    1:34       0:00      1      1.4 s
+    tiller      93.3%  93.3%      93.3%      6.4%      0.3%    1:36       0:00      1      1.9 s
+    joystick    77.0%  77.0%      77.0%      1.2%     21.9%    1:34       0:00      1      1.4 s
 
     Like for like              tiller       joystick
-    upwind, 8 to 14 kn  93.5% in 1:36  77.1% in 1:34
+    upwind, 8 to 14 kn  93.3% in 1:36  77.0% in 1:34
 
     Careful: these scores include logs whose vane wasn't corrected: low.csv, high.csv
 
@@ -916,9 +916,9 @@ test "running deep outranks a faster reach downwind, and gybes are counted" with
     Setup: sling
     Start     Time  Stretch                     Wind  Angle  Best  Made good  Of best  By speed  By angle  Where
     00:00:00  0:10  rejected: settling
-    00:00:10  0:48  starboard leg       10.0 kn 020°   146°  171°    3.24 kn    86.6%       3 m      10 m  [##########] worst 86.4% at 00:00:10
+    00:00:10  0:48  starboard leg       10.0 kn 020°   146°  171°    3.23 kn    86.4%       3 m      10 m  [##########] worst 86.4% at 00:00:10
     00:00:58  0:19  gybe                                                                                   lost 1 m, cost 0.8 s
-    00:01:17  0:45  port leg            10.0 kn 020°   146°  171°    3.24 kn    86.5%       3 m       9 m  [##########] worst 86.4% at 00:01:17
+    00:01:17  0:45  port leg            10.0 kn 020°   146°  171°    3.23 kn    86.4%       3 m       9 m  [##########] worst 86.4% at 00:01:17
     00:02:02  0:04  rejected: unsteady
 
     Setup: bench
@@ -926,7 +926,7 @@ test "running deep outranks a faster reach downwind, and gybes are counted" with
     00:02:06  0:04  rejected: unsteady
     00:02:10  0:01  rejected: too short
     00:02:11  0:10  rejected: settling
-    00:02:21  0:44  starboard leg        10.0 kn 020°   166°  171°    3.50 kn    93.4%       5 m       0 m  [----------] worst 93.3% at 00:02:21
+    00:02:21  0:44  starboard leg        10.0 kn 020°   166°  171°    3.49 kn    93.3%       5 m       0 m  [----------] worst 93.3% at 00:02:21
     00:03:05  0:16  gybe                                                                                    lost 2 m, cost 1.2 s
     00:03:21  0:48  port leg             10.0 kn 020°   166°  171°    3.49 kn    93.3%       6 m       0 m  [----------] worst 93.3% at 00:03:21
 
@@ -935,11 +935,11 @@ test "running deep outranks a faster reach downwind, and gybes are counted" with
 
     == Downwind made good, best first ==
     Setup  Of best   Port  Starboard  By speed  By angle  Scored  No target  Gybes  Each cost
-    bench    93.4%  93.3%      93.4%      6.2%      0.5%    1:32       0:00      1      1.2 s
-    sling    86.5%  86.5%      86.6%      3.1%     10.4%    1:33       0:00      1      0.8 s
+    bench    93.3%  93.3%      93.3%      6.2%      0.5%    1:32       0:00      1      1.2 s
+    sling    86.4%  86.4%      86.4%      3.1%     10.6%    1:33       0:00      1      0.8 s
 
     Like for like                 bench          sling
-    downwind, 8 to 14 kn  93.4% in 1:32  86.5% in 1:33
+    downwind, 8 to 14 kn  93.3% in 1:32  86.4% in 1:33
 
     Careful: these scores include logs whose vane wasn't corrected: runs.csv
 
@@ -991,15 +991,15 @@ test "a course is ranked upwind and downwind apart, with its reaches left out" w
     Setup: bench
     Start     Time  Stretch                     Wind  Angle  Best  Made good  Of best  By speed  By angle  Where
     00:00:00  0:10  rejected: settling
-    00:00:10  0:47  starboard leg       10.0 kn 020°    46°   44°    2.72 kn    96.2%       2 m       1 m  [---------.] worst 96.0% at 00:00:10
+    00:00:10  0:47  starboard leg       10.0 kn 020°    46°   44°    2.72 kn    96.0%       2 m       1 m  [----------] worst 96.0% at 00:00:10
     00:00:57  0:21  tack                                                                                   lost 3 m, cost 2.2 s
-    00:01:18  0:45  port leg            10.0 kn 020°    46°   44°    2.59 kn    91.4%       5 m       1 m  [----------] worst 91.1% at 00:01:18
+    00:01:18  0:45  port leg            10.0 kn 020°    46°   44°    2.58 kn    91.1%       5 m       1 m  [----------] worst 91.1% at 00:01:18
     00:02:03  0:21  tack
     00:02:24  0:45  starboard leg       10.0 kn 020°    94°     -          -        -         -         -  reaching
     00:03:09  0:19  course change
-    00:03:28  0:45  starboard leg       10.0 kn 020°   160°  171°    3.49 kn    93.2%       4 m       2 m  [----------] worst 93.1% at 00:03:28
+    00:03:28  0:45  starboard leg       10.0 kn 020°   160°  171°    3.49 kn    93.1%       4 m       2 m  [----------] worst 93.1% at 00:03:28
     00:04:13  0:23  gybe
-    00:04:36  0:48  port leg            10.0 kn 020°    46°   44°    2.62 kn    92.7%       4 m       2 m  [---------#] worst 89.4% at 00:05:14
+    00:04:36  0:48  port leg            10.0 kn 020°    46°   44°    2.65 kn    93.5%       4 m       1 m  [----------] worst 93.5% at 00:04:36
 
     Setup: sling
     Start     Time  Stretch                     Wind  Angle  Best  Made good  Of best  By speed  By angle  Where
@@ -1011,17 +1011,17 @@ test "a course is ranked upwind and downwind apart, with its reaches left out" w
 
     == Upwind made good, best first ==
     Setup  Of best   Port  Starboard  By speed  By angle  Scored  No target  Tacks  Each cost
-    bench    93.4%  92.1%      96.2%      4.9%      1.7%    2:20       0:00      1      2.2 s
+    bench    93.6%  92.4%      96.0%      4.9%      1.6%    2:20       0:00      1      2.2 s
 
     Like for like               bench
-    upwind, 8 to 14 kn  93.4% in 2:20
+    upwind, 8 to 14 kn  93.6% in 2:20
 
     == Downwind made good, best first ==
     Setup  Of best  Port  Starboard  By speed  By angle  Scored  No target  Gybes  Each cost
-    bench    93.2%     -      93.2%      4.7%      2.1%    0:45       0:00      0          -
+    bench    93.1%     -      93.1%      4.7%      2.1%    0:45       0:00      0          -
 
     Like for like                 bench
-    downwind, 8 to 14 kn  93.2% in 0:45
+    downwind, 8 to 14 kn  93.1% in 0:45
 
     Left out as reaching: bench 0:45, sling 0:39
 
@@ -1069,17 +1069,17 @@ test "pinching past the table's closest angle is a loss by angle" with scenarios
     Setup: sling
     Start     Time  Stretch                     Wind  Angle  Best  Made good  Of best  By speed  By angle  Where
     00:00:00  0:10  rejected: settling
-    00:00:10  1:49  starboard leg       10.0 kn 020°    37°   41°    2.48 kn    87.9%       5 m      14 m  [..-####-..] worst 69.8% at 00:01:10
+    00:00:10  1:49  starboard leg       10.0 kn 020°    37°   41°    2.47 kn    87.8%       5 m      14 m  [..-####-..] worst 70.2% at 00:00:50
 
     In [brackets], each mark is a tenth of a leg, from its start to its end:
       . 97% of best or more   - 90% or more   # less   ? no target
 
     == Upwind made good, best first ==
     Setup  Of best  Port  Starboard  By speed  By angle  Scored  No target  Tacks  Each cost
-    sling    87.9%     -      87.9%      3.3%      8.8%    1:49       0:00      0          -
+    sling    87.8%     -      87.8%      3.3%      8.9%    1:49       0:00      0          -
 
     Like for like               sling
-    upwind, 8 to 14 kn  87.9% in 1:49
+    upwind, 8 to 14 kn  87.8% in 1:49
 
     Careful: these scores include logs whose vane wasn't corrected: pinch.csv
 
@@ -1126,9 +1126,9 @@ test "ground made good is compared across winds, and a gale beyond the table com
     Setup: bench
     Start     Time  Stretch                    Wind  Angle  Best  Made good  Of best  By speed  By angle  Where
     00:00:00  0:10  rejected: settling
-    00:00:10  2:08  starboard leg       7.0 kn 020°    46°   45°    2.37 kn    90.4%      14 m       2 m  [----------] worst 90.3% at 00:00:10
+    00:00:10  2:08  starboard leg       7.0 kn 020°    46°   45°    2.36 kn    90.3%      14 m       3 m  [----------] worst 90.3% at 00:00:10
     00:02:18  0:18  tack                                                                                  lost 3 m, cost 2.8 s
-    00:02:36  2:08  port leg            7.0 kn 020°    46°   45°    2.23 kn    85.1%      23 m       2 m  [##########] worst 85.0% at 00:02:36
+    00:02:36  2:08  port leg            7.0 kn 020°    46°   45°    2.22 kn    85.0%      23 m       3 m  [##########] worst 85.0% at 00:02:36
     00:04:44  0:18  tack                                                                                  lost 3 m, cost 2.3 s
     00:05:02  2:08  starboard leg       7.0 kn 020°    46°   45°    2.36 kn    90.3%      14 m       2 m  [----------] worst 90.3% at 00:05:02
 
@@ -1155,7 +1155,7 @@ test "ground made good is compared across winds, and a gale beyond the table com
     Setup: sling
     Start     Time  Stretch                     Wind  Angle  Best  Made good  Of best  By speed  By angle  Where
     00:00:00  0:10  rejected: settling
-    00:00:10  0:48  starboard leg       19.0 kn 020°    46°     -    3.21 kn        -         -         -  [??????????] (0:48 had no target)
+    00:00:10  0:48  starboard leg       19.0 kn 020°    46°     -    3.20 kn        -         -         -  [??????????] (0:48 had no target)
     00:00:58  0:18  tack                                                                                   lost 2 m, cost 1.1 s
     00:01:16  0:48  port leg            19.0 kn 020°    46°     -    3.20 kn        -         -         -  [??????????] (0:48 had no target)
 
@@ -1165,11 +1165,11 @@ test "ground made good is compared across winds, and a gale beyond the table com
     == Upwind made good, best first ==
     Setup   Of best   Port  Starboard  By speed  By angle  Scored  No target  Tacks  Each cost
     bucket    92.5%      -      92.5%     -4.0%     11.5%    0:48       0:00      0          -
-    bench     88.1%  85.1%      89.3%      9.1%      2.8%    7:14       0:00      2      2.6 s
+    bench     88.0%  85.0%      89.2%      9.1%      2.9%    7:14       0:00      2      2.6 s
     sling         -      -          -         -         -    0:00       1:36      1      1.1 s
 
     Like for like              bucket          bench  sling
-    upwind, under 8 kn              -  88.6% in 6:24      -
+    upwind, under 8 kn              -  88.5% in 6:24      -
     upwind, over 14 kn  92.5% in 0:48  84.8% in 0:50      -
 
     Careful: these scores include logs whose vane wasn't corrected: fresh.csv, gale.csv
@@ -1200,7 +1200,7 @@ test "a table that lacks the best angles flatters a beat, and doesn't score a ru
     Setup: bench
     Start     Time  Stretch                     Wind  Angle  Best  Made good  Of best  By speed  By angle  Where
     00:00:00  0:10  rejected: settling
-    00:00:10  0:47  starboard leg       10.0 kn 020°    38°   40°    2.96 kn   101.6%       0 m      -1 m  [..........]
+    00:00:10  0:47  starboard leg       10.0 kn 020°    38°   40°    2.96 kn   101.8%       0 m      -1 m  [..........]
     00:00:57  0:21  course change
     00:01:18  0:47  starboard leg       10.0 kn 020°   150°     -    3.46 kn        -         -         -  [??????????] (0:47 had no target)
 
@@ -1209,10 +1209,10 @@ test "a table that lacks the best angles flatters a beat, and doesn't score a ru
 
     == Upwind made good, best first ==
     Setup  Of best  Port  Starboard  By speed  By angle  Scored  No target  Tacks  Each cost
-    bench   101.6%     -     101.6%      0.1%     -1.7%    0:47       0:00      0          -
+    bench   101.8%     -     101.8%      0.1%     -1.9%    0:47       0:00      0          -
 
     Like for like                bench
-    upwind, 8 to 14 kn  101.6% in 0:47
+    upwind, 8 to 14 kn  101.8% in 0:47
 
     == Downwind made good, best first ==
     Setup  Of best  Port  Starboard  By speed  By angle  Scored  No target  Gybes  Each cost
@@ -1377,36 +1377,36 @@ test "a vane that's measured straight shows an uneven sailor's weak side" with s
     296,2.5,53.2,0,-26.74,12.17,bucket
     298,2.5,72,0,-42.31,11.71,bucket
     300,3.9,72,0,-38.08,12.78,bucket
-    388,3.9,72,0,-38.08,12.78,bucket
+    386,3.9,72,0,-38.08,12.78,bucket
     """)
 
   command = "report uneven.csv --targets targets.csv --mast 6 --made-good --vane 0"
   expect_printed(command, [("uneven.csv", log)], """
     == uneven.csv ==
-    Samples: 195 (157 in legs, 33 in turns, 5 rejected)
+    Samples: 194 (156 in legs, 33 in turns, 5 rejected)
     Vane: straight, as you measured it.
-          3 close-hauled tacks, with steady legs of 2:36 on port and 2:36 on starboard.
+          3 close-hauled tacks, with steady legs of 2:34 on port and 2:36 on starboard.
 
     Setup: bucket
     Start     Time  Stretch                     Wind  Angle  Best  Made good  Of best  By speed  By angle  Where
     00:00:00  0:10  rejected: settling
-    00:00:10  1:18  starboard leg       10.0 kn 020°    42°   44°    2.75 kn    97.3%       3 m       0 m  [..........]
+    00:00:10  1:18  starboard leg       10.0 kn 020°    42°   44°    2.75 kn    97.2%       3 m       0 m  [..........]
     00:01:28  0:22  tack                                                                                   lost 3 m, cost 2.1 s
-    00:01:50  1:18  port leg            10.0 kn 020°    52°   44°    2.41 kn    85.0%       5 m      12 m  [##########] worst 84.9% at 00:01:50
+    00:01:50  1:18  port leg            10.0 kn 020°    52°   44°    2.40 kn    84.9%       5 m      12 m  [##########] worst 84.9% at 00:01:50
     00:03:08  0:22  tack                                                                                   lost 1 m, cost 0.8 s
-    00:03:30  1:18  starboard leg       10.0 kn 020°    42°   44°    2.75 kn    97.3%       3 m       0 m  [..........]
+    00:03:30  1:18  starboard leg       10.0 kn 020°    42°   44°    2.75 kn    97.2%       3 m       0 m  [..........]
     00:04:48  0:22  tack                                                                                   lost 3 m, cost 2.1 s
-    00:05:10  1:18  port leg            10.0 kn 020°    52°   44°    2.40 kn    84.9%       5 m      12 m  [##########] worst 84.9% at 00:05:10
+    00:05:10  1:16  port leg            10.0 kn 020°    52°   44°    2.40 kn    84.9%       5 m      12 m  [##########] worst 84.9% at 00:05:10
 
     In [brackets], each mark is a tenth of a leg, from its start to its end:
       . 97% of best or more   - 90% or more   # less   ? no target
 
     == Upwind made good, best first ==
     Setup   Of best   Port  Starboard  By speed  By angle  Scored  No target  Tacks  Each cost
-    bucket    91.1%  85.0%      97.3%      3.3%      5.5%    5:12       0:00      3      1.7 s
+    bucket    91.1%  84.9%      97.2%      3.3%      5.6%    5:10       0:00      3      1.7 s
 
     Like for like              bucket
-    upwind, 8 to 14 kn  91.1% in 5:12
+    upwind, 8 to 14 kn  91.1% in 5:10
 
     """)
 }
@@ -1607,11 +1607,11 @@ test "the largest measured error corrects every log of a report" with scenarios 
     Setup: bucket
     Start     Time  Stretch                     Wind  Angle  Best  Made good  Of best  By speed  By angle  Where
     00:00:00  0:10  rejected: settling
-    00:00:10  1:18  starboard leg       12.0 kn 355°    42°   43°    2.76 kn    92.8%       8 m       0 m  [----------] worst 92.7% at 00:00:10
+    00:00:10  1:18  starboard leg       12.0 kn 355°    42°   43°    2.76 kn    92.7%       8 m       0 m  [----------] worst 92.7% at 00:00:10
     00:01:28  0:22  tack                                                                                   lost 3 m, cost 2.1 s
-    00:01:50  1:18  port leg            12.0 kn 355°    52°   43°    2.41 kn    81.1%       9 m      13 m  [##########] worst 80.9% at 00:01:50
+    00:01:50  1:18  port leg            12.0 kn 355°    52°   43°    2.41 kn    80.9%       9 m      13 m  [##########] worst 80.9% at 00:01:50
     00:03:08  0:22  tack                                                                                   lost 1 m, cost 0.8 s
-    00:03:30  1:18  starboard leg       12.0 kn 355°    42°   43°    2.76 kn    92.8%       8 m       0 m  [----------] worst 92.7% at 00:03:30
+    00:03:30  1:18  starboard leg       12.0 kn 355°    42°   43°    2.76 kn    92.7%       8 m       0 m  [----------] worst 92.7% at 00:03:30
     00:04:48  0:22  tack                                                                                   lost 3 m, cost 2.1 s
     00:05:10  1:18  port leg            12.0 kn 355°    52°   43°    2.41 kn    80.9%       9 m      13 m  [##########] worst 80.9% at 00:05:10
 
@@ -1623,7 +1623,7 @@ test "the largest measured error corrects every log of a report" with scenarios 
     Setup: bench
     Start     Time  Stretch                    Wind  Angle  Best  Made good  Of best  By speed  By angle  Where
     00:00:00  0:10  rejected: settling
-    00:00:10  2:28  starboard leg       7.5 kn 200°    44°   45°    2.67 kn   100.7%      -2 m       0 m  [..........]
+    00:00:10  2:28  starboard leg       7.5 kn 200°    44°   45°    2.67 kn   100.6%      -2 m       0 m  [..........]
     00:02:38  0:22  tack                                                                                  lost 2 m, cost 1.7 s
     00:03:00  2:28  port leg            7.5 kn 200°    48°   45°    2.46 kn    92.6%       6 m       9 m  [----------] worst 92.6% at 00:03:00
 
@@ -1632,12 +1632,12 @@ test "the largest measured error corrects every log of a report" with scenarios 
 
     == Upwind made good, best first ==
     Setup   Of best   Port  Starboard  By speed  By angle  Scored  No target  Tacks  Each cost
-    bench     96.7%  92.6%     100.7%      1.1%      2.2%    4:56       0:00      1      1.7 s
-    bucket    86.9%  81.0%      92.8%      7.5%      5.6%    5:12       0:00      3      1.7 s
+    bench     96.6%  92.6%     100.6%      1.1%      2.3%    4:56       0:00      1      1.7 s
+    bucket    86.8%  80.9%      92.7%      7.5%      5.7%    5:12       0:00      3      1.7 s
 
     Like for like               bench         bucket
-    upwind, under 8 kn  96.7% in 4:56              -
-    upwind, 8 to 14 kn              -  86.9% in 5:12
+    upwind, under 8 kn  96.6% in 4:56              -
+    upwind, 8 to 14 kn              -  86.8% in 5:12
 
     """)
 }

@@ -68,7 +68,7 @@ pub fn Columns.mean_angle(self, span: Span, degrees_at: fn(Size) -> F64) -> F64 
   across.atan2(along).to_degrees()
 }
 
-pub data Breeze { speeds: List<F64> = [], angles: List<F64> = [] }
+pub data Breeze { speeds: List<F64> = [], angles: List<F64> = [], directions: List<F64> = [] }
 
 pub fn breeze_of(track: Track, rig: Rig) -> Breeze {
   (log, solved) = (columns(track), fast_wind(track, rig))
@@ -83,7 +83,8 @@ pub fn breeze_of(track: Track, rig: Rig) -> Breeze {
   east = moving_means(log, east, reach_ms, reach_ms)
   for at, heading in moving_means(log, unwrapped(log.headings), reach_ms, reach_ms) {
     mean.speeds.push((north[at] * north[at] + east[at] * east[at]).sqrt())
-    mean.angles.push(signed_angle(F64(fast_trig.atan2(F32(east[at]), F32(north[at]))) - heading))
+    mean.directions.push(fast_trig.atan2(F32(east[at]), F32(north[at])))
+    mean.angles.push(signed_angle(mean.directions[at] - heading))
   }
 
   mean

@@ -12,7 +12,9 @@ pub const reach_ms = 5000  // how far an average looks each way
 // a vector over the water. Jitter then cancels, where a mean of speeds would add it to the wind.
 pub data Breeze {
   speeds: [F64; window_size] = [0.0; window_size],
-  angles: [F64; window_size] = [0.0; window_size],
+  angles: [F64; window_size] = [0.0; window_size],  // from the mean course
+  // Where it blows from, but from -180 to 180.
+  directions: [F32; window_size] = [0.0; window_size],
   // The degrees between the course just before each sample and the course just after.
   course_changes: [F64; window_size] = [0.0; window_size],
 }
@@ -205,7 +207,7 @@ simd fn Totals.average_unevenly(
   }
 }
 
-// Replaces each mean course with the wind's angle from it.
+// Finds the wind's direction, and replaces each mean course with the wind's angle from it.
 simd fn Breeze.turn_to_bow(edit self, size: Count, north: Column, east: Column) {
   circle = Divisor.of(360.0)
   for row in 0..row_count(size) {
@@ -218,6 +220,7 @@ simd fn Breeze.turn_to_bow(edit self, size: Count, north: Column, east: Column) 
     }
 
     for k in 0..lanes { @angles[at + k] = angles[k] }
+    for k in 0..lanes { @directions[at + k] = directions[k] }
   }
 }
 

@@ -42,6 +42,7 @@ fn expect_plain_breeze(track: Track, size: Size) {
     for at in start..end {
       expect smoother.breeze.speeds[at - start].is_near(plain.speeds[at], 1e-9)
       expect degrees_apart(smoother.breeze.angles[at - start], plain.angles[at]) <= 1e-9
+      expect degrees_apart(smoother.breeze.directions[at - start], plain.directions[at]) <= 1e-9
       expect smoother.breeze.course_changes[at - start].is_near(changes[at], 1e-9)
     }
 

@@ -83,3 +83,13 @@ awk 'BEGIN { print "time,speed,heading,lean,wind_angle,wind_speed,setup"; r = at
 "$PROGRAM" report roll.csv --targets "$examples/targets.csv" --mast 6 > rolling
 grep '^Vane: corrected. It read 0.0° to .*, if the sailor pointed alike' rolling
 grep '^bench  *100.0%  *100.0%  *100.0% ' rolling
+
+# A joystick that swings 15° each way makes 2.85 knots to windward, and a steady tiller 2.87.
+awk 'BEGIN { print "time,speed,heading,lean,wind_angle,wind_speed,setup"; r = atan2(0, -1) / 180
+  for (t = 0; t < 6000; t++) { weaves = t < 3000; a = 45 + weaves * 15 * sin(6 * t * r)
+    v = weaves ? 4.1 : 4.06; x = 10 * cos(a * r) + v; y = 10 * sin(a * r)
+    printf "%.1f,%s,%.2f,0,%.2f,%.2f,%s\n", t / 10, v, -a, atan2(y, x) / r, sqrt(x^2 + y^2),
+      weaves ? "joystick" : "tiller" } }' > weave.csv
+
+"$PROGRAM" report weave.csv --targets "$examples/targets.csv" --mast 6 --made-good > weaving
+grep -A1 '^tiller  *96.1% ' weaving | grep '^joystick  *95.5% '

@@ -28,8 +28,8 @@ expect_text out 'bucket and joystick      98.0%'
 expect_text out 'bench and tiller         90.4%'
 
 expect_exit 0 "$PROGRAM" report "$examples"/*day.csv --targets "$examples/targets.csv" --mast 6 --made-good
-expect_text out 'bucket and joystick    95.5%  94.2%      96.8%      1.9%      2.6%'
-expect_text out 'bench and tiller       87.4%  84.1%      90.7%      9.3%      3.3%'
+expect_text out 'bucket and joystick    95.4%  94.2%      96.5%      1.9%      2.8%'
+expect_text out 'bench and tiller       87.2%  84.0%      90.4%      9.3%      3.5%'
 
 ln -s log.csv latest.csv
 expect_exit 2 "$PROGRAM" report log.csv latest.csv --targets "$examples/targets.csv" --mast 6
