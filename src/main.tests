@@ -1888,3 +1888,102 @@ test "a steady tiller outranks a joystick that weaves and makes less ground" wit
 
     """)
 }
+
+test "a measured error corrects a log with a long stall between its tacks" with scenarios {
+  log = filled_in(2, """
+    0,3.9,332,0,43.06,12.94,bench
+    140,0,20,0,8.00,10.00,bench
+    240,3.9,68,0,-27.06,12.94,bench
+    378,3.9,68,0,-27.06,12.94,bench
+    """)
+
+  command = "report irons.csv --targets targets.csv --mast 6 --vane 8"
+  expect_printed(command, [("irons.csv", log)], """
+    == irons.csv ==
+    Samples: 190 (126 in legs, 0 in turns, 64 rejected)
+    Vane: corrected. It read 8.0° to starboard, as you measured it.
+          Steady legs of 2:04 on port and 2:06 on starboard.
+
+    Setup: bench
+    Start     Time  Stretch                     Wind  Angle    Speed  Of target  Lost  Where
+    00:00:00  0:10  rejected: settling
+    00:00:10  2:06  starboard leg       10.0 kn 020°    48°  3.90 kn      96.5%   9 m  [----------] worst 96.5% at 00:00:10
+    00:02:16  0:04  rejected: unsteady
+    00:02:20  1:40  rejected: stopped
+    00:04:00  0:04  rejected: unsteady
+    00:04:04  0:10  rejected: settling
+    00:04:14  2:04  port leg            10.0 kn 020°    48°  3.90 kn      96.5%   9 m  [----------] worst 96.5% at 00:04:14
+
+    In [brackets], each mark is a tenth of a leg, from its start to its end:
+      . 97% of target or more   - 90% or more   # less   ? no target
+
+    == Setups, best first ==
+    Setup  Of target   Port  Starboard  Scored  No target  Rejected  Tacks  Each cost
+    bench      96.5%  96.5%      96.5%    4:10       0:00      2:08      0          -
+
+    Like for like               bench
+    upwind, 8 to 14 kn  96.5% in 4:10
+
+    """)
+}
+
+test "reaches and runs count toward a measured error, and a short beat isn't enough"
+    with scenarios {
+  round = filled_in(1, """
+    0,4.21,280,0,69.90,10.15,sling
+    70,3.81,230,0,128.13,6.97,sling
+    160,3.71,170,0,-140.71,7.04,sling
+    295,3.71,170,0,-140.71,7.04,sling
+    """)
+
+  short = filled_in(1, """
+    0,3.91,332,0,29.03,12.95,bench
+    134,3.91,68,0,-41.03,12.95,bench
+    266,3.91,68,0,-41.03,12.95,bench
+    """)
+
+  command = "report round.csv short.csv --targets targets.csv --mast 6 --vane -6"
+  expect_printed(command, [("round.csv", round), ("short.csv", short)], """
+    == round.csv ==
+    Samples: 296 (250 in legs, 36 in turns, 10 rejected)
+    Vane: corrected. It read 6.0° to port, as you measured it.
+          Steady legs of 2:01 on port and 2:08 on starboard.
+
+    Setup: sling
+    Start     Time  Stretch                     Wind  Angle    Speed  Of target  Lost  Where
+    00:00:00  0:10  rejected: settling
+    00:00:10  0:56  starboard leg       10.0 kn 020°   100°  4.21 kn      93.6%   8 m  [----------] worst 93.6% at 00:00:10
+    00:01:06  0:18  course change
+    00:01:24  1:12  starboard leg       10.0 kn 020°   150°  3.81 kn      95.3%   7 m  [----------] worst 95.2% at 00:01:24
+    00:02:36  0:18  gybe                                                          0 m  3.8 kn down to 3.7, cost 0.1 s
+    00:02:54  2:01  port leg            10.0 kn 020°   150°  3.71 kn      92.7%  18 m  [----------] worst 92.7% at 00:02:54
+
+    == short.csv ==
+    Samples: 267 (237 in legs, 20 in turns, 10 rejected)
+    Vane: not corrected. That takes 2:00 on each tack.
+          Steady legs of 1:57 on port and 1:59 on starboard.
+
+    Setup: bench
+    Start     Time  Stretch                     Wind  Angle    Speed  Of target   Lost  Where
+    00:00:00  0:10  rejected: settling
+    00:00:10  1:59  starboard leg        9.7 kn 012°    40°  3.91 kn     106.9%  -15 m  [..........]
+    00:02:09  0:20  tack                                                           0 m  3.9 kn down to 3.9, cost 0.0 s
+    00:02:29  1:57  port leg            10.3 kn 013°    55°  3.91 kn      93.7%   16 m  [----------] worst 93.7% at 00:02:29
+
+    In [brackets], each mark is a tenth of a leg, from its start to its end:
+      . 97% of target or more   - 90% or more   # less   ? no target
+
+    == Setups, best first ==
+    Setup  Of target   Port  Starboard  Scored  No target  Rejected  Tacks  Each cost
+    bench      99.9%  93.7%     106.9%    3:56       0:00      0:10      1      0.0 s
+    sling      93.7%  92.7%      94.5%    4:09       0:00      0:10      0          -
+
+    Like for like                 bench          sling
+    upwind, 8 to 14 kn    99.9% in 3:56              -
+    reaching, 8 to 14 kn              -  93.6% in 0:56
+    downwind, 8 to 14 kn              -  93.7% in 3:13
+
+    Careful: these scores include logs whose vane wasn't corrected: short.csv
+
+    """)
+}
