@@ -5,7 +5,7 @@ import ./stretch {
   is_partition,
 }
 import ./track { Track }
-import ./vane { MeasuredOffset, Vane, time_beside_tacks }
+import ./vane { MeasuredOffset, Vane, time_beside_tacks, time_in_legs }
 import ./wind { MastHeight, Rig }
 
 // Other modules can't make one, so whatever is handed an Analysis has its vane's own correction.
@@ -50,6 +50,14 @@ pub fn analyze(
     (some(figure), :too_little_sailing) => figure != 0.0
     (some(_), _) => false
     (none, verdict) => verdict is not :corrected_as_measured(_) | :straight_as_measured
+  }
+
+  // A log gets a nonzero figure just when, so corrected, it has two minutes of legs on each tack.
+  claim if measured is some(figure) and figure != 0.0 {
+    (result.vane.verdict is :corrected_as_measured(_)) == every tack: Tack {
+      time_in_legs(track, divide(track, Rig { mast_height, vane_offset: F32(figure) }), tack)
+        >= 120_000
+    }
   }
 
   claim if measured is some(figure) {

@@ -113,6 +113,15 @@ spec fn adjoins_tack(stretches: [Stretch], at: Int) -> Bool {
   stretches.get(at - 1)?.kind == :turn(:tack) or stretches.get(at + 1)?.kind == :turn(:tack)
 }
 
+// The recorded time in all the legs on one tack.
+pub spec fn time_in_legs(track: Track, stretches: [Stretch], tack: Tack) -> Int {
+  stretches.sum(each => if each.kind == :leg(tack) {
+    track.recorded_ms(each.span.start, each.span.end)
+  } else {
+    0
+  })
+}
+
 pub fn estimate(track: Track, mast_height: MastHeight, stretches: [Stretch]) -> Vane {
   proved require are_unbroken(stretches, track) and have_turns_between_legs(stretches, track)
 

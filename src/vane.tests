@@ -1,8 +1,10 @@
 import random
 import ./analysis { analyze }
+import ./plain_analysis
 import ./simulator { Boat }
 import ./track { Span }
 import ./units { degrees_apart }
+import ./wind { Rig }
 
 fn vane_of(boat: Boat, measured: MeasuredOffset? = none) -> Vane {
   analyze(boat.track(), simulator.mast_height, measured).vane
@@ -267,4 +269,35 @@ test "a measured figure is used where the estimate would have been withdrawn" {
   boat = luffing_on_port()
   expect vane_of(boat).verdict == :too_little_sailing
   expect vane_of(boat, 10.0).verdict == :corrected_as_measured(10.0)
+}
+
+test "a log gets a figure just when, so corrected, it has two minutes on each tack" (seed: u32) {
+  var rng = random.new(seed)
+  figure = [-1.0, 1.0][rng.below(2)] * (0.1 + 19.9 * rng.float())
+  var boat = Boat { vane_offset: if rng.chance(0.5) { figure } else { 0.0 }, step_ms: 2000 }
+  for side in [1.0, -1.0, 1.0, -1.0] {
+    boat.turn_to(side * [25.0, 45.0, 65.0, 100.0, 160.0][rng.below(5)])
+    boat.hold(40 + rng.below(100))
+    match rng.below(4) {
+      0 => boat.time += 60_000
+      1 => boat.setup = "seat {rng.below(3)}"
+      2 => {
+        boat.speed = 0.0
+        boat.hold(100)
+        boat.speed = 4.0
+      }
+      else => {}
+    }
+  }
+
+  track = boat.track()
+  rig = Rig { mast_height: simulator.mast_height, vane_offset: F32(figure) }
+  legs = plain_analysis.divide(plain_analysis.columns(track), plain_analysis.breeze_of(track, rig))
+  totals = Tack.all.map(tack => {
+    legs.filter(each => each.kind == :leg(tack)).sum(leg => track.duration_ms(leg.span))
+  })
+
+  found = vane_of(boat, figure)
+  expect found.offset() == if totals.all(ms => ms >= 120_000) { F32(figure) } else { 0.0 }
+  expect [found.port_ms, found.starboard_ms] == totals
 }
