@@ -1,7 +1,7 @@
 # Notes
 
 ## Open questions
-- **Should `--vane` correct a log that has too little steady sailing?** The ticket says that each log gets the figure, "even if its tacks disagree or there's only one". But it doesn't lift rule 2, which SPEC.md has too, so we keep that rule, and read "only one" as one turn between the tacks. A log without two minutes close-hauled on each tack, such as a day of reaching, stays uncorrected, and you're told. A measured figure needs no sailing to back it, so you may want rule 2 to cover only the program's own estimates.
+None.
 
 ## Rules that must always hold
 1. Each of my samples belongs to exactly one leg, turn or rejected stretch.
@@ -17,6 +17,7 @@
 11. Sailing at my table's speed for the angle steered never scores over 100% of best, at any angle.
 12. When I give a figure for my vane, no log is corrected by any other, and `report` and `samples` treat a log alike.
 13. Rolling, on either tack or both, doesn't make my vane look crooked.
+14. A log gets my nonzero figure just when, so corrected, it has two minutes of legs on each tack.
 
 ## Other rules
 - A line that can't be read, or repeats the last sample's millisecond, isn't a sample, and doesn't end a leg by itself.
@@ -44,10 +45,10 @@
 - A sample stands for the time until the next one, even across a change of setup, so a setup keeps up to 5 seconds after its last sample. Before a gap, it stands for none.
 
 With `--vane`:
-- My figure takes the estimate's place, even if the tacks disagree or there's only one. It takes the same two minutes on each tack, before the correction and after it.
+- My figure takes the estimate's place, and needs no tacks. Every leg counts toward its two minutes, at any angle, whatever lies beside it.
 - A log that lacks them isn't corrected at all. Its verdict and the "Careful:" line say so, and `samples` warns on standard error. A log that got my figure isn't named in that line.
 - Exactly zero corrects nothing, so every log gets it, however little was sailed, and its verdict is "straight". Any other figure is a correction, even one that's shown as 0.0°.
-- The line under the verdict counts the tacks and legs that were found before the correction. If the figure is withdrawn, it shows the time that was left, as it does for an estimate.
+- The line under the verdict totals the legs on each tack that are found with my figure, even if it's refused. They can then differ from the listed legs, which are uncorrected.
 
 With `report --made-good`, which changes no stretch, vane correction or error:
 - A leg is upwind if its unrounded Angle is under 60°, and downwind if it's over 120°. Any other is reaching, and isn't scored.

@@ -57,14 +57,15 @@ measure the vane ashore, and give `report` or `samples` your figure with `--vane
     tmp/truewind report examples/monday.csv --targets examples/targets.csv --mast 6 --vane 4
 
     Vane: corrected. It read 4.0° to starboard, as you measured it.
+          Steady legs of 2:40 on port and 2:43 on starboard.
 
 - The figure is how many degrees the vane reads to starboard, or to port if it's negative, from -20
   to 20. Give 0 for a straight vane.
 - It takes the place of the program's estimate in each log, even one whose tacks disagree or that has
-  only one.
-- A correction still takes two steady minutes close-hauled on each tack. Only the legs just before
-  and after a tack count, and not if it took over 90 seconds. A log with less is left uncorrected,
-  and you're told. A figure of 0 corrects nothing, so every log gets it.
+  none.
+- A log gets it if, so corrected, its legs total two minutes on each tack. Every leg counts, at any
+  angle. A log with less is left uncorrected, and you're told. A figure of 0 corrects nothing, so
+  every log gets it.
 
 The exit code is 1 for a log or a table that can't be used, and 2 for a wrong option, a log that's
 named twice, a file that can't be read or output that can't be written.
@@ -93,7 +94,8 @@ separate the cells. A blank or a 0 means that there's no target.
    (src/wind.stet). src/plain_wind.stet is the plain version.
 2. The samples are divided into legs, turns and rejected stretches (src/divide.stet).
 3. The true wind of the legs on either side of each tack (src/leg_wind.stet) shows how crooked the
-   vane is (src/vane.stet), and the first two steps run again with that correction, or with yours.
+   vane is (src/vane.stet), and the first two steps run again with that correction. With
+   `--vane`, they start with yours instead.
 4. The legs are scored (src/losses.stet), and added up by setup (src/setups.stet). For ground made
    good, speeds and targets are converted first (src/made_good.stet and src/bests.stet).
 
@@ -143,9 +145,9 @@ records, and they mostly stop short of the printed text. These are the rules in 
      report's `Samples:` line counts each one once, under its stretch's kind.
    - Only tested: that `samples` prints each one once, beside its own stretch.
 2. **The vane.**
-   - Proved: it's corrected only if the log has two minutes on port and two on starboard, in legs
-     just before or after a tack. That holds both before the correction and after it. The program's
-     own estimate also takes two tacks.
+   - Proved: the program's own estimate is used only if the log has two tacks, and two minutes on
+     port and two on starboard in legs just before or after a tack. It needs those minutes both before
+     the correction and after it. Rule 14 covers your own figure.
    - Only tested: that those legs were close-hauled, that a log with enough of them isn't refused,
      and the size of the estimate.
 3. **Fast and plain.**
@@ -197,12 +199,15 @@ records, and they mostly stop short of the printed text. These are the rules in 
 12. **Your own figure.**
     - Proved: with `--vane`, a log's correction is your figure or none, and it's the same in `report`
       and `samples`. A figure of 0 is never refused. Without `--vane`, the verdict is the estimate's.
-    - Only tested: that a log with enough sailing gets your figure, reading the option, the "Careful:"
-      line and the warning from `samples`. With the right figure, both commands give back an uneven
-      simulated sailor's wind.
+    - Only tested: reading the option, the "Careful:" line and the warning from `samples`. With the
+      right figure, both commands give back an uneven simulated sailor's wind.
 13. **Rolling.**
     - Only tested: a simulated boat that rolls up to 15° each way, on either tack or both, has its
       vane found to within 0.05°. For an uneven sailor who weaves as well, it's within 0.2°.
+14. **Enough sailing for your figure.**
+    - Proved: a log gets a nonzero figure just when the legs that are found with it total two minutes
+      on each tack. The verdict carries those totals, even if the figure is refused.
+    - Only tested: finding the legs, and printing the totals.
 
 Also proved, of the division:
 - Every sample of a leg was judged fit for one, and on that leg's tack. A rejected one has the reason

@@ -26,20 +26,19 @@ pub fn analyze(
   claim are_unbroken(result.stretches, track)
   claim have_long_legs(result.stretches, track) and have_turns_between_legs(result.stretches, track)
 
-  // The vane is judged by this log's own legs, and is corrected only if they're enough.
+  // An estimate comes from this log's own legs, and is used only if those beside tacks are enough.
   spec estimated = vane.estimate(track, mast_height, divide_uncorrected(track, mast_height))
-  spec chosen = estimated.overruled_by(measured)
-  spec tried = divide(track, Rig { mast_height, vane_offset: chosen.offset() })
-  spec is_corrected = result.vane.verdict is :corrected(_, _) | :corrected_as_measured(_)
-  claim identical(result.vane, chosen.confirmed_by(track, tried))
-  claim if is_corrected or result.rig.vane_offset != 0.0 {
+  spec tried = divide(track, Rig { mast_height, vane_offset: estimated.offset() })
+  claim if measured is none { identical(result.vane, estimated.confirmed_by(track, tried)) }
+  claim if measured is none
+      and (result.vane.verdict is :corrected(_, _) or result.rig.vane_offset != 0.0) {
     every tack: Tack {
       time_beside_tacks(track, divide_uncorrected(track, mast_height), tack) >= 120_000
     }
   }
 
   // The legs that are listed beside a correction are enough too.
-  claim if is_corrected {
+  claim if result.vane.verdict is :corrected(_, _) {
     every tack: Tack { time_beside_tacks(track, result.stretches, tack) >= 120_000 }
   }
 
@@ -60,6 +59,13 @@ pub fn analyze(
     }
   }
 
+  // Those legs' totals are the ones that are reported, even if the figure is refused.
+  claim if measured is some(figure) {
+    legs = divide(track, rig_as_measured(mast_height, figure))
+    result.vane.port_ms == time_in_legs(track, legs, :port)
+      and result.vane.starboard_ms == time_in_legs(track, legs, :starboard)
+  }
+
   claim if measured is some(figure) {
     result.rig.vane_offset == 0.0 or identical(result.rig.vane_offset, F32(figure))
   }
@@ -68,12 +74,24 @@ pub fn analyze(
   claim identical(result.rig, Rig { mast_height, vane_offset: result.vane.offset() })
   claim result.stretches == divide(track, result.rig)
 
-  proposed =
-    vane.estimate(track, mast_height, divide_uncorrected(track, mast_height)).overruled_by(measured)
+  if measured is some(figure) {
+    rig = rig_as_measured(mast_height, figure)
+    stretches = divide(track, rig)
+    judged = vane.as_measured(figure, track, stretches)
+    if not judged.is_known() { return analyze_with(track, mast_height, judged) }
+    return Analysis { vane: judged, rig, stretches }
+  }
+
+  proposed = vane.estimate(track, mast_height, divide_uncorrected(track, mast_height))
   trial = analyze_with(track, mast_height, proposed)
   confirmed = proposed.confirmed_by(track, trial.stretches)
-  is_withdrawn = proposed.is_corrected() and confirmed.verdict is :too_little_sailing
+  is_withdrawn = proposed.is_known() and not confirmed.is_known()
   if is_withdrawn { analyze_with(track, mast_height, confirmed) } else { trial }
+}
+
+// A figure of -0 is a straight vane too.
+fn rig_as_measured(mast_height: MastHeight, figure: MeasuredOffset) -> Rig {
+  Rig { mast_height, vane_offset: if figure == 0.0 { 0.0 } else { F32(figure) } }
 }
 
 fn analyze_with(track: Track, mast_height: MastHeight, checked_vane: Vane) -> Analysis {

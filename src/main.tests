@@ -1303,7 +1303,8 @@ test "a log with too little sailing for a measured figure is left as it was, and
   with_tool(() => {
     write_file("long", long.log_text())
     write_file("short", short.log_text())
-    expect report_on("short {flag} --vane 5") == report_on("short {flag}")
+    expect report_on("short {flag} --vane 5")
+      == report_on("short {flag}").replace("1 close-hauled tack, with steady legs", "Steady legs")
     expect report_on("long short {flag} --vane 5").ends_with("vane wasn't corrected: short\n")
     expect not report_on("long short {flag} --vane 0").contains("Careful:")
     expect run_command("samples short --mast 6 --vane 5") == CommandResult {
@@ -1385,7 +1386,7 @@ test "a vane that's measured straight shows an uneven sailor's weak side" with s
     == uneven.csv ==
     Samples: 194 (156 in legs, 33 in turns, 5 rejected)
     Vane: straight, as you measured it.
-          3 close-hauled tacks, with steady legs of 2:34 on port and 2:36 on starboard.
+          Steady legs of 2:34 on port and 2:36 on starboard.
 
     Setup: bucket
     Start     Time  Stretch                     Wind  Angle  Best  Made good  Of best  By speed  By angle  Where
@@ -1440,7 +1441,7 @@ test "a measured error isn't mixed up with a sailor's unevenness" with scenarios
     == uneven.csv ==
     Samples: 195 (157 in legs, 33 in turns, 5 rejected)
     Vane: corrected. It read 5.0° to starboard, as you measured it.
-          3 close-hauled tacks, with steady legs of 2:36 on port and 2:36 on starboard.
+          Steady legs of 2:36 on port and 2:36 on starboard.
 
     Setup: bucket
     Start     Time  Stretch                     Wind  Angle    Speed  Of target  Lost  Where
@@ -1485,7 +1486,7 @@ test "a measured error corrects a log with a single tack" with scenarios {
     == one-tack.csv ==
     Samples: 165 (149 in legs, 11 in turns, 5 rejected)
     Vane: corrected. It read 6.5° to port, as you measured it.
-          1 close-hauled tack, with steady legs of 2:28 on port and 2:28 on starboard.
+          Steady legs of 2:28 on port and 2:28 on starboard.
 
     Setup: bench
     Start     Time  Stretch                     Wind  Angle    Speed  Of target  Lost  Where
@@ -1536,7 +1537,7 @@ test "a measured error corrects a log whose tacks disagree" with scenarios {
     == wandering.csv ==
     Samples: 195 (157 in legs, 33 in turns, 5 rejected)
     Vane: corrected. It read 3.0° to starboard, as you measured it.
-          3 close-hauled tacks, with steady legs of 2:36 on port and 2:36 on starboard.
+          Steady legs of 2:36 on port and 2:36 on starboard.
 
     Setup: sling
     Start     Time  Stretch                     Wind  Angle    Speed  Of target  Lost  Where
@@ -1602,7 +1603,7 @@ test "the largest measured error corrects every log of a report" with scenarios 
     == monday.csv ==
     Samples: 195 (157 in legs, 33 in turns, 5 rejected)
     Vane: corrected. It read 20.0° to port, as you measured it.
-          3 close-hauled tacks, with steady legs of 2:36 on port and 2:36 on starboard.
+          Steady legs of 2:36 on port and 2:36 on starboard.
 
     Setup: bucket
     Start     Time  Stretch                     Wind  Angle  Best  Made good  Of best  By speed  By angle  Where
@@ -1618,7 +1619,7 @@ test "the largest measured error corrects every log of a report" with scenarios 
     == tuesday.csv ==
     Samples: 165 (149 in legs, 11 in turns, 5 rejected)
     Vane: corrected. It read 20.0° to port, as you measured it.
-          1 close-hauled tack, with steady legs of 2:28 on port and 2:28 on starboard.
+          Steady legs of 2:28 on port and 2:28 on starboard.
 
     Setup: bench
     Start     Time  Stretch                    Wind  Angle  Best  Made good  Of best  By speed  By angle  Where
@@ -1863,7 +1864,7 @@ test "a steady tiller outranks a joystick that weaves and makes less ground" wit
     == weave.csv ==
     Samples: 180 (160 in legs, 0 in turns, 20 rejected)
     Vane: straight, as you measured it.
-          0 close-hauled tacks, with steady legs of 0:00 on port and 0:00 on starboard.
+          Steady legs of 0:00 on port and 2:39 on starboard.
 
     Setup: joystick
     Start     Time  Stretch                     Wind  Angle  Best  Made good  Of best  By speed  By angle  Where

@@ -90,8 +90,9 @@ fn correction(offset: F64, basis: Str) -> Text {
 }
 
 fn vane_evidence(vane: Vane) -> Text {
-  "{vane.tack_count.with_noun("close-hauled tack", "close-hauled tacks")}, with steady legs of "
-    + "{duration(vane.port_ms)} on port and {duration(vane.starboard_ms)} on starboard."
+  legs = "legs of {duration(vane.port_ms)} on port and {duration(vane.starboard_ms)} on starboard."
+  tacks = vane.tack_count else return "Steady {legs}"
+  "{tacks.with_noun("close-hauled tack", "close-hauled tacks")}, with steady {legs}"
 }
 
 fn stretch_table(entries: [Entry], is_made_good: Bool) -> Text {

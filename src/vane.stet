@@ -38,32 +38,33 @@ pub type Verdict =
   | too_few_tacks
   | tacks_disagree
 
-// The verdict, and the steady close-hauled sailing that it rests on.
+// The verdict, and the steady sailing that it rests on. For an estimate, that's the legs beside
+// close-hauled tacks. For the coach's figure, it's every leg that's found with that figure.
 pub type Vane {
   pub readonly verdict: Verdict,
-  pub readonly tack_count: Size,
+  pub readonly tack_count: Size?,  // none for the coach's figure, which needs no tacks
   pub readonly port_ms: Int,
   pub readonly starboard_ms: Int,
 }
   claim if @verdict is :corrected(_, _) | :corrected_as_measured(_) {
     @port_ms >= 120_000 and @starboard_ms >= 120_000
   }
-  claim if @verdict is :corrected(_, _) { @tack_count >= 2 }
+  claim if @verdict is :corrected(_, _) { @tack_count is some(count) and count >= 2 }
   claim if @verdict is not :straight_as_measured {
     (@verdict is :too_little_sailing) == (@port_ms < 120_000 or @starboard_ms < 120_000)
   }
 
-pub fn Vane.is_corrected(self) -> Bool { @verdict is :corrected(_, _) | :corrected_as_measured(_) }
-
 // Whether the wind can be trusted, since the vane was corrected or is known to be straight.
-pub fn Vane.is_known(self) -> Bool { @is_corrected() or @verdict is :straight_as_measured }
+pub fn Vane.is_known(self) -> Bool {
+  @verdict is :corrected(_, _) | :corrected_as_measured(_) | :straight_as_measured
+}
 
 // The degrees to take off each of the vane's readings.
 pub fn Vane.offset(self) -> F32 {
   claim match @verdict {
     :corrected(offset, _) => identical(result, offset)
     :corrected_as_measured(offset) => identical(result, F32(offset))
-    else => result == 0.0
+    else => identical(result, 0.0)
   }
 
   match @verdict {
@@ -73,21 +74,53 @@ pub fn Vane.offset(self) -> F32 {
   }
 }
 
-// The coach's figure takes the place of an estimate, whatever the tacks made of it. But any
-// correction takes enough sailing on each tack. Zero corrects nothing, so it takes none.
-pub fn Vane.overruled_by(self, measured: MeasuredOffset?) -> Vane {
-  claim if measured is none { identical(result, self) }
-  claim result.tack_count == @tack_count
-    and result.port_ms == @port_ms
-    and result.starboard_ms == @starboard_ms
+// The recorded time in all the legs on one tack.
+pub spec fn time_in_legs(track: Track, stretches: [Stretch], tack: Tack) -> Int {
+  stretches.sum(each => if each.kind == :leg(tack) {
+    track.recorded_ms(each.span.start, each.span.end)
+  } else {
+    0
+  })
+}
 
-  offset = measured else return self
-  if offset == 0.0 { return Vane { ..self, verdict: :straight_as_measured } }
-  if min(@port_ms, @starboard_ms) < min_steady_ms {
-    return Vane { ..self, verdict: :too_little_sailing }
+// The stretches are those that were found with the coach's figure. Any correction takes enough
+// sailing on each tack. Zero corrects nothing, so it takes none.
+pub fn as_measured(figure: MeasuredOffset, track: Track, stretches: [Stretch]) -> Vane {
+  proved require are_unbroken(stretches, track)
+  claim result.port_ms == time_in_legs(track, stretches, :port)
+    and result.starboard_ms == time_in_legs(track, stretches, :starboard)
+  claim result.tack_count is none
+  claim match result.verdict {
+    :corrected_as_measured(offset) => figure != 0.0 and identical(offset, figure)
+    :straight_as_measured => figure == 0.0
+    :too_little_sailing => figure != 0.0
+    else => false
   }
 
-  Vane { ..self, verdict: :corrected_as_measured(offset) }
+  (port_ms, starboard_ms) = (leg_ms(track, stretches, :port), leg_ms(track, stretches, :starboard))
+  verdict: Verdict = if figure == 0.0 {
+    :straight_as_measured
+  } else if min(port_ms, starboard_ms) < min_steady_ms {
+    :too_little_sailing
+  } else {
+    :corrected_as_measured(figure)
+  }
+
+  Vane { verdict, tack_count: none, port_ms, starboard_ms }
+}
+
+fn leg_ms(track: Track, stretches: [Stretch], tack: Tack) -> Int {
+  proved require are_unbroken(stretches, track)
+  claim result == time_in_legs(track, stretches, tack)
+
+  var total = 0
+  for at, each in stretches {
+    invariant total == time_in_legs(track, stretches[..at], tack)
+
+    if each.kind == :leg(tack) { total += track.duration_ms(each.span) }
+  }
+
+  total
 }
 
 // The vane's offset according to one tack, by each method.
@@ -113,22 +146,15 @@ spec fn adjoins_tack(stretches: [Stretch], at: Int) -> Bool {
   stretches.get(at - 1)?.kind == :turn(:tack) or stretches.get(at + 1)?.kind == :turn(:tack)
 }
 
-// The recorded time in all the legs on one tack.
-pub spec fn time_in_legs(track: Track, stretches: [Stretch], tack: Tack) -> Int {
-  stretches.sum(each => if each.kind == :leg(tack) {
-    track.recorded_ms(each.span.start, each.span.end)
-  } else {
-    0
-  })
-}
-
 pub fn estimate(track: Track, mast_height: MastHeight, stretches: [Stretch]) -> Vane {
   proved require are_unbroken(stretches, track) and have_turns_between_legs(stretches, track)
 
   // A tack is credited only with time in its own legs.
   claim result.port_ms <= time_beside_tacks(track, stretches, :port)
   claim result.starboard_ms <= time_beside_tacks(track, stretches, :starboard)
-  claim result.tack_count <= stretches.count(each => each.kind == :turn(:tack))
+  claim result.tack_count is some(count)
+    and count <= stretches.count(each => each.kind == :turn(:tack))
+  claim result.verdict is not :corrected_as_measured(_) | :straight_as_measured
 
   winds = parallel.filled_by(stretches.size, at => {
     if is_beside_tack(stretches, at) {
@@ -156,19 +182,19 @@ pub fn estimate(track: Track, mast_height: MastHeight, stretches: [Stretch]) -> 
   Vane { verdict, tack_count: estimates.size, port_ms, starboard_ms }
 }
 
-// A correction may show that the legs that it came from weren't steady sailing after all, and then
+// An estimate may show that the legs that it came from weren't steady sailing after all, and then
 // it's withdrawn. The stretches are those that were found with it.
 pub fn Vane.confirmed_by(self, track: Track, stretches: [Stretch]) -> Vane {
   proved require are_unbroken(stretches, track)
   spec is_enough = time_beside_tacks(track, stretches, :port) >= 120_000
     and time_beside_tacks(track, stretches, :starboard) >= 120_000
-  claim if @verdict is :corrected(_, _) | :corrected_as_measured(_) and not is_enough {
+  claim if @verdict is :corrected(_, _) and not is_enough {
     result.verdict is :too_little_sailing
   } else {
     identical(result, self)
   }
 
-  if not @is_corrected() { return self }
+  if @verdict is not :corrected(_, _) { return self }
   is_counted = List.filled_by(stretches.size, at => is_beside_tack(stretches, at))
   port_ms = min(@port_ms, steady_ms(track, stretches, is_counted, :port))
   starboard_ms = min(@starboard_ms, steady_ms(track, stretches, is_counted, :starboard))
@@ -238,6 +264,7 @@ fn balancing_offset(before: LegWind, after: LegWind) -> F64 {
 // the wind overrules it on a day that's steady enough to show the difference.
 fn weigh(estimates: [Estimate]) -> Verdict {
   claim result is not :too_little_sailing and (estimates.size >= 2 or result is :too_few_tacks)
+  claim result is not :corrected_as_measured(_) | :straight_as_measured
 
   if estimates.size < min_tacks { return :too_few_tacks }
   by_symmetry = consensus(estimates.map(each => each.by_symmetry), symmetry_tolerance)

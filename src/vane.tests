@@ -54,7 +54,7 @@ test "two minutes on each tack is enough, and a second less isn't" {
   expect min(found.port_ms, found.starboard_ms) == if is_enough { 120_000 } else { 119_000 }
   expect (found.verdict is :too_little_sailing) == not is_enough
   expect found.offset().round() == if is_enough { 6.0 } else { 0.0 }
-  expect found.overruled_by(-2.5).offset() == if is_enough { -2.5 } else { 0.0 }
+  expect as_measured(-2.5, boat.track(), stretches).offset() == if is_enough { -2.5 } else { 0.0 }
 }
 
 test "short legs add up to enough, but not with a pause or a leg that's beside no tack" {
@@ -245,17 +245,22 @@ test "a measured figure overrules the estimate, tacks that disagree and a single
   var single = Boat { vane_offset: 6.0 }
   single.beat(legs: 2, seconds: 200)
   boat = each(sail([42.0, -52.0, 42.0, -52.0], 0.0), sail([70.0, -40.0, 40.0, -70.0], 0.0), single)
-  expect vane_of(boat, -1.5) == Vane { ..vane_of(boat), verdict: :corrected_as_measured(-1.5) }
-  expect vane_of(boat, 0.0) == Vane { ..vane_of(boat), verdict: :straight_as_measured }
+  expect vane_of(boat, -1.5).verdict == :corrected_as_measured(-1.5)
+  expect vane_of(boat, 0.0).verdict == :straight_as_measured
 }
 
 test "a measured figure corrects nothing without enough sailing, and zero needs none" {
-  boat = sail(each([45.0; 4], [90.0, -90.0, 90.0, -90.0], [150.0, 210.0, 150.0, 210.0]), 6.0)
+  boat = sail(each([45.0; 4], [90.0, -90.0, 90.0, 90.0], [150.0, 210.0, 150.0, 150.0]), 6.0)
   expect vane_of(boat, 6.0).verdict == :too_little_sailing
   expect vane_of(boat, each(0.0, -0.0)).verdict == :straight_as_measured
 }
 
-test "a measured figure that leaves too little sailing is withdrawn, and no estimate stands in" {
+test "reaches and runs are enough for a measured figure" {
+  boat = sail(each([90.0, -90.0, 90.0, -90.0], [150.0, 210.0, 150.0, 210.0]), 6.0)
+  expect vane_of(boat, 6.0).verdict == :corrected_as_measured(6.0)
+}
+
+test "a measured figure that leaves too little sailing is refused, and no estimate stands in" {
   boat = sail([30.0, -30.0, 30.0, -30.0], 2.0)
   expect vane_of(boat).verdict is :corrected(_, _)
 

@@ -93,3 +93,12 @@ awk 'BEGIN { print "time,speed,heading,lean,wind_angle,wind_speed,setup"; r = at
 
 "$PROGRAM" report weave.csv --targets "$examples/targets.csv" --mast 6 --made-good > weaving
 grep -A1 '^tiller  *96.1% ' weaving | grep '^joystick  *95.5% '
+
+# A vane that's 8° out, and five minutes on each tack with a stall of 100 seconds between.
+awk 'BEGIN { print "time,speed,heading,lean,wind_angle,wind_speed,setup"
+  for (t = 0; t < 700; t++) print t "," (t < 300 ? "4,315,0,40.57,13.14" : \
+    t < 400 ? "0,0,0,8,10" : "4,45,0,-24.57,13.14") ",bench" }' > irons.csv
+
+"$PROGRAM" report irons.csv --targets "$examples/targets.csv" --mast 6 --vane 8 > stalling
+grep '^ *Steady legs of 4:46 on port and 4:47 on starboard.$' stalling
+grep '^bench  *97.6%  *97.6%  *97.6% ' stalling
