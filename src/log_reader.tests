@@ -23,7 +23,8 @@ test "a log that's read in parts is the same as one read a line at a time" (seed
     second += [0, 0, 1, 1, 1, 1, 6, -2][rng.below(8)]
     if rng.chance(0.1) { setup = rng.below(3) }
     text.add(["\n", "\r\n", "\n\n", "\n1,2\n", "\n\u{feff}"][max(rng.below(20) - 15, 0)])
-    text.add("{second},4,{100 + rng.below(260)},0,30,9,{["seat", "Seat"][rng.below(2)]} {setup}")
+    text.add("{second},4,{100 + rng.below(260)},0,30,{[9, 9, 9, 0][rng.below(4)]},")
+    text.add("{["seat", "Seat"][rng.below(2)]} {setup}")
   }
 
   expect_plain_log(text + ["", "\n", "\r"][rng.below(3)], 20 + 3 * Int(size))

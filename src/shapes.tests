@@ -65,6 +65,36 @@ test "any log reads as it does a line at a time" (seed: u32, piece_size: u8) {
   expect_plain_log(text, 8000 - 31 * Int(piece_size))
 }
 
+test "just the lines with no wind on a moving boat are skipped, however they're read" (seed: u32) {
+  var rng = random.new(seed), text = "{header}\n", kept = List<Int>(), dead_lines = List<Int>()
+  zeros = ["0.0", "0", "-0.0", "0.00000", "0e3", "\" 0\""]
+  others = ["9.0", "0.1", "0.0001", "1e-60"]
+  moving = ["4.0", "0.5", "0.5000", "100", "5e-1"]
+  stopped = ["0.4", "0.0", "0.4999", "0.4999999999"]
+
+  // With few spellings, a dead line often has the shape of a good one.
+  (variety, share) = (1 + rng.below(6), [0.02, 0.3, 0.9][rng.below(3)])
+  for second in 0..200 {
+    (is_zero, is_moving) = (rng.chance(share), rng.chance(0.8))
+    (winds, speeds) = (
+      if is_zero { zeros[..] } else { others[..] },
+      if is_moving { moving[..] } else { stopped[..] },
+    )
+    (wind, speed) =
+      (winds[rng.below(variety) % winds.size], speeds[rng.below(variety) % speeds.size])
+    text.add("{second},{speed},0,0,30,{wind}\n")
+    if is_zero and is_moving { dead_lines.push(second + 2) } else { kept.push(1000 * second) }
+  }
+
+  var parser = Parser.new("log")
+  _ = parser.add_lines(text, is_end: true)
+  log = parser.finish()
+  expect columns(log.track).times == kept
+  expect log.skipped.values().map(lines => (lines.first_line, lines.count))
+    == dead_lines.first_items(1).map(first => (first, dead_lines.size))
+  expect_plain_log(text, 1000)
+}
+
 test "a line like an odd one before it reads as it does plainly" {
   (cell, place) = (odd_cells[each(0..odd_cells.size)], each(1..6))
   lines = List.filled_by(9, second => {
