@@ -20,7 +20,7 @@ None.
 14. A log gets my nonzero figure just when, so corrected, it has two minutes of legs on each tack.
 
 ## Other rules
-- A line that can't be read, or repeats the last sample's millisecond, isn't a sample, and doesn't end a leg by itself.
+- A line that can't be read, has a dead wind sensor or repeats the last sample's millisecond isn't a sample, and doesn't end a leg by itself. It's counted under the first of those reasons.
 - There's a gap where samples are over 5 seconds apart, or the clock goes back.
 - The report's times are the log's own, without whole days, so Unix time shows as UTC.
 - Leeway and current aren't removed. The wind is over the water, and its angle is from the bow.

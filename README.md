@@ -73,7 +73,8 @@ named twice, a file that can't be read or output that can't be written.
 ## What it reads
 A **log** is one outing, as CSV in UTF-8 with a header, and a sample at least every 5 seconds. The
 columns can be in any order, and others are ignored. A line that can't be read is skipped, and you're
-told.
+told. So is one from a dead wind sensor, with a wind speed of exactly 0 and a boat speed of 0.5 knots
+or more.
 
 | Column | Holds | Range |
 |-|-|-|
@@ -221,7 +222,7 @@ tack from a gybe, and that no leg or turn is missed.
 
 Also only tested:
 - Reading a line's numbers and its setup, which includes that the fast parser takes only lines that
-  name the current setup.
+  name the current setup, and that both parsers skip a dead sensor's lines.
 - The fast ways of reading, averaging, judging, scoring and printing give what their plain versions
   do, on generated logs. Averages are added in another order, so they're compared to within 10⁻⁹.
 - The vane's error and the losses come out right for a simulated boat. Nothing has been tried on a

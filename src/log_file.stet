@@ -1,6 +1,7 @@
 // Reads a boat's log, which is CSV with a header and a sample on each line.
 import csv
 import unicode
+import ./judge { min_boat_speed }
 import ./recorder { Recorder }
 import ./shapes
 import ./track { Reading, TimeMs, Track, max_time_ms }
@@ -29,15 +30,21 @@ pub fn LogError.message(self) -> Text {
 }
 
 // Why a line isn't a sample.
-pub type Flaw = not_csv | wrong_cell_count | bad_number(Column) | repeated_time
+pub type Flaw = not_csv | wrong_cell_count | bad_number(Column) | dead_sensor | repeated_time
 
 pub fn Flaw.message(self) -> Text {
   match self {
     :not_csv => "it isn't valid CSV in UTF-8"
     :wrong_cell_count => "its cells don't match the header's"
     :bad_number(column) => "{column.name} isn't a number from {column.low} to {column.high}"
+    :dead_sensor => "wind_speed is 0 while the boat is moving"
     :repeated_time => "its time is the same as the last sample's"
   }
+}
+
+// A failed wind sensor logs 0, and the boat's own speed would then pass for a wind from astern.
+pub inline fn has_dead_sensor(speed: F64, wind_speed: F64) -> Bool {
+  (wind_speed == 0.0) & (speed >= min_boat_speed)
 }
 
 // The lines that had one kind of flaw.
@@ -187,6 +194,8 @@ fn read_sample(line: [u8], roles: [Role], edit setup: Text) -> (TimeMs, Reading)
   if cell_count != roles.size { fail Flaw.wrong_cell_count }
 
   [seconds, speed, heading, lean, wind_angle, wind_speed] = numbers
+  if has_dead_sensor(speed, wind_speed) { fail Flaw.dead_sensor }
+
   time: TimeMs =
     (seconds * 1000.0).round().to_int(0, max_time_ms) else panic("the time's range was checked")
   reading = Reading {

@@ -37,6 +37,9 @@ test "a bad line is counted, and costs no other line" {
     ("1,4,nan,0,30,9", Flaw.bad_number(:heading)),
     ("1,4,0,90,30,9", Flaw.bad_number(:lean)),
     ("1e300,4,0,0,30,9", Flaw.bad_number(:time)),
+    ("1,4,0,0,30,0", Flaw.dead_sensor),
+    ("1,4,0,90,30,0", Flaw.bad_number(:lean)),
+    ("0,4,0,0,30,0", Flaw.dead_sensor),
     ("0,4,0,0,30,9", Flaw.repeated_time),
   )
   log = parse("{header}\n0,4,0,0,30,9\n\n{line}\n{line}\n2,4,0,0,30,9")

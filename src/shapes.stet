@@ -2,7 +2,7 @@
 // shapes, where two lines have the same shape if they differ only in their digits. So once the
 // plain parser has accepted a line, any other of its shape has its numbers in known places.
 import masks
-import ./log_file { Column, Role }
+import ./log_file { Column, Role, has_dead_sensor }
 import ./page { page_size }
 import ./recorder { Pending }
 import ./rows { lanes, row_count }
@@ -62,7 +62,7 @@ type Batch = [u32; max_batch * number_count]
 type BatchSize = Int where 0 <= it <= max_batch
 
 // Reads lines from the start of `text`, and returns their size. It stops when the page is full, and
-// at a line that has a new shape or a number out of range, or that doesn't follow on in time.
+// at a line that has a new shape or a bad reading, or that doesn't follow on in time.
 pub fn Shapes.read(edit self, text: [u8], last_time: TimeMs, edit pending: Pending) -> Size {
   proved require leads_up_to(pending, last_time)
   claim carries_on(pending, old pending)
@@ -132,7 +132,8 @@ simd fn match_lines(
   (count, at)
 }
 
-// Adds a batch's lines up to the first that's out of range or out of step, and returns their count.
+// Adds a batch's lines up to the first that has a bad reading or is out of step, and returns their
+// count.
 simd fn add_samples(
   batch: Batch,
   count: BatchSize,
@@ -173,6 +174,7 @@ simd fn add_samples(
       | add_readings(numbers, :lean, edit pending, to)
       | add_readings(numbers, :wind_angle, edit pending, to)
       | add_readings(numbers, :wind_speed, edit pending, to)
+      | dead_sensors(pending, to)
     if refused != 0 {
       added = min(count, row * lanes + refused.trailing_zeros())
       break
@@ -212,6 +214,13 @@ inline fn add_readings(numbers: [u32], column: Column, edit pending: Pending, to
   for k in 0..lanes { pending.readings[place][to + k] = readings[k] }
   (low, high) = (F32(column.low) * scale, F32(column.high) * scale)
   masks.bitmask_x16(k => (units[k] < low) | (units[k] > high))
+}
+
+// Returns a mask of the readings in a stored row that came from a dead wind sensor.
+inline fn dead_sensors(pending: Pending, to: Size) -> u16 {
+  (speeds, winds) =
+    (pending.readings[Int(Column.speed) - 1], pending.readings[Int(Column.wind_speed) - 1])
+  masks.bitmask_x16(k => has_dead_sensor(speeds[to + k], winds[to + k]))
 }
 
 inline fn line_feeds(text: [u8]) -> u64 { masks.bitmask_x64(k => text[k] == '\n') }

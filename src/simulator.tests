@@ -109,7 +109,8 @@ pub fn Boat.log_text(self) -> Text {
   for at, pose in @poses {
     Reading { speed, heading, lean, wind_angle, wind_speed } = recorded.reading_at(at)
     text.add("{F64(pose.time) / 1000.0},{speed.to_fixed(2)},{heading.to_fixed(1)},")
-    text.add("{lean.to_fixed(1)},{wind_angle.to_fixed(1)},{wind_speed.to_fixed(2)},{pose.setup}\n")
+    felt = max(wind_speed, 0.01)  // A line with no wind at all would be skipped.
+    text.add("{lean.to_fixed(1)},{wind_angle.to_fixed(1)},{felt.to_fixed(2)},{pose.setup}\n")
   }
 
   text

@@ -14,6 +14,10 @@ awk 'BEGIN {
     speed = int(rand() * 80) / 10; angle = int(rand() * 3600) / 10; wind = int(rand() * 300) / 10
     heading = i * 7 % 360; lean = i % 41 * 2 - 40
     time += (lean == -40) ? 10 : 1  # A gap hides the jump in the lean.
+    if (wind == 0 && speed >= 0.5) {  # That line is skipped, so another takes its place.
+      printf "%d,%s,%d,%d,%s,0,dead,dead\n", time, speed, heading, lean, angle
+      wind = 0.1
+    }
     ahead = wind * cos(angle * radian) - speed + swing * 7 * sin(lean * radian)
     across = (wind * sin(angle * radian) - swing * 2) / cos(lean * radian)
     printf "%d,%s,%d,%d,%s,%s,%.4f,%.4f\n", time, speed, heading, lean, angle, wind,
@@ -21,8 +25,9 @@ awk 'BEGIN {
   }
 }' > random.csv
 
-"$PROGRAM" samples random.csv --mast 6 > fast.csv
-paste -d, random.csv fast.csv | awk -F, '
+"$PROGRAM" samples random.csv --mast 6 > fast.csv 2> skipped
+grep " and $(($(grep -c dead random.csv) - 1)) more like it: wind_speed is 0 while" skipped
+grep -v dead random.csv | paste -d, - fast.csv | awk -F, '
   function abs(x) { return x < 0 ? -x : x }
   NR > 1 {
     apart = abs(($8 - $12 + 540) % 360 - 180)
