@@ -2058,3 +2058,47 @@ test "samples skips a wind of exactly 0, unless the boat has stopped" with scena
     }
   })
 }
+
+test "a Turkish name in capitals is the same setup, and keeps its tack" with scenarios {
+  log = filled_in(1, """
+    0,3.9,332,0,35.06,12.94,Kırmızı
+    50,3.62,68,0,-35.78,12.71,KIRMIZI
+    100,3.5,68,0,-36.10,12.61,ipek
+    140,3.5,68,0,-36.10,12.61,İPEK
+    179,3.5,68,0,-36.10,12.61,İPEK
+    """)
+
+  command = "report names.csv --targets targets.csv --mast 6"
+  expect_printed(command, [("names.csv", log)], """
+    == names.csv ==
+    Samples: 180 (140 in legs, 20 in turns, 20 rejected)
+    Vane: not corrected. That takes 2:00 on each tack.
+          1 close-hauled tack, with steady legs of 0:35 on port and 0:35 on starboard.
+
+    Setup: Kırmızı
+    Start     Time  Stretch                     Wind  Angle    Speed  Of target  Lost  Where
+    00:00:00  0:10  rejected: settling
+    00:00:10  0:35  starboard leg       10.0 kn 020°    48°  3.90 kn      96.5%   3 m  [----------] worst 96.5% at 00:00:10
+    00:00:45  0:20  tack                                                          1 m  3.9 kn down to 3.6, cost 0.4 s
+    00:01:05  0:35  port leg            10.0 kn 020°    48°  3.62 kn      89.6%   8 m  [##########] worst 89.6% at 00:01:05
+
+    Setup: ipek
+    Start     Time  Stretch                     Wind  Angle    Speed  Of target  Lost  Where
+    00:01:40  0:10  rejected: settling
+    00:01:50  1:09  port leg            10.0 kn 020°    48°  3.50 kn      86.6%  19 m  [##########] worst 86.6% at 00:01:50
+
+    In [brackets], each mark is a tenth of a leg, from its start to its end:
+      . 97% of target or more   - 90% or more   # less   ? no target
+
+    == Setups, best first ==
+    Setup    Of target   Port  Starboard  Scored  No target  Rejected  Tacks  Each cost
+    Kırmızı      93.1%  89.6%      96.5%    1:10       0:00      0:10      1      0.4 s
+    ipek         86.6%  86.6%          -    1:09       0:00      0:10      0          -
+
+    Like for like             Kırmızı           ipek
+    upwind, 8 to 14 kn  93.1% in 1:10  86.6% in 1:09
+
+    Careful: these scores include logs whose vane wasn't corrected: names.csv
+
+    """)
+}
