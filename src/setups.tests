@@ -1,4 +1,5 @@
 import random
+import unicode
 import ./bests { Bests }
 import ./log_file { LogFile }
 import ./simulator { Boat, mast_height }
@@ -55,6 +56,60 @@ test "a setup gets its own sailing, however its name is typed, and none of a pau
   [sling, bench] = ranking([boat]) else panic("there are two setups")
   expect sling.name == "Sling" and is_near(sling.score, 100.0) and sling.score.ms == 149_000
   expect is_near(bench.score, 80.0) and bench.score.ms == 50_000 and bench.rejected_ms == 10_000
+}
+
+// The ways to write one letter, in either case and with any accent joined to it or apart.
+const spellings = [
+  "i I İ ı i\u{307} I\u{307}",
+  "í Í ı\u{301} İ\u{301} i\u{307}\u{301}",
+  "ị Ị ı\u{323} İ\u{323}",
+  "î Î ı\u{302}",
+  "j J",
+  "z Z",
+  "ż Ż z\u{307}",
+  "ş Ş S\u{327}",
+  "ß SS ẞ",
+  "σ ς Σ",
+]
+
+fn any_spelling(edit rng: random.Rng, letters: [Int]) -> Text {
+  var name = ""
+  for letter in letters {
+    ways = spellings[letter].words().list()
+    name.add(ways[rng.below(ways.size)])
+  }
+
+  name
+}
+
+// Checks that a log and the totals agree.
+fn are_one_setup(name: Str, other: Str) -> Bool {
+  var first = Boat { setup: name }, second = Boat { setup: other }
+  first.hold(2)
+  second.hold(2)
+  is_one = ranking([first, second]).size == 1
+
+  first.setup = other
+  first.hold(2)
+  expect first.track().continues(2) == is_one
+  is_one
+}
+
+test "two names are one setup just when they have the same letters" (seed: u32) {
+  var rng = random.new(seed)
+  letters = List.filled_by(1 + rng.below(4), _ => Int(rng.below(spellings.size)))
+  name = any_spelling(edit rng, letters)
+  expect are_one_setup(name, any_spelling(edit rng, letters))
+
+  var others = copy letters
+  others[rng.below(others.size)] = rng.below(spellings.size)
+  expect are_one_setup(name, any_spelling(edit rng, others)) == (others == letters)
+}
+
+test "any name is one setup with its capitals, in Turkish or not" (typed: Text) {
+  name = "ı{typed}i"
+  expect are_one_setup(name, unicode.upper(unicode.nfd(name)))
+  expect are_one_setup(name, unicode.upper(unicode.nfd(name).replace("i", "İ")))
 }
 
 test "a slow side shows on its own tack" {
