@@ -182,10 +182,9 @@ records, and they mostly stop short of the printed text. These are the rules in 
      that were judged steady, to the leg after it. That holds for the vane's turns too.
    - Only tested: judging which samples are steady, and that a stall is still one tack.
 9. **The case of a name.**
-   - Proved: a log and the totals agree on which names are one setup. They ignore case, except that
-     they don't pair the Turkish ı with I, or i with İ.
-   - Only tested: that respelling a name leaves the report and `samples` as they were, and which
-     spelling a heading shows.
+   - Proved: a log and the totals agree on which names are one setup.
+   - Only tested: that they ignore case and count I, i, İ and ı as one letter, that respelling a name
+     leaves the report and `samples` as they were, and which spelling a heading shows.
 10. **More ground ranks higher.**
     - Proved: a leg is upwind just when its angle is under 60°, and reaching just when it's from 60°
       to 120°. No turn has a cost in ground made good but a tack between upwind legs or a gybe

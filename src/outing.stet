@@ -1,11 +1,11 @@
 // All that the report needs from one log, so that its samples needn't be kept.
-import unicode
 import ./analysis { Analysis, analyze }
 import ./bests { Bests }
 import ./course { Course }
 import ./log_file { LogFile }
 import ./losses { Leg, TurnLoss }
 import ./plain_wind
+import ./setup_name { setup_key }
 import ./smoothing { Smoother }
 import ./stretch { Kind, Stretch, are_in_sequence, are_unbroken, have_turns_between_legs }
 import ./targets { Targets }
@@ -60,7 +60,7 @@ spec fn describes(entry: Entry, stretch: Stretch, track: Track, is_made_good: Bo
     and entry.ms == track.recorded_ms(span.start, span.end)
     and span.end <= track.size()
     and entry.time == track.times[span.start]
-    and every at in span.start..span.end { track.setups[at] == unicode.name_key(entry.setup) }
+    and every at in span.start..span.end { track.setups[at] == setup_key(entry.setup) }
 }
 
 spec fn describe_all(

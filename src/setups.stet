@@ -1,10 +1,10 @@
 // Adds up each setup's sailing across all the logs.
 part proofs/setups
 
-import unicode
 import ./course { Course }
 import ./losses { Leg, Score }
 import ./outing { Entry, Outing }
+import ./setup_name { setup_key }
 import ./stretch { Tack }
 
 // Sums of different lengths round differently, which mustn't part two setups that sailed alike.
@@ -119,7 +119,7 @@ spec fn Credit.plus_own(self, entries: [Entry], key: Text) -> Credit {
 // Names that differ only in case have one key. Sailing with no setup named has none. Only claims
 // call this, so that they can't share a slip with the code.
 fn key_of(name: Str) -> Text? {
-  if name.is_empty() { none } else { unicode.name_key(name) }
+  if name.is_empty() { none } else { setup_key(name) }
 }
 
 pub fn Season.new() -> Season { Season {} }
@@ -195,7 +195,7 @@ fn add_trial(edit by_name: Map<Text, Setup>, trial: [Entry]) {
   }
 
   if name.is_empty() { return }
-  key = unicode.name_key(name)
+  key = setup_key(name)
   prove key_of(name) == key
   edit setup = by_name.get_or_insert(key, Setup { name })
   for at, entry in trial {

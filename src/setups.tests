@@ -106,6 +106,11 @@ test "two names are one setup just when they have the same letters" (seed: u32) 
   expect are_one_setup(name, any_spelling(edit rng, others)) == (others == letters)
 }
 
+test "names that differ only in case by Unicode's default rules are one setup" (typed: Text) {
+  name = "a{typed}a"
+  expect are_one_setup(name, unicode.name_key(name))
+}
+
 test "any name is one setup with its capitals, in Turkish or not" (typed: Text) {
   name = "ı{typed}i"
   expect are_one_setup(name, unicode.upper(unicode.nfd(name)))

@@ -1,8 +1,8 @@
 // One log's samples, kept in pages that vector loops can unpack.
 part proofs/track
 
-import unicode
 import ./page { Page }
+import ./setup_name { setup_key }
 import ./window { Window }
 
 // Samples that are further apart than this have a gap between them.
@@ -125,12 +125,12 @@ pub fn Track.add(edit self, take next: Page, setup: Str) {
 }
 
 fn is_same_setup(name: Str, other: Str) -> Bool {
-  name == other or unicode.name_key(name) == unicode.name_key(other)
+  name == other or setup_key(name) == setup_key(other)
 }
 
 // Names that have one key are one setup, here as in the totals.
 pub spec fn repeated(setup: Str, count: Int) -> [Text] {
-  range_list(0, count).map(_ => unicode.name_key(setup))
+  range_list(0, count).map(_ => setup_key(setup))
 }
 
 pub fn Track.append(edit self, take later: Track) {
@@ -144,7 +144,7 @@ pub fn Track.append(edit self, take later: Track) {
 
     setup = break_setups[last_up_to(breaks, page_starts[number])]
     spec start = page_starts[number]
-    prove whole.setups[start] == unicode.name_key(setup)
+    prove whole.setups[start] == setup_key(setup)
     prove whole.setups[start..start + next.size] == repeated(setup, next.size)
     @add(next, setup)
   }
@@ -192,7 +192,7 @@ pub fn Track.course_at(self, at: Size) -> F64 {
 
 // The name is empty where no setup was on trial.
 pub fn Track.setup_at(self, at: Size) -> Str {
-  claim if at < @size() { unicode.name_key(result) == @setups[at] }
+  claim if at < @size() { setup_key(result) == @setups[at] }
 
   @break_setups[last_up_to(@breaks, at)]
 }

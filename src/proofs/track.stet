@@ -13,7 +13,7 @@ spec fn end_of(starts: [Size], number: Int, count: Int) -> Int { starts.get(numb
 spec fn holds_setups(breaks: [Size], break_setups: [Text], setups: [Text]) -> Bool {
   breaks.size == break_setups.size and every number, start in breaks {
     every at in start..min(end_of(breaks, number, setups.size), setups.size) {
-      setups[at] == unicode.name_key(break_setups[number])
+      setups[at] == setup_key(break_setups[number])
     }
   }
 }
