@@ -35,7 +35,7 @@
 - A tack that stalls head to wind is one tack, however often the wind crosses the bow. The vane's legs may point at any angle, so a stall can make one. Unless most of its samples are steady, it's part of any tack that leads past it from the last leg whose samples mostly were.
 - Without `--vane`, each log gets its own estimate of the vane's error. A correction by it takes two minutes close-hauled on each tack and has no size limit. Only legs beside a tack through 40° to 120° count toward it. They're found before the correction, so their times can differ from those of the listed legs. A correction is withdrawn unless it leaves two minutes of legs beside tacks on each tack.
 - A correction by the estimate also takes two such tacks, and more than two thirds of them have to be within 3° of their median.
-- The estimate goes by each leg's mean true wind, with the boat's motion removed from every sample. The wind is averaged over the water ten seconds at a time, so quick weaving doesn't move it either.
+- The estimate goes by each leg's mean true wind, with the boat's motion removed from every sample. The wind is averaged over the water ten seconds at a time, so quick weaving hardly moves it.
 - "Pointed alike" means at the same true wind angle. The vane gets the blame for any difference, unless six or more tacks in a steady wind show otherwise.
 - A tack or a gybe is costed against the mean of two speeds: the mean of the 15 seconds before it, and that of the next leg's first 15. "4.0 kn down to 1.0" begins with the first of them. A negative cost is shown as it is. A course change has no cost.
 - Sailing in a wind that has no target is left out of the scores, and its time is shown.

@@ -61,8 +61,8 @@ measure the vane ashore, and give `report` or `samples` your figure with `--vane
 
 - The figure is how many degrees the vane reads to starboard, or to port if it's negative, from -20
   to 20. Give 0 for a straight vane.
-- It takes the place of the program's estimate in each log, even one whose tacks disagree or that has
-  none.
+- It takes the place of the program's estimate in each log, even one whose tacks disagree or that
+  never tacks.
 - A log gets it if, so corrected, its legs total two minutes on each tack. Every leg counts, at any
   angle. A log with less is left uncorrected, and you're told. A figure of 0 corrects nothing, so
   every log gets it.

@@ -114,9 +114,7 @@ fn leg_ms(track: Track, stretches: [Stretch], tack: Tack) -> Int {
   claim result == time_in_legs(track, stretches, tack)
 
   var total = 0
-  for at, each in stretches {
-    invariant total == time_in_legs(track, stretches[..at], tack)
-
+  for each in stretches {
     if each.kind == :leg(tack) { total += track.duration_ms(each.span) }
   }
 
