@@ -1,8 +1,5 @@
 # Notes
 
-## Open questions
-- **Should a slow log get an estimate of the vane at all?** Rule 13 needs a log that shows the roll. With a sample every 3 seconds and a roll every 3.1, on one tack, a straight vane was still taken for 3.7° out. At one or two seconds it was right. We left it as part of README.md's limit on waves, since the estimate is to need only what it did. `--vane` avoids it.
-
 ## Rules that must always hold
 1. Each of my samples belongs to exactly one leg, turn or rejected stretch.
 2. My vane is corrected only when both tacks have enough steady sailing.

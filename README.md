@@ -112,8 +112,8 @@ separate the cells. A blank or a 0 means that there's no target.
 - A tow, or a sensor that sticks above 0, is scored as sailing. Blank the setup for that time.
 - Joined logs are read by the first header, and a cut-off name is another setup.
 - In waves, the wind needs a smooth, fresh lean on every line, several times a second. Otherwise
-  `samples` can be far out, and scores can suffer. So can the vane's estimate, if the log is nearly in
-  step with the roll.
+  `samples` can be far out, and scores can suffer. A slow log still gets an estimate of the vane, which
+  can be a few degrees out if the log is nearly in step with the roll. `--vane` avoids that.
 - A boat that's slow to regain speed has part of a tack's cost charged to its next leg.
 
 With `--made-good`:
