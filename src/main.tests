@@ -21,6 +21,16 @@ fn report_on(logs: Str) -> Text {
   ran.stdout
 }
 
+// The command has to succeed, and `expected` is all that it prints. The file targets.csv holds
+// `dinghy_table`, unless it's one of `files`.
+fn expect_printed(command: Str, files: [(Str, Text)], expected: Str) {
+  with_tool(() => {
+    write_file("targets.csv", dinghy_table)
+    for (name, text) in files { write_file("{name}", text) }
+    expect run_command(command) == CommandResult { stdout: expected }
+  })
+}
+
 test "samples prints the wind, and warns of skipped lines" with scenarios {
   with_tool(() => {
     write_file("log", "\u{feff}{header}\r\n0.5,3,270,0,53.13,5\r\n1,3\r\n2,3")
@@ -314,15 +324,6 @@ fn filled_in(step: Int, changes: Str) -> Text {
   text + "{time},{readings}\n"
 }
 
-// `expected` is the whole report but for its legend.
-fn expect_report(name: Str, log: Str, expected: Str) {
-  with_tool(() => {
-    write_file("polar", dinghy_table)
-    write_file("{name}", log)
-    expect report_on(name).replace("{outing_report.legend(is_made_good: false)}\n", "") == expected
-  })
-}
-
 test "a weak side doesn't hide what a tack cost" with scenarios {
   log = filled_in(1, """
     0,4,334,0,33.31,13.10,bench
@@ -343,7 +344,8 @@ test "a weak side doesn't hide what a tack cost" with scenarios {
     191,4,334,0,33.31,13.10,bench
     """)
 
-  expect_report("sides.csv", log, """
+  command = "report sides.csv --targets targets.csv --mast 6"
+  expect_printed(command, [("sides.csv", log)], """
     == sides.csv ==
     Samples: 192 (140 in legs, 42 in turns, 10 rejected)
     Vane: not corrected. That takes 2:00 on each tack.
@@ -357,6 +359,9 @@ test "a weak side doesn't hide what a tack cost" with scenarios {
     00:01:18  0:45  port leg            10.0 kn 020°    46°  3.00 kn      74.9%  23 m  [##########] worst 74.7% at 00:01:18
     00:02:03  0:21  tack                                                          5 m  3.0 kn down to 1.0, cost 3.0 s
     00:02:24  0:47  starboard leg       10.0 kn 020°    46°  4.00 kn      99.7%   0 m  [..........]
+
+    In [brackets], each mark is a tenth of a leg, from its start to its end:
+      . 97% of target or more   - 90% or more   # less   ? no target
 
     == Setups, best first ==
     Setup  Of target   Port  Starboard  Scored  No target  Rejected  Tacks  Each cost
@@ -384,7 +389,8 @@ test "a gybe onto a weak side isn't charged for that side" with scenarios {
     120,3.7,170,0,-134.77,7.04,bench
     """)
 
-  expect_report("gybe.csv", log, """
+  command = "report gybe.csv --targets targets.csv --mast 6"
+  expect_printed(command, [("gybe.csv", log)], """
     == gybe.csv ==
     Samples: 121 (92 in legs, 19 in turns, 10 rejected)
     Vane: not corrected. That takes 2:00 on each tack.
@@ -396,6 +402,9 @@ test "a gybe onto a weak side isn't charged for that side" with scenarios {
     00:00:10  0:38  starboard leg       10.0 kn 020°   150°  4.00 kn     100.0%   0 m  [..........]
     00:00:48  0:19  gybe                                                          5 m  4.0 kn down to 2.6, cost 2.8 s
     00:01:07  0:53  port leg            10.0 kn 020°   150°  3.58 kn      89.4%  12 m  [###-------] worst 80.0% at 00:01:07
+
+    In [brackets], each mark is a tenth of a leg, from its start to its end:
+      . 97% of target or more   - 90% or more   # less   ? no target
 
     == Setups, best first ==
     Setup  Of target   Port  Starboard  Scored  No target  Rejected  Tacks  Each cost
@@ -440,7 +449,8 @@ test "a gentle bear-away is a beat, a course change and a run" with scenarios {
     226,4,230,0,132.99,6.84,bench
     """)
 
-  expect_report("gentle.csv", log, """
+  command = "report gentle.csv --targets targets.csv --mast 6"
+  expect_printed(command, [("gentle.csv", log)], """
     == gentle.csv ==
     Samples: 114 (92 in legs, 17 in turns, 5 rejected)
     Vane: not corrected. That takes 2:00 on each tack.
@@ -452,6 +462,9 @@ test "a gentle bear-away is a beat, a course change and a run" with scenarios {
     00:00:10  1:32  starboard leg       10.0 kn 020°    47°  3.75 kn      93.2%  13 m  [----------] worst 92.3% at 00:01:20
     00:01:42  0:34  course change
     00:02:16  1:30  starboard leg       10.0 kn 020°   150°  4.00 kn     100.0%   0 m  [..........]
+
+    In [brackets], each mark is a tenth of a leg, from its start to its end:
+      . 97% of target or more   - 90% or more   # less   ? no target
 
     == Setups, best first ==
     Setup  Of target  Port  Starboard  Scored  No target  Rejected  Tacks  Each cost
@@ -497,7 +510,8 @@ test "a drift of 29 degrees is one leg, and one of 31 is two" with scenarios {
     246,3.9,304,0,56.93,11.58,sling
     """)
 
-  expect_report("drift.csv", log, """
+  command = "report drift.csv --targets targets.csv --mast 6"
+  expect_printed(command, [("drift.csv", log)], """
     == drift.csv ==
     Samples: 124 (107 in legs, 0 in turns, 17 rejected)
     Vane: not corrected. That takes 2:00 on each tack.
@@ -516,6 +530,9 @@ test "a drift of 29 degrees is one leg, and one of 31 is two" with scenarios {
     00:02:16  1:02  starboard leg       10.0 kn 020°    52°  3.78 kn      92.4%  10 m  [---------#] worst 89.9% at 00:03:08
     00:03:18  0:10  rejected: settling
     00:03:28  0:38  starboard leg       10.0 kn 020°    76°  3.90 kn      88.4%  10 m  [##########] worst 88.4% at 00:03:28
+
+    In [brackets], each mark is a tenth of a leg, from its start to its end:
+      . 97% of target or more   - 90% or more   # less   ? no target
 
     == Setups, best first ==
     Setup  Of target  Port  Starboard  Scored  No target  Rejected  Tacks  Each cost
@@ -553,60 +570,55 @@ test "samples shows a gentle bear-away on port as a course change" with scenario
     132,4,170,0,-132.99,6.84,bench
     """)
 
-  with_tool(() => {
-    write_file("gentle.csv", log)
-    expect run_command("samples gentle.csv --mast 6") == CommandResult {
-      stdout: """
-        time,true_speed,true_angle,true_direction,stretch,kind
-        0.000,10.00,-45.00,20.00,1,rejected: settling
-        3.000,10.00,-45.00,20.00,1,rejected: settling
-        6.000,10.00,-45.00,20.00,1,rejected: settling
-        9.000,10.00,-45.00,20.00,1,rejected: settling
-        12.000,10.00,-45.00,20.00,2,port leg
-        15.000,10.00,-45.00,20.00,2,port leg
-        18.000,10.00,-45.00,20.00,2,port leg
-        21.000,10.00,-45.00,20.00,2,port leg
-        24.000,10.00,-45.00,20.00,2,port leg
-        27.000,10.00,-45.00,20.00,2,port leg
-        30.000,10.00,-45.00,20.00,2,port leg
-        33.000,10.00,-45.00,20.00,2,port leg
-        36.000,10.00,-45.00,20.00,2,port leg
-        39.000,10.00,-45.00,20.00,2,port leg
-        42.000,10.00,-45.00,20.00,2,port leg
-        45.000,10.00,-52.00,20.00,2,port leg
-        48.000,10.00,-59.00,20.00,2,port leg
-        51.000,10.00,-66.00,20.00,2,port leg
-        54.000,10.00,-72.99,20.01,2,port leg
-        57.000,10.00,-80.00,20.00,3,course change
-        60.000,10.00,-87.01,19.99,3,course change
-        63.000,10.00,-94.00,20.00,3,course change
-        66.000,10.00,-100.99,20.01,3,course change
-        69.000,10.00,-108.01,19.99,3,course change
-        72.000,10.00,-115.01,19.99,3,course change
-        75.000,10.00,-122.01,19.99,3,course change
-        78.000,10.00,-128.99,20.01,3,course change
-        81.000,10.00,-136.01,19.99,3,course change
-        84.000,10.00,-143.01,19.99,3,course change
-        87.000,10.00,-150.00,20.00,3,course change
-        90.000,10.00,-149.99,20.01,3,course change
-        93.000,10.00,-149.99,20.01,3,course change
-        96.000,10.00,-149.99,20.01,4,port leg
-        99.000,10.00,-149.99,20.01,4,port leg
-        102.000,10.00,-149.99,20.01,4,port leg
-        105.000,10.00,-149.99,20.01,4,port leg
-        108.000,10.00,-149.99,20.01,4,port leg
-        111.000,10.00,-149.99,20.01,4,port leg
-        114.000,10.00,-149.99,20.01,4,port leg
-        117.000,10.00,-149.99,20.01,4,port leg
-        120.000,10.00,-149.99,20.01,4,port leg
-        123.000,10.00,-149.99,20.01,4,port leg
-        126.000,10.00,-149.99,20.01,4,port leg
-        129.000,10.00,-149.99,20.01,4,port leg
-        132.000,10.00,-149.99,20.01,4,port leg
+  expect_printed("samples gentle.csv --mast 6", [("gentle.csv", log)], """
+    time,true_speed,true_angle,true_direction,stretch,kind
+    0.000,10.00,-45.00,20.00,1,rejected: settling
+    3.000,10.00,-45.00,20.00,1,rejected: settling
+    6.000,10.00,-45.00,20.00,1,rejected: settling
+    9.000,10.00,-45.00,20.00,1,rejected: settling
+    12.000,10.00,-45.00,20.00,2,port leg
+    15.000,10.00,-45.00,20.00,2,port leg
+    18.000,10.00,-45.00,20.00,2,port leg
+    21.000,10.00,-45.00,20.00,2,port leg
+    24.000,10.00,-45.00,20.00,2,port leg
+    27.000,10.00,-45.00,20.00,2,port leg
+    30.000,10.00,-45.00,20.00,2,port leg
+    33.000,10.00,-45.00,20.00,2,port leg
+    36.000,10.00,-45.00,20.00,2,port leg
+    39.000,10.00,-45.00,20.00,2,port leg
+    42.000,10.00,-45.00,20.00,2,port leg
+    45.000,10.00,-52.00,20.00,2,port leg
+    48.000,10.00,-59.00,20.00,2,port leg
+    51.000,10.00,-66.00,20.00,2,port leg
+    54.000,10.00,-72.99,20.01,2,port leg
+    57.000,10.00,-80.00,20.00,3,course change
+    60.000,10.00,-87.01,19.99,3,course change
+    63.000,10.00,-94.00,20.00,3,course change
+    66.000,10.00,-100.99,20.01,3,course change
+    69.000,10.00,-108.01,19.99,3,course change
+    72.000,10.00,-115.01,19.99,3,course change
+    75.000,10.00,-122.01,19.99,3,course change
+    78.000,10.00,-128.99,20.01,3,course change
+    81.000,10.00,-136.01,19.99,3,course change
+    84.000,10.00,-143.01,19.99,3,course change
+    87.000,10.00,-150.00,20.00,3,course change
+    90.000,10.00,-149.99,20.01,3,course change
+    93.000,10.00,-149.99,20.01,3,course change
+    96.000,10.00,-149.99,20.01,4,port leg
+    99.000,10.00,-149.99,20.01,4,port leg
+    102.000,10.00,-149.99,20.01,4,port leg
+    105.000,10.00,-149.99,20.01,4,port leg
+    108.000,10.00,-149.99,20.01,4,port leg
+    111.000,10.00,-149.99,20.01,4,port leg
+    114.000,10.00,-149.99,20.01,4,port leg
+    117.000,10.00,-149.99,20.01,4,port leg
+    120.000,10.00,-149.99,20.01,4,port leg
+    123.000,10.00,-149.99,20.01,4,port leg
+    126.000,10.00,-149.99,20.01,4,port leg
+    129.000,10.00,-149.99,20.01,4,port leg
+    132.000,10.00,-149.99,20.01,4,port leg
 
-        """,
-    }
-  })
+    """)
 }
 
 test "three quick tacks aren't charged as one" with scenarios {
@@ -627,7 +639,8 @@ test "three quick tacks aren't charged as one" with scenarios {
     234,3.8,334,0,33.80,12.93,bench
     """)
 
-  expect_report("quick.csv", log, """
+  command = "report quick.csv --targets targets.csv --mast 6"
+  expect_printed(command, [("quick.csv", log)], """
     == quick.csv ==
     Samples: 118 (69 in legs, 10 in turns, 39 rejected)
     Vane: not corrected. That takes 2:00 on each tack.
@@ -646,6 +659,9 @@ test "three quick tacks aren't charged as one" with scenarios {
     00:02:48  0:10  rejected: unsteady
     00:02:58  0:10  rejected: settling
     00:03:08  0:46  starboard leg        10.0 kn 020°    46°  3.80 kn      94.7%   5 m  [----------] worst 94.7% at 00:03:08
+
+    In [brackets], each mark is a tenth of a leg, from its start to its end:
+      . 97% of target or more   - 90% or more   # less   ? no target
 
     == Setups, best first ==
     Setup  Of target   Port  Starboard  Scored  No target  Rejected  Tacks  Each cost
@@ -672,7 +688,8 @@ test "a tack that stalls with the wind crossing the bow is one tack" with scenar
     166,3.8,65,0,-33.04,12.97,bench
     """)
 
-  expect_report("stall.csv", log, """
+  command = "report stall.csv --targets targets.csv --mast 6"
+  expect_printed(command, [("stall.csv", log)], """
     == stall.csv ==
     Samples: 84 (49 in legs, 30 in turns, 5 rejected)
     Vane: not corrected. That takes 2:00 on each tack.
@@ -684,6 +701,9 @@ test "a tack that stalls with the wind crossing the bow is one tack" with scenar
     00:00:10  0:48  starboard leg       10.0 kn 020°    45°  3.80 kn      95.2%   5 m  [---------.] worst 95.0% at 00:00:10
     00:00:58  1:00  tack                                                         64 m  3.8 kn down to 1.2, cost 32.8 s
     00:01:58  0:48  port leg            10.0 kn 020°    45°  3.80 kn      95.0%   5 m  [----------] worst 95.0% at 00:01:58
+
+    In [brackets], each mark is a tenth of a leg, from its start to its end:
+      . 97% of target or more   - 90% or more   # less   ? no target
 
     == Setups, best first ==
     Setup  Of target   Port  Starboard  Scored  No target  Rejected  Tacks  Each cost
@@ -714,7 +734,8 @@ test "a capital letter in a setup's name doesn't change the ranking" with scenar
     364,3.9,335,0,36.80,13.05,sling
     """)
 
-  expect_report("case.csv", log, """
+  command = "report case.csv --targets targets.csv --mast 6"
+  expect_printed(command, [("case.csv", log)], """
     == case.csv ==
     Samples: 183 (155 in legs, 18 in turns, 10 rejected)
     Vane: corrected. It read 4.0° to starboard, if the sailor pointed alike on both tacks.
@@ -733,6 +754,9 @@ test "a capital letter in a setup's name doesn't change the ranking" with scenar
     Start     Time  Stretch                     Wind  Angle    Speed  Of target  Lost  Where
     00:05:26  0:10  rejected: settling
     00:05:36  0:28  starboard leg       10.0 kn 020°    45°  3.90 kn      97.5%   1 m  [..........]
+
+    In [brackets], each mark is a tenth of a leg, from its start to its end:
+      . 97% of target or more   - 90% or more   # less   ? no target
 
     == Setups, best first ==
     Setup  Of target   Port  Starboard  Scored  No target  Rejected  Tacks  Each cost
@@ -811,15 +835,6 @@ test "only the report takes --made-good" with scenarios {
   })
 }
 
-// `expected` is the whole report.
-fn expect_made_good(table_text: Str, logs: [(Str, Text)], expected: Str) {
-  with_tool(() => {
-    write_file("polar", table_text)
-    for (name, log) in logs { write_file("{name}", log) }
-    expect report_on("{logs.map(((name, _)) => name).join(" ")} --made-good") == expected
-  })
-}
-
 test "a setup that points high outranks a faster one that makes less ground" with scenarios {
   low = filled_in(1, """
     0,4.11,322,0,42.03,12.67,joystick
@@ -845,8 +860,8 @@ test "a setup that points high outranks a faster one that makes less ground" wit
     125,3.61,63,0,-31.98,12.88,tiller
     """)
 
-  logs = [("low.csv", low), ("high.csv", high)]
-  expect_made_good(dinghy_table, logs, """
+  command = "report low.csv high.csv --targets targets.csv --mast 6 --made-good"
+  expect_printed(command, [("low.csv", low), ("high.csv", high)], """
     == low.csv ==
     Samples: 126 (95 in legs, 21 in turns, 10 rejected)
     Vane: not corrected. That takes 2:00 on each tack.
@@ -906,8 +921,8 @@ test "running deep outranks a faster reach downwind, and gybes are counted" with
     249,3.6,186,0,-158.38,6.56,bench
     """)
 
-  logs = [("runs.csv", runs)]
-  expect_made_good(dinghy_table, logs, """
+  command = "report runs.csv --targets targets.csv --mast 6 --made-good"
+  expect_printed(command, [("runs.csv", runs)], """
     == runs.csv ==
     Samples: 250 (186 in legs, 35 in turns, 29 rejected)
     Vane: not corrected. That takes 2:00 on each tack.
@@ -981,8 +996,8 @@ test "a course is ranked upwind and downwind apart, with its reaches left out" w
     373,4.11,83,0,-45.85,12.42,sling
     """)
 
-  logs = [("course.csv", lap)]
-  expect_made_good(dinghy_table, logs, """
+  command = "report course.csv --targets targets.csv --mast 6 --made-good"
+  expect_printed(command, [("course.csv", lap)], """
     == course.csv ==
     Samples: 374 (270 in legs, 84 in turns, 20 rejected)
     Vane: not corrected. That takes 2:00 on each tack.
@@ -1059,8 +1074,8 @@ test "pinching past the table's closest angle is a loss by angle" with scenarios
     """)
 
   table_text = "angle/wind,6,16\n30,2.7,3.7\n70,5.0,6.0\n180,3.1,4.6\n"
-  logs = [("pinch.csv", pinch)]
-  expect_made_good(table_text, logs, """
+  command = "report pinch.csv --targets targets.csv --mast 6 --made-good"
+  expect_printed(command, [("pinch.csv", pinch), ("targets.csv", table_text)], """
     == pinch.csv ==
     Samples: 120 (110 in legs, 0 in turns, 10 rejected)
     Vane: not corrected. That takes 2:00 on each tack.
@@ -1117,7 +1132,8 @@ test "ground made good is compared across winds, and a gale beyond the table com
     """)
 
   logs = [("light.csv", light), ("fresh.csv", fresh), ("gale.csv", gale)]
-  expect_made_good(dinghy_table, logs, """
+  command = "report light.csv fresh.csv gale.csv --targets targets.csv --mast 6 --made-good"
+  expect_printed(command, logs, """
     == light.csv ==
     Samples: 216 (193 in legs, 18 in turns, 5 rejected)
     Vane: corrected. It read 6.0° to starboard, if the sailor pointed alike on both tacks.
@@ -1190,8 +1206,8 @@ test "a table that lacks the best angles flatters a beat, and doesn't score a ru
     """)
 
   table_text = "angle/wind,6,16\n30,,3.6\n40,3.4,4.4\n52,3.8,4.8\n110,4.2,5.2\n"
-  logs = [("blanks.csv", blanks)]
-  expect_made_good(table_text, logs, """
+  command = "report blanks.csv --targets targets.csv --mast 6 --made-good"
+  expect_printed(command, [("blanks.csv", blanks), ("targets.csv", table_text)], """
     == blanks.csv ==
     Samples: 126 (95 in legs, 21 in turns, 10 rejected)
     Vane: not corrected. That takes 2:00 on each tack.
@@ -1238,8 +1254,8 @@ test "reaching alone leaves nothing to compare" with scenarios {
     127,4.4,108,0,-64.58,11.06,sling
     """)
 
-  logs = [("reach.csv", reach)]
-  expect_made_good(dinghy_table, logs, """
+  command = "report reach.csv --targets targets.csv --mast 6 --made-good"
+  expect_printed(command, [("reach.csv", reach)], """
     == reach.csv ==
     Samples: 128 (95 in legs, 23 in turns, 10 rejected)
     Vane: not corrected. That takes 2:00 on each tack.
@@ -1345,15 +1361,6 @@ test "report and samples both give a log the measured figure, or both leave it a
       expect stretch_lines(report)[4..] == stretch_lines(report_on("log --vane 0"))[4..]
       expect sheet.stdout == run_command("samples log --mast 6 --vane 0").stdout
     }
-  })
-}
-
-// `expected` is all that the command prints.
-fn expect_printed(command: Str, logs: [(Str, Text)], expected: Str) {
-  with_tool(() => {
-    write_file("targets.csv", dinghy_table)
-    for (name, log) in logs { write_file("{name}", log) }
-    expect run_command(command) == CommandResult { stdout: expected }
   })
 }
 
@@ -1750,13 +1757,7 @@ fn each_second(readings: [Str]) -> Text {
   text
 }
 
-fn expect_light_wind_report(log: Str, expected: Str) {
-  with_tool(() => {
-    write_file("polar", "angle/wind,4,16\n30,2.2,3.4\n45,3,4.2\n90,3.6,4.8\n180,2.5,4.4\n")
-    write_file("roll.csv", log)
-    expect report_on("roll.csv") == expected
-  })
-}
+const light_wind_table = "angle/wind,4,16\n30,2.2,3.4\n45,3,4.2\n90,3.6,4.8\n180,2.5,4.4\n"
 
 test "rolling on port isn't taken for an uneven sailor" with scenarios {
   (starboard, port) = ("3.1,330,0,37.45,8.34,bench", "3.1,70,0,-29.45,8.34,bench")
@@ -1769,7 +1770,9 @@ test "rolling on port isn't taken for an uneven sailor" with scenarios {
     """)
 
   lap = cycled(60, starboard) + cycled(4, port) + [leaning] + rolling + [leaning] + cycled(3, port)
-  expect_light_wind_report(each_second(lap.repeat(4)), """
+  log = each_second(lap.repeat(4))
+  command = "report roll.csv --targets targets.csv --mast 6"
+  expect_printed(command, [("roll.csv", log), ("targets.csv", light_wind_table)], """
     == roll.csv ==
     Samples: 480 (330 in legs, 140 in turns, 10 rejected)
     Vane: corrected. It read 4.0° to starboard, if the sailor pointed alike on both tacks.
@@ -1818,7 +1821,9 @@ test "rolling on port doesn't move the estimate from three tacks" with scenarios
     """)
 
   lap = cycled(92, starboard) + cycled(4, port) + [leaning] + rolling + [leaning] + cycled(3, port)
-  expect_light_wind_report(each_second(lap.repeat(2)), """
+  log = each_second(lap.repeat(2))
+  command = "report roll.csv --targets targets.csv --mast 6"
+  expect_printed(command, [("roll.csv", log), ("targets.csv", light_wind_table)], """
     == roll.csv ==
     Samples: 368 (298 in legs, 60 in turns, 10 rejected)
     Vane: corrected. It read 3.0° to port, if the sailor pointed alike on both tacks.
