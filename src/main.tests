@@ -31,6 +31,29 @@ fn expect_printed(command: Str, files: [(Str, Text)], expected: Str) {
   })
 }
 
+// A log with a sample every `step` seconds, which repeats each line's readings until the next time
+// that's given. A line with no time takes turns with those above it. The last line is the last
+// sample, unless the whole lap is sailed again.
+fn filled_in(step: Int, changes: Str, laps: Size = 1) -> Text {
+  var samples = List<Text>(), in_turn = List<Text>()
+  for line in changes.lines() {
+    (time, some(readings)) = line.cut(',') else panic("a line has a time and readings")
+    if time.to_int() is some(until) {
+      for turn in 0..until.ceil_div(step) - samples.size {
+        samples.push(in_turn[turn % in_turn.size])
+      }
+
+      in_turn.clear()
+    }
+
+    in_turn.push(readings)
+  }
+
+  var text = "{header},setup\n"
+  for at, readings in (samples + in_turn).repeat(laps) { text.add("{at * step},{readings}\n") }
+  text
+}
+
 test "samples prints the wind, and warns of skipped lines" with scenarios {
   with_tool(() => {
     write_file("log", "\u{feff}{header}\r\n0.5,3,270,0,53.13,5\r\n1,3\r\n2,3")
@@ -306,22 +329,6 @@ test "a heading keeps the spelling that it began with, even across a gap" with s
     expect report_on("log").lines().filter(line => line.starts_with("Setup: "))
       == ["Setup: Bench", "Setup: sling", "Setup: bEnch"]
   })
-}
-
-// A log with a sample every `step` seconds, which repeats each line's readings until the next line.
-fn filled_in(step: Int, changes: Str) -> Text {
-  var text = "{header},setup\n", time = 0, readings = ""
-  for line in changes.lines() {
-    (start, some(next)) = line.cut(',') else panic("a line has a time and readings")
-    while start.to_int() is some(until) and time < until {
-      text.add("{time},{readings}\n")
-      time += step
-    }
-
-    readings = next
-  }
-
-  text + "{time},{readings}\n"
 }
 
 test "a weak side doesn't hide what a tack cost" with scenarios {
@@ -1745,32 +1752,23 @@ test "a wrong --vane stops a log that could be used" with scenarios {
   })
 }
 
-// Goes round and round the lines of readings, one a second.
-fn cycled(seconds: Size, readings: Str) -> List<Str> {
-  lines = readings.lines()
-  List.filled_by(seconds, second => lines[second % lines.size])
-}
-
-fn each_second(readings: [Str]) -> Text {
-  var text = "{header},setup\n"
-  for second, line in readings { text.add("{second},{line}\n") }
-  text
-}
-
 const light_wind_table = "angle/wind,4,16\n30,2.2,3.4\n45,3,4.2\n90,3.6,4.8\n180,2.5,4.4\n"
 
 test "rolling on port isn't taken for an uneven sailor" with scenarios {
-  (starboard, port) = ("3.1,330,0,37.45,8.34,bench", "3.1,70,0,-29.45,8.34,bench")
-  leaning = "3.1,70,0,-20.51,7.65,bench"
-  rolling = cycled(51, """
-    3.1,70,14,-28.66,8.26,bench
-    3.1,70,0,-42.95,10.19,bench
-    3.1,70,-14,-28.66,8.26,bench
-    3.1,70,0,-10.09,7.17,bench
-    """)
+  lap = """
+    0,3.1,330,0,37.45,8.34,bench
+    60,3.1,70,0,-29.45,8.34,bench
+    64,3.1,70,0,-20.51,7.65,bench
+    65,3.1,70,14,-28.66,8.26,bench
+    ,3.1,70,0,-42.95,10.19,bench
+    ,3.1,70,-14,-28.66,8.26,bench
+    ,3.1,70,0,-10.09,7.17,bench
+    116,3.1,70,0,-20.51,7.65,bench
+    117,3.1,70,0,-29.45,8.34,bench
+    119,3.1,70,0,-29.45,8.34,bench
+    """
 
-  lap = cycled(60, starboard) + cycled(4, port) + [leaning] + rolling + [leaning] + cycled(3, port)
-  log = each_second(lap.repeat(4))
+  log = filled_in(1, lap, laps: 4)
   command = "report roll.csv --targets targets.csv --mast 6"
   expect_printed(command, [("roll.csv", log), ("targets.csv", light_wind_table)], """
     == roll.csv ==
@@ -1811,17 +1809,20 @@ test "rolling on port isn't taken for an uneven sailor" with scenarios {
 }
 
 test "rolling on port doesn't move the estimate from three tacks" with scenarios {
-  (starboard, port) = ("3.11,330,0,30.41,8.35,bench", "3.11,70,0,-36.41,8.35,bench")
-  leaning = "3.11,70,0,-27.48,7.65,bench"
-  rolling = cycled(83, """
-    3.11,70,14,-35.63,8.27,bench
-    3.11,70,0,-49.90,10.20,bench
-    3.11,70,-14,-35.63,8.27,bench
-    3.11,70,0,-17.07,7.18,bench
-    """)
+  lap = """
+    0,3.11,330,0,30.41,8.35,bench
+    92,3.11,70,0,-36.41,8.35,bench
+    96,3.11,70,0,-27.48,7.65,bench
+    97,3.11,70,14,-35.63,8.27,bench
+    ,3.11,70,0,-49.90,10.20,bench
+    ,3.11,70,-14,-35.63,8.27,bench
+    ,3.11,70,0,-17.07,7.18,bench
+    180,3.11,70,0,-27.48,7.65,bench
+    181,3.11,70,0,-36.41,8.35,bench
+    183,3.11,70,0,-36.41,8.35,bench
+    """
 
-  lap = cycled(92, starboard) + cycled(4, port) + [leaning] + rolling + [leaning] + cycled(3, port)
-  log = each_second(lap.repeat(2))
+  log = filled_in(1, lap, laps: 2)
   command = "report roll.csv --targets targets.csv --mast 6"
   expect_printed(command, [("roll.csv", log), ("targets.csv", light_wind_table)], """
     == roll.csv ==
@@ -1854,16 +1855,17 @@ test "rolling on port doesn't move the estimate from three tacks" with scenarios
 }
 
 test "a steady tiller outranks a joystick that weaves and makes less ground" with scenarios {
-  weaving = cycled(90, """
-    4,334,0,33.31,13.10,joystick
-    4,321,0,43.13,12.54,joystick
-    4,321,0,43.13,12.54,joystick
-    4,334,0,33.31,13.10,joystick
-    4,347,0,23.73,13.53,joystick
-    4,347,0,23.73,13.53,joystick
+  log = filled_in(1, """
+    0,4,334,0,33.31,13.10,joystick
+    ,4,321,0,43.13,12.54,joystick
+    ,4,321,0,43.13,12.54,joystick
+    ,4,334,0,33.31,13.10,joystick
+    ,4,347,0,23.73,13.53,joystick
+    ,4,347,0,23.73,13.53,joystick
+    90,3.97,334,0,33.38,13.07,tiller
+    179,3.97,334,0,33.38,13.07,tiller
     """)
 
-  log = each_second(weaving + cycled(90, "3.97,334,0,33.38,13.07,tiller"))
   command = "report weave.csv --targets targets.csv --mast 6 --made-good --vane 0"
   expect_printed(command, [("weave.csv", log)], """
     == weave.csv ==
