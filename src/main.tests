@@ -31,8 +31,8 @@ pub fn expect_printed(command: Str, files: [(Str, Text)], expected: Str) {
 }
 
 // A log with a sample every `step` seconds, which repeats each line's readings until the next time
-// that's given. A line with no time takes turns with those above it. The last line is the last
-// sample, unless the whole lap is sailed again.
+// that's given. A line with no time takes turns with those above it, and nothing is logged in a
+// "gap". The last line is the last sample, unless the whole lap is sailed again.
 pub fn filled_in(step: Int, changes: Str, laps: Size = 1) -> Text {
   var samples = List<Text>(), in_turn = List<Text>()
   for line in changes.lines() {
@@ -48,8 +48,12 @@ pub fn filled_in(step: Int, changes: Str, laps: Size = 1) -> Text {
     in_turn.push(readings)
   }
 
-  var text = "{header},setup\n"
-  for at, readings in (samples + in_turn).repeat(laps) { text.add("{at * step},{readings}\n") }
+  has_setup = samples[0].count(",") == header.count(",")
+  var text = if has_setup { "{header},setup\n" } else { "{header}\n" }
+  for at, readings in (samples + in_turn).repeat(laps) {
+    if readings != "gap" { text.add("{at * step},{readings}\n") }
+  }
+
   text
 }
 
@@ -103,6 +107,17 @@ test "bad targets stop the report" with scenarios {
   })
 }
 
+test "targets whose angles don't rise stop a report of ground made good" with scenarios {
+  day = filled_in(2, "0,3.8,333,0,34.55,12.89,bench\n8,3.8,333,0,34.55,12.89,bench")
+  with_tool(() => {
+    write_file("day.csv", day)
+    write_file("targets.csv", "angle/wind,6,16\n45,3.6,4.6\n30,2.6,3.6\n")
+    refused = run_command("report day.csv --targets targets.csv --mast 6 --made-good")
+    expect refused.exit_code == 1 and refused.stdout == ""
+    expect refused.stderr.contains("targets.csv: line 3")
+  })
+}
+
 test "logs that are read side by side are reported in order" with scenarios {
   with_tool(() => {
     names = ["e", "d", "c", "b", "a"]
@@ -132,6 +147,18 @@ test "a log that's named twice is refused" with scenarios {
     write_file("log", header)
     expect run_command("report log log --targets polar --mast 6")
       == CommandResult { exit_code: 2, stderr: "truewind: log: it's the same file as log\n" }
+  })
+}
+
+test "a log that's named again by another path is refused" with scenarios {
+  day = filled_in(2, "0,3.8,333,0,34.55,12.89,bench\n8,3.8,333,0,34.55,12.89,bench")
+  with_tool(() => {
+    write_file("day.csv", day)
+    write_file("targets.csv", dinghy_table)
+    expect run_command("report day.csv ./day.csv --targets targets.csv --mast 6") == CommandResult {
+      exit_code: 2,
+      stderr: "truewind: ./day.csv: it's the same file as day.csv\n",
+    }
   })
 }
 

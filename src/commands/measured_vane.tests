@@ -266,6 +266,34 @@ test "a log with too little sailing for a measured figure is left as it was, and
   })
 }
 
+test "samples warns that a short log didn't get the measured figure" with scenarios {
+  log = filled_in(4, """
+    0,3.8,333,0,39.55,12.89,bench
+    36,3.8,333,0,39.55,12.89,bench
+    """)
+
+  with_tool(() => {
+    write_file("short.csv", log)
+    expect run_command("samples short.csv --mast 6 --vane 5") == CommandResult {
+      stdout: """
+        time,true_speed,true_angle,true_direction,stretch,kind
+        0.000,10.25,53.20,26.20,1,rejected: settling
+        4.000,10.25,53.20,26.20,1,rejected: settling
+        8.000,10.25,53.20,26.20,1,rejected: settling
+        12.000,10.25,53.20,26.20,2,starboard leg
+        16.000,10.25,53.20,26.20,2,starboard leg
+        20.000,10.25,53.20,26.20,2,starboard leg
+        24.000,10.25,53.20,26.20,2,starboard leg
+        28.000,10.25,53.20,26.20,2,starboard leg
+        32.000,10.25,53.20,26.20,2,starboard leg
+        36.000,10.25,53.20,26.20,2,starboard leg
+
+        """,
+      stderr: "truewind: --vane wasn't used, since a tack has too little steady sailing.\n",
+    }
+  })
+}
+
 test "report and samples both give a log the measured figure, or both leave it alone" (seed: u32)
     with scenarios {
   var rng = random.new(seed)

@@ -144,6 +144,54 @@ test "a tack that gains ground is shown with its negative cost" with scenarios {
   })
 }
 
+test "a tack can gain on its weak side, and a course change has no cost" with scenarios {
+  log = filled_in(2, """
+    0,3,333,0,36.68,12.24,bench
+    60,4.4,356.5,0,16.37,14.14,bench
+    62,4.4,20,0,0.00,14.40,bench
+    64,4.4,43.5,0,-16.37,14.14,bench
+    66,4.4,67,0,-33.10,13.39,bench
+    68,3.9,67,0,-34.30,12.98,bench
+    128,4.2,78.2,0,-41.95,12.72,bench
+    130,4.2,89.5,0,-50.57,12.13,bench
+    132,4.2,100.8,0,-59.53,11.45,bench
+    134,4.2,112,0,-68.93,10.71,bench
+    136,4.4,112,0,-67.93,10.78,bench
+    194,4.4,112,0,-67.93,10.78,bench
+    """)
+
+  command = "report gain.csv --targets targets.csv --mast 6"
+  expect_printed(command, [("gain.csv", log)], """
+    == gain.csv ==
+    Samples: 98 (75 in legs, 18 in turns, 5 rejected)
+    Vane: not corrected. That takes 2:00 on each tack.
+          1 close-hauled tack, with steady legs of 0:50 on port and 0:48 on starboard.
+
+    Setup: bench
+    Start     Time  Stretch                     Wind  Angle    Speed  Of target  Lost  Where
+    00:00:00  0:10  rejected: settling
+    00:00:10  0:48  starboard leg       10.0 kn 020°    47°  3.00 kn      74.7%  25 m  [##########] worst 74.5% at 00:00:10
+    00:00:58  0:20  tack                                                         -6 m  3.0 kn down to 3.0, cost -3.2 s
+    00:01:18  0:50  port leg            10.0 kn 020°    47°  3.90 kn      96.7%   3 m  [----------] worst 96.3% at 00:01:58
+    00:02:08  0:16  course change
+    00:02:24  0:50  port leg            10.0 kn 020°    92°  4.40 kn      96.1%   5 m  [----------] worst 96.1% at 00:02:24
+
+    In [brackets], each mark is a tenth of a leg, from its start to its end:
+      . 97% of target or more   - 90% or more   # less   ? no target
+
+    == Setups, best first ==
+    Setup  Of target   Port  Starboard  Scored  No target  Rejected  Tacks  Each cost
+    bench      89.7%  96.4%      74.7%    2:28       0:00      0:10      1     -3.2 s
+
+    Like for like                 bench
+    upwind, 8 to 14 kn    85.9% in 1:38
+    reaching, 8 to 14 kn  96.1% in 0:50
+
+    Careful: these scores include logs whose vane wasn't corrected: gain.csv
+
+    """)
+}
+
 test "the report ends by comparing the setups" with scenarios {
   var windy = Boat { setup: "bench", wind_speed: 12.5, speed: 4.5 }
   var light = Boat { setup: "bucket", wind_speed: 7.5, speed: 2.85 }
@@ -167,4 +215,35 @@ test "the report ends by comparing the setups" with scenarios {
 
       """)
   })
+}
+
+test "a gale beyond the table isn't scored, and a log with no setup goes by its path"
+    with scenarios {
+  log = filled_in(2, """
+    0,5,333,0,38.81,25.67
+    58,5,333,0,38.81,25.67
+    """)
+
+  command = "report gale.csv --targets targets.csv --mast 6"
+  expect_printed(command, [("gale.csv", log)], """
+    == gale.csv ==
+    Samples: 30 (25 in legs, 0 in turns, 5 rejected)
+    Vane: not corrected. That takes 2:00 on each tack.
+          0 close-hauled tacks, with steady legs of 0:00 on port and 0:00 on starboard.
+
+    Setup: gale.csv
+    Start     Time  Stretch                     Wind  Angle    Speed  Of target  Lost  Where
+    00:00:00  0:10  rejected: settling
+    00:00:10  0:48  starboard leg       22.0 kn 020°    47°  5.00 kn          -     -  [??????????] (0:48 had no target)
+
+    In [brackets], each mark is a tenth of a leg, from its start to its end:
+      . 97% of target or more   - 90% or more   # less   ? no target
+
+    == Setups, best first ==
+    Setup     Of target  Port  Starboard  Scored  No target  Rejected  Tacks  Each cost
+    gale.csv          -     -          -    0:00       0:48      0:10      0          -
+
+    There's nothing to compare: no steady sailing was in a wind that has a target.
+
+    """)
 }

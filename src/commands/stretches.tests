@@ -21,6 +21,62 @@ test "the sheet has each sample once, and the report counts the same ones" (seed
   })
 }
 
+test "what isn't sailing is listed with its reason" with scenarios {
+  log = filled_in(2, """
+    0,3.8,333,0,34.55,12.89,bench
+    50,3.8,333,0,34.55,12.89,
+    62,3.8,333,0,34.55,12.89,bench
+    102,gap
+    200,3.8,333,-46,34.55,12.89,bench
+    210,gap
+    300,1,333,0,28.47,2.30,bench
+    310,gap
+    400,2,8,0,10.01,11.96,bench
+    410,gap
+    500,0.4,333,0,45.37,10.28,bench
+    508,0.4,333,0,45.37,10.28,bench
+    """)
+
+  command = "report reasons.csv --targets targets.csv --mast 6"
+  expect_printed(command, [("reasons.csv", log)], """
+    == reasons.csv ==
+    Samples: 71 (35 in legs, 0 in turns, 36 rejected)
+    Vane: not corrected. That takes 2:00 on each tack.
+          0 close-hauled tacks, with steady legs of 0:00 on port and 0:00 on starboard.
+
+    Setup: bench
+    Start     Time  Stretch                     Wind  Angle    Speed  Of target  Lost  Where
+    00:00:00  0:10  rejected: settling
+    00:00:10  0:40  starboard leg       10.0 kn 020°    47°  3.80 kn      94.4%   5 m  [----------] worst 94.4% at 00:00:10
+
+    Setup: (none)
+    Start     Time  Stretch                   Wind  Angle  Speed  Of target  Lost  Where
+    00:00:50  0:12  rejected: no setup named
+
+    Setup: bench
+    Start     Time  Stretch                         Wind  Angle    Speed  Of target  Lost  Where
+    00:01:02  0:10  rejected: settling
+    00:01:12  0:28  starboard leg           10.0 kn 020°    47°  3.80 kn      94.4%   3 m  [----------] worst 94.4% at 00:01:12
+    00:03:20  0:08  rejected: knocked down
+    00:05:00  0:08  rejected: calm
+    00:06:40  0:08  rejected: head to wind
+    00:08:20  0:08  rejected: stopped
+
+    In [brackets], each mark is a tenth of a leg, from its start to its end:
+      . 97% of target or more   - 90% or more   # less   ? no target
+
+    == Setups, best first ==
+    Setup  Of target  Port  Starboard  Scored  No target  Rejected  Tacks  Each cost
+    bench      94.4%     -      94.4%    1:08       0:00      0:52      0          -
+
+    Like for like               bench
+    upwind, 8 to 14 kn  94.4% in 1:08
+
+    Careful: these scores include logs whose vane wasn't corrected: reasons.csv
+
+    """)
+}
+
 test "a gentle bear-away is a beat, a course change and a run" with scenarios {
   log = filled_in(2, """
     0,3.7,335,0,33.28,12.88,bench
