@@ -5,24 +5,24 @@ fn best(table_text: Str, course: Course, wind_speed: F64) -> Best? {
   Bests(targets.parse(table_text)).at(course, wind_speed)
 }
 
-fn is_near(found: Best?, angle: F64, knots: F64) -> Bool {
+fn peaks_at(found: Best?, angle: F64, knots: F64) -> Bool {
   found is some(known) and known.angle.is_near(angle, 0.01) and known.knots.is_near(knots, 0.001)
 }
 
 test "the best may be on a row, between rows, or wider than 60 degrees" {
   polar = "twa,6,16\n30,2.6,3.6\n45,3.6,4.6\n90,4.2,5.2\n180,3.1,4.6"
-  expect is_near(best(polar, :upwind, 6.0), 45.0, 2.546)
-  expect is_near(best(polar, :upwind, 10.0), 44.10, 2.829)
-  expect is_near(best(polar, :downwind, 10.0), 171.40, 3.743)
-  expect is_near(best("twa,6,16\n60,1,1\n70,5,5", :upwind, 10.0), 70.0, 1.710)
+  expect peaks_at(best(polar, :upwind, 6.0), 45.0, 2.546)
+  expect peaks_at(best(polar, :upwind, 10.0), 44.10, 2.829)
+  expect peaks_at(best(polar, :downwind, 10.0), 171.40, 3.743)
+  expect peaks_at(best("twa,6,16\n60,1,1\n70,5,5", :upwind, 10.0), 70.0, 1.710)
   expect best(polar, :reaching, 10.0) is none
 }
 
 test "of tied angles, the smaller is the best" {
   polar = "twa,6,16\n0,2,2\n30,,\n60,4,4\n120,4,4\n150,,\n180,2,2"
   wind_speed = each(6.0, 7.3, 16.0)
-  expect is_near(best(polar, :upwind, wind_speed), 0.0, 2.0)
-  expect is_near(best(polar, :downwind, wind_speed), 120.0, 2.0)
+  expect peaks_at(best(polar, :upwind, wind_speed), 0.0, 2.0)
+  expect peaks_at(best(polar, :downwind, wind_speed), 120.0, 2.0)
 }
 
 test "a wind has a best just if it has a target within 60 degrees of the mark" {

@@ -1,21 +1,18 @@
 import random
 import ./analysis { analyze }
-import ./log_file { LogFile }
 import ./outing
 import ./plain_analysis
-import ./simulator { Boat, mast_height }
+import ./simulator { Boat, flat_table, mast_height }
 import ./units { degrees_apart }
-
-// The target is 0.4 times the wind's speed, at any angle.
-const polar = "twa,5,15\n30,2,6\n180,2,6"
 
 fn whole_leg(boat: Boat) -> Leg {
   track = boat.track()
   var smoother = Smoother.new(analyze(track, mast_height).rig)
-  measure_leg(track, edit smoother, targets.parse(polar), Span { start: 0, end: track.size() })
+  measure_leg(track, edit smoother, targets.parse(flat_table), Span { start: 0, end: track.size() })
 }
 
-fn is_near(actual: F64?, expected: F64) -> Bool {
+// To within a hundredth.
+fn is_about(actual: F64?, expected: F64) -> Bool {
   actual is some(x) and (x - expected).abs() < 0.01
 }
 
@@ -24,8 +21,8 @@ test "equally good sailing scores the same in any wind" {
   var boat = Boat { wind_speed, speed: 0.36 * wind_speed, angle: each(45.0, -150.0) }
   boat.hold(60)
   leg = whole_leg(boat)
-  expect is_near(leg.score.percent(), 90.0) and is_near(leg.speed, boat.speed)
-  expect is_near(leg.wind_speed, wind_speed) and is_near(leg.wind_angle, boat.angle.abs())
+  expect is_about(leg.score.percent(), 90.0) and is_about(leg.speed, boat.speed)
+  expect is_about(leg.wind_speed, wind_speed) and is_about(leg.wind_angle, boat.angle.abs())
   expect degrees_apart(leg.wind_direction, 0.0) < 0.01
 }
 
@@ -36,10 +33,10 @@ test "a slow patch is found where it happened" {
   for at in start..start + 10 { boat.poses[at].speed = 3.0 }
 
   leg = whole_leg(boat)
-  expect is_near(leg.score.lost_meters(), 5.144)  // A knot for ten seconds.
+  expect is_about(leg.score.lost_meters(), 5.144)  // A knot for ten seconds.
   expect leg.worst is some(spell)
     and spell.time == start * 1000
-    and is_near(spell.score.percent(), 75.0)
+    and is_about(spell.score.percent(), 75.0)
   expect leg.parts.find_max_by(part => part.lost_meters()) == start / 10
 }
 
@@ -62,7 +59,7 @@ test "each part has a tenth of a leg's time, and they add up to it, on any logge
 test "a boat that beats its target has no worst spell" {
   var boat = Boat { speed: 4.4 }
   boat.hold(60)
-  expect is_near(whole_leg(boat).score.percent(), 110.0) and whole_leg(boat).worst is none
+  expect is_about(whole_leg(boat).score.percent(), 110.0) and whole_leg(boat).worst is none
 }
 
 test "wind beyond the table isn't scored" {
@@ -77,7 +74,7 @@ test "a spell of faster logging carries no more weight" {
   (boat.speed, boat.step_ms) = (2.0, 200)
   boat.hold(31)
   boat.poses.truncate(181)
-  expect is_near(whole_leg(boat).score.percent(), 75.0)
+  expect is_about(whole_leg(boat).score.percent(), 75.0)
 }
 
 test "a tack that's a quarter slower for eight seconds costs two" {
@@ -88,7 +85,7 @@ test "a tack that's a quarter slower for eight seconds costs two" {
   (before, after) = (Span { start: 0, end: 38 }, Span { start: 60, end: 68 })
   loss = measure_turn(boat.track(), before, Span { start: 38, end: 60 }, after)
   expect loss.entry_speed == 4.0 and loss.lowest_speed == 2.0
-  expect is_near(loss.lost_seconds, 2.0) and is_near(loss.lost_meters, 4.116)
+  expect is_about(loss.lost_seconds, 2.0) and is_about(loss.lost_meters, 4.116)
 }
 
 test "a turn is charged against both sides alike, and only their nearest 15 seconds" (seed: u32) {
@@ -113,15 +110,18 @@ test "a turn is charged against both sides alike, and only their nearest 15 seco
     }
   }
 
-  log = LogFile { track: boat.track(), skipped: Map() }
-  :turn(loss) = outing.review("log", log, mast_height, targets.parse(polar)).entries[2].measure
-    else panic("the speeds don't move the turn")
+  :turn(loss) = outing.review(
+    "log",
+    boat.log(),
+    mast_height,
+    targets.parse(flat_table),
+  ).entries[2].measure else panic("the speeds don't move the turn")
 
   // The boat falls behind one that held the middle speed, which takes this long to cover the gap.
   (middle, seconds) = ((going_in + coming_out) / 2.0, F64(end - start) / 1000.0)
-  expect is_near(loss.lost_meters, (middle - during) * knot * seconds)
-  expect is_near(loss.lost_seconds, loss.lost_meters / (middle * knot))
-  expect is_near(loss.entry_speed, going_in) and is_near(loss.lowest_speed, during)
+  expect is_about(loss.lost_meters, (middle - during) * knot * seconds)
+  expect is_about(loss.lost_seconds, loss.lost_meters / (middle * knot))
+  expect is_about(loss.entry_speed, going_in) and is_about(loss.lowest_speed, during)
 }
 
 fn plain_total(scores: [Score]) -> Score {
@@ -238,15 +238,15 @@ test "a loss is split between speed and angle, and it's all by angle where there
   leg = made_good_leg(boat, "twa,5,15\n40,4,4\n140,4,4")
   made = leg.made_good else panic("it was asked for")
   knots = 3.0 * angle.to_radians().cos().abs()
-  expect is_near(made.speed, knots) and is_near(made.lost_by_speed, by_speed)
-  expect is_near(leg.score.lost_meters(), (3.0642 - knots) * knot * 100.0)
-  expect is_near(made.best_angle, if angle.abs() < 90.0 { 40.0 } else { 140.0 })
+  expect is_about(made.speed, knots) and is_about(made.lost_by_speed, by_speed)
+  expect is_about(leg.score.lost_meters(), (3.0642 - knots) * knot * 100.0)
+  expect is_about(made.best_angle, if angle.abs() < 90.0 { 40.0 } else { 140.0 })
 }
 
 test "a reach isn't scored in ground made good" {
   var boat = Boat { angle: each(60.1, -90.0, 119.9) }
   boat.hold(60)
-  leg = made_good_leg(boat, polar)
+  leg = made_good_leg(boat, flat_table)
   expect leg.made_good?.course == :reaching and leg.score == Score {} and leg.worst is none
 }
 
@@ -290,8 +290,8 @@ test "every leg's ground made good is measured as it would be a sample at a time
     expect made.lost_by_speed.is_near(by_speed, 1e-6) and is_alike(leg.score, total)
     expect (made.best_angle is none) == (total.ms == 0)
     if total.ms > 0 {
-      expect is_near(made.best_angle, best_angles / F64(total.ms))
-      expect is_near(leg.scored_wind.speed, wind / F64(total.ms))
+      expect is_about(made.best_angle, best_angles / F64(total.ms))
+      expect is_about(leg.scored_wind.speed, wind / F64(total.ms))
     }
 
     for part, score in plain_parts(times, track.duration_ms(span), scores) {

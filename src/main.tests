@@ -1,17 +1,14 @@
 // These tests run the real main on a simulated machine. This file has the helpers for that, and the
 // tests of options and files that can't be used. Each other subject has a file in commands/.
 import server/scenarios { CommandResult, run_command, write_file }
-import ./simulator { Boat }
+import ./simulator { Boat, flat_table }
 
 pub const header = "time,speed,heading,lean,wind_angle,wind_speed"
-
-// The target is 0.4 times the wind's speed, at any angle.
-const polar_table = "twa,5,15\n30,2,6\n180,2,6\n"
 
 pub const dinghy_table = "angle/wind,6,16\n30,2.6,3.6\n45,3.6,4.6\n90,4.2,5.2\n180,3.1,4.6\n"
 
 pub fn with_tool(scene: fn()) {
-  scenarios.run(main, autostart: false, files: [("polar", polar_table)], scene)
+  scenarios.run(main, autostart: false, files: [("polar", flat_table)], scene)
 }
 
 pub fn report_on(logs: Str) -> Text {

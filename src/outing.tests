@@ -6,9 +6,9 @@ import ./units { knot }
 // No wind that these tests sail in has a target, which a turn doesn't need.
 const polar = "twa,90,100\n30,2,6\n180,2,6"
 
-fn made_good_entries(track: Track) -> List<Entry> {
-  (log, table) = (LogFile { track, skipped: Map() }, targets.parse(polar))
-  review("log", log, mast_height, table, Bests(table)).entries
+fn made_good_entries(boat: Boat) -> List<Entry> {
+  table = targets.parse(polar)
+  review("log", boat.log(), mast_height, table, Bests(table)).entries
 }
 
 test "only a tack between upwind legs or a gybe between downwind legs costs ground" {
@@ -26,7 +26,7 @@ test "only a tack between upwind legs or a gybe between downwind legs costs grou
   boat.hold(60)
   boat.turn_to(to)
   boat.hold(60)
-  turn = made_good_entries(boat.track())[2]
+  turn = made_good_entries(boat)[2]
   expect turn.kind.label() == kind and (turn.measure is :turn(_)) == has_cost
 }
 
@@ -40,16 +40,17 @@ test "a tack has no cost if the ground made good beside it doesn't average above
     (pose.speed, pose.wind_speed, pose.wind_from) = (3.0, 0.1, pose.heading + 180.0)
   }
 
-  entries = made_good_entries(boat.track())
+  entries = made_good_entries(boat)
   expect entries[2].kind == :turn(:tack) and entries[2].measure is :unmeasured
   expect entries[1].course() == :upwind and entries[3].course() == :upwind
 }
 
 test "every turn's ground made good is costed as it would be a sample at a time" (seed: u32) {
-  track = simulator.any_outing(seed).track()
+  boat = simulator.any_outing(seed)
+  track = boat.track()
   (found, log) = (analyze(track, mast_height), plain_analysis.columns(track))
   angles = plain_wind.solve(track, found.rig).angles
-  entries = made_good_entries(track)
+  entries = made_good_entries(boat)
   for at, stretch in found.stretches {
     if stretch.kind is not :turn(:tack | :gybe) { continue }
     (course, way) = if stretch.kind == :turn(:tack) {

@@ -1,8 +1,7 @@
 import ./bests { Bests }
-import ./log_file { LogFile }
 import ./setups { Season, Standings }
 import ./setups_report
-import ./simulator { Boat, mast_height }
+import ./simulator { Boat, flat_table, mast_height }
 import ./targets
 
 data Passage { turn: i8, seconds: u8, speed: u8, wind_speed: u8, clock_jump: i8? }
@@ -17,8 +16,8 @@ test "any outing gets a report that counts every sample" (passages: [Passage; 6]
     if passage.clock_jump is some(seconds) { boat.time += Int(seconds) * 1000 + 1 }
   }
 
-  log = LogFile { track: boat.track(), skipped: Map() }
-  polar = targets.parse("twa,5,15\n30,2,6\n180,2,6")
+  log = boat.log()
+  polar = targets.parse(flat_table)
   reviewed = outing.review("log", log, mast_height, polar)
   in_ground = outing.review("log", log, mast_height, polar, Bests(polar))
   var season = Season.new(), standings = Standings.new()

@@ -1,8 +1,7 @@
 import random
 import unicode
 import ./bests { Bests }
-import ./log_file { LogFile }
-import ./simulator { Boat, mast_height }
+import ./simulator { Boat, flat_table, mast_height }
 import ./targets
 import ./units { degrees_apart }
 
@@ -12,14 +11,14 @@ const polar = "twa,5,15\n30,1.7,5.1\n60,2.3,6.9"
 fn ranking(boats: [Boat], table_text: Str = polar) -> List<Setup> {
   var season = Season.new()
   for boat in boats {
-    log = LogFile { track: boat.track(), skipped: Map() }
-    season.add(outing.review("log", log, mast_height, targets.parse(table_text)))
+    season.add(outing.review("log", boat.log(), mast_height, targets.parse(table_text)))
   }
 
   season.ranking()
 }
 
-fn is_near(score: Score, percent: F64) -> Bool {
+// To within half a point.
+fn has_percent(score: Score, percent: F64) -> Bool {
   score.percent() is some(actual) and (actual - percent).abs() < 0.5
 }
 
@@ -37,8 +36,8 @@ test "the better setup wins, though the other had more wind and a crooked vane" 
   light.beat(legs: 3, seconds: 150)
 
   [first, second] = ranking([windy, light]) else panic("there are two setups")
-  expect first.name == "bucket" and is_near(first.score, 95.0)
-  expect second.name == "bench" and is_near(second.score, 85.0)
+  expect first.name == "bucket" and has_percent(first.score, 95.0)
+  expect second.name == "bench" and has_percent(second.score, 85.0)
   expect first.by_conditions.keys() == [Conditions { course: :upwind, strength: :light }]
   expect second.by_conditions.keys() == [Conditions { course: :upwind, strength: :medium }]
 }
@@ -54,8 +53,8 @@ test "a setup gets its own sailing, however its name is typed, and none of a pau
   boat.hold(61)
 
   [sling, bench] = ranking([boat]) else panic("there are two setups")
-  expect sling.name == "Sling" and is_near(sling.score, 100.0) and sling.score.ms == 149_000
-  expect is_near(bench.score, 80.0) and bench.score.ms == 50_000 and bench.rejected_ms == 10_000
+  expect sling.name == "Sling" and has_percent(sling.score, 100.0) and sling.score.ms == 149_000
+  expect has_percent(bench.score, 80.0) and bench.score.ms == 50_000 and bench.rejected_ms == 10_000
 }
 
 // The ways to write one letter, in either case and with any accent joined to it or apart.
@@ -125,7 +124,7 @@ test "a slow side shows on its own tack" {
   boat.hold(60)
 
   setup = ranking([boat])[0]
-  expect is_near(setup.by_tack[:starboard], 100.0) and is_near(setup.by_tack[:port], 90.0)
+  expect has_percent(setup.by_tack[:starboard], 100.0) and has_percent(setup.by_tack[:port], 90.0)
   expect setup.tack_count == 1
 }
 
@@ -202,8 +201,8 @@ test "a setup that's a little better wins, whichever had the windier day" (seed:
   rng.shuffle(edit days)
 
   [first, second] = ranking(days, curved_polar) else panic("there are two setups")
-  expect first.name == "better" and is_near(first.score, 100.0 * share + 1.0)
-  expect second.name == "worse" and is_near(second.score, 100.0 * share)
+  expect first.name == "better" and has_percent(first.score, 100.0 * share + 1.0)
+  expect second.name == "worse" and has_percent(second.score, 100.0 * share)
 }
 
 test "a fast run in a gale that's beyond the table leaves a setup's score as it was" (seed: u32) {
@@ -272,8 +271,7 @@ fn logged_ms(boat: Boat, seat: Seat) -> Int {
 // The totals leave out the time in turns.
 fn turning_ms(boats: [Boat], seat: Seat) -> Int {
   boats.sum(boat => {
-    log = LogFile { track: boat.track(), skipped: Map() }
-    outing.review("log", log, mast_height, targets.parse(polar)).entries
+    outing.review("log", boat.log(), mast_height, targets.parse(polar)).entries
       .filter(entry => entry.kind is :turn(_) and entry.setup.lower_ascii() == seat.key)
       .sum(entry => entry.ms)
   })
@@ -282,8 +280,7 @@ fn turning_ms(boats: [Boat], seat: Seat) -> Int {
 fn standings(boats: [Boat], table: targets.Targets) -> Standings {
   var totals = Standings.new()
   for boat in boats {
-    log = LogFile { track: boat.track(), skipped: Map() }
-    totals.add(outing.review("log", log, mast_height, table, Bests(table)))
+    totals.add(outing.review("log", boat.log(), mast_height, table, Bests(table)))
   }
 
   totals
@@ -388,7 +385,7 @@ test "in one wind, more ground ranks higher, however a setup weaves" (seed: u32)
   }
 
   rng.shuffle(edit boats)
-  expect names(standings(boats, targets.parse("twa,5,15\n30,2,6\n180,2,6")).ranking(course))
+  expect names(standings(boats, targets.parse(flat_table)).ranking(course))
     == ["first", "second", "third"]
 }
 

@@ -2,6 +2,7 @@
 // masthead through space, so it shares no formula with the code that recovers the wind.
 import math { pi, tau }
 import random
+import ./log_file { LogFile }
 import ./plain_wind { LogWind }
 import ./recorder { Recorder }
 import ./targets { Targets }
@@ -10,6 +11,9 @@ import ./wind { Rig, Wind }
 import ./window { Window }
 
 pub const mast_height = 6.0
+
+// From 5 to 15 knots, the target is 0.4 times the wind's speed, at any angle of 30° or more.
+pub const flat_table = "twa,5,15\n30,2,6\n180,2,6"
 
 // The boat and the real wind at one moment.
 pub data Pose {
@@ -102,6 +106,8 @@ pub fn Boat.track(self) -> Track {
 
   recorded.finish()
 }
+
+pub fn Boat.log(self) -> LogFile { LogFile { track: @track(), skipped: Map() } }
 
 pub fn Boat.log_text(self) -> Text {
   recorded = @track()
