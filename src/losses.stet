@@ -4,6 +4,7 @@ import ./bests { Bests }
 import ./course { Course }
 import ./excerpt { Excerpt }
 import ./fast_trig
+import ./leg_breeze { LegBreeze, breeze_along }
 import ./made_good { MadeGood }
 import ./rows
 import ./smoothing { Smoother }
@@ -11,7 +12,6 @@ import ./targets { Targets }
 import ./track { Span, TimeMs, Track }
 import ./units { knot }
 import ./wind { Rig, Wind }
-import ./window { window_size }
 
 const worst_spell_ms = 10_000
 const margin_meters = 0.001    // keeps rounding from choosing among equal spells
@@ -39,17 +39,22 @@ pub fn Score.percent_of_target(self, meters: F64) -> F64? {
 // The ten seconds of a leg in which most was lost.
 pub data Spell { time: TimeMs, score: Score }
 
+// The angle is from 0 to 180 on either tack.
 pub data MeanWind { speed: F64, angle: F64 }
 
-pub data Leg {
-  wind_speed: F64,
-  wind_angle: F64,      // from 0 to 180 on either tack
-  wind_direction: F64,  // within `direction_error`, and rounds to the right whole degree
-  speed: F64,
+// How a leg did against its targets.
+pub data Scorecard {
   score: Score,
-  scored_wind: MeanWind,       // of the samples that have a target, or of them all if none has
+  wind: MeanWind,              // of the samples that have a target, or of them all if none has
   parts: [Score; part_count],  // of equal length, from the start of the leg to its end
   worst: Spell?,               // none if the boat never fell behind its target
+}
+
+pub data Leg {
+  wind: MeanWind,
+  wind_direction: F64,  // within `direction_error`, and rounds to the right whole degree
+  speed: F64,
+  card: Scorecard,
   // With this, the scores are of ground made good, and a sample's target is its wind's best.
   made_good: MadeGood? = none,
 }
@@ -69,8 +74,8 @@ pub simd fn measure_leg(
   // Ground made good is measured just when it's asked for, on the course of the leg's own angle.
   claim (result.made_good is none) == (bests is none)
   claim if result.made_good is some(made) {
-    (made.course is :upwind) == (result.wind_angle < 60.0)
-      and (made.course is :reaching) == (60.0 <= result.wind_angle <= 120.0)
+    (made.course is :upwind) == (result.wind.angle < 60.0)
+      and (made.course is :reaching) == (60.0 <= result.wind.angle <= 120.0)
   }
 
   // Each sample is scored against the table's target for its own breeze, or else against the best
@@ -80,86 +85,72 @@ pub simd fn measure_leg(
       and given.size >= span.end - span.start
       and if bests is some(known) {
         last Course.at(_) returned leg_course
-          and every at, target in given { known.gives(leg_course, breeze.0[at], target) }
+          and every at, target in given { known.gives(leg_course, breeze.speeds[at], target) }
       } else {
-        every at, target in given { targets.gives(breeze.0[at], breeze.1[at], target) }
+        every at, target in given { targets.gives(breeze.speeds[at], breeze.angles[at], target) }
       }
   }
 
-  (winds, angles, directions) = breeze_along(track, edit smoother, span)
+  breeze = breeze_along(track, edit smoother, span)
   leg = Excerpt.new(track, span)
-  var speeds = leg.readings(:speed)
-  (wind_speed, wind_angle, speed) = leg.means(at => (winds[at], angles[at].abs(), F64(speeds[at])))
-  wind_direction = mean_direction(leg, leg.readings(:heading), angles).floor_mod(360.0)
-  var target_speeds = targets.speeds_along(winds, angles)
-  converted: MadeGood? = if bests is some(known) {
-    made_good.convert_leg(
-      leg,
-      Course.at(wind_angle),
-      known,
-      winds,
-      angles,
-      directions,
-      edit speeds,
-      edit target_speeds,
-    )
+  speeds = leg.readings(:speed)
+  (wind_speed, wind_angle, speed) =
+    leg.means(at => (breeze.speeds[at], breeze.angles[at].abs(), F64(speeds[at])))
+  wind = MeanWind { speed: wind_speed, angle: wind_angle }
+  wind_direction = mean_direction(leg, leg.readings(:heading), breeze.angles).floor_mod(360.0)
+  target_speeds = targets.speeds_along(breeze.speeds, breeze.angles)
+  if bests is some(known) {
+    course = Course.at(wind.angle)
+    made = made_good.speeds_along(leg, course, breeze, speeds)
+    best = made_good.bests_along(leg, course, known, breeze, speeds, target_speeds)
+    Leg {
+      wind,
+      wind_direction,
+      speed,
+      made_good: MadeGood {
+        course,
+        speed: leg.mean(at => made[at]),
+        best_angle: best.mean_angle,
+        lost_by_speed: best.lost_by_speed,
+      },
+      card: score_leg(track, leg, wind, breeze, made, take best.knots),
+    }
   } else {
-    none
+    card = score_leg(track, leg, wind, breeze, speeds, target_speeds)
+    Leg { wind, wind_direction, speed, card }
   }
+}
 
-  whole_wind = MeanWind { speed: wind_speed, angle: wind_angle }
-  scored_wind = if target_speeds.has(0.0) {
-    mean_scored_wind(leg, winds, angles, target_speeds) else whole_wind
+// Scores the knots that each sample made against those that it aimed for, where 0 means no target.
+inline fn score_leg(
+  track: Track,
+  leg: Excerpt,
+  whole_wind: MeanWind,
+  take breeze: LegBreeze,
+  made: [F32],
+  take aims: List<F64>,
+) -> Scorecard {
+  wind = if aims.has(0.0) {
+    mean_scored_wind(leg, breeze, aims) else whole_wind
   } else {
     whole_wind
   }
 
-  scores = score_samples(leg.steps, speeds, target_speeds, (winds, angles))
-  Leg {
-    wind_speed,
-    wind_angle,
-    wind_direction,
-    speed,
+  scores = score_samples(leg.steps, made, aims, (take breeze.speeds, take breeze.angles))
+  Scorecard {
     score: scores.total(Span { start: 0, end: leg.size }),
-    scored_wind,
+    wind,
     parts: split_by_time(leg, scores),
     worst: worst_spell(leg.times[..leg.size], scores.lost_meters).map(spell => Spell {
-      time: track.time_at(span.start + spell.start),
+      time: track.time_at(leg.span.start + spell.start),
       score: scores.total(spell),
     }),
-    made_good: converted,
   }
 }
 
-// Returns the breeze's speeds, angles and directions, with the last of each repeated to fill out a
-// row.
-fn breeze_along(
-  track: Track,
-  edit smoother: Smoother,
-  span: Span,
-) -> (List<F64>, List<F64>, List<F32>) {
-  padded = rows.row_count(span.end - span.start) * rows.lanes
-  var speeds = List<F64>(), angles = List<F64>(), directions = List<F32>()
-  speeds.reserve_exact(padded)
-  angles.reserve_exact(padded)
-  directions.reserve_exact(padded)
-  for start in span.start..span.end by window_size {
-    size = min(window_size, span.end - start)
-    smoother.advance(track, Span { start, end: start + size })
-    speeds.extend(smoother.breeze.speeds[..size])
-    angles.extend(smoother.breeze.angles[..size])
-    directions.extend(smoother.breeze.directions[..size])
-  }
-
-  speeds.grow_to(padded, speeds[speeds.size - 1])
-  angles.grow_to(padded, angles[angles.size - 1])
-  directions.grow_to(padded, directions[directions.size - 1])
-  (speeds, angles, directions)
-}
-
-fn mean_scored_wind(leg: Excerpt, winds: [F64], angles: [F64], targets: [F64]) -> MeanWind? {
+fn mean_scored_wind(leg: Excerpt, breeze: LegBreeze, targets: [F64]) -> MeanWind? {
   (speed, angle, share) = leg.means(at => if targets[at] > 0.0 {
-    (winds[at], angles[at].abs(), 1.0)
+    (breeze.speeds[at], breeze.angles[at].abs(), 1.0)
   } else {
     (0.0, 0.0, 0.0)
   })
@@ -209,8 +200,8 @@ simd fn score_samples(
   }
 
   var ms = take spare.0, meters = take spare.1, lost_meters = List.filled(steps.size, 0.0)
-  var target_meters = take targets
-  rows.fill(edit ms, steps.size, at => if target_meters[at] > 0.0 { steps[at] } else { 0.0 })
+  rows.fill(edit ms, steps.size, at => if targets[at] > 0.0 { steps[at] } else { 0.0 })
+  var target_meters = take targets  // The loop turns each target's knots into meters.
   for at in 0..steps.size {
     meters_per_knot = ms[at] * (knot / 1000.0)
     meters[at] = F64(speeds[at]) * meters_per_knot

@@ -21,8 +21,8 @@ test "equally good sailing scores the same in any wind" {
   var boat = Boat { wind_speed, speed: 0.36 * wind_speed, angle: each(45.0, -150.0) }
   boat.hold(60)
   leg = whole_leg(boat)
-  expect is_about(leg.score.percent(), 90.0) and is_about(leg.speed, boat.speed)
-  expect is_about(leg.wind_speed, wind_speed) and is_about(leg.wind_angle, boat.angle.abs())
+  expect is_about(leg.card.score.percent(), 90.0) and is_about(leg.speed, boat.speed)
+  expect is_about(leg.wind.speed, wind_speed) and is_about(leg.wind.angle, boat.angle.abs())
   expect degrees_apart(leg.wind_direction, 0.0) < 0.01
 }
 
@@ -33,11 +33,11 @@ test "a slow patch is found where it happened" {
   for at in start..start + 10 { boat.poses[at].speed = 3.0 }
 
   leg = whole_leg(boat)
-  expect is_about(leg.score.lost_meters(), 5.144)  // A knot for ten seconds.
-  expect leg.worst is some(spell)
+  expect is_about(leg.card.score.lost_meters(), 5.144)  // A knot for ten seconds.
+  expect leg.card.worst is some(spell)
     and spell.time == start * 1000
     and is_about(spell.score.percent(), 75.0)
-  expect leg.parts.find_max_by(part => part.lost_meters()) == start / 10
+  expect leg.card.parts.find_max_by(part => part.lost_meters()) == start / 10
 }
 
 test "each part has a tenth of a leg's time, and they add up to it, on any logger" (seed: u32) {
@@ -48,24 +48,25 @@ test "each part has a tenth of a leg's time, and they add up to it, on any logge
   }
 
   leg = whole_leg(boat)
-  expect leg.score.ms == boat.poses[boat.poses.size - 1].time
-  expect leg.parts.all(part => (10 * part.ms - leg.score.ms).abs() < 10)
+  expect leg.card.score.ms == boat.poses[boat.poses.size - 1].time
+  expect leg.card.parts.all(part => (10 * part.ms - leg.card.score.ms).abs() < 10)
 
-  sum = plain_total(leg.parts)
-  expect sum.ms == leg.score.ms and sum.meters.is_near(leg.score.meters, 1e-9)
-  expect sum.target_meters.is_near(leg.score.target_meters, 1e-9)
+  sum = plain_total(leg.card.parts)
+  expect sum.ms == leg.card.score.ms and sum.meters.is_near(leg.card.score.meters, 1e-9)
+  expect sum.target_meters.is_near(leg.card.score.target_meters, 1e-9)
 }
 
 test "a boat that beats its target has no worst spell" {
   var boat = Boat { speed: 4.4 }
   boat.hold(60)
-  expect is_about(whole_leg(boat).score.percent(), 110.0) and whole_leg(boat).worst is none
+  expect is_about(whole_leg(boat).card.score.percent(), 110.0)
+    and whole_leg(boat).card.worst is none
 }
 
 test "wind beyond the table isn't scored" {
   var boat = Boat { wind_speed: 20.0, speed: 7.0 }
   boat.hold(60)
-  expect whole_leg(boat).score == Score {} and whole_leg(boat).worst is none
+  expect whole_leg(boat).card.score == Score {} and whole_leg(boat).card.worst is none
 }
 
 test "a spell of faster logging carries no more weight" {
@@ -74,7 +75,7 @@ test "a spell of faster logging carries no more weight" {
   (boat.speed, boat.step_ms) = (2.0, 200)
   boat.hold(31)
   boat.poses.truncate(181)
-  expect is_about(whole_leg(boat).score.percent(), 75.0)
+  expect is_about(whole_leg(boat).card.score.percent(), 75.0)
 }
 
 test "a tack that's a quarter slower for eight seconds costs two" {
@@ -184,7 +185,7 @@ test "every leg is measured as it would be a sample at a time" (seed: u32) {
   var smoother = Smoother.new(found.rig)
   for stretch in found.stretches.filter(each => each.kind is :leg(_)) {
     (span, start) = (stretch.span, stretch.span.start)
-    (winds, angles, _) = breeze_along(track, edit smoother, span)
+    LegBreeze { speeds: winds, angles, .. } = breeze_along(track, edit smoother, span)
     times = List.filled_by(span.end - start, i => track.time_at(start + i))
     scores = List.filled_by(times.size, i => {
       target = patchy.speed(winds[i], angles[i])
@@ -198,20 +199,24 @@ test "every leg is measured as it would be a sample at a time" (seed: u32) {
     // Each sample weighs in the scored wind as it does in the score.
     var speed_error = 0.0, angle_error = 0.0
     for i, score in scores {
-      speed_error += (winds[i] - leg.scored_wind.speed) * F64(score.ms)
-      angle_error += (angles[i].abs() - leg.scored_wind.angle) * F64(score.ms)
+      speed_error += (winds[i] - leg.card.wind.speed) * F64(score.ms)
+      angle_error += (angles[i].abs() - leg.card.wind.angle) * F64(score.ms)
     }
 
-    expect max(speed_error.abs(), angle_error.abs()) <= 1e-9 * F64(leg.score.ms)
+    expect max(speed_error.abs(), angle_error.abs()) <= 1e-9 * F64(leg.card.score.ms)
     expect leg == Leg {
-      wind_speed: log.mean(span, at => winds[at - start]),
-      wind_angle: log.mean(span, at => angles[at - start].abs()),
+      wind: MeanWind {
+        speed: log.mean(span, at => winds[at - start]),
+        angle: log.mean(span, at => angles[at - start].abs()),
+      },
       wind_direction: leg.wind_direction,
       speed: log.mean(span, at => log.readings[at].speed),
-      score: plain_total(scores),
-      scored_wind: leg.scored_wind,
-      parts: plain_parts(times, track.duration_ms(span), scores),
-      worst: plain_worst(times, scores),
+      card: Scorecard {
+        score: plain_total(scores),
+        wind: leg.card.wind,
+        parts: plain_parts(times, track.duration_ms(span), scores),
+        worst: plain_worst(times, scores),
+      },
     }
   }
 }
@@ -239,7 +244,7 @@ test "a loss is split between speed and angle, and it's all by angle where there
   made = leg.made_good else panic("it was asked for")
   knots = 3.0 * angle.to_radians().cos().abs()
   expect is_about(made.speed, knots) and is_about(made.lost_by_speed, by_speed)
-  expect is_about(leg.score.lost_meters(), (3.0642 - knots) * knot * 100.0)
+  expect is_about(leg.card.score.lost_meters(), (3.0642 - knots) * knot * 100.0)
   expect is_about(made.best_angle, if angle.abs() < 90.0 { 40.0 } else { 140.0 })
 }
 
@@ -247,7 +252,9 @@ test "a reach isn't scored in ground made good" {
   var boat = Boat { angle: each(60.1, -90.0, 119.9) }
   boat.hold(60)
   leg = made_good_leg(boat, flat_table)
-  expect leg.made_good?.course == :reaching and leg.score == Score {} and leg.worst is none
+  expect leg.made_good?.course == :reaching
+    and leg.card.score == Score {}
+    and leg.card.worst is none
 }
 
 test "every leg's ground made good is measured as it would be a sample at a time" (seed: u32) {
@@ -258,7 +265,7 @@ test "every leg's ground made good is measured as it would be a sample at a time
   var smoother = Smoother.new(found.rig)
   for stretch in found.stretches.filter(each => each.kind is :leg(_)) {
     (span, start) = (stretch.span, stretch.span.start)
-    (winds, angles, directions) = breeze_along(track, edit smoother, span)
+    LegBreeze { speeds: winds, angles, directions } = breeze_along(track, edit smoother, span)
     leg = measure_leg(track, edit smoother, table, span, bests)
     made = leg.made_good else panic("it was asked for")
     angle = log.mean(span, at => angles[at - start].abs())
@@ -287,20 +294,20 @@ test "every leg's ground made good is measured as it would be a sample at a time
     total = plain_total(scores)
     times = log.times[start..span.end].map(time => TimeMs(time))
     expect made.speed.is_near(log.mean(span, at => knots[at - start]), 1e-6)
-    expect made.lost_by_speed.is_near(by_speed, 1e-6) and is_alike(leg.score, total)
+    expect made.lost_by_speed.is_near(by_speed, 1e-6) and is_alike(leg.card.score, total)
     expect (made.best_angle is none) == (total.ms == 0)
     if total.ms > 0 {
       expect is_about(made.best_angle, best_angles / F64(total.ms))
-      expect is_about(leg.scored_wind.speed, wind / F64(total.ms))
+      expect is_about(leg.card.wind.speed, wind / F64(total.ms))
     }
 
     for part, score in plain_parts(times, track.duration_ms(span), scores) {
-      expect is_alike(leg.parts[part], score)
+      expect is_alike(leg.card.parts[part], score)
     }
 
     // Spells that are within two millimeters may come out either way.
     (worst, plain) =
-      (leg.worst?.score else Score {}, plain_worst(times, scores)?.score else Score {})
+      (leg.card.worst?.score else Score {}, plain_worst(times, scores)?.score else Score {})
     expect worst.lost_meters().is_near(plain.lost_meters(), 0.002)
   }
 }

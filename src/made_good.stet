@@ -4,6 +4,7 @@ import ./bests { Bests }
 import ./course { Course }
 import ./excerpt { Excerpt }
 import ./fast_trig
+import ./leg_breeze { LegBreeze }
 import ./track { Span, Track }
 import ./units { knot, signed_angle }
 import ./wind { Rig, Wind }
@@ -26,46 +27,59 @@ inline fn share(course: Course, angle: F64) -> F64 {
   }
 }
 
-// Replaces each of a leg's speeds with what it makes good, and each target with its wind's best.
-// In both, a target of 0 means that there's none. The winds, angles and directions are averaged.
-pub simd fn convert_leg(
+// What each of a leg's samples makes good. It goes by the angle that was steered, since the
+// averaged one hides quick weaving.
+pub simd fn speeds_along(
+  leg: Excerpt,
+  course: Course,
+  breeze: LegBreeze,
+  speeds: [F32],
+) -> List<F32> {
+  require leg.steps.size == speeds.size == breeze.directions.size
+
+  headings = leg.readings(:heading)
+  var made = List.filled(speeds.size, F32(0))
+  for at, speed in speeds {
+    steered = signed_angle(F64(breeze.directions[at]) - F64(headings[at]))
+    made[at] = F32(F64(speed) * share(course, steered))
+  }
+
+  made
+}
+
+pub data LegBests {
+  knots: List<F64>,    // for each sample's wind, or 0 where that has no best
+  mean_angle: F64?,    // over the samples that have a best, or none if none has
+  lost_by_speed: F64,  // in meters, by sailing slower than the target for the angle
+}
+
+// The speeds and the targets are through the water, and a target of 0 means that there's none.
+pub simd fn bests_along(
   leg: Excerpt,
   course: Course,
   bests: Bests,
-  winds: [F64],
-  angles: [F64],
-  directions: [F32],
-  edit speeds: [F32],
-  edit targets: [F64],
-) -> MadeGood {
-  require leg.steps.size == speeds.size == targets.size == winds.size == angles.size
-  require directions.size == speeds.size
+  breeze: LegBreeze,
+  speeds: [F32],
+  targets: [F64],
+) -> LegBests {
+  require leg.steps.size == speeds.size == targets.size == breeze.speeds.size == breeze.angles.size
 
-  var scored_ms = 0.0, angle_ms = 0.0, lost_knot_ms = 0.0
+  var knots = List.filled(speeds.size, 0.0), scored_ms = 0.0, angle_ms = 0.0, lost_knot_ms = 0.0
   for at, step in leg.steps {
-    best = bests.at(course, winds[at])
+    best = bests.at(course, breeze.speeds[at])
+    knots[at] = best?.knots else 0.0
     if best is some(known) {
       scored_ms += step
       angle_ms += known.angle * step
       if targets[at] > 0.0 {
-        lost_knot_ms += (targets[at] - F64(speeds[at])) * share(course, angles[at]) * step
+        lost_knot_ms += (targets[at] - F64(speeds[at])) * share(course, breeze.angles[at]) * step
       }
     }
-
-    targets[at] = best?.knots else 0.0
   }
 
-  // Ground goes by the angle that was steered, since the averaged one hides quick weaving.
-  headings = leg.readings(:heading)
-  for at, edit speed in speeds {
-    steered = signed_angle(F64(directions[at]) - F64(headings[at]))
-    speed = F32(F64(speed) * share(course, steered))
-  }
-
-  MadeGood {
-    course,
-    speed: leg.mean(at => speeds[at]),
-    best_angle: if scored_ms > 0.0 { angle_ms / scored_ms } else { none },
+  LegBests {
+    knots,
+    mean_angle: if scored_ms > 0.0 { angle_ms / scored_ms } else { none },
     lost_by_speed: lost_knot_ms * (knot / 1000.0),
   }
 }

@@ -122,15 +122,15 @@ fn stretch_table(entries: [Entry], is_made_good: Bool) -> Text {
 
 fn leg_cells(leg: Leg, ms: Int) -> List<Text> {
   wind: List<Text> = [
-    "{fixed(leg.wind_speed, 1)} kn {compass(leg.wind_direction)}",
-    "{fixed(leg.wind_angle, 0)}°",
+    "{fixed(leg.wind.speed, 1)} kn {compass(leg.wind_direction)}",
+    "{fixed(leg.wind.angle, 0)}°",
   ]
   if leg.made_good is some(made) { return wind + made_good_cells(leg, made, ms) }
 
   wind + [
     "{fixed(leg.speed, 2)} kn",
-    percent(leg.score.percent()),
-    loss_cell(leg.score, leg.score.lost_meters()),
+    percent(leg.card.score.percent()),
+    loss_cell(leg.card.score, leg.card.score.lost_meters()),
     place_cell(leg, ms),
   ]
 }
@@ -141,9 +141,9 @@ fn made_good_cells(leg: Leg, made: MadeGood, ms: Int) -> List<Text> {
   [
     if made.best_angle is some(angle) { "{fixed(angle, 0)}°" } else { "-" },
     "{fixed(made.speed, 2)} kn",
-    percent(leg.score.percent()),
-    loss_cell(leg.score, made.lost_by_speed),
-    loss_cell(leg.score, leg.score.lost_meters() - made.lost_by_speed),
+    percent(leg.card.score.percent()),
+    loss_cell(leg.card.score, made.lost_by_speed),
+    loss_cell(leg.card.score, leg.card.score.lost_meters() - made.lost_by_speed),
     place_cell(leg, ms),
   ]
 }
@@ -153,12 +153,16 @@ fn loss_cell(score: Score, meters: F64) -> Text {
 }
 
 fn place_cell(leg: Leg, ms: Int) -> Text {
-  var place = "[{leg.parts.map(mark).join("")}]"
-  if leg.worst is some(spell) and spell.score.percent() is some(worst) and worst < good_percent {
+  var place = "[{leg.card.parts.map(mark).join("")}]"
+  if leg.card.worst is some(spell)
+      and spell.score.percent() is some(worst)
+      and worst < good_percent {
     place.add(" worst {percent(worst)} at {clock(spell.time)}")
   }
 
-  if ms - leg.score.ms >= 1000 { place.add(" ({duration(ms - leg.score.ms)} had no target)") }
+  if ms - leg.card.score.ms >= 1000 {
+    place.add(" ({duration(ms - leg.card.score.ms)} had no target)")
+  }
 
   place
 }

@@ -20,7 +20,7 @@ pub table Strength | label: Str {
 pub data Conditions { course: Course, strength: Strength }
 
 fn conditions_of(leg: Leg) -> Conditions {
-  (angle, knots) = (leg.scored_wind.angle, leg.scored_wind.speed)
+  (angle, knots) = (leg.card.wind.angle, leg.card.wind.speed)
   Conditions {
     course: leg.made_good?.course else Course.at(angle),
     strength: if knots < 8.0 { :light } else if knots <= 14.0 { :medium } else { :fresh },
@@ -88,9 +88,9 @@ spec fn Credit.plus(self, entry: Entry) -> Credit {
   match (entry.kind, entry.measure) {
     (:leg(_), :leg(leg)) => Credit {
       ..self,
-      scored_ms: @scored_ms + leg.score.ms,
-      meters: @meters + leg.score.meters,
-      target_meters: @target_meters + leg.score.target_meters,
+      scored_ms: @scored_ms + leg.card.score.ms,
+      meters: @meters + leg.card.score.meters,
+      target_meters: @target_meters + leg.card.score.target_meters,
       leg_ms: @leg_ms + entry.ms,
       lost_by_speed: @lost_by_speed + (leg.made_good?.lost_by_speed else 0.0),
     }
@@ -218,10 +218,10 @@ fn Setup.add(edit self, entry: Entry) {
   match (entry.kind, entry.measure) {
     (:leg(tack), :leg(leg)) => {
       @leg_ms += entry.ms
-      @score.add(leg.score)
+      @score.add(leg.card.score)
       @lost_by_speed += leg.made_good?.lost_by_speed else 0.0
-      @by_tack.get_or_insert(tack, Score {}).add(leg.score)
-      @by_conditions.get_or_insert(conditions_of(leg), Score {}).add(leg.score)
+      @by_tack.get_or_insert(tack, Score {}).add(leg.card.score)
+      @by_conditions.get_or_insert(conditions_of(leg), Score {}).add(leg.card.score)
     }
     (:turn(:tack), :turn(loss)) => {
       @tack_count += 1
