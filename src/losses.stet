@@ -1,14 +1,13 @@
 // Measures where speed was lost: on a leg against the targets, and in a turn against the speeds
 // on either side of it. Either can be measured in speed made good instead.
-import ./bests { Bests }
 import ./course { Course }
 import ./excerpt { Excerpt }
 import ./fast_trig
 import ./leg_breeze { LegBreeze, breeze_along }
-import ./made_good { MadeGood }
+import ./made_good
 import ./rows
+import ./scoring { Scoring }
 import ./smoothing { Smoother }
-import ./targets { Targets }
 import ./track { Span, TimeMs, Track }
 import ./units { knot }
 import ./wind { Rig, Wind }
@@ -53,29 +52,30 @@ pub data Scorecard {
 pub data Leg {
   wind: MeanWind,
   wind_direction: F64,  // within `direction_error`, and rounds to the right whole degree
-  speed: F64,
+  course: Course,       // the one on which it's compared with other legs
+  speed: F64,           // the mean of the whole leg, through the water or made good as it's scored
+  best_angle: F64?,     // the mean over the samples that were scored against a best, if any were
+  lost_by_speed: F64,   // in meters. The rest of the leg's loss is by angle.
   card: Scorecard,
-  // With this, the scores are of ground made good, and a sample's target is its wind's best.
-  made_good: MadeGood? = none,
 }
 
-// Given `bests`, it scores the ground made good.
 pub simd fn measure_leg(
   track: Track,
   edit smoother: Smoother,
-  targets: Targets,
+  scoring: Scoring,
   span: Span,
-  bests: Bests? = none,
 ) -> Leg {
   proved require track.is_unbroken(span.start, span.end)
   claim before Wind.remove_motion(_, _, rig, _) { identical(rig, old smoother.rig) }
   claim identical(smoother.rig, old smoother.rig)
 
   // Ground made good is measured just when it's asked for, on the course of the leg's own angle.
-  claim (result.made_good is none) == (bests is none)
-  claim if result.made_good is some(made) {
-    (made.course is :upwind) == (result.wind.angle < 60.0)
-      and (made.course is :reaching) == (60.0 <= result.wind.angle <= 120.0)
+  claim if scoring is :made_good(_, _) {
+    made_good.speeds_along called
+      and (result.course is :upwind) == (result.wind.angle < 60.0)
+      and (result.course is :reaching) == (60.0 <= result.wind.angle <= 120.0)
+  } else {
+    made_good.speeds_along never called and result.best_angle is none
   }
 
   // Each sample is scored against the table's target for its own breeze, or else against the best
@@ -83,11 +83,12 @@ pub simd fn measure_leg(
   claim before score_samples(_, _, given, _) {
     last breeze_along(_, _, span) returned breeze
       and given.size >= span.end - span.start
-      and if bests is some(known) {
-        last Course.at(_) returned leg_course
-          and every at, target in given { known.gives(leg_course, breeze.speeds[at], target) }
-      } else {
-        every at, target in given { targets.gives(breeze.speeds[at], breeze.angles[at], target) }
+      and match scoring {
+        :speed(targets) => every at, target in given {
+          targets.gives(breeze.speeds[at], breeze.angles[at], target)
+        }
+        :made_good(_, bests) => last Course.at(_) returned leg_course
+          and every at, target in given { bests.gives(leg_course, breeze.speeds[at], target) }
       }
   }
 
@@ -98,26 +99,35 @@ pub simd fn measure_leg(
     leg.means(at => (breeze.speeds[at], breeze.angles[at].abs(), F64(speeds[at])))
   wind = MeanWind { speed: wind_speed, angle: wind_angle }
   wind_direction = mean_direction(leg, leg.readings(:heading), breeze.angles).floor_mod(360.0)
-  target_speeds = targets.speeds_along(breeze.speeds, breeze.angles)
-  if bests is some(known) {
-    course = Course.at(wind.angle)
-    made = made_good.speeds_along(leg, course, breeze, speeds)
-    best = made_good.bests_along(leg, course, known, breeze, speeds, target_speeds)
-    Leg {
-      wind,
-      wind_direction,
-      speed,
-      made_good: MadeGood {
+  match scoring {
+    :speed(targets) => {
+      target_speeds = targets.speeds_along(breeze.speeds, breeze.angles)
+      card = score_leg(track, leg, wind, breeze, speeds, target_speeds)
+      Leg {
+        wind,
+        wind_direction,
+        course: Course.at(card.wind.angle),
+        speed,
+        best_angle: none,
+        lost_by_speed: card.score.lost_meters(),
+        card,
+      }
+    }
+    :made_good(targets, bests) => {
+      course = Course.at(wind.angle)
+      target_speeds = targets.speeds_along(breeze.speeds, breeze.angles)
+      made = made_good.speeds_along(leg, course, breeze, speeds)
+      best = made_good.bests_along(leg, course, bests, breeze, speeds, target_speeds)
+      Leg {
+        wind,
+        wind_direction,
         course,
         speed: leg.mean(at => made[at]),
         best_angle: best.mean_angle,
         lost_by_speed: best.lost_by_speed,
-      },
-      card: score_leg(track, leg, wind, breeze, made, take best.knots),
+        card: score_leg(track, leg, wind, breeze, made, take best.knots),
+      }
     }
-  } else {
-    card = score_leg(track, leg, wind, breeze, speeds, target_speeds)
-    Leg { wind, wind_direction, speed, card }
   }
 }
 

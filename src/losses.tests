@@ -1,14 +1,16 @@
 import random
 import ./analysis { analyze }
+import ./bests { Bests }
 import ./outing
 import ./plain_analysis
 import ./simulator { Boat, flat_table, mast_height }
+import ./targets
 import ./units { degrees_apart }
 
-fn whole_leg(boat: Boat) -> Leg {
+fn whole_leg(boat: Boat, scoring: Scoring = :speed(targets.parse(flat_table))) -> Leg {
   track = boat.track()
   var smoother = Smoother.new(analyze(track, mast_height).rig)
-  measure_leg(track, edit smoother, targets.parse(flat_table), Span { start: 0, end: track.size() })
+  measure_leg(track, edit smoother, scoring, Span { start: 0, end: track.size() })
 }
 
 // To within a hundredth.
@@ -115,7 +117,7 @@ test "a turn is charged against both sides alike, and only their nearest 15 seco
     "log",
     boat.log(),
     mast_height,
-    targets.parse(flat_table),
+    :speed(targets.parse(flat_table)),
   ).entries[2].measure else panic("the speeds don't move the turn")
 
   // The boat falls behind one that held the middle speed, which takes this long to cover the gap.
@@ -192,7 +194,7 @@ test "every leg is measured as it would be a sample at a time" (seed: u32) {
       plain_score(log.readings[start + i].speed, target, log.step_at(start + i))
     })
 
-    leg = measure_leg(track, edit smoother, patchy, span)
+    leg = measure_leg(track, edit smoother, :speed(patchy), span)
     direction = log.mean_angle(span, at => F64(log.headings[at]) + angles[at - start])
     expect degrees_apart(leg.wind_direction, direction) < direction_error / 2.0
 
@@ -210,7 +212,10 @@ test "every leg is measured as it would be a sample at a time" (seed: u32) {
         angle: log.mean(span, at => angles[at - start].abs()),
       },
       wind_direction: leg.wind_direction,
+      course: Course.at(leg.card.wind.angle),
       speed: log.mean(span, at => log.readings[at].speed),
+      best_angle: none,
+      lost_by_speed: plain_total(scores).lost_meters(),
       card: Scorecard {
         score: plain_total(scores),
         wind: leg.card.wind,
@@ -230,9 +235,7 @@ test "a direction that's halfway between two degrees is rounded as the plain mea
 }
 
 fn made_good_leg(boat: Boat, table_text: Str) -> Leg {
-  (track, table) = (boat.track(), targets.parse(table_text))
-  var smoother = Smoother.new(analyze(track, mast_height).rig)
-  measure_leg(track, edit smoother, table, Span { start: 0, end: track.size() }, Bests(table))
+  whole_leg(boat, Scoring.of_ground(targets.parse(table_text)))
 }
 
 test "a loss is split between speed and angle, and it's all by angle where there's no target" {
@@ -241,20 +244,17 @@ test "a loss is split between speed and angle, and it's all by angle where there
   var boat = Boat { angle, speed: 3.0 }
   boat.hold(101)
   leg = made_good_leg(boat, "twa,5,15\n40,4,4\n140,4,4")
-  made = leg.made_good else panic("it was asked for")
   knots = 3.0 * angle.to_radians().cos().abs()
-  expect is_about(made.speed, knots) and is_about(made.lost_by_speed, by_speed)
+  expect is_about(leg.speed, knots) and is_about(leg.lost_by_speed, by_speed)
   expect is_about(leg.card.score.lost_meters(), (3.0642 - knots) * knot * 100.0)
-  expect is_about(made.best_angle, if angle.abs() < 90.0 { 40.0 } else { 140.0 })
+  expect is_about(leg.best_angle, if angle.abs() < 90.0 { 40.0 } else { 140.0 })
 }
 
 test "a reach isn't scored in ground made good" {
   var boat = Boat { angle: each(60.1, -90.0, 119.9) }
   boat.hold(60)
   leg = made_good_leg(boat, flat_table)
-  expect leg.made_good?.course == :reaching
-    and leg.card.score == Score {}
-    and leg.card.worst is none
+  expect leg.course == :reaching and leg.card.score == Score {} and leg.card.worst is none
 }
 
 test "every leg's ground made good is measured as it would be a sample at a time" (seed: u32) {
@@ -266,12 +266,11 @@ test "every leg's ground made good is measured as it would be a sample at a time
   for stretch in found.stretches.filter(each => each.kind is :leg(_)) {
     (span, start) = (stretch.span, stretch.span.start)
     LegBreeze { speeds: winds, angles, directions } = breeze_along(track, edit smoother, span)
-    leg = measure_leg(track, edit smoother, table, span, bests)
-    made = leg.made_good else panic("it was asked for")
+    leg = measure_leg(track, edit smoother, :made_good(table, bests), span)
     angle = log.mean(span, at => angles[at - start].abs())
-    expect (made.course == :upwind) == (angle < 60.0)
-    expect (made.course == :downwind) == (angle > 120.0)
-    if made.course == :reaching { continue }
+    expect (leg.course == :upwind) == (angle < 60.0)
+    expect (leg.course == :downwind) == (angle > 120.0)
+    if leg.course == :reaching { continue }
 
     var scores = List<Score>(), knots = List<F64>(), best_angles = 0.0, wind = 0.0, by_speed = 0.0
     for i in 0..span.end - start {
@@ -280,7 +279,7 @@ test "every leg's ground made good is measured as it would be a sample at a time
       steered = F64(directions[i]) - F64(log.headings[start + i])
       (ground, cosine) =
         (speed * steered.to_radians().cos() * way, angles[i].to_radians().cos() * way)
-      best = bests.at(made.course, winds[i])
+      best = bests.at(leg.course, winds[i])
       knots.push(ground)
       scores.push(plain_score(ground, best?.knots, ms))
       known = best else continue
@@ -293,11 +292,11 @@ test "every leg's ground made good is measured as it would be a sample at a time
 
     total = plain_total(scores)
     times = log.times[start..span.end].map(time => TimeMs(time))
-    expect made.speed.is_near(log.mean(span, at => knots[at - start]), 1e-6)
-    expect made.lost_by_speed.is_near(by_speed, 1e-6) and is_alike(leg.card.score, total)
-    expect (made.best_angle is none) == (total.ms == 0)
+    expect leg.speed.is_near(log.mean(span, at => knots[at - start]), 1e-6)
+    expect leg.lost_by_speed.is_near(by_speed, 1e-6) and is_alike(leg.card.score, total)
+    expect (leg.best_angle is none) == (total.ms == 0)
     if total.ms > 0 {
-      expect is_about(made.best_angle, best_angles / F64(total.ms))
+      expect is_about(leg.best_angle, best_angles / F64(total.ms))
       expect is_about(leg.card.wind.speed, wind / F64(total.ms))
     }
 

@@ -10,13 +10,6 @@ import ./units { knot, signed_angle }
 import ./wind { Rig, Wind }
 import ./window { Window }
 
-pub data MadeGood {
-  course: Course,
-  speed: F64,          // the mean of the whole leg
-  best_angle: F64?,    // the mean of the scored samples, or none if there are none
-  lost_by_speed: F64,  // in meters. The rest of the leg's loss is by angle.
-}
-
 // The share of a boat's speed that it makes good at this wind angle. A reach has no mark.
 inline fn share(course: Course, angle: F64) -> F64 {
   cos = fast_trig.precise_sin_cos(angle).1

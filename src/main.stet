@@ -4,12 +4,12 @@ import cores
 import io
 import system
 import ./analysis { analyze }
-import ./bests { Bests }
 import ./log_file { LogError, LogFile }
 import ./log_reader
 import ./outing
 import ./outing_report
 import ./sample_sheet
+import ./scoring { Scoring }
 import ./setups { Season, Standings }
 import ./setups_report
 import ./targets { Targets, TargetsError }
@@ -86,21 +86,21 @@ data Draft {
 
 fn print_report(logs: [cli.File], options: ReportOptions) {
   // Every log is offered the coach's figure.
-  claim before outing.review(_, _, mast, _, _, measured) {
+  claim before outing.review(_, _, mast, _, measured) {
     identical((mast, measured), (options.mast, options.vane))
   }
 
   refuse_repeats(logs)
   polar = read_targets(options.targets)
-  bests: Bests? = if options.made_good { Bests(polar) } else { none }
+  scoring = if options.made_good { Scoring.of_ground(polar) } else { Scoring.speed(polar) }
   finished = cores.fold(
     logs,
     :in_order,
     Draft {},
     file => {
       log = read_log(file, logs.size == 1)
-      reviewed = outing.review(file.text(), log, options.mast, polar, bests, options.vane)
-      (outing_report.text(reviewed).bytes.list(), reviewed)  // A copy has no spare room.
+      reviewed = outing.review(file.text(), log, options.mast, scoring, options.vane)
+      (outing_report.text(reviewed, scoring).bytes.list(), reviewed)  // A copy has no spare room.
     },
     (edit draft, take done) => {
       (section, reviewed) = take done
@@ -115,7 +115,7 @@ fn print_report(logs: [cli.File], options: ReportOptions) {
       add("\n")
     }
 
-    add("{outing_report.legend(options.made_good)}\n")
+    add("{outing_report.legend(scoring)}\n")
     if options.made_good {
       add(setups_report.made_good_text(finished.standings))
     } else {

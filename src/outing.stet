@@ -1,14 +1,13 @@
 // All that the report needs from one log, so that its samples needn't be kept.
 import ./analysis { Analysis, analyze }
-import ./bests { Bests }
 import ./course { Course }
 import ./log_file { LogFile }
 import ./losses { Leg, TurnLoss }
 import ./plain_wind
+import ./scoring { Scoring }
 import ./setup_name { setup_key }
 import ./smoothing { Smoother }
 import ./stretch { Kind, Stretch, are_in_sequence, are_unbroken, have_turns_between_legs }
-import ./targets { Targets }
 import ./track { TimeMs, Track }
 import ./vane { MeasuredOffset, Vane }
 import ./wind { MastHeight, Wind }
@@ -18,23 +17,17 @@ pub type Measure = leg(Box<Leg>) | turn(TurnLoss) | unmeasured
 
 pub data Entry { kind: Kind, setup: Text, time: TimeMs, ms: Int, samples: Int, measure: Measure }
 
-// The course that a leg's ground made good was measured on.
+// A leg's course, or none for any other stretch.
 pub fn Entry.course(self) -> Course? {
-  if @measure is :leg(leg) { leg.made_good?.course } else { none }
+  if @measure is :leg(leg) { leg.course } else { none }
 }
 
-pub data Outing {
-  name: Text,
-  warnings: List<Text>,
-  vane: Vane,
-  entries: List<Entry>,
-  is_made_good: Bool,
-}
+pub data Outing { name: Text, warnings: List<Text>, vane: Vane, entries: List<Entry> }
 
 // The same outing, with its legs on any other course left unmeasured.
 pub fn Outing.with_legs_on(self, course: Course) -> Outing {
   claim result.entries.size == @entries.size and every at, entry in @entries {
-    if entry.measure is :leg(leg) and leg.made_good?.course != course {
+    if entry.measure is :leg(leg) and leg.course != course {
       identical(result.entries[at], Entry { ..entry, measure: :unmeasured })
     } else {
       identical(result.entries[at], entry)
@@ -86,30 +79,28 @@ spec fn are_costed_on_course(entries: [Entry]) -> Bool {
   }
 }
 
-// Given `bests`, it measures the ground made good.
 pub fn review(
   name: Str,
   log: LogFile,
   mast_height: MastHeight,
-  targets: Targets,
-  bests: Bests? = none,
+  scoring: Scoring,
   measured: MeasuredOffset? = none,
 ) -> Outing {
   claim describe_all(
     result.entries,
     analyze(log.track, mast_height, measured).stretches,
     log.track,
-    bests is not none,
+    scoring is :made_good(_, _),
   )
   claim result.entries.sum(entry => entry.samples) == log.track.size()
 
   // In ground made good, only a tack between upwind legs or a gybe between downwind legs has a
   // cost.
-  claim if bests is not none { are_costed_on_course(result.entries) }
+  claim if scoring is :made_good(_, _) { are_costed_on_course(result.entries) }
 
   // The legs and turns are measured with the correction that's reported, and no other.
   claim identical(result.vane, analyze(log.track, mast_height, measured).vane)
-  claim before losses.measure_leg(_, smoother, _, _, _) {
+  claim before losses.measure_leg(_, smoother, _, _) {
     identical(smoother.rig, analyze(log.track, mast_height, measured).rig)
   }
 
@@ -130,15 +121,15 @@ pub fn review(
   entries.reserve_exact(found.stretches.size)
   for at, stretch in found.stretches {
     invariant identical(smoother.rig, found.rig)
-    invariant describe_all(entries, found.stretches[..at], track, bests is not none)
-    invariant bests is none or every entry in entries { entry.measure is not :turn(_) }
+    invariant describe_all(entries, found.stretches[..at], track, scoring is :made_good(_, _))
+    invariant scoring is :speed(_) or every entry in entries { entry.measure is not :turn(_) }
     invariant entries.sum(entry => entry.samples)
       == if at == 0 { 0 } else { found.stretches[at - 1].span.end }
 
     span = stretch.span
     measure: Measure = match stretch.kind {
-      :leg(_) => :leg(Box.of(losses.measure_leg(track, edit smoother, targets, span, bests)))
-      :turn(:tack | :gybe) if bests is none => {
+      :leg(_) => :leg(Box.of(losses.measure_leg(track, edit smoother, scoring, span)))
+      :turn(:tack | :gybe) if scoring is :speed(_) => {
         (before, after) = (found.stretches[at - 1].span, found.stretches[at + 1].span)
         :turn(losses.measure_turn(track, before, span, after))
       }
@@ -156,14 +147,8 @@ pub fn review(
     })
   }
 
-  if bests is not none { cost_made_good(edit entries, track, found) }
-  Outing {
-    name,
-    warnings: log.warnings(),
-    vane: found.vane,
-    entries,
-    is_made_good: bests is not none,
-  }
+  if scoring is :made_good(_, _) { cost_made_good(edit entries, track, found) }
+  Outing { name, warnings: log.warnings(), vane: found.vane, entries }
 }
 
 // This waits until the legs are measured, since it needs the course on both sides of a turn.

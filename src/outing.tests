@@ -1,5 +1,6 @@
 import ./plain_analysis
 import ./simulator { Boat, mast_height }
+import ./targets
 import ./track { Span }
 import ./units { knot }
 
@@ -7,8 +8,7 @@ import ./units { knot }
 const polar = "twa,90,100\n30,2,6\n180,2,6"
 
 fn made_good_entries(boat: Boat) -> List<Entry> {
-  table = targets.parse(polar)
-  review("log", boat.log(), mast_height, table, Bests(table)).entries
+  review("log", boat.log(), mast_height, Scoring.of_ground(targets.parse(polar))).entries
 }
 
 test "only a tack between upwind legs or a gybe between downwind legs costs ground" {

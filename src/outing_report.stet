@@ -1,9 +1,9 @@
 // Writes the part of the report that's about one log.
 import printf
 import unicode
-import ./losses { Leg, Score, TurnLoss }
-import ./made_good { MadeGood }
+import ./losses { Leg, Score }
 import ./outing { Entry, Outing }
+import ./scoring { Scoring }
 import ./stretch { Kind }
 import ./vane { Vane, min_steady_ms, min_tacks }
 import ./wording { clock, compass, duration, fixed, percent }
@@ -11,8 +11,12 @@ import ./wording { clock, compass, duration, fixed, percent }
 const good_percent = 97.0
 const fair_percent = 90.0
 
-pub fn legend(is_made_good: Bool) -> Text {
-  aim = if is_made_good { "best" } else { "target" }
+pub fn legend(scoring: Scoring) -> Text {
+  aim = match scoring {
+    :speed(_) => "target"
+    :made_good(_, _) => "best"
+  }
+
   """
     In [brackets], each mark is a tenth of a leg, from its start to its end:
       . {good_percent}% of {aim} or more   - {fair_percent}% or more   # less   ? no target
@@ -20,7 +24,7 @@ pub fn legend(is_made_good: Bool) -> Text {
     """
 }
 
-pub fn text(outing: Outing) -> Text {
+pub fn text(outing: Outing, scoring: Scoring) -> Text {
   claim result.contains(sample_counts(outing.entries))
 
   var out = "== {printf.replace_control_chars(outing.name)} ==\n{sample_counts(outing.entries)}\n"
@@ -32,7 +36,7 @@ pub fn text(outing: Outing) -> Text {
 
     setup = if trial[0].setup.is_empty() { "(none)" } else { trial[0].setup[..] }
     out.add("\nSetup: {printf.replace_control_chars(setup)}\n")
-    out.add(stretch_table(trial, outing.is_made_good))
+    out.add(stretch_table(trial, scoring))
   }
 
   out
@@ -95,57 +99,76 @@ fn vane_evidence(vane: Vane) -> Text {
   "{tacks.with_noun("close-hauled tack", "close-hauled tacks")}, with steady {legs}"
 }
 
-fn stretch_table(entries: [Entry], is_made_good: Bool) -> Text {
-  var heading: List<Text> = ["Start", "Time", "Stretch", "Wind", "Angle"]
-  if is_made_good {
-    heading += ["Best", "Made good", "Of best", "By speed", "By angle", "Where"]
-  } else {
-    heading += ["Speed", "Of target", "Lost", "Where"]
+fn stretch_table(entries: [Entry], scoring: Scoring) -> Text {
+  match scoring {
+    :speed(_) => table_with(entries, ["Speed", "Of target", "Lost", "Where"], speed_cells)
+    :made_good(_, _) => table_with(
+      entries,
+      ["Best", "Made good", "Of best", "By speed", "By angle", "Where"],
+      made_good_cells,
+    )
   }
+}
 
-  var rows = [heading].list()
+// The headings and the cells are for the columns that follow Angle.
+fn table_with(entries: [Entry], headings: List<Text>, cells_of: fn(Entry) -> List<Text>) -> Text {
+  var rows: List<List<Text>> = [["Start", "Time", "Stretch", "Wind", "Angle"]]
+  rows[0] += headings
   for entry in entries {
     var row: List<Text> = [clock(entry.time), duration(entry.ms), entry.kind.label()]
     match entry.measure {
-      :leg(leg) => row += leg_cells(leg, entry.ms)
-      :turn(loss) => row += if is_made_good { made_good_turn_cells(loss) } else { turn_cells(loss) }
+      :leg(leg) => row += wind_cells(leg)
+      :turn(_) => row += ["", ""]
       :unmeasured => {}
     }
 
+    row += cells_of(entry)
     rows.push(row)
   }
 
-  var alignments = List.filled(heading.size - 1, unicode.Align.right)
+  var alignments = List.filled(rows[0].size - 1, unicode.Align.right)
   (alignments[0], alignments[2]) = (:left, :left)
   unicode.format_table(rows, alignments)
 }
 
-fn leg_cells(leg: Leg, ms: Int) -> List<Text> {
-  wind: List<Text> = [
-    "{fixed(leg.wind.speed, 1)} kn {compass(leg.wind_direction)}",
-    "{fixed(leg.wind.angle, 0)}°",
-  ]
-  if leg.made_good is some(made) { return wind + made_good_cells(leg, made, ms) }
-
-  wind + [
-    "{fixed(leg.speed, 2)} kn",
-    percent(leg.card.score.percent()),
-    loss_cell(leg.card.score, leg.card.score.lost_meters()),
-    place_cell(leg, ms),
-  ]
+fn wind_cells(leg: Leg) -> List<Text> {
+  ["{fixed(leg.wind.speed, 1)} kn {compass(leg.wind_direction)}", "{fixed(leg.wind.angle, 0)}°"]
 }
 
-fn made_good_cells(leg: Leg, made: MadeGood, ms: Int) -> List<Text> {
-  if made.course is :reaching { return ["-", "-", "-", "-", "-", "reaching"] }
+fn speed_cells(entry: Entry) -> List<Text> {
+  match entry.measure {
+    :leg(leg) => [
+      "{fixed(leg.speed, 2)} kn",
+      percent(leg.card.score.percent()),
+      loss_cell(leg.card.score, leg.lost_by_speed),
+      place_cell(leg, entry.ms),
+    ]
+    :turn(loss) => {
+      slowing = "{fixed(loss.entry_speed, 1)} kn down to {fixed(loss.lowest_speed, 1)}"
+      cost = "cost {fixed(loss.lost_seconds, 1)} s"
+      ["", "", "{fixed(loss.lost_meters, 0)} m", "{slowing}, {cost}"]
+    }
+    :unmeasured => []
+  }
+}
 
-  [
-    if made.best_angle is some(angle) { "{fixed(angle, 0)}°" } else { "-" },
-    "{fixed(made.speed, 2)} kn",
-    percent(leg.card.score.percent()),
-    loss_cell(leg.card.score, made.lost_by_speed),
-    loss_cell(leg.card.score, leg.card.score.lost_meters() - made.lost_by_speed),
-    place_cell(leg, ms),
-  ]
+fn made_good_cells(entry: Entry) -> List<Text> {
+  match entry.measure {
+    :leg(leg) if leg.course is :reaching => ["-", "-", "-", "-", "-", "reaching"]
+    :leg(leg) => [
+      if leg.best_angle is some(angle) { "{fixed(angle, 0)}°" } else { "-" },
+      "{fixed(leg.speed, 2)} kn",
+      percent(leg.card.score.percent()),
+      loss_cell(leg.card.score, leg.lost_by_speed),
+      loss_cell(leg.card.score, leg.card.score.lost_meters() - leg.lost_by_speed),
+      place_cell(leg, entry.ms),
+    ]
+    :turn(loss) => {
+      cost = "lost {fixed(loss.lost_meters, 0)} m, cost {fixed(loss.lost_seconds, 1)} s"
+      ["", "", "", "", "", cost]
+    }
+    :unmeasured => []
+  }
 }
 
 fn loss_cell(score: Score, meters: F64) -> Text {
@@ -170,21 +193,4 @@ fn place_cell(leg: Leg, ms: Int) -> Text {
 fn mark(score: Score) -> Text {
   reached = score.percent() else return "?"
   if reached >= good_percent { "." } else if reached >= fair_percent { "-" } else { "#" }
-}
-
-fn turn_cells(loss: TurnLoss) -> List<Text> {
-  slowing = "{fixed(loss.entry_speed, 1)} kn down to {fixed(loss.lowest_speed, 1)}"
-  [
-    "",
-    "",
-    "",
-    "",
-    "{fixed(loss.lost_meters, 0)} m",
-    "{slowing}, cost {fixed(loss.lost_seconds, 1)} s",
-  ]
-}
-
-fn made_good_turn_cells(loss: TurnLoss) -> List<Text> {
-  cost = "lost {fixed(loss.lost_meters, 0)} m, cost {fixed(loss.lost_seconds, 1)} s"
-  ["", "", "", "", "", "", "", cost]
 }

@@ -1,4 +1,3 @@
-import ./bests { Bests }
 import ./setups { Season, Standings }
 import ./setups_report
 import ./simulator { Boat, flat_table, mast_height }
@@ -18,14 +17,15 @@ test "any outing gets a report that counts every sample" (passages: [Passage; 6]
 
   log = boat.log()
   polar = targets.parse(flat_table)
-  reviewed = outing.review("log", log, mast_height, polar)
-  in_ground = outing.review("log", log, mast_height, polar, Bests(polar))
+  (speed, ground) = (Scoring.speed(polar), Scoring.of_ground(polar))
+  reviewed = outing.review("log", log, mast_height, speed)
+  in_ground = outing.review("log", log, mast_height, ground)
   var season = Season.new(), standings = Standings.new()
   season.add(reviewed)
   standings.add(in_ground)
   for report in [
-    text(reviewed) + setups_report.text(season),
-    text(in_ground) + setups_report.made_good_text(standings),
+    text(reviewed, speed) + setups_report.text(season),
+    text(in_ground, ground) + setups_report.made_good_text(standings),
   ] {
     expect report.contains("Samples: {boat.poses.size} (")
     expect not report.contains("NaN") and not report.contains("Infinity")

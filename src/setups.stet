@@ -20,9 +20,9 @@ pub table Strength | label: Str {
 pub data Conditions { course: Course, strength: Strength }
 
 fn conditions_of(leg: Leg) -> Conditions {
-  (angle, knots) = (leg.card.wind.angle, leg.card.wind.speed)
+  knots = leg.card.wind.speed
   Conditions {
-    course: leg.made_good?.course else Course.at(angle),
+    course: leg.course,
     strength: if knots < 8.0 { :light } else if knots <= 14.0 { :medium } else { :fresh },
   }
 }
@@ -38,7 +38,7 @@ pub data Setup {
   seconds_lost_tacking: F64 = 0.0,
   gybe_count: Int = 0,
   seconds_lost_gybing: F64 = 0.0,
-  lost_by_speed: F64 = 0.0,  // in meters made good
+  lost_by_speed: F64 = 0.0,  // in meters
 }
 
 // The totals so far, so that no outing has to be kept once it's been added.
@@ -92,7 +92,7 @@ spec fn Credit.plus(self, entry: Entry) -> Credit {
       meters: @meters + leg.card.score.meters,
       target_meters: @target_meters + leg.card.score.target_meters,
       leg_ms: @leg_ms + entry.ms,
-      lost_by_speed: @lost_by_speed + (leg.made_good?.lost_by_speed else 0.0),
+      lost_by_speed: @lost_by_speed + leg.lost_by_speed,
     }
     (:turn(:tack), :turn(loss)) => Credit {
       ..self,
@@ -219,7 +219,7 @@ fn Setup.add(edit self, entry: Entry) {
     (:leg(tack), :leg(leg)) => {
       @leg_ms += entry.ms
       @score.add(leg.card.score)
-      @lost_by_speed += leg.made_good?.lost_by_speed else 0.0
+      @lost_by_speed += leg.lost_by_speed
       @by_tack.get_or_insert(tack, Score {}).add(leg.card.score)
       @by_conditions.get_or_insert(conditions_of(leg), Score {}).add(leg.card.score)
     }

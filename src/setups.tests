@@ -1,6 +1,7 @@
 import random
 import unicode
 import ./bests { Bests }
+import ./scoring { Scoring }
 import ./simulator { Boat, flat_table, mast_height }
 import ./targets
 import ./units { degrees_apart }
@@ -11,7 +12,7 @@ const polar = "twa,5,15\n30,1.7,5.1\n60,2.3,6.9"
 fn ranking(boats: [Boat], table_text: Str = polar) -> List<Setup> {
   var season = Season.new()
   for boat in boats {
-    season.add(outing.review("log", boat.log(), mast_height, targets.parse(table_text)))
+    season.add(outing.review("log", boat.log(), mast_height, :speed(targets.parse(table_text))))
   }
 
   season.ranking()
@@ -271,7 +272,7 @@ fn logged_ms(boat: Boat, seat: Seat) -> Int {
 // The totals leave out the time in turns.
 fn turning_ms(boats: [Boat], seat: Seat) -> Int {
   boats.sum(boat => {
-    outing.review("log", boat.log(), mast_height, targets.parse(polar)).entries
+    outing.review("log", boat.log(), mast_height, :speed(targets.parse(polar))).entries
       .filter(entry => entry.kind is :turn(_) and entry.setup.lower_ascii() == seat.key)
       .sum(entry => entry.ms)
   })
@@ -280,7 +281,7 @@ fn turning_ms(boats: [Boat], seat: Seat) -> Int {
 fn standings(boats: [Boat], table: targets.Targets) -> Standings {
   var totals = Standings.new()
   for boat in boats {
-    totals.add(outing.review("log", boat.log(), mast_height, table, Bests(table)))
+    totals.add(outing.review("log", boat.log(), mast_height, Scoring.of_ground(table)))
   }
 
   totals
