@@ -8,6 +8,7 @@ import ./made_good
 import ./rows
 import ./scoring { Scoring }
 import ./smoothing { Smoother }
+import ./stretch { Turn }
 import ./track { Span, TimeMs, Track }
 import ./units { knot }
 import ./wind { Rig, Wind }
@@ -295,45 +296,50 @@ fn worst_spell(times: [F64], losses: [F64]) -> Span? {
 
 pub data TurnLoss { entry_speed: F64, lowest_speed: F64, lost_meters: F64, lost_seconds: F64 }
 
-pub fn measure_turn(track: Track, leg_before: Span, span: Span, leg_after: Span) -> TurnLoss {
-  proved require is_between(track, leg_before, span, leg_after)
-
-  turn_loss(track, leg_before, span, leg_after, sailing => sailing.readings(:speed))
-    else panic("a leg has way on")
+// A turn, and the legs on either side of it.
+pub data Maneuver {
+  turn: Turn,
+  span: Span,
+  leg_before: Span,
+  leg_after: Span,
+  courses: (Course, Course),  // of those two legs
 }
 
-// Returns none if the speeds made good going in and coming out don't average above zero.
-pub fn measure_turn_made_good(
-  track: Track,
-  rig: Rig,
-  course: Course,
-  leg_before: Span,
-  span: Span,
-  leg_after: Span,
-) -> TurnLoss? {
-  proved require is_between(track, leg_before, span, leg_after)
+// Returns none for a turn that has no cost. A course change never has one, since the boat's speed
+// is meant to change with its course.
+pub fn measure_turn(track: Track, rig: Rig, scoring: Scoring, maneuver: Maneuver) -> TurnLoss? {
+  proved require is_between_legs(maneuver, track)
   claim before Wind.remove_motion(_, _, used, _) { identical(used, rig) }
 
-  turn_loss(track, leg_before, span, leg_after, sailing => {
-    made_good.unaveraged_speeds(track, rig, course, sailing.span)
-  })
+  match (scoring, maneuver.turn, maneuver.courses) {
+    (:speed(_), :tack | :gybe, _) =>
+      turn_loss(track, maneuver, sailing => sailing.readings(:speed)) else panic("a leg has way on")
+    (:made_good(_, _), :tack, (:upwind, :upwind)) => ground_loss(track, rig, :upwind, maneuver)
+    (:made_good(_, _), :gybe, (:downwind, :downwind)) =>
+      ground_loss(track, rig, :downwind, maneuver)
+    else => none
+  }
 }
 
 // So the speeds going in and coming out are the same setup's, from just before and just after.
-pub spec fn is_between(track: Track, leg_before: Span, span: Span, leg_after: Span) -> Bool {
-  leg_before.end == span.start
-    and span.end == leg_after.start
-    and track.is_unbroken(leg_before.start, leg_after.end)
+pub spec fn is_between_legs(maneuver: Maneuver, track: Track) -> Bool {
+  maneuver.leg_before.end == maneuver.span.start
+    and maneuver.span.end == maneuver.leg_after.start
+    and track.is_unbroken(maneuver.leg_before.start, maneuver.leg_after.end)
 }
 
-// The loss is against the mean of both sides' speeds, so that a weak side doesn't hide it.
-fn turn_loss(
-  track: Track,
-  leg_before: Span,
-  span: Span,
-  leg_after: Span,
-  speeds_of: fn(Excerpt) -> List<F32>,
-) -> TurnLoss? {
+fn ground_loss(track: Track, rig: Rig, course: Course, maneuver: Maneuver) -> TurnLoss? {
+  turn_loss(
+    track,
+    maneuver,
+    sailing => made_good.unaveraged_speeds(track, rig, course, sailing.span),
+  )
+}
+
+// The loss is against the mean of both sides' speeds, so that a weak side doesn't hide it. Returns
+// none unless that mean is above zero.
+fn turn_loss(track: Track, maneuver: Maneuver, speeds_of: fn(Excerpt) -> List<F32>) -> TurnLoss? {
+  Maneuver { span, leg_before, leg_after, .. } = maneuver
   entry_speed = mean_speed(track, track.closing(leg_before, beside_turn_ms), speeds_of)
   exit_speed = mean_speed(track, track.opening(leg_after, beside_turn_ms), speeds_of)
   usual_speed = (entry_speed + exit_speed) / 2.0

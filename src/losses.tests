@@ -85,8 +85,16 @@ test "a tack that's a quarter slower for eight seconds costs two" {
   boat.hold(20)
   boat.speed = 4.0
   boat.beat(legs: 2, seconds: 20)
-  (before, after) = (Span { start: 0, end: 38 }, Span { start: 60, end: 68 })
-  loss = measure_turn(boat.track(), before, Span { start: 38, end: 60 }, after)
+  tack = Maneuver {
+    turn: :tack,
+    span: Span { start: 38, end: 60 },
+    leg_before: Span { start: 0, end: 38 },
+    leg_after: Span { start: 60, end: 68 },
+    courses: (:upwind, :upwind),
+  }
+
+  loss = measure_turn(boat.track(), Rig { mast_height }, :speed(targets.parse(flat_table)), tack)
+    else panic("a tack has a cost")
   expect loss.entry_speed == 4.0 and loss.lowest_speed == 2.0
   expect is_about(loss.lost_seconds, 2.0) and is_about(loss.lost_meters, 4.116)
 }

@@ -2,7 +2,7 @@
 import ./analysis { Analysis, analyze }
 import ./course { Course }
 import ./log_file { LogFile }
-import ./losses { Leg, TurnLoss }
+import ./losses { Leg, Maneuver, TurnLoss }
 import ./plain_wind
 import ./scoring { Scoring }
 import ./setup_name { setup_key }
@@ -12,7 +12,7 @@ import ./track { TimeMs, Track }
 import ./vane { MeasuredOffset, Vane }
 import ./wind { MastHeight, Wind }
 
-// A course change isn't measured, since the boat's speed is meant to change with its course.
+// A rejected stretch is unmeasured, and so is a turn that has no cost.
 pub type Measure = leg(Box<Leg>) | turn(TurnLoss) | unmeasured
 
 pub data Entry { kind: Kind, setup: Text, time: TimeMs, ms: Int, samples: Int, measure: Measure }
@@ -43,12 +43,11 @@ pub fn Outing.with_legs_on(self, course: Course) -> Outing {
 }
 
 // The entry has the setup of every one of the stretch's samples, and only the time that they
-// recorded. In ground made good, whether a turn is measured depends on the legs beside it.
-spec fn describes(entry: Entry, stretch: Stretch, track: Track, is_made_good: Bool) -> Bool {
+// recorded.
+spec fn describes(entry: Entry, stretch: Stretch, track: Track) -> Bool {
   span = stretch.span
   entry.kind == stretch.kind
     and (entry.measure is :leg(_)) == (stretch.kind is :leg(_))
-    and (is_made_good or (entry.measure is :turn(_)) == (stretch.kind is :turn(:tack | :gybe)))
     and entry.samples == span.end - span.start
     and entry.ms == track.recorded_ms(span.start, span.end)
     and span.end <= track.size()
@@ -56,16 +55,19 @@ spec fn describes(entry: Entry, stretch: Stretch, track: Track, is_made_good: Bo
     and every at in span.start..span.end { track.setups[at] == setup_key(entry.setup) }
 }
 
-spec fn describe_all(
-  entries: [Entry],
-  stretches: [Stretch],
-  track: Track,
-  is_made_good: Bool,
-) -> Bool {
+spec fn describe_all(entries: [Entry], stretches: [Stretch], track: Track) -> Bool {
   entries.size == stretches.size
-    and every at, entry in entries { describes(entry, stretches[at], track, is_made_good) }
+    and every at, entry in entries { describes(entry, stretches[at], track) }
 }
 
+// Every tack and gybe has a cost, and nothing else has.
+spec fn are_all_costed(entries: [Entry]) -> Bool {
+  every entry in entries {
+    (entry.measure is :turn(_)) == (entry.kind is :turn(:tack | :gybe))
+  }
+}
+
+// Only a tack between upwind legs or a gybe between downwind legs has a cost.
 spec fn are_costed_on_course(entries: [Entry]) -> Bool {
   every at, entry in entries {
     if entry.measure is :turn(_) {
@@ -79,6 +81,13 @@ spec fn are_costed_on_course(entries: [Entry]) -> Bool {
   }
 }
 
+spec fn are_costed_for(entries: [Entry], scoring: Scoring) -> Bool {
+  match scoring {
+    :speed(_) => are_all_costed(entries)
+    :made_good(_, _) => are_costed_on_course(entries)
+  }
+}
+
 pub fn review(
   name: Str,
   log: LogFile,
@@ -86,17 +95,9 @@ pub fn review(
   scoring: Scoring,
   measured: MeasuredOffset? = none,
 ) -> Outing {
-  claim describe_all(
-    result.entries,
-    analyze(log.track, mast_height, measured).stretches,
-    log.track,
-    scoring is :made_good(_, _),
-  )
+  claim describe_all(result.entries, analyze(log.track, mast_height, measured).stretches, log.track)
   claim result.entries.sum(entry => entry.samples) == log.track.size()
-
-  // In ground made good, only a tack between upwind legs or a gybe between downwind legs has a
-  // cost.
-  claim if scoring is :made_good(_, _) { are_costed_on_course(result.entries) }
+  claim are_costed_for(result.entries, scoring)
 
   // The legs and turns are measured with the correction that's reported, and no other.
   claim identical(result.vane, analyze(log.track, mast_height, measured).vane)
@@ -104,35 +105,39 @@ pub fn review(
     identical(smoother.rig, analyze(log.track, mast_height, measured).rig)
   }
 
-  claim before losses.measure_turn_made_good(_, rig, _, _, _, _) {
+  claim before losses.measure_turn(_, rig, _, _) {
     identical(rig, analyze(log.track, mast_height, measured).rig)
   }
 
-  claim never uses Wind.remove_motion except [
-    analyze,
-    losses.measure_leg,
-    losses.measure_turn_made_good,
-  ]
+  claim never uses Wind.remove_motion except [analyze, losses.measure_leg, losses.measure_turn]
   claim never uses plain_wind.true_wind except [analyze]
 
-  track = log.track
-  found = analyze(track, mast_height, measured)
+  found = analyze(log.track, mast_height, measured)
+  var entries = measure_legs(log.track, found, scoring)
+  cost_turns(edit entries, log.track, found, scoring)
+  Outing { name, warnings: log.warnings(), vane: found.vane, entries }
+}
+
+// Gives each stretch its entry, but leaves the turns unmeasured.
+fn measure_legs(track: Track, found: Analysis, scoring: Scoring) -> List<Entry> {
+  proved require are_in_sequence(found.stretches, track.size())
+    and are_unbroken(found.stretches, track)
+  claim describe_all(result, found.stretches, track)
+  claim every entry in result { entry.measure is not :turn(_) }
+  claim result.sum(entry => entry.samples) == track.size()
+
   var entries = List<Entry>(), smoother = Smoother.new(found.rig)
   entries.reserve_exact(found.stretches.size)
   for at, stretch in found.stretches {
     invariant identical(smoother.rig, found.rig)
-    invariant describe_all(entries, found.stretches[..at], track, scoring is :made_good(_, _))
-    invariant scoring is :speed(_) or every entry in entries { entry.measure is not :turn(_) }
+    invariant describe_all(entries, found.stretches[..at], track)
+    invariant every entry in entries { entry.measure is not :turn(_) }
     invariant entries.sum(entry => entry.samples)
       == if at == 0 { 0 } else { found.stretches[at - 1].span.end }
 
     span = stretch.span
     measure: Measure = match stretch.kind {
       :leg(_) => :leg(Box.of(losses.measure_leg(track, edit smoother, scoring, span)))
-      :turn(:tack | :gybe) if scoring is :speed(_) => {
-        (before, after) = (found.stretches[at - 1].span, found.stretches[at + 1].span)
-        :turn(losses.measure_turn(track, before, span, after))
-      }
       :turn(_) | :rejected(_) => :unmeasured
     }
 
@@ -147,34 +152,41 @@ pub fn review(
     })
   }
 
-  if scoring is :made_good(_, _) { cost_made_good(edit entries, track, found) }
-  Outing { name, warnings: log.warnings(), vane: found.vane, entries }
+  entries
 }
 
-// This waits until the legs are measured, since it needs the course on both sides of a turn.
-fn cost_made_good(edit entries: [Entry], track: Track, found: Analysis) {
+// This waits until the legs are measured, since a cost may depend on the course on both sides.
+fn cost_turns(edit entries: [Entry], track: Track, found: Analysis, scoring: Scoring) {
   proved require are_in_sequence(found.stretches, track.size())
     and are_unbroken(found.stretches, track)
     and have_turns_between_legs(found.stretches, track)
-  proved require describe_all(entries, found.stretches, track, true)
+  proved require describe_all(entries, found.stretches, track)
   proved require every entry in entries { entry.measure is not :turn(_) }
-  claim describe_all(entries, found.stretches, track, true) and are_costed_on_course(entries)
+  claim describe_all(entries, found.stretches, track) and are_costed_for(entries, scoring)
   claim entries.sum(entry => entry.samples) == (old entries).sum(entry => entry.samples)
 
   for at, stretch in found.stretches {
-    invariant describe_all(entries, found.stretches, track, true) and are_costed_on_course(entries)
+    invariant describe_all(entries, found.stretches, track)
     invariant entries.sum(entry => entry.samples) == (old entries).sum(entry => entry.samples)
-
-    course: Course = match stretch.kind {
-      :turn(:tack) => :upwind
-      :turn(:gybe) => :downwind
-      :turn(:course_change) | :leg(_) | :rejected(_) => continue
+    invariant every later in at..entries.size { entries[later].measure is not :turn(_) }
+    invariant match scoring {
+      :speed(_) => are_all_costed(entries[..at])
+      :made_good(_, _) => are_costed_on_course(entries)
     }
 
-    if entries[at - 1].course() != course or entries[at + 1].course() != course { continue }
-    (before, after) = (found.stretches[at - 1].span, found.stretches[at + 1].span)
-    loss = losses.measure_turn_made_good(track, found.rig, course, before, stretch.span, after)
-      else continue
-    entries[at].measure = :turn(loss)
+    :turn(turn) = stretch.kind else continue
+    (some(from), some(to)) =
+      (entries[at - 1].course(), entries[at + 1].course()) else panic("a turn is between legs")
+    maneuver = Maneuver {
+      turn,
+      span: stretch.span,
+      leg_before: found.stretches[at - 1].span,
+      leg_after: found.stretches[at + 1].span,
+      courses: (from, to),
+    }
+
+    if losses.measure_turn(track, found.rig, scoring, maneuver) is some(loss) {
+      entries[at].measure = :turn(loss)
+    }
   }
 }
