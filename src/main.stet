@@ -10,7 +10,7 @@ import ./outing
 import ./outing_report
 import ./sample_sheet
 import ./scoring { Scoring }
-import ./setups { Season, Standings }
+import ./setups { Comparison }
 import ./setups_report
 import ./targets { Targets, TargetsError }
 import ./vane { MeasuredOffset }
@@ -78,11 +78,7 @@ fn refuse_repeats(logs: [cli.File]) {
 }
 
 // Nothing is printed until every log has been read, since a bad one stops the whole report.
-data Draft {
-  sections: List<List<u8>> = [],
-  season: Season = Season.new(),
-  standings: Standings = Standings.new(),
-}
+data Draft { sections: List<List<u8>> = [], comparison: Comparison }
 
 fn print_report(logs: [cli.File], options: ReportOptions) {
   // Every log is offered the coach's figure.
@@ -96,7 +92,7 @@ fn print_report(logs: [cli.File], options: ReportOptions) {
   finished = cores.fold(
     logs,
     :in_order,
-    Draft {},
+    Draft { comparison: Comparison(scoring) },
     file => {
       log = read_log(file, logs.size == 1)
       reviewed = outing.review(file.text(), log, options.mast, scoring, options.vane)
@@ -105,7 +101,7 @@ fn print_report(logs: [cli.File], options: ReportOptions) {
     (edit draft, take done) => {
       (section, reviewed) = take done
       draft.sections.push(section)
-      if options.made_good { draft.standings.add(reviewed) } else { draft.season.add(reviewed) }
+      draft.comparison.add(reviewed)
     },
   )
 
@@ -116,11 +112,7 @@ fn print_report(logs: [cli.File], options: ReportOptions) {
     }
 
     add("{outing_report.legend(scoring)}\n")
-    if options.made_good {
-      add(setups_report.made_good_text(finished.standings))
-    } else {
-      add(setups_report.text(finished.season))
-    }
+    add(setups_report.text(finished.comparison))
   })
 }
 

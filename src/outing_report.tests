@@ -1,4 +1,4 @@
-import ./setups { Season, Standings }
+import ./setups { Comparison }
 import ./setups_report
 import ./simulator { Boat, flat_table, mast_height }
 import ./targets
@@ -15,18 +15,12 @@ test "any outing gets a report that counts every sample" (passages: [Passage; 6]
     if passage.clock_jump is some(seconds) { boat.time += Int(seconds) * 1000 + 1 }
   }
 
-  log = boat.log()
-  polar = targets.parse(flat_table)
-  (speed, ground) = (Scoring.speed(polar), Scoring.of_ground(polar))
-  reviewed = outing.review("log", log, mast_height, speed)
-  in_ground = outing.review("log", log, mast_height, ground)
-  var season = Season.new(), standings = Standings.new()
-  season.add(reviewed)
-  standings.add(in_ground)
-  for report in [
-    text(reviewed, speed) + setups_report.text(season),
-    text(in_ground, ground) + setups_report.made_good_text(standings),
-  ] {
+  (log, polar) = (boat.log(), targets.parse(flat_table))
+  for scoring in [Scoring.speed(polar), Scoring.of_ground(polar)] {
+    reviewed = outing.review("log", log, mast_height, scoring)
+    var comparison = Comparison(scoring)
+    comparison.add(reviewed)
+    report = text(reviewed, scoring) + setups_report.text(comparison)
     expect report.contains("Samples: {boat.poses.size} (")
     expect not report.contains("NaN") and not report.contains("Infinity")
   }

@@ -4,6 +4,7 @@ part proofs/setups
 import ./course { Course }
 import ./losses { Leg, Score }
 import ./outing { Entry, Outing }
+import ./scoring { Scoring }
 import ./setup_name { setup_key }
 import ./stretch { Tack }
 
@@ -42,10 +43,7 @@ pub data Setup {
 }
 
 // The totals so far, so that no outing has to be kept once it's been added.
-pub type Season {
-  by_name: Map<Text, Setup> = Map(),
-  pub readonly uncorrected_logs: List<Text> = [],
-}
+pub type Season { by_name: Map<Text, Setup> = Map() }
   claim every _, setup in @by_name { setup.adds_up() }
 
 // The time that's scored on each tack, and in each kind of conditions, makes up the whole.
@@ -139,7 +137,6 @@ pub fn Season.add(edit self, outing: Outing) {
       or identical(@by_name.get(key), (old @by_name).get(key))
   }
 
-  if not outing.vane.is_known() { @uncorrected_logs.push(outing.name) }
   trials = outing.entries.chunks_by(entry => entry.setup[..])
   spec var done = 0
   prove identical(trials.flat_map(trial => trial), outing.entries)
@@ -242,7 +239,7 @@ pub type Standings { seasons: [Season; 3] = [Season.new(), Season.new(), Season.
 
 pub fn Standings.new() -> Standings { Standings {} }
 
-pub fn Standings.on(self, course: Course) -> read Season { @seasons[Int(course)] }
+fn Standings.on(self, course: Course) -> read Season { @seasons[Int(course)] }
 
 pub fn Standings.add(edit self, outing: Outing) {
   // On each course, each setup gets all of its own legs there, once, and no others.
@@ -263,4 +260,25 @@ pub fn Standings.ranking(self, course: Course) -> List<Setup> {
   @on(course).by_name.values().filter(setup => setup.leg_ms > 0).sorted_by(setup => {
     (setup.score.ms == 0, -(setup.score.percent() else 0.0).round_to(tie_places))
   })
+}
+
+// Speed is ranked over all of a setup's sailing, and ground made good a course at a time.
+pub type Totals = overall(Season) | by_course(Standings)
+
+// All that the end of the report needs from the logs.
+pub type Comparison { pub readonly totals: Totals, pub readonly uncorrected_logs: List<Text> = [] }
+
+pub fn Comparison.new(scoring: Scoring) -> Comparison {
+  match scoring {
+    :speed(_) => Comparison { totals: :overall(Season.new()) }
+    :made_good(_, _) => Comparison { totals: :by_course(Standings.new()) }
+  }
+}
+
+pub fn Comparison.add(edit self, outing: Outing) {
+  if not outing.vane.is_known() { @uncorrected_logs.push(outing.name) }
+  match edit @totals {
+    :overall(season) => season.add(outing)
+    :by_course(standings) => standings.add(outing)
+  }
 }

@@ -2,10 +2,17 @@
 import printf
 import unicode
 import ./course { Course }
-import ./setups { Conditions, Season, Setup, Standings, Strength }
+import ./setups { Comparison, Conditions, Season, Setup, Standings, Strength }
 import ./wording { duration, fixed, percent }
 
-pub fn text(season: Season) -> Text {
+pub fn text(comparison: Comparison) -> Text {
+  match comparison.totals {
+    :overall(season) => speed_text(season, comparison.uncorrected_logs)
+    :by_course(standings) => made_good_text(standings, comparison.uncorrected_logs)
+  }
+}
+
+fn speed_text(season: Season, uncorrected_logs: [Text]) -> Text {
   ranked = season.ranking()
   var out = "== Setups, best first ==\n{overall_table(ranked)}\n"
   if ranked.all(setup => setup.score.ms == 0) {
@@ -13,12 +20,12 @@ pub fn text(season: Season) -> Text {
   }
 
   out.add(conditions_table(ranked))
-  if caution(season) is some(line) { out.add("\n{line}") }
+  if caution(uncorrected_logs) is some(line) { out.add("\n{line}") }
 
   out
 }
 
-pub fn made_good_text(standings: Standings) -> Text {
+fn made_good_text(standings: Standings, uncorrected_logs: [Text]) -> Text {
   var sections = List<Text>(), has_score = false
   for (course, title) in [(Course.upwind, "Upwind"), (Course.downwind, "Downwind")] {
     ranked = standings.ranking(course)
@@ -40,16 +47,16 @@ pub fn made_good_text(standings: Standings) -> Text {
     sections.push(
       "There's nothing to compare: no upwind or downwind leg was in a wind that has a target.\n"
     )
-  } else if caution(standings.on(:upwind)) is some(line) {  // Every course has the same logs.
+  } else if caution(uncorrected_logs) is some(line) {
     sections.push(line)
   }
 
   sections.join("\n")
 }
 
-fn caution(season: Season) -> Text? {
-  if season.uncorrected_logs.is_empty() { return none }
-  names = printf.replace_control_chars(season.uncorrected_logs.join(", "))
+fn caution(uncorrected_logs: [Text]) -> Text? {
+  if uncorrected_logs.is_empty() { return none }
+  names = printf.replace_control_chars(uncorrected_logs.join(", "))
   "Careful: these scores include logs whose vane wasn't corrected: {names}\n"
 }
 
