@@ -8,8 +8,7 @@ import ./scoring { Scoring }
 import ./setup_name { setup_key }
 import ./stretch { Tack }
 
-// Sums of different lengths round differently, which mustn't part two setups that sailed alike.
-const tie_places = 7
+const tie_places = 7  // of a percentage
 
 pub table Strength | label: Str {
   light            | "under 8 kn"
@@ -203,9 +202,13 @@ fn add_trial(edit by_name: Map<Text, Setup>, trial: [Entry]) {
   }
 }
 
-// The best setup comes first, and those with no score come last.
-pub fn Season.ranking(self) -> List<Setup> {
-  @by_name.values().sorted_by(setup => (setup.score.ms == 0, -(setup.score.percent() else 0.0)))
+// Speed is ranked by the percentages just as they come out. It has no rule for ties, so two setups
+// that sailed alike may come in either order, and rounding here would reorder existing reports.
+pub fn Season.ranking(self) -> List<Setup> { best_first(@by_name.values(), percent => percent) }
+
+// Those with no score come last. Setups whose figures are equal stay in order of first appearance.
+fn best_first(setups: [Setup], figure_of: fn(F64) -> F64) -> List<Setup> {
+  setups.sorted_by(setup => (setup.score.ms == 0, -figure_of(setup.score.percent() else 0.0)))
 }
 
 fn Setup.add(edit self, entry: Entry) {
@@ -254,12 +257,12 @@ pub fn Standings.add(edit self, outing: Outing) {
   for course in Course.all { @seasons[Int(course)].add(outing.with_legs_on(course)) }
 }
 
-// The setups that have a leg on this course, best first. Those with no score come last, and ties
-// stay in order of first appearance.
+// Ranks the setups that have a leg on this course. Ground made good promises that ties stay in
+// order of first appearance. Sums of different lengths differ in their last digits even when two
+// setups sailed alike, so those digits are rounded away.
 pub fn Standings.ranking(self, course: Course) -> List<Setup> {
-  @on(course).by_name.values().filter(setup => setup.leg_ms > 0).sorted_by(setup => {
-    (setup.score.ms == 0, -(setup.score.percent() else 0.0).round_to(tie_places))
-  })
+  sailed = @on(course).by_name.values().filter(setup => setup.leg_ms > 0)
+  best_first(sailed, percent => percent.round_to(tie_places))
 }
 
 // Speed is ranked over all of a setup's sailing, and ground made good a course at a time.

@@ -426,6 +426,24 @@ test "setups that make the same ground stay in order of first appearance, with u
     == "0 1 2 3 4 5 gale"
 }
 
+test "a difference in the last digits ranks a setup higher in speed, and is a tie in ground" {
+  var season = Season.new()
+  for (name, meters) in [("earlier", 90.0), ("later", 90.0 + 1e-10)] {
+    score = Score { ms: 1000, meters, target_meters: 100.0 }
+    season.by_name[name] = Setup {
+      name,
+      score,
+      by_tack: Map.of_pairs([(Tack.port, score)]),
+      by_conditions: Map.of_pairs([(Conditions { course: :upwind, strength: :light }, score)]),
+      leg_ms: 1000,
+    }
+  }
+
+  expect names(season.ranking()) == ["later", "earlier"]
+  expect names(Standings { seasons: [season, season, season] }.ranking(:upwind))
+    == ["earlier", "later"]
+}
+
 test "a beat that's scored only while it's wide is still filed as upwind" {
   var boat = Boat { wind_speed: 30.0 }
   boat.hold(300)

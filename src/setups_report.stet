@@ -5,6 +5,50 @@ import ./course { Course }
 import ./setups { Comparison, Conditions, Season, Setup, Standings, Strength }
 import ./wording { duration, fixed, percent }
 
+// The columns that a ranking of the setups can have.
+table Column | heading: Str {
+  setup      | "Setup"
+  of_target  | "Of target"
+  of_best    | "Of best"
+  port       | "Port"
+  starboard  | "Starboard"
+  by_speed   | "By speed"
+  by_angle   | "By angle"
+  scored     | "Scored"
+  no_target  | "No target"
+  rejected   | "Rejected"
+  tacks      | "Tacks"
+  tack_cost  | "Each cost"
+  gybes      | "Gybes"
+  gybe_cost  | "Each cost"
+}
+
+const speed_columns: List<Column> = [
+  :setup,
+  :of_target,
+  :port,
+  :starboard,
+  :scored,
+  :no_target,
+  :rejected,
+  :tacks,
+  :tack_cost,
+]
+
+const ground_columns: List<Column> = [
+  :setup,
+  :of_best,
+  :port,
+  :starboard,
+  :by_speed,
+  :by_angle,
+  :scored,
+  :no_target,
+]
+
+const upwind_columns = ground_columns + [Column.tacks, :tack_cost]
+const downwind_columns = ground_columns + [Column.gybes, :gybe_cost]
+
 pub fn text(comparison: Comparison) -> Text {
   match comparison.totals {
     :overall(season) => speed_text(season, comparison.uncorrected_logs)
@@ -14,7 +58,7 @@ pub fn text(comparison: Comparison) -> Text {
 
 fn speed_text(season: Season, uncorrected_logs: [Text]) -> Text {
   ranked = season.ranking()
-  var out = "== Setups, best first ==\n{overall_table(ranked)}\n"
+  var out = "== Setups, best first ==\n{ranking_table(ranked, speed_columns)}\n"
   if ranked.all(setup => setup.score.ms == 0) {
     return out + "There's nothing to compare: no steady sailing was in a wind that has a target.\n"
   }
@@ -27,10 +71,13 @@ fn speed_text(season: Season, uncorrected_logs: [Text]) -> Text {
 
 fn made_good_text(standings: Standings, uncorrected_logs: [Text]) -> Text {
   var sections = List<Text>(), has_score = false
-  for (course, title) in [(Course.upwind, "Upwind"), (Course.downwind, "Downwind")] {
+  for (course, title, columns) in [
+    (Course.upwind, "Upwind", upwind_columns),
+    (Course.downwind, "Downwind", downwind_columns),
+  ] {
     ranked = standings.ranking(course)
     if ranked.is_empty() { continue }
-    sections.push("== {title} made good, best first ==\n{made_good_table(ranked, course)}")
+    sections.push("== {title} made good, best first ==\n{ranking_table(ranked, columns)}")
     if ranked.any(setup => setup.score.ms > 0) {
       sections.push(conditions_table(ranked))
       has_score = true
@@ -60,68 +107,29 @@ fn caution(uncorrected_logs: [Text]) -> Text? {
   "Careful: these scores include logs whose vane wasn't corrected: {names}\n"
 }
 
-fn overall_table(ranked: [Setup]) -> Text {
-  var rows: List<List<Text>> = [
-    [
-      "Setup", "Of target", "Port", "Starboard", "Scored", "No target", "Rejected", "Tacks",
-      "Each cost",
-    ],
-  ]
-  for setup in ranked {
-    rows.push([
-      setup.name,
-      percent(setup.score.percent()),
-      percent(setup.by_tack.get(:port)?.percent()),
-      percent(setup.by_tack.get(:starboard)?.percent()),
-      duration(setup.score.ms),
-      duration(setup.leg_ms - setup.score.ms),
-      duration(setup.rejected_ms),
-      "{setup.tack_count}",
-      each_cost(setup.tack_count, setup.seconds_lost_tacking),
-    ])
-  }
-
+fn ranking_table(ranked: [Setup], columns: [Column]) -> Text {
+  var rows = [columns.map(column => "{column.heading}")].list()
+  for setup in ranked { rows.push(columns.map(column => column.cell(setup))) }
   table_of_figures(rows)
 }
 
-fn made_good_table(ranked: [Setup], course: Course) -> Text {
-  turns = if course is :upwind { "Tacks" } else { "Gybes" }
-  var rows: List<List<Text>> = [
-    [
-      "Setup",
-      "Of best",
-      "Port",
-      "Starboard",
-      "By speed",
-      "By angle",
-      "Scored",
-      "No target",
-      turns,
-      "Each cost",
-    ],
-  ]
-  for setup in ranked {
-    (count, seconds) = if course is :upwind {
-      (setup.tack_count, setup.seconds_lost_tacking)
-    } else {
-      (setup.gybe_count, setup.seconds_lost_gybing)
-    }
-
-    rows.push([
-      setup.name,
-      percent(setup.score.percent()),
-      percent(setup.by_tack.get(:port)?.percent()),
-      percent(setup.by_tack.get(:starboard)?.percent()),
-      percent(setup.score.percent_of_target(setup.lost_by_speed)),
-      percent(setup.score.percent_of_target(setup.score.lost_meters() - setup.lost_by_speed)),
-      duration(setup.score.ms),
-      duration(setup.leg_ms - setup.score.ms),
-      "{count}",
-      each_cost(count, seconds),
-    ])
+fn Column.cell(self, setup: Setup) -> Text {
+  score = setup.score
+  match self {
+    :setup => setup.name
+    :of_target | :of_best => percent(score.percent())
+    :port => percent(setup.by_tack.get(:port)?.percent())
+    :starboard => percent(setup.by_tack.get(:starboard)?.percent())
+    :by_speed => percent(score.percent_of_target(setup.lost_by_speed))
+    :by_angle => percent(score.percent_of_target(score.lost_meters() - setup.lost_by_speed))
+    :scored => duration(score.ms)
+    :no_target => duration(setup.leg_ms - score.ms)
+    :rejected => duration(setup.rejected_ms)
+    :tacks => "{setup.tack_count}"
+    :tack_cost => each_cost(setup.tack_count, setup.seconds_lost_tacking)
+    :gybes => "{setup.gybe_count}"
+    :gybe_cost => each_cost(setup.gybe_count, setup.seconds_lost_gybing)
   }
-
-  table_of_figures(rows)
 }
 
 fn each_cost(turn_count: Int, seconds: F64) -> Text {
