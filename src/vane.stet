@@ -1,5 +1,7 @@
-// Estimates how crooked the wind vane is, by comparing the legs on either side of each tack, or
-// takes the coach's own figure for it.
+// The verdict on how crooked the wind vane is. Each route to one has a part of its own: the
+// program's estimate, and the figure that the coach measured.
+part vane/estimated, vane/measured
+
 import parallel
 import ./judge { no_go_degrees }
 import ./leg_wind { LegWind }
@@ -9,19 +11,6 @@ import ./wind { MastHeight }
 
 pub const min_steady_ms = 120_000  // on each tack
 pub const min_tacks = 2
-
-// Two legs that are closer together weren't both sailed, and two that are further apart weren't
-// both close-hauled.
-const min_tacking_degrees = 2.0 * no_go_degrees
-const max_tacking_degrees = 120.0
-
-const symmetry_tolerance = 3.0
-
-// A gust of one knot moves an estimate by the wind some ten degrees, so it takes more tacks, in
-// closer agreement, to rule out luck.
-const min_wind_tacks = 6
-const wind_tolerance = 1.0
-const max_lopsided_degrees = 10.0  // If the methods differ by more, some other instrument is wrong.
 
 // :symmetry supposes that the sailor points equally high on both tacks. :steady_wind supposes only
 // that the wind's speed doesn't change when the boat tacks.
@@ -74,41 +63,6 @@ pub fn Vane.offset(self) -> F32 {
   }
 }
 
-// The recorded time in all the legs on one tack.
-pub spec fn time_in_legs(track: Track, stretches: [Stretch], tack: Tack) -> Int {
-  stretches.sum(each => if each.kind == :leg(tack) {
-    track.recorded_ms(each.span.start, each.span.end)
-  } else {
-    0
-  })
-}
-
-// The stretches are those that were found with the coach's figure. Any correction takes enough
-// sailing on each tack. Zero corrects nothing, so it takes none.
-pub fn as_measured(figure: MeasuredOffset, track: Track, stretches: [Stretch]) -> Vane {
-  proved require are_unbroken(stretches, track)
-  claim result.port_ms == time_in_legs(track, stretches, :port)
-    and result.starboard_ms == time_in_legs(track, stretches, :starboard)
-  claim result.tack_count is none
-  claim match result.verdict {
-    :corrected_as_measured(offset) => figure != 0.0 and identical(offset, figure)
-    :straight_as_measured => figure == 0.0
-    :too_little_sailing => figure != 0.0
-    else => false
-  }
-
-  (port_ms, starboard_ms) = (leg_ms(track, stretches, :port), leg_ms(track, stretches, :starboard))
-  verdict: Verdict = if figure == 0.0 {
-    :straight_as_measured
-  } else if min(port_ms, starboard_ms) < min_steady_ms {
-    :too_little_sailing
-  } else {
-    :corrected_as_measured(figure)
-  }
-
-  Vane { verdict, tack_count: none, port_ms, starboard_ms }
-}
-
 fn leg_ms(track: Track, stretches: [Stretch], tack: Tack) -> Int {
   proved require are_unbroken(stretches, track)
   claim result == time_in_legs(track, stretches, tack)
@@ -119,170 +73,4 @@ fn leg_ms(track: Track, stretches: [Stretch], tack: Tack) -> Int {
   }
 
   total
-}
-
-// The vane's offset according to one tack, by each method.
-data Estimate { by_symmetry: F64, by_wind: F64 }
-
-// The recorded time in the legs on one tack that lead into a tack or out of one.
-pub spec fn time_beside_tacks(track: Track, stretches: [Stretch], tack: Tack) -> Int {
-  range_list(0, stretches.size).sum(at => time_beside_tack(track, stretches, at, tack))
-}
-
-spec fn time_beside_tack(track: Track, stretches: [Stretch], at: Int, tack: Tack) -> Int {
-  claim result >= 0
-
-  leg = stretches.get(at) else return 0
-  if leg.kind == :leg(tack) and adjoins_tack(stretches, at) {
-    track.recorded_ms(leg.span.start, leg.span.end)
-  } else {
-    0
-  }
-}
-
-spec fn adjoins_tack(stretches: [Stretch], at: Int) -> Bool {
-  stretches.get(at - 1)?.kind == :turn(:tack) or stretches.get(at + 1)?.kind == :turn(:tack)
-}
-
-pub fn estimate(track: Track, mast_height: MastHeight, stretches: [Stretch]) -> Vane {
-  proved require are_unbroken(stretches, track) and have_turns_between_legs(stretches, track)
-
-  // A tack is credited only with time in its own legs.
-  claim result.port_ms <= time_beside_tacks(track, stretches, :port)
-  claim result.starboard_ms <= time_beside_tacks(track, stretches, :starboard)
-  claim result.tack_count is some(count)
-    and count <= stretches.count(each => each.kind == :turn(:tack))
-  claim result.verdict is not :corrected_as_measured(_) | :straight_as_measured
-
-  winds = parallel.filled_by(stretches.size, at => {
-    if is_beside_tack(stretches, at) {
-      some(LegWind(track, mast_height, stretches[at].span))
-    } else {
-      none
-    }
-  })
-
-  var estimates = List<Estimate>(), is_compared = List.filled(stretches.size, false)
-  for at in 1..stretches.size - 1 {
-    invariant estimates.size
-      <= stretches[..min(at, stretches.size)].count(each => each.kind == :turn(:tack))
-
-    if stretches[at].kind is not :turn(:tack) { continue }
-    (some(before), some(after)) = (winds[at - 1], winds[at + 1]) else panic("they're beside a tack")
-    estimates.push(compare_legs(before, after) else continue)
-    (is_compared[at - 1], is_compared[at + 1]) = (true, true)
-  }
-
-  port_ms = steady_ms(track, stretches, is_compared, :port)
-  starboard_ms = steady_ms(track, stretches, is_compared, :starboard)
-  has_enough = port_ms >= min_steady_ms and starboard_ms >= min_steady_ms
-  verdict = if has_enough { weigh(estimates) } else { :too_little_sailing }
-  Vane { verdict, tack_count: estimates.size, port_ms, starboard_ms }
-}
-
-// An estimate may show that the legs that it came from weren't steady sailing after all, and then
-// it's withdrawn. The stretches are those that were found with it.
-pub fn Vane.confirmed_by(self, track: Track, stretches: [Stretch]) -> Vane {
-  proved require are_unbroken(stretches, track)
-  spec is_enough = time_beside_tacks(track, stretches, :port) >= 120_000
-    and time_beside_tacks(track, stretches, :starboard) >= 120_000
-  claim if @verdict is :corrected(_, _) and not is_enough {
-    result.verdict is :too_little_sailing
-  } else {
-    identical(result, self)
-  }
-
-  if @verdict is not :corrected(_, _) { return self }
-  is_counted = List.filled_by(stretches.size, at => is_beside_tack(stretches, at))
-  port_ms = min(@port_ms, steady_ms(track, stretches, is_counted, :port))
-  starboard_ms = min(@starboard_ms, steady_ms(track, stretches, is_counted, :starboard))
-  if min(port_ms, starboard_ms) >= min_steady_ms { return self }
-  Vane { verdict: :too_little_sailing, tack_count: @tack_count, port_ms, starboard_ms }
-}
-
-fn is_beside_tack(stretches: [Stretch], at: Size) -> Bool {
-  [at - 1, at + 1].any(other => stretches.get(other)?.kind == :turn(:tack))
-}
-
-fn steady_ms(track: Track, stretches: [Stretch], is_counted: [Bool], tack: Tack) -> Int {
-  proved require are_unbroken(stretches, track)
-  proved require every leg, is_used in is_counted { not is_used or adjoins_tack(stretches, leg) }
-  spec counts_all = is_counted.size == stretches.size
-    and every leg, is_used in is_counted { is_used == adjoins_tack(stretches, leg) }
-  claim result <= time_beside_tacks(track, stretches, tack)
-  claim if counts_all { result == time_beside_tacks(track, stretches, tack) }
-
-  var total = 0
-  for at, each in stretches {
-    invariant total <= range_list(0, at).sum(done => time_beside_tack(track, stretches, done, tack))
-    invariant if counts_all {
-      total == range_list(0, at).sum(done => time_beside_tack(track, stretches, done, tack))
-    }
-
-    if is_counted[at] and each.kind == :leg(tack) { total += track.duration_ms(each.span) }
-  }
-
-  total
-}
-
-// Returns none unless the legs were close-hauled.
-fn compare_legs(before: LegWind, after: LegWind) -> Estimate? {
-  // The true angles are at least as far apart as the masthead's.
-  if (before.masthead_angle() - after.masthead_angle()).abs() > max_tacking_degrees { return none }
-
-  by_symmetry = balancing_offset(before, after)
-  tacking_degrees = before.angle(by_symmetry).abs() + after.angle(by_symmetry).abs()
-  if not (min_tacking_degrees <= tacking_degrees <= max_tacking_degrees) { return none }
-
-  // A crooked vane also makes the wind seem stronger on one tack. That jump is nearly proportional
-  // to the error, so two trials show where it would vanish.
-  jump = after.speed(by_symmetry) - before.speed(by_symmetry)
-  jump_per_degree = after.speed(by_symmetry + 1.0) - before.speed(by_symmetry + 1.0) - jump
-  Estimate { by_symmetry, by_wind: by_symmetry - jump / jump_per_degree }
-}
-
-// The offset that makes the legs' true wind angles equal and opposite. The masthead's own angles
-// needn't be, since they change with the boat's speed and lean. It lies between the two readings,
-// and twenty halvings find it to within a thousandth of a degree.
-fn balancing_offset(before: LegWind, after: LegWind) -> F64 {
-  // So no trial passes the stern.
-  require (before.masthead_angle() - after.masthead_angle()).abs() < 180.0
-
-  var low = min(before.masthead_angle(), after.masthead_angle())
-  var high = max(before.masthead_angle(), after.masthead_angle())
-  for _ in 0..20 {
-    offset = (low + high) / 2.0
-    if before.angle(offset) + after.angle(offset) > 0.0 { low = offset } else { high = offset }
-  }
-
-  (low + high) / 2.0
-}
-
-// Symmetry isn't upset by gusts, but it blames the vane when a sailor is stronger on one side. So
-// the wind overrules it on a day that's steady enough to show the difference.
-fn weigh(estimates: [Estimate]) -> Verdict {
-  claim result is not :too_little_sailing and (estimates.size >= 2 or result is :too_few_tacks)
-  claim result is not :corrected_as_measured(_) | :straight_as_measured
-
-  if estimates.size < min_tacks { return :too_few_tacks }
-  by_symmetry = consensus(estimates.map(each => each.by_symmetry), symmetry_tolerance)
-    else return :tacks_disagree
-
-  if estimates.size >= min_wind_tacks
-      and consensus(estimates.map(each => each.by_wind), wind_tolerance) is some(by_wind)
-      and wind_tolerance < (by_wind - by_symmetry).abs() <= max_lopsided_degrees {
-    return :corrected(F32(by_wind), :steady_wind)
-  }
-
-  :corrected(F32(by_symmetry), :symmetry)
-}
-
-// Returns the median, if more than two thirds of the values are within `tolerance` of it.
-fn consensus(values: [F64], tolerance: F64) -> F64? {
-  require not values.is_empty()
-
-  sorted = values.sorted_by(value => value)
-  median = (sorted[(sorted.size - 1) / 2] + sorted[sorted.size / 2]) / 2.0
-  agreeing = values.count(value => (value - median).abs() <= tolerance)
-  if agreeing * 3 > values.size * 2 { median } else { none }
 }

@@ -1,0 +1,37 @@
+// Takes the coach's own figure for the vane, if the log has the sailing for it.
+part of vane
+
+// The recorded time in all the legs on one tack.
+pub spec fn time_in_legs(track: Track, stretches: [Stretch], tack: Tack) -> Int {
+  stretches.sum(each => if each.kind == :leg(tack) {
+    track.recorded_ms(each.span.start, each.span.end)
+  } else {
+    0
+  })
+}
+
+// The stretches are those that were found with the coach's figure. Any correction takes enough
+// sailing on each tack. Zero corrects nothing, so it takes none.
+pub fn as_measured(figure: MeasuredOffset, track: Track, stretches: [Stretch]) -> Vane {
+  proved require are_unbroken(stretches, track)
+  claim result.port_ms == time_in_legs(track, stretches, :port)
+    and result.starboard_ms == time_in_legs(track, stretches, :starboard)
+  claim result.tack_count is none
+  claim match result.verdict {
+    :corrected_as_measured(offset) => figure != 0.0 and identical(offset, figure)
+    :straight_as_measured => figure == 0.0
+    :too_little_sailing => figure != 0.0
+    else => false
+  }
+
+  (port_ms, starboard_ms) = (leg_ms(track, stretches, :port), leg_ms(track, stretches, :starboard))
+  verdict: Verdict = if figure == 0.0 {
+    :straight_as_measured
+  } else if min(port_ms, starboard_ms) < min_steady_ms {
+    :too_little_sailing
+  } else {
+    :corrected_as_measured(figure)
+  }
+
+  Vane { verdict, tack_count: none, port_ms, starboard_ms }
+}
