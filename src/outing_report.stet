@@ -95,8 +95,12 @@ fn correction(offset: F64, basis: Str) -> Text {
 
 fn vane_evidence(vane: Vane) -> Text {
   legs = "legs of {duration(vane.port_ms)} on port and {duration(vane.starboard_ms)} on starboard."
-  tacks = vane.tack_count else return "Steady {legs}"
-  "{tacks.with_noun("close-hauled tack", "close-hauled tacks")}, with steady {legs}"
+  match vane.source {
+    :estimated(tacks) => {
+      "{tacks.with_noun("close-hauled tack", "close-hauled tacks")}, with steady {legs}"
+    }
+    :measured => "Steady {legs}"
+  }
 }
 
 fn stretch_table(entries: [Entry], scoring: Scoring) -> Text {

@@ -1,6 +1,6 @@
 // The verdict on how crooked the wind vane is. Each route to one has a part of its own: the
 // program's estimate, and the figure that the coach measured.
-part vane/estimated, vane/measured
+part vane/estimated, vane/measured, proofs/vane
 
 import parallel
 import ./judge { no_go_degrees }
@@ -27,18 +27,22 @@ pub type Verdict =
   | too_few_tacks
   | tacks_disagree
 
-// The verdict, and the steady sailing that it rests on. For an estimate, that's the legs beside
-// close-hauled tacks. For the coach's figure, it's every leg that's found with that figure.
+// Where a verdict came from, which decides the legs that count toward it.
+pub type Source =
+  | estimated(tack_count: Size)  // the legs beside that many close-hauled tacks
+  | measured                     // every leg that's found with the coach's figure
+
+// The verdict, and the time on each tack in the legs that count toward it.
 pub type Vane {
   pub readonly verdict: Verdict,
-  pub readonly tack_count: Size?,  // none for the coach's figure, which needs no tacks
+  pub readonly source: Source,
   pub readonly port_ms: Int,
   pub readonly starboard_ms: Int,
 }
   claim if @verdict is :corrected(_, _) | :corrected_as_measured(_) {
     @port_ms >= 120_000 and @starboard_ms >= 120_000
   }
-  claim if @verdict is :corrected(_, _) { @tack_count is some(count) and count >= 2 }
+  claim if @verdict is :corrected(_, _) { @source is :estimated(count) and count >= 2 }
   claim if @verdict is not :straight_as_measured {
     (@verdict is :too_little_sailing) == (@port_ms < 120_000 or @starboard_ms < 120_000)
   }
@@ -63,14 +67,34 @@ pub fn Vane.offset(self) -> F32 {
   }
 }
 
-fn leg_ms(track: Track, stretches: [Stretch], tack: Tack) -> Int {
+// The time in the legs on one tack, leaving out those that aren't counted.
+fn leg_ms(track: Track, stretches: [Stretch], is_counted: [Bool], tack: Tack) -> Int {
   proved require are_unbroken(stretches, track)
-  claim result == time_in_legs(track, stretches, tack)
+  claim result
+    == range_list(0, stretches.size).sum(at => counted_time(track, stretches, is_counted, at, tack))
 
   var total = 0
-  for each in stretches {
-    if each.kind == :leg(tack) { total += track.duration_ms(each.span) }
+  for at, each in stretches {
+    invariant total
+      == range_list(0, at).sum(done => counted_time(track, stretches, is_counted, done, tack))
+
+    if is_counted[at] and each.kind == :leg(tack) { total += track.duration_ms(each.span) }
   }
 
   total
+}
+
+spec fn counted_time(
+  track: Track,
+  stretches: [Stretch],
+  is_counted: [Bool],
+  at: Int,
+  tack: Tack,
+) -> Int {
+  leg = stretches.get(at) else return 0
+  if is_counted.get(at) == true and leg.kind == :leg(tack) {
+    track.recorded_ms(leg.span.start, leg.span.end)
+  } else {
+    0
+  }
 }

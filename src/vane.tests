@@ -67,7 +67,8 @@ test "short legs add up to enough, but not with a pause or a leg that's beside n
   }
 
   found = vane_of(boat)
-  expect found.tack_count == legs - 1 and max(found.port_ms, found.starboard_ms) < legs * 18_000
+  expect found.source == :estimated(legs - 1)
+    and max(found.port_ms, found.starboard_ms) < legs * 18_000
   expect (found.verdict is :corrected(_, _)) == is_enough
 }
 
@@ -132,7 +133,7 @@ test "a beat counts toward the vane, though it ends by bearing away gently" {
   boat.turn_to(150.0, seconds: 80, slowing: 0.0)
   boat.hold(300)
   found = vane_of(boat)
-  expect found.tack_count == 2 and found.starboard_ms < 330_000
+  expect found.source == :estimated(2) and found.starboard_ms < 330_000
   expect found.verdict is :corrected(offset, :symmetry) and degrees_apart(offset, 6.0) < 0.5
 }
 
@@ -146,7 +147,7 @@ test "a tack that hangs head to wind for as long as a leg is one tack" {
   boat.turn_to(45.0)
   boat.hold(150)
   found = vane_of(boat)
-  expect found.tack_count == 2
+  expect found.source == :estimated(2)
   expect found.verdict is :corrected(offset, :symmetry) and degrees_apart(offset, 3.0) < 0.1
 }
 

@@ -43,7 +43,7 @@ pub fn estimate(track: Track, mast_height: MastHeight, stretches: [Stretch]) -> 
   // A tack is credited only with time in its own legs.
   claim result.port_ms <= time_beside_tacks(track, stretches, :port)
   claim result.starboard_ms <= time_beside_tacks(track, stretches, :starboard)
-  claim result.tack_count is some(count)
+  claim result.source is :estimated(count)
     and count <= stretches.count(each => each.kind == :turn(:tack))
   claim result.verdict is not :corrected_as_measured(_) | :straight_as_measured
 
@@ -59,6 +59,7 @@ pub fn estimate(track: Track, mast_height: MastHeight, stretches: [Stretch]) -> 
   for at in 1..stretches.size - 1 {
     invariant estimates.size
       <= stretches[..min(at, stretches.size)].count(each => each.kind == :turn(:tack))
+    invariant every leg, is_used in is_compared { not is_used or adjoins_tack(stretches, leg) }
 
     if stretches[at].kind is not :turn(:tack) { continue }
     (some(before), some(after)) = (winds[at - 1], winds[at + 1]) else panic("they're beside a tack")
@@ -66,11 +67,13 @@ pub fn estimate(track: Track, mast_height: MastHeight, stretches: [Stretch]) -> 
     (is_compared[at - 1], is_compared[at + 1]) = (true, true)
   }
 
-  port_ms = steady_ms(track, stretches, is_compared, :port)
-  starboard_ms = steady_ms(track, stretches, is_compared, :starboard)
+  port_ms = leg_ms(track, stretches, is_compared, :port)
+  starboard_ms = leg_ms(track, stretches, is_compared, :starboard)
+  proof counts_only_beside_tacks(track, stretches, is_compared, :port)
+  proof counts_only_beside_tacks(track, stretches, is_compared, :starboard)
   has_enough = port_ms >= min_steady_ms and starboard_ms >= min_steady_ms
   verdict = if has_enough { weigh(estimates) } else { :too_little_sailing }
-  Vane { verdict, tack_count: estimates.size, port_ms, starboard_ms }
+  Vane { verdict, source: :estimated(estimates.size), port_ms, starboard_ms }
 }
 
 // An estimate may show that the legs that it came from weren't steady sailing after all, and then
@@ -87,35 +90,14 @@ pub fn Vane.confirmed_by(self, track: Track, stretches: [Stretch]) -> Vane {
 
   if @verdict is not :corrected(_, _) { return self }
   is_counted = List.filled_by(stretches.size, at => is_beside_tack(stretches, at))
-  port_ms = min(@port_ms, steady_ms(track, stretches, is_counted, :port))
-  starboard_ms = min(@starboard_ms, steady_ms(track, stretches, is_counted, :starboard))
+  port_ms = min(@port_ms, leg_ms(track, stretches, is_counted, :port))
+  starboard_ms = min(@starboard_ms, leg_ms(track, stretches, is_counted, :starboard))
   if min(port_ms, starboard_ms) >= min_steady_ms { return self }
-  Vane { verdict: :too_little_sailing, tack_count: @tack_count, port_ms, starboard_ms }
+  Vane { verdict: :too_little_sailing, source: @source, port_ms, starboard_ms }
 }
 
 fn is_beside_tack(stretches: [Stretch], at: Size) -> Bool {
   [at - 1, at + 1].any(other => stretches.get(other)?.kind == :turn(:tack))
-}
-
-fn steady_ms(track: Track, stretches: [Stretch], is_counted: [Bool], tack: Tack) -> Int {
-  proved require are_unbroken(stretches, track)
-  proved require every leg, is_used in is_counted { not is_used or adjoins_tack(stretches, leg) }
-  spec counts_all = is_counted.size == stretches.size
-    and every leg, is_used in is_counted { is_used == adjoins_tack(stretches, leg) }
-  claim result <= time_beside_tacks(track, stretches, tack)
-  claim if counts_all { result == time_beside_tacks(track, stretches, tack) }
-
-  var total = 0
-  for at, each in stretches {
-    invariant total <= range_list(0, at).sum(done => time_beside_tack(track, stretches, done, tack))
-    invariant if counts_all {
-      total == range_list(0, at).sum(done => time_beside_tack(track, stretches, done, tack))
-    }
-
-    if is_counted[at] and each.kind == :leg(tack) { total += track.duration_ms(each.span) }
-  }
-
-  total
 }
 
 // Returns none unless the legs were close-hauled.

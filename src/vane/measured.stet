@@ -16,7 +16,7 @@ pub fn as_measured(figure: MeasuredOffset, track: Track, stretches: [Stretch]) -
   proved require are_unbroken(stretches, track)
   claim result.port_ms == time_in_legs(track, stretches, :port)
     and result.starboard_ms == time_in_legs(track, stretches, :starboard)
-  claim result.tack_count is none
+  claim result.source is :measured
   claim match result.verdict {
     :corrected_as_measured(offset) => figure != 0.0 and identical(offset, figure)
     :straight_as_measured => figure == 0.0
@@ -24,7 +24,9 @@ pub fn as_measured(figure: MeasuredOffset, track: Track, stretches: [Stretch]) -
     else => false
   }
 
-  (port_ms, starboard_ms) = (leg_ms(track, stretches, :port), leg_ms(track, stretches, :starboard))
+  is_counted = List.filled(stretches.size, true)
+  port_ms = leg_ms(track, stretches, is_counted, :port)
+  starboard_ms = leg_ms(track, stretches, is_counted, :starboard)
   verdict: Verdict = if figure == 0.0 {
     :straight_as_measured
   } else if min(port_ms, starboard_ms) < min_steady_ms {
@@ -33,5 +35,5 @@ pub fn as_measured(figure: MeasuredOffset, track: Track, stretches: [Stretch]) -
     :corrected_as_measured(figure)
   }
 
-  Vane { verdict, tack_count: none, port_ms, starboard_ms }
+  Vane { verdict, source: :measured, port_ms, starboard_ms }
 }
