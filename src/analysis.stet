@@ -5,7 +5,7 @@ import ./stretch {
   is_partition,
 }
 import ./track { Track }
-import ./vane { MeasuredOffset, Vane, time_beside_tacks, time_in_legs }
+import ./vane { MeasuredOffset, Vane, Verdict, time_beside_tacks, time_in_legs }
 import ./wind { MastHeight, Rig }
 
 // Other modules can't make one, so whatever is handed an Analysis has its vane's own correction.
@@ -14,7 +14,7 @@ pub type Analysis {
   pub readonly rig: Rig,
   pub readonly stretches: List<Stretch>,
 }
-  claim identical(@rig.vane_offset, @vane.offset())
+  claim identical(@rig.vane_offset, @vane.verdict.offset())
 
 pub fn analyze(
   track: Track,
@@ -26,12 +26,29 @@ pub fn analyze(
   claim are_unbroken(result.stretches, track)
   claim have_long_legs(result.stretches, track) and have_turns_between_legs(result.stretches, track)
 
+  // The wind gets the correction that's reported, and no other.
+  claim identical(result.rig, Rig { mast_height, vane_offset: result.vane.verdict.offset() })
+  claim result.stretches == divide(track, result.rig)
+
+  // So the claims of the route that was asked for hold here too.
+  claim match measured {
+    some(figure) => identical(result, with_figure(track, mast_height, figure))
+    none => identical(result, with_estimate(track, mast_height))
+  }
+
+  match measured {
+    some(figure) => with_figure(track, mast_height, figure)
+    none => with_estimate(track, mast_height)
+  }
+}
+
+fn with_estimate(track: Track, mast_height: MastHeight) -> Analysis {
   // An estimate comes from this log's own legs, and is used only if those beside tacks are enough.
   spec estimated = vane.estimate(track, mast_height, divide_uncorrected(track, mast_height))
-  spec tried = divide(track, Rig { mast_height, vane_offset: estimated.offset() })
-  claim if measured is none { identical(result.vane, estimated.confirmed_by(track, tried)) }
-  claim if measured is none
-      and (result.vane.verdict is :corrected(_, _) or result.rig.vane_offset != 0.0) {
+  spec tried = divide(track, Rig { mast_height, vane_offset: estimated.verdict.offset() })
+  claim identical(result.vane, estimated.confirmed_by(track, tried))
+  claim result.vane.verdict is not :corrected_as_measured(_) | :straight_as_measured
+  claim if result.vane.verdict is :corrected(_, _) or result.rig.vane_offset != 0.0 {
     every tack: Tack {
       time_beside_tacks(track, divide_uncorrected(track, mast_height), tack) >= 120_000
     }
@@ -42,61 +59,55 @@ pub fn analyze(
     every tack: Tack { time_beside_tacks(track, result.stretches, tack) >= 120_000 }
   }
 
+  proposed = vane.estimate(track, mast_height, divide_uncorrected(track, mast_height))
+  trial = Trial(track, mast_height, proposed.verdict)
+  checked = proposed.confirmed_by(track, trial.stretches)
+  trial.conclude(track, checked)
+}
+
+fn with_figure(track: Track, mast_height: MastHeight, figure: MeasuredOffset) -> Analysis {
   // The coach's figure is the only one that's used, and is refused only for too little sailing.
-  claim match (measured, result.vane.verdict) {
-    (some(figure), :corrected_as_measured(offset)) => figure != 0.0 and identical(offset, figure)
-    (some(figure), :straight_as_measured) => figure == 0.0
-    (some(figure), :too_little_sailing) => figure != 0.0
-    (some(_), _) => false
-    (none, verdict) => verdict is not :corrected_as_measured(_) | :straight_as_measured
+  claim match result.vane.verdict {
+    :corrected_as_measured(offset) => figure != 0.0 and identical(offset, figure)
+    :straight_as_measured => figure == 0.0
+    :too_little_sailing => figure != 0.0
+    else => false
   }
 
   // A log gets a nonzero figure just when, so corrected, it has two minutes of legs on each tack.
-  claim if measured is some(figure) and figure != 0.0 {
-    (result.vane.verdict is :corrected_as_measured(_)) == every tack: Tack {
-      time_in_legs(track, divide(track, Rig { mast_height, vane_offset: F32(figure) }), tack)
-        >= 120_000
-    }
+  spec vane_offset = if figure == 0.0 { F32(0) } else { F32(figure) }
+  spec tried = divide(track, Rig { mast_height, vane_offset })
+  claim if figure != 0.0 {
+    (result.vane.verdict is :corrected_as_measured(_))
+      == every tack: Tack { time_in_legs(track, tried, tack) >= 120_000 }
   }
 
   // Those legs' totals are the ones that are reported, even if the figure is refused.
-  claim if measured is some(figure) {
-    legs = divide(track, rig_as_measured(mast_height, figure))
-    result.vane.port_ms == time_in_legs(track, legs, :port)
-      and result.vane.starboard_ms == time_in_legs(track, legs, :starboard)
-  }
+  claim result.vane.port_ms == time_in_legs(track, tried, :port)
+    and result.vane.starboard_ms == time_in_legs(track, tried, :starboard)
 
-  claim if measured is some(figure) {
-    result.rig.vane_offset == 0.0 or identical(result.rig.vane_offset, F32(figure))
-  }
-
-  // The wind gets the correction that's reported, and no other.
-  claim identical(result.rig, Rig { mast_height, vane_offset: result.vane.offset() })
-  claim result.stretches == divide(track, result.rig)
-
-  if measured is some(figure) {
-    rig = rig_as_measured(mast_height, figure)
-    stretches = divide(track, rig)
-    judged = vane.as_measured(figure, track, stretches)
-    if not judged.is_known() { return analyze_with(track, mast_height, judged) }
-    return Analysis { vane: judged, rig, stretches }
-  }
-
-  proposed = vane.estimate(track, mast_height, divide_uncorrected(track, mast_height))
-  trial = analyze_with(track, mast_height, proposed)
-  confirmed = proposed.confirmed_by(track, trial.stretches)
-  is_withdrawn = proposed.is_known() and not confirmed.is_known()
-  if is_withdrawn { analyze_with(track, mast_height, confirmed) } else { trial }
+  trial = Trial(track, mast_height, vane.proposed_by(figure))
+  checked = vane.as_measured(figure, track, trial.stretches)
+  trial.conclude(track, checked)
 }
 
-// A figure of -0 is a straight vane too.
-fn rig_as_measured(mast_height: MastHeight, figure: MeasuredOffset) -> Rig {
-  Rig { mast_height, vane_offset: if figure == 0.0 { 0.0 } else { F32(figure) } }
+// The log as it would be divided if a verdict stood. Both routes try one, and then check it against
+// the legs that it gave.
+data Trial { verdict: Verdict, rig: Rig, stretches: List<Stretch> }
+
+fn Trial.new(track: Track, mast_height: MastHeight, verdict: Verdict) -> Trial {
+  rig = Rig { mast_height, vane_offset: verdict.offset() }
+  Trial { verdict, rig, stretches: divide(track, rig) }
 }
 
-fn analyze_with(track: Track, mast_height: MastHeight, checked_vane: Vane) -> Analysis {
-  rig = Rig { mast_height, vane_offset: checked_vane.offset() }
-  Analysis { vane: checked_vane, rig, stretches: divide(track, rig) }
+// The trial stands unless the check refused it, and then the log is divided again, uncorrected.
+fn Trial.conclude(take self, track: Track, checked: Vane) -> Analysis {
+  proved require identical(@rig.vane_offset, @verdict.offset())
+  proved require identical(checked.verdict, @verdict) or not checked.verdict.is_known()
+
+  is_refused = @verdict.is_known() and not checked.verdict.is_known()
+  kept = if is_refused { Trial(track, @rig.mast_height, checked.verdict) } else { take self }
+  Analysis { vane: checked, rig: kept.rig, stretches: take kept.stretches }
 }
 
 // Until it's corrected, a crooked vane can make one tack look head to wind, so any angle will do.

@@ -126,7 +126,7 @@ fn print_samples(file: cli.File, options: SamplesOptions) {
   for warning in log.warnings() { Log.line("truewind: {system.unquoted_line(warning)}") }
 
   found = analyze(log.track, options.mast, options.vane)
-  if options.vane is not none and not found.vane.is_known() {
+  if options.vane is not none and not found.vane.verdict.is_known() {
     Log.line("truewind: --vane wasn't used, since a tack has too little steady sailing.")
   }
 

@@ -279,7 +279,7 @@ pub fn Comparison.new(scoring: Scoring) -> Comparison {
 }
 
 pub fn Comparison.add(edit self, outing: Outing) {
-  if not outing.vane.is_known() { @uncorrected_logs.push(outing.name) }
+  if not outing.vane.verdict.is_known() { @uncorrected_logs.push(outing.name) }
   match edit @totals {
     :overall(season) => season.add(outing)
     :by_course(standings) => standings.add(outing)

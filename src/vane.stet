@@ -27,6 +27,26 @@ pub type Verdict =
   | too_few_tacks
   | tacks_disagree
 
+// Whether the wind can be trusted, since the vane was corrected or is known to be straight.
+pub fn Verdict.is_known(self) -> Bool {
+  self is :corrected(_, _) | :corrected_as_measured(_) | :straight_as_measured
+}
+
+// The degrees to take off each of the vane's readings.
+pub fn Verdict.offset(self) -> F32 {
+  claim match self {
+    :corrected(offset, _) => identical(result, offset)
+    :corrected_as_measured(offset) => identical(result, F32(offset))
+    else => identical(result, 0.0)
+  }
+
+  match self {
+    :corrected(offset, _) => offset
+    :corrected_as_measured(offset) => F32(offset)
+    :straight_as_measured | :too_little_sailing | :too_few_tacks | :tacks_disagree => 0.0
+  }
+}
+
 // Where a verdict came from, which decides the legs that count toward it.
 pub type Source =
   | estimated(tack_count: Size)  // the legs beside that many close-hauled tacks
@@ -46,26 +66,6 @@ pub type Vane {
   claim if @verdict is not :straight_as_measured {
     (@verdict is :too_little_sailing) == (@port_ms < 120_000 or @starboard_ms < 120_000)
   }
-
-// Whether the wind can be trusted, since the vane was corrected or is known to be straight.
-pub fn Vane.is_known(self) -> Bool {
-  @verdict is :corrected(_, _) | :corrected_as_measured(_) | :straight_as_measured
-}
-
-// The degrees to take off each of the vane's readings.
-pub fn Vane.offset(self) -> F32 {
-  claim match @verdict {
-    :corrected(offset, _) => identical(result, offset)
-    :corrected_as_measured(offset) => identical(result, F32(offset))
-    else => identical(result, 0.0)
-  }
-
-  match @verdict {
-    :corrected(offset, _) => offset
-    :corrected_as_measured(offset) => F32(offset)
-    :straight_as_measured | :too_little_sailing | :too_few_tacks | :tacks_disagree => 0.0
-  }
-}
 
 // The time in the legs on one tack, leaving out those that aren't counted.
 fn leg_ms(track: Track, stretches: [Stretch], is_counted: [Bool], tack: Tack) -> Int {

@@ -53,8 +53,9 @@ test "two minutes on each tack is enough, and a second less isn't" {
   found = estimate(boat.track(), simulator.mast_height, stretches)
   expect min(found.port_ms, found.starboard_ms) == if is_enough { 120_000 } else { 119_000 }
   expect (found.verdict is :too_little_sailing) == not is_enough
-  expect found.offset().round() == if is_enough { 6.0 } else { 0.0 }
-  expect as_measured(-2.5, boat.track(), stretches).offset() == if is_enough { -2.5 } else { 0.0 }
+  expect found.verdict.offset().round() == if is_enough { 6.0 } else { 0.0 }
+  expect as_measured(-2.5, boat.track(), stretches).verdict.offset()
+    == if is_enough { -2.5 } else { 0.0 }
 }
 
 test "short legs add up to enough, but not with a pause or a leg that's beside no tack" {
@@ -159,7 +160,7 @@ test "a single tack has nothing to be checked against" {
 
 test "tacks that disagree correct nothing, but one odd tack is outvoted" {
   expect vane_of(sail([70.0, -40.0, 40.0, -70.0], 0.0)).verdict == :tacks_disagree
-  expect (vane_of(sail([45.0, -45.0, 45.0, -45.0, 70.0], 3.0)).offset() - 3.0).abs() < 0.1
+  expect (vane_of(sail([45.0, -45.0, 45.0, -45.0, 70.0], 3.0)).verdict.offset() - 3.0).abs() < 0.1
 }
 
 test "a sailor who points lower on one side isn't taken for a crooked vane in a steady wind" {
@@ -304,6 +305,6 @@ test "a log gets a figure just when, so corrected, it has two minutes on each ta
   })
 
   found = vane_of(boat, figure)
-  expect found.offset() == if totals.all(ms => ms >= 120_000) { F32(figure) } else { 0.0 }
+  expect found.verdict.offset() == if totals.all(ms => ms >= 120_000) { F32(figure) } else { 0.0 }
   expect [found.port_ms, found.starboard_ms] == totals
 }

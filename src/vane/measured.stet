@@ -10,8 +10,13 @@ pub spec fn time_in_legs(track: Track, stretches: [Stretch], tack: Tack) -> Int 
   })
 }
 
+// The verdict that the figure asks for. Zero corrects nothing, and nor does -0.
+pub fn proposed_by(figure: MeasuredOffset) -> Verdict {
+  if figure == 0.0 { :straight_as_measured } else { :corrected_as_measured(figure) }
+}
+
 // The stretches are those that were found with the coach's figure. Any correction takes enough
-// sailing on each tack. Zero corrects nothing, so it takes none.
+// sailing on each tack, and a straight vane takes none.
 pub fn as_measured(figure: MeasuredOffset, track: Track, stretches: [Stretch]) -> Vane {
   proved require are_unbroken(stretches, track)
   claim result.port_ms == time_in_legs(track, stretches, :port)
@@ -27,13 +32,8 @@ pub fn as_measured(figure: MeasuredOffset, track: Track, stretches: [Stretch]) -
   is_counted = List.filled(stretches.size, true)
   port_ms = leg_ms(track, stretches, is_counted, :port)
   starboard_ms = leg_ms(track, stretches, is_counted, :starboard)
-  verdict: Verdict = if figure == 0.0 {
-    :straight_as_measured
-  } else if min(port_ms, starboard_ms) < min_steady_ms {
-    :too_little_sailing
-  } else {
-    :corrected_as_measured(figure)
-  }
-
+  proposed = proposed_by(figure)
+  is_refused = proposed is :corrected_as_measured(_) and min(port_ms, starboard_ms) < min_steady_ms
+  verdict = if is_refused { :too_little_sailing } else { proposed }
   Vane { verdict, source: :measured, port_ms, starboard_ms }
 }
