@@ -26,8 +26,8 @@ const max_turn_ms = 90_000
 
 const samples_per_job = 8192
 
-// Every sample of a leg was judged steady and on that leg's tack. A rejected one has the reason
-// that it was given, or else it was steady for too short a time.
+// Every sample of a leg was judged fit for one, and on that leg's tack. A rejected one has the
+// reason that it was given, or else it was fit for too short a time.
 pub spec fn follow_marks(stretches: [Stretch], marks: [Mark]) -> Bool {
   every stretch in stretches {
     every at in stretch.span.start..stretch.span.end {
@@ -112,7 +112,7 @@ type Divider {
   smoother: Smoother,
   steady: List<Stretch>,
   run_start: Size = 0,
-  run_kind: Kind = :rejected(:unsteady),  // No sample is fit for a leg until a mark says so.
+  run_kind: Kind = :rejected(:swerving),  // No sample is fit for a leg until a mark says so.
   run_sweep: Sweep = Sweep {},
   tack: Tack = :starboard,
   crossings: List<Size> = [],  // the samples at which the wind crossed the bow
@@ -158,27 +158,27 @@ fn Divider.end_run(edit self, track: Track, end: Size) {
   }
 }
 
-// Rejects the start of some steady sailing, while the boat gets back up to speed, or all of it if
+// Rejects the start of some fit samples, while the boat gets back up to speed, or all of them if
 // that leaves too little for a leg. It stops where the wind has drifted, and returns how far it
 // got.
-fn Divider.settle(edit self, track: Track, steady: Span) -> Size {
-  proved require @has_reached(track, steady.start) and track.is_unbroken(steady.start, steady.end)
+fn Divider.settle(edit self, track: Track, fit: Span) -> Size {
+  proved require @has_reached(track, fit.start) and track.is_unbroken(fit.start, fit.end)
   proved require @run_kind is :leg(_)
-  claim steady.start < result <= steady.end
-  claim @has_reached(track, result) and adds_run(self, old self, steady.start, result)
+  claim fit.start < result <= fit.end
+  claim @has_reached(track, result) and adds_run(self, old self, fit.start, result)
 
-  settled = track.opening(steady, settling_ms).end
-  end = if settled < steady.end and @run_sweep.allows_drift() {
-    drift_end(track, edit @smoother, Span { start: settled, end: steady.end })
+  settled = track.opening(fit, settling_ms).end
+  end = if settled < fit.end and @run_sweep.allows_drift() {
+    drift_end(track, edit @smoother, Span { start: settled, end: fit.end })
   } else {
-    steady.end
+    fit.end
   }
 
   if settled < end and track.time_at(end - 1) - track.time_at(settled) >= min_leg_ms {
-    @changes.push(Change { at: steady.start, kind: :rejected(:settling) })
+    @changes.push(Change { at: fit.start, kind: :rejected(:settling) })
     @add_leg(track, Stretch { span: Span { start: settled, end }, kind: @run_kind })
   } else {
-    @changes.push(Change { at: steady.start, kind: :rejected(:too_short) })
+    @changes.push(Change { at: fit.start, kind: :rejected(:too_short) })
   }
 
   end

@@ -125,7 +125,7 @@ test "a knockdown or a swerve is cut out of a leg" {
     kind: :rejected(:knocked_down),
   })
 
-  expect stretches.first_where(each => each.span.end > 130)?.kind == :rejected(:unsteady)
+  expect stretches.first_where(each => each.span.end > 130)?.kind == :rejected(:swerving)
   expect kinds_of(boat).filter(kind => kind is not :rejected(_)) == [Kind.leg(:starboard); 3]
 }
 

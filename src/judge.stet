@@ -1,4 +1,8 @@
 // Decides whether each sample is fit for a leg, and which side the wind is on.
+//
+// A sample is "fit" if there's no reason to reject it. It's "steady" if it's fit and also at least
+// 20° off the bow, and the code uses that word for no other rule about samples or legs. The
+// report's "steady legs" are just legs, and its "unsteady" is `:swerving`.
 import masks
 import ./drift { Sweep }
 import ./screen
@@ -13,7 +17,7 @@ pub const min_boat_speed = 0.5
 pub const min_wind_speed = 2.0
 pub const no_go_degrees = 20.0       // No boat sails closer to the wind than this.
 pub const dead_run_degrees = 170.0   // Past this, the wind is on neither side.
-pub const max_steady_degrees = 15.0  // of change in the course
+pub const max_swerve_degrees = 15.0  // of change in the course
 
 // What was decided for one sample. All but the crossing holds until the next mark.
 pub data Mark {
@@ -34,7 +38,7 @@ pub spec fn are_in_order(marks: [Mark], start: Int, end: Int) -> Bool {
 
 // What the marks say of one sample: that it's fit for a leg on some tack, or why it isn't.
 pub spec fn judged_kind(marks: [Mark], at: Int) -> Kind {
-  last = marks.last() else return :rejected(:unsteady)
+  last = marks.last() else return :rejected(:swerving)
   if at < last.at { return judged_kind(marks[..marks.size - 1], at) }
   if last.reason is some(why) { :rejected(why) } else { :leg(last_tack(marks)) }
 }
@@ -59,11 +63,11 @@ pub fn marks_in(track: Track, rig: Rig, closest_angle: F64, span: Span) -> List<
   var judge = Judge { closest_angle, smoother: Smoother.new(rig) }, start = span.start
   while start < span.end {
     end = min(span.end, track.unbroken_end(start))
-    for steady in screen.steady_spans(track, rig, steady_angle, Span { start, end }) {
+    for vouched in screen.vouched_spans(track, rig, steady_angle, Span { start, end }) {
       invariant span.start <= start <= end and are_in_order(judge.marks, span.start, start)
 
-      judge.look_closely(track, start, steady.span.start)
-      (at, tack, sweep) = (steady.span.start, steady.tack, steady.sweep)
+      judge.look_closely(track, start, vouched.span.start)
+      (at, tack, sweep) = (vouched.span.start, vouched.tack, vouched.sweep)
       judge.marks.push(Mark {
         at,
         reason: none,
@@ -73,7 +77,7 @@ pub fn marks_in(track: Track, rig: Rig, closest_angle: F64, span: Span) -> List<
         sweep,
       })
 
-      start = steady.span.end
+      start = vouched.span.end
     }
 
     judge.look_closely(track, start, end)
@@ -162,8 +166,8 @@ fn Judge.mark(self, track: Track, start: Size, item: Size, alike: Size, has_setu
     :stopped
   } else if breeze.speeds[item] < min_wind_speed {
     :calm
-  } else if breeze.course_changes[item] > max_steady_degrees {
-    :unsteady
+  } else if breeze.course_changes[item] > max_swerve_degrees {
+    :swerving
   } else if angle.abs() < @closest_angle {
     :head_to_wind
   } else {
@@ -192,7 +196,7 @@ simd fn Judge.changes(self, at: Size) -> u64 {
     | edges(k => @leans[at + k].abs() > max_lean)
     | edges(k => @speeds[at + k] < min_boat_speed)
     | edges(k => breeze.speeds[at + k] < min_wind_speed)
-    | edges(k => breeze.course_changes[at + k] > max_steady_degrees)
+    | edges(k => breeze.course_changes[at + k] > max_swerve_degrees)
     | edges(k => breeze.angles[at + k].abs() < @closest_angle)
     | edges(k => breeze.angles[at + k].abs() >= no_go_degrees)
     | edges(k => breeze.angles[at + k].abs() < dead_run_degrees)

@@ -5,7 +5,7 @@ import ./losses { Leg, Score }
 import ./outing { Entry, Outing }
 import ./scoring { Scoring }
 import ./stretch { Kind }
-import ./vane { Vane, min_steady_ms, min_tacks }
+import ./vane { Vane, min_ms_on_each_tack, min_tacks }
 import ./wording { clock, compass, duration, fixed, percent }
 
 const good_percent = 97.0
@@ -82,7 +82,7 @@ fn vane_verdict(vane: Vane) -> Text {
     }
     :corrected_as_measured(offset) => correction(offset, "as you measured it")
     :straight_as_measured => "straight, as you measured it."
-    :too_little_sailing => "not corrected. That takes {duration(min_steady_ms)} on each tack."
+    :too_little_sailing => "not corrected. That takes {duration(min_ms_on_each_tack)} on each tack."
     :too_few_tacks => "not corrected. That takes {min_tacks} tacks."
     :tacks_disagree => "not corrected. The tacks disagree about it."
   }

@@ -13,7 +13,7 @@ const min_boat_speed = 0.5
 const min_wind_speed = 2.0
 const no_go_degrees = 20.0       // No boat sails closer to the wind than this.
 const dead_run_degrees = 170.0   // Past this, the wind is on neither side.
-const max_steady_degrees = 15.0  // of change in the course
+const max_swerve_degrees = 15.0  // of change in the course
 const min_course_change_degrees = 30.0
 const max_drift_degrees = 30.0
 
@@ -180,8 +180,8 @@ pub fn judge_samples(track: Columns, breeze: Breeze, closest_angle: F64) -> List
       :stopped
     } else if breeze.speeds[at] < min_wind_speed {
       :calm
-    } else if course_changes[at] > max_steady_degrees {
-      :unsteady
+    } else if course_changes[at] > max_swerve_degrees {
+      :swerving
     } else if angle.abs() < closest_angle {
       :head_to_wind
     } else {
@@ -194,8 +194,9 @@ pub fn judge_samples(track: Columns, breeze: Breeze, closest_angle: F64) -> List
   kinds
 }
 
-// Rejects the start of each steady run, while the boat gets back up to speed, and all of a run that
-// leaves too little for a leg. A run starts afresh where the wind has drifted. Returns the legs.
+// Rejects the start of each run of fit samples, while the boat gets back up to speed, and all of a
+// run that leaves too little for a leg. A run starts afresh where the wind has drifted. Returns the
+// legs.
 fn settle_legs(track: Columns, breeze: Breeze, edit kinds: [Kind]) -> List<Stretch> {
   runs = group(track, kinds).filter(run => run.kind is :leg(_))
   var legs = List<Stretch>()

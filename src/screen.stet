@@ -1,11 +1,11 @@
-// Finds the sailing that's so plainly steady that it needn't be averaged and judged a sample at a
-// time, which is most of it. From the mean and the variance of each row of samples, this bounds
-// every average nearby, and it vouches for a sample only if all that's in those bounds is judged
-// alike. So it saves work, but never changes an answer.
+// Finds the sailing that's so plainly fit for a leg that it needn't be averaged and judged a sample
+// at a time, which is most of it. From the mean and the variance of each row of samples, this
+// bounds every average nearby, and it vouches for a sample only if all that's in those bounds is
+// judged alike. So it saves work, but never changes an answer.
 import masks
 import ./drift { Sweep }
 import ./fast_trig
-import ./judge { dead_run_degrees, max_lean, max_steady_degrees, min_boat_speed, min_wind_speed }
+import ./judge { dead_run_degrees, max_lean, max_swerve_degrees, min_boat_speed, min_wind_speed }
 import ./rows { lanes }
 import ./smoothing { reach_ms }
 import ./stretch { Tack }
@@ -15,10 +15,10 @@ import ./window { Window }
 
 // Samples that are all fit for a leg, with the wind on one side, or on neither if `tack` is none.
 // The same is true of the sample before them.
-pub data Steady { span: Span, tack: Tack?, sweep: Sweep }
+pub data Vouched { span: Span, tack: Tack?, sweep: Sweep }
 
 // The spans lie from `start` up to `end`, and each ends before the next starts.
-pub spec fn are_apart(found: [Steady], start: Int, end: Int) -> Bool {
+pub spec fn are_apart(found: [Vouched], start: Int, end: Int) -> Bool {
   (every each in found { start <= each.span.start and each.span.end <= end })
     and every later in 0..found.size {
       every earlier in 0..later { found[earlier].span.end <= found[later].span.start }
@@ -39,8 +39,9 @@ data Summary { figures: Figures, first_time: F64, last_time: F64 }
 // A variance that no bound can survive, for a row that needs a closer look.
 const unsettled: F32 = 1e12
 
-// The span has no gap or change of setup.
-pub fn steady_spans(track: Track, rig: Rig, closest_angle: F64, span: Span) -> List<Steady> {
+// The span has no gap or change of setup. No sample is vouched for that may be nearer the wind than
+// `closest_angle`.
+pub fn vouched_spans(track: Track, rig: Rig, closest_angle: F64, span: Span) -> List<Vouched> {
   claim are_apart(result, span.start, span.end)
 
   size = span.end - span.start
@@ -154,11 +155,11 @@ simd fn vouch(
   from: Size,
   to: Size,
   closest_angle: F64,
-) -> List<Steady> {
+) -> List<Vouched> {
   claim are_apart(result, start + from * lanes, start + to * lanes)
 
   (close, dead) = (Ray.at(closest_angle), Ray.at(dead_run_degrees))
-  var found = List<Steady>(), first: Size = 0, past: Size = 0
+  var found = List<Vouched>(), first: Size = 0, past: Size = 0
   for row in max(from, 1)..to - rows_per_group + 1 by rows_per_group {
     invariant are_apart(found, start + from * lanes, start + min(row, to) * lanes)
 
@@ -201,7 +202,7 @@ simd fn vouch(
       last.span = Span { start: last.span.start, end: span.end }
       last.sweep.add(wind.sweep())
     } else {
-      found.push(Steady { span, tack, sweep: wind.sweep() })
+      found.push(Vouched { span, tack, sweep: wind.sweep() })
     }
   }
 
@@ -218,8 +219,8 @@ inline fn Disk.sweep(self) -> Sweep {
   Sweep.between(middle - spread, middle + spread)
 }
 
-// Bounds averages that have `fewest` samples or more in each half. Returns none unless they're all
-// steady, and none is calm.
+// Bounds averages that have `fewest` samples or more in each half. Returns none if any of them may
+// be swerving or calm.
 inline fn bound(most: Figures, fewest: F32) -> Disk? {
   (ahead, starboard) = ((most[0] - most[1]) / 2.0, (most[2] - most[3]) / 2.0)
   (length, width, course_range) = (most[0] + most[1], most[2] + most[3], most[4] + most[5])
@@ -228,7 +229,7 @@ inline fn bound(most: Figures, fewest: F32) -> Disk? {
   // An average lies among its rows' means, except that the row at each end may be cut. The sum of
   // part of a row strays from the row's mean by at most half a row's worth of deviations.
   if not (course_range + 2.0 * F32(lanes) / fewest * course_variance.sqrt()
-      < max_steady_degrees - 0.1) {
+      < max_swerve_degrees - 0.1) {
     return none
   }
 

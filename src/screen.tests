@@ -5,28 +5,28 @@ import ./simulator { Boat, mast_height }
 import ./track { Reading }
 
 // Returns how many samples were vouched for.
-fn expect_plainly_steady(track: Track, closest_angle: F64) -> Int {
+fn expect_rightly_vouched(track: Track, closest_angle: F64) -> Int {
   rig = Rig { mast_height }
   log = plain_analysis.columns(track)
   kinds = plain_analysis.judge_samples(log, plain_analysis.breeze_of(track, rig), closest_angle)
   angles = plain_analysis.breeze_of(track, rig).angles
-  found = steady_spans(track, rig, closest_angle, Span { start: 0, end: track.size() })
-  for steady in found {
-    for at in steady.span.start - 1..steady.span.end {
+  found = vouched_spans(track, rig, closest_angle, Span { start: 0, end: track.size() })
+  for vouched in found {
+    for at in vouched.span.start - 1..vouched.span.end {
       expect kinds[at] is :leg(tack)
-        and steady.tack == if angles[at].abs() < 170.0 { some(tack) } else { none }
-      expect F64(steady.sweep.least) <= angles[at].abs() <= F64(steady.sweep.most)
+        and vouched.tack == if angles[at].abs() < 170.0 { some(tack) } else { none }
+      expect F64(vouched.sweep.least) <= angles[at].abs() <= F64(vouched.sweep.most)
     }
   }
 
-  found.sum(steady => steady.span.end - steady.span.start)
+  found.sum(vouched => vouched.span.end - vouched.span.start)
 }
 
 test "most of a beat or a dead run is vouched for, even across north" {
   angle = each(45.0, 180.0)
   var boat = Boat { angle, wind_from: angle, noise: 1.0, roll: 1.0, step_ms: 100 }
   boat.beat(legs: 2, seconds: 50)
-  expect expect_plainly_steady(boat.track(), 20.0) > 600
+  expect expect_rightly_vouched(boat.track(), 20.0) > 600
 }
 
 // The readings jump about near the limits, and the logger's rate changes, to find a loose bound.
@@ -56,5 +56,5 @@ test "whatever is vouched for is judged the same a sample at a time" (seed: u32)
     recorder.push(time, reading, "seat")
   }
 
-  _ = expect_plainly_steady(recorder.finish(), if limit == 0.0 { 0.0 } else { 20.0 })
+  _ = expect_rightly_vouched(recorder.finish(), if limit == 0.0 { 0.0 } else { 20.0 })
 }

@@ -18,7 +18,7 @@ pub table Reason | label: Str {
   stopped        | "stopped"
   calm           | "calm"
   head_to_wind   | "head to wind"
-  unsteady       | "unsteady"
+  swerving       | "unsteady"
   settling       | "settling"
   too_short      | "too short"
 }

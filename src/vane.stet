@@ -9,7 +9,7 @@ import ./stretch { Stretch, Tack, are_unbroken, have_turns_between_legs }
 import ./track { Track }
 import ./wind { MastHeight }
 
-pub const min_steady_ms = 120_000  // on each tack
+pub const min_ms_on_each_tack = 120_000  // in legs
 pub const min_tacks = 2
 
 // :symmetry supposes that the sailor points equally high on both tacks. :steady_wind supposes only

@@ -71,12 +71,12 @@ pub fn estimate(track: Track, mast_height: MastHeight, stretches: [Stretch]) -> 
   starboard_ms = leg_ms(track, stretches, is_compared, :starboard)
   proof counts_only_beside_tacks(track, stretches, is_compared, :port)
   proof counts_only_beside_tacks(track, stretches, is_compared, :starboard)
-  has_enough = port_ms >= min_steady_ms and starboard_ms >= min_steady_ms
+  has_enough = port_ms >= min_ms_on_each_tack and starboard_ms >= min_ms_on_each_tack
   verdict = if has_enough { weigh(estimates) } else { :too_little_sailing }
   Vane { verdict, source: :estimated(estimates.size), port_ms, starboard_ms }
 }
 
-// An estimate may show that the legs that it came from weren't steady sailing after all, and then
+// An estimate may show that the legs that it came from weren't legs after all, and then
 // it's withdrawn. The stretches are those that were found with it.
 pub fn Vane.confirmed_by(self, track: Track, stretches: [Stretch]) -> Vane {
   proved require are_unbroken(stretches, track)
@@ -92,7 +92,7 @@ pub fn Vane.confirmed_by(self, track: Track, stretches: [Stretch]) -> Vane {
   is_counted = List.filled_by(stretches.size, at => is_beside_tack(stretches, at))
   port_ms = min(@port_ms, leg_ms(track, stretches, is_counted, :port))
   starboard_ms = min(@starboard_ms, leg_ms(track, stretches, is_counted, :starboard))
-  if min(port_ms, starboard_ms) >= min_steady_ms { return self }
+  if min(port_ms, starboard_ms) >= min_ms_on_each_tack { return self }
   Vane { verdict: :too_little_sailing, source: @source, port_ms, starboard_ms }
 }
 

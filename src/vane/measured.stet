@@ -33,7 +33,8 @@ pub fn as_measured(figure: MeasuredOffset, track: Track, stretches: [Stretch]) -
   port_ms = leg_ms(track, stretches, is_counted, :port)
   starboard_ms = leg_ms(track, stretches, is_counted, :starboard)
   proposed = proposed_by(figure)
-  is_refused = proposed is :corrected_as_measured(_) and min(port_ms, starboard_ms) < min_steady_ms
+  is_refused =
+    proposed is :corrected_as_measured(_) and min(port_ms, starboard_ms) < min_ms_on_each_tack
   verdict = if is_refused { :too_little_sailing } else { proposed }
   Vane { verdict, source: :measured, port_ms, starboard_ms }
 }
