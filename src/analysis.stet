@@ -110,9 +110,8 @@ fn Trial.conclude(take self, track: Track, checked: Vane) -> Analysis {
   Analysis { vane: checked, rig: kept.rig, stretches: take kept.stretches }
 }
 
-// Until it's corrected, a crooked vane can make one tack look head to wind, so any angle will do.
 fn divide_uncorrected(track: Track, mast_height: MastHeight) -> List<Stretch> {
-  claim result == divide(track, Rig { mast_height }, closest_angle: 0.0)
+  claim result == divide(track, Rig { mast_height }, :for_vane)
 
-  divide(track, Rig { mast_height }, closest_angle: 0.0)
+  divide(track, Rig { mast_height }, :for_vane)
 }

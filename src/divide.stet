@@ -3,7 +3,7 @@ part proofs/divide
 
 import parallel
 import ./drift { Sweep, drift_end }
-import ./judge { Mark, are_in_order, judged_kind, last_tack, no_go_degrees }
+import ./judge { Mark, Pass, are_in_order, judged_kind, last_tack }
 import ./smoothing { Smoother }
 import ./stretch {
   Change, Kind, Stretch, Tack, Turn, are_in_sequence, are_unbroken, are_whole, change_end,
@@ -56,21 +56,21 @@ spec fn can_become(judged: Kind, kind: Kind?) -> Bool {
     or (judged is :leg(_) and kind is some(:rejected(:settling | :too_short)))
 }
 
-// `closest_angle` is how near the wind a leg may point.
 pub fn divide(
   track: Track,
   rig: Rig,
-  closest_angle: F64 = no_go_degrees,
+  pass: Pass = :for_report,
   job_size: Size = samples_per_job,
 ) -> List<Stretch> {
   claim is_partition(result, track.size()) and are_in_sequence(result, track.size())
   claim are_unbroken(result, track)
   claim have_long_legs(result, track) and have_turns_between_legs(result, track)
-  claim follow_marks(result, judge_track(track, rig, closest_angle, job_size))
-  claim have_single_turns(result, judge_track(track, rig, closest_angle, job_size))
+  claim follow_marks(result, judge_track(track, rig, pass, job_size))
+  claim have_single_turns(result, judge_track(track, rig, pass, job_size))
 
-  marks = judge_track(track, rig, closest_angle, job_size)
+  marks = judge_track(track, rig, pass, job_size)
   var divider = Divider {
+    pass,
     smoother: Smoother.new(rig),
     steady: steady_stretches(marks, track.size()),
   }
@@ -91,11 +91,11 @@ pub fn divide(
   stretches
 }
 
-fn judge_track(track: Track, rig: Rig, closest_angle: F64, job_size: Size) -> List<Mark> {
+fn judge_track(track: Track, rig: Rig, pass: Pass, job_size: Size) -> List<Mark> {
   claim are_in_order(result, 0, track.size())
 
   spans = track.spans(job_size)
-  jobs = parallel.map(spans, span => judge.marks_in(track, rig, closest_angle, span))
+  jobs = parallel.map(spans, span => judge.marks_in(track, rig, pass, span))
   var marks = List<Mark>()
   marks.reserve_exact(jobs.sum(job => job.size))
   for number, job in jobs {
@@ -109,6 +109,7 @@ fn judge_track(track: Track, rig: Rig, closest_angle: F64, job_size: Size) -> Li
 
 // Takes the marks in order. A run is the samples that were all judged alike.
 type Divider {
+  pass: Pass,
   smoother: Smoother,
   steady: List<Stretch>,
   run_start: Size = 0,
@@ -118,7 +119,7 @@ type Divider {
   crossings: List<Size> = [],  // the samples at which the wind crossed the bow
   changes: List<Change> = [],
   last_leg: FoundLeg? = none,
-  last_steady_leg: FoundLeg? = none,  // the last whose samples were mostly steady
+  last_sailed_leg: FoundLeg? = none,  // the last that can't have been a stall
 }
 
 // A leg, and the position of the change that starts it.
@@ -194,18 +195,31 @@ fn Divider.add_leg(edit self, track: Track, leg: Stretch) {
   proved require lasts(track, leg.span.start, leg.span.end - 1, 20_000)
   claim @has_reached(track, leg.span.end) and adds_run(self, old self, leg.span.start, leg.span.end)
 
-  // The vane's legs may point head to wind, but those that lie inside a tack were only a stall.
-  is_tack = @last_steady_leg is some(earlier) and @turn_between(track, earlier.leg, leg) == :tack
-  entry = if is_tack { @last_steady_leg } else { @last_leg }
-  if entry is some(before) and @turn_between(track, before.leg, leg) is some(turn) {
+  if @leg_before(track, leg) is some(before)
+      and @turn_between(track, before.leg, leg) is some(turn) {
     @changes.truncate(before.number + 1)
     proof later_changes_dont_matter(old @changes, @changes.size, before.leg.span.end)
     @changes.push(Change { at: before.leg.span.end, kind: :turn(turn) })
   }
 
   @last_leg = FoundLeg { leg, number: @changes.size }
-  if is_mostly_steady(@steady, leg.span) { @last_steady_leg = @last_leg }
+  if not @may_be_stall(leg) { @last_sailed_leg = @last_leg }
   @changes.push(Change { at: leg.span.start, kind: leg.kind })
+}
+
+// Only the vane's pass lets a leg point head to wind, where a boat that stalls in a tack can make
+// one.
+fn Divider.may_be_stall(self, leg: Stretch) -> Bool {
+  @pass is :for_vane and not is_mostly_steady(@steady, leg.span)
+}
+
+// The leg that a turn into this one would lead from. A tack leads past any stalls, and takes them
+// in.
+fn Divider.leg_before(self, track: Track, leg: Stretch) -> FoundLeg? {
+  proved require are_apart(@steady)
+
+  is_tack = @last_sailed_leg is some(sailed) and @turn_between(track, sailed.leg, leg) == :tack
+  if is_tack { @last_sailed_leg } else { @last_leg }
 }
 
 fn Divider.turn_between(self, track: Track, before: Stretch, after: Stretch) -> Turn? {

@@ -51,7 +51,7 @@ test "a stall that's sailed gently into or out of is one tack for the vane" {
   boat.hold(50)
   boat.turn_to(-40.0, seconds: 16)
   boat.hold(40)
-  expect divide(boat.track(), Rig { mast_height }, closest_angle: 0.0).map(each => each.kind)
+  expect divide(boat.track(), Rig { mast_height }, :for_vane).map(each => each.kind)
     == [:rejected(:settling), :leg(:starboard), :turn(:tack), :leg(:port)]
 }
 
@@ -178,10 +178,10 @@ test "no leg has a sample that's unfit or on the other tack, or starts unsettled
   }
 }
 
-test "no leg holds both upwind and downwind sailing" (seed: u32, is_strict: Bool) {
+test "no leg holds both upwind and downwind sailing" (seed: u32, pass: Pass) {
   (track, rig) = (any_cruise(seed).track(), Rig { mast_height })
   breeze = plain_analysis.breeze_of(track, rig)
-  for stretch in divide(track, rig, if is_strict { 20.0 } else { 0.0 }) {
+  for stretch in divide(track, rig, pass) {
     if stretch.kind is not :leg(_) { continue }
     angles = breeze.angles[stretch.span.start..stretch.span.end]
     expect angles.all(angle => angle.abs() >= 60.0) or angles.all(angle => angle.abs() <= 120.0)
@@ -190,7 +190,7 @@ test "no leg holds both upwind and downwind sailing" (seed: u32, is_strict: Bool
 
 test "a tack or a gybe is never charged for another that was sailed steadily out of" (
   seed: u32,
-  is_strict: Bool,
+  pass: Pass,
 ) {
   var rng = random.new(seed), boat = Boat { angle: [45.0, -45.0, 150.0, -150.0][rng.below(4)] }
   boat.hold(50)
@@ -206,15 +206,12 @@ test "a tack or a gybe is never charged for another that was sailed steadily out
   }
 
   boat.hold(50)
-  stretches = divide(boat.track(), Rig { mast_height }, if is_strict { 20.0 } else { 0.0 })
+  stretches = divide(boat.track(), Rig { mast_height }, pass)
   expect stretches.count(each => each.kind is :leg(_)) == 2
   expect stretches.count(each => each.kind is :turn(_)) == Int(count == 1)
 }
 
-test "a stalled tack is one tack, however often the wind crosses the bow" (
-  seed: u32,
-  is_strict: Bool,
-) {
+test "a stalled tack is one tack, however often the wind crosses the bow" (seed: u32, pass: Pass) {
   var rng = random.new(seed), boat = Boat { step_ms: [100, 1000][rng.below(2)] }
   boat.hold(50)
   swings = 1 + rng.below(6)
@@ -225,50 +222,35 @@ test "a stalled tack is one tack, however often the wind crosses the bow" (
 
   boat.turn_to(-45.0, seconds: 4)
   boat.hold(60)
-  stretches = divide(boat.track(), Rig { mast_height }, if is_strict { 20.0 } else { 0.0 })
+  stretches = divide(boat.track(), Rig { mast_height }, pass)
   expect stretches.map(each => each.kind)
     == [:rejected(:settling), :leg(:starboard), :turn(:tack), :leg(:port)]
 }
 
-fn expect_plain_stretches(track: Track, closest_angle: F64, job_size: Size) {
+fn expect_plain_stretches(track: Track, pass: Pass, job_size: Size) {
+  closest_angle = if pass is :for_vane { 0.0 } else { 20.0 }
   rig = Rig { mast_height }
   breeze = plain_analysis.breeze_of(track, rig)
-  expect divide(track, rig, closest_angle, job_size)
+  expect divide(track, rig, pass, job_size)
     == plain_analysis.divide(plain_analysis.columns(track), breeze, closest_angle)
 }
 
-test "any outing gets the plain stretches, in jobs of any size" (
-  seed: u32,
-  size: u8,
-  is_strict: Bool,
-) {
-  expect_plain_stretches(
-    any_outing(seed).track(),
-    if is_strict { 20.0 } else { 0.0 },
-    1030 - 4 * Int(size),
-  )
+test "any outing gets the plain stretches, in jobs of any size" (seed: u32, size: u8, pass: Pass) {
+  expect_plain_stretches(any_outing(seed).track(), pass, 1030 - 4 * Int(size))
 }
 
-test "any slow steering gets the plain stretches" (seed: u32, size: u8, is_strict: Bool) {
-  expect_plain_stretches(
-    any_cruise(seed).track(),
-    if is_strict { 20.0 } else { 0.0 },
-    1030 - 4 * Int(size),
-  )
+test "any slow steering gets the plain stretches" (seed: u32, size: u8, pass: Pass) {
+  expect_plain_stretches(any_cruise(seed).track(), pass, 1030 - 4 * Int(size))
 }
 
-test "any flurry of turns gets the plain stretches" (seed: u32, size: u8, is_strict: Bool) {
-  expect_plain_stretches(
-    any_flurry(seed).track(),
-    if is_strict { 20.0 } else { 0.0 },
-    1030 - 4 * Int(size),
-  )
+test "any flurry of turns gets the plain stretches" (seed: u32, size: u8, pass: Pass) {
+  expect_plain_stretches(any_flurry(seed).track(), pass, 1030 - 4 * Int(size))
 }
 
 test "a tack is found when each sample is a job of its own" {
   var boat = Boat {}
   boat.beat(legs: 2, seconds: 40)
-  expect_plain_stretches(boat.track(), 20.0, job_size: 1)
+  expect_plain_stretches(boat.track(), :for_report, job_size: 1)
 }
 
 test "readings that lie exactly on a limit get the plain stretches" {
@@ -283,5 +265,5 @@ test "readings that lie exactly on a limit get the plain stretches" {
     )
   }
 
-  expect_plain_stretches(recorder.finish(), 0.0, each(7, 100))
+  expect_plain_stretches(recorder.finish(), :for_vane, each(7, 100))
 }

@@ -19,6 +19,14 @@ pub const no_go_degrees = 20.0       // No boat sails closer to the wind than th
 pub const dead_run_degrees = 170.0   // Past this, the wind is on neither side.
 pub const max_swerve_degrees = 15.0  // of change in the course
 
+// A log is divided once to estimate its vane, and again for the stretches that are reported. Until
+// it's corrected, a crooked vane can make one tack look head to wind, so the vane's pass lets a leg
+// point at any angle.
+pub table Pass | closest_angle: F64 {
+  for_vane     | 0.0
+  for_report   | no_go_degrees
+}
+
 // What was decided for one sample. All but the crossing holds until the next mark.
 pub data Mark {
   at: Size,
@@ -55,15 +63,16 @@ pub spec fn last_tack(marks: [Mark]) -> Tack {
   last.tack else last_tack(marks[..marks.size - 1])
 }
 
-// `closest_angle` is how near the wind a leg may point.
-pub fn marks_in(track: Track, rig: Rig, closest_angle: F64, span: Span) -> List<Mark> {
+pub fn marks_in(track: Track, rig: Rig, pass: Pass, span: Span) -> List<Mark> {
   claim are_in_order(result, span.start, span.end)
 
-  steady_angle = max(closest_angle, no_go_degrees)
-  var judge = Judge { closest_angle, smoother: Smoother.new(rig) }, start = span.start
+  var judge = Judge { closest_angle: pass.closest_angle, smoother: Smoother.new(rig) }
+  var start = span.start
   while start < span.end {
     end = min(span.end, track.unbroken_end(start))
-    for vouched in screen.vouched_spans(track, rig, steady_angle, Span { start, end }) {
+
+    // In either pass, only steady samples are vouched for.
+    for vouched in screen.vouched_spans(track, rig, no_go_degrees, Span { start, end }) {
       invariant span.start <= start <= end and are_in_order(judge.marks, span.start, start)
 
       judge.look_closely(track, start, vouched.span.start)
@@ -88,7 +97,7 @@ pub fn marks_in(track: Track, rig: Rig, closest_angle: F64, span: Span) -> List<
 }
 
 type Judge {
-  closest_angle: F64,
+  closest_angle: F64,  // how near the wind a leg may point
   smoother: Smoother,
   speeds: Readings = no_readings,
   leans: Readings = no_readings,

@@ -47,8 +47,8 @@ spec fn Divider.has_reached(self, track: Track, end: Int) -> Bool {
     and are_apart(@steady)
     and turn_once(@changes, @steady)
     and (if @last_leg is some(last) { has_leg(@changes, end, last) })
-    and if @last_steady_leg is some(steady) {
-      has_leg(@changes, end, steady) and @last_leg is some(last) and steady.number <= last.number
+    and if @last_sailed_leg is some(sailed) {
+      has_leg(@changes, end, sailed) and @last_leg is some(last) and sailed.number <= last.number
     }
 }
 
