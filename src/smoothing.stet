@@ -31,12 +31,22 @@ data Totals {
   next_course: F64 = 0.0,  // of the sample at `end`
 }
 
+type Column = [F32; window_size]
+
+// What's been averaged around each sample of a window, on the way to its Breeze.
+data Means {
+  north: Column = [0.0; window_size],  // the wind's part from the north, in knots
+  east: Column = [0.0; window_size],
+  courses: [F64; window_size] = [0.0; window_size],
+}
+
 // Moves forward through one track with one rig, and solves each sample once.
 pub type Smoother {
   pub readonly rig: Rig,
   totals: Totals = Totals {},
   samples: Window = Window {},
   true_wind: Wind = Wind {},
+  means: Means = Means {},
   pub readonly breeze: Breeze = Breeze {},
 }
   // So the totals that it keeps are never those of another rig.
@@ -59,13 +69,12 @@ pub fn Smoother.advance(edit self, track: Track, span: Span) {
   while @totals.end < end {
     @samples.load(track, Span { start: @totals.end, end })
     @true_wind.solve(@samples, @rig, track.upcoming(@totals.end))
-    @totals.add(@samples, edit @true_wind, opens_recording: @totals.end == recording.start)
+    @totals.add(@samples, @true_wind, opens_recording: @totals.end == recording.start)
   }
 
-  // The solver has finished with its columns, so they can hold the mean wind.
   (first, size) = (span.start - @totals.start, span.end - span.start)
-  @totals.average(first, size, edit @true_wind.speeds, edit @true_wind.angles, edit @breeze)
-  @breeze.turn_to_bow(size, @true_wind.speeds, @true_wind.angles)
+  @totals.average(first, size, edit @means, edit @breeze)
+  @breeze.turn_to_bow(size, @means)
 }
 
 fn Totals.restart(edit self, start: Size, course: F64) {
@@ -90,13 +99,13 @@ inline fn shift(edit totals: [F64], dropped: Size, kept: Size) {
   for edit total in totals[..kept + 1] { total -= base }
 }
 
-// Overwrites the wind with its parts from the north and the east.
-simd fn Totals.add(edit self, samples: Window, edit true_wind: Wind, opens_recording: Bool) {
+simd fn Totals.add(edit self, samples: Window, true_wind: Wind, opens_recording: Bool) {
   (known, size) = (@end - @start, samples.size)
+  var from_north: Column = [0.0; window_size], from_east: Column = [0.0; window_size]
   for at in 0..row_count(size) * lanes {
     speed = true_wind.speeds[at]
     (sin, cos) = fast_trig.sin_cos(true_wind.directions[at])
-    (true_wind.speeds[at], true_wind.angles[at]) = (speed * cos, speed * sin)
+    (from_north[at], from_east[at]) = (speed * cos, speed * sin)
   }
 
   room = known + size + 2 * lanes
@@ -108,8 +117,8 @@ simd fn Totals.add(edit self, samples: Window, edit true_wind: Wind, opens_recor
 
   // Starting from -0 keeps the sign of a zero, which picks the tack on a dead run to the north.
   (north, east) = if opens_recording { (-0.0, -0.0) } else { (@north[known], @east[known]) }
-  rows.accumulate(edit @north[known + 1..], size, north, at => F64(true_wind.speeds[at]))
-  rows.accumulate(edit @east[known + 1..], size, east, at => F64(true_wind.angles[at]))
+  rows.accumulate(edit @north[known + 1..], size, north, at => F64(from_north[at]))
+  rows.accumulate(edit @east[known + 1..], size, east, at => F64(from_east[at]))
 
   var courses = [0.0; window_size + 1]
   courses[0] = @next_course
@@ -118,21 +127,13 @@ simd fn Totals.add(edit self, samples: Window, edit true_wind: Wind, opens_recor
   (@end, @next_course) = (@end + size, courses[size])
 }
 
-type Column = [F32; window_size]
-
-// Averages around `size` samples, from item `first`. The breeze's angles get the mean course.
-fn Totals.average(
-  self,
-  first: Size,
-  size: Count,
-  edit north: Column,
-  edit east: Column,
-  edit breeze: Breeze,
-) {
+// Averages around `size` samples, from item `first`. That also gives the breeze its speeds and its
+// changes of course.
+fn Totals.average(self, first: Size, size: Count, edit means: Means, edit breeze: Breeze) {
   if even_reach(@times[..@end - @start], first, size) is some(reach) {
-    @average_evenly(first - reach, reach, size, edit north, edit east, edit breeze)
+    @average_evenly(first - reach, reach, size, edit means, edit breeze)
   } else {
-    @average_unevenly(first, size, edit north, edit east, edit breeze)
+    @average_unevenly(first, size, edit means, edit breeze)
   }
 }
 
@@ -158,8 +159,7 @@ simd fn Totals.average_evenly(
   start: Size,
   reach: Size,
   size: Count,
-  edit north: Column,
-  edit east: Column,
+  edit means: Means,
   edit breeze: Breeze,
 ) {
   (whole, half) = (Divisor.of(F64(2 * reach + 1)), Divisor.of(F64(reach + 1)))
@@ -170,9 +170,9 @@ simd fn Totals.average_evenly(
     past = at + 2 * reach + 1
     from_north = whole.divide(norths[past] - norths[at])
     from_east = whole.divide(easts[past] - easts[at])
-    (north[at], east[at]) = (F32(from_north), F32(from_east))
+    (means.north[at], means.east[at]) = (F32(from_north), F32(from_east))
     breeze.speeds[at] = (from_north * from_north + from_east * from_east).sqrt()
-    breeze.angles[at] = whole.divide(courses[past] - courses[at])
+    means.courses[at] = whole.divide(courses[past] - courses[at])
   }
 
   rows.fill(edit breeze.course_changes, size, at => {
@@ -185,8 +185,7 @@ simd fn Totals.average_unevenly(
   self,
   first: Size,
   size: Count,
-  edit north: Column,
-  edit east: Column,
+  edit means: Means,
   edit breeze: Breeze,
 ) {
   times = @times[..@end - @start]
@@ -200,22 +199,25 @@ simd fn Totals.average_unevenly(
     from_north = (@north[end] - @north[start]) / count
     from_east = (@east[end] - @east[start]) / count
     before = (@courses[at + 1] - @courses[start]) / F64(at + 1 - start)
-    (north[item], east[item]) = (F32(from_north), F32(from_east))
+    (means.north[item], means.east[item]) = (F32(from_north), F32(from_east))
     breeze.speeds[item] = (from_north * from_north + from_east * from_east).sqrt()
-    breeze.angles[item] = (@courses[end] - @courses[start]) / count
+    means.courses[item] = (@courses[end] - @courses[start]) / count
     breeze.course_changes[item] = ((@courses[end] - @courses[at]) / F64(end - at) - before).abs()
   }
 }
 
-// Finds the wind's direction, and replaces each mean course with the wind's angle from it.
-simd fn Breeze.turn_to_bow(edit self, size: Count, north: Column, east: Column) {
+// Finds the wind's direction, and its angle from the mean course.
+simd fn Breeze.turn_to_bow(edit self, size: Count, means: Means) {
   circle = Divisor.of(360.0)
   for row in 0..row_count(size) {
     at = row * lanes
     var directions = [F32(0); lanes], angles = [0.0; lanes]
-    for k in 0..lanes { directions[k] = fast_trig.atan2(east[at + k], north[at + k]) }
     for k in 0..lanes {
-      degrees = F64(directions[k]) - @angles[at + k]
+      directions[k] = fast_trig.atan2(means.east[at + k], means.north[at + k])
+    }
+
+    for k in 0..lanes {
+      degrees = F64(directions[k]) - means.courses[at + k]
       angles[k] = degrees - 360.0 * circle.divide(degrees).round_half_even()
     }
 
