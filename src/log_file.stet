@@ -4,17 +4,17 @@ import unicode
 import ./judge { min_boat_speed }
 import ./recorder { Recorder }
 import ./shapes
-import ./track { Reading, TimeMs, Track, max_time_ms }
+import ./track { Instrument, Reading, TimeMs, Track, max_time_ms }
 
 // A number outside its range is an instrument's fault. Past 80° of lean, the vane is so nearly on
 // its side that it can't feel wind across the boat.
-pub table Column | low: F64 | high: F64 {
-  time           | 0.0      | 1e11
-  speed          | 0.0      | 100.0
-  heading        | -180.0   | 360.0
-  lean           | -80.0    | 80.0
-  wind_angle     | -180.0   | 360.0
-  wind_speed     | 0.0      | 100.0
+pub table Column | low: F64 | high: F64 | instrument: Instrument? {
+  time           | 0.0      | 1e11      | none
+  speed          | 0.0      | 100.0     | :speed
+  heading        | -180.0   | 360.0     | :heading
+  lean           | -80.0    | 80.0      | :lean
+  wind_angle     | -180.0   | 360.0     | :wind_angle
+  wind_speed     | 0.0      | 100.0     | :wind_speed
 }
 
 // Why a whole log can't be used.

@@ -6,19 +6,39 @@ import ./log_file { Column, Role, has_dead_sensor }
 import ./page { page_size }
 import ./recorder { Pending }
 import ./rows { lanes, row_count }
-import ./track { TimeMs, has_no_gap, max_step_ms }
+import ./track { Instrument, TimeMs, has_no_gap, max_step_ms }
 
 // Lines are read in blocks, so this many bytes have to follow one.
 pub const block_size = 64
 type Bytes64 = [u8; block_size]
 
 // A line's digits are moved into eight numbers of eight digits. The first five are its readings in
-// ten-thousandths, and the last two make its time in milliseconds.
+// ten-thousandths, in the order of Instrument, and the last two make its time in milliseconds.
 const number_count = 8
+const digits_per_number = 8
+const time_high = 6
+const time_low = 7
 type Numbers = [u32; number_count]
 const reading_scale = 10_000
 const minus: u32 = 1 << 31  // This bit is a number's sign, so that -0 keeps it.
 const nowhere = 255
+
+// A cell's digits go from `start` up to `end` among all those digits, with its units just before
+// `point`.
+data Places { start: Int, point: Int, end: Int }
+
+// The last decimal is the last digit of that number.
+fn Places.ending_in(number: Int, whole_digits: Int, decimals: Int) -> Places {
+  end = (number + 1) * digits_per_number
+  Places { start: end - decimals - whole_digits, point: end - decimals, end }
+}
+
+fn places_of(column: Column) -> Places {
+  match column.instrument {
+    some(instrument) => Places.ending_in(Int(instrument), whole_digits: 4, decimals: 4)
+    none => Places.ending_in(time_low, whole_digits: 11, decimals: 3)
+  }
+}
 
 data Block {
   // Each byte of a line may be up to `slack` more than `lowest`.
@@ -158,8 +178,8 @@ simd fn add_samples(
     numbers = batch.chunk(row, lanes * number_count)
     to = start + row * lanes
     var highs = [u32(0); lanes], lows = [u32(0); lanes], times = [0; lanes], steps = [0; lanes]
-    for k in 0..lanes { highs[k] = numbers[k * number_count + 6] }
-    for k in 0..lanes { lows[k] = numbers[k * number_count + 7] }
+    for k in 0..lanes { highs[k] = numbers[k * number_count + time_high] }
+    for k in 0..lanes { lows[k] = numbers[k * number_count + time_low] }
     for k in 0..lanes { times[k] = Int(highs[k]) * 100_000_000 + Int(lows[k]) }
     for k in 0..lanes {
       steps[k] = times[k] - if k == 0 { previous } else { times[k - 1] }
@@ -189,7 +209,7 @@ simd fn add_samples(
 inline fn add_readings(numbers: [u32], column: Column, edit pending: Pending, to: Size) -> u16 {
   claim pending.times == old pending.times and pending.size == old pending.size
 
-  place = Int(column) - 1
+  place = Int(column.instrument else panic("the time isn't a reading"))
   var units = [F32(0); lanes], readings = [F32(0); lanes]
   for k in 0..lanes {
     number = numbers[k * number_count + place]
@@ -219,7 +239,7 @@ inline fn add_readings(numbers: [u32], column: Column, edit pending: Pending, to
 // Returns a mask of the readings in a stored row that came from a dead wind sensor.
 inline fn dead_sensors(pending: Pending, to: Size) -> u16 {
   (speeds, winds) =
-    (pending.readings[Int(Column.speed) - 1], pending.readings[Int(Column.wind_speed) - 1])
+    (pending.readings[Int(Instrument.speed)], pending.readings[Int(Instrument.wind_speed)])
   masks.bitmask_x16(k => has_dead_sensor(speeds[to + k], winds[to + k]))
 }
 
@@ -339,20 +359,12 @@ fn Shape.allow(edit self, at: Size, lowest: u8, slack: u8) {
 fn Shape.add_number(edit self, line: [u8], start: Size, end: Size, column: Column) -> Bool {
   cell = line[start..end].trim_end()
   point = cell.find_or_end('.')
-
-  // The digits go between `first` and `last`, and the units just before `units_end`.
-  lane = Int(column) - 1
-  (first, units_end, last) = if column is :time {
-    (50, 61, 64)
-  } else {
-    (8 * lane, 8 * lane + 4, 8 * lane + 8)
-  }
-
+  places = places_of(column)
   for at, byte in cell {
     if byte.is_letter() { return false }
     if not byte.is_digit() { continue }
-    place = units_end + at - point - Int(at > point)
-    if first <= place < last {
+    place = places.point + at - point - Int(at > point)
+    if places.start <= place < places.end {
       @allow(start + at, '0', 9)
       @block_at(start + at).sources[place] = u8((start + at) % block_size)
     } else if byte != '0' {
@@ -362,7 +374,7 @@ fn Shape.add_number(edit self, line: [u8], start: Size, end: Size, column: Colum
 
   // Any time of eleven digits is in range, unless it's negative.
   if not cell.has('-') { return true }
-  if column is :time { return false }
-  @signs[lane] = minus
+  instrument = column.instrument else return false
+  @signs[Int(instrument)] = minus
   true
 }
