@@ -1,4 +1,5 @@
 // The samples of one stretch, for the totals that are taken over it.
+import ./fast_trig
 import ./rows { lanes, row_count }
 import ./track { Instrument, Span, Track }
 
@@ -61,13 +62,15 @@ pub fn Excerpt.mean_angle(self, degrees_at: fn(Size) -> F64) -> F64 {
 
 // Estimates `mean_angle` in a vector loop. Returns none for angles that are so scattered that an
 // error in their sines and cosines would be magnified.
-pub inline fn Excerpt.estimate_angle(self, sin_cos_at: fn(Size) -> (F64, F64)) -> F64? {
+pub inline fn Excerpt.estimate_angle(self, degrees: [F32]) -> F64? {
+  require degrees.size == @steps.size
+
   var sines = [0.0; lanes], cosines = [0.0; lanes]
   for row in 0..@steps.size / lanes {
     for k in 0..lanes {
-      (sin, cos) = sin_cos_at(row * lanes + k)
-      sines[k] = sin.mul_add(@steps[row * lanes + k], sines[k])
-      cosines[k] = cos.mul_add(@steps[row * lanes + k], cosines[k])
+      (sin, cos) = fast_trig.sin_cos(degrees[row * lanes + k])
+      sines[k] = F64(sin).mul_add(@steps[row * lanes + k], sines[k])
+      cosines[k] = F64(cos).mul_add(@steps[row * lanes + k], cosines[k])
     }
   }
 

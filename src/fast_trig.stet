@@ -25,9 +25,9 @@ inline fn small_sin(degrees: F32) -> F32 {
   x + x * square * (-1.0 / 6.0 + square * (1.0 / 120.0 + square * tail))
 }
 
-// The same as `sin_cos`, to within 1e-14, from -180 to 180 degrees. Taylor's series is short for a
-// quarter of the angle, which is then doubled twice.
-pub inline fn precise_sin_cos(degrees: F64) -> (F64, F64) {
+// The cosine to within 1e-14, from -180 to 180 degrees. Taylor's series is short for a quarter of
+// the angle, which is then doubled twice.
+pub inline fn precise_cos(degrees: F64) -> F64 {
   x = degrees * (pi / 720.0)
   square = x * x
   sin_tail = cubic(
@@ -41,17 +41,13 @@ pub inline fn precise_sin_cos(degrees: F64) -> (F64, F64) {
     cubic(square, 1.0 / 40_320.0, -1.0 / 3_628_800.0, 1.0 / 479_001_600.0, -1.0 / 87_178_291_200.0)
   sin = x * cubic(square, 1.0, -1.0 / 6.0, 1.0 / 120.0, sin_tail.mul_add(square, -1.0 / 5040.0))
   cos = cubic(square, 1.0, -1.0 / 2.0, 1.0 / 24.0, cos_tail.mul_add(square, -1.0 / 720.0))
-  (half_sin, half_cos) = doubled(sin, cos)
-  doubled(half_sin, half_cos)
+  half_sin = 2.0 * sin * cos
+  (-2.0 * half_sin).mul_add(half_sin, 1.0)
 }
 
 // a + bx + cx² + dx³
 inline fn cubic(x: F64, a: F64, b: F64, c: F64, d: F64) -> F64 {
   d.mul_add(x, c).mul_add(x, b).mul_add(x, a)
-}
-
-inline fn doubled(sin: F64, cos: F64) -> (F64, F64) {
-  (2.0 * sin * cos, (-2.0 * sin).mul_add(sin, 1.0))
 }
 
 // The angle of the point (x, y), from -180 to 180. It's 0 at the origin.
@@ -87,12 +83,10 @@ test "each function matches the library's, all the way round" {
   }
 }
 
-test "the precise sine and cosine match the library's" {
+test "the precise cosine matches the library's" {
   for quarters in -720..=720 {
     degrees = F64(quarters) / 4.0
-    (sin, cos) = precise_sin_cos(degrees)
-    expect sin.is_near(degrees.to_radians().sin(), 1e-14)
-    expect cos.is_near(degrees.to_radians().cos(), 1e-14)
+    expect precise_cos(degrees).is_near(degrees.to_radians().cos(), 1e-14)
   }
 }
 

@@ -2,7 +2,6 @@
 // on either side of it. Either can be measured in speed made good instead.
 import ./course { Course }
 import ./excerpt { Excerpt }
-import ./fast_trig
 import ./leg_breeze { LegBreeze, breeze_along }
 import ./made_good
 import ./rows
@@ -174,11 +173,7 @@ simd fn mean_direction(leg: Excerpt, headings: [F32], angles: [F64]) -> F64 {
 
   var directions = copy headings
   for at, angle in angles { directions[at] += F32(angle) }
-  estimate = leg.estimate_angle(at => {
-    (sin, cos) = fast_trig.sin_cos(directions[at])
-    (F64(sin), F64(cos))
-  })
-
+  estimate = leg.estimate_angle(directions)
   if estimate is some(degrees) and (degrees - degrees.round()).abs() < 0.5 - direction_error {
     return degrees
   }

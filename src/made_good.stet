@@ -12,7 +12,7 @@ import ./window { Window }
 
 // The share of a boat's speed that it makes good at this wind angle. A reach has no mark.
 inline fn share(course: Course, angle: F64) -> F64 {
-  cos = fast_trig.precise_sin_cos(angle).1
+  cos = fast_trig.precise_cos(angle)
   match course {
     :upwind => cos
     :reaching => 0.0

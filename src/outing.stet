@@ -110,7 +110,7 @@ pub fn review(
   }
 
   claim never uses Wind.remove_motion except [analyze, losses.measure_leg, losses.measure_turn]
-  claim never uses plain_wind.true_wind except [analyze]
+  claim never uses plain_wind.true_wind
 
   found = analyze(log.track, mast_height, measured)
   var entries = measure_legs(log.track, found, scoring)

@@ -113,8 +113,8 @@ spec fn Credit.plus_own(self, entries: [Entry], key: Text) -> Credit {
   if key_of(last.setup) == key { earlier.plus(last) } else { earlier }
 }
 
-// Names that differ only in case have one key. Sailing with no setup named has none. Only claims
-// call this, so that they can't share a slip with the code.
+// The key that a name's sailing is due under, or none if no setup was named. Only claims call this.
+// It shares `setup_key` with the code, so only the tests show that the right names are one setup.
 fn key_of(name: Str) -> Text? {
   if name.is_empty() { none } else { setup_key(name) }
 }
