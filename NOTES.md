@@ -19,7 +19,7 @@ These are in the coach's voice. SPEC.md and README.md have the rest of the rules
 ### Samples and wind
 - A line that can't be read, has a dead wind sensor or repeats the last sample's millisecond is counted under the first of those reasons. It isn't a sample, and doesn't end a leg by itself.
 - There's a gap where samples are over 5 seconds apart, or the clock goes back.
-- A sample stands for the time until the next one, even across a change of setup, so a setup keeps up to 5 seconds after its last sample. Before a gap, it stands for none. Means are by time.
+- A sample stands for the time until the next one, even across a change of setup, so a setup keeps up to 5 seconds after its last sample. Before a gap, it stands for none.
 - The report's times are the log's own, without whole days, so Unix time shows as UTC.
 - Leeway and current aren't removed. The wind is over the water, and its angle is from the bow.
 - Legs are found and scored by the wind averaged over 5 seconds each way. `samples` prints it unaveraged.
@@ -33,7 +33,7 @@ These are in the coach's voice. SPEC.md and README.md have the rest of the rules
 - If the tack changes more than once from one leg, through any steady samples, to the next, what lies between them isn't a turn. Its samples are rejected for their own reasons, and it doesn't count toward the vane.
 
 ### The estimate of the vane
-- Each log gets its own estimate, which has no size limit. It takes two tacks through 40° to 120°, and only the legs beside such tacks count toward its two minutes. More than two thirds of those tacks have to be within 3° of their median.
+- Without `--vane`, each log gets its own estimate, which has no size limit. It takes two tacks through 40° to 120°, and only the legs beside such tacks count toward its two minutes. More than two thirds of those tacks have to be within 3° of their median.
 - Those legs are found before the correction, so their times can differ from those of the listed legs. The correction is withdrawn unless it leaves two minutes of legs beside tacks on each tack.
 - They're found by the rules above, except that they may point at any angle, so a stall can make one. Unless most of its samples are steady, it's part of any tack that leads past it from the last leg whose samples mostly were.
 - The estimate goes by each leg's mean true wind, with the boat's motion removed from every sample. The wind is averaged over the water ten seconds at a time, so quick weaving hardly moves it.
@@ -56,6 +56,6 @@ These are in the coach's voice. SPEC.md and README.md have the rest of the rules
 - Its best is the most that the targets make good that way in its averaged wind speed, at any angle with a target, between rows too. Of tied angles, it's the smaller.
 - It's scored if that wind has a target at some angle of 60° or less (120° or more, downwind), even if its own averaged angle has none.
 - Its loss is its best less what it makes good. The part by speed is its averaged angle's target less its speed, times that angle's cosine, negated likewise, or zero if that angle has no target.
-- A leg's Made good is the mean of all its samples, and its Best is the mean best angle of the scored ones. Of best, the losses, the marks and the worst ten seconds go by the scored samples' ground.
+- A leg's Made good is the mean of all its samples, and its Best is the mean best angle of the scored ones. Means are by time. Of best, the losses, the marks and the worst ten seconds go by the scored samples' ground.
 - A turn is costed in speed made good, by each sample's unaveraged true angle, and needs no target. It has no cost if its speeds made good going in and coming out don't average above zero. A turn that has no cost isn't counted.
 - Each ranking lists the setups with a leg on that course, by unrounded Of best, with unscored ones last. Ties, and the reaching times, are in the order in which the setups first appear in the logs, on any course.
