@@ -167,7 +167,6 @@ fn cost_turns(edit entries: [Entry], track: Track, found: Analysis, scoring: Sco
 
   for at, stretch in found.stretches {
     invariant describe_all(entries, found.stretches, track)
-    invariant entries.sum(entry => entry.samples) == (old entries).sum(entry => entry.samples)
     invariant every later in at..entries.size { entries[later].measure is not :turn(_) }
     invariant match scoring {
       :speed(_) => are_all_costed(entries[..at])

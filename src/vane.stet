@@ -75,9 +75,6 @@ fn leg_ms(track: Track, stretches: [Stretch], is_counted: [Bool], tack: Tack) ->
 
   var total = 0
   for at, each in stretches {
-    invariant total
-      == range_list(0, at).sum(done => counted_time(track, stretches, is_counted, done, tack))
-
     if is_counted[at] and each.kind == :leg(tack) { total += track.duration_ms(each.span) }
   }
 

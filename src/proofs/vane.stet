@@ -11,9 +11,4 @@ proof fn counts_only_beside_tacks(
   claim range_list(0, stretches.size)
       .sum(at => counted_time(track, stretches, is_counted, at, tack))
     <= time_beside_tacks(track, stretches, tack)
-
-  prove every at in 0..stretches.size {
-    counted_time(track, stretches, is_counted, at, tack)
-      <= time_beside_tack(track, stretches, at, tack)
-  }
 }

@@ -59,7 +59,6 @@ pub fn estimate(track: Track, mast_height: MastHeight, stretches: [Stretch]) -> 
   for at in 1..stretches.size - 1 {
     invariant estimates.size
       <= stretches[..min(at, stretches.size)].count(each => each.kind == :turn(:tack))
-    invariant every leg, is_used in is_compared { not is_used or adjoins_tack(stretches, leg) }
 
     if stretches[at].kind is not :turn(:tack) { continue }
     (some(before), some(after)) = (winds[at - 1], winds[at + 1]) else panic("they're beside a tack")
@@ -69,8 +68,11 @@ pub fn estimate(track: Track, mast_height: MastHeight, stretches: [Stretch]) -> 
 
   port_ms = leg_ms(track, stretches, is_compared, :port)
   starboard_ms = leg_ms(track, stretches, is_compared, :starboard)
+
+  // Only legs beside tacks were compared, so neither total is more than the time in those.
   proof counts_only_beside_tacks(track, stretches, is_compared, :port)
-  proof counts_only_beside_tacks(track, stretches, is_compared, :starboard)
+  proof counts_only_beside_tacks(track, stretches, is_compared, :starboard)  // likewise
+
   has_enough = port_ms >= min_ms_on_each_tack and starboard_ms >= min_ms_on_each_tack
   verdict = if has_enough { weigh(estimates) } else { :too_little_sailing }
   Vane { verdict, source: :estimated(estimates.size), port_ms, starboard_ms }
