@@ -116,8 +116,8 @@ pub simd fn measure_leg(
     :made_good(targets, bests) => {
       course = Course.at(wind.angle)
       target_speeds = targets.speeds_along(breeze.speeds, breeze.angles)
-      made = made_good.speeds_along(leg, course, breeze, speeds)
       best = made_good.bests_along(leg, course, bests, breeze, speeds, target_speeds)
+      made = made_good.speeds_along(leg, course, breeze, speeds)
       Leg {
         wind,
         wind_direction,
@@ -146,7 +146,8 @@ inline fn score_leg(
     whole_wind
   }
 
-  scores = score_samples(leg.steps, made, aims, (take breeze.speeds, take breeze.angles))
+  LegBreeze { speeds, angles, .. } = take breeze
+  scores = score_samples(leg.steps, made, aims, spare: (speeds, angles))
   Scorecard {
     score: scores.total(Span { start: 0, end: leg.size }),
     wind,

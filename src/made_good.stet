@@ -26,15 +26,15 @@ pub simd fn speeds_along(
   leg: Excerpt,
   course: Course,
   breeze: LegBreeze,
-  speeds: [F32],
+  take speeds: List<F32>,
 ) -> List<F32> {
   require leg.steps.size == speeds.size == breeze.directions.size
 
   headings = leg.readings(:heading)
-  var made = List.filled(speeds.size, F32(0))
-  for at, speed in speeds {
+  var made = take speeds  // The loop keeps just the share of each that's made good.
+  for at, edit knots in made {
     steered = signed_angle(F64(breeze.directions[at]) - F64(headings[at]))
-    made[at] = F32(F64(speed) * share(course, steered))
+    knots = F32(F64(knots) * share(course, steered))
   }
 
   made
@@ -46,14 +46,15 @@ pub data LegBests {
   lost_by_speed: F64,  // in meters, by sailing slower than the target for the angle
 }
 
-// The speeds and the targets are through the water, and a target of 0 means that there's none.
+// The speeds and the targets are through the water, and a target of 0 means that there's none. The
+// targets are taken, so that their memory is free for the scores.
 pub simd fn bests_along(
   leg: Excerpt,
   course: Course,
   bests: Bests,
   breeze: LegBreeze,
   speeds: [F32],
-  targets: [F64],
+  take targets: List<F64>,
 ) -> LegBests {
   require leg.steps.size == speeds.size == targets.size == breeze.speeds.size == breeze.angles.size
 

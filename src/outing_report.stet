@@ -1,7 +1,7 @@
 // Writes the part of the report that's about one log.
 import printf
 import unicode
-import ./losses { Leg, Score }
+import ./losses { Leg, Score, TurnLoss }
 import ./outing { Entry, Outing }
 import ./scoring { Scoring }
 import ./stretch { Kind }
@@ -105,28 +105,34 @@ fn vane_evidence(vane: Vane) -> Text {
 
 fn stretch_table(entries: [Entry], scoring: Scoring) -> Text {
   match scoring {
-    :speed(_) => table_with(entries, ["Speed", "Of target", "Lost", "Where"], speed_cells)
-    :made_good(_, _) => table_with(
-      entries,
-      ["Best", "Made good", "Of best", "By speed", "By angle", "Where"],
-      made_good_cells,
-    )
+    :speed(_) => {
+      headings: List<Text> = ["Speed", "Of target", "Lost", "Where"]
+      table_with(entries, headings, speed_leg_cells, speed_turn_cells)
+    }
+    :made_good(_, _) => {
+      headings: List<Text> = ["Best", "Made good", "Of best", "By speed", "By angle", "Where"]
+      table_with(entries, headings, made_good_leg_cells, made_good_turn_cells)
+    }
   }
 }
 
-// The headings and the cells are for the columns that follow Angle.
-fn table_with(entries: [Entry], headings: List<Text>, cells_of: fn(Entry) -> List<Text>) -> Text {
+// The headings and a leg's cells are for the columns after Angle. A turn's cells begin at Wind.
+fn table_with(
+  entries: [Entry],
+  headings: List<Text>,
+  leg_cells: fn(Leg, Int) -> List<Text>,
+  turn_cells: fn(TurnLoss) -> List<Text>,
+) -> Text {
   var rows: List<List<Text>> = [["Start", "Time", "Stretch", "Wind", "Angle"]]
   rows[0] += headings
   for entry in entries {
     var row: List<Text> = [clock(entry.time), duration(entry.ms), entry.kind.label()]
     match entry.measure {
-      :leg(leg) => row += wind_cells(leg)
-      :turn(_) => row += ["", ""]
+      :leg(leg) => row += wind_cells(leg) + leg_cells(leg, entry.ms)
+      :turn(loss) => row += turn_cells(loss)
       :unmeasured => {}
     }
 
-    row += cells_of(entry)
     rows.push(row)
   }
 
@@ -139,40 +145,37 @@ fn wind_cells(leg: Leg) -> List<Text> {
   ["{fixed(leg.wind.speed, 1)} kn {compass(leg.wind_direction)}", "{fixed(leg.wind.angle, 0)}°"]
 }
 
-fn speed_cells(entry: Entry) -> List<Text> {
-  match entry.measure {
-    :leg(leg) => [
-      "{fixed(leg.speed, 2)} kn",
-      percent(leg.card.score.percent()),
-      loss_cell(leg.card.score, leg.lost_by_speed),
-      place_cell(leg, entry.ms),
-    ]
-    :turn(loss) => {
-      slowing = "{fixed(loss.entry_speed, 1)} kn down to {fixed(loss.lowest_speed, 1)}"
-      cost = "cost {fixed(loss.lost_seconds, 1)} s"
-      ["", "", "{fixed(loss.lost_meters, 0)} m", "{slowing}, {cost}"]
-    }
-    :unmeasured => []
-  }
+fn speed_leg_cells(leg: Leg, ms: Int) -> List<Text> {
+  [
+    "{fixed(leg.speed, 2)} kn",
+    percent(leg.card.score.percent()),
+    loss_cell(leg.card.score, leg.lost_by_speed),
+    place_cell(leg, ms),
+  ]
 }
 
-fn made_good_cells(entry: Entry) -> List<Text> {
-  match entry.measure {
-    :leg(leg) if leg.course is :reaching => ["-", "-", "-", "-", "-", "reaching"]
-    :leg(leg) => [
-      if leg.best_angle is some(angle) { "{fixed(angle, 0)}°" } else { "-" },
-      "{fixed(leg.speed, 2)} kn",
-      percent(leg.card.score.percent()),
-      loss_cell(leg.card.score, leg.lost_by_speed),
-      loss_cell(leg.card.score, leg.card.score.lost_meters() - leg.lost_by_speed),
-      place_cell(leg, entry.ms),
-    ]
-    :turn(loss) => {
-      cost = "lost {fixed(loss.lost_meters, 0)} m, cost {fixed(loss.lost_seconds, 1)} s"
-      ["", "", "", "", "", cost]
-    }
-    :unmeasured => []
-  }
+fn speed_turn_cells(loss: TurnLoss) -> List<Text> {
+  slowing = "{fixed(loss.entry_speed, 1)} kn down to {fixed(loss.lowest_speed, 1)}"
+  remark = "{slowing}, cost {fixed(loss.lost_seconds, 1)} s"
+  ["", "", "", "", "{fixed(loss.lost_meters, 0)} m", remark]
+}
+
+fn made_good_leg_cells(leg: Leg, ms: Int) -> List<Text> {
+  if leg.course is :reaching { return ["-", "-", "-", "-", "-", "reaching"] }
+
+  [
+    if leg.best_angle is some(angle) { "{fixed(angle, 0)}°" } else { "-" },
+    "{fixed(leg.speed, 2)} kn",
+    percent(leg.card.score.percent()),
+    loss_cell(leg.card.score, leg.lost_by_speed),
+    loss_cell(leg.card.score, leg.card.score.lost_meters() - leg.lost_by_speed),
+    place_cell(leg, ms),
+  ]
+}
+
+fn made_good_turn_cells(loss: TurnLoss) -> List<Text> {
+  remark = "lost {fixed(loss.lost_meters, 0)} m, cost {fixed(loss.lost_seconds, 1)} s"
+  ["", "", "", "", "", "", "", remark]
 }
 
 fn loss_cell(score: Score, meters: F64) -> Text {
